@@ -1,0 +1,140 @@
+// The values in a row, and the arithmetic and conditions that a report applies to them.
+import big { Integer }
+
+pub type Value = number(Int) | text(Text)
+
+pub type Row = List<Value>
+
+// A variable is a position in the row that the expression is evaluated on.
+pub type Expression =
+  | variable(Int)
+  | literal(Value)
+  | negated(Expression)
+  | sum(List<Expression>)
+  | product(List<Expression>)
+
+pub table Comparison | symbol: Str {
+  equal              | "="
+  not_equal          | "<>"
+  less               | "<"
+  at_most            | "<="
+  greater            | ">"
+  at_least           | ">="
+}
+
+// There's no case for NOT, since `opposite` pushes it down to the comparisons.
+pub type Condition =
+  | compare(Comparison, Expression, Expression)
+  | all_of(List<Condition>)
+  | any_of(List<Condition>)
+
+// Returns -1, 0 or 1. Text is ordered by its bytes.
+pub fn Value.compare(self, other: Value) -> Int {
+  match (self, other) {
+    (:number(left), :number(right)) => Int(left > right) - Int(left < right)
+    (:text(left), :text(right)) => Int(left > right) - Int(left < right)
+    else => panic("the parser refuses to compare a number with text")
+  }
+}
+
+// The parser only allows arithmetic on numbers.
+pub fn Value.amount(self) -> Integer {
+  :number(number) = self else panic("arithmetic on text")
+  Integer.from_int(number)
+}
+
+pub fn Expression.amount(self, row: [Value]) -> Integer {
+  match self {
+    :variable(variable) => row[variable].amount()
+    :literal(value) => value.amount()
+    :negated(inner) => inner.amount(row).neg()
+    :sum(terms) => {
+      var total = Integer.from_int(0)
+      for term in terms { total = total.add(term.amount(row)) }
+      total
+    }
+    :product(factors) => {
+      var total = Integer.from_int(1)
+      for factor in factors { total = total.mul(factor.amount(row)) }
+      total
+    }
+  }
+}
+
+// Returns none if the expression takes arithmetic, whose result may not fit in a Value.
+fn Expression.plain_value(self, row: [Value]) -> read Value? {
+  match self {
+    :variable(variable) => row[variable]
+    :literal(value) => value
+    :negated(_) | :sum(_) | :product(_) => none
+  }
+}
+
+// `order` is what a `compare` returned.
+fn Comparison.accepts(self, order: Int) -> Bool {
+  match self {
+    :equal => order == 0
+    :not_equal => order != 0
+    :less => order < 0
+    :at_most => order <= 0
+    :greater => order > 0
+    :at_least => order >= 0
+  }
+}
+
+table opposite_of(comparison: Comparison) -> Comparison {
+  :equal     => :not_equal
+  :not_equal => :equal
+  :less      => :at_least
+  :at_most   => :greater
+  :greater   => :at_most
+  :at_least  => :less
+}
+
+pub fn Condition.holds(self, row: [Value]) -> Bool {
+  match self {
+    :compare(comparison, left, right) => {
+      if left.plain_value(row) is some(first) and right.plain_value(row) is some(second) {
+        return comparison.accepts(first.compare(second))
+      }
+
+      comparison.accepts(left.amount(row).compare(right.amount(row)))
+    }
+    :all_of(parts) => parts.all(part => part.holds(row))
+    :any_of(parts) => parts.any(part => part.holds(row))
+  }
+}
+
+pub fn Condition.opposite(self) -> Condition {
+  match self {
+    :compare(comparison, left, right) => :compare(opposite_of(comparison), left, right)
+    :all_of(parts) => :any_of(parts.map(part => part.opposite()))
+    :any_of(parts) => :all_of(parts.map(part => part.opposite()))
+  }
+}
+
+// Splits a condition at its ANDs.
+pub fn Condition.conjuncts(self) -> List<Condition> {
+  if self is :all_of(parts) { parts.flat_map(part => part.conjuncts()) } else { [self] }
+}
+
+// Returns the two variables of a condition such as `a = b`, which is what joins two tables.
+pub fn Condition.equated(self) -> (Int, Int)? {
+  if self is :compare(:equal, :variable(left), :variable(right)) { (left, right) } else { none }
+}
+
+fn Expression.variables(self) -> List<Int> {
+  match self {
+    :variable(variable) => [variable]
+    :literal(_) => []
+    :negated(inner) => inner.variables()
+    :sum(parts) | :product(parts) => parts.flat_map(part => part.variables())
+  }
+}
+
+pub fn Condition.variables(self) -> List<Int> {
+  match self {
+    :compare(_, left, right) => left.variables() + right.variables()
+    :all_of(parts) | :any_of(parts) => parts.flat_map(part => part.variables())
+  }
+}
