@@ -1,0 +1,115 @@
+// Splits the definitions into tokens, and steps through them for the parser.
+import scan { ParseError }
+
+// A word is in lower case, since names and keywords match in any case.
+pub type Token = word(Text) | digits(Text) | quoted(Text) | symbol(Text) | end
+
+type Located { token: Token, offset: Size }
+
+pub type Tokens { source: Str, items: List<Located>, pub position: Int = 0 }
+
+const digits = ascii_set("0123456789")
+const word_characters = ascii_set_where(c => c.is_letter() or c.is_digit() or c == '_')
+
+// A longer symbol comes before its prefix.
+const symbols: List<Text> = [
+  "<=", ">=", "<>", "!=", "<", ">", "=", "(", ")", ",", ";", ".", "+", "-", "*",
+]
+
+const keywords: List<Text> = [
+  "and", "as", "between", "by", "create", "cross", "from", "group", "in", "inner", "join", "not",
+  "on", "or", "select", "table", "where",
+]
+
+// These can't be names either. If they could, `a LEFT JOIN b` would be read as an inner join, with
+// "left" as another name for `a`.
+const unsupported_keywords: List<Text> = [
+  "case", "distinct", "except", "exists", "full", "having", "intersect", "is", "left", "like",
+  "limit", "natural", "null", "order", "outer", "right", "union", "using",
+]
+
+// Reads the rest of a text whose opening quote is at `start`. Two quotes stand for one.
+fn read_quoted(edit input: scan.Scanner, start: Size) -> Text {
+  var text = ""
+  loop {
+    text.add(input.eat_until('\''))
+    if not input.eat("'") { fail input.error_at(start, "this quote is never closed") }
+    if not input.eat("'") { return text }
+    text.add("'")
+  }
+}
+
+fn read_token(edit input: scan.Scanner) -> Token {
+  start = input.offset()
+  if input.eat("'") { return :quoted(read_quoted(edit input, start)) }
+  for symbol in symbols {
+    if input.eat(symbol) { return :symbol(symbol) }
+  }
+
+  word = input.eat_while(word_characters)
+  if word.is_empty() { fail input.error("unexpected character") }
+  if not digits.has(word[0]) { return :word(word.lower_ascii()) }
+  if word.bytes.any(c => not digits.has(c)) or input.eat(".") {
+    fail input.error_at(start, "expected a whole number")
+  }
+
+  :digits(word)
+}
+
+pub fn Tokens.new(source: Str) -> Tokens {
+  var input = scan.new(source, scan.Comments { line: "--", open: "/*", close: "*/" })
+  var items = List<Located>()
+  _ = input.eat("\u{feff}")
+  while input.skip_to_token() is not none {
+    offset = input.offset()
+    items.push(Located { token: read_token(edit input), offset })
+  }
+
+  input.expect_end()
+  items.push(Located { token: :end, offset: source.size })
+  Tokens { source, items }
+}
+
+// At the end of the source, this is `:end`, which the parser never steps past.
+pub fn Tokens.peek(self) -> read Token { @items[@position].token }
+
+pub fn Tokens.is_at(self, spelling: Str) -> Bool {
+  @peek() is :word(text) | :symbol(text) and text == spelling
+}
+
+// Steps past a keyword or a symbol if it's next.
+pub fn Tokens.eat(edit self, spelling: Str) -> Bool {
+  if not @is_at(spelling) { return false }
+  @position += 1
+  true
+}
+
+pub fn Tokens.expect_token(edit self, spelling: Str) {
+  if not @eat(spelling) { fail @expected("\"{spelling.upper_ascii()}\"") }
+}
+
+pub fn Tokens.eat_name(edit self) -> Text? {
+  :word(word) = copy @peek() else return none
+  if keywords.has(word) or unsupported_keywords.has(word) { return none }
+  @position += 1
+  word
+}
+
+pub fn Tokens.expect_name(edit self, description: Str) -> Text {
+  @eat_name() else fail @expected(description)
+}
+
+pub fn Tokens.error_at(self, position: Int, message: Str) -> ParseError {
+  scan.new(@source).error_at(@items[position].offset, message)
+}
+
+pub fn Tokens.expected(self, description: Str) -> ParseError {
+  found = match @peek() {
+    :word(word) if unsupported_keywords.has(word) => "{word.upper_ascii()}, which isn't supported"
+    :word(text) | :digits(text) | :symbol(text) => "\"{text}\""
+    :quoted(_) => "a quoted text"
+    :end => "the end of the file"
+  }
+
+  @error_at(@position, "expected {description}, but found {found}")
+}
