@@ -1,0 +1,50 @@
+// Reads CREATE statements, and checks their names and types as it goes.
+import ./definitions { Column, Definitions, Kind, Table }
+import ./tokens { Tokens }
+
+fn parse_kind(edit input: Tokens) -> Kind {
+  if input.eat("integer") or input.eat("int") or input.eat("bigint") { return :number }
+  if input.eat("text") { return :text }
+  fail input.expected("INTEGER or TEXT")
+}
+
+fn parse_columns(edit input: Tokens) -> List<Column> {
+  var columns = List<Column>()
+  input.expect_token("(")
+  loop {
+    start = input.position
+    name = input.expect_name("a column's name")
+    if columns.any(column => column.name == name) {
+      fail input.error_at(start, "there's already a column named {name}")
+    }
+
+    columns.push(Column { name, kind: parse_kind(edit input) })
+    if not input.eat(",") { break }
+  }
+
+  input.expect_token(")")
+  columns
+}
+
+fn parse_new_name(edit input: Tokens, defined: Definitions) -> Text {
+  start = input.position
+  name = input.expect_name("a name")
+  if defined.find_table(name) is not none {
+    fail input.error_at(start, "{name} is already defined")
+  }
+
+  name
+}
+
+pub fn parse(source: Str) -> Definitions {
+  var input = Tokens(source), defined = Definitions {}
+  while input.peek() is not :end {
+    input.expect_token("create")
+    input.expect_token("table")
+    name = parse_new_name(edit input, defined)
+    defined.tables.push(Table { name, columns: parse_columns(edit input) })
+    if input.peek() is not :end { input.expect_token(";") }
+  }
+
+  defined
+}
