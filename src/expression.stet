@@ -28,6 +28,8 @@ pub type Condition =
   | all_of(List<Condition>)
   | any_of(List<Condition>)
 
+pub fn pick(row: [Value], positions: [Int]) -> Row { positions.map(position => row[position]) }
+
 // Returns -1, 0 or 1. Text is ordered by its bytes.
 pub fn Value.compare(self, other: Value) -> Int {
   match (self, other) {

@@ -1,0 +1,41 @@
+import ./changes
+import ./parser
+
+const rows: List<Text> = [
+  "depots,Ikeja,West", "depots,Ibadan,West", "depots,Kano,North", "sales,Ikeja,2", "sales,Ikeja,2",
+  "sales,Ibadan,5", "sales,Kano,3", "sales,Kano,-3", "sales,Aba,7",
+]
+
+// Returns "KEY COUNT SUMS" for each group.
+fn result_of(select: Str) -> List<Text> {
+  defined = parser.parse(
+    "create table sales (depot text, n int); create table depots (depot text, zone text);"
+      + "create view r as {select}"
+  )
+
+  var database = Database(2)
+  for row in rows {
+    database.apply(changes.parse("add,{row}".split(',').map(cell => copy cell), defined))
+  }
+
+  recalculate(defined.reports[0], database)
+    .map((key, group) => "{key} {group.count} {group.sums}")
+    .sorted()
+}
+
+test "a join drops rows with no partner, and a group can add up to 0" {
+  expect result_of(
+    "select zone, sum(n) from sales s, depots d where d.depot = s.depot group by zone"
+  ) == [`[text("North")] 2 [0]`, `[text("West")] 3 [9]`]
+}
+
+test "a table joined to itself pairs every copy with every copy" {
+  expect result_of("select sum(a.n * b.n) from sales a join sales b on a.depot = b.depot")
+    == ["[] 10 [90]"]
+}
+
+test "filters and inequalities apply, and no rows make no groups" {
+  expect result_of("select count(*) from sales a, sales b where a.n < b.n and b.depot = 'Kano'")
+    == ["[] 3 []"]
+  expect result_of("select count(*) from sales where 1 = 2").is_empty()
+}
