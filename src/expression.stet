@@ -140,3 +140,38 @@ pub fn Condition.variables(self) -> List<Int> {
     :all_of(parts) | :any_of(parts) => parts.flat_map(part => part.variables())
   }
 }
+
+// The new number for each variable.
+pub type Renaming = Map<Int, Int>
+
+pub fn rename_all(variables: [Int], renaming: Renaming) -> List<Int> {
+  variables.map(variable => renaming[variable])
+}
+
+fn Expression.renamed(self, renaming: Renaming) -> Expression {
+  match self {
+    :variable(variable) => :variable(renaming[variable])
+    :literal(_) => self
+    :negated(inner) => :negated(inner.renamed(renaming))
+    :sum(terms) => :sum(terms.map(term => term.renamed(renaming)))
+    :product(factors) => :product(factors.map(factor => factor.renamed(renaming)))
+  }
+}
+
+pub fn Condition.renamed(self, renaming: Renaming) -> Condition {
+  match self {
+    :compare(comparison, left, right) =>
+      :compare(comparison, left.renamed(renaming), right.renamed(renaming))
+    :all_of(parts) => :all_of(parts.map(part => part.renamed(renaming)))
+    :any_of(parts) => :any_of(parts.map(part => part.renamed(renaming)))
+  }
+}
+
+// Returns the answer if it plainly doesn't depend on the row, as for `a < a`.
+pub fn Condition.fixed_answer(self) -> Bool? {
+  if self is :compare(comparison, left, right) and left == right {
+    comparison.accepts(0)
+  } else {
+    none
+  }
+}
