@@ -144,6 +144,11 @@ pub fn Condition.variables(self) -> List<Int> {
 // The new number for each variable.
 pub type Renaming = Map<Int, Int>
 
+// Numbers these different variables in order, from 0.
+pub fn numbering(variables: [Int]) -> Renaming {
+  Map.of_pairs(List.filled_by(variables.size, at => (variables[at], at)))
+}
+
 pub fn rename_all(variables: [Int], renaming: Renaming) -> List<Int> {
   variables.map(variable => renaming[variable])
 }

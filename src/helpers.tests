@@ -1,0 +1,48 @@
+import ./delta
+import ./parser
+import ./query
+
+// Splits the first delta for a change to t, whose x and y are then variables 0 and 1.
+fn split_of(select: Str) -> Split {
+  defined = parser.parse(
+    "create table t (x int, y int); create table u (x int, z int); create view r as {select}"
+  )
+
+  report = defined.reports[0]
+  rest = delta.derive(query.of_report(report, report.sums[0]), 0, 2)[0].rest
+  split(rest, rest.terms[0].factors, 2)
+}
+
+fn Split.source_counts(self) -> List<Int> { @helpers.map(helper => helper.definition.sources.size) }
+
+test "tables that share only the changed row get a helper each, and equal ones are equal" {
+  found = split_of("select sum(y * a.z * b.z) from t, u a, u b where a.x = t.x and b.x = t.y")
+  expect found.helpers.map(helper => helper.key) == [[0], [1]]
+  expect found.helpers[0].definition == found.helpers[1].definition
+  expect found.helpers[0].definition.terms[0].factors == [1] and found.factors == [1]
+}
+
+test "tables that are joined to each other share a helper" {
+  join = each("a.z = b.x", "a.z < b.x")
+  found = split_of("select sum(1) from t, u a, u b where a.x = t.x and {join}")
+  expect found.source_counts() == [2]
+    and found.helpers[0].key == [0]
+    and found.conditions.is_empty()
+}
+
+test "a filter goes into the helper unless it needs the changed row" {
+  filtered = split_of("select sum(z) from t join u on t.x = u.x where z > 0 and y > 0")
+  expect filtered.helpers[0].definition.conditions.size == 1 and filtered.helpers[0].key == [0]
+  expect filtered.conditions.map(condition => condition.variables()) == [[1]]
+
+  compared = split_of("select sum(z) from t join u on t.x = u.x where z > y")
+  expect compared.helpers[0].definition.conditions.is_empty() and compared.helpers[0].key == [0, 5]
+  expect compared.conditions.size == 1 and compared.factors == [5]
+}
+
+test "a long chain gets a helper for each table" {
+  chain = "select sum(1) from t join u a on a.x = y join u b on b.x = a.z join u c on c.x = b.z "
+    + "join u d on d.x = c.z"
+  expect split_of(chain).source_counts() == [4]
+  expect split_of("{chain} join u e on e.x = d.z").source_counts() == [1, 1, 1, 1, 1]
+}
