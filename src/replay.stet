@@ -1,0 +1,42 @@
+// Keeps the tables and the maintained reports side by side, so that they can be compared.
+import ./changes { Change }
+import ./compiler
+import ./database { Database }
+import ./definitions { Definitions }
+import ./engine { Adjustment, Engine }
+import ./groups { Groups }
+import ./recalculation { recalculate }
+
+pub type Replay {
+  pub readonly defined: Definitions,
+  pub readonly engine: Engine,
+  database: Database,
+}
+
+pub data Mismatch { report: Int, maintained: Groups, recalculated: Groups }
+
+pub fn Replay.new(take defined: Definitions) -> Replay {
+  engine = Engine(compiler.compile(defined))
+  database = Database(defined.tables.size)
+  Replay { defined, engine, database }
+}
+
+pub fn Replay.apply(edit self, change: Change) -> List<Adjustment> {
+  claim if fails { identical(self, old self) }
+
+  @database.apply(change)
+  @engine.apply(change)
+}
+
+// Compares every report with a full recalculation, including those that shouldn't have changed.
+pub fn Replay.check(self) {
+  claim if succeeds {
+    every at, report in @defined.reports { @engine.groups(at) == recalculate(report, @database) }
+  }
+
+  for at, report in @defined.reports {
+    maintained = @engine.groups(at)
+    recalculated = recalculate(report, @database)
+    if maintained != recalculated { fail Mismatch { report: at, maintained, recalculated } }
+  }
+}
