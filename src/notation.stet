@@ -1,0 +1,45 @@
+// Writes values, arithmetic and conditions as SQL has them. `names` has a name for each variable.
+import printf
+import ./expression { Condition, Expression, Value }
+
+pub fn of_value(value: Value) -> Text {
+  match value {
+    :number(number) => "{number}"
+    :text(text) => "'{printf.replace_control_chars(text).replace("'", "''")}'"
+  }
+}
+
+pub fn of_values(values: [Value]) -> Text { values.map(value => of_value(value)).join(", ") }
+
+// Puts parentheses around a sum, and around anything whose minus sign could meet another.
+fn of_operand(expression: Expression, names: Map<Int, Text>) -> Text {
+  text = of_expression(expression, names)
+  if expression is :sum(_) or text.starts_with("-") { "({text})" } else { text }
+}
+
+fn of_expression(expression: Expression, names: Map<Int, Text>) -> Text {
+  match expression {
+    :variable(variable) => names[variable]
+    :literal(value) => of_value(value)
+    :negated(inner) => "-{of_operand(inner, names)}"
+    :product(factors) => factors.map(factor => of_operand(factor, names)).join(" * ")
+    :sum(terms) => {
+      var text = of_expression(terms[0], names)
+      for term in terms[1..] {
+        (sign, rest) = if term is :negated(inner) { ("-", inner) } else { ("+", term) }
+        text.add(" {sign} {of_operand(rest, names)}")
+      }
+
+      text
+    }
+  }
+}
+
+pub fn of_condition(condition: Condition, names: Map<Int, Text>) -> Text {
+  match condition {
+    :compare(comparison, left, right) =>
+      "{of_expression(left, names)} {comparison.symbol} {of_expression(right, names)}"
+    :all_of(parts) => parts.map(part => of_condition(part, names)).join(" and ")
+    :any_of(parts) => "({parts.map(part => of_condition(part, names)).join(" or ")})"
+  }
+}

@@ -1,0 +1,22 @@
+import ./parser
+
+fn rewritten(condition: Str) -> Text {
+  defined = parser.parse(
+    "create table t (n int, s text); create view r as select count(*) from t where {condition}"
+  )
+  of_condition(:all_of(defined.reports[0].conditions), Map.of_pairs([(0, "n"), (1, "s")]))
+}
+
+test "a condition is written back with the parentheses that it needs" {
+  condition = each(
+    "n - (n - 1) * 2 <= -n + 3 * (-4)",
+    "-(n + 1) <> n - (-1)",
+    "n > 0 and (s = 'O''Neil' or n < 5 and n >= 2)",
+  )
+
+  expect rewritten(condition) == condition
+}
+
+test "text can't send codes to the terminal" {
+  expect of_values([:text("a\u{1b}[2J\n"), :number(-1)]) == "'a\u{fffd}[2J\u{fffd}', -1"
+}
