@@ -1,0 +1,85 @@
+import ./compiler
+import ./parser
+
+fn listing_of(source: Str) -> Text {
+  defined = parser.parse(source)
+  text_of(defined, compiler.compile(defined))
+}
+
+test "a join is listed with its helpers, and a table that no report reads has nothing to do" {
+  source = """
+    create table sales (id int, depot text, n int);
+    create table depots (depot text, zone text);
+    create table vans (plate text);
+    create view zones as select zone, sum(2 * n) as sold
+    from sales s join depots d on s.depot = d.depot where n > 0 group by zone
+    """
+
+  expect listing_of(source) == """
+    report totals:
+      zones.#rows[zone] = count
+        over sales(_, depot, n), depots(depot, zone)
+        where n > 0
+      zones.sold[zone] = sum(2 * n)
+        over sales(_, depot, n), depots(depot, zone)
+        where n > 0
+
+    helper totals:
+      depots_1[depot, zone] = count
+        over depots(depot, zone)
+      sales_2[depot] = count
+        over sales(_, depot, n)
+        where n > 0
+      n_3[depot] = sum(n)
+        over sales(_, depot, n)
+        where n > 0
+
+    on add sales(id, depot, n):
+      if n > 0:
+        for zone in depots_1[depot, zone]:
+          zones.#rows[zone] += depots_1[depot, zone]
+      if n > 0:
+        for zone in depots_1[depot, zone]:
+          zones.sold[zone] += 2 * n * depots_1[depot, zone]
+      if n > 0:
+        sales_2[depot] += 1
+      if n > 0:
+        n_3[depot] += n
+
+    on remove sales(id, depot, n):
+      if n > 0:
+        for zone in depots_1[depot, zone]:
+          zones.#rows[zone] -= depots_1[depot, zone]
+      if n > 0:
+        for zone in depots_1[depot, zone]:
+          zones.sold[zone] -= 2 * n * depots_1[depot, zone]
+      if n > 0:
+        sales_2[depot] -= 1
+      if n > 0:
+        n_3[depot] -= n
+
+    on add depots(depot, zone):
+      zones.#rows[zone] += sales_2[depot]
+      zones.sold[zone] += 2 * n_3[depot]
+      depots_1[depot, zone] += 1
+
+    on remove depots(depot, zone):
+      zones.#rows[zone] -= sales_2[depot]
+      zones.sold[zone] -= 2 * n_3[depot]
+      depots_1[depot, zone] -= 1
+
+    on add vans(plate):
+      nothing
+
+    on remove vans(plate):
+      nothing
+
+    """
+}
+
+test "a loop variable never takes the name of one of the row's columns" {
+  listing = listing_of(
+    "create table t (n int); create view r as select count(*) from t a, t b where a.n < b.n"
+  )
+  expect listing.contains("  for n2 in t_1[n2]:\n    if n < n2:\n      r.count[] += t_1[n2]\n")
+}
