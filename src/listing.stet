@@ -163,7 +163,7 @@ fn Listing.routine_text(self, table: Int, action: Action) -> Text {
   for at, column in @defined.tables[table].columns { names[at] = column.name }
   for update in @program.triggers[table] {
     for statement, coefficient in update.statements(action).amounts {
-      body.add(@statement_text(update.target, statement, coefficient, names))
+      body.add(@statement_text(update.target, statement, coefficient, copy names))
     }
   }
 

@@ -26,8 +26,10 @@ fn of_expression(expression: Expression, names: Map<Int, Text>) -> Text {
     :sum(terms) => {
       var text = of_expression(terms[0], names)
       for term in terms[1..] {
-        (sign, rest) = if term is :negated(inner) { ("-", inner) } else { ("+", term) }
-        text.add(" {sign} {of_operand(rest, names)}")
+        match term {
+          :negated(inner) => text.add(" - {of_operand(inner, names)}")
+          else => text.add(" + {of_operand(term, names)}")
+        }
       }
 
       text
