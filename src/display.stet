@@ -1,0 +1,79 @@
+// Writes what a replay shows: the reports, each change's adjustments, and any mismatch.
+import big { Integer }
+import unicode { Align }
+import ./definitions { Output, Report }
+import ./engine { Adjustment }
+import ./expression { Row }
+import ./groups { Group, Groups }
+import ./notation
+import ./replay { Mismatch }
+
+fn is_before(left: Row, right: Row) -> Bool {
+  for at, value in left {
+    if value != right[at] { return value.compare(right[at]) < 0 }
+  }
+
+  false
+}
+
+fn sorted_keys(take keys: List<Row>) -> List<Row> {
+  keys.sort_with(is_before)
+  keys
+}
+
+fn cell_text(output: Output, key: Row, group: Group) -> Text {
+  match output.content {
+    :key(at) => match key[at] {
+      :number(number) => "{number}"
+      :text(text) => text
+    }
+    :count => "{group.count}".with_commas()
+    :sum(at) => "{group.sums[at]}".with_commas()
+  }
+}
+
+pub fn report_text(report: Report, take groups: Groups) -> Text {
+  // A grand total isn't a group, so it's shown even when it has no rows.
+  if report.group_by.is_empty() and groups.is_empty() { groups[[]] = Group.empty(report.sums.size) }
+
+  var lines: List<List<Text>> = [report.outputs.map(output => copy output.name)]
+  for key in sorted_keys(groups.keys()) {
+    lines.push(report.outputs.map(output => cell_text(output, key, groups[key])))
+  }
+
+  alignments =
+    report.outputs.map(output => if output.content is :key(_) { Align.left } else { Align.right })
+  "== {report.name} ==\n{unicode.format_table(lines, alignments)}"
+}
+
+fn addition_text(amount: Integer) -> Text {
+  if amount.negative { "-= {amount.abs()}" } else { "+= {amount}" }
+}
+
+pub fn adjustments_text(adjustments: [Adjustment], view_names: [Text]) -> Text {
+  var text = ""
+  for adjustment in adjustments {
+    amounts = adjustment.added.amounts
+    for key in sorted_keys(amounts.keys()) {
+      entry = "{view_names[adjustment.view]}[{notation.of_values(key)}]"
+      text.add("  {entry} {addition_text(amounts[key])}\n")
+    }
+  }
+
+  text
+}
+
+fn group_text(groups: Groups, key: Row) -> Text {
+  group = groups.get(key) else return "no group"
+  "count {group.count} and sums {group.sums}"
+}
+
+// Describes the first group that differs.
+pub fn mismatch_text(report: Report, mismatch: Mismatch) -> Text {
+  Mismatch { maintained, recalculated, .. } = mismatch
+  keys = sorted_keys(maintained.keys() + recalculated.keys())
+  key = keys.first_where(key => maintained.get(key) != recalculated.get(key))
+    else panic("a Mismatch has a group that differs")
+  "{report.name}[{notation.of_values(key)}] has {group_text(maintained, key)}, "
+    + "but a full recalculation gives {group_text(recalculated, key)}"
+}
