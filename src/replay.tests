@@ -1,3 +1,4 @@
+import ./day
 import ./parser
 
 const add_one = Change { action: :add, table: 0, row: [:number(1)] }
@@ -28,4 +29,21 @@ test "the check notices a missing group, a wrong sum and a wrong count that isn'
   }
 
   expect replay.check() fails Mismatch { report: 0, .. }
+}
+
+test "a mismatch stops a day at its next check, which is at the end at the latest" {
+  (interval, line) = each<(day.Interval?, Int)>((1, 1), (2, 2), (9, 3), (none, 3))
+  var replay = new_replay()
+  _ = replay.engine.apply(add_one)
+  _ = day.play(
+    edit replay,
+    "add,t,1\nadd,t,2\nadd,t,3",
+    interval,
+    (_, _, _) => {},
+  ) catch day.Stopped(stopped) {
+    expect stopped.cause == :mismatch and stopped.line == line
+    return
+  }
+
+  panic("the mismatch wasn't noticed")
 }
