@@ -45,7 +45,7 @@ fn run(
   statement: Statement,
   at: Int,
   edit variables: Row,
-  product: Integer,
+  take product: Integer,
   edit added: Tally<Row>,
 ) {
   step = statement.steps.get(at) else {

@@ -4,32 +4,93 @@ import io
 import scan
 import system
 import ./compiler
+import ./day { Cause, Interval, Stopped }
 import ./definitions { Definitions }
+import ./display
 import ./listing
+import ./notation
 import ./parser
+import ./replay { Replay }
 
 // Compiles sales reports into routines that adjust their totals when one row changes.
 type Command =
   | compile(reports: cli.File)  // print the helper totals and the update routines
+  // run a day's changes, and print the reports
+  | replay(reports: cli.File, changes: cli.File, Options)
+
+data Options {
+  opening: cli.File?,         // first load the rows that the day starts with
+  check_every: Interval = 1,  // recalculate after every N changes, and at the end
+  trace: Bool,                // print what each change adds to each total
+}
 
 Command is cli.Cli
 
-// A mistake at one place in an input file.
-data Mistake { place: Text, message: Text }
+Options is cli.Cli {
+  opening as "--opening FILE", check_every as "--check-every N"
+}
+
+// What went wrong, and at which place in an input file.
+data Problem { cause: Cause, place: Text, message: Text }
 
 fn read_definitions(file: cli.File) -> Definitions {
   source = io.read_text(file.path())
   parser.parse(source) catch scan.ParseError(e) {
-    fail Mistake { place: "{file.text()}:{e.line}:{e.column}", message: e.message }
+    fail Problem { cause: :mistake, place: "{file.text()}:{e.line}:{e.column}", message: e.message }
   }
 }
 
-fn run(command: Command) {
+// Returns how many changes the file has.
+fn play_file(
+  edit replay: Replay,
+  file: cli.File,
+  interval: Interval?,
+  is_traced: Bool,
+  print: fn([u8]) fails io.Error,
+) -> Int {
+  tables = copy replay.defined.tables
+  view_names = listing.view_names(replay.defined, replay.engine.program)
+  day.play(edit replay, io.read_text(file.path()), interval, (line, change, adjustments) => {
+    if not is_traced { return }
+    row = "{tables[change.table].name}({notation.of_values(change.row)})"
+    print("line {line}: {change.action.name} {row}\n")
+    print("{display.adjustments_text(adjustments, view_names)}\n")
+  }) catch Stopped(e) {
+    fail Problem { cause: e.cause, place: "{file.text()}:{e.line}", message: e.message }
+  }
+}
+
+fn run_replay(
+  reports: cli.File,
+  changes: cli.File,
+  options: Options,
+  print: fn([u8]) fails io.Error,
+) {
+  var replay = Replay(read_definitions(reports))
+  if options.opening is some(opening) { _ = play_file(edit replay, opening, none, false, print) }
+  count = play_file(edit replay, changes, options.check_every, options.trace, print)
+  for at, report in replay.defined.reports {
+    print("{display.report_text(report, replay.engine.groups(at))}\n")
+  }
+
+  checks = if options.check_every == 1 {
+    "after every change"
+  } else {
+    "after every {options.check_every} changes and at the end"
+  }
+
+  print(
+    "Replayed {count.with_noun("change", "changes")}. The reports matched a full recalculation {checks}.\n"
+  )
+}
+
+fn run(command: Command, print: fn([u8]) fails io.Error) {
   match command {
     :compile(reports) => {
       defined = read_definitions(reports)
-      io.with_stdout(print => print(listing.text_of(defined, compiler.compile(defined))))
+      print(listing.text_of(defined, compiler.compile(defined)))
     }
+    :replay(reports, changes, options) => run_replay(reports, changes, options, print)
   }
 }
 
@@ -39,9 +100,14 @@ fn report_error(exit_code: u8, message: Str) -> u8 {
 
 fn main() -> u8 {
   command = cli.read<Command>("triggers") catch e { return cli.report(e) }
-  run(command) catch e {
+  io.with_stdout(print => run(command, print)) catch e {
     return match e {
-      Mistake(mistake) => report_error(1, "{mistake.place}: {mistake.message}")
+      Problem(problem) => {
+        report_error(
+          if problem.cause == :mistake { 1 } else { 3 },
+          "{problem.place}: {problem.message}",
+        )
+      }
       io.Error(error) => report_error(2, error.unquoted())
     }
   }

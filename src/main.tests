@@ -3,6 +3,8 @@ import tasks
 import server/scenarios { CommandResult, run_command, start_command, write_file }
 
 const example_reports: [u8] = embed "../example/reports.sql"
+const example_opening: [u8] = embed "../example/opening.csv"
+const example_day: [u8] = embed "../example/day.csv"
 
 const small_reports = """
   create table sales (depot text, n int);
@@ -32,6 +34,87 @@ test "a mistake in the reports exits with 1, and a missing file with 2" with sce
       == CommandResult { exit_code: 2, stderr: "triggers: x: no such file or folder\n" }
     expect run_command("--help").stdout.contains("usage")
   })
+}
+
+// The totals were worked out by hand.
+test "the example day" with scenarios {
+  with_tool(() => {
+    write_file("reports.sql", example_reports)
+    write_file("opening.csv", example_opening)
+    write_file("day.csv", example_day)
+    stdout = """
+      == depot_volume ==
+      depot   deliveries  cartons
+      Ibadan           2       75
+      Ikeja            2       65
+      Kano             2      165
+
+      == territory_sales ==
+      territory       naira
+      North West  1,786,500
+      South West  1,785,500
+
+      == depot_losses ==
+      depot  returns   naira
+      Kano         1  61,200
+
+      == bought_together ==
+      first  second        pairs
+      malt   noodles           2
+      malt   tomato paste      1
+
+      Replayed 12 changes. The reports matched a full recalculation after every change.
+
+      """
+    expect run_command("replay reports.sql day.csv --opening opening.csv")
+      == CommandResult { stdout }
+  })
+}
+
+test "--trace shows the day's changes but not the opening rows" with scenarios {
+  with_tool(() => {
+    write_file("opening.csv", "add,sales,Aba,5\nadd,sales,Aba,0\n")
+    write_file("day.csv", "remove,sales,Aba,5\n")
+    stdout = """
+      line 1: remove sales('Aba', 5)
+        by_depot.#rows['Aba'] -= 1
+        by_depot.cartons['Aba'] -= 5
+
+      == by_depot ==
+      depot  cartons
+      Aba          0
+
+      Replayed 1 change. The reports matched a full recalculation after every 10 changes and at the end.
+
+      """
+    expect run_command("replay small.sql day.csv --opening opening.csv --trace --check-every 10")
+      == CommandResult { stdout }
+  })
+}
+
+test "a bad change exits with 1 and prints no reports, and a bad option with 2" with scenarios {
+  with_tool(() => {
+    write_file("good.csv", "")
+    write_file("bad.csv", "add,sales,Aba,5\nremove,sales,Aba,4\n")
+    expect run_command("replay small.sql {each("bad.csv", "good.csv --opening bad.csv")}")
+      == CommandResult {
+        exit_code: 1,
+        stderr: "triggers: bad.csv:2: sales has no row ('Aba', 4) to remove\n",
+      }
+
+    expect run_command("replay small.sql good.csv --check-every 0").exit_code == 2
+  })
+}
+
+test "damaged changes are replayed or refused, and never mismatch" (position: u16, new_byte: u8?) {
+  var input = concat([example_opening, example_day])
+  index = Int(position) % input.size
+  if new_byte is some(byte) { input[index] = byte } else { input.truncate(index) }
+  var replay = Replay(parser.parse(example_reports.utf8_lossy()))
+  _ = day.play(edit replay, input.utf8_lossy(), 1, (_, _, _) => {}) catch Stopped(stopped) {
+    expect stopped.cause == :mistake
+    0
+  }
 }
 
 // Changes one byte of the example, or cuts it short there.

@@ -23,6 +23,13 @@ example=$(dirname "$0")/../example
 expect_exit 0 "$PROGRAM" compile "$example/reports.sql"
 expect_text out 'depot_volume.cartons[depot] += cartons'
 
+expect_exit 0 "$PROGRAM" replay "$example/reports.sql" "$example/day.csv" --opening "$example/opening.csv"
+expect_text out 'North West  1,786,500'
+
+# Without the opening rows, the old price isn't there to be removed.
+expect_exit 1 "$PROGRAM" replay "$example/reports.sql" "$example/day.csv"
+expect_text err "day.csv:10: products has no row ('noodles', 9800) to remove"
+
 expect_exit 2 "$PROGRAM" compile missing
 expect_text err 'no such file or folder'
 
