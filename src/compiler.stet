@@ -1,10 +1,10 @@
 // Turns reports into views, and into a trigger for each table that keeps those views up to date.
 import ./changes { Action }
-import ./definitions { Definitions }
+import ./definitions { Definitions, Report, Table }
 import ./delta
 import ./expression { Expression }
 import ./helpers
-import ./query { Query }
+import ./query { Query, same_tables }
 import ./statement { Lookup, Statement }
 import ./tally { Tally }
 
@@ -27,6 +27,32 @@ pub type Program {
   pub readonly reports: List<ReportViews>,
   pub readonly triggers: List<List<Update>>,
 }
+  claim only_update_dependents(@triggers, @views)
+
+spec fn only_update_dependents(triggers: [List<Update>], views: [Query]) -> Bool {
+  every table, trigger in triggers {
+    every update in trigger { depends_on(views, update.target, table) }
+  }
+}
+
+pub spec fn depends_on(views: [Query], view: Int, table: Int) -> Bool {
+  0 <= view < views.size and any source in views[view].sources { source.table == table }
+}
+
+// Whether all of `own` are views on just the tables that the report names.
+spec fn are_views_of(views: [Query], own: ReportViews, report: Report) -> Bool {
+  is_view_of(views, own.count, report)
+    and every view in own.sums { is_view_of(views, view, report) }
+}
+
+spec fn is_view_of(views: [Query], view: Int, report: Report) -> Bool {
+  0 <= view < views.size and same_tables(views[view].sources, report.sources)
+}
+
+pub spec fn Program.has_views_for(self, reports: [Report]) -> Bool {
+  @reports.size == reports.size
+    and every at, report in reports { are_views_of(@views, @reports[at], report) }
+}
 
 // The views that have been asked for so far. Reports share helpers, but never their own totals.
 type Views { queries: List<Query> = [], helpers: Map<Query, Int> = Map() }
@@ -44,6 +70,9 @@ fn Views.helper(edit self, definition: Query) -> Int {
 }
 
 fn compile_update(edit views: Views, target: Int, table: Int, width: Int) -> Update {
+  claim result.target == target
+  claim views.queries.starts_with((old views).queries)
+
   var on_add = Tally<Statement>(), on_remove = Tally<Statement>()
   for change in delta.derive(views.queries[target], table, width) {
     for term in change.rest.terms {
@@ -63,19 +92,29 @@ fn compile_update(edit views: Views, target: Int, table: Int, width: Int) -> Upd
   Update { target, on_add, on_remove }
 }
 
-pub fn compile(defined: Definitions) -> Program {
-  var views = Views {}, reports = List<ReportViews>()
-  for report in defined.reports {
-    count = views.add(query.of_report(report, Expression.literal(:number(1))))
-    sums = report.sums.map(summed => views.add(query.of_report(report, summed)))
-    reports.push(ReportViews { count, sums })
+fn Views.add_report(edit self, report: Report) -> ReportViews {
+  claim @queries.starts_with(old @queries) and are_views_of(@queries, result, report)
+
+  count = @add(query.of_report(report, Expression.literal(:number(1))))
+  var sums = List<Int>()
+  for summed in report.sums {
+    invariant @queries.starts_with(old @queries)
+    invariant are_views_of(@queries, ReportViews { count, sums }, report)
+
+    sums.push(@add(query.of_report(report, summed)))
   }
 
+  ReportViews { count, sums }
+}
+
+fn compile_triggers(edit views: Views, tables: [Table]) -> List<List<Update>> {
+  claim views.queries.starts_with((old views).queries)
+    and only_update_dependents(result, views.queries)
+
   // The list of views grows as this goes. It ends, since a helper has fewer sources than its user.
-  first_helper = views.queries.size
-  var triggers = List.filled(defined.tables.size, List<Update>()), target = 0
+  var triggers = List.filled(tables.size, List<Update>()), target = 0
   while target < views.queries.size {
-    for table, definition in defined.tables {
+    for table, definition in tables {
       if not views.queries[target].mentions(table) { continue }
       triggers[table].push(compile_update(edit views, target, table, definition.columns.size))
     }
@@ -89,5 +128,23 @@ pub fn compile(defined: Definitions) -> Program {
     trigger.sort_by(update => -views.queries[update.target].sources.size)
   }
 
+  triggers
+}
+
+pub fn compile(defined: Definitions) -> Program {
+  claim result.has_views_for(defined.reports)
+
+  var views = Views {}, reports = List<ReportViews>()
+  for done, report in defined.reports {
+    invariant reports.size == done
+    invariant every at in 0..done {
+      are_views_of(views.queries, reports[at], defined.reports[at])
+    }
+
+    reports.push(views.add_report(report))
+  }
+
+  first_helper = views.queries.size
+  triggers = compile_triggers(edit views, defined.tables)
   Program { views: views.queries, first_helper, reports, triggers }
 }

@@ -1,7 +1,7 @@
 // Runs the update routines. It sees each changed row once, and has no tables to read.
 import big { Integer }
 import ./changes { Change }
-import ./compiler { Program, Update }
+import ./compiler { Program, Update, depends_on }
 import ./expression { Row, pick }
 import ./groups { Group, Groups }
 import ./statement { Statement }
@@ -89,6 +89,12 @@ fn amounts_to_add(totals: [Totals], update: Update, change: Change) -> Tally<Row
 // A row that's removed has to be in its table, which the engine can't tell. Returns an Adjustment
 // for each view that it worked on, even if that came to nothing.
 pub fn Engine.apply(edit self, change: Change) -> List<Adjustment> {
+  // No work is done on a view that doesn't depend on the table, and its totals stay as they were.
+  claim every adjustment in result { depends_on(@program.views, adjustment.view, change.table) }
+  claim every view, before in old @totals {
+    depends_on(@program.views, view, change.table) or identical(@totals[view], before)
+  }
+
   var adjustments = List<Adjustment>()
   for update in @program.triggers[change.table] {
     added = amounts_to_add(@totals, update, change)
@@ -101,6 +107,10 @@ pub fn Engine.apply(edit self, change: Change) -> List<Adjustment> {
 
 // A group exists while its count is stored, whatever its sums come to.
 pub fn Engine.groups(self, report: Int) -> Groups {
+  claim every key: Row {
+    result.has(key) == (@totals[@program.reports[report].count].tally.amount(key) != 0)
+  }
+
   views = @program.reports[report]
   var groups: Groups = Map()
   for key, count in @totals[views.count].tally.amounts {

@@ -17,6 +17,10 @@ pub data Query {
 
 pub fn Query.mentions(self, table: Int) -> Bool { @sources.any(source => source.table == table) }
 
+pub spec fn same_tables(left: [Source], right: [Source]) -> Bool {
+  left.size == right.size and every at in 0..left.size { left[at].table == right[at].table }
+}
+
 // Returns each variable once, in the order that the sources first have them.
 pub fn variables_of(sources: [Source]) -> List<Int> {
   Set.of(sources.flat_map(source => source.variables)).keys()
@@ -42,6 +46,8 @@ pub fn Query.renamed(self, renaming: Renaming) -> Query {
 
 // Returns the query for one of a report's totals. A count is the sum of the number 1.
 pub fn of_report(report: Report, summed: Expression) -> Query {
+  claim same_tables(result.sources, report.sources)
+
   // Columns that the report equates all get the lowest of their variables.
   var renaming = Map.of(variables_of(report.sources), variable => (variable, variable))
   for condition in report.conditions {

@@ -12,6 +12,7 @@ pub type Replay {
   pub readonly engine: Engine,
   database: Database,
 }
+  claim @engine.program.has_views_for(@defined.reports)
 
 pub data Mismatch { report: Int, maintained: Groups, recalculated: Groups }
 
@@ -23,6 +24,18 @@ pub fn Replay.new(take defined: Definitions) -> Replay {
 
 pub fn Replay.apply(edit self, change: Change) -> List<Adjustment> {
   claim if fails { identical(self, old self) }
+
+  // No work is done on the totals of a report that doesn't name the changed table.
+  claim if succeeds {
+    every at, report in @defined.reports {
+      own = @engine.program.reports[at]
+      if every source in report.sources { source.table != change.table } {
+        every adjustment in result {
+          adjustment.view != own.count and not own.sums.has(adjustment.view)
+        }
+      }
+    }
+  }
 
   @database.apply(change)
   @engine.apply(change)
