@@ -15,6 +15,8 @@ pub type Cause = mistake | mismatch
 pub data Stopped { line: Int, cause: Cause, message: Text }
 
 fn check(replay: Replay, line: Int) {
+  claim if succeeds { replay.matches_recalculation() }
+
   replay.check() catch Mismatch(mismatch) {
     message = display.mismatch_text(replay.defined.reports[mismatch.report], mismatch)
     fail Stopped { line, cause: :mismatch, message }
@@ -43,8 +45,13 @@ pub fn play<E>(
   interval: Interval?,
   watch: fn(Int, Change, [Adjustment]) fails E,
 ) -> Int {
+  claim if succeeds { replay.matches_recalculation() }
+  claim if succeeds and interval == 1 { check.calls.size >= result }
+
   var rows = csv.reader(source, ','), count = 0, line = 1, is_checked = false
   while next_change(edit rows, replay) is some(change) {
+    invariant if is_checked { replay.matches_recalculation() }
+
     line = rows.line
     adjustments = replay.apply(change) catch MissingRow(_) {
       table = replay.defined.tables[change.table].name

@@ -41,11 +41,13 @@ pub fn Replay.apply(edit self, change: Change) -> List<Adjustment> {
   @engine.apply(change)
 }
 
+pub spec fn Replay.matches_recalculation(self) -> Bool {
+  every at, report in @defined.reports { @engine.groups(at) == recalculate(report, @database) }
+}
+
 // Compares every report with a full recalculation, including those that shouldn't have changed.
 pub fn Replay.check(self) {
-  claim if succeeds {
-    every at, report in @defined.reports { @engine.groups(at) == recalculate(report, @database) }
-  }
+  claim if succeeds { @matches_recalculation() }
 
   for at, report in @defined.reports {
     maintained = @engine.groups(at)
