@@ -6,6 +6,10 @@ import ./tally { Tally }
 // The keys that have a total, by their values at `positions`.
 type Index { positions: List<Int>, keys: Map<Row, Set<Row>> }
 
+spec fn Index.has(self, part: Row, key: Row) -> Bool {
+  @keys.get(part) is some(keys) and keys.has(key)
+}
+
 fn Index.add(edit self, key: Row) { @keys.get_or_insert(pick(key, @positions), Set()).add(key) }
 
 fn Index.remove(edit self, key: Row) {
@@ -16,6 +20,12 @@ fn Index.remove(edit self, key: Row) {
 }
 
 pub type Totals { pub readonly tally: Tally<Row>, indexes: List<Index> }
+  // No index misses a total, and none has a key whose total is gone.
+  claim every index in @indexes {
+    every part: Row, key: Row {
+      index.has(part, key) == (@tally.amounts.has(key) and part == pick(key, index.positions))
+    }
+  }
 
 // Each of `indexed` is a list of positions that `each_match` may be given.
 pub fn Totals.new(indexed: [List<Int>]) -> Totals {
