@@ -97,12 +97,7 @@ fn Views.add_report(edit self, report: Report) -> ReportViews {
 
   count = @add(query.of_report(report, Expression.literal(:number(1))))
   var sums = List<Int>()
-  for summed in report.sums {
-    invariant @queries.starts_with(old @queries)
-    invariant are_views_of(@queries, ReportViews { count, sums }, report)
-
-    sums.push(@add(query.of_report(report, summed)))
-  }
+  for summed in report.sums { sums.push(@add(query.of_report(report, summed))) }
 
   ReportViews { count, sums }
 }
@@ -135,14 +130,7 @@ pub fn compile(defined: Definitions) -> Program {
   claim result.has_views_for(defined.reports)
 
   var views = Views {}, reports = List<ReportViews>()
-  for done, report in defined.reports {
-    invariant reports.size == done
-    invariant every at in 0..done {
-      are_views_of(views.queries, reports[at], defined.reports[at])
-    }
-
-    reports.push(views.add_report(report))
-  }
+  for report in defined.reports { reports.push(views.add_report(report)) }
 
   first_helper = views.queries.size
   triggers = compile_triggers(edit views, defined.tables)

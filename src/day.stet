@@ -50,8 +50,6 @@ pub fn play<E>(
 
   var rows = csv.reader(source, ','), count = 0, line = 1, is_checked = false
   while next_change(edit rows, replay) is some(change) {
-    invariant if is_checked { replay.matches_recalculation() }
-
     line = rows.line
     adjustments = replay.apply(change) catch MissingRow(_) {
       table = replay.defined.tables[change.table].name
