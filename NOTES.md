@@ -18,3 +18,19 @@ SPEC.md is a brief, so these were decided here. The owner may want them otherwis
 4. Totals are exact whole numbers. They never round, wrap or overflow.
 5. A change that's refused alters nothing.
 6. A replay never says that the reports matched unless they were compared and did.
+
+## Other rules
+- Names and keywords match in any case, and are printed in lower case. Text values are compared
+  exactly, byte by byte, and spaces in a cell are part of it.
+- A table has to be defined before a report uses it. SQL keywords, such as `order` and `left`, can't
+  be names. `INT` and `BIGINT` mean `INTEGER`, and `!=` means `<>`.
+- A report's columns need different names. Without `AS`, a total is named `count` or `sum`.
+- Parentheses and `NOT` can nest about 200 deep.
+- Groups are printed in the order of their `GROUP BY` values.
+- A report that doesn't show `COUNT(*)` still keeps one, which the routines call `#rows`.
+- Reports share a helper when they need the same one. A helper joins at most four tables, and for
+  more, the routine joins smaller helpers by their indexes.
+- A file of changes is UTF-8 and has no header. Blank lines, and empty cells after a row's last
+  column, are ignored, since spreadsheets write them.
+- The opening rows are checked once, when they're all loaded, and aren't traced or counted as changes.
+- After a mistake or a mismatch, no reports are printed.
