@@ -28,6 +28,9 @@ SPEC.md is a brief, so these were decided here. The owner may want them otherwis
 - Parentheses and `NOT` can nest about 200 deep.
 - Groups are printed in the order of their `GROUP BY` values.
 - A report that doesn't show `COUNT(*)` still keeps one, which the routines call `#rows`.
+  One that shows it twice keeps it once, under the last of its names.
+- In a printed condition, a character that isn't safe to show is given by its code, as in
+  `'a' || char(9) || 'b'`. A column called `_` is `_2` in what a total holds.
 - Reports share a helper when they need the same one. A helper joins at most four tables, and for
   more, the routine joins smaller helpers by their indexes.
 - A file of changes is UTF-8 and has no header. Blank lines, and empty cells after a row's last

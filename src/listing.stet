@@ -10,10 +10,11 @@ import ./statement { Statement }
 // A different name for each variable.
 type Names = Map<Int, Text>
 
+// A column may be called _, but in a definition that stands for a column that doesn't matter.
 fn add_name(edit names: Names, variable: Int, wanted: Str) {
   if names.has(variable) { return }
   var name = copy wanted, number = 1
-  while names.any((_, taken) => taken == name) {
+  while name == "_" or names.any((_, taken) => taken == name) {
     number += 1
     name = "{wanted}{number}"
   }

@@ -83,3 +83,8 @@ test "a loop variable never takes the name of one of the row's columns" {
   )
   expect listing.contains("  for n2 in t_1[n2]:\n    if n < n2:\n      r.count[] += t_1[n2]\n")
 }
+
+test "a column called _ isn't mistaken for one that doesn't matter" {
+  listing = listing_of("create table t (_ int, n int); create view r as select sum(_) from t")
+  expect listing.contains("  r.sum[] = sum(_2)\n    over t(_2, _)\n")
+}

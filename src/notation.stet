@@ -11,6 +11,24 @@ pub fn of_value(value: Value) -> Text {
 
 pub fn of_values(values: [Value]) -> Text { values.map(value => of_value(value)).join(", ") }
 
+// A routine has to say just which text it tests for, so a character that isn't safe to print is
+// given by its code, as in 'a' || char(9) || 'b'.
+fn of_exact_text(text: Str) -> Text {
+  var pieces = List<Text>(), plain = ""
+  for character in text.chars {
+    if printf.replace_control_chars("{character}") == "{character}" {
+      plain.push_char(character)
+      continue
+    }
+
+    if not plain.is_empty() { pieces.push(of_value(:text(replace(edit plain, "")))) }
+    pieces.push("char({Int(character)})")
+  }
+
+  if not plain.is_empty() or pieces.is_empty() { pieces.push(of_value(:text(plain))) }
+  pieces.join(" || ")
+}
+
 // Puts parentheses around a sum, and around anything whose minus sign could meet another.
 fn of_operand(expression: Expression, names: Map<Int, Text>) -> Text {
   text = of_expression(expression, names)
@@ -20,6 +38,7 @@ fn of_operand(expression: Expression, names: Map<Int, Text>) -> Text {
 fn of_expression(expression: Expression, names: Map<Int, Text>) -> Text {
   match expression {
     :variable(variable) => names[variable]
+    :literal(:text(text)) => of_exact_text(text)
     :literal(value) => of_value(value)
     :negated(inner) => "-{of_operand(inner, names)}"
     :product(factors) => factors.map(factor => of_operand(factor, names)).join(" * ")

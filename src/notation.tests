@@ -20,3 +20,8 @@ test "a condition is written back with the parentheses that it needs" {
 test "text can't send codes to the terminal" {
   expect of_values([:text("a\u{1b}[2J\n"), :number(-1)]) == "'a\u{fffd}[2J\u{fffd}', -1"
 }
+
+test "a condition gives the codes of the characters that it can't show" {
+  expect rewritten("s = 'it''s\t\u{1b}[2J\n' or s = ''")
+    == "(s = 'it''s' || char(9) || char(27) || '[2J' || char(10) or s = '')"
+}
