@@ -61,12 +61,11 @@ fn play_file(
 }
 
 fn run_replay(
-  reports: cli.File,
+  take replay: Replay,
   changes: cli.File,
   options: Options,
   print: fn([u8]) fails io.Error,
 ) {
-  var replay = Replay(read_definitions(reports))
   if options.opening is some(opening) { _ = play_file(edit replay, opening, none, false, print) }
   count = play_file(edit replay, changes, options.check_every, options.trace, print)
   for at, report in replay.defined.reports {
@@ -84,13 +83,14 @@ fn run_replay(
   )
 }
 
-fn run(command: Command, print: fn([u8]) fails io.Error) {
+fn run(command: Command, start: fn(Definitions) -> Replay, print: fn([u8]) fails io.Error) {
   match command {
     :compile(reports) => {
       defined = read_definitions(reports)
       print(listing.text_of(defined, compiler.compile(defined)))
     }
-    :replay(reports, changes, options) => run_replay(reports, changes, options, print)
+    :replay(reports, changes, options) =>
+      run_replay(start(read_definitions(reports)), changes, options, print)
   }
 }
 
@@ -98,9 +98,10 @@ fn report_error(exit_code: u8, message: Str) -> u8 {
   io.report(exit_code, "triggers: {system.unquoted_line(message)}")
 }
 
-fn main() -> u8 {
+// `start` sets up a replay. A test passes one with wrong totals, which no input can bring about.
+fn run_command_line(start: fn(Definitions) -> Replay) -> u8 {
   command = cli.read<Command>("triggers") catch e { return cli.report(e) }
-  io.with_stdout(print => run(command, print)) catch e {
+  io.with_stdout(print => run(command, start, print)) catch e {
     return match e {
       Problem(problem) => {
         report_error(
@@ -114,3 +115,5 @@ fn main() -> u8 {
 
   0
 }
+
+fn main() -> u8 { run_command_line(defined => Replay(defined)) }

@@ -106,6 +106,27 @@ test "a bad change exits with 1 and prints no reports, and a bad option with 2" 
   })
 }
 
+fn faulty_main() -> u8 {
+  run_command_line(defined => replay.with_stray_row(defined, [:text("Aba"), :number(7)]))
+}
+
+test "a mismatch exits with 3, names its line and prints no reports" with scenarios {
+  (arguments, place, count, cartons) = each(
+    ("day.csv", "day.csv:1", 1, 5),
+    ("day.csv --check-every 2", "day.csv:2", 2, 6),
+    ("day.csv --check-every 9", "day.csv:3", 3, 8),
+    ("empty.csv --opening day.csv", "day.csv:3", 3, 8),
+  )
+
+  scenarios.run(faulty_main, autostart: false, files: [("small.sql", small_reports)], () => {
+    write_file("day.csv", "add,sales,Aba,5\nadd,sales,Aba,1\nadd,sales,Aba,2\n")
+    write_file("empty.csv", "")
+    stderr = "triggers: {place}: by_depot['Aba'] has count {count + 1} and sums [{cartons + 7}], "
+      + "but a full recalculation gives count {count} and sums [{cartons}]\n"
+    expect run_command("replay small.sql {arguments}") == CommandResult { exit_code: 3, stderr }
+  })
+}
+
 test "damaged changes are replayed or refused, and never mismatch" (position: u16, new_byte: u8?) {
   var input = concat([example_opening, example_day])
   index = Int(position) % input.size

@@ -1,10 +1,18 @@
 import ./day
+import ./expression
 import ./parser
 
 const add_one = Change { action: :add, table: 0, row: [:number(1)] }
 
 fn new_replay() -> Replay {
   Replay(parser.parse("create table t (n int); create view r as select sum(n) from t"))
+}
+
+// Returns a replay whose totals count a row that its tables don't have.
+pub fn with_stray_row(defined: Definitions, row: expression.Row) -> Replay {
+  var replay = Replay(defined)
+  _ = replay.engine.apply(Change { action: :add, table: 0, row })
+  replay
 }
 
 test "the removal of a row that isn't there leaves the totals alone" {
