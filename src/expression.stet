@@ -1,5 +1,7 @@
 // The values in a row, and the arithmetic and conditions that a report applies to them.
 import big { Integer }
+import ./arithmetic { all_true, exact, is_true, number_in, product_of, read_by, tested_by, text_in }
+import ./bindings { Bindings, of_row }
 
 pub type Value = number(Int) | text(Text)
 
@@ -28,7 +30,11 @@ pub type Condition =
   | all_of(List<Condition>)
   | any_of(List<Condition>)
 
-pub fn pick(row: [Value], positions: [Int]) -> Row { positions.map(position => row[position]) }
+pub fn pick(row: [Value], positions: [Int]) -> Row {
+  claim result == of_row(row).values(positions)
+
+  positions.map(position => row[position])
+}
 
 // Returns -1, 0 or 1. Text is ordered by its bytes.
 pub fn Value.compare(self, other: Value) -> Int {
@@ -41,11 +47,15 @@ pub fn Value.compare(self, other: Value) -> Int {
 
 // The parser only allows arithmetic on numbers.
 pub fn Value.amount(self) -> Integer {
+  claim self is :number(_) and result.value() == number_in(self)
+
   :number(number) = self else panic("arithmetic on text")
   Integer.from_int(number)
 }
 
 pub fn Expression.amount(self, row: [Value]) -> Integer {
+  claim result.value() == exact(self, of_row(row)) and text_in(self, of_row(row)) is none
+
   match self {
     :variable(variable) => row[variable].amount()
     :literal(value) => value.amount()
@@ -94,6 +104,8 @@ table opposite_of(comparison: Comparison) -> Comparison {
 }
 
 pub fn Condition.holds(self, row: [Value]) -> Bool {
+  claim result == is_true(self, of_row(row))
+
   match self {
     :compare(comparison, left, right) => {
       if left.plain_value(row) is some(first) and right.plain_value(row) is some(second) {
@@ -108,6 +120,8 @@ pub fn Condition.holds(self, row: [Value]) -> Bool {
 }
 
 pub fn Condition.opposite(self) -> Condition {
+  claim every values: Bindings { is_true(result, values) == not is_true(self, values) }
+
   match self {
     :compare(comparison, left, right) => :compare(opposite_of(comparison), left, right)
     :all_of(parts) => :any_of(parts.map(part => part.opposite()))
@@ -117,15 +131,25 @@ pub fn Condition.opposite(self) -> Condition {
 
 // Splits a condition at its ANDs.
 pub fn Condition.conjuncts(self) -> List<Condition> {
+  claim every values: Bindings { all_true(result, values) == is_true(self, values) }
+
   if self is :all_of(parts) { parts.flat_map(part => part.conjuncts()) } else { [self] }
 }
 
 // Returns the two variables of a condition such as `a = b`, which is what joins two tables.
 pub fn Condition.equated(self) -> (Int, Int)? {
+  claim if result is some((left, right)) {
+    every values: Bindings {
+      is_true(self, values) == (values.value(left) == values.value(right))
+    }
+  }
+
   if self is :compare(:equal, :variable(left), :variable(right)) { (left, right) } else { none }
 }
 
 fn Expression.variables(self) -> List<Int> {
+  claim result == read_by(self)
+
   match self {
     :variable(variable) => [variable]
     :literal(_) => []
@@ -135,6 +159,8 @@ fn Expression.variables(self) -> List<Int> {
 }
 
 pub fn Condition.variables(self) -> List<Int> {
+  claim result == tested_by(self)
+
   match self {
     :compare(_, left, right) => left.variables() + right.variables()
     :all_of(parts) | :any_of(parts) => parts.flat_map(part => part.variables())
@@ -144,36 +170,112 @@ pub fn Condition.variables(self) -> List<Int> {
 // The new number for each variable.
 pub type Renaming = Map<Int, Int>
 
+pub spec fn is_renamed(variables: [Int], renamed: [Int], renaming: Renaming) -> Bool {
+  renamed.size == variables.size
+    and every at, variable in variables { renaming.get(variable) == renamed[at] }
+}
+
 // Numbers these different variables in order, from 0.
 pub fn numbering(variables: [Int]) -> Renaming {
   Map.of_pairs(List.filled_by(variables.size, at => (variables[at], at)))
 }
 
 pub fn rename_all(variables: [Int], renaming: Renaming) -> List<Int> {
+  claim is_renamed(variables, result, renaming)
+
   variables.map(variable => renaming[variable])
 }
 
 fn Expression.renamed(self, renaming: Renaming) -> Expression {
+  claim is_renamed(read_by(self), read_by(result), renaming)
+  claim every values: Bindings {
+    exact(result, values) == exact(self, values.before_renaming(renaming))
+      and text_in(result, values) == text_in(self, values.before_renaming(renaming))
+  }
+
   match self {
     :variable(variable) => :variable(renaming[variable])
     :literal(_) => self
     :negated(inner) => :negated(inner.renamed(renaming))
-    :sum(terms) => :sum(terms.map(term => term.renamed(renaming)))
-    :product(factors) => :product(factors.map(factor => factor.renamed(renaming)))
+    :sum(terms) => :sum(rename_expressions(terms, renaming))
+    :product(factors) => :product(rename_expressions(factors, renaming))
   }
 }
 
+fn rename_expressions(parts: [Expression], renaming: Renaming) -> List<Expression> {
+  claim is_renamed(
+    parts.flat_map(part => read_by(part)),
+    result.flat_map(part => read_by(part)),
+    renaming,
+  )
+  claim result.size == parts.size
+  claim every values: Bindings {
+    every at, part in parts {
+      exact(result[at], values) == exact(part, values.before_renaming(renaming))
+    }
+  }
+
+  var renamed = List<Expression>()
+  for at, part in parts {
+    invariant is_renamed(
+      parts[..at].flat_map(done => read_by(done)),
+      renamed.flat_map(done => read_by(done)),
+      renaming,
+    )
+
+    renamed.push(part.renamed(renaming))
+  }
+
+  renamed
+}
+
 pub fn Condition.renamed(self, renaming: Renaming) -> Condition {
+  claim is_renamed(tested_by(self), tested_by(result), renaming)
+  claim every values: Bindings {
+    is_true(result, values) == is_true(self, values.before_renaming(renaming))
+  }
+
   match self {
     :compare(comparison, left, right) =>
       :compare(comparison, left.renamed(renaming), right.renamed(renaming))
-    :all_of(parts) => :all_of(parts.map(part => part.renamed(renaming)))
-    :any_of(parts) => :any_of(parts.map(part => part.renamed(renaming)))
+    :all_of(parts) => :all_of(rename_conditions(parts, renaming))
+    :any_of(parts) => :any_of(rename_conditions(parts, renaming))
   }
+}
+
+pub fn rename_conditions(parts: [Condition], renaming: Renaming) -> List<Condition> {
+  claim is_renamed(
+    parts.flat_map(part => tested_by(part)),
+    result.flat_map(part => tested_by(part)),
+    renaming,
+  )
+  claim result.size == parts.size
+  claim every values: Bindings {
+    every at, part in parts {
+      is_true(result[at], values) == is_true(part, values.before_renaming(renaming))
+    }
+  }
+
+  var renamed = List<Condition>()
+  for at, part in parts {
+    invariant is_renamed(
+      parts[..at].flat_map(done => tested_by(done)),
+      renamed.flat_map(done => tested_by(done)),
+      renaming,
+    )
+
+    renamed.push(part.renamed(renaming))
+  }
+
+  renamed
 }
 
 // Returns the answer if it plainly doesn't depend on the row, as for `a < a`.
 pub fn Condition.fixed_answer(self) -> Bool? {
+  claim if result is some(answer) {
+    every values: Bindings { is_true(self, values) == answer }
+  }
+
   if self is :compare(comparison, left, right) and left == right {
     comparison.accepts(0)
   } else {

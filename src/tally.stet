@@ -10,9 +10,50 @@ pub spec fn Tally.amount<K: Key + Copy>(self, key: K) -> Int {
   if @amounts.get(key) is some(amount) { amount.value() } else { 0 }
 }
 
+// Whether this is `before` with `change` added at one key.
+pub spec fn Tally.follows<K: Key + Copy>(self, before: Tally<K>, key: K, change: Int) -> Bool {
+  entries = before.amounts.entry_list()
+  @amount(key) == before.amount(key) + change
+    and if @amounts.get(key) is some(total) {
+      identical(@amounts.entry_list(), map_with_entry(entries, key, total))
+    } else {
+      identical(@amounts.entry_list(), map_without_key(entries, key))
+    }
+}
+
+// A sum of the keys' values, each times its amount, then gains just that key's term.
+pub proof fn one_more_term<K: Key + Copy>(
+  before: Tally<K>,
+  after: Tally<K>,
+  key: K,
+  change: Int,
+  value: fn(K) -> Int,
+) {
+  require after.follows(before, key, change)
+  claim after.amounts.entry_list().sum(entry => entry.value.value() * value(entry.key))
+    == before.amounts.entry_list().sum(entry => entry.value.value() * value(entry.key))
+      + change * value(key)
+
+  if after.amounts.get(key) is some(total) {
+    map_sum_with(
+      before.amounts.entry_list(),
+      key,
+      total,
+      entry => entry.value.value() * value(entry.key),
+    )
+  } else {
+    map_sum_without(
+      before.amounts.entry_list(),
+      key,
+      entry => entry.value.value() * value(entry.key),
+    )
+  }
+}
+
 pub fn Tally.add<K: Key + Copy + Owned>(edit self, key: K, change: Integer) {
   claim @amount(key) == (old self).amount(key) + change.value()
   claim @amounts.has(key) == ((old self).amount(key) + change.value() != 0)
+  claim @follows(old self, key, change.value())
   claim every other: K {
     other == key or @amounts.get(other) == (old @amounts).get(other)
   }

@@ -1,0 +1,111 @@
+// For claims: what a report's arithmetic and conditions mean, in exact whole numbers.
+import ./bindings { Bindings }
+import ./expression { Comparison, Condition, Expression, Value }
+
+pub spec fn number_in(value: Value) -> Int {
+  if value is :number(number) { number } else { 0 }
+}
+
+pub spec fn product_of(numbers: [Int]) -> Int {
+  if numbers.size == 0 { return 1 }
+  product_of(numbers[..numbers.size - 1]) * numbers[numbers.size - 1]
+}
+
+pub spec fn exact(expression: Expression, values: Bindings) -> Int {
+  match expression {
+    :variable(variable) => number_in(values.value(variable))
+    :literal(value) => number_in(value)
+    :negated(inner) => -exact(inner, values)
+    :sum(terms) => terms.sum(term => exact(term, values))
+    :product(factors) => product_of(factors.map(factor => exact(factor, values)))
+  }
+}
+
+pub spec fn text_in(expression: Expression, values: Bindings) -> Text? {
+  match expression {
+    :variable(variable) => if values.value(variable) is :text(text) { text } else { none }
+    :literal(:text(text)) => text
+    else => none
+  }
+}
+
+// The parser refuses to compare a number with text, so it doesn't matter which comes first.
+pub spec fn is_less(left: Expression, right: Expression, values: Bindings) -> Bool {
+  match (text_in(left, values), text_in(right, values)) {
+    (none, none) => exact(left, values) < exact(right, values)
+    (some(first), some(second)) => first < second
+    (first, _) => first is none
+  }
+}
+
+pub spec fn compares(comparison: Comparison, less: Bool, greater: Bool) -> Bool {
+  match comparison {
+    :equal => not less and not greater
+    :not_equal => less or greater
+    :less => less
+    :at_most => not greater
+    :greater => greater
+    :at_least => not less
+  }
+}
+
+pub spec fn is_true(condition: Condition, values: Bindings) -> Bool {
+  match condition {
+    :compare(comparison, left, right) =>
+      compares(comparison, is_less(left, right, values), is_less(right, left, values))
+    :all_of(parts) => every part in parts { is_true(part, values) }
+    :any_of(parts) => any part in parts { is_true(part, values) }
+  }
+}
+
+pub spec fn all_true(conditions: [Condition], values: Bindings) -> Bool {
+  every condition in conditions { is_true(condition, values) }
+}
+
+pub spec fn read_by(expression: Expression) -> [Int] {
+  match expression {
+    :variable(variable) => [variable]
+    :literal(_) => []
+    :negated(inner) => read_by(inner)
+    :sum(parts) | :product(parts) => parts.flat_map(part => read_by(part))
+  }
+}
+
+pub spec fn tested_by(condition: Condition) -> [Int] {
+  match condition {
+    :compare(_, left, right) => read_by(left) + read_by(right)
+    :all_of(parts) | :any_of(parts) => parts.flat_map(part => tested_by(part))
+  }
+}
+
+pub proof fn only_reads_its_variables(expression: Expression, a: Bindings, b: Bindings) {
+  require a.same_on(b, read_by(expression))
+  claim exact(expression, a) == exact(expression, b)
+  claim text_in(expression, a) == text_in(expression, b)
+
+  match expression {
+    :negated(inner) => only_reads_its_variables(inner, a, b)
+    :sum(parts) | :product(parts) => {
+      prove every part in parts { exact(part, a) == exact(part, b) } by {
+        only_reads_its_variables(part, a, b)
+      }
+    }
+    else => {}
+  }
+}
+
+pub proof fn only_tests_its_variables(condition: Condition, a: Bindings, b: Bindings) {
+  require a.same_on(b, tested_by(condition))
+  claim is_true(condition, a) == is_true(condition, b)
+
+  if condition is :compare(_, left, right) {
+    only_reads_its_variables(left, a, b)
+    only_reads_its_variables(right, a, b)
+  }
+
+  if condition is :all_of(parts) | :any_of(parts) {
+    prove every part in parts { is_true(part, a) == is_true(part, b) } by {
+      only_tests_its_variables(part, a, b)
+    }
+  }
+}
