@@ -23,8 +23,15 @@ pub spec fn Bindings.value(self, variable: Int) -> Value {
   pair.value
 }
 
-pub spec fn Bindings.agree(self) -> Bool {
-  every pair in @pairs { @value(pair.variable) == pair.value }
+// Whether each variable of `bound` has the value that's listed for it there.
+pub spec fn Bindings.meets(self, bound: Bindings) -> Bool {
+  every pair in bound.pairs { @value(pair.variable) == pair.value }
+}
+
+pub spec fn Bindings.agree(self) -> Bool { @meets(self) }
+
+pub spec fn Bindings.has_all(self, other: Bindings) -> Bool {
+  every pair in other.pairs { @pairs.has(pair) }
 }
 
 pub spec fn Bindings.values(self, variables: [Int]) -> [Value] {

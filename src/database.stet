@@ -1,7 +1,8 @@
 // The rows of every table. The routines never read them. They're kept to refuse the removal of a
 // row that isn't there, and for the full recalculation.
 import ./changes { Change }
-import ./expression { Row }
+import ./expression { Row, Value }
+import ./joins { Counted, Tables, copies_of }
 
 pub type Copies = Int where it > 0
 
@@ -10,10 +11,24 @@ pub type Database { pub readonly tables: List<Map<Row, Copies>> }
 pub data MissingRow {}
 
 pub fn Database.new(table_count: Size) -> Database {
+  claim result.tables.size == table_count and every rows in result.tables { rows.is_empty() }
+
   Database { tables: List.filled(table_count, Map<Row, Copies>()) }
 }
 
 pub fn Database.copies(self, table: Int, row: Row) -> Int { @tables[table].get(row) else 0 }
+
+pub spec fn counted(rows: Map<Row, Copies>) -> [Counted] {
+  rows.entry_list().map(entry => Counted { row: entry.key, copies: entry.value })
+}
+
+pub spec fn Database.contents(self) -> Tables {
+  Tables { lists: @tables.map(rows => counted(rows)) }
+}
+
+proof fn copies_are_counted(rows: Map<Row, Copies>, row: [Value]) {
+  claim copies_of(counted(rows), row) == (rows.get(row) else 0)
+}
 
 pub fn Database.apply(edit self, change: Change) {
   require 0 <= change.table < @tables.size
@@ -27,10 +42,30 @@ pub fn Database.apply(edit self, change: Change) {
       == (old self).copies(change.table, change.row) + change.action.sign
   }
 
+  // Every other row, and every other table, is left alone.
+  claim every table, before in old @tables {
+    every row: Row {
+      (table == change.table and row == change.row) or @tables[table].get(row) == before.get(row)
+    }
+  }
+
+  claim if succeeds {
+    @contents().follow((old self).contents(), change.table, change.row, change.action.sign)
+  }
+
   copies = @copies(change.table, change.row) + change.action.sign
   if copies < 0 { fail MissingRow {} }
   edit rows = @tables[change.table]
   if copies == 0 { rows.swap_remove(change.row) } else { rows[change.row] = copies }
+
+  spec before = (old @tables)[change.table]
+  spec expected = counted(before) + [Counted { row: change.row, copies: change.action.sign }]
+  prove every item in counted(rows) + expected {
+    copies_of(counted(rows), item.row) == copies_of(expected, item.row)
+  } by {
+    copies_are_counted(rows, item.row)
+    copies_are_counted(before, item.row)
+  }
 }
 
 test "a removal takes away one copy of a row" {
