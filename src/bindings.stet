@@ -69,6 +69,7 @@ pub spec fn of_row(row: [Value]) -> Bindings {
   claim every at, value in row { result.pairs[at] == Binding { variable: at, value } }
   claim every at, value in row { result.value(at) == value }
   claim result.agree()
+  claim every variable: Int { result.value(variable) == cell(row, variable) }
 
   bind(range_list(0, row.size), row)
 }

@@ -1,15 +1,22 @@
 // Works out a report from the tables' rows, by an ordinary join. This is what the maintained totals
 // are checked against, so it must use nothing of the compiler's.
 import big { Integer }
-import ./database { Database }
+import ./arithmetic { all_true, is_true, only_tests_its_variables, tested_by }
+import ./bindings { Bindings, bind, cell, of_row }
+import ./database { Copies, Database, counted }
 import ./definitions { Report, Source }
-import ./expression { Condition, Row, pick }
-import ./groups { Group, Groups }
+import ./expression { Condition, Row, Value, pick }
+import ./groups { Group, Groups, are_fresh, fresh, goal_of }
+import ./joins { Goal, Tables, has_variable, share, total }
 
-// One source's part in the join. `candidates` has the positions of its rows, by the values that the
-// earlier sources' `probe` variables need to have. `conditions` are those that it completes.
+part proofs/recalculation
+
+// One source's part in the join. `candidates` has the positions of its rows, by their values in
+// `columns`, which have to equal the earlier sources' `probe` variables. `conditions` are those
+// that it completes.
 type Stage {
   source: Source,
+  columns: List<Int>,
   probe: List<Int>,
   candidates: Map<Row, List<Int>>,
   conditions: List<Condition>,
@@ -17,6 +24,10 @@ type Stage {
 
 // Returns each column of `source` that has to equal a known variable, with that variable.
 fn links(report: Report, source: Source, known: Set<Int>) -> List<(Int, Int)> {
+  claim every link in result {
+    known.has(link.1) and is_link(report, source, link.0, link.1)
+  }
+
   var found = List<(Int, Int)>()
   for condition in report.conditions {
     (left, right) = condition.equated() else continue
@@ -27,60 +38,156 @@ fn links(report: Report, source: Source, known: Set<Int>) -> List<(Int, Int)> {
   found
 }
 
+fn positions_by(rows: Map<Row, Copies>, columns: [Int]) -> Map<Row, List<Int>> {
+  claim lists_positions(result, rows, rows.size, columns)
+
+  var positions = Map<Row, List<Int>>()
+  for at in 0..rows.size {
+    invariant lists_positions(positions, rows, at, columns)
+
+    positions.get_or_insert(pick(rows.key_at(at), columns), []).push(at)
+  }
+
+  positions
+}
+
 fn plan(report: Report, database: Database) -> List<Stage> {
+  claim is_permutation(sources_of(result), report.sources)
+  claim every at, stage in result {
+    stage.suits(report, database) and stage.comes_after(result[..at])
+  }
+
+  claim every condition in report.conditions {
+    any stage in result { stage.conditions.has(condition) }
+  }
+
   var stages = List<Stage>(), known = Set<Int>()
   var sources = copy report.sources, waiting = copy report.conditions
   while not sources.is_empty() {
+    invariant is_permutation(sources_of(stages) + sources, report.sources)
+    invariant every variable: Int {
+      known.has(variable) == has_variable(sources_of(stages), variable)
+    }
+
+    invariant every at, stage in stages {
+      stage.suits(report, database) and stage.comes_after(stages[..at])
+    }
+
+    invariant every condition in waiting { report.conditions.has(condition) }
+    invariant every condition in report.conditions {
+      waiting.has(condition) or any stage in stages { stage.conditions.has(condition) }
+    }
+
     next = sources.find_where(source => not links(report, source, known).is_empty()) else 0
     source = sources.remove(next)
     linked = links(report, source, known)
     columns = linked.map(link => link.0)
-    var candidates = Map<Row, List<Int>>()
-    rows = database.tables[source.table]
-    for at in 0..rows.size {
-      candidates.get_or_insert(pick(rows.key_at(at), columns), []).push(at)
-    }
-
+    candidates = positions_by(database.tables[source.table], columns)
     known.extend(source.variables)
     conditions = waiting.filter(condition => condition.variables().all(v => known.has(v)))
     waiting.retain(condition => not conditions.has(condition))
-    stages.push(Stage { source, probe: linked.map(link => link.1), candidates, conditions })
+    stages.push(Stage {
+      source,
+      columns,
+      probe: linked.map(link => link.1),
+      candidates,
+      conditions,
+    })
   }
 
+  if not waiting.is_empty() { panic("a condition has a variable that no source has") }
   stages
 }
 
-// Adds to `groups` each way to complete `joined`, which so far stands for `copies` joined rows.
+// Adds `copies` of one joined row to its group.
+fn add_row(report: Report, joined: Row, copies: Integer, edit groups: Groups) {
+  proved require copies.value() > 0 and all_true(report.conditions, of_row(joined))
+  proved require are_sound(groups, report)
+  claim are_sound(groups, report)
+  claim every key: Row {
+    every which in 0..=report.sums.size {
+      total_in(groups, key, which)
+        == total_in(old groups, key, which)
+          + copies.value() * goal_of(report, which, key).amount(of_row(joined))
+    }
+  }
+
+  edit group =
+    groups.get_or_insert_by(pick(joined, report.group_by), () => Group.empty(report.sums.size))
+  group.count = group.count.add(copies)
+  for at, sum in report.sums {
+    group.sums[at] = group.sums[at].add(sum.amount(joined).mul(copies))
+  }
+}
+
+fn place(edit joined: Row, variables: [Int], row: Row) {
+  claim is_placed(old joined, joined, variables, row)
+
+  for column, variable in variables { joined[variable] = row[column] }
+}
+
+// Adds to `groups` each way to complete `joined`, which so far stands for `copies` joined rows. The
+// stages before `at` have put their rows in it.
 fn join(
   report: Report,
   database: Database,
   stages: [Stage],
+  at: Int,
   edit joined: Row,
   copies: Integer,
   edit groups: Groups,
 ) {
-  stage = stages.first() else {
-    edit group =
-      groups.get_or_insert_by(pick(joined, report.group_by), () => Group.empty(report.sums.size))
-    group.count = group.count.add(copies)
-    for at, sum in report.sums {
-      group.sums[at] = group.sums[at].add(sum.amount(joined).mul(copies))
+  proved require is_plan(stages, report, database, joined.size) and 0 <= at <= stages.size
+  proved require passes(stages[..at], settled(stages[..at], joined))
+  proved require copies.value() > 0 and are_sound(groups, report)
+  spec bound = settled(stages[..at], old joined)
+  claim joined.size == (old joined).size and settled(stages[..at], joined) == bound
+  claim are_sound(groups, report)
+  claim every key: Row {
+    every which in 0..=report.sums.size {
+      total_in(groups, key, which)
+        == total_in(old groups, key, which)
+          + copies.value() * total(
+            goal_of(report, which, key),
+            sources_of(stages[at..]),
+            database.contents(),
+            bound,
+          )
     }
+  }
 
-    return
+  stage = stages.get(at) else {
+    proof all_settled(report, database, stages, joined)
+    return add_row(report, joined, copies, edit groups)
   }
 
   rows = database.tables[stage.source.table]
+  proof only_candidates_count(report, database, stages, at, joined)
   candidates = stage.candidates.get(pick(joined, stage.probe)) else return
-  for at in candidates {
-    for column, value in rows.key_at(at) { joined[stage.source.variables[column]] = value }
+  for done, position in candidates {
+    invariant joined.size == (old joined).size and settled(stages[..at], joined) == bound
+    invariant are_sound(groups, report)
+    invariant every key: Row {
+      every which in 0..=report.sums.size {
+        total_in(groups, key, which)
+          == total_in(old groups, key, which)
+            + copies.value() * candidates[..done].sum(
+              each => share_at(goal_of(report, which, key), database, stages, at, bound, each)
+            )
+      }
+    }
+
+    spec before = joined
+    place(edit joined, stage.source.variables, rows.key_at(position))
+    proof one_more_stage(report, database, stages, at, before, joined, position)
     if stage.conditions.all(condition => condition.holds(joined)) {
       join(
         report,
         database,
-        stages[1..],
+        stages,
+        at + 1,
         edit joined,
-        copies.mul_int(rows.value_at(at)),
+        copies.mul_int(rows.value_at(position)),
         edit groups,
       )
     }
@@ -88,8 +195,37 @@ fn join(
 }
 
 pub fn recalculate(report: Report, database: Database) -> Groups {
-  var joined: Row = List.filled(report.sources.sum(source => source.variables.size), :number(0))
+  claim are_fresh(result, report, database.contents())
+
+  stages = plan(report, database)
+  variables = stages.flat_map(stage => stage.source.variables)
+  if not is_numbering(variables) { panic("the parser numbers the columns from 0") }
+  var joined: Row = List.filled(variables.size, :number(0))
   var groups: Groups = Map()
-  join(report, database, plan(report, database), edit joined, Integer.from_int(1), edit groups)
+  join(report, database, stages, 0, edit joined, Integer.from_int(1), edit groups)
+  prove every key: Row {
+    every which in 0..=report.sums.size {
+      total_in(groups, key, which) == fresh(report, which, key, database.contents())
+    }
+  } by {
+    joins.sources_in_any_order(
+      goal_of(report, which, key),
+      sources_of(stages),
+      report.sources,
+      database.contents(),
+      Bindings {},
+    )
+  }
+
   groups
+}
+
+// Whether each position in a joined row is the variable of just one column.
+fn is_numbering(variables: [Int]) -> Bool {
+  claim if result { are_positions(variables, variables.size) }
+
+  distinct = Set.of(variables)
+  distinct.size == variables.size
+    and variables.all(variable => 0 <= variable < variables.size)
+    and every position in 0..variables.size { distinct.has(position) }
 }

@@ -37,6 +37,11 @@ proof fn other_rows_stay(items: [Counted], row: [Value], other: [Value]) {
   claim copies_of(without_row(items, row), other) == copies_of(items, other)
 }
 
+pub proof fn sum_by_position<T: Exact>(items: [T], f: fn(T) -> Int, g: fn(Int) -> Int) {
+  require every at, item in items { f(item) == g(at) }
+  claim items.sum(f) == range_list(0, items.size).sum(g)
+}
+
 pub proof fn goal_reads_its_variables(goal: Goal, a: Bindings, b: Bindings) {
   require a.same_on(b, goal.variables())
   claim goal.amount(a) == goal.amount(b)

@@ -1,0 +1,301 @@
+// Why the planned join adds up the same rows as `total` does.
+part of recalculation
+
+spec fn sources_of(stages: [Stage]) -> [Source] { stages.map(stage => stage.source) }
+
+spec fn variables_in(stages: [Stage]) -> [Int] { stages.flat_map(stage => stage.source.variables) }
+
+spec fn are_positions(variables: [Int], size: Int) -> Bool {
+  variables.all_distinct(variable => variable)
+    and (every variable in variables { 0 <= variable < size })
+    and every position in 0..size { variables.has(position) }
+}
+
+spec fn is_link(report: Report, source: Source, column: Int, variable: Int) -> Bool {
+  0 <= column < source.variables.size and every values: Bindings {
+    if all_true(report.conditions, values) {
+      values.value(source.variables[column]) == values.value(variable)
+    }
+  }
+}
+
+spec fn positions_with(rows: Map<Row, Copies>, count: Int, columns: [Int], part: [Value]) -> [Int] {
+  range_list(0, count)
+    .filter(at => at < rows.size and of_row(rows.entry_list()[at].key).values(columns) == part)
+}
+
+spec fn lists_positions(
+  positions: Map<Row, List<Int>>,
+  rows: Map<Row, Copies>,
+  count: Int,
+  columns: [Int],
+) -> Bool {
+  every part: Row {
+    (positions.get(part) else []) == positions_with(rows, count, columns, part)
+  }
+}
+
+spec fn Stage.suits(self, report: Report, database: Database) -> Bool {
+  0 <= @source.table < database.tables.size
+    and lists_positions(
+      @candidates,
+      database.tables[@source.table],
+      database.tables[@source.table].size,
+      @columns,
+    )
+    and @columns.size == @probe.size
+    and (every at, column in @columns { is_link(report, @source, column, @probe[at]) })
+    and every condition in @conditions { report.conditions.has(condition) }
+}
+
+spec fn Stage.comes_after(self, earlier: [Stage]) -> Bool {
+  (every variable in @probe { has_variable(sources_of(earlier), variable) })
+    and every condition in @conditions {
+      every variable in tested_by(condition) {
+        has_variable(sources_of(earlier), variable) or @source.variables.has(variable)
+      }
+    }
+}
+
+spec fn is_plan(stages: [Stage], report: Report, database: Database, size: Int) -> Bool {
+  are_positions(variables_in(stages), size)
+    and (every at, stage in stages {
+      stage.suits(report, database) and stage.comes_after(stages[..at])
+    })
+    and every condition in report.conditions {
+      any stage in stages { stage.conditions.has(condition) }
+    }
+}
+
+spec fn total_in(groups: Groups, key: Row, which: Int) -> Int {
+  if groups.get(key) is some(group) { group.total(which) } else { 0 }
+}
+
+spec fn are_sound(groups: Groups, report: Report) -> Bool {
+  every _, group in groups {
+    group.count.value() > 0 and group.sums.size == report.sums.size
+  }
+}
+
+spec fn is_placed(before: [Value], after: [Value], variables: [Int], row: [Value]) -> Bool {
+  after.size == before.size
+    and variables.size <= row.size
+    and (every at in 0..after.size { variables.has(at) or after[at] == before[at] })
+    and (not variables.all_distinct(variable => variable)
+      or every column, variable in variables { cell(after, variable) == row[column] })
+}
+
+// The values that these stages have put in the joined row.
+spec fn settled(done: [Stage], joined: [Value]) -> Bindings {
+  Bindings {
+    pairs: variables_in(done)
+      .map(variable => bindings.Binding { variable, value: cell(joined, variable) }),
+  }
+}
+
+spec fn passes(done: [Stage], bound: Bindings) -> Bool {
+  every values: Bindings {
+    if values.meets(bound) {
+      every stage in done { all_true(stage.conditions, values) }
+    }
+  }
+}
+
+spec fn share_at(
+  goal: Goal,
+  database: Database,
+  stages: [Stage],
+  at: Int,
+  bound: Bindings,
+  position: Int,
+) -> Int {
+  opaque
+
+  if not 0 <= at < stages.size { return 0 }
+  rows = database.contents().rows(stages[at].source.table)
+  if not 0 <= position < rows.size { return 0 }
+  share(
+    goal,
+    stages[at].source,
+    rows[position],
+    sources_of(stages[at + 1..]),
+    database.contents(),
+    bound,
+  )
+}
+
+proof fn has_settled_value(done: [Stage], joined: Row, values: Bindings, variable: Int) {
+  require values.meets(settled(done, joined)), has_variable(sources_of(done), variable)
+  claim values.value(variable) == of_row(joined).value(variable)
+
+  prove variables_in(done).has(variable)
+  prove of_row(joined).value(variable) == cell(joined, variable)
+}
+
+proof fn all_settled(report: Report, database: Database, stages: [Stage], joined: Row) {
+  require is_plan(stages, report, database, joined.size), passes(stages, settled(stages, joined))
+  claim all_true(report.conditions, of_row(joined))
+  claim every goal: Goal {
+    total(goal, [], database.contents(), settled(stages, joined)) == goal.amount(of_row(joined))
+  }
+
+  bound = settled(stages, joined)
+  prove of_row(joined).meets(bound)
+  prove bound.has_all(of_row(joined)) and of_row(joined).has_all(bound)
+  prove every goal: Goal {
+    total(goal, [], database.contents(), bound) == goal.amount(of_row(joined))
+  } by {
+    joins.bound_in_any_order(goal, [], database.contents(), bound, of_row(joined))
+  }
+}
+
+proof fn only_candidates_count(
+  report: Report,
+  database: Database,
+  stages: [Stage],
+  at: Int,
+  joined: Row,
+) {
+  require is_plan(stages, report, database, joined.size), 0 <= at < stages.size
+
+  spec stage = stages[at]
+  spec rows = database.tables[stage.source.table]
+  spec bound = settled(stages[..at], joined)
+  spec candidates =
+    positions_with(rows, rows.size, stage.columns, of_row(joined).values(stage.probe))
+  claim every goal: Goal {
+    if goal.conditions == report.conditions {
+      total(goal, sources_of(stages[at..]), database.contents(), bound)
+        == candidates.sum(each => share_at(goal, database, stages, at, bound, each))
+    }
+  } by {
+    prove every position in 0..rows.size {
+      of_row(rows.entry_list()[position].key).values(stage.columns)
+          == of_row(joined).values(stage.probe)
+        or share_at(goal, database, stages, at, bound, position) == 0
+    } by {
+      not_a_candidate(goal, report, database, stages, at, joined, position)
+    }
+
+    prove sources_of(stages[at..])[1..] == sources_of(stages[at + 1..])
+    (source, later, before) = (stage.source, sources_of(stages[at + 1..]), bound)
+    joins.sum_by_position(
+      counted(rows),
+      taken => share(goal, source, taken, later, database.contents(), before),
+      each => share_at(goal, database, stages, at, before, each),
+    )
+    prove total(goal, sources_of(stages[at..]), database.contents(), bound)
+      == range_list(0, rows.size).sum(each => share_at(goal, database, stages, at, bound, each))
+  }
+}
+
+proof fn not_a_candidate(
+  goal: Goal,
+  report: Report,
+  database: Database,
+  stages: [Stage],
+  at: Int,
+  joined: Row,
+  position: Int,
+) {
+  require is_plan(stages, report, database, joined.size), 0 <= at < stages.size
+
+  spec stage = stages[at]
+  spec rows = database.tables[stage.source.table]
+
+  require goal.conditions == report.conditions, 0 <= position < rows.size
+
+  spec row = rows.entry_list()[position].key
+
+  require of_row(row).values(stage.columns) != of_row(joined).values(stage.probe)
+
+  claim share_at(goal, database, stages, at, settled(stages[..at], joined), position) == 0
+
+  more = settled(stages[..at], joined).plus(bind(stage.source.variables, row))
+  prove every values: Bindings {
+    if values.meets(more) { not all_true(report.conditions, values) }
+  } by {
+    prove every k, column in stage.columns {
+      values.value(stage.source.variables[column]) == of_row(row).value(column)
+    }
+
+    prove every variable in stage.probe {
+      values.value(variable) == of_row(joined).value(variable)
+    } by {
+      has_settled_value(stages[..at], joined, values, variable)
+    }
+  }
+
+  joins.no_amounts_no_total(goal, sources_of(stages[at + 1..]), database.contents(), more)
+}
+
+proof fn one_more_stage(
+  report: Report,
+  database: Database,
+  stages: [Stage],
+  at: Int,
+  before: Row,
+  after: Row,
+  position: Int,
+) {
+  require is_plan(stages, report, database, before.size), 0 <= at < stages.size
+
+  spec stage = stages[at]
+  spec rows = database.tables[stage.source.table]
+
+  require 0 <= position < rows.size
+
+  spec entry = rows.entry_list()[position]
+
+  require is_placed(before, after, stage.source.variables, entry.key)
+
+  spec bound = settled(stages[..at], before)
+  spec more = settled(stages[..at + 1], after)
+  spec is_kept = all_true(stage.conditions, of_row(after))
+
+  require passes(stages[..at], bound)
+
+  claim settled(stages[..at], after) == bound
+  claim every later: Row {
+    if settled(stages[..at + 1], later) == more { settled(stages[..at], later) == bound }
+  }
+
+  claim if is_kept { passes(stages[..at + 1], more) }
+  claim every goal: Goal {
+    if goal.conditions == report.conditions {
+      share_at(goal, database, stages, at, bound, position)
+        == if is_kept {
+          entry.value * total(goal, sources_of(stages[at + 1..]), database.contents(), more)
+        } else {
+          0
+        }
+    }
+  } by {
+    if not is_kept {
+      joins.no_amounts_no_total(goal, sources_of(stages[at + 1..]), database.contents(), more)
+    }
+  }
+
+  prove variables_in(stages[..at + 1]) == variables_in(stages[..at]) + stage.source.variables
+  prove variables_in(stages) == variables_in(stages[..at + 1]) + variables_in(stages[at + 1..])
+  prove stage.source.variables.all_distinct(variable => variable)
+  prove every variable in variables_in(stages[..at]) { not stage.source.variables.has(variable) }
+  prove settled(stages[..at], after) == bound
+  prove more == bound.plus(bind(stage.source.variables, entry.key))
+  prove every values: Bindings {
+    if values.meets(more) { all_true(stage.conditions, values) == is_kept }
+  } by {
+    prove every condition in stage.conditions {
+      is_true(condition, values) == is_true(condition, of_row(after))
+    } by {
+      prove every variable in tested_by(condition) {
+        values.value(variable) == of_row(after).value(variable)
+      } by {
+        prove sources_of(stages[..at + 1]) == sources_of(stages[..at]) + [stage.source]
+        has_settled_value(stages[..at + 1], after, values, variable)
+      }
+
+      only_tests_its_variables(condition, values, of_row(after))
+    }
+  }
+}
