@@ -4,11 +4,11 @@ import ./arithmetic {
 }
 import ./bindings { Bindings, bind }
 import ./definitions { Source }
-import ./expression { Condition, Expression, Value }
+import ./expression { Condition, Expression, Renaming, Value, is_renamed }
 import ./polynomial { product_at }
 import ./query { Term }
 
-part proofs/joins
+part proofs/joins, proofs/renaming
 
 pub spec data Counted { row: [Value], copies: Int }
 

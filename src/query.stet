@@ -1,8 +1,13 @@
 // The one form that the compiler works on, for a report's totals and for helpers alike.
 import big { Integer }
+import ./arithmetic { all_true, exact, is_true, tested_by }
+import ./bindings { Bindings }
+import ./joins { Goal, Tables, are_renamed, has_variable, total }
 import ./definitions { Report, Source }
-import ./expression { Condition, Expression, Renaming, rename_all }
-import ./polynomial { Factors }
+import ./expression {
+  Condition, Expression, Renaming, Row, Value, is_renamed, rename_all, rename_conditions,
+}
+import ./polynomial { Factors, product_at, product_in_any_order }
 
 pub data Term { coefficient: Integer, factors: Factors }
 
@@ -21,49 +26,212 @@ pub spec fn same_tables(left: [Source], right: [Source]) -> Bool {
   left.size == right.size and every at in 0..left.size { left[at].table == right[at].table }
 }
 
+pub spec fn Query.goal(self, key: [Value]) -> Goal {
+  Goal { conditions: @conditions, summand: :terms(@terms), keys: @keys, key }
+}
+
+// What a view of this query should hold at `key`.
+pub spec fn Query.fresh(self, key: [Value], tables: Tables) -> Int {
+  total(@goal(key), @sources, tables, Bindings {})
+}
+
+// All the variables that are used outside the sources.
+pub spec fn Query.used(self) -> [Int] { @goal([]).variables() }
+
 // Returns each variable once, in the order that the sources first have them.
 pub fn variables_of(sources: [Source]) -> List<Int> {
+  claim result.all_distinct(variable => variable)
+  claim every variable in result { has_variable(sources, variable) }
+  claim every source in sources {
+    every variable in source.variables { result.has(variable) }
+  }
+
   Set.of(sources.flat_map(source => source.variables)).keys()
+}
+
+// Drops the conditions that are repeated or always true.
+fn simplified(conditions: [Condition]) -> List<Condition> {
+  claim every condition in result { conditions.has(condition) }
+  claim every values: Bindings { all_true(result, values) == all_true(conditions, values) }
+
+  Set.of(conditions).keys().filter(condition => condition.fixed_answer() != true)
+}
+
+pub fn rename_factors(factors: [Int], renaming: Renaming) -> Factors {
+  claim every factor in factors { renaming.has(factor) }
+  claim every factor in result { is_new(factor, renaming) }
+  claim every values: Bindings {
+    product_at(result, values) == product_at(factors, values.before_renaming(renaming))
+  }
+
+  var sorted = rename_all(factors, renaming)
+  spec renamed = sorted
+  sorted.sort()
+  prove every values: Bindings {
+    product_at(sorted, values) == product_at(factors, values.before_renaming(renaming))
+  } by {
+    product_in_any_order(sorted, renamed, values)
+    prove renamed.map(factor => arithmetic.number_in(values.value(factor)))
+      == factors.map(factor => arithmetic.number_in(values.before_renaming(renaming).value(factor)))
+  }
+
+  sorted
+}
+
+pub spec fn is_new(variable: Int, renaming: Renaming) -> Bool {
+  any _, new in renaming { new == variable }
+}
+
+fn rename_terms(terms: [Term], renaming: Renaming) -> List<Term> {
+  claim every term in terms {
+    every factor in term.factors { renaming.has(factor) }
+  }
+
+  claim every term in result {
+    every factor in term.factors { is_new(factor, renaming) }
+  }
+
+  claim every values: Bindings {
+    joins.Summand.terms(result).amount(values)
+      == joins.Summand.terms(terms).amount(values.before_renaming(renaming))
+  }
+
+  var renamed = List<Term>()
+  for term in terms {
+    renamed.push(Term { ..term, factors: rename_factors(term.factors, renaming) })
+  }
+
+  renamed
 }
 
 // If two variables get the same number, any condition that this makes repeated or trivial is
 // dropped.
 pub fn Query.renamed(self, renaming: Renaming) -> Query {
-  conditions = Set.of(@conditions.map(condition => condition.renamed(renaming))).keys()
-  Query {
+  claim are_renamed(@sources, result.sources, renaming) and result.keys.size == @keys.size
+  claim every variable in @used() { renaming.has(variable) }
+  claim every variable in result.used() { is_new(variable, renaming) }
+  claim every key: Row { @goal(key).is_renamed(result.goal(key), renaming) }
+
+  conditions = rename_conditions(@conditions, renaming)
+  renamed = Query {
     keys: rename_all(@keys, renaming),
     sources: @sources.map(source => Source {
       ..source,
       variables: rename_all(source.variables, renaming),
     }),
-    conditions: conditions.filter(condition => condition.fixed_answer() != true),
-    terms: @terms.map(term => Term {
-      ..term,
-      factors: rename_all(term.factors, renaming).sorted(),
-    }),
+    conditions: simplified(conditions),
+    terms: rename_terms(@terms, renaming),
+  }
+
+  prove every variable in conditions.flat_map(condition => tested_by(condition)) {
+    is_new(variable, renaming)
+  }
+
+  prove every variable in renamed.conditions.flat_map(condition => tested_by(condition)) {
+    is_new(variable, renaming)
+  }
+
+  prove every values: Bindings {
+    values.values(renamed.keys) == values.before_renaming(renaming).values(@keys)
+  }
+
+  prove every values: Bindings {
+    all_true(conditions, values) == all_true(@conditions, values.before_renaming(renaming))
+  }
+
+  renamed
+}
+
+// Columns that the report equates all get the lowest of their variables.
+fn merge_equated(report: Report) -> Renaming {
+  claim every variable, _ in result { has_variable(report.sources, variable) }
+  claim keeps_values(report.conditions, result)
+
+  var renaming = Map.of(variables_of(report.sources), variable => (variable, variable))
+  for condition in report.conditions {
+    invariant every variable, _ in renaming { has_variable(report.sources, variable) }
+    invariant keeps_values(report.conditions, renaming)
+
+    (left, right) = condition.equated() else continue
+    (kept, merged) = (min(renaming[left], renaming[right]), max(renaming[left], renaming[right]))
+    prove every values: Bindings {
+      if all_true(report.conditions, values) { values.value(kept) == values.value(merged) }
+    }
+
+    for _, edit renamed in renaming {
+      if renamed == merged { renamed = kept }
+    }
+  }
+
+  renaming
+}
+
+spec fn keeps_values(conditions: [Condition], renaming: Renaming) -> Bool {
+  every values: Bindings {
+    if all_true(conditions, values) {
+      every variable, new in renaming { values.value(variable) == values.value(new) }
+    }
   }
 }
 
 // Returns the query for one of a report's totals. A count is the sum of the number 1.
 pub fn of_report(report: Report, summed: Expression) -> Query {
   claim same_tables(result.sources, report.sources)
-
-  // Columns that the report equates all get the lowest of their variables.
-  var renaming = Map.of(variables_of(report.sources), variable => (variable, variable))
-  for condition in report.conditions {
-    (left, right) = condition.equated() else continue
-    (kept, merged) = (min(renaming[left], renaming[right]), max(renaming[left], renaming[right]))
-    for _, edit renamed in renaming {
-      if renamed == merged { renamed = kept }
+  claim every key: Row, tables: Tables {
+    written = Goal {
+      conditions: report.conditions,
+      summand: :written(summed),
+      keys: report.group_by,
+      key,
     }
+
+    result.fresh(key, tables) == total(written, report.sources, tables, Bindings {})
   }
 
-  terms =
-    polynomial.expand(summed).amounts.map((factors, coefficient) => Term { coefficient, factors })
-  Query {
+  expanded = polynomial.expand(summed)
+  terms = expanded.amounts.map((factors, coefficient) => Term { coefficient, factors })
+  prove every values: Bindings {
+    joins.Summand.terms(terms).amount(values) == polynomial.value_at(expanded, values)
+  }
+
+  plain = Query {
     keys: report.group_by,
     sources: report.sources,
     conditions: report.conditions,
     terms,
-  }.renamed(renaming)
+  }
+
+  renaming = merge_equated(report)
+  merged = plain.renamed(renaming)
+  prove every key: Row, tables: Tables {
+    written = Goal {
+      conditions: report.conditions,
+      summand: :written(summed),
+      keys: report.group_by,
+      key,
+    }
+
+    merged.fresh(key, tables) == total(written, report.sources, tables, Bindings {})
+  } by {
+    written = Goal {
+      conditions: report.conditions,
+      summand: :written(summed),
+      keys: report.group_by,
+      key,
+    }
+
+    joins.same_amounts_same_total(written, plain.goal(key), report.sources, tables, Bindings {})
+    joins.renaming_keeps_total(
+      plain.goal(key),
+      report.sources,
+      Bindings {},
+      merged.goal(key),
+      merged.sources,
+      Bindings {},
+      renaming,
+      tables,
+    )
+  }
+
+  merged
 }
