@@ -78,6 +78,18 @@ pub spec fn same_copies(a: [Counted], b: [Counted]) -> Bool {
   every item in a + b { copies_of(a, item.row) == copies_of(b, item.row) }
 }
 
+// One change: the tables before and after it, and the row that was added or removed.
+pub spec data Event { before: Tables, after: Tables, table: Int, row: [Value], is_removal: Bool }
+
+pub spec fn Event.sign(self) -> Int {
+  if @is_removal { -1 } else { 1 }
+}
+
+// Whether that row is all that changed, in a table that has `width` columns.
+pub spec fn Event.changes(self, table: Int, width: Int) -> Bool {
+  @table == table and @row.size == width and @after.follow(@before, table, @row, @sign())
+}
+
 // Whether these are the tables `before`, with `sign` more copies of one row.
 pub spec fn Tables.follow(self, before: Tables, table: Int, row: [Value], sign: Int) -> Bool {
   @lists.size == before.lists.size
