@@ -89,3 +89,12 @@ pub spec fn Bindings.before_renaming(self, renaming: Renaming) -> Bindings {
 pub spec fn Bindings.same_on(self, other: Bindings, variables: [Int]) -> Bool {
   every variable in variables { @value(variable) == other.value(variable) }
 }
+
+pub proof fn first_value_wins(first: Bindings, second: Bindings, variable: Int) {
+  claim first.plus(second).value(variable)
+    == if first.binds(variable) { first.value(variable) } else { second.value(variable) }
+
+  unfold first.plus(second).value(variable)
+  unfold first.value(variable)
+  unfold second.value(variable)
+}

@@ -177,6 +177,9 @@ pub spec fn is_renamed(variables: [Int], renamed: [Int], renaming: Renaming) -> 
 
 // Numbers these different variables in order, from 0.
 pub fn numbering(variables: [Int]) -> Renaming {
+  claim every variable in variables { result.has(variable) }
+  claim every variable, at in result { variables.get(at) == variable }
+
   Map.of_pairs(List.filled_by(variables.size, at => (variables[at], at)))
 }
 

@@ -2,7 +2,7 @@
 import big { Integer }
 import ./arithmetic { all_true, exact, is_true, tested_by }
 import ./bindings { Bindings }
-import ./joins { Goal, Tables, are_renamed, has_variable, total }
+import ./joins { Counted, Goal, Tables, are_renamed, copies_of, has_variable, total }
 import ./definitions { Report, Source }
 import ./expression {
   Condition, Expression, Renaming, Row, Value, is_renamed, rename_all, rename_conditions,
@@ -33,6 +33,12 @@ pub spec fn Query.goal(self, key: [Value]) -> Goal {
 // What a view of this query should hold at `key`.
 pub spec fn Query.fresh(self, key: [Value], tables: Tables) -> Int {
   total(@goal(key), @sources, tables, Bindings {})
+}
+
+// Whether these are just the totals that a view of this query should hold.
+pub spec fn Query.is_held_by(self, stored: [Counted], tables: Tables) -> Bool {
+  (every entry in stored { entry.row.size == @keys.size })
+    and every key: Row { copies_of(stored, key) == @fresh(key, tables) }
 }
 
 // All the variables that are used outside the sources.
