@@ -8,7 +8,7 @@ import ./bindings { Binding, Bindings, bind, cell, of_row }
 import ./definitions { Source }
 import ./expression { Condition, Renaming, Row, Value }
 import ./joins { Counted, Event, Goal, Tables, has_variable, share, total }
-import ./query { Query, is_new, same_tables, variables_of }
+import ./query { Query, is_new, is_smaller, same_tables, variables_of }
 
 part proofs/delta
 
@@ -31,13 +31,6 @@ pub spec fn sign_after(replaced: Int, event: Event) -> Int {
 pub spec fn has_all_variables(rest: Query, width: Int) -> Bool {
   every variable in rest.used() {
     0 <= variable < width or has_variable(rest.sources, variable)
-  }
-}
-
-// Whether `part` has fewer sources than `whole`, and only its tables.
-pub spec fn is_smaller(part: [Source], whole: [Source]) -> Bool {
-  part.size < whole.size and every source in part {
-    any other in whole { other.table == source.table }
   }
 }
 

@@ -3,10 +3,16 @@
 // Once the changed row's values are known, parts of a join often share nothing else. Each such part
 // gets its own helper, and the routine multiplies their totals.
 import big { Integer }
+import ./arithmetic { all_true, tested_by }
+import ./bindings { Bindings, bind, of_row }
 import ./definitions { Source }
-import ./expression { Condition, numbering }
-import ./polynomial { Factors }
-import ./query { Query, Term, variables_of }
+import ./expression { Condition, Row, Value, numbering }
+import ./factoring { weight }
+import ./joins { Event, Goal, Tables, has_variable, share, total }
+import ./polynomial { Factors, product_at }
+import ./query { Query, Term, is_within, same_tables, variables_of }
+
+part proofs/helpers
 
 // A helper needs helpers of its own, so their number can double with each table in it. A larger
 // part gets one helper for each table, and the routine joins those by their indexes.
@@ -19,71 +25,240 @@ pub data HelperUse { definition: Query, key: List<Int> }
 // `conditions` and `factors` are what's left for the routine itself to test and to multiply by.
 pub data Split { helpers: List<HelperUse>, conditions: List<Condition>, factors: Factors }
 
+// The views' stored totals, and which of them a routine looks up, with which variables as the key.
+pub spec data Reads { stored: Tables, lookups: [Source] }
+
+pub spec fn Reads.find(self, helpers: [HelperUse], tables: Tables) -> Bool {
+  @lookups.size == helpers.size and every at, used in helpers {
+    @lookups[at].variables == used.key
+      and used.definition.is_held_by(@stored.rows(@lookups[at].table), tables)
+  }
+}
+
+pub spec fn product_goal(
+  conditions: [Condition],
+  factors: [Int],
+  keys: [Int],
+  key: [Value],
+) -> Goal {
+  Goal { conditions, summand: :product(factors), keys, key }
+}
+
+spec fn sources_in(parts: [List<Source>]) -> [Source] { parts.flat_map(part => part) }
+
 // Groups the sources that are tied together by something besides the changed row.
 fn connected_parts(rest: Query, width: Int) -> List<List<Source>> {
+  claim is_permutation(sources_in(result), rest.sources)
+
   var ties = rest.sources.map(source => source.variables.filter(variable => variable >= width))
   for condition in rest.conditions {
     variables = condition.variables()
     if variables.all(variable => variable >= width) { ties.push(variables) }
   }
 
-  var parts = rest.sources.map(source => List.filled(1, source))
+  var parts = each_alone(rest.sources)
   for tie in ties {
-    var tied = List<Source>(), apart = List<List<Source>>()
-    for part in take parts {
-      is_tied = variables_of(part).any(variable => tie.has(variable))
-      if is_tied { tied.append(part) } else { apart.push(part) }
-    }
+    invariant is_permutation(sources_in(parts), rest.sources)
 
-    parts = apart
-    if not tied.is_empty() { parts.push(tied) }
+    parts = tie_together(parts, tie)
   }
 
   parts
 }
 
+fn each_alone(sources: [Source]) -> List<List<Source>> {
+  claim sources_in(result) == sources
+
+  sources.map(source => List.filled(1, source))
+}
+
+// Merges the parts that have any of the variables in `tie`.
+fn tie_together(parts: [List<Source>], tie: [Int]) -> List<List<Source>> {
+  claim is_permutation(sources_in(result), sources_in(parts))
+
+  var tied = List<Source>(), apart = List<List<Source>>()
+  for at, part in parts {
+    invariant is_permutation(sources_in(apart) + tied, sources_in(parts[..at]))
+
+    is_tied = variables_of(part).any(variable => tie.has(variable))
+    if is_tied { tied.extend(part) } else { apart.push(part) }
+  }
+
+  if not tied.is_empty() { apart.push(tied) }
+  apart
+}
+
 fn helper_parts(rest: Query, width: Int) -> List<List<Source>> {
-  connected_parts(rest, width).flat_map(part => {
-    if part.size <= max_helper_sources { [part] } else { part.map(source => [source]) }
-  })
+  claim is_permutation(sources_in(result), rest.sources)
+
+  connected = connected_parts(rest, width)
+  var parts = List<List<Source>>()
+  for at, part in connected {
+    invariant is_permutation(sources_in(parts), sources_in(connected[..at]))
+
+    if part.size <= max_helper_sources {
+      parts.push(part.sorted_by(source => source.table))
+    } else {
+      parts.append(each_alone(part))
+    }
+  }
+
+  parts
 }
 
 // A condition on the changed row alone is left to the routine, which can then stop early.
 fn can_test(part: [Source], condition: Condition, width: Int) -> Bool {
+  claim result == is_testable(part, condition, width)
+
   inside = variables_of(part)
   variables = condition.variables()
   variables.all(variable => inside.has(variable)) and variables.any(variable => variable >= width)
 }
 
+// Returns the variables that more than one of the parts has.
+fn shared_variables(parts: [List<Source>]) -> Set<Int> {
+  claim share_only(parts, result)
+
+  var shared = Set<Int>(), seen = Set<Int>()
+  for at, part in parts {
+    invariant share_only(parts[..at], shared)
+    invariant every done in parts[..at] {
+      every source in done {
+        every variable in source.variables { seen.has(variable) }
+      }
+    }
+
+    variables = variables_of(part)
+    shared.extend(variables.filter(variable => seen.has(variable)))
+    seen.extend(variables)
+  }
+
+  shared
+}
+
+// A helper adds up over a variable only if nothing outside it needs that variable's value.
+fn exposed_variables(
+  parts: [List<Source>],
+  keys: [Int],
+  conditions: [Condition],
+  width: Int,
+) -> Set<Int> {
+  claim share_only(parts, result)
+  claim every variable in keys + conditions.flat_map(condition => tested_by(condition)) {
+    result.has(variable)
+  }
+
+  claim every column in 0..width { result.has(column) }
+
+  var exposed = shared_variables(parts)
+  exposed.extend(keys)
+  exposed.extend(conditions.flat_map(condition => condition.variables()))
+  for column in 0..width { exposed.add(column) }
+  exposed
+}
+
+// Returns a part's helper, still in the delta's variables.
+fn piece_of(
+  part: List<Source>,
+  rest: Query,
+  factors: Factors,
+  exposed: Set<Int>,
+  width: Int,
+) -> Query {
+  claim result.sources == part and is_piece(result, rest.conditions, factors, exposed, width)
+
+  variables = variables_of(part)
+  summed = factors.filter(factor => variables.has(factor) and not exposed.has(factor))
+  Query {
+    keys: variables.filter(variable => exposed.has(variable)),
+    sources: part,
+    conditions: rest.conditions.filter(condition => can_test(part, condition, width)),
+    terms: [Term { coefficient: Integer.from_int(1), factors: summed }],
+  }
+}
+
+fn use_of(piece: Query) -> HelperUse {
+  claim stands_for(result, piece)
+
+  renaming = numbering(variables_of(piece.sources))
+  definition = piece.renamed(renaming)
+  prove every key: Row, tables: Tables {
+    definition.fresh(key, tables) == piece.fresh(key, tables)
+  } by {
+    joins.renaming_keeps_total(
+      piece.goal(key),
+      piece.sources,
+      Bindings {},
+      definition.goal(key),
+      definition.sources,
+      Bindings {},
+      renaming,
+      tables,
+    )
+  }
+
+  HelperUse { definition, key: piece.keys }
+}
+
 // `rest` is a delta's query, whose variables below `width` are the changed row's. This splits it
 // for just one of its terms, which multiplies `factors`.
 pub fn split(rest: Query, factors: Factors, width: Int) -> Split {
+  proved require every factor in factors {
+    0 <= factor < width or has_variable(rest.sources, factor)
+  }
+
+  claim every used in result.helpers { is_within(used.definition.sources, rest.sources) }
+  claim every used in result.helpers { used.key.size == used.definition.keys.size }
+
+  // With the right totals in the helpers, looking them up gives what joining the tables would.
+  claim every key: Row, event: Event, reads: Reads {
+    if event.row.size == width and reads.find(result.helpers, event.before) {
+      total(
+        product_goal(result.conditions, result.factors, rest.keys, key),
+        reads.lookups,
+        reads.stored,
+        of_row(event.row),
+      )
+        == total(
+          product_goal(rest.conditions, factors, rest.keys, key),
+          rest.sources,
+          event.before,
+          of_row(event.row),
+        )
+    }
+  }
+
   parts = helper_parts(rest, width)
   conditions =
     rest.conditions.filter(condition => not parts.any(part => can_test(part, condition, width)))
-
-  // A helper adds up over a variable only if nothing outside it needs that variable's value.
-  var exposed = Set.of(rest.keys), seen = Set<Int>()
-  for column in 0..width { exposed.add(column) }
-  for condition in conditions { exposed.extend(condition.variables()) }
-  for variable in parts.flat_map(part => variables_of(part)) {
-    if seen.has(variable) { exposed.add(variable) }
-    seen.add(variable)
+  exposed = exposed_variables(parts, rest.keys, conditions, width)
+  pieces = parts.map(part => piece_of(part, rest, factors, exposed, width))
+  found = Split {
+    helpers: pieces.map(piece => use_of(piece)),
+    conditions: copy conditions,
+    factors: factors.filter(factor => exposed.has(factor)),
   }
 
-  helpers = parts.map(part => {
-    sources = part.sorted_by(source => source.table)
-    variables = variables_of(sources)
-    summed = factors.filter(factor => variables.has(factor) and not exposed.has(factor))
-    helper = Query {
-      keys: variables.filter(variable => exposed.has(variable)),
-      sources,
-      conditions: rest.conditions.filter(condition => can_test(part, condition, width)),
-      terms: [Term { coefficient: Integer.from_int(1), factors: summed }],
+  prove is_split(found, pieces, parts, rest, factors, exposed, width)
+  proof helpers_are_within(found, pieces, parts, rest, factors, exposed, width)
+  prove every key: Row, event: Event, reads: Reads {
+    if event.row.size == width and reads.find(found.helpers, event.before) {
+      total(
+        product_goal(found.conditions, found.factors, rest.keys, key),
+        reads.lookups,
+        reads.stored,
+        of_row(event.row),
+      )
+        == total(
+          product_goal(rest.conditions, factors, rest.keys, key),
+          rest.sources,
+          event.before,
+          of_row(event.row),
+        )
     }
+  } by {
+    split_keeps_total(found, pieces, parts, rest, factors, exposed, key, event, reads)
+  }
 
-    HelperUse { definition: helper.renamed(numbering(variables)), key: helper.keys }
-  })
-
-  Split { helpers, conditions, factors: factors.filter(factor => exposed.has(factor)) }
+  found
 }

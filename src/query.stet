@@ -26,6 +26,17 @@ pub spec fn same_tables(left: [Source], right: [Source]) -> Bool {
   left.size == right.size and every at in 0..left.size { left[at].table == right[at].table }
 }
 
+// Whether `part` has no more sources than `whole`, and only its tables.
+pub spec fn is_within(part: [Source], whole: [Source]) -> Bool {
+  part.size <= whole.size and every source in part {
+    any other in whole { other.table == source.table }
+  }
+}
+
+pub spec fn is_smaller(part: [Source], whole: [Source]) -> Bool {
+  is_within(part, whole) and part.size < whole.size
+}
+
 pub spec fn Query.goal(self, key: [Value]) -> Goal {
   Goal { conditions: @conditions, summand: :terms(@terms), keys: @keys, key }
 }
@@ -46,7 +57,6 @@ pub spec fn Query.used(self) -> [Int] { @goal([]).variables() }
 
 // Returns each variable once, in the order that the sources first have them.
 pub fn variables_of(sources: [Source]) -> List<Int> {
-  claim result.all_distinct(variable => variable)
   claim every variable in result { has_variable(sources, variable) }
   claim every source in sources {
     every variable in source.variables { result.has(variable) }
