@@ -1,6 +1,12 @@
 // One statement of an update routine: its tests and lookups, in the order that they run.
-import ./expression { Condition, numbering, rename_all }
+import ./arithmetic { all_true, is_true, tested_by }
+import ./bindings { Bindings, of_row }
+import ./definitions { Source }
+import ./expression { Condition, Renaming, Row, Value, is_renamed, rename_all }
+import ./helpers { product_goal }
+import ./joins { Event, Tables, are_renamed, has_variable, total }
 import ./polynomial { Factors }
+import ./query { rename_factors }
 
 // Reads the helper `view`. `known` has the positions in `key` whose variables already have values.
 // If that isn't all of them, the lookup is a loop over the matching entries, which sets the others.
@@ -15,37 +21,81 @@ pub data Statement { steps: List<Step>, key: List<Int>, factors: Factors }
 
 pub fn Lookup.is_loop(self) -> Bool { @known.size < @key.size }
 
+pub spec fn Lookup.source(self) -> Source { Source { table: @view, variables: @key } }
+
+pub spec fn lookups_in(steps: [Step]) -> [Source] {
+  steps.flat_map(step => if step is :lookup(lookup) { [lookup.source()] } else { [] })
+}
+
+pub spec fn tests_in(steps: [Step]) -> [Condition] {
+  steps.flat_map(step => if step is :test(condition) { [condition] } else { [] })
+}
+
+// What the steps from `at` on add at `key`, given the stored totals and the values of the variables
+// that are known by then. It's a join of the helpers that they look up.
+pub spec fn Statement.amount(self, at: Int, key: [Value], stored: Tables, known: [Value]) -> Int {
+  if not 0 <= at <= @steps.size { return 0 }
+  goal = product_goal(tests_in(@steps[at..]), @factors, @key, key)
+  total(goal, lookups_in(@steps[at..]), stored, of_row(known))
+}
+
+// Whether the steps can run in this order, if the first `count` variables are known.
+pub spec fn can_run(steps: [Step], count: Int) -> Bool {
+  decreases steps.size
+
+  step = steps.first() else return true
+  match step {
+    :test(condition) => (every variable in tested_by(condition) { 0 <= variable < count })
+      and can_run(steps[1..], count)
+    :lookup(lookup) =>
+      lookup.follows(count) and can_run(steps[1..], count + lookup.key.size - lookup.known.size)
+  }
+}
+
+// Whether `known` lists just the known variables, and the others are the next ones in order.
+pub spec fn Lookup.follows(self, count: Int) -> Bool {
+  (every variable in @key { variable >= 0 })
+    and @known == range_list(0, @key.size).filter(position => @key[position] < count)
+    and @key.filter(variable => variable >= count)
+      == range_list(count, count + @key.size - @known.size)
+}
+
 // Single entries come first, and a loop over a whole helper is the last resort.
 fn Lookup.cost(self, known: Set<Int>) -> Int {
   known_count = @key.count(variable => known.has(variable))
   if known_count == @key.size { 0 } else if known_count > 0 { 1 } else { 2 }
 }
 
-// Puts the lookups in a good order, and each test as early as it can go. `width` is how many
-// columns the changed row has.
-pub fn arrange(
+// Puts the lookups in a good order, and each test as early as it can go.
+fn order_steps(
   take lookups: List<Lookup>,
   take conditions: List<Condition>,
-  key: [Int],
-  factors: Factors,
   width: Int,
-) -> Statement {
+) -> List<Step> {
+  claim is_permutation(lookups_in(result), (old lookups).map(lookup => lookup.source()))
+  claim every condition in tests_in(result) { (old conditions).has(condition) }
+  claim every condition in old conditions { tests_in(result).has(condition) }
+
   var steps = List<Step>(), known = Set<Int>()
   for column in 0..width { known.add(column) }
   loop {
-    renaming = numbering(known.keys())
+    invariant is_permutation(
+      lookups_in(steps) + lookups.map(lookup => lookup.source()),
+      (old lookups).map(lookup => lookup.source()),
+    )
+    invariant every condition in tests_in(steps) + conditions { (old conditions).has(condition) }
+    invariant every condition in old conditions {
+      tests_in(steps).has(condition) or conditions.has(condition)
+    }
+
     ready =
       conditions.filter(condition => condition.variables().all(variable => known.has(variable)))
     conditions.retain(condition => not ready.has(condition))
-    for condition in ready { steps.push(:test(condition.renamed(renaming))) }
+    add_tests(edit steps, ready)
 
     next = lookups.find_min_by(lookup => lookup.cost(known)) else {
       if not conditions.is_empty() { panic("a condition has a variable that no helper exposes") }
-      return Statement {
-        steps,
-        key: rename_all(key, renaming),
-        factors: rename_all(factors, renaming).sorted(),
-      }
+      return steps
     }
 
     var lookup = lookups.remove(next)
@@ -54,8 +104,212 @@ pub fn arrange(
     }
 
     known.extend(lookup.key)
-    steps.push(:lookup(Lookup { ..lookup, key: rename_all(lookup.key, numbering(known.keys())) }))
+    steps.push(:lookup(lookup))
   }
+}
+
+fn add_tests(edit steps: List<Step>, conditions: [Condition]) {
+  claim lookups_in(steps) == lookups_in(old steps)
+    and tests_in(steps) == tests_in(old steps) + conditions
+
+  for condition in conditions { steps.push(:test(condition)) }
+}
+
+// The changed row's columns keep their numbers, and the others follow as the lookups come to them.
+fn number_variables(steps: [Step], width: Int) -> Renaming {
+  claim is_numbering(result, lookups_in(steps), width)
+
+  var renaming: Renaming = Map()
+  for column in 0..width {
+    invariant renaming.size == column and is_numbering(renaming, lookups_in(steps), column)
+
+    renaming[column] = column
+  }
+
+  for step in steps {
+    invariant is_numbering(renaming, lookups_in(steps), width)
+
+    :lookup(lookup) = step else continue
+    prove lookups_in(steps).has(lookup.source())
+    for variable in lookup.key {
+      invariant is_numbering(renaming, lookups_in(steps), width)
+
+      if not renaming.has(variable) { renaming[variable] = renaming.size }
+    }
+  }
+
+  renaming
+}
+
+spec fn is_numbering(renaming: Renaming, lookups: [Source], width: Int) -> Bool {
+  (every column in 0..width { renaming.get(column) == column })
+    and every variable, new in renaming {
+      new < renaming.size
+        and (0 <= variable < width or has_variable(lookups, variable))
+        and every other, also in renaming { also != new or other == variable }
+    }
+}
+
+fn rename_steps(steps: [Step], renaming: Renaming) -> List<Step> {
+  claim are_renamed(lookups_in(steps), lookups_in(result), renaming)
+    and test_the_same(steps, result, renaming)
+
+  var renamed = List<Step>()
+  for at, step in steps {
+    invariant are_renamed(lookups_in(steps[..at]), lookups_in(renamed), renaming)
+    invariant test_the_same(steps[..at], renamed, renaming)
+
+    renamed.push(match step {
+      :test(condition) => :test(condition.renamed(renaming))
+      :lookup(lookup) => :lookup(Lookup { ..lookup, key: rename_all(lookup.key, renaming) })
+    })
+  }
+
+  renamed
+}
+
+spec fn test_the_same(steps: [Step], renamed: [Step], renaming: Renaming) -> Bool {
+  (every condition in tests_in(steps) {
+    every variable in tested_by(condition) { renaming.has(variable) }
+  })
+    and every values: Bindings {
+      all_true(tests_in(renamed), values)
+        == all_true(tests_in(steps), values.before_renaming(renaming))
+    }
+}
+
+// The order of the steps is checked here, so that choosing it needs no proof.
+fn check_order(steps: [Step], width: Int) {
+  claim can_run(steps, width)
+
+  var count = width
+  for at, step in steps {
+    invariant can_run(steps, width) == can_run(steps[at..], count)
+
+    match step {
+      :test(condition) => if condition.variables().any(variable => not 0 <= variable < count) {
+        panic("a test comes before its variables are set")
+      }
+      :lookup(lookup) => count = check_lookup(lookup, count)
+    }
+  }
+}
+
+// Returns how many variables are known after it.
+fn check_lookup(lookup: Lookup, count: Int) -> Int {
+  claim lookup.follows(count) and result == count + lookup.key.size - lookup.known.size
+
+  var known = List<Int>(), next = count
+  for position, variable in lookup.key {
+    invariant known == range_list(0, position).filter(done => lookup.key[done] < count)
+    invariant next == count + position - known.size and next >= count
+    invariant lookup.key[..position].filter(done => done >= count) == range_list(count, next)
+
+    if variable < 0 or (variable >= count and variable != next) {
+      panic("a loop sets its variables out of order")
+    }
+
+    if variable < count { known.push(position) } else { next += 1 }
+  }
+
+  if known != lookup.known { panic("a lookup has the wrong variables as known") }
+  next
+}
+
+// `width` is how many columns the changed row has.
+pub fn arrange(
+  lookups: List<Lookup>,
+  conditions: List<Condition>,
+  key: [Int],
+  factors: Factors,
+  width: Int,
+) -> Statement {
+  spec sources = lookups.map(lookup => lookup.source())
+  claim can_run(result.steps, width) and result.key.size == key.size
+  claim every used in lookups_in(result.steps) {
+    any source in sources {
+      source.table == used.table and source.variables.size == used.variables.size
+    }
+  }
+
+  // The order and the new numbers make no difference to what the statement adds.
+  claim every group: Row, stored: Tables, event: Event {
+    if event.row.size == width {
+      result.amount(0, group, stored, event.row)
+        == total(product_goal(conditions, factors, key, group), sources, stored, of_row(event.row))
+    }
+  }
+
+  steps = order_steps(lookups, conditions, width)
+  renaming = number_variables(steps, width)
+  statement = Statement {
+    steps: rename_steps(steps, renaming),
+    key: rename_all(key, renaming),
+    factors: rename_factors(factors, renaming),
+  }
+
+  check_order(statement.steps, width)
+  proof permutation_has_same_items(lookups_in(steps), sources)
+  prove every group: Row, stored: Tables, event: Event {
+    if event.row.size == width {
+      statement.amount(0, group, stored, event.row)
+        == total(product_goal(conditions, factors, key, group), sources, stored, of_row(event.row))
+    }
+  } by {
+    (given, ordered) = (
+      product_goal(conditions, factors, key, group),
+      product_goal(tests_in(steps), factors, key, group),
+    )
+    renamed = product_goal(tests_in(statement.steps), statement.factors, statement.key, group)
+    columns = of_row(event.row)
+    joins.sources_in_any_order(given, lookups_in(steps), sources, stored, columns)
+    joins.same_amounts_same_total(given, ordered, lookups_in(steps), stored, columns)
+    prove every values: Bindings {
+      values.values(statement.key) == values.before_renaming(renaming).values(key)
+    }
+
+    prove ordered.is_renamed(renamed, renaming)
+    prove every variable in ordered.variables() { renaming.has(variable) }
+    numbering_keeps_total(
+      ordered,
+      lookups_in(steps),
+      renamed,
+      lookups_in(statement.steps),
+      renaming,
+      stored,
+      event.row,
+    )
+    prove statement.steps[0..] == statement.steps
+  }
+
+  statement
+}
+
+proof fn numbering_keeps_total(
+  goal: joins.Goal,
+  lookups: [Source],
+  new_goal: joins.Goal,
+  new_lookups: [Source],
+  renaming: Renaming,
+  stored: Tables,
+  row: [Value],
+) {
+  require is_numbering(renaming, lookups, row.size),
+    every variable in goal.variables() { renaming.has(variable) }
+  require goal.is_renamed(new_goal, renaming), are_renamed(lookups, new_lookups, renaming)
+  claim total(goal, lookups, stored, of_row(row))
+    == total(new_goal, new_lookups, stored, of_row(row))
+
+  joins.renaming_keeps_total(
+    goal,
+    lookups,
+    of_row(row),
+    new_goal,
+    new_lookups,
+    of_row(row),
+    renaming,
+    stored,
+  )
 }
 
 test "cheap lookups and tests come first, and loop variables are numbered as they're set" {
