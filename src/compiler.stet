@@ -1,23 +1,20 @@
 // Turns reports into views, and into a trigger for each table that keeps those views up to date.
-import ./changes { Action }
+import ./bindings { of_row }
 import ./definitions { Definitions, Report, Table }
-import ./delta
-import ./expression { Expression }
-import ./helpers
-import ./query { Query, same_tables }
-import ./statement { Lookup, Statement }
+import ./delta { Delta }
+import ./expression { Expression, Row }
+import ./groups { fresh }
+import ./helpers { HelperUse, Reads, product_goal }
+import ./joins { Event, Tables, has_variable, total }
+import ./polynomial { Factors }
+import ./query { Query, Term, is_smaller, is_within, same_tables }
+import ./statement { Lookup, Statement, lookups_in }
 import ./tally { Tally }
+import ./updates { Update, hold_below, suits }
 
 // A view is a query whose totals are stored. It's one of a report's totals, or else a helper. Views
 // are known by their positions in `Program.views`.
 pub data ReportViews { count: Int, sums: List<Int> }
-
-// All that one table's change does to the view `target`. Each statement has a coefficient.
-pub data Update { target: Int, on_add: Tally<Statement>, on_remove: Tally<Statement> }
-
-pub fn Update.statements(self, action: Action) -> read Tally<Statement> {
-  if action == :add { @on_add } else { @on_remove }
-}
 
 // `reports` and `triggers` are in the order of the definitions' reports and tables. The helpers are
 // the views from `first_helper` on.
@@ -26,8 +23,44 @@ pub type Program {
   pub readonly first_helper: Int,
   pub readonly reports: List<ReportViews>,
   pub readonly triggers: List<List<Update>>,
+  pub readonly widths: List<Int>,  // How many columns each table has.
 }
   claim only_update_dependents(@triggers, @views)
+  claim @widths.size == @triggers.size and every table, trigger in @triggers {
+    is_complete(trigger, @views, @views.size, table, @widths[table])
+  }
+  claim every trigger in @triggers { is_largest_first(trigger, @views) }
+
+// Whether the trigger has one right update for each of the first `count` views that has its table.
+pub spec fn is_complete(
+  trigger: [Update],
+  views: [Query],
+  count: Int,
+  table: Int,
+  width: Int,
+) -> Bool {
+  trigger.all_distinct(update => update.target)
+    and (every update in trigger {
+      update.target < count and update.is_right(views, table, width)
+    })
+    and every view in 0..count {
+      not depends_on(views, view, table) or any update in trigger { update.target == view }
+    }
+}
+
+// A statement needs its helpers as they were before the change. They have fewer sources than its
+// target does, so in this order they're updated after it.
+pub spec fn is_largest_first(trigger: [Update], views: [Query]) -> Bool {
+  every at, update in trigger {
+    every earlier in 0..at {
+      size_of(views, trigger[earlier].target) >= size_of(views, update.target)
+    }
+  }
+}
+
+pub spec fn size_of(views: [Query], view: Int) -> Int {
+  if 0 <= view < views.size { views[view].sources.size } else { 0 }
+}
 
 spec fn only_update_dependents(triggers: [List<Update>], views: [Query]) -> Bool {
   every table, trigger in triggers {
@@ -39,10 +72,19 @@ pub spec fn depends_on(views: [Query], view: Int, table: Int) -> Bool {
   0 <= view < views.size and any source in views[view].sources { source.table == table }
 }
 
-// Whether all of `own` are views on just the tables that the report names.
+// Whether all of `own` are views on just the tables that the report names, with its totals.
 spec fn are_views_of(views: [Query], own: ReportViews, report: Report) -> Bool {
   is_view_of(views, own.count, report)
-    and every view in own.sums { is_view_of(views, view, report) }
+    and (every view in own.sums { is_view_of(views, view, report) })
+    and own.sums.size == report.sums.size
+    and totals_like(views[own.count], report, 0)
+    and every at, view in own.sums { totals_like(views[view], report, at + 1) }
+}
+
+pub spec fn totals_like(query: Query, report: Report, which: Int) -> Bool {
+  every key: Row, tables: Tables {
+    query.fresh(key, tables) == fresh(report, which, key, tables)
+  }
 }
 
 spec fn is_view_of(views: [Query], view: Int, report: Report) -> Bool {
@@ -56,6 +98,7 @@ pub spec fn Program.has_views_for(self, reports: [Report]) -> Bool {
 
 // The views that have been asked for so far. Reports share helpers, but never their own totals.
 type Views { queries: List<Query> = [], helpers: Map<Query, Int> = Map() }
+  claim every definition, view in @helpers { @queries.get(view) == definition }
 
 fn Views.add(edit self, query: Query) -> Int {
   @queries.push(query)
@@ -63,33 +106,172 @@ fn Views.add(edit self, query: Query) -> Int {
 }
 
 fn Views.helper(edit self, definition: Query) -> Int {
+  claim @queries.starts_with(old @queries) and @queries.get(result) == definition
+
   if @helpers.get(definition) is some(view) { return view }
   view = @add(definition)
   @helpers[definition] = view
   view
 }
 
-fn compile_update(edit views: Views, target: Int, table: Int, width: Int) -> Update {
-  claim result.target == target
-  claim views.queries.starts_with((old views).queries)
+fn Views.lookups(edit self, uses: [HelperUse]) -> List<Lookup> {
+  claim @queries.starts_with(old @queries) and result.size == uses.size
+  claim every at, lookup in result {
+    lookup.key == uses[at].key and @queries.get(lookup.view) == uses[at].definition
+  }
 
-  var on_add = Tally<Statement>(), on_remove = Tally<Statement>()
-  for change in delta.derive(views.queries[target], table, width) {
-    for term in change.rest.terms {
-      split = helpers.split(change.rest, term.factors, width)
-      lookups =
-        split.helpers.map(used => Lookup { view: views.helper(used.definition), key: used.key })
-      arranged =
-        statement.arrange(lookups, split.conditions, change.rest.keys, split.factors, width)
-      on_add.add(arranged, term.coefficient)
-      on_remove.add(
-        arranged,
-        if change.replaced % 2 == 1 { term.coefficient.neg() } else { term.coefficient },
-      )
+  var lookups = List<Lookup>()
+  for used in uses {
+    lookups.push(Lookup { view: @helper(used.definition), key: used.key })
+  }
+
+  lookups
+}
+
+// Returns the statement for one term of one of the deltas of `target`.
+fn compile_term(
+  edit views: Views,
+  target: Query,
+  change: Delta,
+  term: Term,
+  width: Int,
+) -> Statement {
+  proved require change.is_part_of(target, width) and change.rest.terms.has(term)
+  claim views.queries.starts_with((old views).queries)
+    and suits(result, target, views.queries, width)
+  claim every key: Row, stored: Tables, event: Event {
+    if event.row.size == width
+        and hold_below(views.queries, target.sources.size, stored, event.before) {
+      result.amount(0, key, stored, event.row) == term_total(change.rest, term.factors, key, event)
     }
   }
 
-  Update { target, on_add, on_remove }
+  split = helpers.split(change.rest, term.factors, width)
+  lookups = views.lookups(split.helpers)
+  spec sources = lookups.map(lookup => lookup.source())
+  prove every used in split.helpers { is_smaller(used.definition.sources, target.sources) }
+  prove every stored: Tables, event: Event {
+    if hold_below(views.queries, target.sources.size, stored, event.before) {
+      Reads { stored, lookups: sources }.find(split.helpers, event.before)
+    }
+  }
+
+  statement.arrange(lookups, split.conditions, change.rest.keys, split.factors, width)
+}
+
+spec fn term_total(rest: Query, factors: [Int], key: Row, event: Event) -> Int {
+  total(
+    product_goal(rest.conditions, factors, rest.keys, key),
+    rest.sources,
+    event.before,
+    of_row(event.row),
+  )
+}
+
+spec fn terms_total(rest: Query, terms: [Term], key: Row, event: Event) -> Int {
+  terms.sum(term => term.coefficient.value() * term_total(rest, term.factors, key, event))
+}
+
+proof fn term_by_term(rest: Query, terms: [Term], key: Row, event: Event) {
+  decreases terms.size
+
+  spec goal = joins.Goal { ..rest.goal(key), summand: :terms(terms) }
+  claim total(goal, rest.sources, event.before, of_row(event.row))
+    == terms_total(rest, terms, key, event)
+
+  if terms.last() is some(last) {
+    earlier = terms[..terms.size - 1]
+    term_by_term(rest, earlier, key, event)
+    joins.total_is_linear(
+      goal,
+      1,
+      joins.Goal { ..rest.goal(key), summand: :terms(earlier) },
+      last.coefficient.value(),
+      product_goal(rest.conditions, last.factors, rest.keys, key),
+      rest.sources,
+      event.before,
+      of_row(event.row),
+    )
+  } else {
+    joins.no_amounts_no_total(goal, rest.sources, event.before, of_row(event.row))
+  }
+}
+
+fn compile_delta(edit views: Views, edit update: Update, target: Query, change: Delta, width: Int) {
+  proved require change.is_part_of(target, width)
+  proved require views.queries.get(update.target) == target
+    and update.is_sound(views.queries, width)
+  claim views.queries.starts_with((old views).queries)
+  claim update.target == (old update).target and update.is_sound(views.queries, width)
+  claim every key: Row, stored: Tables, event: Event {
+    if event.row.size == width
+        and hold_below(views.queries, target.sources.size, stored, event.before) {
+      update.amount(key, stored, event)
+        == (old update).amount(key, stored, event) + change.amount(key, event)
+    }
+  } by {
+    term_by_term(change.rest, change.rest.terms, key, event)
+  }
+
+  for at, term in change.rest.terms {
+    invariant views.queries.starts_with((old views).queries)
+    invariant update.target == (old update).target and update.is_sound(views.queries, width)
+    invariant every key: Row, stored: Tables, event: Event {
+      if event.row.size == width
+          and hold_below(views.queries, target.sources.size, stored, event.before) {
+        update.amount(key, stored, event)
+          == (old update).amount(key, stored, event)
+            + delta.sign_after(change.replaced, event) * terms_total(
+              change.rest,
+              change.rest.terms[..at],
+              key,
+              event,
+            )
+      }
+    }
+
+    spec earlier = views.queries
+    arranged = compile_term(edit views, target, change, term, width)
+    proof more_views(earlier, views.queries, update, width)
+    update.add(arranged, term.coefficient, change.replaced)
+  }
+}
+
+proof fn more_views(views: [Query], more: [Query], update: Update, width: Int) {
+  require views.is_prefix_of(more), update.is_sound(views, width)
+  claim update.is_sound(more, width)
+  claim every size: Int, stored: Tables, event: Event {
+    if hold_below(more, size, stored, event.before) {
+      hold_below(views, size, stored, event.before)
+    }
+  }
+}
+
+fn compile_update(edit views: Views, target: Int, table: Int, width: Int) -> Update {
+  claim result.target == target
+  claim views.queries.starts_with((old views).queries)
+  claim result.is_right(views.queries, table, width)
+
+  query = copy views.queries[target]
+  deltas = delta.derive(query, table, width)
+  var update = Update { target, on_add: Tally<Statement>(), on_remove: Tally<Statement>() }
+  for at, change in deltas {
+    invariant views.queries.starts_with((old views).queries)
+    invariant update.target == target and update.is_sound(views.queries, width)
+    invariant every key: Row, stored: Tables, event: Event {
+      if event.row.size == width
+          and hold_below(views.queries, query.sources.size, stored, event.before) {
+        update.amount(key, stored, event) == deltas[..at].sum(done => done.amount(key, event))
+      }
+    }
+
+    spec (earlier, so_far) = (views.queries, update)
+    compile_delta(edit views, edit update, query, change, width)
+    proof more_views(earlier, views.queries, so_far, width)
+  }
+
+  prove update.is_exact(views.queries, table, width)
+  update
 }
 
 fn Views.add_report(edit self, report: Report) -> ReportViews {
@@ -102,37 +284,100 @@ fn Views.add_report(edit self, report: Report) -> ReportViews {
   ReportViews { count, sums }
 }
 
-fn compile_triggers(edit views: Views, tables: [Table]) -> List<List<Update>> {
+fn add_update(
+  edit views: Views,
+  edit triggers: List<List<Update>>,
+  target: Int,
+  table: Int,
+  widths: [Int],
+) {
+  proved require 0 <= table < widths.size and 0 <= target < views.queries.size
+  proved require are_complete(triggers, views.queries, widths, target, table)
+  claim views.queries.starts_with((old views).queries)
+  claim are_complete(triggers, views.queries, widths, target, table + 1)
+
+  if not views.queries[target].mentions(table) { return }
+  update = compile_update(edit views, target, table, widths[table])
+  prove every other, trigger in triggers {
+    every done in trigger { done.is_right(views.queries, other, widths[other]) }
+  } by {
+    updates.stays_right(done, (old views).queries, views.queries, other, widths[other])
+  }
+
+  triggers[table].push(update)
+}
+
+// Whether the views before `target` have all their updates, and it has those for the first
+// `tables`.
+spec fn are_complete(
+  triggers: [List<Update>],
+  views: [Query],
+  widths: [Int],
+  target: Int,
+  tables: Int,
+) -> Bool {
+  triggers.size == widths.size
+    and only_update_dependents(triggers, views)
+    and every table, trigger in triggers {
+      is_complete(
+        trigger,
+        views,
+        if table < tables { target + 1 } else { target },
+        table,
+        widths[table],
+      )
+    }
+}
+
+fn put_largest_first(edit trigger: List<Update>, views: [Query]) {
+  claim is_permutation(trigger, old trigger) and is_largest_first(trigger, views)
+
+  trigger.sort_by(update => -(views.get(update.target)?.sources.size else 0))
+}
+
+fn compile_triggers(edit views: Views, widths: [Int]) -> List<List<Update>> {
   claim views.queries.starts_with((old views).queries)
     and only_update_dependents(result, views.queries)
+  claim are_complete(result, views.queries, widths, views.queries.size, 0)
+  claim every trigger in result { is_largest_first(trigger, views.queries) }
 
   // The list of views grows as this goes. It ends, since a helper has fewer sources than its user.
-  var triggers = List.filled(tables.size, List<Update>()), target = 0
+  var triggers = List.filled(widths.size, List<Update>()), target = 0
   while target < views.queries.size {
-    for table, definition in tables {
-      if not views.queries[target].mentions(table) { continue }
-      triggers[table].push(compile_update(edit views, target, table, definition.columns.size))
+    invariant views.queries.starts_with((old views).queries) and 0 <= target <= views.queries.size
+    invariant are_complete(triggers, views.queries, widths, target, 0)
+
+    for table in 0..widths.size {
+      invariant views.queries.starts_with((old views).queries) and target < views.queries.size
+      invariant are_complete(triggers, views.queries, widths, target, table)
+
+      add_update(edit views, edit triggers, target, table, widths)
     }
 
     target += 1
   }
 
-  // A statement needs its helpers as they were before the change. They have fewer sources than its
-  // target does, so in this order they're updated after it.
-  for edit trigger in triggers {
-    trigger.sort_by(update => -views.queries[update.target].sources.size)
+  for table in 0..widths.size {
+    invariant are_complete(triggers, views.queries, widths, views.queries.size, 0)
+    invariant every trigger in triggers[..table] { is_largest_first(trigger, views.queries) }
+
+    spec unsorted = triggers[table]
+    put_largest_first(edit triggers[table], views.queries)
+    proof permutation_has_same_items(triggers[table], unsorted)
+    proof permutation_distinct(triggers[table], unsorted, update => update.target)
   }
 
   triggers
 }
 
 pub fn compile(defined: Definitions) -> Program {
-  claim result.has_views_for(defined.reports)
+  claim result.has_views_for(defined.reports) and result.widths.size == defined.tables.size
 
   var views = Views {}, reports = List<ReportViews>()
   for report in defined.reports { reports.push(views.add_report(report)) }
 
   first_helper = views.queries.size
-  triggers = compile_triggers(edit views, defined.tables)
-  Program { views: views.queries, first_helper, reports, triggers }
+  widths = defined.tables.map(table => Int(table.columns.size))
+  triggers = compile_triggers(edit views, widths)
+  Program { views: views.queries, first_helper, reports, triggers, widths }
 }

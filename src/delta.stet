@@ -34,6 +34,12 @@ pub spec fn has_all_variables(rest: Query, width: Int) -> Bool {
   }
 }
 
+pub spec fn Delta.is_part_of(self, query: Query, width: Int) -> Bool {
+  is_smaller(@rest.sources, query.sources)
+    and @rest.keys.size == query.keys.size
+    and has_all_variables(@rest, width)
+}
+
 // Take one candidate row for each source. `before` is how many copies of it the source had, and
 // `change` is how many the change adds: 1 or -1 if it's the changed row, and otherwise 0.
 data Weight { before: Int, change: Int }
@@ -146,7 +152,7 @@ fn rename_to_columns(pins: [Pin]) -> (Renaming, List<Condition>) {
 fn substitute(query: Query, chosen: [Bool], width: Int) -> Query {
   proved require chosen.size == query.sources.size
   claim same_tables(result.sources, unchosen(query.sources, chosen))
-  claim has_all_variables(result, width)
+  claim has_all_variables(result, width) and result.keys.size == query.keys.size
   claim every key: Row, event: Event {
     if event.row.size == width {
       total(result.goal(key), result.sources, event.before, of_row(event.row)) == total(
@@ -194,9 +200,7 @@ fn substitute(query: Query, chosen: [Bool], width: Int) -> Query {
 // Returns none for the choice that replaces nothing, and for one whose conditions can't be met.
 fn delta_for(query: Query, chosen: [Bool], width: Int) -> Delta? {
   proved require chosen.size == query.sources.size
-  claim if result is some(delta) {
-    is_smaller(delta.rest.sources, query.sources) and has_all_variables(delta.rest, width)
-  }
+  claim if result is some(delta) { delta.is_part_of(query, width) }
 
   claim every key: Row, event: Event {
     if event.row.size == width {
@@ -228,9 +232,7 @@ fn delta_for(query: Query, chosen: [Bool], width: Int) -> Delta? {
 
 // `width` is how many columns the table has.
 pub fn derive(query: Query, table: Int, width: Int) -> List<Delta> {
-  claim every delta in result {
-    is_smaller(delta.rest.sources, query.sources) and has_all_variables(delta.rest, width)
-  }
+  claim every delta in result { delta.is_part_of(query, width) }
 
   // The deltas add up to just the difference that the change makes, however often the table is
   // named.

@@ -1,12 +1,13 @@
 // Runs the update routines. It sees each changed row once, and has no tables to read.
 import big { Integer }
 import ./changes { Change }
-import ./compiler { Program, Update, depends_on }
+import ./compiler { Program, depends_on }
 import ./expression { Row, pick }
 import ./groups { Group, Groups }
 import ./statement { Statement }
 import ./tally { Tally }
 import ./totals { Totals }
+import ./updates { Update }
 
 // `totals` has an item for each of the program's views.
 pub type Engine { pub readonly program: Program, totals: List<Totals> }
