@@ -1,6 +1,7 @@
 // A change is a line of CSV: add or remove, a table's name, and then a whole row.
 import ./definitions { Column, Definitions }
 import ./expression { Row, Value }
+import ./joins { Event }
 
 pub table Action | sign: Int {
   add            | 1
@@ -8,6 +9,10 @@ pub table Action | sign: Int {
 }
 
 pub data Change { action: Action, table: Int, row: Row }
+
+pub spec fn Change.is_event(self, event: Event) -> Bool {
+  event.table == @table and event.row == @row and event.is_removal == (@action == :remove)
+}
 
 pub data BadChange { message: Text }
 

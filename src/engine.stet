@@ -1,22 +1,50 @@
 // Runs the update routines. It sees each changed row once, and has no tables to read.
 import big { Integer }
+import ./arithmetic { all_true, is_true }
+import ./bindings { Binding, Bindings, bind, cell, of_row }
 import ./changes { Change }
 import ./compiler { Program, depends_on }
-import ./expression { Row, pick }
+import ./definitions { Source }
+import ./expression { Condition, Row, Value, pick }
 import ./groups { Group, Groups }
-import ./statement { Statement }
+import ./helpers { product_goal }
+import ./joins { Counted, Event, Goal, Tables, copies_of, total }
+import ./polynomial { product_at }
+import ./query { Query }
+import ./statement { Lookup, Statement, can_run, lookups_in, tests_in }
 import ./tally { Tally }
-import ./totals { Totals }
-import ./updates { Update }
+import ./totals { Totals, entries_have_amounts }
+import ./updates { Update, hold_below }
+
+part proofs/engine
 
 // `totals` has an item for each of the program's views.
 pub type Engine { pub readonly program: Program, totals: List<Totals> }
+  claim have_right_keys(@totals, @program.views)
+
+pub spec fn Engine.amount(self, view: Int, key: Row) -> Int {
+  if 0 <= view < @totals.size { @totals[view].tally.amount(key) } else { 0 }
+}
+
+// Whether every stored total, the helpers' too, equals a fresh calculation on these tables.
+pub spec fn Engine.is_fresh(self, tables: Tables) -> Bool {
+  every view, query in @program.views {
+    every key: Row { @amount(view, key) == query.fresh(key, tables) }
+  }
+}
+
+// Whether the event is this change, and nothing else.
+pub spec fn describes(event: Event, change: Change) -> Bool {
+  change.is_event(event) and event.changes(change.table, change.row.size)
+}
 
 // The amounts that a change added to one view's totals.
 pub data Adjustment { view: Int, added: Tally<Row> }
 
 // Returns, for each view, the lists of key positions by which some statement loops over it.
 fn indexes_needed(program: Program) -> List<List<List<Int>>> {
+  claim result.size == program.views.size
+
   var needed = List.filled(program.views.size, List<List<Int>>())
   for trigger in program.triggers {
     for update in trigger {
@@ -35,8 +63,48 @@ fn indexes_needed(program: Program) -> List<List<List<Int>>> {
 
 // Every table starts empty.
 pub fn Engine.new(take program: Program) -> Engine {
+  require every view in program.views { not view.sources.is_empty() }
+  claim identical(result.program, old program)
+  claim every tables: Tables {
+    if every rows in tables.lists { rows.size == 0 } { result.is_fresh(tables) }
+  }
+
   totals = indexes_needed(program).map(indexed => Totals(indexed))
   Engine { program, totals }
+}
+
+// Adds a statement's amount for one way through its steps.
+fn finish(statement: Statement, variables: Row, product: Integer, edit added: Tally<Row>) {
+  claim gains_only_keys_of(old added, added, statement.key.size)
+  claim every key: Row, stored: Tables {
+    added.amount(key)
+      == (old added).amount(key)
+        + product.value() * statement.amount(statement.steps.size, key, stored, variables)
+  }
+
+  var amount = product
+  for at, factor in statement.factors {
+    invariant amount.value()
+      == product.value() * product_at(statement.factors[..at], of_row(variables))
+
+    amount = amount.mul(variables[factor].amount())
+  }
+
+  added.add(pick(variables, statement.key), amount)
+}
+
+// Gives a loop's variables the values that they have in the entry at `key`.
+fn set_variables(edit variables: Row, lookup: Lookup, key: Row) {
+  claim variables == with_entry(old variables, lookup, key)
+
+  known_count = variables.size
+  for position, variable in lookup.key {
+    invariant variables
+      == old variables
+        + unknown_positions(lookup, position, known_count).map(done => cell(key, done))
+
+    if variable >= known_count { variables.push(key[position]) }
+  }
 }
 
 // Runs a statement from step `at` on. `variables` has the values that are known so far, and is put
@@ -46,50 +114,156 @@ fn run(
   statement: Statement,
   at: Int,
   edit variables: Row,
-  take product: Integer,
+  product: Integer,
   edit added: Tally<Row>,
 ) {
-  step = statement.steps.get(at) else {
-    var amount = product
-    for factor in statement.factors { amount = amount.mul(variables[factor].amount()) }
-    return added.add(pick(variables, statement.key), amount)
+  proved require is_ready(totals, statement, at, variables.size)
+  claim variables == old variables and gains_only_keys_of(old added, added, statement.key.size)
+  claim every key: Row {
+    added.amount(key)
+      == (old added).amount(key)
+        + product.value() * statement.amount(at, key, stored_in(totals), old variables)
   }
 
+  step = statement.steps.get(at) else return finish(statement, variables, product, edit added)
   match step {
-    :test(condition) => if condition.holds(variables) {
-      run(totals, statement, at + 1, edit variables, product, edit added)
+    :test(condition) => {
+      proof after_test(totals, statement, at, condition, variables)
+      if condition.holds(variables) {
+        run(totals, statement, at + 1, edit variables, product, edit added)
+      }
     }
     :lookup(lookup) if not lookup.is_loop() => {
-      total = totals[lookup.view].tally.amounts.get(pick(variables, lookup.key)) else return
-      run(totals, statement, at + 1, edit variables, product.mul(total), edit added)
+      proof reaches_lookup(totals, statement, at, lookup, variables.size)
+      wanted = pick(variables, lookup.key)
+      proof after_one_entry(totals, statement, at, lookup, variables, wanted)
+      found = totals[lookup.view].tally.amounts.get(wanted) else return
+      run(totals, statement, at + 1, edit variables, product.mul(found), edit added)
     }
     :lookup(lookup) => {
+      proof reaches_lookup(totals, statement, at, lookup, variables.size)
       known_count = variables.size
       part = lookup.known.map(position => copy variables[lookup.key[position]])
-      totals[lookup.view].each_match(lookup.known, part, (key, total) => {
-        for position, value in key {
-          if lookup.key[position] >= known_count { variables.push(value) }
+      matches = totals[lookup.view].matches(lookup.known, part)
+      proof after_loop(
+        totals,
+        statement,
+        at,
+        lookup,
+        variables,
+        part,
+        if matches is some(keys) { keys.keys() } else { [] },
+      )
+      keys = matches else return
+      for next in 0..keys.size {
+        invariant variables == old variables
+          and gains_only_keys_of(old added, added, statement.key.size)
+        invariant every key: Row {
+          added.amount(key)
+            == (old added).amount(key)
+              + product.value() * through(
+                keys.keys()[..next],
+                totals,
+                statement,
+                at,
+                lookup,
+                key,
+                old variables,
+              )
         }
 
-        run(totals, statement, at + 1, edit variables, product.mul(total), edit added)
+        entry = keys.key_at(next)
+        set_variables(edit variables, lookup, entry)
+        run(
+          totals,
+          statement,
+          at + 1,
+          edit variables,
+          product.mul(totals[lookup.view].tally.amounts[entry]),
+          edit added,
+        )
         variables.truncate(known_count)
-      })
+      }
     }
   }
 }
 
 fn amounts_to_add(totals: [Totals], update: Update, change: Change) -> Tally<Row> {
-  var variables = copy change.row, added = Tally<Row>()
-  for statement, coefficient in update.statements(change.action).amounts {
-    run(totals, statement, 0, edit variables, coefficient, edit added)
+  proved require every statement: Statement {
+    not update.has(statement) or is_ready(totals, statement, 0, change.row.size)
   }
 
+  claim every key, _ in result.amounts {
+    any statement: Statement { update.has(statement) and statement.key.size == key.size }
+  }
+
+  claim every key: Row, event: Event {
+    if change.is_event(event) {
+      result.amount(key) == update.amount(key, stored_in(totals), event)
+    }
+  }
+
+  statements = update.statements(change.action)
+  var variables = copy change.row, added = Tally<Row>()
+  for at in 0..statements.amounts.size {
+    invariant variables == change.row
+    invariant every key, _ in added.amounts {
+      any statement: Statement { update.has(statement) and statement.key.size == key.size }
+    }
+
+    invariant every key: Row {
+      added.amount(key) == statements.amounts.entry_list()[..at]
+        .sum(entry => entry.value.value() * entry.key.amount(0, key, stored_in(totals), change.row))
+    }
+
+    statement = statements.amounts.key_at(at)
+    prove update.has(statement)
+    run(totals, statement, 0, edit variables, statements.amounts.value_at(at), edit added)
+  }
+
+  added
+}
+
+// Returns what it added to the update's target.
+fn run_update(
+  edit totals: List<Totals>,
+  views: [Query],
+  update: Update,
+  change: Change,
+) -> Tally<Row> {
+  proved require have_right_keys(totals, views)
+    and update.is_right(views, change.table, change.row.size)
+  claim have_right_keys(totals, views) and 0 <= update.target < views.size
+  claim every view, before in old totals {
+    view == update.target or identical(totals[view], before)
+  }
+
+  claim every event: Event {
+    if describes(event, change) and are_untouched(old totals, views, update.target, event.before) {
+      holds(totals[update.target], views[update.target], event.after)
+    }
+  } by {
+    smaller_views_are_held(old totals, views, update.target, event.before)
+  }
+
+  proof unfold update.is_right(views, change.table, change.row.size)
+  added = amounts_to_add(totals, update, change)
+  totals[update.target].add_all(added)
   added
 }
 
 // A row that's removed has to be in its table, which the engine can't tell. Returns an Adjustment
 // for each view that it worked on, even if that came to nothing.
 pub fn Engine.apply(edit self, change: Change) -> List<Adjustment> {
+  require 0 <= change.table < @program.widths.size
+    and change.row.size == @program.widths[change.table]
+  claim identical(@program, old @program)
+
+  // If the totals were right before the change, they're right after it.
+  claim every event: Event {
+    if describes(event, change) and (old self).is_fresh(event.before) { @is_fresh(event.after) }
+  }
+
   // No work is done on a view that doesn't depend on the table, and its totals stay as they were.
   claim every adjustment in result { depends_on(@program.views, adjustment.view, change.table) }
   claim every view, before in old @totals {
@@ -97,10 +271,39 @@ pub fn Engine.apply(edit self, change: Change) -> List<Adjustment> {
   }
 
   var adjustments = List<Adjustment>()
-  for update in @program.triggers[change.table] {
-    added = amounts_to_add(@totals, update, change)
-    for key, amount in added.amounts { @totals[update.target].add(key, amount) }
+  trigger = @program.triggers[change.table]
+  for at, update in trigger {
+    invariant have_right_keys(@totals, @program.views)
+    invariant every view, before in old @totals {
+      is_target(trigger[..at], view) or identical(@totals[view], before)
+    }
+
+    invariant every event: Event {
+      if describes(event, change) and (old self).is_fresh(event.before) {
+        every done in trigger[..at] {
+          holds(@totals[done.target], @program.views[done.target], event.after)
+        }
+      }
+    }
+
+    prove not is_target(trigger[..at], update.target)
+    prove every view in 0..@totals.size {
+      not is_target(trigger[..at], view)
+        or @program.views[view].sources.size >= @program.views[update.target].sources.size
+    }
+
+    added = run_update(edit @totals, @program.views, update, change)
     adjustments.push(Adjustment { view: update.target, added })
+  }
+
+  prove every event: Event, key: Row {
+    every view, query in @program.views {
+      if describes(event, change) and not depends_on(@program.views, view, change.table) {
+        query.fresh(key, event.after) == query.fresh(key, event.before)
+      }
+    }
+  } by {
+    other_tables_dont_matter(query.goal(key), query.sources, event, Bindings {})
   }
 
   adjustments
@@ -110,6 +313,13 @@ pub fn Engine.apply(edit self, change: Change) -> List<Adjustment> {
 pub fn Engine.groups(self, report: Int) -> Groups {
   claim every key: Row {
     result.has(key) == (@totals[@program.reports[report].count].tally.amount(key) != 0)
+  }
+
+  claim every key, group in result {
+    own = @program.reports[report]
+    group.count.value() == @amount(own.count, key)
+      and group.sums.size == own.sums.size
+      and every at, view in own.sums { group.sums[at].value() == @amount(view, key) }
   }
 
   views = @program.reports[report]

@@ -1,6 +1,8 @@
 // The stored totals of one view, with an index for each way that a routine loops over them.
 import big { Integer }
+import ./bindings { of_row }
 import ./expression { Row, pick }
+import ./joins { Counted, copies_of }
 import ./tally { Tally }
 
 // The keys that have a total, by their values at `positions`.
@@ -23,12 +25,15 @@ pub type Totals { pub readonly tally: Tally<Row>, indexes: List<Index> }
   // No index misses a total, and none has a key whose total is gone.
   claim every index in @indexes {
     every part: Row, key: Row {
-      index.has(part, key) == (@tally.amounts.has(key) and part == pick(key, index.positions))
+      index.has(part, key)
+        == (@tally.amounts.has(key) and part == of_row(key).values(index.positions))
     }
   }
 
-// Each of `indexed` is a list of positions that `each_match` may be given.
+// Each of `indexed` is a list of positions that `matches` may be given.
 pub fn Totals.new(indexed: [List<Int>]) -> Totals {
+  claim result.tally.amounts.is_empty()
+
   Totals {
     tally: Tally<Row>(),
     indexes: indexed.map(positions => Index { positions, keys: Map() }),
@@ -50,11 +55,31 @@ pub fn Totals.add(edit self, key: Row, change: Integer) {
   }
 }
 
-// Visits the entries whose keys have the values `part` at `positions`, without looking at any
-// others.
-pub fn Totals.each_match(self, positions: [Int], part: Row, visit: fn(Row, Integer)) {
+pub fn Totals.add_all(edit self, added: Tally<Row>) {
+  claim every key: Row {
+    @tally.amount(key) == (old @tally).amount(key) + added.amount(key)
+  }
+
+  for key, amount in added.amounts { @add(key, amount) }
+}
+
+// Returns the keys that have the values `part` at `positions`, without looking at any others. It's
+// none if there aren't any.
+pub fn Totals.matches(self, positions: [Int], part: Row) -> read Set<Row>? {
+  claim every key: Row {
+    (result is some(keys) and keys.has(key))
+      == (@tally.amounts.has(key) and part == of_row(key).values(positions))
+  }
+
   index = @indexes.first_where(index => index.positions == positions)
     else panic("the engine asks for an index for each loop")
-  keys = index.keys.get(part) else return
-  for key in keys { visit(key, @tally.amounts[key]) }
+  index.keys.get(part)
+}
+
+pub spec fn Totals.entries(self) -> [Counted] {
+  @tally.amounts.entry_list().map(entry => Counted { row: entry.key, copies: entry.value.value() })
+}
+
+pub proof fn entries_have_amounts(totals: Totals, key: Row) {
+  claim copies_of(totals.entries(), key) == totals.tally.amount(key)
 }

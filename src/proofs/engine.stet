@@ -1,0 +1,387 @@
+// Why running a statement's steps adds up the join that they stand for.
+part of engine
+
+spec fn stored_in(totals: [Totals]) -> Tables {
+  Tables { lists: totals.map(view => view.entries()) }
+}
+
+spec fn has_keys_of(tally: Tally<Row>, size: Int) -> Bool {
+  every key, _ in tally.amounts { key.size == size }
+}
+
+spec fn gains_only_keys_of(before: Tally<Row>, after: Tally<Row>, size: Int) -> Bool {
+  every key: Row {
+    key.size == size or not after.amounts.has(key) or before.amounts.has(key)
+  }
+}
+
+spec fn is_ready(totals: [Totals], statement: Statement, at: Int, count: Int) -> Bool {
+  0 <= at <= statement.steps.size
+    and can_run(statement.steps[at..], count)
+    and every lookup in lookups_in(statement.steps) {
+      0 <= lookup.table < totals.size
+        and has_keys_of(totals[lookup.table].tally, lookup.variables.size)
+    }
+}
+
+spec fn goal_from(statement: Statement, at: Int, key: [Value]) -> Goal {
+  tests = if 0 <= at <= statement.steps.size { tests_in(statement.steps[at..]) } else { [] }
+  product_goal(tests, statement.factors, statement.key, key)
+}
+
+proof fn after_test(
+  totals: [Totals],
+  statement: Statement,
+  at: Int,
+  condition: Condition,
+  known: Row,
+) {
+  require is_ready(totals, statement, at, known.size), at < statement.steps.size
+  require statement.steps[at] == :test(condition)
+
+  spec passes = is_true(condition, of_row(known))
+  claim is_ready(totals, statement, at + 1, known.size)
+  claim every key: Row {
+    statement.amount(at, key, stored_in(totals), known)
+      == if passes { statement.amount(at + 1, key, stored_in(totals), known) } else { 0 }
+  } by {
+    (goal, later) = (goal_from(statement, at, key), goal_from(statement, at + 1, key))
+    lookups = lookups_in(statement.steps[at..])
+    joins.total_is_linear(
+      goal,
+      if passes { 1 } else { 0 },
+      later,
+      0,
+      later,
+      lookups,
+      stored_in(totals),
+      of_row(known),
+    )
+  }
+
+  prove statement.steps[at..] == [statement.steps[at]] + statement.steps[at + 1..]
+  prove tests_in(statement.steps[at..]) == [condition] + tests_in(statement.steps[at + 1..])
+  prove lookups_in(statement.steps[at..]) == lookups_in(statement.steps[at + 1..])
+  prove every values: Bindings {
+    if values.meets(of_row(known)) { is_true(condition, values) == passes }
+  } by {
+    arithmetic.only_tests_its_variables(condition, values, of_row(known))
+  }
+}
+
+spec fn unknown_positions(lookup: Lookup, end: Int, count: Int) -> [Int] {
+  range_list(0, end)
+    .filter(position => position < lookup.key.size and lookup.key[position] >= count)
+}
+
+spec fn with_entry(known: [Value], lookup: Lookup, entry: [Value]) -> [Value] {
+  known
+    + unknown_positions(lookup, lookup.key.size, known.size).map(position => cell(entry, position))
+}
+
+// Whether an entry's key has the values that are already known.
+spec fn is_match(known: [Value], lookup: Lookup, entry: [Value]) -> Bool {
+  every position, variable in lookup.key {
+    variable >= known.size or cell(entry, position) == cell(known, variable)
+  }
+}
+
+proof fn positions_have_variables(lookup: Lookup, end: Int, count: Int) {
+  require 0 <= end <= lookup.key.size
+  claim unknown_positions(lookup, end, count).map(position => lookup.key.get(position) else 0)
+    == lookup.key[..end].filter(variable => variable >= count)
+
+  if end > 0 { positions_have_variables(lookup, end - 1, count) }
+}
+
+proof fn entry_sets_variables(known: [Value], lookup: Lookup, entry: [Value]) {
+  require lookup.follows(known.size)
+
+  spec joined = of_row(known).plus(bind(lookup.key, entry))
+  spec longer = with_entry(known, lookup, entry)
+  claim longer.size == known.size + lookup.key.size - lookup.known.size
+  claim if is_match(known, lookup, entry) {
+    joined.has_all(of_row(longer)) and of_row(longer).has_all(joined)
+  } else {
+    not joined.agree()
+  }
+
+  positions = unknown_positions(lookup, lookup.key.size, known.size)
+  positions_have_variables(lookup, lookup.key.size, known.size)
+  prove lookup.known.size <= lookup.key.size
+  prove positions.size == lookup.key.size - lookup.known.size
+  prove every n, position in positions {
+    0 <= position < lookup.key.size
+      and lookup.key[position] == known.size + n
+      and longer[known.size + n] == cell(entry, position)
+  }
+
+  prove every position, variable in lookup.key { variable < known.size or positions.has(position) }
+  if is_match(known, lookup, entry) {
+    prove every position, variable in lookup.key {
+      0 <= variable < longer.size and longer[variable] == cell(entry, position)
+    }
+
+    prove of_row(longer).has_all(joined)
+    prove every variable, value in longer { joined.has(variable, value) } by {
+      if variable >= known.size {
+        prove bind(lookup.key, entry).pairs[positions[variable - known.size]]
+          == Binding { variable, value }
+      }
+    }
+  }
+}
+
+// What the steps after a lookup add, for these entries of its helper.
+spec fn through(
+  entries: [Row],
+  totals: [Totals],
+  statement: Statement,
+  at: Int,
+  lookup: Lookup,
+  key: Row,
+  known: [Value],
+) -> Int {
+  if not 0 <= lookup.view < totals.size { return 0 }
+  entries.sum(entry => {
+    totals[lookup.view].tally.amount(entry)
+      * statement.amount(at + 1, key, stored_in(totals), with_entry(known, lookup, entry))
+  })
+}
+
+proof fn sum_by_keys(stored: [Counted], keys: [Row], f: fn([Value]) -> Int) {
+  require keys.all_distinct(key => key)
+  decreases keys.size
+  claim keys.sum(key => copies_of(stored, key) * f(key))
+    == stored.sum(entry => if any key in keys { key == entry.row } {
+      entry.copies * f(entry.row)
+    } else {
+      0
+    })
+
+  if keys.last() is some(last) {
+    sum_by_keys(stored, keys[..keys.size - 1], f)
+    sum_scaled(
+      stored,
+      f(last),
+      entry => if entry.row == last { entry.copies } else { 0 },
+      entry => if entry.row == last { entry.copies * f(entry.row) } else { 0 },
+    )
+  }
+}
+
+proof fn after_lookup(
+  totals: [Totals],
+  statement: Statement,
+  at: Int,
+  lookup: Lookup,
+  known: Row,
+  entries: [Row],
+  key: Row,
+) {
+  require is_at_lookup(totals, statement, at, lookup, known.size),
+    entries.all_distinct(entry => entry)
+  require every entry, _ in totals[lookup.view].tally.amounts {
+    entries.has(entry) == is_match(known, lookup, entry)
+  }
+
+  claim statement.amount(at, key, stored_in(totals), known)
+    == through(entries, totals, statement, at, lookup, key, known)
+
+  (stored, view) = (stored_in(totals), totals[lookup.view])
+  (goal, later) = (goal_from(statement, at + 1, key), lookups_in(statement.steps[at + 1..]))
+  prove statement.steps[at..] == [statement.steps[at]] + statement.steps[at + 1..]
+  prove tests_in(statement.steps[at..]) == tests_in(statement.steps[at + 1..])
+  prove lookups_in(statement.steps[at..]) == [lookup.source()] + later
+  prove lookups_in(statement.steps[at..])[1..] == later
+  prove every entry in view.entries() {
+    total(goal, later, stored, of_row(known).plus(bind(lookup.key, entry.row)))
+      == if any each in entries { each == entry.row } {
+        statement.amount(at + 1, key, stored, with_entry(known, lookup, entry.row))
+      } else {
+        0
+      }
+  } by {
+    joined = of_row(known).plus(bind(lookup.key, entry.row))
+    entry_sets_variables(known, lookup, entry.row)
+    if is_match(known, lookup, entry.row) {
+      joins.bound_in_any_order(
+        goal,
+        later,
+        stored,
+        joined,
+        of_row(with_entry(known, lookup, entry.row)),
+      )
+    } else {
+      joins.no_join_no_total(goal, later, stored, joined)
+    }
+  }
+
+  prove every entry in entries { copies_of(view.entries(), entry) == view.tally.amount(entry) } by {
+    entries_have_amounts(view, entry)
+  }
+
+  sum_by_keys(
+    view.entries(),
+    entries,
+    entry => statement.amount(at + 1, key, stored, with_entry(known, lookup, entry)),
+  )
+}
+
+spec fn is_at_lookup(
+  totals: [Totals],
+  statement: Statement,
+  at: Int,
+  lookup: Lookup,
+  count: Int,
+) -> Bool {
+  0 <= at < statement.steps.size
+    and statement.steps[at] == :lookup(lookup)
+    and lookup.follows(count)
+    and 0 <= lookup.view < totals.size
+    and has_keys_of(totals[lookup.view].tally, lookup.key.size)
+    and is_ready(totals, statement, at + 1, count + lookup.key.size - lookup.known.size)
+}
+
+proof fn reaches_lookup(
+  totals: [Totals],
+  statement: Statement,
+  at: Int,
+  lookup: Lookup,
+  count: Int,
+) {
+  require is_ready(totals, statement, at, count),
+    at < statement.steps.size,
+    statement.steps[at] == :lookup(lookup)
+  claim is_at_lookup(totals, statement, at, lookup, count)
+
+  prove lookups_in(statement.steps).has(lookup.source())
+}
+
+proof fn after_one_entry(
+  totals: [Totals],
+  statement: Statement,
+  at: Int,
+  lookup: Lookup,
+  known: Row,
+  wanted: Row,
+) {
+  require is_at_lookup(totals, statement, at, lookup, known.size),
+    lookup.known.size >= lookup.key.size
+  require wanted == of_row(known).values(lookup.key)
+  claim is_ready(totals, statement, at + 1, known.size)
+  claim every key: Row {
+    statement.amount(at, key, stored_in(totals), known)
+      == totals[lookup.view].tally.amount(wanted)
+        * statement.amount(at + 1, key, stored_in(totals), known)
+  } by {
+    after_lookup(totals, statement, at, lookup, known, [wanted], key)
+  }
+
+  entry_sets_variables(known, lookup, wanted)
+  prove lookup.known.size == lookup.key.size
+  prove every variable in lookup.key { 0 <= variable < known.size }
+  prove with_entry(known, lookup, wanted) == known
+  prove every entry, _ in totals[lookup.view].tally.amounts {
+    (entry == wanted) == is_match(known, lookup, entry)
+  }
+}
+
+proof fn after_loop(
+  totals: [Totals],
+  statement: Statement,
+  at: Int,
+  lookup: Lookup,
+  known: Row,
+  part: Row,
+  entries: [Row],
+) {
+  require is_at_lookup(totals, statement, at, lookup, known.size),
+    entries.all_distinct(entry => entry)
+  require part.size == lookup.known.size
+  require every n, position in lookup.known {
+    part[n] == cell(known, lookup.key.get(position) else 0)
+  }
+
+  require every entry, _ in totals[lookup.view].tally.amounts {
+    entries.has(entry) == (part == of_row(entry).values(lookup.known))
+  }
+
+  claim every entry: Row {
+    with_entry(known, lookup, entry).size == known.size + lookup.key.size - lookup.known.size
+  } by {
+    entry_sets_variables(known, lookup, entry)
+  }
+
+  claim every key: Row {
+    statement.amount(at, key, stored_in(totals), known)
+      == through(entries, totals, statement, at, lookup, key, known)
+  } by {
+    after_lookup(totals, statement, at, lookup, known, entries, key)
+  }
+
+  prove every position, variable in lookup.key {
+    lookup.known.has(position) == (variable < known.size)
+  }
+
+  prove every position in lookup.known { 0 <= position < lookup.key.size }
+  prove every entry, _ in totals[lookup.view].tally.amounts {
+    (part == of_row(entry).values(lookup.known)) == is_match(known, lookup, entry)
+  }
+}
+
+spec fn have_right_keys(totals: [Totals], views: [Query]) -> Bool {
+  totals.size == views.size
+    and every view, query in views { has_keys_of(totals[view].tally, query.keys.size) }
+}
+
+spec fn holds(totals: Totals, query: Query, tables: Tables) -> Bool {
+  every key: Row { totals.tally.amount(key) == query.fresh(key, tables) }
+}
+
+spec fn is_target(trigger: [Update], view: Int) -> Bool {
+  any update in trigger { update.target == view }
+}
+
+// Whether the target, and the smaller views that it may read, are as they were on these tables.
+spec fn are_untouched(totals: [Totals], views: [Query], target: Int, tables: Tables) -> Bool {
+  totals.size == views.size and 0 <= target < views.size and every view, query in views {
+    (view != target and query.sources.size >= views[target].sources.size)
+      or holds(totals[view], query, tables)
+  }
+}
+
+proof fn smaller_views_are_held(totals: [Totals], views: [Query], target: Int, tables: Tables) {
+  require have_right_keys(totals, views)
+  claim if are_untouched(totals, views, target, tables) {
+    hold_below(views, views[target].sources.size, stored_in(totals), tables)
+  }
+
+  prove every view in totals {
+    every key: Row { copies_of(view.entries(), key) == view.tally.amount(key) }
+  } by {
+    entries_have_amounts(view, key)
+  }
+}
+
+proof fn other_tables_dont_matter(goal: Goal, sources: [Source], event: Event, bound: Bindings) {
+  require event.changes(event.table, event.row.size),
+    every source in sources { source.table != event.table }
+  decreases sources.size
+  claim total(goal, sources, event.after, bound) == total(goal, sources, event.before, bound)
+
+  if sources.first() is some(source) {
+    prove event.after.rows(source.table) == event.before.rows(source.table)
+    prove every taken in event.before.rows(source.table) {
+      joins.share(goal, source, taken, sources[1..], event.after, bound)
+        == joins.share(goal, source, taken, sources[1..], event.before, bound)
+    } by {
+      other_tables_dont_matter(
+        goal,
+        sources[1..],
+        event,
+        bound.plus(bind(source.variables, taken.row)),
+      )
+    }
+  }
+}
