@@ -96,6 +96,58 @@ pub spec fn Program.has_views_for(self, reports: [Report]) -> Bool {
     and every at, report in reports { are_views_of(@views, @reports[at], report) }
 }
 
+// Whether some statement that updates the view `user` looks up `helper`.
+pub spec fn Program.reads(self, user: Int, helper: Int) -> Bool {
+  any trigger in @triggers {
+    any update in trigger {
+      update.target == user and any statement: Statement {
+        update.has(statement)
+          and any lookup in lookups_in(statement.steps) { lookup.table == helper }
+      }
+    }
+  }
+}
+
+// Whether the chain starts at one of a report's own views, and each view in it reads the next.
+pub spec fn Program.leads_from(self, report: Int, chain: [Int]) -> Bool {
+  0 <= report < @reports.size
+    and chain.size > 0
+    and (chain[0] == @reports[report].count or @reports[report].sums.has(chain[0]))
+    and every at in 1..chain.size { @reads(chain[at - 1], chain[at]) }
+}
+
+proof fn reads_its_own_tables(program: Program, user: Int, helper: Int, table: Int) {
+  require program.reads(user, helper), depends_on(program.views, helper, table)
+  claim depends_on(program.views, user, table)
+
+  prove every changed, trigger in program.triggers {
+    every update in trigger { update.is_sound(program.views, program.widths[changed]) }
+  } by {
+    unfold update.is_right(program.views, changed, program.widths[changed])
+  }
+}
+
+pub proof fn helpers_keep_to_tables(
+  program: Program,
+  report: Report,
+  at: Int,
+  chain: [Int],
+  table: Int,
+) {
+  require program.leads_from(at, chain), are_views_of(program.views, program.reports[at], report)
+  require every source in report.sources { source.table != table }
+  decreases chain.size
+  claim every view in chain { not depends_on(program.views, view, table) }
+
+  last = chain.size - 1
+  if last > 0 {
+    helpers_keep_to_tables(program, report, at, chain[..last], table)
+    if depends_on(program.views, chain[last], table) {
+      reads_its_own_tables(program, chain[last - 1], chain[last], table)
+    }
+  }
+}
+
 // The views that have been asked for so far. Reports share helpers, but never their own totals.
 type Views { queries: List<Query> = [], helpers: Map<Query, Int> = Map() }
   claim every definition, view in @helpers { @queries.get(view) == definition }

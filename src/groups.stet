@@ -1,7 +1,8 @@
 // What a report holds at one moment, however that was worked out.
 import big { Integer }
-import ./bindings { Bindings }
-import ./definitions { Report }
+import ./arithmetic { all_true }
+import ./bindings { Bindings, bind }
+import ./definitions { Report, Source }
 import ./expression { Row, Value }
 import ./joins { Goal, Tables, total }
 
@@ -48,6 +49,67 @@ pub spec fn are_fresh(groups: Groups, report: Report, tables: Tables) -> Bool {
         }
     } else {
       fresh(report, 0, key, tables) == 0
+    }
+  }
+}
+
+// Whether the tables have a row for each source, such that those join, pass the report's conditions
+// and fall in the group `key`.
+pub spec fn has_row(
+  report: Report,
+  key: [Value],
+  sources: [Source],
+  tables: Tables,
+  bound: Bindings,
+) -> Bool {
+  decreases sources.size
+
+  if sources.size == 0 {
+    return bound.agree()
+      and all_true(report.conditions, bound)
+      and bound.values(report.group_by) == key
+  }
+
+  any taken in tables.rows(sources[0].table) {
+    has_row(report, key, sources[1..], tables, bound.plus(bind(sources[0].variables, taken.row)))
+  }
+}
+
+pub proof fn counts_its_rows(
+  report: Report,
+  key: [Value],
+  sources: [Source],
+  tables: Tables,
+  bound: Bindings,
+) {
+  require every rows in tables.lists {
+    every counted in rows { counted.copies > 0 }
+  }
+
+  decreases sources.size
+
+  spec count = total(goal_of(report, 0, key), sources, tables, bound)
+  claim count >= 0 and (count > 0) == has_row(report, key, sources, tables, bound)
+
+  if sources.first() is some(source) {
+    prove every taken in tables.rows(source.table) {
+      part = joins.share(goal_of(report, 0, key), source, taken, sources[1..], tables, bound)
+      part >= 0
+        and (part > 0) == has_row(
+          report,
+          key,
+          sources[1..],
+          tables,
+          bound.plus(bind(source.variables, taken.row)),
+        )
+    } by {
+      counts_its_rows(
+        report,
+        key,
+        sources[1..],
+        tables,
+        bound.plus(bind(source.variables, taken.row)),
+      )
     }
   }
 }

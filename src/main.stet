@@ -69,7 +69,7 @@ fn run_replay(
   if options.opening is some(opening) { _ = play_file(edit replay, opening, none, false, print) }
   count = play_file(edit replay, changes, options.check_every, options.trace, print)
   for at, report in replay.defined.reports {
-    print("{display.report_text(report, replay.engine.groups(at))}\n")
+    print("{display.report_text(report, replay.groups(at))}\n")
   }
 
   checks = if options.check_every == 1 {

@@ -1,10 +1,13 @@
 // Keeps the tables and the maintained reports side by side, so that they can be compared.
+import ./bindings { Bindings }
 import ./changes { Change }
 import ./compiler
 import ./database { Database }
 import ./definitions { Definitions }
 import ./engine { Adjustment, Engine }
-import ./groups { Groups }
+import ./expression { Row }
+import ./groups { Groups, are_fresh, has_row }
+import ./joins { Event, Tables }
 import ./recalculation { recalculate }
 
 pub type Replay {
@@ -13,10 +16,16 @@ pub type Replay {
   database: Database,
 }
   claim @engine.program.has_views_for(@defined.reports)
+  // At all times, every total that's kept equals a fresh calculation on the tables' rows.
+  claim @engine.is_fresh(@database.contents())
+
+pub spec fn Replay.tables(self) -> Tables { @database.contents() }
 
 pub data Mismatch { report: Int, maintained: Groups, recalculated: Groups }
 
 pub fn Replay.new(take defined: Definitions) -> Replay {
+  claim result.defined == old defined and every rows in result.tables().lists { rows.size == 0 }
+
   engine = Engine(compiler.compile(defined))
   database = Database(defined.tables.size)
   Replay { defined, engine, database }
@@ -24,6 +33,10 @@ pub fn Replay.new(take defined: Definitions) -> Replay {
 
 pub fn Replay.apply(edit self, change: Change) -> List<Adjustment> {
   claim if fails { identical(self, old self) }
+  claim @defined == old @defined
+  claim if succeeds {
+    @tables().follow((old self).tables(), change.table, change.row, change.action.sign)
+  }
 
   // No work is done on the totals of a report that doesn't name the changed table.
   claim if succeeds {
@@ -37,8 +50,46 @@ pub fn Replay.apply(edit self, change: Change) -> List<Adjustment> {
     }
   }
 
+  // Nor on any helper that those totals read, directly or through other helpers.
+  claim every chain: List<Int> {
+    every at, report in @defined.reports {
+      is_apart = every source in report.sources { source.table != change.table }
+      if succeeds and is_apart and @engine.program.leads_from(at, chain) {
+        every adjustment in result { not chain.has(adjustment.view) }
+      }
+    }
+  } by {
+    compiler.helpers_keep_to_tables(@engine.program, report, at, chain, change.table)
+  }
+
+  spec before = @tables()
   @database.apply(change)
+  spec event = Event {
+    before,
+    after: @database.contents(),
+    table: change.table,
+    row: change.row,
+    is_removal: change.action == :remove,
+  }
+
+  prove engine.describes(event, change)
   @engine.apply(change)
+}
+
+// Returns what the routines have kept for one report.
+pub fn Replay.groups(self, report: Int) -> Groups {
+  require 0 <= report < @defined.reports.size
+  spec written = @defined.reports[report]
+  claim are_fresh(result, written, @tables())
+
+  // A group is there just while it has a row.
+  claim every key: Row {
+    result.has(key) == has_row(written, key, written.sources, @tables(), Bindings {})
+  } by {
+    groups.counts_its_rows(written, key, written.sources, @tables(), Bindings {})
+  }
+
+  @engine.groups(report)
 }
 
 pub spec fn Replay.matches_recalculation(self) -> Bool {
