@@ -15,7 +15,7 @@ pub type Cause = mistake | mismatch
 pub data Stopped { line: Int, cause: Cause, message: Text }
 
 fn check(replay: Replay, line: Int) {
-  claim if succeeds { replay.matches_recalculation() }
+  claim if succeeds { replay.matches_recalculation() and Replay.check returned _ }
 
   replay.check() catch Mismatch(mismatch) {
     message = display.mismatch_text(replay.defined.reports[mismatch.report], mismatch)
@@ -46,6 +46,13 @@ pub fn play<E>(
   watch: fn(Int, Change, [Adjustment]) fails E,
 ) -> Int {
   claim if succeeds { replay.matches_recalculation() }
+
+  // The totals are proved right, so the claim above would hold even with no checks. These wouldn't.
+  claim if succeeds { check returned _ and check never failed }
+  claim if succeeds {
+    after Replay.apply returned _ { check returned _ }
+  }
+
   claim if succeeds and interval == 1 { check.calls.size >= result }
 
   var rows = csv.reader(source, ','), count = 0, line = 1, is_checked = false

@@ -48,6 +48,8 @@ fn play_file(
   is_traced: Bool,
   print: fn([u8]) fails io.Error,
 ) -> Int {
+  claim if succeeds { day.play returned _ }
+
   tables = copy replay.defined.tables
   view_names = listing.view_names(replay.defined, replay.engine.program)
   day.play(edit replay, io.read_text(file.path()), interval, (line, change, adjustments) => {
@@ -66,6 +68,15 @@ fn run_replay(
   options: Options,
   print: fn([u8]) fails io.Error,
 ) {
+  // No report is printed, and so nothing is said to match, until every file has passed its checks.
+  claim before display.report_text(_, _) {
+    play_file(file: changes) returned _ and day.play never failed
+  }
+
+  claim if succeeds {
+    play_file(file: changes) returned _ and day.play never failed
+  }
+
   if options.opening is some(opening) { _ = play_file(edit replay, opening, none, false, print) }
   count = play_file(edit replay, changes, options.check_every, options.trace, print)
   for at, report in replay.defined.reports {

@@ -106,6 +106,20 @@ test "a bad change exits with 1 and prints no reports, and a bad option with 2" 
   })
 }
 
+test "totals beyond 64 bits are printed exactly, and come back down" with scenarios {
+  with_tool(() => {
+    write_file(
+      "squares.sql",
+      "create table t (n int); create view r as select sum(a.n * b.n) from t a, t b",
+    )
+    write_file("day.csv", "add,t,9223372036854775807\nadd,t,9223372036854775807\nadd,t,2\n")
+    write_file("undo.csv", "remove,t,9223372036854775807\nremove,t,9223372036854775807\n")
+    expect run_command("replay squares.sql day.csv").stdout.lines()[2]
+      == "340,282,366,920,938,463,463,374,607,431,768,211,456"
+    expect run_command("replay squares.sql undo.csv --opening day.csv").stdout.lines()[2] == "  4"
+  })
+}
+
 fn faulty_main() -> u8 {
   run_command_line(defined => replay.with_stray_row(defined, [:text("Aba"), :number(7)]))
 }

@@ -32,6 +32,8 @@ pub fn Replay.new(take defined: Definitions) -> Replay {
 }
 
 pub fn Replay.apply(edit self, change: Change) -> List<Adjustment> {
+  claim fails
+    == (change.action == :remove and not (old @database).tables[change.table].has(change.row))
   claim if fails { identical(self, old self) }
   claim @defined == old @defined
   claim if succeeds {
@@ -99,6 +101,7 @@ pub spec fn Replay.matches_recalculation(self) -> Bool {
 // Compares every report with a full recalculation, including those that shouldn't have changed.
 pub fn Replay.check(self) {
   claim if succeeds { @matches_recalculation() }
+  claim if succeeds { recalculate.calls.size == @defined.reports.size }
 
   for at, report in @defined.reports {
     maintained = @engine.groups(at)
