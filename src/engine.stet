@@ -74,18 +74,18 @@ pub fn Engine.new(take program: Program) -> Engine {
 }
 
 // Adds a statement's amount for one way through its steps.
-fn finish(statement: Statement, variables: Row, product: Integer, edit added: Tally<Row>) {
+fn finish(statement: Statement, variables: Row, take product: Integer, edit added: Tally<Row>) {
   claim gains_only_keys_of(old added, added, statement.key.size)
   claim every key: Row, stored: Tables {
     added.amount(key)
       == (old added).amount(key)
-        + product.value() * statement.amount(statement.steps.size, key, stored, variables)
+        + (old product).value() * statement.amount(statement.steps.size, key, stored, variables)
   }
 
   var amount = product
   for at, factor in statement.factors {
     invariant amount.value()
-      == product.value() * product_at(statement.factors[..at], of_row(variables))
+      == (old product).value() * product_at(statement.factors[..at], of_row(variables))
 
     amount = amount.mul(variables[factor].amount())
   }
@@ -94,7 +94,7 @@ fn finish(statement: Statement, variables: Row, product: Integer, edit added: Ta
 }
 
 // Gives a loop's variables the values that they have in the entry at `key`.
-fn set_variables(edit variables: Row, lookup: Lookup, key: Row) {
+fn set_variables(edit variables: Row, lookup: Lookup, key: [Value]) {
   claim variables == with_entry(old variables, lookup, key)
 
   known_count = variables.size
@@ -114,7 +114,7 @@ fn run(
   statement: Statement,
   at: Int,
   edit variables: Row,
-  product: Integer,
+  take product: Integer,
   edit added: Tally<Row>,
 ) {
   proved require is_ready(totals, statement, at, variables.size)
@@ -122,7 +122,7 @@ fn run(
   claim every key: Row {
     added.amount(key)
       == (old added).amount(key)
-        + product.value() * statement.amount(at, key, stored_in(totals), old variables)
+        + (old product).value() * statement.amount(at, key, stored_in(totals), old variables)
   }
 
   step = statement.steps.get(at) else return finish(statement, variables, product, edit added)
@@ -161,7 +161,7 @@ fn run(
         invariant every key: Row {
           added.amount(key)
             == (old added).amount(key)
-              + product.value() * through(
+              + (old product).value() * through(
                 keys.keys()[..next],
                 totals,
                 statement,

@@ -120,7 +120,7 @@ fn add_row(report: Report, joined: Row, copies: Integer, edit groups: Groups) {
   }
 }
 
-fn place(edit joined: Row, variables: [Int], row: Row) {
+fn place(edit joined: Row, variables: [Int], row: [Value]) {
   claim is_placed(old joined, joined, variables, row)
 
   for column, variable in variables { joined[variable] = row[column] }
