@@ -12,6 +12,8 @@ import ./statement { Lookup, Statement, lookups_in }
 import ./tally { Tally }
 import ./updates { Update, hold_below, suits }
 
+part proofs/compiler
+
 // A view is a query whose totals are stored. It's one of a report's totals, or else a helper. Views
 // are known by their positions in `Program.views`.
 pub data ReportViews { count: Int, sums: List<Int> }
@@ -116,38 +118,6 @@ pub spec fn Program.leads_from(self, report: Int, chain: [Int]) -> Bool {
     and every at in 1..chain.size { @reads(chain[at - 1], chain[at]) }
 }
 
-proof fn reads_its_own_tables(program: Program, user: Int, helper: Int, table: Int) {
-  require program.reads(user, helper), depends_on(program.views, helper, table)
-  claim depends_on(program.views, user, table)
-
-  prove every changed, trigger in program.triggers {
-    every update in trigger { update.is_sound(program.views, program.widths[changed]) }
-  } by {
-    unfold update.is_right(program.views, changed, program.widths[changed])
-  }
-}
-
-pub proof fn helpers_keep_to_tables(
-  program: Program,
-  report: Report,
-  at: Int,
-  chain: [Int],
-  table: Int,
-) {
-  require program.leads_from(at, chain), are_views_of(program.views, program.reports[at], report)
-  require every source in report.sources { source.table != table }
-  decreases chain.size
-  claim every view in chain { not depends_on(program.views, view, table) }
-
-  last = chain.size - 1
-  if last > 0 {
-    helpers_keep_to_tables(program, report, at, chain[..last], table)
-    if depends_on(program.views, chain[last], table) {
-      reads_its_own_tables(program, chain[last - 1], chain[last], table)
-    }
-  }
-}
-
 // The views that have been asked for so far. Reports share helpers, but never their own totals.
 type Views { queries: List<Query> = [], helpers: Map<Query, Int> = Map() }
   claim every definition, view in @helpers { @queries.get(view) == definition }
@@ -211,44 +181,6 @@ fn compile_term(
   statement.arrange(lookups, split.conditions, change.rest.keys, split.factors, width)
 }
 
-spec fn term_total(rest: Query, factors: [Int], key: Row, event: Event) -> Int {
-  total(
-    product_goal(rest.conditions, factors, rest.keys, key),
-    rest.sources,
-    event.before,
-    of_row(event.row),
-  )
-}
-
-spec fn terms_total(rest: Query, terms: [Term], key: Row, event: Event) -> Int {
-  terms.sum(term => term.coefficient.value() * term_total(rest, term.factors, key, event))
-}
-
-proof fn term_by_term(rest: Query, terms: [Term], key: Row, event: Event) {
-  decreases terms.size
-
-  spec goal = joins.Goal { ..rest.goal(key), summand: :terms(terms) }
-  claim total(goal, rest.sources, event.before, of_row(event.row))
-    == terms_total(rest, terms, key, event)
-
-  if terms.last() is some(last) {
-    earlier = terms[..terms.size - 1]
-    term_by_term(rest, earlier, key, event)
-    joins.total_is_linear(
-      goal,
-      1,
-      joins.Goal { ..rest.goal(key), summand: :terms(earlier) },
-      last.coefficient.value(),
-      product_goal(rest.conditions, last.factors, rest.keys, key),
-      rest.sources,
-      event.before,
-      of_row(event.row),
-    )
-  } else {
-    joins.no_amounts_no_total(goal, rest.sources, event.before, of_row(event.row))
-  }
-}
-
 fn compile_delta(edit views: Views, edit update: Update, target: Query, change: Delta, width: Int) {
   proved require change.is_part_of(target, width)
   proved require views.queries.get(update.target) == target
@@ -286,16 +218,6 @@ fn compile_delta(edit views: Views, edit update: Update, target: Query, change: 
     arranged = compile_term(edit views, target, change, term, width)
     proof more_views(earlier, views.queries, update, width)
     update.add(arranged, term.coefficient, change.replaced)
-  }
-}
-
-proof fn more_views(views: [Query], more: [Query], update: Update, width: Int) {
-  require views.is_prefix_of(more), update.is_sound(views, width)
-  claim update.is_sound(more, width)
-  claim every size: Int, stored: Tables, event: Event {
-    if hold_below(more, size, stored, event.before) {
-      hold_below(views, size, stored, event.before)
-    }
   }
 }
 
@@ -357,28 +279,6 @@ fn add_update(
   }
 
   triggers[table].push(update)
-}
-
-// Whether the views before `target` have all their updates, and it has those for the first
-// `tables`.
-spec fn are_complete(
-  triggers: [List<Update>],
-  views: [Query],
-  widths: [Int],
-  target: Int,
-  tables: Int,
-) -> Bool {
-  triggers.size == widths.size
-    and only_update_dependents(triggers, views)
-    and every table, trigger in triggers {
-      is_complete(
-        trigger,
-        views,
-        if table < tables { target + 1 } else { target },
-        table,
-        widths[table],
-      )
-    }
 }
 
 fn put_largest_first(edit trigger: List<Update>, views: [Query]) {

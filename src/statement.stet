@@ -8,6 +8,8 @@ import ./joins { Event, Tables, are_renamed, has_variable, total }
 import ./polynomial { Factors }
 import ./query { rename_factors }
 
+part proofs/statement
+
 // Reads the helper `view`. `known` has the positions in `key` whose variables already have values.
 // If that isn't all of them, the lookup is a loop over the matching entries, which sets the others.
 pub data Lookup { view: Int, key: List<Int>, known: List<Int> = [] }
@@ -141,15 +143,6 @@ fn number_variables(steps: [Step], width: Int) -> Renaming {
   renaming
 }
 
-spec fn is_numbering(renaming: Renaming, lookups: [Source], width: Int) -> Bool {
-  (every column in 0..width { renaming.get(column) == column })
-    and every variable, new in renaming {
-      new < renaming.size
-        and (0 <= variable < width or has_variable(lookups, variable))
-        and every other, also in renaming { also != new or other == variable }
-    }
-}
-
 fn rename_steps(steps: [Step], renaming: Renaming) -> List<Step> {
   claim are_renamed(lookups_in(steps), lookups_in(result), renaming)
     and test_the_same(steps, result, renaming)
@@ -166,16 +159,6 @@ fn rename_steps(steps: [Step], renaming: Renaming) -> List<Step> {
   }
 
   renamed
-}
-
-spec fn test_the_same(steps: [Step], renamed: [Step], renaming: Renaming) -> Bool {
-  (every condition in tests_in(steps) {
-    every variable in tested_by(condition) { renaming.has(variable) }
-  })
-    and every values: Bindings {
-      all_true(tests_in(renamed), values)
-        == all_true(tests_in(steps), values.before_renaming(renaming))
-    }
 }
 
 // The order of the steps is checked here, so that choosing it needs no proof.
@@ -283,33 +266,6 @@ pub fn arrange(
   }
 
   statement
-}
-
-proof fn numbering_keeps_total(
-  goal: joins.Goal,
-  lookups: [Source],
-  new_goal: joins.Goal,
-  new_lookups: [Source],
-  renaming: Renaming,
-  stored: Tables,
-  row: [Value],
-) {
-  require is_numbering(renaming, lookups, row.size),
-    every variable in goal.variables() { renaming.has(variable) }
-  require goal.is_renamed(new_goal, renaming), are_renamed(lookups, new_lookups, renaming)
-  claim total(goal, lookups, stored, of_row(row))
-    == total(new_goal, new_lookups, stored, of_row(row))
-
-  joins.renaming_keeps_total(
-    goal,
-    lookups,
-    of_row(row),
-    new_goal,
-    new_lookups,
-    of_row(row),
-    renaming,
-    stored,
-  )
 }
 
 test "cheap lookups and tests come first, and loop variables are numbered as they're set" {

@@ -1,0 +1,104 @@
+// Why an update's statements add up to its deltas, and why its helpers keep to a report's tables.
+part of compiler
+
+spec fn term_total(rest: Query, factors: [Int], key: Row, event: Event) -> Int {
+  total(
+    product_goal(rest.conditions, factors, rest.keys, key),
+    rest.sources,
+    event.before,
+    of_row(event.row),
+  )
+}
+
+spec fn terms_total(rest: Query, terms: [Term], key: Row, event: Event) -> Int {
+  terms.sum(term => term.coefficient.value() * term_total(rest, term.factors, key, event))
+}
+
+proof fn term_by_term(rest: Query, terms: [Term], key: Row, event: Event) {
+  decreases terms.size
+
+  spec goal = joins.Goal { ..rest.goal(key), summand: :terms(terms) }
+  claim total(goal, rest.sources, event.before, of_row(event.row))
+    == terms_total(rest, terms, key, event)
+
+  if terms.last() is some(last) {
+    earlier = terms[..terms.size - 1]
+    term_by_term(rest, earlier, key, event)
+    joins.total_is_linear(
+      goal,
+      1,
+      joins.Goal { ..rest.goal(key), summand: :terms(earlier) },
+      last.coefficient.value(),
+      product_goal(rest.conditions, last.factors, rest.keys, key),
+      rest.sources,
+      event.before,
+      of_row(event.row),
+    )
+  } else {
+    joins.no_amounts_no_total(goal, rest.sources, event.before, of_row(event.row))
+  }
+}
+
+proof fn more_views(views: [Query], more: [Query], update: Update, width: Int) {
+  require views.is_prefix_of(more), update.is_sound(views, width)
+  claim update.is_sound(more, width)
+  claim every size: Int, stored: Tables, event: Event {
+    if hold_below(more, size, stored, event.before) {
+      hold_below(views, size, stored, event.before)
+    }
+  }
+}
+
+// Whether the views before `target` have all their updates, and it has those for the first
+// `tables`.
+spec fn are_complete(
+  triggers: [List<Update>],
+  views: [Query],
+  widths: [Int],
+  target: Int,
+  tables: Int,
+) -> Bool {
+  triggers.size == widths.size
+    and only_update_dependents(triggers, views)
+    and every table, trigger in triggers {
+      is_complete(
+        trigger,
+        views,
+        if table < tables { target + 1 } else { target },
+        table,
+        widths[table],
+      )
+    }
+}
+
+proof fn reads_its_own_tables(program: Program, user: Int, helper: Int, table: Int) {
+  require program.reads(user, helper), depends_on(program.views, helper, table)
+  claim depends_on(program.views, user, table)
+
+  prove every changed, trigger in program.triggers {
+    every update in trigger { update.is_sound(program.views, program.widths[changed]) }
+  } by {
+    unfold update.is_right(program.views, changed, program.widths[changed])
+  }
+}
+
+pub proof fn helpers_keep_to_tables(
+  program: Program,
+  report: Report,
+  at: Int,
+  chain: [Int],
+  table: Int,
+) {
+  require program.leads_from(at, chain), are_views_of(program.views, program.reports[at], report)
+  require every source in report.sources { source.table != table }
+  decreases chain.size
+  claim every view in chain { not depends_on(program.views, view, table) }
+
+  last = chain.size - 1
+  if last > 0 {
+    helpers_keep_to_tables(program, report, at, chain[..last], table)
+    if depends_on(program.views, chain[last], table) {
+      reads_its_own_tables(program, chain[last - 1], chain[last], table)
+    }
+  }
+}
