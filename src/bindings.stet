@@ -93,8 +93,4 @@ pub spec fn Bindings.same_on(self, other: Bindings, variables: [Int]) -> Bool {
 pub proof fn first_value_wins(first: Bindings, second: Bindings, variable: Int) {
   claim first.plus(second).value(variable)
     == if first.binds(variable) { first.value(variable) } else { second.value(variable) }
-
-  unfold first.plus(second).value(variable)
-  unfold first.value(variable)
-  unfold second.value(variable)
 }

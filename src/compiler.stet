@@ -1,13 +1,12 @@
 // Turns reports into views, and into a trigger for each table that keeps those views up to date.
 import ./bindings { of_row }
-import ./definitions { Definitions, Report, Table }
+import ./definitions { Definitions, Report }
 import ./delta { Delta }
 import ./expression { Expression, Row }
 import ./groups { fresh }
-import ./helpers { HelperUse, Reads, product_goal }
-import ./joins { Event, Tables, has_variable, total }
-import ./polynomial { Factors }
-import ./query { Query, Term, is_smaller, is_within, same_tables }
+import ./helpers { HelperUse, product_goal }
+import ./joins { Event, Tables, total }
+import ./query { Query, Term, is_smaller, same_tables }
 import ./statement { Lookup, Statement, lookups_in }
 import ./tally { Tally }
 import ./updates { Update, hold_below, suits }
@@ -170,14 +169,9 @@ fn compile_term(
 
   split = helpers.split(change.rest, term.factors, width)
   lookups = views.lookups(split.helpers)
-  spec sources = lookups.map(lookup => lookup.source())
-  prove every used in split.helpers { is_smaller(used.definition.sources, target.sources) }
-  prove every stored: Tables, event: Event {
-    if hold_below(views.queries, target.sources.size, stored, event.before) {
-      Reads { stored, lookups: sources }.find(split.helpers, event.before)
-    }
-  }
 
+  // The helpers are smaller than the target, so they're among the views that `hold_below` covers.
+  prove every used in split.helpers { is_smaller(used.definition.sources, target.sources) }
   statement.arrange(lookups, split.conditions, change.rest.keys, split.factors, width)
 }
 
@@ -198,8 +192,6 @@ fn compile_delta(edit views: Views, edit update: Update, target: Query, change: 
   }
 
   for at, term in change.rest.terms {
-    invariant views.queries.starts_with((old views).queries)
-    invariant update.target == (old update).target and update.is_sound(views.queries, width)
     invariant every key: Row, stored: Tables, event: Event {
       if event.row.size == width
           and hold_below(views.queries, target.sources.size, stored, event.before) {
@@ -214,9 +206,7 @@ fn compile_delta(edit views: Views, edit update: Update, target: Query, change: 
       }
     }
 
-    spec earlier = views.queries
     arranged = compile_term(edit views, target, change, term, width)
-    proof more_views(earlier, views.queries, update, width)
     update.add(arranged, term.coefficient, change.replaced)
   }
 }
@@ -230,8 +220,6 @@ fn compile_update(edit views: Views, target: Int, table: Int, width: Int) -> Upd
   deltas = delta.derive(query, table, width)
   var update = Update { target, on_add: Tally<Statement>(), on_remove: Tally<Statement>() }
   for at, change in deltas {
-    invariant views.queries.starts_with((old views).queries)
-    invariant update.target == target and update.is_sound(views.queries, width)
     invariant every key: Row, stored: Tables, event: Event {
       if event.row.size == width
           and hold_below(views.queries, query.sources.size, stored, event.before) {
@@ -239,9 +227,7 @@ fn compile_update(edit views: Views, target: Int, table: Int, width: Int) -> Upd
       }
     }
 
-    spec (earlier, so_far) = (views.queries, update)
     compile_delta(edit views, edit update, query, change, width)
-    proof more_views(earlier, views.queries, so_far, width)
   }
 
   prove update.is_exact(views.queries, table, width)
@@ -297,10 +283,11 @@ fn compile_triggers(edit views: Views, widths: [Int]) -> List<List<Update>> {
   var triggers = List.filled(widths.size, List<Update>()), target = 0
   while target < views.queries.size {
     invariant views.queries.starts_with((old views).queries) and 0 <= target <= views.queries.size
+
+    // Each view before `target` has its updates, and adding more views keeps those right.
     invariant are_complete(triggers, views.queries, widths, target, 0)
 
     for table in 0..widths.size {
-      invariant views.queries.starts_with((old views).queries) and target < views.queries.size
       invariant are_complete(triggers, views.queries, widths, target, table)
 
       add_update(edit views, edit triggers, target, table, widths)
@@ -311,7 +298,6 @@ fn compile_triggers(edit views: Views, widths: [Int]) -> List<List<Update>> {
 
   for table in 0..widths.size {
     invariant are_complete(triggers, views.queries, widths, views.queries.size, 0)
-    invariant every trigger in triggers[..table] { is_largest_first(trigger, views.queries) }
 
     spec unsorted = triggers[table]
     put_largest_first(edit triggers[table], views.queries)

@@ -64,7 +64,6 @@ pub fn Database.apply(edit self, change: Change) {
     copies_of(counted(rows), item.row) == copies_of(expected, item.row)
   } by {
     copies_are_counted(rows, item.row)
-    copies_are_counted(before, item.row)
   }
 }
 

@@ -114,7 +114,6 @@ fn divide(sources: [Source], chosen: [Bool]) -> (List<Pin>, List<Source>) {
     if chosen[at] {
       variables = source.variables
       added = List.filled_by(variables.size, column => Pin { variable: variables[column], column })
-      prove added == pins_for(variables)
       pins.append(added)
     } else {
       remaining.push(source)

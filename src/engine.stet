@@ -1,6 +1,6 @@
 // Runs the update routines. It sees each changed row once, and has no tables to read.
 import big { Integer }
-import ./arithmetic { all_true, is_true }
+import ./arithmetic { is_true }
 import ./bindings { Binding, Bindings, bind, cell, of_row }
 import ./changes { Change }
 import ./compiler { Program, depends_on }
@@ -134,14 +134,12 @@ fn run(
       }
     }
     :lookup(lookup) if not lookup.is_loop() => {
-      proof reaches_lookup(totals, statement, at, lookup, variables.size)
       wanted = pick(variables, lookup.key)
       proof after_one_entry(totals, statement, at, lookup, variables, wanted)
       found = totals[lookup.view].tally.amounts.get(wanted) else return
       run(totals, statement, at + 1, edit variables, product.mul(found), edit added)
     }
     :lookup(lookup) => {
-      proof reaches_lookup(totals, statement, at, lookup, variables.size)
       known_count = variables.size
       part = lookup.known.map(position => copy variables[lookup.key[position]])
       matches = totals[lookup.view].matches(lookup.known, part)
@@ -207,9 +205,6 @@ fn amounts_to_add(totals: [Totals], update: Update, change: Change) -> Tally<Row
   var variables = copy change.row, added = Tally<Row>()
   for at in 0..statements.amounts.size {
     invariant variables == change.row
-    invariant every key, _ in added.amounts {
-      any statement: Statement { update.has(statement) and statement.key.size == key.size }
-    }
 
     invariant every key: Row {
       added.amount(key) == statements.amounts.entry_list()[..at]
@@ -286,6 +281,7 @@ pub fn Engine.apply(edit self, change: Change) -> List<Adjustment> {
       }
     }
 
+    // Neither this view nor a smaller one has been updated yet, so it reads the old helpers.
     prove not is_target(trigger[..at], update.target)
     prove every view in 0..@totals.size {
       not is_target(trigger[..at], view)

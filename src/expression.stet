@@ -1,6 +1,6 @@
 // The values in a row, and the arithmetic and conditions that a report applies to them.
 import big { Integer }
-import ./arithmetic { all_true, exact, is_true, number_in, product_of, read_by, tested_by, text_in }
+import ./arithmetic { all_true, exact, is_true, number_in, read_by, tested_by, text_in }
 import ./bindings { Bindings, of_row }
 
 pub type Value = number(Int) | text(Text)
@@ -219,15 +219,7 @@ fn rename_expressions(parts: [Expression], renaming: Renaming) -> List<Expressio
   }
 
   var renamed = List<Expression>()
-  for at, part in parts {
-    invariant is_renamed(
-      parts[..at].flat_map(done => read_by(done)),
-      renamed.flat_map(done => read_by(done)),
-      renaming,
-    )
-
-    renamed.push(part.renamed(renaming))
-  }
+  for part in parts { renamed.push(part.renamed(renaming)) }
 
   renamed
 }
@@ -260,15 +252,7 @@ pub fn rename_conditions(parts: [Condition], renaming: Renaming) -> List<Conditi
   }
 
   var renamed = List<Condition>()
-  for at, part in parts {
-    invariant is_renamed(
-      parts[..at].flat_map(done => tested_by(done)),
-      renamed.flat_map(done => tested_by(done)),
-      renaming,
-    )
-
-    renamed.push(part.renamed(renaming))
-  }
+  for part in parts { renamed.push(part.renamed(renaming)) }
 
   renamed
 }

@@ -4,7 +4,7 @@
 // variable that the rest of the join uses too.
 import ./bindings { Bindings, bind, first_value_wins }
 import ./definitions { Source }
-import ./expression { Row, Value }
+import ./expression { Value }
 import ./joins { Counted, Goal, Tables, copies_of, has_variable, share, total }
 import ./query { Query }
 
@@ -55,13 +55,11 @@ pub proof fn look_up_piece(
   prove every item in stored + rows {
     copies_of(stored, item.row) == copies_of(rows, item.row)
   } by {
-    prove item.row.size == piece.keys.size
     rows_add_up(piece, piece.sources, tables, Bindings {}, 1, item.row)
   }
 
   joins.same_copies_same_sum(stored, rows, key => at_key(piece, outer, others, tables, bound, key))
   rows_stand_in(piece, piece.sources, Bindings {}, 1, whole, outer, others, tables, bound)
-  prove bound.plus(Bindings {}) == bound
 }
 
 pub spec fn at_key(
@@ -283,7 +281,6 @@ proof fn key_stands_in(
     } by {
       row = bind(source.variables, next.row)
       key_stands_in(piece, taken, whole, outer, later, tables, bound.plus(row))
-      prove taken.plus(bound.plus(row)) == taken.plus(bound).plus(row)
       prove key.plus(bound.plus(row)) == keyed.plus(row)
     }
 
@@ -312,25 +309,13 @@ proof fn one_joined_row(piece: Query, taken: Bindings, whole: Goal, outer: Goal,
       } else {
         bound.value(pair.variable)
       }
-  } by {
-    first_value_wins(taken, bound, pair.variable)
   }
 
   prove every pair in keyed.pairs { keyed.value(pair.variable) == full.value(pair.variable) } by {
     same_outside(piece, taken, bound, pair.variable)
   }
 
-  prove every pair in key.pairs { full.value(pair.variable) == pair.value } by {
-    first_value_wins(taken, bound, pair.variable)
-  }
-
-  prove every variable in outer.variables() { full.value(variable) == keyed.value(variable) } by {
-    same_outside(piece, taken, bound, variable)
-  }
-
-  prove every variable in piece.used() { full.value(variable) == taken.value(variable) } by {
-    first_value_wins(taken, bound, variable)
-  }
+  prove every pair in key.pairs { full.value(pair.variable) == pair.value }
 
   joins.goal_reads_its_variables(outer, full, keyed)
   joins.goal_reads_its_variables(piece.goal([]), full, taken)
@@ -344,5 +329,4 @@ proof fn same_outside(piece: Query, taken: Bindings, bound: Bindings, variable: 
 
   first_value_wins(taken, bound, variable)
   first_value_wins(key, bound, variable)
-  prove key.binds(variable) == piece.keys.has(variable)
 }

@@ -57,11 +57,7 @@ fn connected_parts(rest: Query, width: Int) -> List<List<Source>> {
   }
 
   var parts = each_alone(rest.sources)
-  for tie in ties {
-    invariant is_permutation(sources_in(parts), rest.sources)
-
-    parts = tie_together(parts, tie)
-  }
+  for tie in ties { parts = tie_together(parts, tie) }
 
   parts
 }
@@ -239,7 +235,6 @@ pub fn split(rest: Query, factors: Factors, width: Int) -> Split {
     factors: factors.filter(factor => exposed.has(factor)),
   }
 
-  prove is_split(found, pieces, parts, rest, factors, exposed, width)
   proof helpers_are_within(found, pieces, parts, rest, factors, exposed, width)
   prove every key: Row, event: Event, reads: Reads {
     if event.row.size == width and reads.find(found.helpers, event.before) {

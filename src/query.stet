@@ -1,6 +1,6 @@
 // The one form that the compiler works on, for a report's totals and for helpers alike.
 import big { Integer }
-import ./arithmetic { all_true, exact, is_true, tested_by }
+import ./arithmetic { all_true, tested_by }
 import ./bindings { Bindings }
 import ./joins { Counted, Goal, Tables, are_renamed, copies_of, has_variable, total }
 import ./definitions { Report, Source }
@@ -151,10 +151,6 @@ pub fn Query.renamed(self, renaming: Renaming) -> Query {
     values.values(renamed.keys) == values.before_renaming(renaming).values(@keys)
   }
 
-  prove every values: Bindings {
-    all_true(conditions, values) == all_true(@conditions, values.before_renaming(renaming))
-  }
-
   renamed
 }
 
@@ -165,14 +161,8 @@ fn merge_equated(report: Report) -> Renaming {
 
   var renaming = Map.of(variables_of(report.sources), variable => (variable, variable))
   for condition in report.conditions {
-    invariant every variable, _ in renaming { has_variable(report.sources, variable) }
-    invariant keeps_values(report.conditions, renaming)
-
     (left, right) = condition.equated() else continue
     (kept, merged) = (min(renaming[left], renaming[right]), max(renaming[left], renaming[right]))
-    prove every values: Bindings {
-      if all_true(report.conditions, values) { values.value(kept) == values.value(merged) }
-    }
 
     for _, edit renamed in renaming {
       if renamed == merged { renamed = kept }

@@ -7,7 +7,7 @@ import ./database { Copies, Database, counted }
 import ./definitions { Report, Source }
 import ./expression { Condition, Row, Value, pick }
 import ./groups { Group, Groups, are_fresh, fresh, goal_of }
-import ./joins { Goal, Tables, has_variable, share, total }
+import ./joins { Goal, has_variable, share, total }
 
 part proofs/recalculation
 
@@ -114,6 +114,19 @@ fn add_row(report: Report, joined: Row, copies: Integer, edit groups: Groups) {
 
   edit group =
     groups.get_or_insert_by(pick(joined, report.group_by), () => Group.empty(report.sums.size))
+  add_to_group(edit group, report, joined, copies)
+}
+
+fn add_to_group(edit group: Group, report: Report, joined: Row, copies: Integer) {
+  proved require group.sums.size == report.sums.size
+  claim group.sums.size == report.sums.size
+  claim group.count.value() == (old group).count.value() + copies.value()
+  claim every which in 0..=report.sums.size {
+    group.total(which)
+      == (old group).total(which)
+        + copies.value() * goal_of(report, which, []).summand.amount(of_row(joined))
+  }
+
   group.count = group.count.add(copies)
   for at, sum in report.sums {
     group.sums[at] = group.sums[at].add(sum.amount(joined).mul(copies))

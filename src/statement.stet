@@ -1,8 +1,8 @@
 // One statement of an update routine: its tests and lookups, in the order that they run.
-import ./arithmetic { all_true, is_true, tested_by }
+import ./arithmetic { all_true, tested_by }
 import ./bindings { Bindings, of_row }
 import ./definitions { Source }
-import ./expression { Condition, Renaming, Row, Value, is_renamed, rename_all }
+import ./expression { Condition, Renaming, Row, Value, rename_all }
 import ./helpers { product_goal }
 import ./joins { Event, Tables, are_renamed, has_variable, total }
 import ./polynomial { Factors }
@@ -129,13 +129,8 @@ fn number_variables(steps: [Step], width: Int) -> Renaming {
   }
 
   for step in steps {
-    invariant is_numbering(renaming, lookups_in(steps), width)
-
     :lookup(lookup) = step else continue
-    prove lookups_in(steps).has(lookup.source())
     for variable in lookup.key {
-      invariant is_numbering(renaming, lookups_in(steps), width)
-
       if not renaming.has(variable) { renaming[variable] = renaming.size }
     }
   }
@@ -166,9 +161,7 @@ fn check_order(steps: [Step], width: Int) {
   claim can_run(steps, width)
 
   var count = width
-  for at, step in steps {
-    invariant can_run(steps, width) == can_run(steps[at..], count)
-
+  for step in steps {
     match step {
       :test(condition) => if condition.variables().any(variable => not 0 <= variable < count) {
         panic("a test comes before its variables are set")
@@ -232,7 +225,6 @@ pub fn arrange(
   }
 
   check_order(statement.steps, width)
-  proof permutation_has_same_items(lookups_in(steps), sources)
   prove every group: Row, stored: Tables, event: Event {
     if event.row.size == width {
       statement.amount(0, group, stored, event.row)
@@ -251,7 +243,6 @@ pub fn arrange(
       values.values(statement.key) == values.before_renaming(renaming).values(key)
     }
 
-    prove ordered.is_renamed(renamed, renaming)
     prove every variable in ordered.variables() { renaming.has(variable) }
     numbering_keeps_total(
       ordered,
@@ -262,7 +253,6 @@ pub fn arrange(
       stored,
       event.row,
     )
-    prove statement.steps[0..] == statement.steps
   }
 
   statement

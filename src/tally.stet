@@ -41,12 +41,6 @@ pub proof fn one_more_term<K: Key + Copy>(
       total,
       entry => entry.value.value() * value(entry.key),
     )
-  } else {
-    map_sum_without(
-      before.amounts.entry_list(),
-      key,
-      entry => entry.value.value() * value(entry.key),
-    )
   }
 }
 

@@ -77,7 +77,6 @@ pub proof fn stays_right(update: Update, views: [Query], more: [Query], table: I
   claim update.is_right(more, table, width)
 
   unfold update.is_right(views, table, width)
-  unfold update.is_right(more, table, width)
 }
 
 // Adds a statement from a delta in which the changed row stands in for `replaced` sources.

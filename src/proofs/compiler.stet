@@ -39,16 +39,6 @@ proof fn term_by_term(rest: Query, terms: [Term], key: Row, event: Event) {
   }
 }
 
-proof fn more_views(views: [Query], more: [Query], update: Update, width: Int) {
-  require views.is_prefix_of(more), update.is_sound(views, width)
-  claim update.is_sound(more, width)
-  claim every size: Int, stored: Tables, event: Event {
-    if hold_below(more, size, stored, event.before) {
-      hold_below(views, size, stored, event.before)
-    }
-  }
-}
-
 // Whether the views before `target` have all their updates, and it has those for the first
 // `tables`.
 spec fn are_complete(
@@ -74,12 +64,6 @@ spec fn are_complete(
 proof fn reads_its_own_tables(program: Program, user: Int, helper: Int, table: Int) {
   require program.reads(user, helper), depends_on(program.views, helper, table)
   claim depends_on(program.views, user, table)
-
-  prove every changed, trigger in program.triggers {
-    every update in trigger { update.is_sound(program.views, program.widths[changed]) }
-  } by {
-    unfold update.is_right(program.views, changed, program.widths[changed])
-  }
 }
 
 pub proof fn helpers_keep_to_tables(

@@ -135,10 +135,6 @@ proof fn last_is_replaced(
 
   (others, pins) = (unchosen(earlier, chosen), pinned(pins_of(earlier, chosen), event.row))
   row = bind(last.variables, event.row)
-  prove unchosen(earlier + [last], chosen + [true]) == others
-  prove pins_of(earlier + [last], chosen + [true])
-    == pins_of(earlier, chosen) + pins_for(last.variables)
-  prove pinned(pins_for(last.variables), event.row) == row
   prove pinned(pins_of(earlier + [last], chosen + [true]), event.row) == pins.plus(row)
   joins.bound_in_any_order(
     goal,
@@ -268,12 +264,6 @@ proof fn old_and_new_parts(goal: Goal, sources: [Source], event: Event) {
   prove Bindings {}.plus(pinned(pins_of(sources, all[0]), event.row)) == Bindings {}
   prove case_total(goal, sources, all[0], event, Bindings {})
     == total(goal, sources, event.before, Bindings {})
-  sum_differs_at(
-    all,
-    0,
-    chosen => case_total(goal, sources, chosen, event, Bindings {}),
-    chosen => new_part(goal, sources, chosen, event),
-  )
 }
 
 spec fn maps_pins(pins: [Pin], renaming: Renaming) -> Bool {
@@ -347,9 +337,6 @@ proof fn stays_in_scope(
   claim has_all_variables(rest, width)
 
   prove every _, new in renaming { 0 <= new < width or has_variable(renamed.sources, new) }
-  prove every variable in equalities.flat_map(equality => tested_by(equality)) {
-    0 <= variable < width
-  }
 }
 
 proof fn substitution(

@@ -60,7 +60,6 @@ proof fn after_test(
   }
 
   prove statement.steps[at..] == [statement.steps[at]] + statement.steps[at + 1..]
-  prove tests_in(statement.steps[at..]) == [condition] + tests_in(statement.steps[at + 1..])
   prove lookups_in(statement.steps[at..]) == lookups_in(statement.steps[at + 1..])
   prove every values: Bindings {
     if values.meets(of_row(known)) { is_true(condition, values) == passes }
@@ -243,21 +242,6 @@ spec fn is_at_lookup(
     and is_ready(totals, statement, at + 1, count + lookup.key.size - lookup.known.size)
 }
 
-proof fn reaches_lookup(
-  totals: [Totals],
-  statement: Statement,
-  at: Int,
-  lookup: Lookup,
-  count: Int,
-) {
-  require is_ready(totals, statement, at, count),
-    at < statement.steps.size,
-    statement.steps[at] == :lookup(lookup)
-  claim is_at_lookup(totals, statement, at, lookup, count)
-
-  prove lookups_in(statement.steps).has(lookup.source())
-}
-
 proof fn after_one_entry(
   totals: [Totals],
   statement: Statement,
@@ -279,9 +263,6 @@ proof fn after_one_entry(
   }
 
   entry_sets_variables(known, lookup, wanted)
-  prove lookup.known.size == lookup.key.size
-  prove every variable in lookup.key { 0 <= variable < known.size }
-  prove with_entry(known, lookup, wanted) == known
   prove every entry, _ in totals[lookup.view].tally.amounts {
     (entry == wanted) == is_match(known, lookup, entry)
   }
@@ -359,8 +340,6 @@ proof fn smaller_views_are_held(totals: [Totals], views: [Query], target: Int, t
 
   prove every view in totals {
     every key: Row { copies_of(view.entries(), key) == view.tally.amount(key) }
-  } by {
-    entries_have_amounts(view, key)
   }
 }
 

@@ -89,8 +89,6 @@ spec fn is_split(
 proof fn part_is_no_larger(parts: [List<Source>], at: Int) {
   require 0 <= at < parts.size
   claim parts[at].size <= sources_in(parts).size
-
-  prove parts == parts[..at] + [parts[at]] + parts[at + 1..]
 }
 
 proof fn helpers_are_within(
@@ -108,7 +106,6 @@ proof fn helpers_are_within(
   }
 
   permutation_size(sources_in(parts), rest.sources)
-  permutation_has_same_items(sources_in(parts), rest.sources)
   prove every at, part in parts { part.size <= sources_in(parts).size } by {
     part_is_no_larger(parts, at)
   }
@@ -165,13 +162,7 @@ proof fn variables_come_from_pieces(pieces: [Query], outer: Goal) {
     outer.variables().has(variable) or any piece in pieces { piece.used().has(variable) }
   }
 
-  if pieces.size > 0 {
-    variables_come_from_pieces(pieces[1..], outer)
-    later = with_pieces(pieces[1..], outer)
-    prove every variable in with_pieces(pieces, outer).variables() {
-      later.variables().has(variable) or pieces[0].used().has(variable)
-    }
-  }
+  if pieces.size > 0 { variables_come_from_pieces(pieces[1..], outer) }
 }
 
 proof fn first_splits_off(pieces: [Query], outer: Goal, exposed: Set<Int>, bound: Bindings) {
@@ -296,7 +287,6 @@ proof fn split_keeps_total(
   claim total(outer, reads.lookups, reads.stored, of_row(event.row))
     == total(whole, rest.sources, event.before, of_row(event.row))
 
-  prove are_apart(pieces, exposed)
   look_up_pieces(
     pieces,
     outer,
@@ -316,7 +306,6 @@ proof fn split_keeps_total(
     of_row(event.row),
   )
   pieces_are_all_there(pieces, outer)
-  permutation_has_same_items(sources_in(parts), rest.sources)
   prove every source in rest.sources {
     any piece in pieces { piece.sources.has(source) }
   }
@@ -333,22 +322,12 @@ proof fn split_keeps_total(
   }
 
   prove every condition in gathered.conditions { rest.conditions.has(condition) }
-  prove every at, part in parts {
-    every condition in rest.conditions {
-      not is_testable(part, condition, event.row.size) or pieces[at].conditions.has(condition)
-    }
-  }
 
   prove every piece in pieces {
     every condition in piece.conditions { gathered.conditions.has(condition) }
   }
 
-  prove every condition in found.conditions { gathered.conditions.has(condition) }
-  prove every condition in rest.conditions { gathered.conditions.has(condition) } by {
-    if parts.find_where(part => is_testable(part, condition, event.row.size)) is some(at) {
-      prove pieces[at].conditions.has(condition)
-    }
-  }
+  prove every condition in rest.conditions { gathered.conditions.has(condition) }
 
   prove every values: Bindings { gathered.amount(values) == whole.amount(values) } by {
     polynomial.product_in_any_order(all_factors, factors, values)

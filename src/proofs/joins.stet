@@ -52,8 +52,6 @@ pub proof fn goal_reads_its_variables(goal: Goal, a: Bindings, b: Bindings) {
     only_tests_its_variables(condition, a, b)
   }
 
-  prove a.values(goal.keys) == b.values(goal.keys)
-
   if goal.summand is :written(expression) { only_reads_its_variables(expression, a, b) }
   if goal.summand is :terms(terms) {
     prove every term in terms { product_at(term.factors, a) == product_at(term.factors, b) } by {
@@ -299,10 +297,8 @@ pub proof fn sources_in_any_order(
   decreases a.size
   claim total(goal, a, tables, bound) == total(goal, b, tables, bound)
 
-  permutation_size(a, b)
   if a.size > 0 and b.find(a[0]) is some(at) {
     start_from(at, goal, b, tables, bound)
-    prove is_permutation(a[1..], b.without(at))
     prove every taken in tables.rows(a[0].table) {
       more = bound.plus(bind(a[0].variables, taken.row))
       total(goal, a[1..], tables, more) == total(goal, b.without(at), tables, more)

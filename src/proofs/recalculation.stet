@@ -129,7 +129,6 @@ proof fn has_settled_value(done: [Stage], joined: Row, values: Bindings, variabl
   claim values.value(variable) == of_row(joined).value(variable)
 
   prove variables_in(done).has(variable)
-  prove of_row(joined).value(variable) == cell(joined, variable)
 }
 
 proof fn all_settled(report: Report, database: Database, stages: [Stage], joined: Row) {

@@ -79,7 +79,6 @@ pub proof fn renaming_keeps_total(
       one_more_row(
         goal, bound, new_bound, source.variables, new_source.variables, taken.row, renaming,
       )
-      stays_closed(goal, sources, bound, taken.row)
       renaming_keeps_total(
         goal,
         sources[1..],
@@ -118,9 +117,6 @@ proof fn one_more_row(
 
   prove every pair in new_bound.pairs {
     new_more.value(pair.variable) == new_bound.value(pair.variable)
-  } by {
-    unfold new_more.value(pair.variable)
-    unfold new_bound.value(pair.variable)
   }
 
   prove every values: Bindings {
@@ -144,10 +140,9 @@ proof fn renaming_keeps_row(
   if new_bound.agree() {
     earlier = new_bound.before_renaming(renaming)
     prove earlier.meets(bound)
-    prove bound.agree()
     goal_reads_its_variables(goal, bound, earlier)
-  } else if bound.agree() and all_true(goal.conditions, bound) {
-    prove fits_renamed(bound, new_bound, renaming)
-    prove new_bound.agree()
+  } else {
+    // The new variables only clash in a row that didn't count anyway.
+    prove not bound.agree() or not all_true(goal.conditions, bound)
   }
 }
