@@ -270,7 +270,7 @@ fn add_update(
 fn put_largest_first(edit trigger: List<Update>, views: [Query]) {
   claim is_permutation(trigger, old trigger) and is_largest_first(trigger, views)
 
-  trigger.sort_by(update => -(views.get(update.target)?.sources.size else 0))
+  trigger.sort_by(update => -views[update.target].sources.size)
 }
 
 fn compile_triggers(edit views: Views, widths: [Int]) -> List<List<Update>> {
