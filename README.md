@@ -57,18 +57,38 @@ Each line of CSV has `add` or `remove`, a table, and a whole row. To alter a row
     add,products,noodles,10200
 
 ## What's proved, and what's tested
-**Proved**
-- A change does no work on the totals of a report that doesn't name its table, or on a helper that
-  isn't defined over that table. That a report only uses helpers over its own tables is only tested.
-- A report has a group just while the count that's kept for it isn't 0, whatever its sums are.
-- Adding to a stored total is exact, leaves the other totals alone, and keeps the indexes in step.
-- When a table is joined to itself, the cases that the compiler starts from count each joined row as
-  often as a fresh join would. Turning those cases into routines is only tested.
-- The tables refuse a change only if it removes a row that isn't there, and then nothing is altered.
-- A file's replay only succeeds if the final reports equal the recalculation.
+**Proved,** for all reports and changes:
+- After every change, each report's counts and sums equal a fresh calculation of that report, even
+  when a table is joined to itself, and so does every helper total. They're exact at any size. This
+  covers multiplying out a sum, the signs on a removal, the split into helpers, the order of the
+  updates, the indexes, and running the routines.
+- A report has a group just while the tables have rows that join, pass its filters and fall in that
+  group, whatever its sums come to.
+- A change's routine does no work on a report that doesn't name its table, or on any helper that
+  such a report reads. (A check does recalculate every report.)
+- The full recalculation gives just the groups and totals of that same fresh calculation.
+- The tables refuse a change just when it removes a row that isn't there, and then nothing is
+  altered. Any other change adds or removes one copy of its row, and leaves all other rows alone.
+- A file's replay only succeeds if the reports were recalculated after its last change, and equal
+  that recalculation. No report is printed until then.
 
-**Checked as it runs:** that the maintained totals and counts equal the recalculation after each
-change, or as often as `--check-every` says. That the routines always get them right isn't proved.
+"A fresh calculation" is `total` in src/joins.stet, a sum over every way to take one row from each
+table. src/arithmetic.stet and src/groups.stet define the rest of it. The claims about a whole
+replay are in src/replay.stet and src/day.stet.
 
-**Only tested:** the routines and the recalculation, against a brute-force model on random reports
-of up to seven tables, and against SQLite on random SQL. So are parsing, printing and the exit codes.
+**Where the proofs stop.** They start from the reports and changes as they were parsed, and end with
+the totals in memory. They rely on the claims of the big-integer library. They don't show that the
+program always finishes without a panic.
+
+**Checked as it runs:** that the variables are properly numbered, and that each statement sets them
+before it uses them. If not, the program panics. The totals are also compared with the recalculation
+after each change, or as often as `--check-every` says.
+
+**Only tested:**
+- Reading SQL and CSV, and printing the reports, against SQLite on random SQL (test/sqlite.py).
+- The text that `compile` prints. test/routines.py follows it as written, and after each change
+  compares the totals with `replay --trace`, with the printed definitions and with SQLite.
+- That valid input doesn't panic, on random reports of up to seven tables. Those are also compared
+  with a brute-force model, in case the definition of a fresh calculation is itself wrong.
+- The exit codes, and that the checks fall where `--check-every` says and would notice a difference.
+  A replay that's given a wrong total on purpose exits with 3, and prints no reports.
