@@ -106,6 +106,19 @@ test "a bad change exits with 1 and prints no reports, and a bad option with 2" 
   })
 }
 
+test "a second --opening is refused, and doesn't take the place of the first" with scenarios {
+  with_tool(() => {
+    write_file("aba.csv", "add,sales,Aba,5\n")
+    write_file("kano.csv", "add,sales,Kano,7\n")
+    write_file("day.csv", "")
+    expect run_command("replay small.sql day.csv --opening aba.csv --opening kano.csv")
+      == CommandResult {
+        exit_code: 2,
+        stderr: "triggers: --opening was given twice (see --help)\n",
+      }
+  })
+}
+
 test "totals beyond 64 bits are printed exactly, and come back down" with scenarios {
   with_tool(() => {
     write_file(
