@@ -36,4 +36,5 @@ SPEC.md is a brief, so these were decided here. The owner may want them otherwis
 - A file of changes is UTF-8 and has no header. Blank lines, and empty cells after a row's last
   column, are ignored, since spreadsheets write them.
 - The opening rows are checked once, when they're all loaded, and aren't traced or counted as changes.
+- An option that's given twice is refused, so the opening rows have to be in one file.
 - After a mistake or a mismatch, no reports are printed.

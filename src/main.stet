@@ -111,7 +111,7 @@ fn report_error(exit_code: u8, message: Str) -> u8 {
 
 // `start` sets up a replay. A test passes one with wrong totals, which no input can bring about.
 fn run_command_line(start: fn(Definitions) -> Replay) -> u8 {
-  command = cli.read<Command>("triggers") catch e { return cli.report(e) }
+  command = cli.read<Command>("triggers", reject_repeats: true) catch e { return cli.report(e) }
   io.with_stdout(print => run(command, start, print)) catch e {
     return match e {
       Problem(problem) => {
