@@ -1,0 +1,57 @@
+#!/usr/bin/env python3
+"""Replays a long day through reports whose joins all follow keys, and compares them with SQLite.
+
+Each takes a second or two. One that paired up rows which no delivery links would take minutes.
+"""
+import os
+import random
+import sqlite3
+import subprocess
+
+TABLES = """
+CREATE TABLE customers (customer INT, state INT);
+CREATE TABLE products (sku INT, category INT);
+CREATE TABLE prices (state INT, sku INT, price INT);
+CREATE TABLE deliveries (waybill INT, depot INT, customer INT, sku INT, day INT, cartons INT);
+CREATE TABLE swaps (returned INT, replacement INT);
+"""
+
+SELECTS = [
+    """SELECT SUM(cartons) FROM deliveries d
+    JOIN customers c ON c.customer = d.customer JOIN products p ON p.sku = d.sku
+    WHERE state = 1 OR category = 2""",
+    """SELECT SUM(cartons * price) FROM deliveries d
+    JOIN customers c ON c.customer = d.customer JOIN prices p ON p.state = c.state AND p.sku = d.sku""",
+    """SELECT COUNT(*) FROM swaps
+    JOIN deliveries a ON a.waybill = returned JOIN deliveries b ON b.waybill = replacement
+    WHERE a.day < b.day""",
+]
+
+DEPOTS, STATES, CUSTOMERS, SKUS, DELIVERIES = 4, 6, 20_000, 4_000, 80_000
+rng = random.Random(7)
+
+rows = [("customers", customer, customer % STATES) for customer in range(CUSTOMERS)]
+rows += [("products", sku, sku % 9) for sku in range(SKUS)]
+rows += [("prices", state, sku, rng.randint(500, 30_000)) for state in range(STATES) for sku in range(SKUS)]
+for waybill in range(DELIVERIES):
+    customer, sku, day = rng.randrange(CUSTOMERS), rng.randrange(SKUS), rng.randrange(30)
+    rows.append(("deliveries", waybill, customer % DEPOTS, customer, sku, day, rng.randint(1, 200)))
+    if waybill % 10 == 9:
+        rows.append(("swaps", rng.randrange(waybill), waybill))
+
+with open("day.csv", "w") as file:
+    file.writelines(f"add,{','.join(map(str, row))}\n" for row in rows)
+
+database = sqlite3.connect(":memory:")
+database.executescript(TABLES)
+for table, *row in rows:
+    database.execute(f"INSERT INTO {table} VALUES ({', '.join('?' * len(row))})", row)
+database.executescript("CREATE UNIQUE INDEX waybills ON deliveries (waybill); ANALYZE")
+
+for select in SELECTS:
+    with open("reports.sql", "w") as file:
+        file.write(f"{TABLES}CREATE VIEW r AS {select}")
+    command = [os.environ["PROGRAM"], "replay", "reports.sql", "day.csv", "--check-every", str(len(rows))]
+    output = subprocess.run(command, stdout=subprocess.PIPE, text=True, check=True, timeout=30).stdout
+    [(expected,)] = database.execute(select)
+    assert output.splitlines()[2].strip() == f"{expected:,}", (select, output)
