@@ -1,0 +1,77 @@
+// Random reports whose joins all follow keys, as from a delivery to its customer and on to the
+// customer's state. Such a join has no more rows than one table does, however the report is
+// written, so nothing that's done for it should be larger than that either.
+import random { Rng }
+import ./changes { Change }
+import ./definitions { Definitions }
+import ./expression { Row }
+import ./parser
+import ./replay { Replay }
+
+const table_count = 7
+const rows_per_table = 24
+
+// Table n has a key called id. The column refN, in any table, holds one of table n's keys.
+fn table_sql(table: Int) -> Text {
+  references = List.filled_by(table_count, other => "ref{other} int")
+  "create table t{table} (id int, depot int, x int, {references.join(", ")});\n"
+}
+
+// Each table after the first is joined to an earlier one, by its key and perhaps by the depot too.
+// `filters` are ways to compare the x of any two tables, which are written as A and B.
+fn random_report(edit rng: Rng, filters: [Text]) -> Definitions {
+  count = rng.between(3, table_count)
+  var conditions = List<Text>(), tables = List.filled_by(count, table => "t{table}")
+  for table in 1..count {
+    parent = if rng.chance(0.5) { 0 } else { rng.below(table) }
+    conditions.push("t{parent}.ref{table} = t{table}.id")
+    if rng.chance(0.7) { conditions.push("t{parent}.depot = t{table}.depot") }
+  }
+
+  for _ in 0..rng.below(3) {
+    pair = rng.sample(tables, 2)
+    filter = filters[rng.below(filters.size)]
+    conditions.push(filter.replace("A", "{pair[0]}.x").replace("B", "{pair[1]}.x"))
+  }
+
+  rng.shuffle(edit tables)
+  rng.shuffle(edit conditions)
+  parser.parse(
+    List.filled_by(table_count, table => table_sql(table)).join("")
+      + "create view r as select count(*) from {tables.join(", ")} "
+      + "where {conditions.join(" and ")} group by {tables[0]}.x"
+  )
+}
+
+// Fills every table, in any order. A row only refers to rows of its own depot.
+fn random_day(edit rng: Rng) -> List<Change> {
+  var day = List<Change>()
+  for table in 0..table_count {
+    for id in 0..rows_per_table {
+      depot = id % 2
+      var numbers: List<Int> = [id, depot, rng.below(3)]
+      for _ in 0..table_count { numbers.push(2 * rng.below(rows_per_table / 2) + depot) }
+      day.push(Change { action: :add, table, row: numbers.map(number => :number(number)) })
+    }
+  }
+
+  rng.shuffle(edit day)
+  day
+}
+
+const inequalities: List<Text> = ["A < B", "A <> B", "(A = 0 or B = 0)"]
+const all_filters: List<Text> = ["A = B"] + inequalities
+
+test "no total or helper has more entries than a table has rows" (seed: u64) {
+  var rng = random.new(seed)
+  var replay = Replay(random_report(edit rng, all_filters))
+  var entries = Map<Int, Set<Row>>()
+  for change in random_day(edit rng) {
+    for adjustment in replay.apply(change) {
+      entries.get_or_insert(adjustment.view, Set()).extend(adjustment.added.amounts.keys())
+    }
+  }
+
+  for _, keys in entries { expect keys.size <= rows_per_table }
+  replay.check()
+}
