@@ -31,8 +31,9 @@ SPEC.md is a brief, so these were decided here. The owner may want them otherwis
   One that shows it twice keeps it once, under the last of its names.
 - In a printed condition, a character that isn't safe to show is given by its code, as in
   `'a' || char(9) || 'b'`. A column called `_` is `_2` in what a total holds.
-- Reports share a helper when they need the same one. A helper joins at most four tables, and for
-  more, the routine joins smaller helpers by their indexes.
+- Reports share a helper when they need the same one. A helper joins at most four tables, and never
+  two that the changed row picks out separately, such as a delivery's customer and its product. In
+  those cases, the routine joins smaller helpers by their indexes.
 - A file of changes is UTF-8 and has no header. Blank lines, and empty cells after a row's last
   column, are ignored, since spreadsheets write them.
 - The opening rows are checked once, when they're all loaded, and aren't traced or counted as changes.

@@ -84,6 +84,14 @@ fn tie_together(parts: [List<Source>], tie: [Int]) -> List<List<Source>> {
   apart
 }
 
+// Whether one of the part's sources has every column of the changed row that the part is joined to.
+// If not, a helper would hold each pair of, say, a customer and a product, whether or not any
+// delivery links them.
+fn meets_row_once(part: [Source], width: Int) -> Bool {
+  joined = variables_of(part).filter(variable => variable < width)
+  part.any(source => joined.all(variable => source.variables.has(variable)))
+}
+
 fn helper_parts(rest: Query, width: Int) -> List<List<Source>> {
   claim is_permutation(sources_in(result), rest.sources)
 
@@ -92,7 +100,7 @@ fn helper_parts(rest: Query, width: Int) -> List<List<Source>> {
   for at, part in connected {
     invariant is_permutation(sources_in(parts), sources_in(connected[..at]))
 
-    if part.size <= max_helper_sources {
+    if part.size <= max_helper_sources and meets_row_once(part, width) {
       parts.push(part.sorted_by(source => source.table))
     } else {
       parts.append(each_alone(part))

@@ -30,6 +30,12 @@ test "tables that are joined to each other share a helper" {
     and found.conditions.is_empty()
 }
 
+test "tables that the changed row picks out separately are compared by the routine" {
+  join = each("a.z = b.z", "a.z < b.z", "(a.z = 1 or b.z = 2)")
+  found = split_of("select sum(1) from t, u a, u b where a.x = t.x and b.x = t.y and {join}")
+  expect found.source_counts() == [1, 1]
+}
+
 test "a filter goes into the helper unless it needs the changed row" {
   filtered = split_of("select sum(z) from t join u on t.x = u.x where z > 0 and y > 0")
   expect filtered.helpers[0].definition.conditions.size == 1 and filtered.helpers[0].key == [0]
