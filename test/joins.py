@@ -14,6 +14,10 @@ CREATE TABLE products (sku INT, category INT);
 CREATE TABLE prices (state INT, sku INT, price INT);
 CREATE TABLE deliveries (waybill INT, depot INT, customer INT, sku INT, day INT, cartons INT);
 CREATE TABLE swaps (returned INT, replacement INT);
+CREATE TABLE stock (depot INT, sku INT);
+CREATE TABLE shifts (depot INT, day INT);
+CREATE TABLE days (day INT, week INT);
+CREATE TABLE accounts (depot INT, customer INT);
 """
 
 SELECTS = [
@@ -25,16 +29,26 @@ SELECTS = [
     """SELECT COUNT(*) FROM swaps
     JOIN deliveries a ON a.waybill = returned JOIN deliveries b ON b.waybill = replacement
     WHERE a.day < b.day""",
+    """SELECT SUM(cartons) FROM stock s, shifts h, accounts a, days y, products p, deliveries d
+    WHERE s.depot = d.depot AND s.sku = d.sku AND h.depot = d.depot AND h.day = d.day
+    AND a.depot = d.depot AND a.customer = d.customer AND y.day = d.day AND p.sku = d.sku""",
+    """SELECT COUNT(*) FROM deliveries a
+    JOIN swaps ON a.waybill = returned JOIN deliveries b ON b.waybill = replacement
+    WHERE a.depot = b.depot""",
 ]
 
-DEPOTS, STATES, CUSTOMERS, SKUS, DELIVERIES = 4, 6, 20_000, 4_000, 80_000
+DEPOTS, STATES, CUSTOMERS, SKUS, DAYS, DELIVERIES = 4, 6, 20_000, 4_000, 30, 80_000
 rng = random.Random(7)
 
 rows = [("customers", customer, customer % STATES) for customer in range(CUSTOMERS)]
 rows += [("products", sku, sku % 9) for sku in range(SKUS)]
 rows += [("prices", state, sku, rng.randint(500, 30_000)) for state in range(STATES) for sku in range(SKUS)]
+rows += [("stock", depot, sku) for depot in range(DEPOTS) for sku in range(SKUS)]
+rows += [("shifts", depot, day) for depot in range(DEPOTS) for day in range(DAYS)]
+rows += [("days", day, day // 7) for day in range(DAYS)]
+rows += [("accounts", customer % DEPOTS, customer) for customer in range(CUSTOMERS)]
 for waybill in range(DELIVERIES):
-    customer, sku, day = rng.randrange(CUSTOMERS), rng.randrange(SKUS), rng.randrange(30)
+    customer, sku, day = rng.randrange(CUSTOMERS), rng.randrange(SKUS), rng.randrange(DAYS)
     rows.append(("deliveries", waybill, customer % DEPOTS, customer, sku, day, rng.randint(1, 200)))
     if waybill % 10 == 9:
         rows.append(("swaps", rng.randrange(waybill), waybill))
@@ -46,7 +60,11 @@ database = sqlite3.connect(":memory:")
 database.executescript(TABLES)
 for table, *row in rows:
     database.execute(f"INSERT INTO {table} VALUES ({', '.join('?' * len(row))})", row)
-database.executescript("CREATE UNIQUE INDEX waybills ON deliveries (waybill); ANALYZE")
+database.executescript("""
+CREATE UNIQUE INDEX by_waybill ON deliveries (waybill);
+CREATE UNIQUE INDEX by_customer ON customers (customer);
+CREATE UNIQUE INDEX by_sku ON prices (sku, state);
+ANALYZE""")
 
 for select in SELECTS:
     with open("reports.sql", "w") as file:
