@@ -4,6 +4,7 @@
 import random { Rng }
 import ./changes { Change }
 import ./definitions { Definitions }
+import ./engine
 import ./expression { Row }
 import ./parser
 import ./replay { Replay }
@@ -74,4 +75,14 @@ test "no total or helper has more entries than a table has rows" (seed: u64) {
 
   for _, keys in entries { expect keys.size <= rows_per_table }
   replay.check()
+}
+
+// With A = B, the compiler can only guess which of two equalities follows a key. See NOTES.md.
+test "no routine's loops take more turns than a table has rows" (seed: u64) {
+  var rng = random.new(seed)
+  var replay = Replay(random_report(edit rng, inequalities))
+  for change in random_day(edit rng) {
+    expect engine.most_turns(replay.engine, change) <= rows_per_table
+    _ = replay.apply(change)
+  }
 }

@@ -62,3 +62,26 @@ test "a change to an unrelated table does no work" {
   var bench = Bench(revenue)
   expect bench.apply("add,other,1").is_empty()
 }
+
+// Returns the most times that any one step of a statement would be reached for this change.
+pub fn most_turns(engine: Engine, change: Change) -> Int {
+  var most = 0
+  for update in engine.program.triggers[change.table] {
+    for statement in update.statements(change.action).amounts.keys() {
+      var known_count = change.row.size
+      for at, step in statement.steps {
+        :lookup(lookup) = step else continue
+        known_count += lookup.key.size - lookup.known.size
+
+        // With every variable in the key, each way through these steps has an entry of its own.
+        key = List.filled_by(known_count, variable => Int(variable))
+        start = Statement { steps: copy statement.steps[..at + 1], key, factors: [] }
+        var variables = copy change.row, ways = Tally<Row>()
+        run(engine.totals, start, 0, edit variables, Integer.from_int(1), edit ways)
+        most = max(most, ways.amounts.size)
+      }
+    }
+  }
+
+  most
+}
