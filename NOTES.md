@@ -10,6 +10,10 @@ SPEC.md is a brief, so these were decided here. The owner may want them otherwis
 - **May a table hold the same row twice?** Yes. Both copies count, and a removal takes one away.
 - **What does a report with no `GROUP BY` show when it has no rows?** One line of zeros. It's a
   grand total and not a group, so it never disappears.
+- **Should a table be able to declare its key?** It can't, so where a routine has two equalities to
+  choose from, it takes each table's first column to be its key. A wrong guess gives the same totals,
+  but slowly. In a report of swaps whose two deliveries have the same depot, if `depot` comes before
+  `waybill`, each delivery goes through all of its depot's others, and a long day takes minutes.
 
 ## Rules that must always hold
 1. After every change, each total equals a fresh calculation, even when a table is joined to itself.

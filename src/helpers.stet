@@ -92,6 +92,15 @@ fn meets_row_once(part: [Source], width: Int) -> Bool {
   part.any(source => joined.all(variable => source.variables.has(variable)))
 }
 
+// Guesses which of a part's sources is best to loop over first, by taking a table's first column to
+// be its key. One whose key another source will give can wait, since it's then a single row. Of the
+// others, the best is the one that's joined to the earliest column of the changed row.
+fn loop_rank(source: Source, part: [Source], width: Int) -> (Bool, Int) {
+  key = source.variables[0]
+  can_wait = key >= width and part.count(other => other.variables.has(key)) > 1
+  (can_wait, source.variables.min() else panic("a table has a column"))
+}
+
 fn helper_parts(rest: Query, width: Int) -> List<List<Source>> {
   claim is_permutation(sources_in(result), rest.sources)
 
@@ -103,7 +112,7 @@ fn helper_parts(rest: Query, width: Int) -> List<List<Source>> {
     if part.size <= max_helper_sources and meets_row_once(part, width) {
       parts.push(part.sorted_by(source => source.table))
     } else {
-      parts.append(each_alone(part))
+      parts.append(each_alone(part.sorted_by(source => loop_rank(source, part, width))))
     }
   }
 

@@ -88,3 +88,16 @@ test "a column called _ isn't mistaken for one that doesn't matter" {
   listing = listing_of("create table t (_ int, n int); create view r as select sum(_) from t")
   expect listing.contains("  r.sum[] = sum(_2)\n    over t(_2, _)\n")
 }
+
+test "a new price looks for its product's deliveries, and not for all of its state's customers" {
+  tables = each("deliveries d, customers c, prices p", "prices p, customers c, deliveries d")
+  source = """
+    create table deliveries (waybill int, customer int, sku int);
+    create table customers (customer int, state int);
+    create table prices (state int, sku int);
+    create view r as select count(*) from {tables}
+    where c.customer = d.customer and p.state = c.state and p.sku = d.sku
+    """
+
+  expect listing_of(source).contains("on add prices(state, sku):\n  for customer in deliveries_")
+}

@@ -62,13 +62,16 @@ pub spec fn Lookup.follows(self, count: Int) -> Bool {
       == range_list(count, count + @key.size - @known.size)
 }
 
-// Single entries come first, and a loop over a whole helper is the last resort.
-fn Lookup.cost(self, known: Set<Int>) -> Int {
-  known_count = @key.count(variable => known.has(variable))
-  if known_count == @key.size { 0 } else if known_count > 0 { 1 } else { 2 }
+// The least goes first. Single entries come before loops, and then the loop with the most known
+// values, so that two tables aren't paired up before the one that links them. For the same reason,
+// it's better to go on from an earlier loop than to start afresh from the changed row.
+fn Lookup.cost(self, known: Set<Int>, width: Int) -> (Bool, Int, Bool) {
+  given = @key.filter(variable => known.has(variable))
+  if given.size == @key.size { return (false, 0, false) }
+  (true, -given.size, given.all(variable => variable < width))
 }
 
-// Puts the lookups in a good order, and each test as early as it can go.
+// Puts the lookups in order of cost, or on a tie as they came, and each test as early as it can go.
 fn order_steps(
   take lookups: List<Lookup>,
   take conditions: List<Condition>,
@@ -95,7 +98,7 @@ fn order_steps(
     conditions.retain(condition => not ready.has(condition))
     add_tests(edit steps, ready)
 
-    next = lookups.find_min_by(lookup => lookup.cost(known)) else {
+    next = lookups.find_min_by(lookup => lookup.cost(known, width)) else {
       if not conditions.is_empty() { panic("a condition has a variable that no helper exposes") }
       return steps
     }
@@ -277,4 +280,15 @@ test "cheap lookups and tests come first, and loop variables are numbered as the
     key: [3],
     factors: [2, 3],
   }
+}
+
+test "of two loops with as many known values, one that goes on from an earlier loop comes first" {
+  lookups = [
+    Lookup { view: 5, key: [0, 8] },
+    Lookup { view: 7, key: [1, 9] },
+    Lookup { view: 6, key: [8, 9] },
+  ]
+  steps = arrange(lookups, [], [], [], 2).steps
+  expect steps.filter_map(step => if step is :lookup(lookup) { lookup.view } else { none })
+    == [5, 6, 7]
 }

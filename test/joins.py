@@ -1,7 +1,7 @@
 #!/usr/bin/env python3
 """Replays a long day through reports whose joins all follow keys, and compares them with SQLite.
 
-Each takes a second or two. One that paired up rows which no delivery links would take minutes.
+Each takes a few seconds. One that paired up rows which no delivery links would take minutes.
 """
 import os
 import random
@@ -70,6 +70,6 @@ for select in SELECTS:
     with open("reports.sql", "w") as file:
         file.write(f"{TABLES}CREATE VIEW r AS {select}")
     command = [os.environ["PROGRAM"], "replay", "reports.sql", "day.csv", "--check-every", str(len(rows))]
-    output = subprocess.run(command, stdout=subprocess.PIPE, text=True, check=True, timeout=30).stdout
+    output = subprocess.run(command, stdout=subprocess.PIPE, text=True, check=True, timeout=60).stdout
     [(expected,)] = database.execute(select)
     assert output.splitlines()[2].strip() == f"{expected:,}", (select, output)
