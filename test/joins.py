@@ -35,6 +35,8 @@ SELECTS = [
     """SELECT COUNT(*) FROM deliveries a
     JOIN swaps ON a.waybill = returned JOIN deliveries b ON b.waybill = replacement
     WHERE a.depot = b.depot""",
+    """SELECT COUNT(*) FROM deliveries a, deliveries b, swaps
+    WHERE a.waybill = returned AND b.waybill = replacement AND a.depot = b.depot""",
 ]
 
 DEPOTS, STATES, CUSTOMERS, SKUS, DAYS, DELIVERIES = 4, 6, 20_000, 4_000, 30, 80_000
