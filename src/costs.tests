@@ -3,10 +3,12 @@
 // written, so nothing that's done for it should be larger than that either.
 import random { Rng }
 import ./changes { Change }
+import ./database { Database }
 import ./definitions { Definitions }
 import ./engine
 import ./expression { Row }
 import ./parser
+import ./recalculation
 import ./replay { Replay }
 
 const table_count = 7
@@ -85,4 +87,11 @@ test "no routine's loops take more turns than a table has rows" (seed: u64) {
     expect engine.most_turns(replay.engine, change) <= rows_per_table
     _ = replay.apply(change)
   }
+}
+
+test "no recalculation joins more rows on the way than a table has" (seed: u64) {
+  var rng = random.new(seed), database = Database(table_count)
+  report = random_report(edit rng, all_filters).reports[0]
+  for change in random_day(edit rng) { database.apply(change) }
+  expect recalculation.most_rows(report, database) <= rows_per_table
 }

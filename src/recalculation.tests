@@ -39,3 +39,20 @@ test "filters and inequalities apply, and no rows make no groups" {
     == ["[] 3 []"]
   expect result_of("select count(*) from sales where 1 = 2").is_empty()
 }
+
+// Returns the most joined rows that there are after any one stage.
+pub fn most_rows(report: Report, database: Database) -> Int {
+  stages = plan(report, database)
+  counting = Report { ..report, group_by: [], sums: [] }
+  var joined: Row = List.filled(report.sources.sum(source => source.variables.size), :number(0))
+  var most = 0
+  for count in 1..=stages.size {
+    var groups: Groups = Map()
+    join(counting, database, stages[..count], 0, edit joined, Integer.from_int(1), edit groups)
+    for _, group in groups {
+      most = max(most, group.count.to_int() else panic("it's small"))
+    }
+  }
+
+  most
+}
