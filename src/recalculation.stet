@@ -51,6 +51,25 @@ fn positions_by(rows: Map<Row, Copies>, columns: [Int]) -> Map<Row, List<Int>> {
   positions
 }
 
+// Returns the position of the source that's best to join next. Of those that are linked to the
+// known variables, that's the one with the fewest rows, on average, for each value that's looked
+// up.
+fn next_source(report: Report, database: Database, sources: [Source], known: Set<Int>) -> Int {
+  var linked = List<(Int, List<Int>)>()
+  for at, source in sources {
+    columns = links(report, source, known).map(link => link.0)
+    if not columns.is_empty() { linked.push((at, columns)) }
+  }
+
+  if linked.size == 1 { return linked[0].0 }  // This saves a pass over its table.
+  best = linked.min_by(((at, columns)) => {
+    rows = database.tables[sources[at].table]
+    if rows.is_empty() { 0.0 } else { F64(rows.size) / F64(positions_by(rows, columns).size) }
+  })
+
+  if best is some((at, _)) { at } else { 0 }
+}
+
 fn plan(report: Report, database: Database) -> List<Stage> {
   claim is_permutation(sources_of(result), report.sources)
   claim every at, stage in result {
@@ -78,7 +97,7 @@ fn plan(report: Report, database: Database) -> List<Stage> {
       waiting.has(condition) or any stage in stages { stage.conditions.has(condition) }
     }
 
-    next = sources.find_where(source => not links(report, source, known).is_empty()) else 0
+    next = next_source(report, database, sources, known)
     source = sources.remove(next)
     linked = links(report, source, known)
     columns = linked.map(link => link.0)
