@@ -47,7 +47,18 @@ pub fn play<E>(
 ) -> Int {
   claim if succeeds { replay.matches_recalculation() }
 
-  // The totals are proved right, so the claim above would hold even with no checks. These wouldn't.
+  // Each change that's read is applied, and just once. The checks couldn't notice one that wasn't.
+  claim if succeeds {
+    after next_change returned some(read_change) { Replay.apply(change: read_change) returned _ }
+  }
+
+  claim if succeeds {
+    Replay.apply.calls.size == result and next_change.calls.size == result + 1
+  }
+
+  claim if succeeds { last next_change returned none }
+
+  // The totals are proved right, so the first claim would hold even with no checks. These wouldn't.
   claim if succeeds { check returned _ and check never failed }
   claim if succeeds {
     after Replay.apply returned _ { check returned _ }

@@ -77,6 +77,8 @@ fn run_replay(
     play_file(file: changes) returned _ and day.play never failed
   }
 
+  claim if succeeds and options.opening is some(opening) { play_file(file: opening) returned _ }
+
   if options.opening is some(opening) { _ = play_file(edit replay, opening, none, false, print) }
   count = play_file(edit replay, changes, options.check_every, options.trace, print)
   for at, report in replay.defined.reports {
