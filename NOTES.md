@@ -14,6 +14,12 @@ SPEC.md is a brief, so these were decided here. The owner may want them otherwis
   choose from, it takes each table's first column to be its key. A wrong guess gives the same totals,
   but slowly. In a report of swaps whose two deliveries have the same depot, if `depot` comes before
   `waybill`, each delivery goes through all of its depot's others, and a long day takes minutes.
+- **Should a replay check after every change unless it's told otherwise?** It does, since that's the
+  surest. But with 50,000 opening rows, a day of 3,000 changes then takes some 20 minutes, where
+  `--check-every` would bring it down to seconds.
+- **Are `Kano` and `Kano ` one depot?** No, and nor are the two ways that Unicode can write `Ọ`. They
+  don't join, and they make two groups that look the same in a report. Text could be tidied as it's
+  read, but the totals would then differ from those of the database that it came from.
 
 ## Rules that must always hold
 1. After every change, each total equals a fresh calculation, even when a table is joined to itself.

@@ -28,7 +28,8 @@ after each change, and prints the final reports.
 - `--trace` prints what each change adds to each total.
 - `--check-every N` only recalculates after every N changes, and at the end. Use it for a long day,
   since recalculating is the slow part. With the example's reports, 3,000 changes take about 6
-  seconds if each is checked, and 200,000 take about 10 if they're checked twice.
+  seconds if each is checked, and 200,000 take about 10 if they're checked twice. A check covers the
+  opening rows too, so with 50,000 of those, each takes about a third of a second.
 
 The exit code is 1 for a mistake in the reports or the changes, 2 for a wrong option or a file that
 can't be read or written, and 3 if a report differs from its recalculation, which would be a bug.
@@ -48,7 +49,8 @@ Arithmetic has `+`, `-` and `*`. Conditions have `=`, `<>`, `<`, `<=`, `>`, `>=`
 
 A join on equal columns looks up just the entries that match. One with no such equality has to loop
 over a whole helper, and compiling takes twice as long for each extra time that a report names the
-same table.
+same table. Put each table's key in its first column, since the compiler goes by that when it has
+two equalities to choose from.
 
 ## Changes
 Each line of CSV has `add` or `remove`, a table, and a whole row. To alter a row, remove it and add it.
@@ -69,8 +71,9 @@ Each line of CSV has `add` or `remove`, a table, and a whole row. To alter a row
 - The full recalculation gives just the groups and totals of that same fresh calculation.
 - The tables refuse a change just when it removes a row that isn't there, and then nothing is
   altered. Any other change adds or removes one copy of its row, and leaves all other rows alone.
-- A file's replay only succeeds if the reports were recalculated after its last change, and equal
-  that recalculation. No report is printed until then.
+- A file's replay only succeeds if each change that was read from it was applied once, and the
+  reports then equal a recalculation. No report is printed until then. The opening file is replayed
+  in the same way.
 
 "A fresh calculation" is `total` in src/joins.stet, a sum over every way to take one row from each
 table. src/arithmetic.stet and src/groups.stet define the rest of it. The claims about a whole
@@ -78,7 +81,7 @@ replay are in src/replay.stet and src/day.stet.
 
 **Where the proofs stop.** They start from the reports and changes as they were parsed, and end with
 the totals in memory. They rely on the claims of the big-integer library. They don't show that the
-program always finishes without a panic.
+program always finishes without a panic, or how much time or memory it takes.
 
 **Checked as it runs:** that the variables are properly numbered, and that each statement sets them
 before it uses them. If not, the program panics. The totals are also compared with the recalculation
@@ -90,5 +93,8 @@ after each change, or as often as `--check-every` says.
   compares the totals with `replay --trace`, with the printed definitions and with SQLite.
 - That valid input doesn't panic, on random reports of up to seven tables. Those are also compared
   with a brute-force model, in case the definition of a fresh calculation is itself wrong.
+- That when joins follow keys, no helper, loop or recalculation goes through more rows than a table
+  has (src/costs.tests, and long days in test/). Where a routine has two equalities to choose from,
+  its loops are only tested on a few reports.
 - The exit codes, and that the checks fall where `--check-every` says and would notice a difference.
   A replay that's given a wrong total on purpose exits with 3, and prints no reports.
