@@ -3,7 +3,11 @@ import ./bindings { Bindings }
 import ./expression { Comparison, Condition, Expression, Value }
 
 pub spec fn number_in(value: Value) -> Int {
-  if value is :number(number) { number } else { 0 }
+  match value {
+    :number(number) => number
+    :large(number) => number.value()
+    :text(_) => 0
+  }
 }
 
 pub spec fn product_of(numbers: [Int]) -> Int {
@@ -27,6 +31,20 @@ pub spec fn text_in(expression: Expression, values: Bindings) -> Text? {
     :literal(:text(text)) => text
     else => none
   }
+}
+
+// Whether `value` is what the expression comes to.
+pub spec fn gives(expression: Expression, values: Bindings, value: Value) -> Bool {
+  if value is :text(text) {
+    text_in(expression, values) == text
+  } else {
+    text_in(expression, values) is none and exact(expression, values) == number_in(value)
+  }
+}
+
+pub spec fn all_give(expressions: [Expression], values: Bindings, row: [Value]) -> Bool {
+  row.size == expressions.size
+    and every at, expression in expressions { gives(expression, values, row[at]) }
 }
 
 // The parser refuses to compare a number with text, so it doesn't matter which comes first.

@@ -23,10 +23,7 @@ fn sorted_keys(take keys: List<Row>) -> List<Row> {
 
 fn cell_text(output: Output, key: Row, group: Group) -> Text {
   match output.content {
-    :key(at) => match key[at] {
-      :number(number) => "{number}"
-      :text(text) => text
-    }
+    :key(at) => if key[at] is :text(text) { text } else { notation.of_value(key[at]) }
     :count => "{group.count}".with_commas()
     :sum(at) => "{group.sums[at]}".with_commas()
   }

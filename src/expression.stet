@@ -1,9 +1,14 @@
 // The values in a row, and the arithmetic and conditions that a report applies to them.
 import big { Integer }
-import ./arithmetic { all_true, exact, is_true, number_in, read_by, tested_by, text_in }
+import ./arithmetic {
+  all_give, all_true, exact, gives, is_true, number_in, read_by, tested_by, text_in,
+}
 import ./bindings { Bindings, of_row }
 
-pub type Value = number(Int) | text(Text)
+// Only arithmetic gives a `large`. A number has just one form, so that `==` compares numbers.
+pub type Value = number(Int) | large(Large) | text(Text)
+
+pub type Large = Integer where it.to_int() is none
 
 pub type Row = List<Value>
 
@@ -41,16 +46,19 @@ pub fn Value.compare(self, other: Value) -> Int {
   match (self, other) {
     (:number(left), :number(right)) => Int(left > right) - Int(left < right)
     (:text(left), :text(right)) => Int(left > right) - Int(left < right)
-    else => panic("the parser refuses to compare a number with text")
+    else => @amount().compare(other.amount())  // The parser refuses to compare a number with text.
   }
 }
 
 // The parser only allows arithmetic on numbers.
 pub fn Value.amount(self) -> Integer {
-  claim self is :number(_) and result.value() == number_in(self)
+  claim self is not :text(_) and result.value() == number_in(self)
 
-  :number(number) = self else panic("arithmetic on text")
-  Integer.from_int(number)
+  match self {
+    :number(number) => Integer.from_int(number)
+    :large(number) => number
+    :text(_) => panic("arithmetic on text")
+  }
 }
 
 pub fn Expression.amount(self, row: [Value]) -> Integer {
@@ -73,13 +81,27 @@ pub fn Expression.amount(self, row: [Value]) -> Integer {
   }
 }
 
-// Returns none if the expression takes arithmetic, whose result may not fit in a Value.
+// Returns none if the expression takes arithmetic.
 fn Expression.plain_value(self, row: [Value]) -> read Value? {
   match self {
     :variable(variable) => row[variable]
     :literal(value) => value
     :negated(_) | :sum(_) | :product(_) => none
   }
+}
+
+fn Expression.value(self, row: [Value]) -> Value {
+  claim gives(self, of_row(row), result)
+
+  if @plain_value(row) is some(value) { return value }
+  amount = @amount(row)
+  if amount.to_int() is some(number) { :number(number) } else { :large(amount) }
+}
+
+pub fn evaluate(expressions: [Expression], row: [Value]) -> Row {
+  claim every key: Row { all_give(expressions, of_row(row), key) == (key == result) }
+
+  expressions.map(expression => expression.value(row))
 }
 
 // `order` is what a `compare` returned.

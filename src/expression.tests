@@ -7,6 +7,14 @@ test "arithmetic is exact beyond 64 bits" {
   expect Condition.compare(:greater, :negated(:variable(0)), number(Int.max_value())).holds(row)
 }
 
+test "a worked-out value equals a column's if it fits in 64 bits, and stays exact if it doesn't" {
+  less_one: Expression = :sum([:negated(:variable(0)), number(-1)])
+  row = evaluate([:negated(:variable(0)), less_one], [:number(Int.min_value())])
+  expect "{row[0]}" == "large(9223372036854775808)" and row[1] == :number(Int.max_value())
+  expect row[0].compare(row[1]) == 1 and row[0].compare(row[0]) == 0
+  expect evaluate([:negated(:variable(0))], row) == [:number(Int.min_value())]
+}
+
 test "each comparison means the same with and without arithmetic" (left: i8, right: i8) {
   expected = [
     left == right,
