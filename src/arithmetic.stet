@@ -1,6 +1,6 @@
 // For claims: what a report's arithmetic and conditions mean, in exact whole numbers.
 import ./bindings { Bindings }
-import ./expression { Comparison, Condition, Expression, Value }
+import ./expression { Comparison, Condition, Expression, Row, Value }
 
 pub spec fn number_in(value: Value) -> Int {
   match value {
@@ -87,6 +87,22 @@ pub spec fn read_by(expression: Expression) -> [Int] {
     :negated(inner) => read_by(inner)
     :sum(parts) | :product(parts) => parts.flat_map(part => read_by(part))
   }
+}
+
+pub spec fn read_by_all(expressions: [Expression]) -> [Int] {
+  expressions.flat_map(expression => read_by(expression))
+}
+
+// Each variable by itself, as an expression.
+pub spec fn plain(variables: List<Int>) -> [Expression] {
+  opaque
+
+  claim result.size == variables.size and read_by_all(result) == variables
+  claim every values: Bindings, row: Row {
+    all_give(result, values, row) == (values.values(variables) == row)
+  }
+
+  variables.map(variable => Expression.variable(variable))
 }
 
 pub spec fn tested_by(condition: Condition) -> [Int] {

@@ -19,7 +19,7 @@ pub data Report {
   name: Text,
   sources: List<Source>,
   conditions: List<Condition>,
-  group_by: List<Int>,
+  group_by: List<Expression>,
   sums: List<Expression>,
   outputs: List<Output>,
 }

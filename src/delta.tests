@@ -20,7 +20,7 @@ test "the changed row takes the place of its table in a join" {
   expect deltas.size == 1 and deltas[0].replaced == 1
   rest = deltas[0].rest
   expect rest.sources == [Source { table: 1, variables: [0, 3] }]
-  expect rest.keys == [3] and rest.terms[0].factors == [1, 3]
+  expect rest.keys == [:variable(3)] and rest.terms[0].factors == [1, 3]
 }
 
 test "a table joined to itself also pairs the row with itself, if it meets the join" {

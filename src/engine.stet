@@ -5,7 +5,7 @@ import ./bindings { Binding, Bindings, bind, cell, of_row }
 import ./changes { Change }
 import ./compiler { Program, depends_on }
 import ./definitions { Source }
-import ./expression { Condition, Row, Value, pick }
+import ./expression { Condition, Row, Value, evaluate, pick }
 import ./groups { Group, Groups }
 import ./helpers { product_goal }
 import ./joins { Counted, Event, Goal, Tables, copies_of, total }
@@ -90,7 +90,7 @@ fn finish(statement: Statement, variables: Row, take product: Integer, edit adde
     amount = amount.mul(variables[factor].amount())
   }
 
-  added.add(pick(variables, statement.key), amount)
+  added.add(evaluate(statement.key, variables), amount)
 }
 
 // Gives a loop's variables the values that they have in the entry at `key`.

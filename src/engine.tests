@@ -74,7 +74,7 @@ pub fn most_turns(engine: Engine, change: Change) -> Int {
         known_count += lookup.key.size - lookup.known.size
 
         // With every variable in the key, each way through these steps has an entry of its own.
-        key = List.filled_by(known_count, variable => Int(variable))
+        key = List.filled_by(known_count, variable => expression.Expression.variable(variable))
         start = Statement { steps: copy statement.steps[..at + 1], key, factors: [] }
         var variables = copy change.row, ways = Tally<Row>()
         run(engine.totals, start, 0, edit variables, Integer.from_int(1), edit ways)

@@ -1,7 +1,7 @@
 // The values in a row, and the arithmetic and conditions that a report applies to them.
 import big { Integer }
 import ./arithmetic {
-  all_give, all_true, exact, gives, is_true, number_in, read_by, tested_by, text_in,
+  all_give, all_true, exact, gives, is_true, number_in, read_by, read_by_all, tested_by, text_in,
 }
 import ./bindings { Bindings, of_row }
 
@@ -169,7 +169,7 @@ pub fn Condition.equated(self) -> (Int, Int)? {
   if self is :compare(:equal, :variable(left), :variable(right)) { (left, right) } else { none }
 }
 
-fn Expression.variables(self) -> List<Int> {
+pub fn Expression.variables(self) -> List<Int> {
   claim result == read_by(self)
 
   match self {
@@ -227,17 +227,18 @@ fn Expression.renamed(self, renaming: Renaming) -> Expression {
   }
 }
 
-fn rename_expressions(parts: [Expression], renaming: Renaming) -> List<Expression> {
-  claim is_renamed(
-    parts.flat_map(part => read_by(part)),
-    result.flat_map(part => read_by(part)),
-    renaming,
-  )
+pub fn rename_expressions(parts: [Expression], renaming: Renaming) -> List<Expression> {
+  claim is_renamed(read_by_all(parts), read_by_all(result), renaming)
   claim result.size == parts.size
   claim every values: Bindings {
     every at, part in parts {
       exact(result[at], values) == exact(part, values.before_renaming(renaming))
+        and text_in(result[at], values) == text_in(part, values.before_renaming(renaming))
     }
+  }
+
+  claim every values: Bindings, key: Row {
+    all_give(result, values, key) == all_give(parts, values.before_renaming(renaming), key)
   }
 
   var renamed = List<Expression>()

@@ -5,21 +5,21 @@
 import ./bindings { Bindings, bind, first_value_wins }
 import ./definitions { Source }
 import ./expression { Value }
+import ./helpers { Piece }
 import ./joins { Counted, Goal, Tables, copies_of, has_variable, share, total }
-import ./query { Query }
 
 // What one of the piece's joined rows adds to it.
-pub spec fn weight(piece: Query, values: Bindings) -> Int {
+pub spec fn weight(piece: Piece, values: Bindings) -> Int {
   piece.goal(values.values(piece.keys)).amount(values)
 }
 
-pub spec fn is_private(piece: Query, variable: Int) -> Bool {
+pub spec fn is_private(piece: Piece, variable: Int) -> Bool {
   has_variable(piece.sources, variable) and not piece.keys.has(variable)
 }
 
 // Whether `whole` is the piece times `outer`, which can't see the piece's private variables.
 pub spec fn splits_off(
-  piece: Query,
+  piece: Piece,
   whole: Goal,
   outer: Goal,
   others: [Source],
@@ -38,7 +38,7 @@ pub spec fn splits_off(
 
 // A piece's stored totals can stand in for its sources.
 pub proof fn look_up_piece(
-  piece: Query,
+  piece: Piece,
   stored: [Counted],
   whole: Goal,
   outer: Goal,
@@ -63,7 +63,7 @@ pub proof fn look_up_piece(
 }
 
 pub spec fn at_key(
-  piece: Query,
+  piece: Piece,
   outer: Goal,
   others: [Source],
   tables: Tables,
@@ -76,7 +76,7 @@ pub spec fn at_key(
 // The key and the amount of each of the piece's joined rows, before those with one key are added
 // up.
 spec fn joined_rows(
-  piece: Query,
+  piece: Piece,
   sources: [Source],
   tables: Tables,
   taken: Bindings,
@@ -100,7 +100,7 @@ spec fn joined_rows(
   })
 }
 
-proof fn keys_fit(piece: Query, sources: [Source], tables: Tables, taken: Bindings, copies: Int) {
+proof fn keys_fit(piece: Piece, sources: [Source], tables: Tables, taken: Bindings, copies: Int) {
   decreases sources.size
   claim every item in joined_rows(piece, sources, tables, taken, copies) {
     item.row.size == piece.keys.size
@@ -124,7 +124,7 @@ proof fn keys_fit(piece: Query, sources: [Source], tables: Tables, taken: Bindin
 }
 
 spec fn rows_after(
-  piece: Query,
+  piece: Piece,
   source: Source,
   later: [Source],
   tables: Tables,
@@ -153,7 +153,7 @@ proof fn sum_of_lists(
 }
 
 proof fn rows_add_up(
-  piece: Query,
+  piece: Piece,
   sources: [Source],
   tables: Tables,
   taken: Bindings,
@@ -190,14 +190,14 @@ proof fn rows_add_up(
   }
 }
 
-spec fn covers(piece: Query, sources: [Source], taken: Bindings) -> Bool {
+spec fn covers(piece: Piece, sources: [Source], taken: Bindings) -> Bool {
   piece.goal([]).is_closed(sources, taken)
     and (every pair in taken.pairs { has_variable(piece.sources, pair.variable) })
     and every source in sources { piece.sources.has(source) }
 }
 
 proof fn rows_stand_in(
-  piece: Query,
+  piece: Piece,
   sources: [Source],
   taken: Bindings,
   copies: Int,
@@ -255,7 +255,7 @@ proof fn rows_stand_in(
 
 // The rest of the join only needs the key of a row that the piece has joined.
 proof fn key_stands_in(
-  piece: Query,
+  piece: Piece,
   taken: Bindings,
   whole: Goal,
   outer: Goal,
@@ -293,7 +293,7 @@ proof fn key_stands_in(
   }
 }
 
-proof fn one_joined_row(piece: Query, taken: Bindings, whole: Goal, outer: Goal, bound: Bindings) {
+proof fn one_joined_row(piece: Piece, taken: Bindings, whole: Goal, outer: Goal, bound: Bindings) {
   require splits_off(piece, whole, outer, [], bound), covers(piece, [], taken)
 
   spec key = bind(piece.keys, taken.values(piece.keys))
@@ -321,7 +321,7 @@ proof fn one_joined_row(piece: Query, taken: Bindings, whole: Goal, outer: Goal,
   joins.goal_reads_its_variables(piece.goal([]), full, taken)
 }
 
-proof fn same_outside(piece: Query, taken: Bindings, bound: Bindings, variable: Int) {
+proof fn same_outside(piece: Piece, taken: Bindings, bound: Bindings, variable: Int) {
   require covers(piece, [], taken), not is_private(piece, variable)
 
   spec key = bind(piece.keys, taken.values(piece.keys))

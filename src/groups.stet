@@ -1,6 +1,6 @@
 // What a report holds at one moment, however that was worked out.
 import big { Integer }
-import ./arithmetic { all_true }
+import ./arithmetic { all_give, all_true }
 import ./bindings { Bindings, bind }
 import ./definitions { Report, Source }
 import ./expression { Row, Value }
@@ -67,7 +67,7 @@ pub spec fn has_row(
   if sources.size == 0 {
     return bound.agree()
       and all_true(report.conditions, bound)
-      and bound.values(report.group_by) == key
+      and all_give(report.group_by, bound, key)
   }
 
   any taken in tables.rows(sources[0].table) {

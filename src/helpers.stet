@@ -3,12 +3,12 @@
 // Once the changed row's values are known, parts of a join often share nothing else. Each such part
 // gets its own helper, and the routine multiplies their totals.
 import big { Integer }
-import ./arithmetic { all_true, tested_by }
+import ./arithmetic { all_true, read_by_all, tested_by }
 import ./bindings { Bindings, bind, of_row }
 import ./definitions { Source }
-import ./expression { Condition, Row, Value, numbering }
+import ./expression { Condition, Expression, Row, Value, numbering }
 import ./factoring { weight }
-import ./joins { Event, Goal, Tables, has_variable, share, total }
+import ./joins { Counted, Event, Goal, Tables, copies_of, has_variable, share, total }
 import ./polynomial { Factors, product_at }
 import ./query { Query, Term, is_within, same_tables, variables_of }
 
@@ -17,6 +17,14 @@ part proofs/helpers
 // A helper needs helpers of its own, so their number can double with each table in it. A larger
 // part gets one helper for each table, and the routine joins those by their indexes.
 const max_helper_sources = 4
+
+// A part's helper, still in the delta's variables. Unlike a report's, its keys are all variables.
+pub data Piece {
+  keys: List<Int>,
+  sources: List<Source>,
+  conditions: List<Condition>,
+  terms: List<Term>,
+}
 
 // `definition` has its own variables, numbered so that equal helpers are likely to be `==`. `key`
 // has the delta's variable for each of its keys.
@@ -38,7 +46,7 @@ pub spec fn Reads.find(self, helpers: [HelperUse], tables: Tables) -> Bool {
 pub spec fn product_goal(
   conditions: [Condition],
   factors: [Int],
-  keys: [Int],
+  keys: [Expression],
   key: [Value],
 ) -> Goal {
   Goal { conditions, summand: :product(factors), keys, key }
@@ -152,37 +160,37 @@ fn shared_variables(parts: [List<Source>]) -> Set<Int> {
 // A helper adds up over a variable only if nothing outside it needs that variable's value.
 fn exposed_variables(
   parts: [List<Source>],
-  keys: [Int],
+  keys: [Expression],
   conditions: [Condition],
   width: Int,
 ) -> Set<Int> {
   claim share_only(parts, result)
-  claim every variable in keys + conditions.flat_map(condition => tested_by(condition)) {
+  claim every variable in read_by_all(keys)
+      + conditions.flat_map(condition => tested_by(condition)) {
     result.has(variable)
   }
 
   claim every column in 0..width { result.has(column) }
 
   var exposed = shared_variables(parts)
-  exposed.extend(keys)
+  exposed.extend(keys.flat_map(key => key.variables()))
   exposed.extend(conditions.flat_map(condition => condition.variables()))
   for column in 0..width { exposed.add(column) }
   exposed
 }
 
-// Returns a part's helper, still in the delta's variables.
 fn piece_of(
   part: List<Source>,
   rest: Query,
   factors: Factors,
   exposed: Set<Int>,
   width: Int,
-) -> Query {
+) -> Piece {
   claim result.sources == part and is_piece(result, rest.conditions, factors, exposed, width)
 
   variables = variables_of(part)
   summed = factors.filter(factor => variables.has(factor) and not exposed.has(factor))
-  Query {
+  Piece {
     keys: variables.filter(variable => exposed.has(variable)),
     sources: part,
     conditions: rest.conditions.filter(condition => can_test(part, condition, width)),
@@ -190,11 +198,18 @@ fn piece_of(
   }
 }
 
-fn use_of(piece: Query) -> HelperUse {
+fn use_of(piece: Piece) -> HelperUse {
   claim stands_for(result, piece)
 
   renaming = numbering(variables_of(piece.sources))
-  definition = piece.renamed(renaming)
+  plain = Query {
+    keys: piece.keys.map(variable => Expression.variable(variable)),
+    sources: piece.sources,
+    conditions: piece.conditions,
+    terms: piece.terms,
+  }
+
+  definition = plain.renamed(renaming)
   prove every key: Row, tables: Tables {
     definition.fresh(key, tables) == piece.fresh(key, tables)
   } by {

@@ -1,6 +1,7 @@
 // For claims: what a fresh calculation is. Every claim about a total is stated with `total` below.
 import ./arithmetic {
-  all_true, exact, is_true, only_reads_its_variables, only_tests_its_variables, read_by, tested_by,
+  all_give, all_true, exact, is_true, only_reads_its_variables, only_tests_its_variables, read_by,
+  read_by_all, tested_by,
 }
 import ./bindings { Bindings, bind }
 import ./definitions { Source }
@@ -34,12 +35,12 @@ pub spec fn Summand.amount(self, values: Bindings) -> Int {
   }
 }
 
-// One total that's wanted: that of the group in which the variables `keys` have the values `key`.
-pub spec data Goal { conditions: [Condition], summand: Summand, keys: [Int], key: [Value] }
+// One total that's wanted: that of the group in which `keys` have the values `key`.
+pub spec data Goal { conditions: [Condition], summand: Summand, keys: [Expression], key: [Value] }
 
 // What one joined row adds to it.
 pub spec fn Goal.amount(self, values: Bindings) -> Int {
-  is_wanted = all_true(@conditions, values) and values.values(@keys) == @key
+  is_wanted = all_true(@conditions, values) and all_give(@keys, values, @key)
   if is_wanted { @summand.amount(values) } else { 0 }
 }
 
@@ -67,7 +68,9 @@ pub spec fn Summand.variables(self) -> [Int] {
 }
 
 pub spec fn Goal.variables(self) -> [Int] {
-  @keys + @conditions.flat_map(condition => tested_by(condition)) + @summand.variables()
+  read_by_all(@keys)
+    + @conditions.flat_map(condition => tested_by(condition))
+    + @summand.variables()
 }
 
 pub spec fn has_variable(sources: [Source], variable: Int) -> Bool {

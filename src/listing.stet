@@ -95,7 +95,7 @@ fn summed_text(query: Query, names: Names) -> Text {
 // others.
 fn definition_text(defined: Definitions, name: Str, query: Query) -> Text {
   columns = query.sources.flat_map(source => source.variables)
-  used = query.keys
+  used = query.keys.flat_map(key => key.variables())
     + query.conditions.flat_map(condition => condition.variables())
     + query.terms.flat_map(term => term.factors)
   var names: Names = Map()
@@ -110,7 +110,8 @@ fn definition_text(defined: Definitions, name: Str, query: Query) -> Text {
     "{defined.tables[source.table].name}({row.join(", ")})"
   })
 
-  var text = "  {name}[{names_of(query.keys, names).join(", ")}] = {summed_text(query, names)}\n"
+  var text =
+    "  {name}[{notation.of_expressions(query.keys, names)}] = {summed_text(query, names)}\n"
   text.add("    over {sources.join(", ")}\n")
   if not query.conditions.is_empty() {
     text.add("    where {notation.of_condition(:all_of(query.conditions), names)}\n")
@@ -120,10 +121,6 @@ fn definition_text(defined: Definitions, name: Str, query: Query) -> Text {
 }
 
 type Listing { defined: read Definitions, program: read Program, view_names: List<Text> }
-
-fn Listing.entry_text(self, view: Int, key: [Int], names: Names) -> Text {
-  "{@view_names[view]}[{names_of(key, names).join(", ")}]"
-}
 
 // `names` starts with the changed row's columns.
 fn Listing.statement_text(
@@ -141,10 +138,11 @@ fn Listing.statement_text(
         helper = @program.views[lookup.view]
         looped = lookup.key.filter(variable => not names.has(variable))
         for at, variable in lookup.key {
-          add_name(edit names, variable, column_name(@defined, helper, helper.keys[at]))
+          :variable(own) = helper.keys[at] else panic("a helper's keys are variables")
+          add_name(edit names, variable, column_name(@defined, helper, own))
         }
 
-        entry = @entry_text(lookup.view, lookup.key, names)
+        entry = "{@view_names[lookup.view]}[{names_of(lookup.key, names).join(", ")}]"
         totals.push(entry)
         if looped.is_empty() { continue }
         text.add("{indent}for {names_of(looped, names).join(", ")} in {entry}:\n")
@@ -156,7 +154,8 @@ fn Listing.statement_text(
 
   operator = if coefficient.negative { "-=" } else { "+=" }
   amount = product_text(coefficient, names_of(statement.factors, names) + totals)
-  "{text}{indent}{@entry_text(target, statement.key, names)} {operator} {amount}\n"
+  key = notation.of_expressions(statement.key, names)
+  "{text}{indent}{@view_names[target]}[{key}] {operator} {amount}\n"
 }
 
 fn Listing.routine_text(self, table: Int, action: Action) -> Text {

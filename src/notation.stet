@@ -57,6 +57,10 @@ fn of_expression(expression: Expression, names: Map<Int, Text>) -> Text {
   }
 }
 
+pub fn of_expressions(expressions: [Expression], names: Map<Int, Text>) -> Text {
+  expressions.map(expression => of_expression(expression, names)).join(", ")
+}
+
 pub fn of_condition(condition: Condition, names: Map<Int, Text>) -> Text {
   match condition {
     :compare(comparison, left, right) =>

@@ -81,7 +81,7 @@ fn parse_clauses(
   if input.eat("group") {
     input.expect_token("by")
     loop {
-      report.group_by.push(formulas.parse_column(edit input, scope))
+      report.group_by.push(:variable(formulas.parse_column(edit input, scope)))
       if not input.eat(",") { break }
     }
   }
@@ -113,7 +113,7 @@ fn parse_output(edit input: Tokens, scope: [ScopedColumn], edit report: Report) 
   input.position = start
   variable = formulas.parse_column(edit input, scope)
   name = scope[variable].column.name
-  key = report.group_by.find(variable)
+  key = report.group_by.find(:variable(variable))
     else fail input.error_at(start, "{name} has to be in GROUP BY, or inside SUM")
   Output { name, content: :key(key) }
 }

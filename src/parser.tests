@@ -39,7 +39,7 @@ test "a report's names are resolved to variables" {
   expect report.sources
     == [Source { table: 0, variables: [0, 1] }, Source { table: 1, variables: [2, 3] }]
   expect report.conditions.size == 4 and report.conditions[0].equated() == (0, 2)
-  expect report.group_by == [3] and report.sums == [:variable(1)]
+  expect report.group_by == [:variable(3)] and report.sums == [:variable(1)]
   expect report.outputs == [
     Output { name: "sold", content: :sum(0) },
     Output { name: "zone", content: :key(0) },

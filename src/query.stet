@@ -6,6 +6,7 @@ import ./joins { Counted, Goal, Tables, are_renamed, copies_of, has_variable, to
 import ./definitions { Report, Source }
 import ./expression {
   Condition, Expression, Renaming, Row, Value, is_renamed, rename_all, rename_conditions,
+  rename_expressions,
 }
 import ./polynomial { Factors, product_at, product_in_any_order }
 
@@ -14,7 +15,7 @@ pub data Term { coefficient: Integer, factors: Factors }
 // For each value of `keys`, the sum of `terms` over all the ways to take one row from each source
 // that meet the conditions. Columns that have the same variable have to be equal, which is a join.
 pub data Query {
-  keys: List<Int>,
+  keys: List<Expression>,
   sources: List<Source>,
   conditions: List<Condition>,
   terms: List<Term>,
@@ -130,7 +131,7 @@ pub fn Query.renamed(self, renaming: Renaming) -> Query {
 
   conditions = rename_conditions(@conditions, renaming)
   renamed = Query {
-    keys: rename_all(@keys, renaming),
+    keys: rename_expressions(@keys, renaming),
     sources: @sources.map(source => Source {
       ..source,
       variables: rename_all(source.variables, renaming),
@@ -145,10 +146,6 @@ pub fn Query.renamed(self, renaming: Renaming) -> Query {
 
   prove every variable in renamed.conditions.flat_map(condition => tested_by(condition)) {
     is_new(variable, renaming)
-  }
-
-  prove every values: Bindings {
-    values.values(renamed.keys) == values.before_renaming(renaming).values(@keys)
   }
 
   renamed

@@ -12,7 +12,7 @@ test "a chain of equalities becomes one variable, and other conditions stay" {
   )
 
   expect query.sources.map(source => source.variables) == [[0, 1], [2, 0], [0, 5]]
-  expect query.keys == [0, 5]
+  expect query.keys == [:variable(0), :variable(5)]
   expect query.conditions == [:compare(:greater, :variable(0), :literal(:number(0)))]
   expect query.terms == [Term { coefficient: Integer.from_int(3), factors: [0, 2] }]
 }

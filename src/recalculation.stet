@@ -5,7 +5,7 @@ import ./arithmetic { all_true, is_true, only_tests_its_variables, tested_by }
 import ./bindings { Bindings, bind, cell, of_row }
 import ./database { Copies, Database, counted }
 import ./definitions { Report, Source }
-import ./expression { Condition, Row, Value, pick }
+import ./expression { Condition, Row, Value, evaluate, pick }
 import ./groups { Group, Groups, are_fresh, fresh, goal_of }
 import ./joins { Goal, has_variable, share, total }
 
@@ -132,7 +132,7 @@ fn add_row(report: Report, joined: Row, copies: Integer, edit groups: Groups) {
   }
 
   edit group =
-    groups.get_or_insert_by(pick(joined, report.group_by), () => Group.empty(report.sums.size))
+    groups.get_or_insert_by(evaluate(report.group_by, joined), () => Group.empty(report.sums.size))
   add_to_group(edit group, report, joined, copies)
 }
 

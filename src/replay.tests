@@ -29,6 +29,15 @@ test "the removal of a row that isn't there leaves the totals alone" {
   replay.check()
 }
 
+test "a group's key can be a constant" {
+  var defined = parser.parse("create table t (n int); create view r as select count(*) from t")
+  defined.reports[0].group_by = [:literal(:text("sale")), :variable(0)]
+  var replay = Replay(defined)
+  _ = replay.apply(add_one)
+  expect replay.groups(0).keys() == [[:text("sale"), :number(1)]]
+  replay.check()
+}
+
 test "the check notices a missing group, a wrong sum and a wrong count that isn't shown" {
   var replay = new_replay()
   replay.database.apply(add_one)

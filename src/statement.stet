@@ -2,7 +2,7 @@
 import ./arithmetic { all_true, tested_by }
 import ./bindings { Bindings, of_row }
 import ./definitions { Source }
-import ./expression { Condition, Renaming, Row, Value, rename_all }
+import ./expression { Condition, Expression, Renaming, Row, Value, rename_all, rename_expressions }
 import ./helpers { product_goal }
 import ./joins { Event, Tables, are_renamed, has_variable, total }
 import ./polynomial { Factors }
@@ -19,7 +19,7 @@ pub type Step = test(Condition) | lookup(Lookup)
 // For each way through the steps, adds the product of the factors and of all the totals that were
 // looked up to the entry at `key`. The first variables are the changed row's columns, and the rest
 // are numbered in the order that the loops set them.
-pub data Statement { steps: List<Step>, key: List<Int>, factors: Factors }
+pub data Statement { steps: List<Step>, key: List<Expression>, factors: Factors }
 
 pub fn Lookup.is_loop(self) -> Bool { @known.size < @key.size }
 
@@ -199,7 +199,7 @@ fn check_lookup(lookup: Lookup, count: Int) -> Int {
 pub fn arrange(
   lookups: List<Lookup>,
   conditions: List<Condition>,
-  key: [Int],
+  key: [Expression],
   factors: Factors,
   width: Int,
 ) -> Statement {
@@ -223,7 +223,7 @@ pub fn arrange(
   renaming = number_variables(steps, width)
   statement = Statement {
     steps: rename_steps(steps, renaming),
-    key: rename_all(key, renaming),
+    key: rename_expressions(key, renaming),
     factors: rename_factors(factors, renaming),
   }
 
@@ -242,10 +242,6 @@ pub fn arrange(
     columns = of_row(event.row)
     joins.sources_in_any_order(given, lookups_in(steps), sources, stored, columns)
     joins.same_amounts_same_total(given, ordered, lookups_in(steps), stored, columns)
-    prove every values: Bindings {
-      values.values(statement.key) == values.before_renaming(renaming).values(key)
-    }
-
     prove every variable in ordered.variables() { renaming.has(variable) }
     numbering_keeps_total(
       ordered,
@@ -269,7 +265,7 @@ test "cheap lookups and tests come first, and loop variables are numbered as the
   ]
   positive: Condition = :compare(:greater, :variable(1), :literal(:number(0)))
   later: Condition = :compare(:greater, :variable(9), :variable(1))
-  expect arrange(lookups, [later, positive], [8], [8, 9], 2) == Statement {
+  expect arrange(lookups, [later, positive], [:variable(8)], [8, 9], 2) == Statement {
     steps: [
       :test(positive),
       :lookup(Lookup { view: 5, key: [1], known: [0] }),
@@ -277,7 +273,7 @@ test "cheap lookups and tests come first, and loop variables are numbered as the
       :test(:compare(:greater, :variable(2), :variable(1))),
       :lookup(Lookup { view: 7, key: [2, 3], known: [0] }),
     ],
-    key: [3],
+    key: [:variable(3)],
     factors: [2, 3],
   }
 }

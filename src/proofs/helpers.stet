@@ -1,6 +1,21 @@
 // Why a split's helpers, conditions and factors multiply back to the term that was split.
 part of helpers
 
+pub spec fn Piece.goal(self, key: [Value]) -> Goal {
+  Goal { conditions: @conditions, summand: :terms(@terms), keys: arithmetic.plain(@keys), key }
+}
+
+pub spec fn Piece.fresh(self, key: [Value], tables: Tables) -> Int {
+  total(@goal(key), @sources, tables, Bindings {})
+}
+
+pub spec fn Piece.is_held_by(self, stored: [Counted], tables: Tables) -> Bool {
+  (every entry in stored { entry.row.size == @keys.size })
+    and every key: Row { copies_of(stored, key) == @fresh(key, tables) }
+}
+
+pub spec fn Piece.used(self) -> [Int] { @goal([]).variables() }
+
 spec fn is_testable(part: [Source], condition: Condition, width: Int) -> Bool {
   (every variable in tested_by(condition) { has_variable(part, variable) })
     and any variable in tested_by(condition) { variable >= width }
@@ -18,12 +33,12 @@ spec fn share_only(parts: [List<Source>], exposed: Set<Int>) -> Bool {
   }
 }
 
-spec fn summed_by(piece: Query) -> [Int] {
+spec fn summed_by(piece: Piece) -> [Int] {
   if piece.terms.size == 1 { piece.terms[0].factors } else { [] }
 }
 
 spec fn is_piece(
-  piece: Query,
+  piece: Piece,
   conditions: [Condition],
   factors: [Int],
   exposed: Set<Int>,
@@ -36,7 +51,7 @@ spec fn is_piece(
       == factors.filter(factor => has_variable(piece.sources, factor) and not exposed.has(factor))
 }
 
-spec fn exposes_just(piece: Query, exposed: Set<Int>) -> Bool {
+spec fn exposes_just(piece: Piece, exposed: Set<Int>) -> Bool {
   piece.terms.size == 1
     and piece.terms[0].coefficient.value() == 1
     and (every variable in piece.keys { exposed.has(variable) })
@@ -45,7 +60,7 @@ spec fn exposes_just(piece: Query, exposed: Set<Int>) -> Bool {
     }
 }
 
-spec fn stands_for(used: HelperUse, piece: Query) -> Bool {
+spec fn stands_for(used: HelperUse, piece: Piece) -> Bool {
   used.key == piece.keys
     and used.definition.keys.size == piece.keys.size
     and same_tables(used.definition.sources, piece.sources)
@@ -57,7 +72,7 @@ spec fn stands_for(used: HelperUse, piece: Query) -> Bool {
 
 spec fn is_split(
   found: Split,
-  pieces: [Query],
+  pieces: [Piece],
   parts: [List<Source>],
   rest: Query,
   factors: [Int],
@@ -78,7 +93,7 @@ spec fn is_split(
       found.conditions.has(condition) or any part in parts { is_testable(part, condition, width) }
     })
     and found.factors == factors.filter(factor => exposed.has(factor))
-    and (every variable in rest.keys
+    and (every variable in read_by_all(rest.keys)
         + found.conditions.flat_map(condition => tested_by(condition)) {
           exposed.has(variable)
         })
@@ -93,7 +108,7 @@ proof fn part_is_no_larger(parts: [List<Source>], at: Int) {
 
 proof fn helpers_are_within(
   found: Split,
-  pieces: [Query],
+  pieces: [Piece],
   parts: [List<Source>],
   rest: Query,
   factors: [Int],
@@ -114,7 +129,7 @@ proof fn helpers_are_within(
 }
 
 // The goal for the routine's own conditions and factors, together with these pieces'.
-spec fn with_pieces(pieces: [Query], outer: Goal) -> Goal {
+spec fn with_pieces(pieces: [Piece], outer: Goal) -> Goal {
   first = pieces.first() else return outer
   later = with_pieces(pieces[1..], outer)
   product_goal(
@@ -125,9 +140,9 @@ spec fn with_pieces(pieces: [Query], outer: Goal) -> Goal {
   )
 }
 
-spec fn joined_by(pieces: [Query]) -> [Source] { pieces.flat_map(piece => piece.sources) }
+spec fn joined_by(pieces: [Piece]) -> [Source] { pieces.flat_map(piece => piece.sources) }
 
-spec fn are_apart(pieces: [Query], exposed: Set<Int>) -> Bool {
+spec fn are_apart(pieces: [Piece], exposed: Set<Int>) -> Bool {
   (every piece in pieces {
     exposes_just(piece, exposed)
       and every variable in piece.used() { has_variable(piece.sources, variable) }
@@ -143,7 +158,7 @@ spec fn are_apart(pieces: [Query], exposed: Set<Int>) -> Bool {
     }
 }
 
-proof fn pieces_are_all_there(pieces: [Query], outer: Goal) {
+proof fn pieces_are_all_there(pieces: [Piece], outer: Goal) {
   require outer.summand is :product(_)
   decreases pieces.size
 
@@ -156,7 +171,7 @@ proof fn pieces_are_all_there(pieces: [Query], outer: Goal) {
   if pieces.size > 0 { pieces_are_all_there(pieces[1..], outer) }
 }
 
-proof fn variables_come_from_pieces(pieces: [Query], outer: Goal) {
+proof fn variables_come_from_pieces(pieces: [Piece], outer: Goal) {
   decreases pieces.size
   claim every variable in with_pieces(pieces, outer).variables() {
     outer.variables().has(variable) or any piece in pieces { piece.used().has(variable) }
@@ -165,7 +180,7 @@ proof fn variables_come_from_pieces(pieces: [Query], outer: Goal) {
   if pieces.size > 0 { variables_come_from_pieces(pieces[1..], outer) }
 }
 
-proof fn first_splits_off(pieces: [Query], outer: Goal, exposed: Set<Int>, bound: Bindings) {
+proof fn first_splits_off(pieces: [Piece], outer: Goal, exposed: Set<Int>, bound: Bindings) {
   require pieces.size > 0, are_apart(pieces, exposed), outer.summand is :product(_)
   require every variable in outer.variables() { exposed.has(variable) }
   require every pair in bound.pairs { exposed.has(pair.variable) }
@@ -200,7 +215,7 @@ proof fn first_splits_off(pieces: [Query], outer: Goal, exposed: Set<Int>, bound
 }
 
 proof fn look_up_pieces(
-  pieces: [Query],
+  pieces: [Piece],
   outer: Goal,
   exposed: Set<Int>,
   lookups: [Source],
@@ -251,7 +266,7 @@ proof fn look_up_pieces(
 }
 
 // A factor that isn't exposed is summed by the one piece that has it.
-proof fn summed_once(pieces: [Query], factors: [Int], exposed: Set<Int>, factor: Int) {
+proof fn summed_once(pieces: [Piece], factors: [Int], exposed: Set<Int>, factor: Int) {
   require are_apart(pieces, exposed)
   require every piece in pieces {
     summed_by(piece)
@@ -270,7 +285,7 @@ proof fn summed_once(pieces: [Query], factors: [Int], exposed: Set<Int>, factor:
 
 proof fn split_keeps_total(
   found: Split,
-  pieces: [Query],
+  pieces: [Piece],
   parts: [List<Source>],
   rest: Query,
   factors: [Int],
