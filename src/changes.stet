@@ -30,7 +30,8 @@ pub fn parse(cells: [Text], defined: Definitions) -> Change {
     else fail BadChange { message: "expected add or remove, a table and a row" }
   action = Action.from_name(verb.lower_ascii())
     else fail BadChange { message: "expected add or remove, but found \"{verb}\"" }
-  table = defined.find_table(name.lower_ascii())
+  lower = name.lower_ascii()
+  table = defined.tables.find_where(each => each.name == lower and not each.is_row_view())
     else fail BadChange { message: "there's no table \"{name}\"" }
 
   // A spreadsheet pads its shorter lines with empty cells.

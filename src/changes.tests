@@ -1,7 +1,11 @@
 import ./parser
 
 fn change_of(line: Str) -> Change {
-  defined = parser.parse("create table other (a int); create table sales (depot text, n int)")
+  defined = parser.parse(
+    "create table other (a int); create table sales (depot text, n int);"
+      + "create view moves as select depot, n from sales"
+  )
+
   parse(line.split(',').map(cell => copy cell), defined)
 }
 
@@ -21,6 +25,7 @@ test "a bad line is refused" {
   expect problem_in("add") == "expected add or remove, a table and a row"
   expect problem_in("put,sales,Aba,1") == "expected add or remove, but found \"put\""
   expect problem_in("add,sale,Aba,1") == "there's no table \"sale\""
+  expect problem_in("add,moves,Aba,1") == "there's no table \"moves\""
   expect problem_in("add,sales,Aba") == "sales has 2 columns, but this row has 1"
   expect problem_in("add,sales,Aba,1,200") == "sales has 2 columns, but this row has 3"
   cell = each("", "1.5", " 1", "9223372036854775808")

@@ -1,10 +1,16 @@
-// The tables and reports that an analyst defined, with every name resolved.
+// The tables, row views and reports that an analyst defined, with every name resolved.
 import ./expression { Condition, Expression }
 
 pub type Kind = number | text
 
-pub data Column { name: Text, kind: Kind }
-pub data Table { name: Text, columns: List<Column> }
+// A row view's column is worked out if any part fills it by arithmetic, or from such a column.
+pub data Column { name: Text, kind: Kind, is_worked_out: Bool = false }
+
+// A row view is a table whose rows come from its `parts`, and not from changes. Each part is kept
+// as a report that groups by all that it selects, so a group is a row, and its count is its copies.
+pub data Table { name: Text, columns: List<Column>, parts: List<Report> = [] }
+
+pub fn Table.is_row_view(self) -> Bool { not @parts.is_empty() }
 
 // One mention of a table in a join, with a variable for each of its columns.
 pub data Source { table: Int, variables: List<Int> }
@@ -26,6 +32,7 @@ pub data Report {
 
 pub data Definitions { tables: List<Table> = [], reports: List<Report> = [] }
 
+// This finds a row view too.
 pub fn Definitions.find_table(self, name: Str) -> Int? {
   @tables.find_where(table => table.name == name)
 }

@@ -210,3 +210,11 @@ pub fn parse_arithmetic(edit input: Tokens, scope: [ScopedColumn]) -> Expression
   located = parse_formula(edit input, scope)
   located.value_of_kind(:number, input)
 }
+
+// Reads one item after a row view's SELECT.
+pub fn parse_item(edit input: Tokens, scope: [ScopedColumn]) -> (Expression, Kind) {
+  located = parse_formula(edit input, scope)
+  :value(item, kind) = located.formula
+    else fail input.error_at(located.start, "expected a column, a constant or arithmetic")
+  (item, kind)
+}

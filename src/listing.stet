@@ -182,6 +182,7 @@ pub fn text_of(defined: Definitions, program: Program) -> Text {
   var sections: List<Text> = [totals]
   if program.views.size > program.first_helper { sections.push(helpers) }
   for table in 0..defined.tables.size {
+    if defined.tables[table].is_row_view() { continue }
     for action in Action.all { sections.push(listing.routine_text(table, action)) }
   }
 

@@ -1,5 +1,7 @@
 // Reads CREATE statements, and checks their names and types as it goes.
+import scan { ParseError }
 import ./definitions { Column, Content, Definitions, Kind, Output, Report, Source, Table }
+import ./expression { Expression }
 import ./formulas { ScopedColumn }
 import ./tokens { Tokens }
 
@@ -36,6 +38,7 @@ fn parse_source(
   start = input.position
   name = input.expect_name("a table")
   table = defined.find_table(name) else fail input.error_at(start, "there's no table {name}")
+  if defined.tables[table].is_row_view() { fail input.error_at(start, "{name} can't be read yet") }
   alias = if input.eat("as") { input.expect_name("a name") } else { input.eat_name() else name }
   if scope.any(scoped => scoped.alias == alias) {
     fail input.error_at(start, "{alias} is used twice, so give this one its own name with AS")
@@ -50,7 +53,7 @@ fn parse_source(
   Source { table, variables }
 }
 
-// Reads from FROM to the end of the report, and returns the columns that are then in scope.
+// Reads from FROM to the end of a SELECT, and returns the columns that are then in scope.
 fn parse_clauses(
   edit input: Tokens,
   defined: Definitions,
@@ -133,26 +136,152 @@ fn parse_outputs(edit input: Tokens, scope: [ScopedColumn], edit report: Report)
     report.outputs.push(output)
     if not input.eat(",") { break }
   }
-
-  input.expect_token("from")
 }
 
-// The outputs name columns of tables that only come later, so they're skipped and then read last.
-fn parse_report(edit input: Tokens, defined: Definitions, name: Str) -> Report {
+fn is_at_select_end(input: Tokens) -> Bool {
+  input.is_at(";") or input.is_at("union") or input.peek() is :end
+}
+
+// Reads a SELECT. Its items name columns of tables that only come later, so they're skipped, and
+// then read last by `parse_items`.
+fn parse_select(
+  edit input: Tokens,
+  defined: Definitions,
+  name: Str,
+  parse_items: fn(edit Tokens, [ScopedColumn], edit Report) fails ParseError,
+) -> Report {
   var report = Report { name, sources: [], conditions: [], group_by: [], sums: [], outputs: [] }
-  input.expect_token("as")
   input.expect_token("select")
-  outputs_start = input.position
-  while not input.is_at("from") and not input.is_at(";") and input.peek() is not :end {
-    input.position += 1
-  }
+  items_start = input.position
+  while not input.is_at("from") and not is_at_select_end(input) { input.position += 1 }
 
   scope = parse_clauses(edit input, defined, edit report)
-  if input.peek() is not :end { input.expect_token(";") }
-  end = replace(edit input.position, outputs_start)
-  parse_outputs(edit input, scope, edit report)
+  if not is_at_select_end(input) { fail input.expected("\";\"") }
+  end = replace(edit input.position, items_start)
+  parse_items(edit input, scope, edit report)
+  input.expect_token("from")
   input.position = end
   report
+}
+
+// Returns the position of the first total or GROUP BY in the SELECT that's next. Any function
+// counts as a total, so that the report can say which ones there are.
+fn find_totaling(edit input: Tokens) -> Int? {
+  start = copy input.position
+  var found: Int? = none
+  while found is none and not is_at_select_end(input) {
+    at = copy input.position
+    if input.is_at("group") or (input.eat_name() is not none and input.is_at("(")) { found = at }
+    input.position = at + 1
+  }
+
+  input.position = start
+  found
+}
+
+fn eat_union_all(edit input: Tokens) -> Bool {
+  start = input.position
+  if not input.eat("union") { return false }
+  if not input.eat("all") {
+    fail input.error_at(start, "UNION would drop repeated rows, so write UNION ALL")
+  }
+
+  true
+}
+
+fn is_worked_out(item: Expression, scope: [ScopedColumn]) -> Bool {
+  match item {
+    :variable(variable) => scope[variable].column.is_worked_out
+    :literal(_) => false
+    :negated(_) | :sum(_) | :product(_) => true
+  }
+}
+
+// Reads the items of a row view's first part, which name its columns.
+fn parse_first_items(
+  edit input: Tokens,
+  scope: [ScopedColumn],
+  edit columns: List<Column>,
+) -> List<Expression> {
+  var items = List<Expression>()
+  loop {
+    start = input.position
+    (item, kind) = formulas.parse_item(edit input, scope)
+    name: Text = if input.eat("as") {
+      input.expect_name("a name")
+    } else if item is :variable(variable) {
+      scope[variable].column.name
+    } else {
+      fail input.error_at(start, "this isn't a plain column, so give it a name with AS")
+    }
+
+    if columns.any(column => column.name == name) {
+      fail input.error_at(start, "{name} is used twice, so give this one its own name with AS")
+    }
+
+    columns.push(Column { name, kind, is_worked_out: is_worked_out(item, scope) })
+    items.push(item)
+    if not input.eat(",") { return items }
+  }
+}
+
+// Reads the items of a later part, which have to match the columns by position.
+fn parse_later_items(
+  edit input: Tokens,
+  scope: [ScopedColumn],
+  edit columns: List<Column>,
+) -> List<Expression> {
+  wanted = "the first part has {columns.size.with_noun("column", "columns")}"
+  var items = List<Expression>()
+  loop {
+    start = input.position
+    (item, kind) = formulas.parse_item(edit input, scope)
+    if input.eat("as") { _ = input.expect_name("a name") }
+    edit column =
+      columns.get(items.size) else fail input.error_at(start, "{wanted}, but this one has more")
+    if kind != column.kind {
+      expected = if column.kind == :number { "a number" } else { "text" }
+      fail input.error_at(start, "expected {expected}, to match {column.name} in the first part")
+    }
+
+    if is_worked_out(item, scope) { column.is_worked_out = true }
+    items.push(item)
+    if not input.eat(",") { break }
+  }
+
+  if items.size < columns.size and input.is_at("from") {
+    fail input.error_at(input.position, "{wanted}, but this one has {items.size}")
+  }
+
+  items
+}
+
+const totaling_in_union = "a part of a UNION ALL can't have a total or GROUP BY"
+
+fn parse_row_view(edit input: Tokens, defined: Definitions, name: Str) -> Table {
+  var columns = List<Column>(), parts = List<Report>()
+  parts.push(parse_select(edit input, defined, name, (edit tokens, scope, edit part) => {
+    part.group_by = parse_first_items(edit tokens, scope, edit columns)
+  }))
+
+  while eat_union_all(edit input) {
+    if find_totaling(edit input) is some(at) { fail input.error_at(at, totaling_in_union) }
+    parts.push(parse_select(edit input, defined, name, (edit tokens, scope, edit part) => {
+      part.group_by = parse_later_items(edit tokens, scope, edit columns)
+    }))
+  }
+
+  Table { name, columns, parts }
+}
+
+fn parse_view(edit input: Tokens, edit defined: Definitions, name: Str) {
+  input.expect_token("as")
+  if find_totaling(edit input) is some(at) {
+    defined.reports.push(parse_select(edit input, defined, name, parse_outputs))
+    if eat_union_all(edit input) { fail input.error_at(at, totaling_in_union) }
+  } else {
+    defined.tables.push(parse_row_view(edit input, defined, name))
+  }
 }
 
 fn parse_new_name(edit input: Tokens, defined: Definitions) -> Text {
@@ -172,13 +301,14 @@ pub fn parse(source: Str) -> Definitions {
     if input.eat("table") {
       name = parse_new_name(edit input, defined)
       defined.tables.push(Table { name, columns: parse_columns(edit input) })
-      if input.peek() is not :end { input.expect_token(";") }
     } else if input.eat("view") {
       name = parse_new_name(edit input, defined)
-      defined.reports.push(parse_report(edit input, defined, name))
+      parse_view(edit input, edit defined, name)
     } else {
       fail input.expected("TABLE or VIEW")
     }
+
+    if input.peek() is not :end { input.expect_token(";") }
   }
 
   defined

@@ -18,14 +18,14 @@ const symbols: List<Text> = [
 
 const keywords: List<Text> = [
   "and", "as", "between", "by", "create", "cross", "from", "group", "in", "inner", "join", "not",
-  "on", "or", "select", "table", "where",
+  "on", "or", "select", "table", "union", "where",
 ]
 
 // These can't be names either. If they could, `a LEFT JOIN b` would be read as an inner join, with
 // "left" as another name for `a`.
 const unsupported_keywords: List<Text> = [
   "case", "distinct", "except", "exists", "full", "having", "intersect", "is", "left", "like",
-  "limit", "natural", "null", "order", "outer", "right", "union", "using",
+  "limit", "natural", "null", "order", "outer", "right", "using",
 ]
 
 // Reads the rest of a text whose opening quote is at `start`. Two quotes stand for one.
