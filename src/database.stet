@@ -1,10 +1,12 @@
 // The rows of every table. The routines never read them. They're kept to refuse the removal of a
 // row that isn't there, and for the full recalculation.
+import big { Integer }
 import ./changes { Change }
 import ./expression { Row, Value }
 import ./joins { Counted, Tables, copies_of }
 
-pub type Copies = Int where it > 0
+// A row view's join multiplies the copies of its rows, so they may not fit in 64 bits.
+pub type Copies = Integer where it.sign() > 0
 
 pub type Database { pub readonly tables: List<Map<Row, Copies>> }
 
@@ -16,18 +18,20 @@ pub fn Database.new(table_count: Size) -> Database {
   Database { tables: List.filled(table_count, Map<Row, Copies>()) }
 }
 
-pub fn Database.copies(self, table: Int, row: Row) -> Int { @tables[table].get(row) else 0 }
+pub spec fn copies_in(rows: Map<Row, Copies>, row: [Value]) -> Int {
+  if rows.get(row) is some(copies) { copies.value() } else { 0 }
+}
 
 pub spec fn counted(rows: Map<Row, Copies>) -> [Counted] {
-  rows.entry_list().map(entry => Counted { row: entry.key, copies: entry.value })
+  rows.entry_list().map(entry => Counted { row: entry.key, copies: entry.value.value() })
 }
 
 pub spec fn Database.contents(self) -> Tables {
   Tables { lists: @tables.map(rows => counted(rows)) }
 }
 
-proof fn copies_are_counted(rows: Map<Row, Copies>, row: [Value]) {
-  claim copies_of(counted(rows), row) == (rows.get(row) else 0)
+pub proof fn copies_are_counted(rows: Map<Row, Copies>, row: [Value]) {
+  claim copies_of(counted(rows), row) == copies_in(rows, row)
 }
 
 pub fn Database.apply(edit self, change: Change) {
@@ -38,8 +42,8 @@ pub fn Database.apply(edit self, change: Change) {
   claim if fails { identical(self, old self) }
 
   claim if succeeds {
-    @copies(change.table, change.row)
-      == (old self).copies(change.table, change.row) + change.action.sign
+    copies_in(@tables[change.table], change.row)
+      == copies_in((old @tables)[change.table], change.row) + change.action.sign
   }
 
   // Every other row, and every other table, is left alone.
@@ -53,10 +57,11 @@ pub fn Database.apply(edit self, change: Change) {
     @contents().follow((old self).contents(), change.table, change.row, change.action.sign)
   }
 
-  copies = @copies(change.table, change.row) + change.action.sign
-  if copies < 0 { fail MissingRow {} }
+  sign = change.action.sign
+  copies = @tables[change.table].get(change.row)?.add_int(sign) else Integer.from_int(sign)
+  if copies.negative { fail MissingRow {} }
   edit rows = @tables[change.table]
-  if copies == 0 { rows.swap_remove(change.row) } else { rows[change.row] = copies }
+  if copies.is_zero() { rows.swap_remove(change.row) } else { rows[change.row] = copies }
 
   spec before = (old @tables)[change.table]
   spec expected = counted(before) + [Counted { row: change.row, copies: change.action.sign }]
@@ -67,12 +72,16 @@ pub fn Database.apply(edit self, change: Change) {
   }
 }
 
+pub fn Database.set_rows(edit self, table: Int, take rows: Map<Row, Copies>) {
+  @tables[table] = rows
+}
+
 test "a removal takes away one copy of a row" {
   var database = Database(1)
   add = Change { action: :add, table: 0, row: [:number(1)] }
   remove = Change { ..add, action: :remove }
   for change in [add, add, remove] { database.apply(change) }
-  expect database.copies(0, add.row) == 1
+  expect database.tables[0][add.row] == Integer.from_int(1)
   database.apply(remove)
   expect database.tables[0].is_empty()
   expect database.apply(remove) fails MissingRow {}

@@ -4,7 +4,7 @@ import big { Integer }
 import ./arithmetic { all_true, is_true, only_tests_its_variables, tested_by }
 import ./bindings { Bindings, bind, cell, of_row }
 import ./database { Copies, Database, counted }
-import ./definitions { Report, Source }
+import ./definitions { Report, Source, Table }
 import ./expression { Condition, Row, Value, evaluate, pick }
 import ./groups { Group, Groups, are_fresh, fresh, goal_of }
 import ./joins { Goal, has_variable, share, total }
@@ -219,7 +219,7 @@ fn join(
         stages,
         at + 1,
         edit joined,
-        copies.mul_int(rows.value_at(position)),
+        copies.mul(rows.value_at(position)),
         edit groups,
       )
     }
@@ -250,6 +250,26 @@ pub fn recalculate(report: Report, database: Database) -> Groups {
   }
 
   groups
+}
+
+fn rows_of(parts: [Report], database: Database) -> Map<Row, Copies> {
+  var rows = Map<Row, Copies>()
+  for part in parts {
+    for row, group in recalculate(part, database) {
+      rows[row] = rows.get(row)?.add(group.count) else group.count
+    }
+  }
+
+  rows
+}
+
+// Returns the database with each row view as a table of its rows.
+pub fn with_row_views(take database: Database, tables: [Table]) -> Database {
+  for at, table in tables {
+    if table.is_row_view() { database.set_rows(at, rows_of(table.parts, database)) }
+  }
+
+  database
 }
 
 // Whether each position in a joined row is the variable of just one column.

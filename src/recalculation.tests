@@ -1,4 +1,6 @@
 import ./changes
+import ./definitions { Definitions }
+import ./notation
 import ./parser
 
 const rows: List<Text> = [
@@ -6,18 +8,23 @@ const rows: List<Text> = [
   "sales,Ibadan,5", "sales,Kano,3", "sales,Kano,-3", "sales,Aba,7",
 ]
 
-// Returns "KEY COUNT SUMS" for each group.
-fn result_of(select: Str) -> List<Text> {
+fn loaded(select: Str) -> (Definitions, Database) {
   defined = parser.parse(
     "create table sales (depot text, n int); create table depots (depot text, zone text);"
       + "create view r as {select}"
   )
 
-  var database = Database(2)
+  var database = Database(defined.tables.size)
   for row in rows {
     database.apply(changes.parse("add,{row}".split(',').map(cell => copy cell), defined))
   }
 
+  (defined, database)
+}
+
+// Returns "KEY COUNT SUMS" for each group.
+fn result_of(select: Str) -> List<Text> {
+  (defined, database) = loaded(select)
   recalculate(defined.reports[0], database)
     .map((key, group) => "{key} {group.count} {group.sums}")
     .sorted()
@@ -38,6 +45,17 @@ test "filters and inequalities apply, and no rows make no groups" {
   expect result_of("select count(*) from sales a, sales b where a.n < b.n and b.depot = 'Kano'")
     == ["[] 3 []"]
   expect result_of("select count(*) from sales where 1 = 2").is_empty()
+}
+
+test "a row view has every copy of the rows of all its parts" {
+  (defined, database) = loaded(
+    "select depot, n - 2 as n from sales where n between 2 and 3 "
+      + "union all select depot, 0 from depots"
+  )
+
+  view = with_row_views(database, defined.tables).tables[2]
+  expect view.map((row, copies) => "{copies} of {notation.of_values(row)}").sorted()
+    == ["1 of 'Ibadan', 0", "1 of 'Kano', 0", "1 of 'Kano', 1", "3 of 'Ikeja', 0"]
 }
 
 // Returns the most joined rows that there are after any one stage.

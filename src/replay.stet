@@ -8,7 +8,7 @@ import ./engine { Adjustment, Engine }
 import ./expression { Row }
 import ./groups { Groups, are_fresh, has_row }
 import ./joins { Event, Tables }
-import ./recalculation { recalculate }
+import ./recalculation { recalculate, with_row_views }
 
 pub type Replay {
   pub readonly defined: Definitions,
@@ -94,18 +94,32 @@ pub fn Replay.groups(self, report: Int) -> Groups {
   @engine.groups(report)
 }
 
-pub spec fn Replay.matches_recalculation(self) -> Bool {
-  every at, report in @defined.reports { @engine.groups(at) == recalculate(report, @database) }
+spec fn Replay.matches(self, database: Database) -> Bool {
+  every at, report in @defined.reports { @engine.groups(at) == recalculate(report, database) }
 }
 
-// Compares every report with a full recalculation, including those that shouldn't have changed.
-pub fn Replay.check(self) {
-  claim if succeeds { @matches_recalculation() }
+pub spec fn Replay.matches_recalculation(self) -> Bool {
+  @matches(with_row_views(@database, @defined.tables))
+}
+
+fn Replay.compare(self, database: Database) {
+  claim if succeeds { @matches(database) }
   claim if succeeds { recalculate.calls.size == @defined.reports.size }
 
   for at, report in @defined.reports {
     maintained = @engine.groups(at)
-    recalculated = recalculate(report, @database)
+    recalculated = recalculate(report, database)
     if maintained != recalculated { fail Mismatch { report: at, maintained, recalculated } }
+  }
+}
+
+// Compares every report with a full recalculation, including those that shouldn't have changed.
+pub fn Replay.check(self) {
+  claim if succeeds { @matches_recalculation() and Replay.compare returned _ }
+
+  if @defined.tables.any(table => table.is_row_view()) {
+    @compare(with_row_views(@database, @defined.tables))
+  } else {
+    @compare(@database)  // This saves a copy of every row.
   }
 }

@@ -264,7 +264,7 @@ proof fn one_more_stage(
     if goal.conditions == report.conditions {
       share_at(goal, database, stages, at, bound, position)
         == if is_kept {
-          entry.value * total(goal, sources_of(stages[at + 1..]), database.contents(), more)
+          entry.value.value() * total(goal, sources_of(stages[at + 1..]), database.contents(), more)
         } else {
           0
         }
