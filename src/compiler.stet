@@ -10,17 +10,17 @@ import ./query { Query, Term, is_smaller, same_tables }
 import ./statement { Lookup, Statement, lookups_in }
 import ./tally { Tally }
 import ./updates { Update, hold_below, suits }
+import ./view { View }
 
 part proofs/compiler
 
-// A view is a query whose totals are stored. It's one of a report's totals, or else a helper. Views
-// are known by their positions in `Program.views`.
+// Views are known by their positions in `Program.views`.
 pub data ReportViews { count: Int, sums: List<Int> }
 
 // `reports` and `triggers` are in the order of the definitions' reports and tables. The helpers are
 // the views from `first_helper` on.
 pub type Program {
-  pub readonly views: List<Query>,
+  pub readonly views: List<View>,
   pub readonly first_helper: Int,
   pub readonly reports: List<ReportViews>,
   pub readonly triggers: List<List<Update>>,
@@ -35,7 +35,7 @@ pub type Program {
 // Whether the trigger has one right update for each of the first `count` views that has its table.
 pub spec fn is_complete(
   trigger: [Update],
-  views: [Query],
+  views: [View],
   count: Int,
   table: Int,
   width: Int,
@@ -51,7 +51,7 @@ pub spec fn is_complete(
 
 // A statement needs its helpers as they were before the change. They have fewer sources than its
 // target does, so in this order they're updated after it.
-pub spec fn is_largest_first(trigger: [Update], views: [Query]) -> Bool {
+pub spec fn is_largest_first(trigger: [Update], views: [View]) -> Bool {
   every at, update in trigger {
     every earlier in 0..at {
       size_of(views, trigger[earlier].target) >= size_of(views, update.target)
@@ -59,22 +59,22 @@ pub spec fn is_largest_first(trigger: [Update], views: [Query]) -> Bool {
   }
 }
 
-pub spec fn size_of(views: [Query], view: Int) -> Int {
-  if 0 <= view < views.size { views[view].sources.size } else { 0 }
+pub spec fn size_of(views: [View], view: Int) -> Int {
+  if 0 <= view < views.size { views[view].sources().size } else { 0 }
 }
 
-spec fn only_update_dependents(triggers: [List<Update>], views: [Query]) -> Bool {
+spec fn only_update_dependents(triggers: [List<Update>], views: [View]) -> Bool {
   every table, trigger in triggers {
     every update in trigger { depends_on(views, update.target, table) }
   }
 }
 
-pub spec fn depends_on(views: [Query], view: Int, table: Int) -> Bool {
-  0 <= view < views.size and any source in views[view].sources { source.table == table }
+pub spec fn depends_on(views: [View], view: Int, table: Int) -> Bool {
+  0 <= view < views.size and any source in views[view].sources() { source.table == table }
 }
 
 // Whether all of `own` are views on just the tables that the report names, with its totals.
-spec fn are_views_of(views: [Query], own: ReportViews, report: Report) -> Bool {
+spec fn are_views_of(views: [View], own: ReportViews, report: Report) -> Bool {
   is_view_of(views, own.count, report)
     and (every view in own.sums { is_view_of(views, view, report) })
     and own.sums.size == report.sums.size
@@ -82,14 +82,12 @@ spec fn are_views_of(views: [Query], own: ReportViews, report: Report) -> Bool {
     and every at, view in own.sums { totals_like(views[view], report, at + 1) }
 }
 
-pub spec fn totals_like(query: Query, report: Report, which: Int) -> Bool {
-  every key: Row, tables: Tables {
-    query.fresh(key, tables) == fresh(report, which, key, tables)
-  }
+pub spec fn totals_like(view: View, report: Report, which: Int) -> Bool {
+  every key: Row, tables: Tables { view.fresh(key, tables) == fresh(report, which, key, tables) }
 }
 
-spec fn is_view_of(views: [Query], view: Int, report: Report) -> Bool {
-  0 <= view < views.size and same_tables(views[view].sources, report.sources)
+spec fn is_view_of(views: [View], view: Int, report: Report) -> Bool {
+  0 <= view < views.size and same_tables(views[view].sources(), report.sources)
 }
 
 pub spec fn Program.has_views_for(self, reports: [Report]) -> Bool {
@@ -118,27 +116,31 @@ pub spec fn Program.leads_from(self, report: Int, chain: [Int]) -> Bool {
 }
 
 // The views that have been asked for so far. Reports share helpers, but never their own totals.
-type Views { queries: List<Query> = [], helpers: Map<Query, Int> = Map() }
-  claim every definition, view in @helpers { @queries.get(view) == definition }
+type Views { list: List<View> = [], helpers: Map<Query, Int> = Map() }
+  claim every definition, view in @helpers { is_at(@list, view, definition) }
 
-fn Views.add(edit self, query: Query) -> Int {
-  @queries.push(query)
-  @queries.size - 1
+spec fn is_at(views: [View], view: Int, definition: Query) -> Bool {
+  0 <= view < views.size and views[view].is_just(definition)
+}
+
+fn Views.add(edit self, take view: View) -> Int {
+  @list.push(view)
+  @list.size - 1
 }
 
 fn Views.helper(edit self, definition: Query) -> Int {
-  claim @queries.starts_with(old @queries) and @queries.get(result) == definition
+  claim @list.starts_with(old @list) and is_at(@list, result, definition)
 
   if @helpers.get(definition) is some(view) { return view }
-  view = @add(definition)
+  view = @add(View.of(definition))
   @helpers[definition] = view
   view
 }
 
 fn Views.lookups(edit self, uses: [HelperUse]) -> List<Lookup> {
-  claim @queries.starts_with(old @queries) and result.size == uses.size
+  claim @list.starts_with(old @list) and result.size == uses.size
   claim every at, lookup in result {
-    lookup.key == uses[at].key and @queries.get(lookup.view) == uses[at].definition
+    lookup.key == uses[at].key and is_at(@list, lookup.view, uses[at].definition)
   }
 
   var lookups = List<Lookup>()
@@ -152,17 +154,17 @@ fn Views.lookups(edit self, uses: [HelperUse]) -> List<Lookup> {
 // Returns the statement for one term of one of the deltas of `target`.
 fn compile_term(
   edit views: Views,
-  target: Query,
+  target: View,
   change: Delta,
   term: Term,
   width: Int,
 ) -> Statement {
-  proved require change.is_part_of(target, width) and change.rest.terms.has(term)
-  claim views.queries.starts_with((old views).queries)
-    and suits(result, target, views.queries, width)
+  proved require change.is_part_of(target.sources(), target.key_size, width)
+    and change.rest.terms.has(term)
+  claim views.list.starts_with((old views).list) and suits(result, target, views.list, width)
   claim every key: Row, stored: Tables, event: Event {
     if event.row.size == width
-        and hold_below(views.queries, target.sources.size, stored, event.before) {
+        and hold_below(views.list, target.sources().size, stored, event.before) {
       result.amount(0, key, stored, event.row) == term_total(change.rest, term.factors, key, event)
     }
   }
@@ -171,19 +173,18 @@ fn compile_term(
   lookups = views.lookups(split.helpers)
 
   // The helpers are smaller than the target, so they're among the views that `hold_below` covers.
-  prove every used in split.helpers { is_smaller(used.definition.sources, target.sources) }
+  prove every used in split.helpers { is_smaller(used.definition.sources, target.sources()) }
   statement.arrange(lookups, split.conditions, change.rest.keys, split.factors, width)
 }
 
-fn compile_delta(edit views: Views, edit update: Update, target: Query, change: Delta, width: Int) {
-  proved require change.is_part_of(target, width)
-  proved require views.queries.get(update.target) == target
-    and update.is_sound(views.queries, width)
-  claim views.queries.starts_with((old views).queries)
-  claim update.target == (old update).target and update.is_sound(views.queries, width)
+fn compile_delta(edit views: Views, edit update: Update, target: View, change: Delta, width: Int) {
+  proved require change.is_part_of(target.sources(), target.key_size, width)
+  proved require views.list.get(update.target) == target and update.is_sound(views.list, width)
+  claim views.list.starts_with((old views).list)
+  claim update.target == (old update).target and update.is_sound(views.list, width)
   claim every key: Row, stored: Tables, event: Event {
     if event.row.size == width
-        and hold_below(views.queries, target.sources.size, stored, event.before) {
+        and hold_below(views.list, target.sources().size, stored, event.before) {
       update.amount(key, stored, event)
         == (old update).amount(key, stored, event) + change.amount(key, event)
     }
@@ -194,7 +195,7 @@ fn compile_delta(edit views: Views, edit update: Update, target: Query, change: 
   for at, term in change.rest.terms {
     invariant every key: Row, stored: Tables, event: Event {
       if event.row.size == width
-          and hold_below(views.queries, target.sources.size, stored, event.before) {
+          and hold_below(views.list, target.sources().size, stored, event.before) {
         update.amount(key, stored, event)
           == (old update).amount(key, stored, event)
             + delta.sign_after(change.replaced, event) * terms_total(
@@ -211,35 +212,50 @@ fn compile_delta(edit views: Views, edit update: Update, target: Query, change: 
   }
 }
 
+fn deltas_of(view: View, table: Int, width: Int) -> List<Delta> {
+  claim every change in result { change.is_part_of(view.sources(), view.key_size, width) }
+  claim every key: Row, event: Event {
+    if event.changes(table, width) {
+      view.fresh(key, event.after)
+        == view.fresh(key, event.before) + result.sum(change => change.amount(key, event))
+    }
+  }
+
+  var deltas = List<Delta>()
+  for branch in view.branches { deltas.append(delta.derive(branch, table, width)) }
+
+  deltas
+}
+
 fn compile_update(edit views: Views, target: Int, table: Int, width: Int) -> Update {
   claim result.target == target
-  claim views.queries.starts_with((old views).queries)
-  claim result.is_right(views.queries, table, width)
+  claim views.list.starts_with((old views).list)
+  claim result.is_right(views.list, table, width)
 
-  query = copy views.queries[target]
-  deltas = delta.derive(query, table, width)
+  view = copy views.list[target]
+  deltas = deltas_of(view, table, width)
   var update = Update { target, on_add: Tally<Statement>(), on_remove: Tally<Statement>() }
   for at, change in deltas {
     invariant every key: Row, stored: Tables, event: Event {
       if event.row.size == width
-          and hold_below(views.queries, query.sources.size, stored, event.before) {
+          and hold_below(views.list, view.sources().size, stored, event.before) {
         update.amount(key, stored, event) == deltas[..at].sum(done => done.amount(key, event))
       }
     }
 
-    compile_delta(edit views, edit update, query, change, width)
+    compile_delta(edit views, edit update, view, change, width)
   }
 
-  prove update.is_exact(views.queries, table, width)
+  prove update.is_exact(views.list, table, width)
   update
 }
 
 fn Views.add_report(edit self, report: Report) -> ReportViews {
-  claim @queries.starts_with(old @queries) and are_views_of(@queries, result, report)
+  claim @list.starts_with(old @list) and are_views_of(@list, result, report)
 
-  count = @add(query.of_report(report, Expression.literal(:number(1))))
+  count = @add(View.of(query.of_report(report, Expression.literal(:number(1)))))
   var sums = List<Int>()
-  for summed in report.sums { sums.push(@add(query.of_report(report, summed))) }
+  for summed in report.sums { sums.push(@add(View.of(query.of_report(report, summed)))) }
 
   ReportViews { count, sums }
 }
@@ -251,44 +267,43 @@ fn add_update(
   table: Int,
   widths: [Int],
 ) {
-  proved require 0 <= table < widths.size and 0 <= target < views.queries.size
-  proved require are_complete(triggers, views.queries, widths, target, table)
-  claim views.queries.starts_with((old views).queries)
-  claim are_complete(triggers, views.queries, widths, target, table + 1)
+  proved require 0 <= table < widths.size and 0 <= target < views.list.size
+  proved require are_complete(triggers, views.list, widths, target, table)
+  claim views.list.starts_with((old views).list)
+  claim are_complete(triggers, views.list, widths, target, table + 1)
 
-  if not views.queries[target].mentions(table) { return }
+  if not views.list[target].mentions(table) { return }
   update = compile_update(edit views, target, table, widths[table])
   prove every other, trigger in triggers {
-    every done in trigger { done.is_right(views.queries, other, widths[other]) }
+    every done in trigger { done.is_right(views.list, other, widths[other]) }
   } by {
-    updates.stays_right(done, (old views).queries, views.queries, other, widths[other])
+    updates.stays_right(done, (old views).list, views.list, other, widths[other])
   }
 
   triggers[table].push(update)
 }
 
-fn put_largest_first(edit trigger: List<Update>, views: [Query]) {
+fn put_largest_first(edit trigger: List<Update>, views: [View]) {
   claim is_permutation(trigger, old trigger) and is_largest_first(trigger, views)
 
-  trigger.sort_by(update => -views[update.target].sources.size)
+  trigger.sort_by(update => -views[update.target].source_count())
 }
 
 fn compile_triggers(edit views: Views, widths: [Int]) -> List<List<Update>> {
-  claim views.queries.starts_with((old views).queries)
-    and only_update_dependents(result, views.queries)
-  claim are_complete(result, views.queries, widths, views.queries.size, 0)
-  claim every trigger in result { is_largest_first(trigger, views.queries) }
+  claim views.list.starts_with((old views).list) and only_update_dependents(result, views.list)
+  claim are_complete(result, views.list, widths, views.list.size, 0)
+  claim every trigger in result { is_largest_first(trigger, views.list) }
 
   // The list of views grows as this goes. It ends, since a helper has fewer sources than its user.
   var triggers = List.filled(widths.size, List<Update>()), target = 0
-  while target < views.queries.size {
-    invariant views.queries.starts_with((old views).queries) and 0 <= target <= views.queries.size
+  while target < views.list.size {
+    invariant views.list.starts_with((old views).list) and 0 <= target <= views.list.size
 
     // Each view before `target` has its updates, and adding more views keeps those right.
-    invariant are_complete(triggers, views.queries, widths, target, 0)
+    invariant are_complete(triggers, views.list, widths, target, 0)
 
     for table in 0..widths.size {
-      invariant are_complete(triggers, views.queries, widths, target, table)
+      invariant are_complete(triggers, views.list, widths, target, table)
 
       add_update(edit views, edit triggers, target, table, widths)
     }
@@ -297,10 +312,10 @@ fn compile_triggers(edit views: Views, widths: [Int]) -> List<List<Update>> {
   }
 
   for table in 0..widths.size {
-    invariant are_complete(triggers, views.queries, widths, views.queries.size, 0)
+    invariant are_complete(triggers, views.list, widths, views.list.size, 0)
 
     spec unsorted = triggers[table]
-    put_largest_first(edit triggers[table], views.queries)
+    put_largest_first(edit triggers[table], views.list)
     proof permutation_has_same_items(triggers[table], unsorted)
     proof permutation_distinct(triggers[table], unsorted, update => update.target)
   }
@@ -314,8 +329,8 @@ pub fn compile(defined: Definitions) -> Program {
   var views = Views {}, reports = List<ReportViews>()
   for report in defined.reports { reports.push(views.add_report(report)) }
 
-  first_helper = views.queries.size
+  first_helper = views.list.size
   widths = defined.tables.map(table => Int(table.columns.size))
   triggers = compile_triggers(edit views, widths)
-  Program { views: views.queries, first_helper, reports, triggers, widths }
+  Program { views: views.list, first_helper, reports, triggers, widths }
 }

@@ -41,3 +41,11 @@ test "the helpers for a wide star don't double with each table" {
 
   expect compile(parser.parse("{source} create view r as {select}")).views.size == 22
 }
+
+test "a view's branches share one update, in which like statements are combined" {
+  program = program_of(["select sum(3 * n) as a, sum(-n) as b from sales"])
+  var views = Views {}
+  both = program.views[1].branches + program.views[2].branches
+  target = views.add(View { key_size: 0, branches: both })
+  expect "{compile_update(edit views, target, 0, 2).on_add.amounts.values()}" == "[2]"
+}

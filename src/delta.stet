@@ -34,9 +34,9 @@ pub spec fn has_all_variables(rest: Query, width: Int) -> Bool {
   }
 }
 
-pub spec fn Delta.is_part_of(self, query: Query, width: Int) -> Bool {
-  is_smaller(@rest.sources, query.sources)
-    and @rest.keys.size == query.keys.size
+pub spec fn Delta.is_part_of(self, sources: [Source], key_size: Int, width: Int) -> Bool {
+  is_smaller(@rest.sources, sources)
+    and @rest.keys.size == key_size
     and has_all_variables(@rest, width)
 }
 
@@ -199,7 +199,7 @@ fn substitute(query: Query, chosen: [Bool], width: Int) -> Query {
 // Returns none for the choice that replaces nothing, and for one whose conditions can't be met.
 fn delta_for(query: Query, chosen: [Bool], width: Int) -> Delta? {
   proved require chosen.size == query.sources.size
-  claim if result is some(delta) { delta.is_part_of(query, width) }
+  claim if result is some(delta) { delta.is_part_of(query.sources, query.keys.size, width) }
 
   claim every key: Row, event: Event {
     if event.row.size == width {
@@ -231,7 +231,7 @@ fn delta_for(query: Query, chosen: [Bool], width: Int) -> Delta? {
 
 // `width` is how many columns the table has.
 pub fn derive(query: Query, table: Int, width: Int) -> List<Delta> {
-  claim every delta in result { delta.is_part_of(query, width) }
+  claim every delta in result { delta.is_part_of(query.sources, query.keys.size, width) }
 
   // The deltas add up to just the difference that the change makes, however often the table is
   // named.

@@ -10,11 +10,11 @@ import ./groups { Group, Groups }
 import ./helpers { product_goal }
 import ./joins { Counted, Event, Goal, Tables, copies_of, total }
 import ./polynomial { product_at }
-import ./query { Query }
 import ./statement { Lookup, Statement, can_run, lookups_in, tests_in }
 import ./tally { Tally }
 import ./totals { Totals, entries_have_amounts }
 import ./updates { Update, hold_below }
+import ./view { View }
 
 part proofs/engine
 
@@ -28,8 +28,8 @@ pub spec fn Engine.amount(self, view: Int, key: Row) -> Int {
 
 // Whether every stored total, the helpers' too, equals a fresh calculation on these tables.
 pub spec fn Engine.is_fresh(self, tables: Tables) -> Bool {
-  every view, query in @program.views {
-    every key: Row { @amount(view, key) == query.fresh(key, tables) }
+  every view, definition in @program.views {
+    every key: Row { @amount(view, key) == definition.fresh(key, tables) }
   }
 }
 
@@ -63,7 +63,10 @@ fn indexes_needed(program: Program) -> List<List<List<Int>>> {
 
 // Every table starts empty.
 pub fn Engine.new(take program: Program) -> Engine {
-  require every view in program.views { not view.sources.is_empty() }
+  require every view in program.views {
+    every branch in view.branches { not branch.sources.is_empty() }
+  }
+
   claim identical(result.program, old program)
   claim every tables: Tables {
     if every rows in tables.lists { rows.size == 0 } { result.is_fresh(tables) }
@@ -222,7 +225,7 @@ fn amounts_to_add(totals: [Totals], update: Update, change: Change) -> Tally<Row
 // Returns what it added to the update's target.
 fn run_update(
   edit totals: List<Totals>,
-  views: [Query],
+  views: [View],
   update: Update,
   change: Change,
 ) -> Tally<Row> {
@@ -285,7 +288,7 @@ pub fn Engine.apply(edit self, change: Change) -> List<Adjustment> {
     prove not is_target(trigger[..at], update.target)
     prove every view in 0..@totals.size {
       not is_target(trigger[..at], view)
-        or @program.views[view].sources.size >= @program.views[update.target].sources.size
+        or @program.views[view].sources().size >= @program.views[update.target].sources().size
     }
 
     added = run_update(edit @totals, @program.views, update, change)
@@ -293,13 +296,17 @@ pub fn Engine.apply(edit self, change: Change) -> List<Adjustment> {
   }
 
   prove every event: Event, key: Row {
-    every view, query in @program.views {
+    every view, definition in @program.views {
       if describes(event, change) and not depends_on(@program.views, view, change.table) {
-        query.fresh(key, event.after) == query.fresh(key, event.before)
+        definition.fresh(key, event.after) == definition.fresh(key, event.before)
       }
     }
   } by {
-    other_tables_dont_matter(query.goal(key), query.sources, event, Bindings {})
+    prove every branch in definition.branches {
+      branch.fresh(key, event.after) == branch.fresh(key, event.before)
+    } by {
+      other_tables_dont_matter(branch.goal(key), branch.sources, event, Bindings {})
+    }
   }
 
   adjustments

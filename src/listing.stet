@@ -6,6 +6,7 @@ import ./definitions { Definitions, Report }
 import ./notation
 import ./query { Query }
 import ./statement { Statement }
+import ./view { View }
 
 // A different name for each variable.
 type Names = Map<Int, Text>
@@ -54,7 +55,8 @@ fn total_names(report: Report) -> List<Text> {
 // A helper is named after the columns that it sums, or else the tables whose rows it counts.
 pub fn view_names(defined: Definitions, program: Program) -> List<Text> {
   var names = defined.reports.flat_map(report => total_names(report))
-  for at, helper in program.views[program.first_helper..] {
+  for at, view in program.views[program.first_helper..] {
+    helper = view.branches[0]
     summed = helper.terms[0].factors.map(factor => column_name(defined, helper, factor))
     counted = helper.sources.map(source => copy defined.tables[source.table].name)
     names.push("{(if summed.is_empty() { counted } else { summed }).join("_")}_{at + 1}")
@@ -93,7 +95,7 @@ fn summed_text(query: Query, names: Names) -> Text {
 
 // Writes a name for each column that matters, where a repeated name is a join, and _ for the
 // others.
-fn definition_text(defined: Definitions, name: Str, query: Query) -> Text {
+fn branch_text(defined: Definitions, name: Str, operator: Str, query: Query) -> Text {
   columns = query.sources.flat_map(source => source.variables)
   used = query.keys.flat_map(key => key.variables())
     + query.conditions.flat_map(condition => condition.variables())
@@ -110,11 +112,25 @@ fn definition_text(defined: Definitions, name: Str, query: Query) -> Text {
     "{defined.tables[source.table].name}({row.join(", ")})"
   })
 
-  var text =
-    "  {name}[{notation.of_expressions(query.keys, names)}] = {summed_text(query, names)}\n"
+  key = notation.of_expressions(query.keys, names)
+  var text = "  {name}[{key}] {operator} {summed_text(query, names)}\n"
   text.add("    over {sources.join(", ")}\n")
   if not query.conditions.is_empty() {
     text.add("    where {notation.of_condition(:all_of(query.conditions), names)}\n")
+  }
+
+  text
+}
+
+// Each branch after the first adds to the same total. There are none if no part can pass a filter.
+fn definition_text(defined: Definitions, name: Str, view: View) -> Text {
+  if view.branches.is_empty() {
+    return "  {name}[{List.filled(view.key_size, "_").join(", ")}] = 0\n"
+  }
+
+  var text = ""
+  for at, branch in view.branches {
+    text.add(branch_text(defined, name, if at == 0 { "=" } else { "+=" }, branch))
   }
 
   text
@@ -135,7 +151,7 @@ fn Listing.statement_text(
     match step {
       :test(condition) => text.add("{indent}if {notation.of_condition(condition, names)}:\n")
       :lookup(lookup) => {
-        helper = @program.views[lookup.view]
+        helper = @program.views[lookup.view].branches[0]
         looped = lookup.key.filter(variable => not names.has(variable))
         for at, variable in lookup.key {
           :variable(own) = helper.keys[at] else panic("a helper's keys are variables")
@@ -174,9 +190,9 @@ fn Listing.routine_text(self, table: Int, action: Action) -> Text {
 pub fn text_of(defined: Definitions, program: Program) -> Text {
   listing = Listing { defined, program, view_names: view_names(defined, program) }
   var totals = "report totals:\n", helpers = "helper totals:\n"
-  for view, query in program.views {
+  for view, definition in program.views {
     edit section = if view < program.first_helper { totals } else { helpers }
-    section.add(definition_text(defined, listing.view_names[view], query))
+    section.add(definition_text(defined, listing.view_names[view], definition))
   }
 
   var sections: List<Text> = [totals]

@@ -21,8 +21,6 @@ pub data Query {
   terms: List<Term>,
 }
 
-pub fn Query.mentions(self, table: Int) -> Bool { @sources.any(source => source.table == table) }
-
 pub spec fn same_tables(left: [Source], right: [Source]) -> Bool {
   left.size == right.size and every at in 0..left.size { left[at].table == right[at].table }
 }

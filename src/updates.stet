@@ -4,9 +4,10 @@ import ./changes { Action }
 import ./delta { sign_after }
 import ./expression { Row }
 import ./joins { Event, Tables }
-import ./query { Query, is_smaller }
+import ./query { is_smaller }
 import ./statement { Statement, can_run, lookups_in }
 import ./tally { Tally, one_more_term }
+import ./view { View }
 
 // Each statement has a coefficient.
 pub data Update { target: Int, on_add: Tally<Statement>, on_remove: Tally<Statement> }
@@ -26,19 +27,19 @@ pub spec fn Update.amount(self, key: Row, stored: Tables, event: Event) -> Int {
 }
 
 // Whether the views with fewer than `size` sources hold the right totals for these tables.
-pub spec fn hold_below(views: [Query], size: Int, stored: Tables, tables: Tables) -> Bool {
-  every view, query in views {
-    query.sources.size >= size or query.is_held_by(stored.rows(view), tables)
+pub spec fn hold_below(views: [View], size: Int, stored: Tables, tables: Tables) -> Bool {
+  every at, view in views {
+    view.sources().size >= size or view.is_held_by(stored.rows(at), tables)
   }
 }
 
 // Whether it adds just the difference that a change makes to a fresh calculation, provided that the
 // smaller views are still as they were before that change.
-pub spec fn Update.is_exact(self, views: [Query], table: Int, width: Int) -> Bool {
+pub spec fn Update.is_exact(self, views: [View], table: Int, width: Int) -> Bool {
   0 <= @target < views.size and every key: Row, stored: Tables, event: Event {
     target = views[@target]
     if event.changes(table, width)
-        and hold_below(views, target.sources.size, stored, event.before) {
+        and hold_below(views, target.sources().size, stored, event.before) {
       target.fresh(key, event.after)
         == target.fresh(key, event.before) + @amount(key, stored, event)
     }
@@ -46,13 +47,13 @@ pub spec fn Update.is_exact(self, views: [Query], table: Int, width: Int) -> Boo
 }
 
 // Whether a statement can run, and reads only smaller views over the target's own tables.
-pub spec fn suits(statement: Statement, target: Query, views: [Query], width: Int) -> Bool {
+pub spec fn suits(statement: Statement, target: View, views: [View], width: Int) -> Bool {
   can_run(statement.steps, width)
-    and statement.key.size == target.keys.size
+    and statement.key.size == target.key_size
     and every lookup in lookups_in(statement.steps) {
       0 <= lookup.table < views.size
-        and lookup.variables.size == views[lookup.table].keys.size
-        and is_smaller(views[lookup.table].sources, target.sources)
+        and lookup.variables.size == views[lookup.table].key_size
+        and is_smaller(views[lookup.table].sources(), target.sources())
     }
 }
 
@@ -60,19 +61,19 @@ pub spec fn Update.has(self, statement: Statement) -> Bool {
   @on_add.amounts.has(statement) or @on_remove.amounts.has(statement)
 }
 
-pub spec fn Update.is_sound(self, views: [Query], width: Int) -> Bool {
+pub spec fn Update.is_sound(self, views: [View], width: Int) -> Bool {
   0 <= @target < views.size and every statement: Statement {
     if @has(statement) { suits(statement, views[@target], views, width) }
   }
 }
 
-pub spec fn Update.is_right(self, views: [Query], table: Int, width: Int) -> Bool {
+pub spec fn Update.is_right(self, views: [View], table: Int, width: Int) -> Bool {
   opaque
 
   @is_sound(views, width) and @is_exact(views, table, width)
 }
 
-pub proof fn stays_right(update: Update, views: [Query], more: [Query], table: Int, width: Int) {
+pub proof fn stays_right(update: Update, views: [View], more: [View], table: Int, width: Int) {
   require update.is_right(views, table, width), views.is_prefix_of(more)
   claim update.is_right(more, table, width)
 

@@ -43,7 +43,7 @@ proof fn term_by_term(rest: Query, terms: [Term], key: Row, event: Event) {
 // `tables`.
 spec fn are_complete(
   triggers: [List<Update>],
-  views: [Query],
+  views: [View],
   widths: [Int],
   target: Int,
   tables: Int,

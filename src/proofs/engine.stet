@@ -311,13 +311,13 @@ proof fn after_loop(
   }
 }
 
-spec fn have_right_keys(totals: [Totals], views: [Query]) -> Bool {
+spec fn have_right_keys(totals: [Totals], views: [View]) -> Bool {
   totals.size == views.size
-    and every view, query in views { has_keys_of(totals[view].tally, query.keys.size) }
+    and every view, definition in views { has_keys_of(totals[view].tally, definition.key_size) }
 }
 
-spec fn holds(totals: Totals, query: Query, tables: Tables) -> Bool {
-  every key: Row { totals.tally.amount(key) == query.fresh(key, tables) }
+spec fn holds(totals: Totals, definition: View, tables: Tables) -> Bool {
+  every key: Row { totals.tally.amount(key) == definition.fresh(key, tables) }
 }
 
 spec fn is_target(trigger: [Update], view: Int) -> Bool {
@@ -325,17 +325,17 @@ spec fn is_target(trigger: [Update], view: Int) -> Bool {
 }
 
 // Whether the target, and the smaller views that it may read, are as they were on these tables.
-spec fn are_untouched(totals: [Totals], views: [Query], target: Int, tables: Tables) -> Bool {
-  totals.size == views.size and 0 <= target < views.size and every view, query in views {
-    (view != target and query.sources.size >= views[target].sources.size)
-      or holds(totals[view], query, tables)
+spec fn are_untouched(totals: [Totals], views: [View], target: Int, tables: Tables) -> Bool {
+  totals.size == views.size and 0 <= target < views.size and every view, definition in views {
+    (view != target and definition.sources().size >= views[target].sources().size)
+      or holds(totals[view], definition, tables)
   }
 }
 
-proof fn smaller_views_are_held(totals: [Totals], views: [Query], target: Int, tables: Tables) {
+proof fn smaller_views_are_held(totals: [Totals], views: [View], target: Int, tables: Tables) {
   require have_right_keys(totals, views)
   claim if are_untouched(totals, views, target, tables) {
-    hold_below(views, views[target].sources.size, stored_in(totals), tables)
+    hold_below(views, views[target].sources().size, stored_in(totals), tables)
   }
 
   prove every view in totals {
