@@ -1,6 +1,6 @@
 // Turns reports into views, and into a trigger for each table that keeps those views up to date.
 import ./bindings { of_row }
-import ./definitions { Definitions, Report }
+import ./definitions { Definitions, Report, Table }
 import ./delta { Delta }
 import ./expression { Expression, Row }
 import ./groups { fresh }
@@ -11,6 +11,7 @@ import ./statement { Lookup, Statement, lookups_in }
 import ./tally { Tally }
 import ./updates { Update, hold_below, suits }
 import ./view { View }
+import ./branches
 
 part proofs/compiler
 
@@ -250,12 +251,24 @@ fn compile_update(edit views: Views, target: Int, table: Int, width: Int) -> Upd
   update
 }
 
-fn Views.add_report(edit self, report: Report) -> ReportViews {
+// Total 0 is the count, and the sums follow.
+fn view_of(branches: [Report], which: Int, key_size: Int) -> View {
+  var queries = List<Query>()
+  for branch in branches {
+    summed: Expression = if which == 0 { :literal(:number(1)) } else { branch.sums[which - 1] }
+    queries.push(query.of_report(branch, summed))
+  }
+
+  View { key_size, branches: queries }
+}
+
+fn Views.add_report(edit self, report: Report, tables: [Table]) -> ReportViews {
   claim @list.starts_with(old @list) and are_views_of(@list, result, report)
 
-  count = @add(View.of(query.of_report(report, Expression.literal(:number(1)))))
+  (all, key_size) = (branches.of_report(report, tables), report.group_by.size)
+  count = @add(view_of(all, 0, key_size))
   var sums = List<Int>()
-  for summed in report.sums { sums.push(@add(View.of(query.of_report(report, summed)))) }
+  for at in 0..report.sums.size { sums.push(@add(view_of(all, at + 1, key_size))) }
 
   ReportViews { count, sums }
 }
@@ -327,7 +340,7 @@ pub fn compile(defined: Definitions) -> Program {
   claim result.has_views_for(defined.reports) and result.widths.size == defined.tables.size
 
   var views = Views {}, reports = List<ReportViews>()
-  for report in defined.reports { reports.push(views.add_report(report)) }
+  for report in defined.reports { reports.push(views.add_report(report, defined.tables)) }
 
   first_helper = views.list.size
   widths = defined.tables.map(table => Int(table.columns.size))

@@ -101,3 +101,45 @@ test "a new price looks for its product's deliveries, and not for all of its sta
 
   expect listing_of(source).contains("on add prices(state, sku):\n  for customer in deliveries_")
 }
+
+test "a total has one name however many parts feed it, and a row view has no routines" {
+  source = """
+    create table sales (depot text, n int);
+    create view moves as select depot, 'sale' as kind, n from sales
+    union all select 'HQ', 'fee', -2 * n from sales where n > 9;
+    create view net as select count(*), sum(n) from moves group by depot;
+    create view gifts as select count(*) from moves where kind = 'gift' group by depot
+    """
+
+  expect listing_of(source) == """
+    report totals:
+      net.count[depot] = count
+        over sales(depot, _)
+      net.count['HQ'] += count
+        over sales(_, n)
+        where n > 9
+      net.sum[depot] = sum(n)
+        over sales(depot, n)
+      net.sum['HQ'] += sum(-2 * n)
+        over sales(_, n)
+        where n > 9
+      gifts.count[_] = 0
+
+    on add sales(depot, n):
+      net.count[depot] += 1
+      if n > 9:
+        net.count['HQ'] += 1
+      net.sum[depot] += n
+      if n > 9:
+        net.sum['HQ'] -= 2 * n
+
+    on remove sales(depot, n):
+      net.count[depot] -= 1
+      if n > 9:
+        net.count['HQ'] -= 1
+      net.sum[depot] -= n
+      if n > 9:
+        net.sum['HQ'] += 2 * n
+
+    """
+}

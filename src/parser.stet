@@ -29,6 +29,16 @@ fn parse_columns(edit input: Tokens) -> List<Column> {
   columns
 }
 
+fn why_unreadable(name: Str, input: Tokens, defined: Definitions) -> Text {
+  if defined.reports.any(report => report.name == name) {
+    "{name} is a report, so another view can't read it"
+  } else if input.has_words("view", name) {
+    "{name} isn't defined yet, and a view can't read itself or a later one"
+  } else {
+    "there's no table {name}"
+  }
+}
+
 // Reads "TABLE [[AS] ALIAS]", and brings its columns into scope.
 fn parse_source(
   edit input: Tokens,
@@ -37,8 +47,8 @@ fn parse_source(
 ) -> Source {
   start = input.position
   name = input.expect_name("a table")
-  table = defined.find_table(name) else fail input.error_at(start, "there's no table {name}")
-  if defined.tables[table].is_row_view() { fail input.error_at(start, "{name} can't be read yet") }
+  table =
+    defined.find_table(name) else fail input.error_at(start, why_unreadable(name, input, defined))
   alias = if input.eat("as") { input.expect_name("a name") } else { input.eat_name() else name }
   if scope.any(scoped => scoped.alias == alias) {
     fail input.error_at(start, "{alias} is used twice, so give this one its own name with AS")
@@ -84,7 +94,17 @@ fn parse_clauses(
   if input.eat("group") {
     input.expect_token("by")
     loop {
-      report.group_by.push(:variable(formulas.parse_column(edit input, scope)))
+      start = input.position
+      variable = formulas.parse_column(edit input, scope)
+      column = scope[variable].column
+      if column.is_worked_out {
+        fail input.error_at(
+          start,
+          "{column.name} is worked out by arithmetic, so it can't be in GROUP BY",
+        )
+      }
+
+      report.group_by.push(:variable(variable))
       if not input.eat(",") { break }
     }
   }

@@ -142,3 +142,20 @@ test "a later part has to match the first, and no part can have a total or GROUP
   expect problem_in_report("{part} union all select depot, n from sales")
     == "2:{column}: {totaling_in_union}"
 }
+
+test "a view can't read itself, a later one or a report" {
+  too_soon = "isn't defined yet, and a view can't read itself or a later one"
+  expect problem_in_report("select n from sales union all select n from r") == "2:45: r {too_soon}"
+  expect problem_in_report("select n from v; create view v as select n from sales")
+    == "2:15: v {too_soon}"
+  expect problem_in_report("select sum(n) as n from sales;\ncreate view v as select n from r")
+    == "3:32: r is a report, so another view can't read it"
+}
+
+test "a column that any part works out can't be grouped by, even through another row view" {
+  (first, second) = each(("-n", "n"), ("n", "n + 0"), ("0", "1 * 1"))
+  views = "select {first} as n from sales union all select {second} from sales;"
+    + "create view v as select 1 as n from sales union all select n from r; create view w as\n"
+  expect problem_in_report("{views}select count(*) from {each("r", "v")} group by n")
+    == "3:33: n is worked out by arithmetic, so it can't be in GROUP BY"
+}

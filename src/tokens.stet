@@ -77,6 +77,13 @@ pub fn Tokens.is_at(self, spelling: Str) -> Bool {
   @peek() is :word(text) | :symbol(text) and text == spelling
 }
 
+// Whether these two words come one after the other, anywhere in the source.
+pub fn Tokens.has_words(self, first: Str, second: Str) -> Bool {
+  any at in 1..@items.size {
+    @items[at - 1].token == :word(first) and @items[at].token == :word(second)
+  }
+}
+
 // Steps past a keyword or a symbol if it's next.
 pub fn Tokens.eat(edit self, spelling: Str) -> Bool {
   if not @is_at(spelling) { return false }
