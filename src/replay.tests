@@ -64,3 +64,26 @@ test "a mismatch stops a day at its next check, which is at the end at the lates
 
   panic("the mismatch wasn't noticed")
 }
+
+// Adds these numbers to t, and returns the count and sums of the report on these row views.
+fn totals_after(views: Str, numbers: [Int]) -> Text {
+  var replay = Replay(parser.parse("create table t (n int); {views}"))
+  for number in numbers {
+    _ = replay.apply(Change { ..add_one, row: [:number(number)] })
+  }
+
+  replay.check()
+  replay.groups(0).map((_, group) => "{group.count} {group.sums}").join("")
+}
+
+test "worked-out columns beyond 64 bits join just when they're equal" {
+  views = "create view v as select 4 * n as n from t union all select n * 4 + n - n from t;"
+    + "create view r as select sum(a.n) from v a join v b on a.n = b.n"
+  expect totals_after(views, [0, 1 << 62, (1 << 62) + 1]) == "12 [147573952589676412944]"
+}
+
+test "a row view can have more copies of a row than fit in 64 bits" {
+  views = "create view v as select a.n from t a, t b, t c, t d;"
+    + "create view w as select a.n from v a, v b; create view r as select count(*) from w"
+  expect totals_after(views, List.filled(300, 1)) == "65610000000000000000 []"
+}
