@@ -5,7 +5,8 @@ import ./changes { Change }
 import ./parser
 import ./replay { Replay }
 
-// There are three tables, each with the columns c0, c1 and c2.
+// There are three tables, each with the columns c0, c1 and c2. Any row views are numbered after
+// them, and have the same columns.
 const table_count = 3
 const width = 3
 
@@ -20,6 +21,9 @@ type Filter =
 
 // It has COUNT(*), SUM(a) and SUM(a * (b - 2 * c) + 3), where `summed` is a, b and c.
 type Sample { tables: List<Int>, filters: List<Filter>, group_by: List<Cell>, summed: List<Cell> }
+
+// A part of a row view selects a, `constant` or else b, and b * c - a, by its sample's `summed`.
+type Part { sample: Sample, constant: Int? }
 
 type Rows = List<List<Int>>
 
@@ -38,19 +42,33 @@ fn random_filter(edit rng: Rng, sources: Int) -> Filter {
   }
 }
 
-fn random_sample(edit rng: Rng, sources: Int) -> Sample {
+// It reads the first `readable` of the tables and row views.
+fn random_sample(edit rng: Rng, sources: Int, readable: Int) -> Sample {
   var filters = List.filled_by(rng.below(3), _ => random_filter(edit rng, sources))
   for source in 1..sources {
     if rng.below(8) == 0 { continue }
     filters.push(:same(Cell { source, column: rng.below(width) }, random_cell(edit rng, source)))
   }
 
+  tables = List.filled_by(sources, _ => Int(rng.below(readable)))
+  keys = List.filled_by(rng.below(3), _ => random_cell(edit rng, sources))
   Sample {
-    tables: List.filled_by(sources, _ => rng.below(table_count)),
+    tables,
     filters,
-    group_by: List.filled_by(rng.below(3), _ => random_cell(edit rng, sources)),
+    group_by: keys.filter(key => tables[key.source] < table_count or key.column != 2),
     summed: List.filled_by(3, _ => random_cell(edit rng, sources)),
   }
+}
+
+fn random_row_view(edit rng: Rng, readable: Int) -> List<Part> {
+  List.filled_by(rng.between(1, 3), _ => {
+    sources = if rng.chance(0.3) { 2 } else { 1 }
+    var sample = random_sample(edit rng, sources, readable)
+
+    // Reports group by c0 and c1, so those mustn't come from a c2, which may be worked out.
+    for at in 0..2 { sample.summed[at].column = rng.below(2) }
+    Part { sample, constant: if rng.chance(0.4) { rng.between(-1, 1) } else { none } }
+  })
 }
 
 fn Cell.sql(self) -> Text { "s{@source}.c{@column}" }
@@ -65,14 +83,21 @@ fn Filter.sql(self) -> Text {
   }
 }
 
+fn Sample.clauses(self) -> Text {
+  sources = List.filled_by(@tables.size, at => "t{@tables[at]} s{at}").join(", ")
+  if @filters.is_empty() { return "from {sources}" }
+  "from {sources} where {@filters.map(filter => filter.sql()).join(" and ")}"
+}
+
+fn Part.sql(self) -> Text {
+  [a, b, c] = @sample.summed.map(cell => cell.sql()) else panic("it has three")
+  second = if @constant is some(constant) { "{constant}" } else { b }
+  "select {a} as c0, {second} as c1, {b} * {c} - {a} as c2 {@sample.clauses()}"
+}
+
 fn Sample.sql(self) -> Text {
   [a, b, c] = @summed.map(cell => cell.sql()) else panic("it has three")
-  sources = List.filled_by(@tables.size, at => "t{@tables[at]} s{at}").join(", ")
-  var sql = "select count(*), sum({a}) as x, sum({a} * ({b} - 2 * {c}) + 3) as y from {sources}"
-  if not @filters.is_empty() {
-    sql.add(" where {@filters.map(filter => filter.sql()).join(" and ")}")
-  }
-
+  var sql = "select count(*), sum({a}) as x, sum({a} * ({b} - 2 * {c}) + 3) as y {@clauses()}"
   if not @group_by.is_empty() {
     sql.add(" group by {@group_by.map(cell => cell.sql()).join(", ")}")
   }
@@ -92,16 +117,34 @@ fn Filter.passes(self, joined: Rows) -> Bool {
   }
 }
 
-// Returns a line for each group, with its key, its count and its sums.
-fn Sample.expected(self, tables: [Rows]) -> List<Text> {
+fn Sample.passing(self, tables: [Rows]) -> List<Rows> {
   var combinations: List<Rows> = [[]]
   for table in @tables {
     combinations = combinations.flat_map(joined => tables[table].map(row => copy joined + [row]))
   }
 
-  passing = combinations.filter(joined => @filters.all(filter => filter.passes(joined)))
+  combinations.filter(joined => @filters.all(filter => filter.passes(joined)))
+}
+
+fn Part.rows(self, tables: [Rows]) -> Rows {
+  @sample.passing(tables).map(joined => {
+    [a, b, c] = @sample.summed.map(cell => cell.of(joined)) else panic("it has three")
+    row: List<Int> = [a, @constant else b, b * c - a]
+    row
+  })
+}
+
+fn Sample.depends_on(self, table: Int, views: [List<Part>]) -> Bool {
+  @tables.any(named => {
+    if named < table_count { return named == table }
+    views[named - table_count].any(part => part.sample.depends_on(table, views))
+  })
+}
+
+// Returns a line for each group, with its key, its count and its sums.
+fn Sample.expected(self, tables: [Rows]) -> List<Text> {
   [a, b, c] = @summed else panic("it has three")
-  passing
+  @passing(tables)
     .group_by(joined => @group_by.map(cell => "number({cell.of(joined)})").join(", "))
     .map((key, rows) => {
       x = rows.sum(joined => a.of(joined))
@@ -147,11 +190,17 @@ fn views_behind(replay: Replay, report: Int) -> Set<Int> {
 
 // Replays random changes through a random report for each of `source_counts`. Returns how many
 // times a report had any groups.
-fn compare_with_model(seed: u64, source_counts: [Int], max_rows: Int) -> Int {
+fn compare_with_model(seed: u64, source_counts: [Int], max_rows: Int, view_count: Size = 0) -> Int {
   var rng = random.new(seed), source = ""
-  samples = source_counts.map(sources => random_sample(edit rng, sources))
+  views = List.filled_by(view_count, at => random_row_view(edit rng, table_count + at))
+  samples = source_counts.map(sources => random_sample(edit rng, sources, table_count + view_count))
   for table in 0..table_count {
     source.add("create table t{table} (c0 int, c1 int, c2 int);\n")
+  }
+
+  for at, parts in views {
+    sql = parts.map(part => part.sql()).join(" union all ")
+    source.add("create view t{table_count + at} as {sql};\n")
   }
 
   for at, sample in samples { source.add("create view r{at} as {sample.sql()};\n") }
@@ -162,10 +211,14 @@ fn compare_with_model(seed: u64, source_counts: [Int], max_rows: Int) -> Int {
     change = random_change(edit rng, edit tables, max_rows)
     worked_on = replay.apply(change).map(adjustment => adjustment.view)
     replay.check()
+    var filled = copy tables
+    for parts in views { filled.push(parts.flat_map(part => part.rows(filled))) }
+
     for at, sample in samples {
       groups = replay.engine.groups(at).map((key, group) => "{key} {group.count} {group.sums}")
-      expect (sample.sql(), groups.sorted()) == (sample.sql(), sample.expected(tables))
-      expect sample.tables.has(change.table) or not worked_on.any(view => behind[at].has(view))
+      expect (sample.sql(), groups.sorted()) == (sample.sql(), sample.expected(filled))
+      expect sample.depends_on(change.table, views)
+        or not worked_on.any(view => behind[at].has(view))
       if not groups.is_empty() { busy += 1 }
     }
   }
@@ -185,4 +238,11 @@ test "joins that are too large for one helper match the model" {
   var busy = 0
   for seed in 0..60 { busy += compare_with_model(u64(seed), [5, 6, 7], 3) }
   expect busy > 200  // Otherwise this would only be comparing empty reports.
+}
+
+test "reports on row views match the model, and only those that a table feeds do work" {
+  set_time_limit(120s)
+  var busy = 0
+  for seed in 0..150 { busy += compare_with_model(u64(seed), [1, 2, 2, 3], 3, 3) }
+  expect busy > 5000
 }

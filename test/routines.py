@@ -70,7 +70,7 @@ def matches(entries, pattern):
     return [[value for wanted, value in zip(pattern, key) if wanted is None] for key in fitting]
 
 
-DEFINITION = re.compile(r"  (\S+)\[(.*)\] = (?:count|sum\((.*)\))\n    over (.*)(?:\n    where (.*))?")
+DEFINITION = re.compile(r"  (\S+)\[(.*)\] \+?= (?:count|sum\((.*)\))\n    over (.*)(?:\n    where (.*))?")
 
 
 def definition_code(name, key, summed, sources, condition):
@@ -109,7 +109,7 @@ def follow(source, changes, is_sample=False):
         csv.writer(file).writerows(changes)
 
     listing = run("compile", "reports.sql")
-    code = ["def recalculate(totals, tables):"]
+    code = ["def recalculate(totals, tables):", " pass"]
     for definition in DEFINITION.findall(listing):
         code += definition_code(*definition)
     for section in listing.split("\n\n"):
@@ -147,16 +147,16 @@ def follow(source, changes, is_sample=False):
 
 def compare_with_sqlite(totals, database, source):
     """A sample's report shows its keys, and then `n` and `total`."""
-    for report in re.findall(r"CREATE VIEW (\w+)", source):
+    for report in re.findall(r"CREATE VIEW (r\d+)", source):
         answer = database.execute(f"SELECT * FROM {report}").fetchall()
         for name, at in [("n", -2), ("total", -1)]:
             found = {key: amount for key, amount in totals[f"{report}.{name}"].items() if amount}
             assert found == {line[:-2]: line[at] for line in answer if line[at]}, (source, report)
 
 
-def example():
+def example(reports):
     folder = os.path.join(os.path.dirname(__file__), "..", "example")
-    texts = [open(os.path.join(folder, name)).read() for name in ["reports.sql", "opening.csv", "day.csv"]]
+    texts = [open(os.path.join(folder, name)).read() for name in [reports, "opening.csv", "day.csv"]]
     lines = csv.reader((texts[1] + texts[2]).splitlines())
     return texts[0], [[int(cell) if cell.isdigit() else cell for cell in line] for line in lines]
 
@@ -169,10 +169,16 @@ WHERE a.n < b.n AND a.t_1 = b._ AND b.char IN ('a\tb', 'c\nd') GROUP BY a._;
 """
 awkward_rows = [("t", n % 2, n, n + 1, 3, n // 2 % 2, ["a\tb", "a\nb", "c\nd"][n % 3]) for n in range(8)]
 follow(AWKWARD, [(action, *row) for action in ["add", "remove"] for row in awkward_rows])
-follow(*example())
+follow(*example("reports.sql"))
+follow(*example("net.sql"))
 
 busy = 0
 for max_sources, length in [(4, 25)] * 100 + [(6, 14)] * 25:
     selects = [samples.select(max_sources) for _ in range(3)]
     busy += follow(samples.definitions(selects), samples.day(length)[0], is_sample=True)
 assert busy > 2000, "too few of the changes did anything"
+
+busy = 0
+for _ in range(60):
+    busy += follow(samples.definitions(*samples.on_row_views(3, 2)), samples.day(20)[0], is_sample=True)
+assert busy > 800, "too few of the changes did anything through a row view"

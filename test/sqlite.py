@@ -8,13 +8,12 @@ import os
 import sqlite3
 import subprocess
 
-from samples import day, definitions, select
+from samples import day, definitions, on_row_views, select
 
 
-def compare():
+def compare(selects, row_views=()):
     """Replays one random day, and returns how many of its reports' lines had rows behind them."""
-    selects = [select() for _ in range(5)]
-    source = definitions(selects)
+    source = definitions(selects, row_views)
     changes, rows = day(40)
 
     with open("reports.sql", "w", encoding="utf-8") as file:
@@ -37,9 +36,13 @@ def compare():
 
         # Where SQL has NULL for the sum of no rows, this program has 0.
         expected = [["0" if cell is None else str(cell) for cell in line] for line in answer]
-        assert found == expected, (sql, changes, found, expected)
+        assert found == expected, (sql, row_views, changes, found, expected)
         busy += sum(line[-2] > 0 for line in answer)
     return busy
 
 
-assert sum(compare() for _ in range(300)) > 2000, "too few of the reports had any rows"
+busy = sum(compare([select() for _ in range(5)]) for _ in range(300))
+assert busy > 2000, "too few of the reports had any rows"
+
+busy = sum(compare(*on_row_views(3, 2)) for _ in range(200))
+assert busy > 1000, "too few of the reports on row views had any rows"
