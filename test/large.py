@@ -3,6 +3,7 @@
 
 Routines that scanned a table for each change would take hours on it.
 """
+import collections
 import os
 import random
 import subprocess
@@ -14,7 +15,7 @@ opening = [f"add,depots,depot {n},territory {n % 6}" for n in range(40)]
 prices = [rng.randint(500, 30_000) for _ in range(200)]
 opening += [f"add,products,sku {n},{price}" for n, price in enumerate(prices)]
 
-day, deliveries = [], []
+day, deliveries, returned = [], [], collections.Counter()
 while len(day) < CHANGES:
     roll = rng.random()
     if roll < 0.0005:
@@ -23,7 +24,9 @@ while len(day) < CHANGES:
         prices[sku] += 100
         day.append(f"add,products,sku {sku},{prices[sku]}")
     elif roll < 0.1 and deliveries:
-        day.append(f"add,returns,{rng.choice(deliveries)[0]},damaged,{rng.randint(1, 5)}")
+        waybill, cartons = rng.choice(deliveries)[0], rng.randint(1, 5)
+        returned[waybill] += cartons
+        day.append(f"add,returns,{waybill},damaged,{cartons}")
     elif roll < 0.2 and deliveries:
         at = rng.randrange(len(deliveries))
         deliveries[at], deliveries[-1] = deliveries[-1], deliveries[at]
@@ -38,11 +41,22 @@ for name, lines in [("opening.csv", opening), ("day.csv", day)]:
     with open(name, "w") as file:
         file.write("\n".join(lines))
 
-reports = os.path.join(os.path.dirname(__file__), "..", "example", "reports.sql")
-options = ["--opening", "opening.csv", "--check-every", str(CHANGES // 2)]
-command = [os.environ["PROGRAM"], "replay", reports, "day.csv", *options]
-output = subprocess.run(command, stdout=subprocess.PIPE, text=True, check=True, timeout=120).stdout
+
+def replay(name):
+    """Returns the lines that are printed, with single spaces."""
+    reports = os.path.join(os.path.dirname(__file__), "..", "example", name)
+    options = ["--opening", "opening.csv", "--check-every", str(CHANGES // 2)]
+    command = [os.environ["PROGRAM"], "replay", reports, "day.csv", *options]
+    output = subprocess.run(command, stdout=subprocess.PIPE, text=True, check=True, timeout=120).stdout
+    assert f"Replayed {len(day):,} changes." in output
+    return [" ".join(line.split()) for line in output.splitlines()]
+
 
 naira = sum(cartons * prices[sku] for _, depot, _, sku, cartons in deliveries if depot % 6 == 0)
-assert f"territory 0 {naira:,}" in [" ".join(line.split()) for line in output.splitlines()]
-assert f"Replayed {len(day):,} changes." in output
+assert f"territory 0 {naira:,}" in replay("reports.sql")
+
+net = collections.Counter()
+for waybill, depot, _, sku, cartons in deliveries:
+    for group in [f"depot {depot}", f"territory {depot % 6}"]:
+        net[group] += (cartons - returned[waybill]) * prices[sku]
+assert {f"{group} {naira:,}" for group, naira in net.items()} <= set(replay("net.sql"))
