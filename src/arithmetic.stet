@@ -5,7 +5,7 @@ import ./expression { Comparison, Condition, Expression, Row, Value }
 pub spec fn number_in(value: Value) -> Int {
   match value {
     :number(number) => number
-    :large(number) => number.value()
+    :large(number) => number.value.value()
     :text(_) => 0
   }
 }

@@ -6,7 +6,8 @@ import ./arithmetic {
 import ./bindings { Bindings, of_row }
 
 // Only arithmetic gives a `large`. A number has just one form, so that `==` compares numbers.
-pub type Value = number(Int) | large(Large) | text(Text)
+// Without the Box, every value would be bigger, and a long day would take a fifth more memory.
+pub type Value = number(Int) | large(Box<Large>) | text(Text)
 
 pub type Large = Integer where it.to_int() is none
 
@@ -56,7 +57,7 @@ pub fn Value.amount(self) -> Integer {
 
   match self {
     :number(number) => Integer.from_int(number)
-    :large(number) => number
+    :large(number) => number.value
     :text(_) => panic("arithmetic on text")
   }
 }
@@ -95,7 +96,7 @@ fn Expression.value(self, row: [Value]) -> Value {
 
   if @plain_value(row) is some(value) { return value }
   amount = @amount(row)
-  if amount.to_int() is some(number) { :number(number) } else { :large(amount) }
+  if amount.to_int() is some(number) { :number(number) } else { :large(Box.of(amount)) }
 }
 
 pub fn evaluate(expressions: [Expression], row: [Value]) -> Row {

@@ -5,7 +5,7 @@ import ./expression { Condition, Expression, Value }
 pub fn of_value(value: Value) -> Text {
   match value {
     :number(number) => "{number}"
-    :large(number) => "{number}"
+    :large(number) => "{number.value}"
     :text(text) => "'{printf.replace_control_chars(text).replace("'", "''")}'"
   }
 }
