@@ -5,7 +5,8 @@ import ./bindings { Binding, Bindings, bind, cell, of_row }
 import ./changes { Change }
 import ./compiler { Program, depends_on }
 import ./definitions { Source }
-import ./expression { Condition, Row, Value, evaluate, pick }
+import ./equations
+import ./expression { Condition, Expression, Row, Value, evaluate, pick }
 import ./groups { Group, Groups }
 import ./helpers { product_goal }
 import ./joins { Counted, Event, Goal, Tables, copies_of, total }
@@ -41,17 +42,20 @@ pub spec fn describes(event: Event, change: Change) -> Bool {
 // The amounts that a change added to one view's totals.
 pub data Adjustment { view: Int, added: Tally<Row> }
 
-// Returns, for each view, the lists of key positions by which some statement loops over it.
-fn indexes_needed(program: Program) -> List<List<List<Int>>> {
+// Returns, for each view, the lists of formulas by which some statement loops over it.
+fn indexes_needed(program: Program) -> List<List<List<Expression>>> {
   claim result.size == program.views.size
 
-  var needed = List.filled(program.views.size, List<List<Int>>())
-  for trigger in program.triggers {
+  var needed = List.filled(program.views.size, List<List<Expression>>())
+  for table, trigger in program.triggers {
     for update in trigger {
       for statement in update.on_add.amounts.keys() + update.on_remove.amounts.keys() {
-        for step in statement.steps {
+        var known_count = program.widths[table]
+        for at, step in statement.steps {
           if step is :lookup(lookup) and lookup.is_loop() {
-            needed[lookup.view].push_unique(lookup.known)
+            equal = equations.of_loop(lookup, statement.steps[at + 1..], known_count)
+            needed[lookup.view].push_unique(equal.own)
+            known_count += lookup.key.size - lookup.known.size
           }
         }
       }
@@ -144,8 +148,9 @@ fn run(
     }
     :lookup(lookup) => {
       known_count = variables.size
-      part = lookup.known.map(position => copy variables[lookup.key[position]])
-      matches = totals[lookup.view].matches(lookup.known, part)
+      equal = equations.of_loop(lookup, statement.steps[at + 1..], known_count)
+      part = evaluate(equal.given, variables)
+      matches = totals[lookup.view].matches(equal.own, part)
       proof after_loop(
         totals,
         statement,

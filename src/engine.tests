@@ -58,6 +58,20 @@ test "totals don't overflow" {
     == ["1 [-85070591730234615856620279821087277056]"]
 }
 
+test "a join on a worked-out column has an index on each side, and none that lists every entry" {
+  var bench = Bench(
+    "select 2 * n as twice from sales;"
+      + "create view matched as select sum(price) from r join prices on price = twice"
+  )
+
+  expect indexes_needed(bench.engine.program).flat_map(indexes => indexes)
+    == [[:variable(0)], [:product([:literal(:number(2)), :variable(0)])]]
+  expect bench.after("add,sales,rice,2").is_empty() and bench.after("add,prices,rice,2").is_empty()
+  expect bench.after("add,prices,rice,4") == ["1 [4]"]
+  expect bench.after("add,sales,rice,1") == ["2 [6]"]
+  expect bench.after("remove,sales,rice,2") == ["1 [2]"]
+}
+
 test "a change to an unrelated table does no work" {
   var bench = Bench(revenue)
   expect bench.apply("add,other,1").is_empty()

@@ -212,7 +212,7 @@ pub fn rename_all(variables: [Int], renaming: Renaming) -> List<Int> {
   variables.map(variable => renaming[variable])
 }
 
-fn Expression.renamed(self, renaming: Renaming) -> Expression {
+pub fn Expression.renamed(self, renaming: Renaming) -> Expression {
   claim is_renamed(read_by(self), read_by(result), renaming)
   claim every values: Bindings {
     exact(result, values) == exact(self, values.before_renaming(renaming))

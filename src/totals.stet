@@ -1,21 +1,24 @@
 // The stored totals of one view, with an index for each way that a routine loops over them.
 import big { Integer }
+import ./arithmetic { all_give }
 import ./bindings { of_row }
-import ./expression { Row, pick }
+import ./expression { Expression, Row, evaluate }
 import ./joins { Counted, copies_of }
 import ./tally { Tally }
 
-// The keys that have a total, by their values at `positions`.
-type Index { positions: List<Int>, keys: Map<Row, Set<Row>> }
+// The keys that have a total, by what `formulas` come to. Those read a key by position.
+type Index { formulas: List<Expression>, keys: Map<Row, Set<Row>> }
 
 spec fn Index.has(self, part: Row, key: Row) -> Bool {
   @keys.get(part) is some(keys) and keys.has(key)
 }
 
-fn Index.add(edit self, key: Row) { @keys.get_or_insert(pick(key, @positions), Set()).add(key) }
+fn Index.add(edit self, key: Row) {
+  @keys.get_or_insert(evaluate(@formulas, key), Set()).add(key)
+}
 
 fn Index.remove(edit self, key: Row) {
-  part = pick(key, @positions)
+  part = evaluate(@formulas, key)
   edit keys = @keys[part]
   keys.swap_remove(key)
   if keys.is_empty() { @keys.swap_remove(part) }
@@ -26,18 +29,15 @@ pub type Totals { pub readonly tally: Tally<Row>, indexes: List<Index> }
   claim every index in @indexes {
     every part: Row, key: Row {
       index.has(part, key)
-        == (@tally.amounts.has(key) and part == of_row(key).values(index.positions))
+        == (@tally.amounts.has(key) and all_give(index.formulas, of_row(key), part))
     }
   }
 
-// Each of `indexed` is a list of positions that `matches` may be given.
-pub fn Totals.new(indexed: [List<Int>]) -> Totals {
+// Each of `indexed` is a list of formulas that `matches` may be given.
+pub fn Totals.new(indexed: [List<Expression>]) -> Totals {
   claim result.tally.amounts.is_empty()
 
-  Totals {
-    tally: Tally<Row>(),
-    indexes: indexed.map(positions => Index { positions, keys: Map() }),
-  }
+  Totals { tally: Tally<Row>(), indexes: indexed.map(formulas => Index { formulas, keys: Map() }) }
 }
 
 pub fn Totals.add(edit self, key: Row, change: Integer) {
@@ -63,15 +63,15 @@ pub fn Totals.add_all(edit self, added: Tally<Row>) {
   for key, amount in added.amounts { @add(key, amount) }
 }
 
-// Returns the keys that have the values `part` at `positions`, without looking at any others. It's
-// none if there aren't any.
-pub fn Totals.matches(self, positions: [Int], part: Row) -> read Set<Row>? {
+// Returns the keys for which `formulas` come to `part`, without looking at any others. It's none
+// if there aren't any.
+pub fn Totals.matches(self, formulas: [Expression], part: Row) -> read Set<Row>? {
   claim every key: Row {
     (result is some(keys) and keys.has(key))
-      == (@tally.amounts.has(key) and part == of_row(key).values(positions))
+      == (@tally.amounts.has(key) and all_give(formulas, of_row(key), part))
   }
 
-  index = @indexes.first_where(index => index.positions == positions)
+  index = @indexes.first_where(index => index.formulas == formulas)
     else panic("the engine asks for an index for each loop")
   index.keys.get(part)
 }

@@ -20,6 +20,19 @@ CREATE TABLE days (day INT, week INT);
 CREATE TABLE accounts (depot INT, customer INT);
 """
 
+ROW_VIEWS = """
+CREATE VIEW moves AS
+SELECT waybill, customer, 3 * waybill + 1 AS serial, cartons FROM deliveries
+UNION ALL SELECT waybill, 0, 3 * replacement, -cartons FROM swaps JOIN deliveries ON waybill = returned;
+"""
+
+# These join on a table's column, on one that a part fills with a constant, and on a worked-out one.
+ON_ROW_VIEWS = [
+    "SELECT SUM(a.cartons * b.cartons) FROM moves a JOIN moves b ON a.waybill = b.waybill",
+    "SELECT SUM(cartons * (state + 1)) FROM moves m JOIN customers c ON c.customer = m.customer",
+    "SELECT SUM(m.cartons * day) FROM moves m JOIN deliveries d ON d.waybill = m.serial",
+]
+
 SELECTS = [
     """SELECT SUM(cartons) FROM deliveries d
     JOIN customers c ON c.customer = d.customer JOIN products p ON p.sku = d.sku
@@ -59,7 +72,7 @@ with open("day.csv", "w") as file:
     file.writelines(f"add,{','.join(map(str, row))}\n" for row in rows)
 
 database = sqlite3.connect(":memory:")
-database.executescript(TABLES)
+database.executescript(TABLES + ROW_VIEWS)
 for table, *row in rows:
     database.execute(f"INSERT INTO {table} VALUES ({', '.join('?' * len(row))})", row)
 database.executescript("""
@@ -68,9 +81,10 @@ CREATE UNIQUE INDEX by_customer ON customers (customer);
 CREATE UNIQUE INDEX by_sku ON prices (sku, state);
 ANALYZE""")
 
-for select in SELECTS:
+for select in SELECTS + ON_ROW_VIEWS:
+    views = ROW_VIEWS if select in ON_ROW_VIEWS else ""
     with open("reports.sql", "w") as file:
-        file.write(f"{TABLES}CREATE VIEW r AS {select}")
+        file.write(f"{TABLES}{views}CREATE VIEW r AS {select}")
     command = [os.environ["PROGRAM"], "replay", "reports.sql", "day.csv", "--check-every", str(len(rows))]
     output = subprocess.run(command, stdout=subprocess.PIPE, text=True, check=True, timeout=60).stdout
     [(expected,)] = database.execute(select)
