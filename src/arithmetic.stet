@@ -1,6 +1,6 @@
 // For claims: what a report's arithmetic and conditions mean, in exact whole numbers.
 import ./bindings { Bindings }
-import ./expression { Comparison, Condition, Expression, Row, Value }
+import ./expression { Comparison, Condition, Expression, Value }
 
 pub spec fn number_in(value: Value) -> Int {
   match value {
@@ -8,6 +8,12 @@ pub spec fn number_in(value: Value) -> Int {
     :large(number) => number.value.value()
     :text(_) => 0
   }
+}
+
+pub proof fn has_one_form(a: Value, b: Value) {
+  claim if a is not :text(_) and b is not :text(_) and number_in(a) == number_in(b) { a == b }
+
+  if a is :large(first) and b is :large(second) { first.value.equals_by_value(second.value) }
 }
 
 pub spec fn product_of(numbers: [Int]) -> Int {
@@ -33,6 +39,10 @@ pub spec fn text_in(expression: Expression, values: Bindings) -> Text? {
   }
 }
 
+pub spec fn same_value(a: Expression, in_a: Bindings, b: Expression, in_b: Bindings) -> Bool {
+  exact(a, in_a) == exact(b, in_b) and text_in(a, in_a) == text_in(b, in_b)
+}
+
 // Whether `value` is what the expression comes to.
 pub spec fn gives(expression: Expression, values: Bindings, value: Value) -> Bool {
   if value is :text(text) {
@@ -45,6 +55,15 @@ pub spec fn gives(expression: Expression, values: Bindings, value: Value) -> Boo
 pub spec fn all_give(expressions: [Expression], values: Bindings, row: [Value]) -> Bool {
   row.size == expressions.size
     and every at, expression in expressions { gives(expression, values, row[at]) }
+}
+
+pub proof fn give_one_row(expressions: [Expression], values: Bindings, a: [Value], b: [Value]) {
+  require all_give(expressions, values, a)
+  claim all_give(expressions, values, b) == (a == b)
+
+  if all_give(expressions, values, b) {
+    prove every at in 0..a.size { a[at] == b[at] } by { has_one_form(a[at], b[at]) }
+  }
 }
 
 // The parser refuses to compare a number with text, so it doesn't matter which comes first.
@@ -98,11 +117,15 @@ pub spec fn plain(variables: List<Int>) -> [Expression] {
   opaque
 
   claim result.size == variables.size and read_by_all(result) == variables
-  claim every values: Bindings, row: Row {
-    all_give(result, values, row) == (values.values(variables) == row)
-  }
+  claim every values: Bindings { all_give(result, values, values.values(variables)) }
 
   variables.map(variable => Expression.variable(variable))
+}
+
+pub proof fn plain_gives(variables: List<Int>, values: Bindings, row: [Value]) {
+  claim all_give(plain(variables), values, row) == (values.values(variables) == row)
+
+  give_one_row(plain(variables), values, values.values(variables), row)
 }
 
 pub spec fn tested_by(condition: Condition) -> [Int] {
@@ -141,5 +164,21 @@ pub proof fn only_tests_its_variables(condition: Condition, a: Bindings, b: Bind
     prove every part in parts { is_true(part, a) == is_true(part, b) } by {
       only_tests_its_variables(part, a, b)
     }
+  }
+}
+
+pub proof fn only_read_their_variables(
+  parts: [Expression],
+  a: Bindings,
+  b: Bindings,
+  row: [Value],
+) {
+  require a.same_on(b, read_by_all(parts))
+  claim all_give(parts, a, row) == all_give(parts, b, row)
+
+  prove every part in parts {
+    exact(part, a) == exact(part, b) and text_in(part, a) == text_in(part, b)
+  } by {
+    only_reads_its_variables(part, a, b)
   }
 }

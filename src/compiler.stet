@@ -223,7 +223,19 @@ fn deltas_of(view: View, table: Int, width: Int) -> List<Delta> {
   }
 
   var deltas = List<Delta>()
-  for branch in view.branches { deltas.append(delta.derive(branch, table, width)) }
+  for at, branch in view.branches {
+    invariant every change in deltas { change.is_part_of(view.sources(), view.key_size, width) }
+    invariant every key: Row, event: Event {
+      if event.changes(table, width) {
+        view.branches[..at].sum(done => done.fresh(key, event.after))
+          == view.branches[..at].sum(done => done.fresh(key, event.before))
+            + deltas.sum(change => change.amount(key, event))
+      }
+    }
+
+    proof view.has_sources_of(at)
+    deltas.append(delta.derive(branch, table, width))
+  }
 
   deltas
 }

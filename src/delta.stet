@@ -140,6 +140,8 @@ fn rename_to_columns(pins: [Pin]) -> (Renaming, List<Condition>) {
     prove tested_by(equality) == [low, high]
     prove every values: Bindings {
       arithmetic.is_true(equality, values) == (values.value(first) == values.value(pin.column))
+    } by {
+      arithmetic.has_one_form(values.value(first), values.value(pin.column))
     }
 
     equalities.push_unique(equality)

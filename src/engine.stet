@@ -1,11 +1,11 @@
 // Runs the update routines. It sees each changed row once, and has no tables to read.
 import big { Integer }
-import ./arithmetic { is_true }
+import ./arithmetic { all_give, all_true, is_true }
 import ./bindings { Binding, Bindings, bind, cell, of_row }
 import ./changes { Change }
 import ./compiler { Program, depends_on }
 import ./definitions { Source }
-import ./equations
+import ./equations { Equations }
 import ./expression { Condition, Expression, Row, Value, evaluate, pick }
 import ./groups { Group, Groups }
 import ./helpers { product_goal }
@@ -157,6 +157,7 @@ fn run(
         at,
         lookup,
         variables,
+        equal,
         part,
         if matches is some(keys) { keys.keys() } else { [] },
       )

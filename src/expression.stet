@@ -100,7 +100,9 @@ fn Expression.value(self, row: [Value]) -> Value {
 }
 
 pub fn evaluate(expressions: [Expression], row: [Value]) -> Row {
-  claim every key: Row { all_give(expressions, of_row(row), key) == (key == result) }
+  claim every key: Row { all_give(expressions, of_row(row), key) == (key == result) } by {
+    arithmetic.give_one_row(expressions, of_row(row), result, key)
+  }
 
   expressions.map(expression => expression.value(row))
 }
@@ -161,9 +163,13 @@ pub fn Condition.conjuncts(self) -> List<Condition> {
 
 // Returns the two variables of a condition such as `a = b`, which is what joins two tables.
 pub fn Condition.equated(self) -> (Int, Int)? {
-  claim if result is some((left, right)) {
-    every values: Bindings {
+  claim every values: Bindings {
+    if result is some((left, right)) {
       is_true(self, values) == (values.value(left) == values.value(right))
+    }
+  } by {
+    if result is some((left, right)) {
+      arithmetic.has_one_form(values.value(left), values.value(right))
     }
   }
 

@@ -2,6 +2,7 @@
 //
 // A piece is a query on those sources, in the whole join's variables. Its keys have to include each
 // variable that the rest of the join uses too.
+import ./arithmetic
 import ./bindings { Bindings, bind, first_value_wins }
 import ./definitions { Source }
 import ./expression { Value }
@@ -164,6 +165,7 @@ proof fn rows_add_up(
   claim copies_of(joined_rows(piece, sources, tables, taken, copies), key)
     == copies * total(piece.goal(key), sources, tables, taken)
 
+  arithmetic.plain_gives(piece.keys, taken, key)
   if sources.size > 0 {
     (source, later, goal) = (sources[0], sources[1..], piece.goal(key))
     prove every next in tables.rows(source.table) {

@@ -265,6 +265,8 @@ fn rows_of(parts: [Report], database: Database) -> Map<Row, Copies> {
 
 // Returns the database with each row view as a table of its rows.
 pub fn with_row_views(take database: Database, tables: [Table]) -> Database {
+  claim if every table in tables { not table.is_row_view() } { identical(result, old database) }
+
   for at, table in tables {
     if table.is_row_view() { database.set_rows(at, rows_of(table.parts, database)) }
   }

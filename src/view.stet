@@ -2,7 +2,7 @@
 import ./definitions { Source }
 import ./expression { Row, Value }
 import ./joins { Counted, Tables, copies_of }
-import ./query { Query }
+import ./query { Query, is_within }
 
 // The sum of its branches. A report on row views has one for each way to pick a part of each. Any
 // other report, and a helper, has just one.
@@ -28,6 +28,13 @@ pub spec fn View.sources(self) -> [Source] {
   opaque
 
   @branches.flat_map(branch => branch.sources)
+}
+
+pub proof fn View.has_sources_of(self, branch: Int) {
+  require 0 <= branch < @branches.size
+  claim is_within(@branches[branch].sources, @sources())
+
+  prove @branches == @branches[..branch] + [@branches[branch]] + @branches[branch + 1..]
 }
 
 pub fn View.source_count(self) -> Int {

@@ -85,6 +85,19 @@ spec fn is_match(known: [Value], lookup: Lookup, entry: [Value]) -> Bool {
   }
 }
 
+spec fn is_ruled_out(
+  later: [statement.Step],
+  known: [Value],
+  lookup: Lookup,
+  entry: [Value],
+) -> Bool {
+  not is_match(known, lookup, entry) or every values: Bindings {
+    if values.meets(of_row(known).plus(bind(lookup.key, entry))) {
+      not all_true(tests_in(later), values)
+    }
+  }
+}
+
 proof fn positions_have_variables(lookup: Lookup, end: Int, count: Int) {
   require 0 <= end <= lookup.key.size
   claim unknown_positions(lookup, end, count).map(position => lookup.key.get(position) else 0)
@@ -181,7 +194,11 @@ proof fn after_lookup(
   require is_at_lookup(totals, statement, at, lookup, known.size),
     entries.all_distinct(entry => entry)
   require every entry, _ in totals[lookup.view].tally.amounts {
-    entries.has(entry) == is_match(known, lookup, entry)
+    if entries.has(entry) {
+      is_match(known, lookup, entry)
+    } else {
+      is_ruled_out(statement.steps[at + 1..], known, lookup, entry)
+    }
   }
 
   claim statement.amount(at, key, stored_in(totals), known)
@@ -203,7 +220,7 @@ proof fn after_lookup(
   } by {
     joined = of_row(known).plus(bind(lookup.key, entry.row))
     entry_sets_variables(known, lookup, entry.row)
-    if is_match(known, lookup, entry.row) {
+    if any each in entries { each == entry.row } {
       joins.bound_in_any_order(
         goal,
         later,
@@ -211,6 +228,8 @@ proof fn after_lookup(
         joined,
         of_row(with_entry(known, lookup, entry.row)),
       )
+    } else if is_match(known, lookup, entry.row) {
+      joins.no_amounts_no_total(goal, later, stored, joined)
     } else {
       joins.no_join_no_total(goal, later, stored, joined)
     }
@@ -274,18 +293,16 @@ proof fn after_loop(
   at: Int,
   lookup: Lookup,
   known: Row,
+  equal: Equations,
   part: Row,
   entries: [Row],
 ) {
   require is_at_lookup(totals, statement, at, lookup, known.size),
     entries.all_distinct(entry => entry)
-  require part.size == lookup.known.size
-  require every n, position in lookup.known {
-    part[n] == cell(known, lookup.key.get(position) else 0)
-  }
-
+  require equal.suit(lookup, statement.steps[at + 1..], known.size)
+  require all_give(equal.given, of_row(known), part)
   require every entry, _ in totals[lookup.view].tally.amounts {
-    entries.has(entry) == (part == of_row(entry).values(lookup.known))
+    entries.has(entry) == all_give(equal.own, of_row(entry), part)
   }
 
   claim every entry: Row {
@@ -301,13 +318,60 @@ proof fn after_loop(
     after_lookup(totals, statement, at, lookup, known, entries, key)
   }
 
+  prove every entry, _ in totals[lookup.view].tally.amounts {
+    if entries.has(entry) {
+      is_match(known, lookup, entry)
+    } else {
+      is_ruled_out(statement.steps[at + 1..], known, lookup, entry)
+    }
+  } by {
+    index_finds_enough(equal, lookup, statement.steps[at + 1..], known, part, entry)
+  }
+}
+
+proof fn index_finds_enough(
+  equal: Equations,
+  lookup: Lookup,
+  later: [statement.Step],
+  known: Row,
+  part: Row,
+  entry: Row,
+) {
+  require lookup.follows(known.size), equal.suit(lookup, later, known.size)
+  require all_give(equal.given, of_row(known), part)
+  claim if all_give(equal.own, of_row(entry), part) {
+    is_match(known, lookup, entry)
+  } else {
+    is_ruled_out(later, known, lookup, entry)
+  }
+
   prove every position, variable in lookup.key {
     lookup.known.has(position) == (variable < known.size)
   }
 
   prove every position in lookup.known { 0 <= position < lookup.key.size }
-  prove every entry, _ in totals[lookup.view].tally.amounts {
-    (part == of_row(entry).values(lookup.known)) == is_match(known, lookup, entry)
+
+  if all_give(equal.own, of_row(entry), part) {
+    prove every n, position in lookup.known {
+      cell(entry, position) == cell(known, lookup.key[position])
+    } by {
+      prove arithmetic.gives(equal.own[n], of_row(entry), part[n])
+      prove arithmetic.gives(equal.given[n], of_row(known), part[n])
+      arithmetic.has_one_form(cell(entry, position), cell(known, lookup.key[position]))
+    }
+  }
+
+  prove every values: Bindings {
+    if values.meets(of_row(known).plus(bind(lookup.key, entry)))
+        and all_true(tests_in(later), values) {
+      all_give(equal.own, of_row(entry), part)
+    }
+  } by {
+    prove values.meets(bind(lookup.key, entry)) and values.meets(of_row(known))
+    prove every n, own in equal.own { arithmetic.gives(own, of_row(entry), part[n]) } by {
+      prove equations.is_needed(own, equal.given[n], lookup, later, known.size)
+      arithmetic.only_reads_its_variables(equal.given[n], values, of_row(known))
+    }
   }
 }
 

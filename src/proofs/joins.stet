@@ -52,6 +52,7 @@ pub proof fn goal_reads_its_variables(goal: Goal, a: Bindings, b: Bindings) {
     only_tests_its_variables(condition, a, b)
   }
 
+  arithmetic.only_read_their_variables(goal.keys, a, b, goal.key)
   if goal.summand is :written(expression) { only_reads_its_variables(expression, a, b) }
   if goal.summand is :terms(terms) {
     prove every term in terms { product_at(term.factors, a) == product_at(term.factors, b) } by {
