@@ -73,6 +73,11 @@ pub fn Database.apply(edit self, change: Change) {
 }
 
 pub fn Database.set_rows(edit self, table: Int, take rows: Map<Row, Copies>) {
+  claim every other: Int {
+    @contents().rows(other)
+      == if other == table { counted(old rows) } else { (old self).contents().rows(other) }
+  }
+
   @tables[table] = rows
 }
 

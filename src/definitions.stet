@@ -12,6 +12,13 @@ pub data Table { name: Text, columns: List<Column>, parts: List<Report> = [] }
 
 pub fn Table.is_row_view(self) -> Bool { not @parts.is_empty() }
 
+// Whether each row view only reads what was defined before it.
+pub fn are_in_order(tables: [Table]) -> Bool {
+  every at, table in tables {
+    table.parts.all(part => { part.sources.all(source => 0 <= source.table < at) })
+  }
+}
+
 // One mention of a table in a join, with a variable for each of its columns.
 pub data Source { table: Int, variables: List<Int> }
 

@@ -311,7 +311,13 @@ pub fn Engine.apply(edit self, change: Change) -> List<Adjustment> {
     prove every branch in definition.branches {
       branch.fresh(key, event.after) == branch.fresh(key, event.before)
     } by {
-      other_tables_dont_matter(branch.goal(key), branch.sources, event, Bindings {})
+      joins.other_tables_dont_matter(
+        branch.goal(key),
+        branch.sources,
+        event.after,
+        event.before,
+        Bindings {},
+      )
     }
   }
 

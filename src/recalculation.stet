@@ -3,11 +3,12 @@
 import big { Integer }
 import ./arithmetic { all_true, is_true, only_tests_its_variables, tested_by }
 import ./bindings { Bindings, bind, cell, of_row }
-import ./database { Copies, Database, counted }
-import ./definitions { Report, Source, Table }
+import ./database { Copies, Database, copies_are_counted, copies_in, counted }
+import ./definitions { Report, Source, Table, are_in_order }
 import ./expression { Condition, Row, Value, evaluate, pick }
 import ./groups { Group, Groups, are_fresh, fresh, goal_of }
-import ./joins { Goal, has_variable, share, total }
+import ./joins { Goal, Tables, has_variable, share, total }
+import ./row_views { are_rows_of, counting, is_filled, is_row_view, parts_of, row_count }
 
 part proofs/recalculation
 
@@ -122,7 +123,7 @@ fn plan(report: Report, database: Database) -> List<Stage> {
 fn add_row(report: Report, joined: Row, copies: Integer, edit groups: Groups) {
   proved require copies.value() > 0 and all_true(report.conditions, of_row(joined))
   proved require are_sound(groups, report)
-  claim are_sound(groups, report)
+  claim are_sound(groups, report) and rows_in(groups) == rows_in(old groups) + copies.value()
   claim every key: Row {
     every which in 0..=report.sums.size {
       total_in(groups, key, which)
@@ -188,6 +189,15 @@ fn join(
     }
   }
 
+  claim rows_in(groups)
+    == rows_in(old groups)
+      + copies.value() * total(
+        counting(report),
+        sources_of(stages[at..]),
+        database.contents(),
+        bound,
+      )
+
   stage = stages.get(at) else {
     proof all_settled(report, database, stages, joined)
     return add_row(report, joined, copies, edit groups)
@@ -195,6 +205,9 @@ fn join(
 
   rows = database.tables[stage.source.table]
   proof only_candidates_count(report, database, stages, at, joined)
+  spec listed = positions_with(rows, rows.size, stage.columns, of_row(joined).values(stage.probe))
+  prove total(counting(report), sources_of(stages[at..]), database.contents(), bound)
+    == listed.sum(each => share_at(counting(report), database, stages, at, bound, each))
   candidates = stage.candidates.get(pick(joined, stage.probe)) else return
   for done, position in candidates {
     invariant joined.size == (old joined).size and settled(stages[..at], joined) == bound
@@ -208,6 +221,12 @@ fn join(
             )
       }
     }
+
+    invariant rows_in(groups)
+      == rows_in(old groups)
+        + copies.value() * candidates[..done].sum(
+          each => share_at(counting(report), database, stages, at, bound, each)
+        )
 
     spec before = joined
     place(edit joined, stage.source.variables, rows.key_at(position))
@@ -228,6 +247,7 @@ fn join(
 
 pub fn recalculate(report: Report, database: Database) -> Groups {
   claim are_fresh(result, report, database.contents())
+  claim rows_in(result) == row_count(report, database.contents())
 
   stages = plan(report, database)
   variables = stages.flat_map(stage => stage.source.variables)
@@ -249,29 +269,71 @@ pub fn recalculate(report: Report, database: Database) -> Groups {
     )
   }
 
+  proof joins.sources_in_any_order(
+    counting(report),
+    sources_of(stages),
+    report.sources,
+    database.contents(),
+    Bindings {},
+  )
   groups
 }
 
+fn add_copies(edit rows: Map<Row, Copies>, row: Row, copies: Integer) {
+  claim copies_in_all(rows) == copies_in_all(old rows) + copies.value()
+  claim every other: Row {
+    copies_in(rows, other)
+      == copies_in(old rows, other) + if other == row { copies.value() } else { 0 }
+  }
+
+  rows[row] = rows.get(row)?.add(copies) else copies
+}
+
+fn add_groups(edit rows: Map<Row, Copies>, groups: Groups) {
+  claim copies_in_all(rows) == copies_in_all(old rows) + rows_in(groups)
+  claim every row: Row {
+    copies_in(rows, row) == copies_in(old rows, row) + total_in(groups, row, 0)
+  }
+
+  for row, group in groups { add_copies(edit rows, row, group.count) }
+}
+
 fn rows_of(parts: [Report], database: Database) -> Map<Row, Copies> {
+  claim are_rows_of(counted(result), parts, database.contents())
+
   var rows = Map<Row, Copies>()
-  for part in parts {
-    for row, group in recalculate(part, database) {
-      rows[row] = rows.get(row)?.add(group.count) else group.count
+  for at, part in parts {
+    invariant copies_in_all(rows) == parts[..at].sum(done => row_count(done, database.contents()))
+    invariant every row: Row {
+      copies_in(rows, row) == parts[..at].sum(done => fresh(done, 0, row, database.contents()))
     }
+
+    add_groups(edit rows, recalculate(part, database))
+  }
+
+  prove every row, _ in rows { joins.copies_of(counted(rows), row) == copies_in(rows, row) } by {
+    copies_are_counted(rows, row)
   }
 
   rows
 }
 
-// Returns the database with each row view as a table of its rows.
-pub fn with_row_views(take database: Database, tables: [Table]) -> Database {
-  claim if every table in tables { not table.is_row_view() } { identical(result, old database) }
+// Returns a copy of the database that has each row view as a table of its rows.
+pub fn with_row_views(database: Database, tables: [Table]) -> Database {
+  require are_in_order(tables)
+  claim is_filled(result.contents(), database.contents(), tables)
 
+  var filled = database
   for at, table in tables {
-    if table.is_row_view() { database.set_rows(at, rows_of(table.parts, database)) }
+    invariant is_filled_below(at, filled.contents(), database.contents(), tables)
+
+    if not table.is_row_view() { continue }
+    spec before = filled.contents()
+    filled.set_rows(at, rows_of(table.parts, filled))
+    proof one_more_view(at, before, filled.contents(), database.contents(), tables)
   }
 
-  database
+  filled
 }
 
 // Whether each position in a joined row is the variable of just one column.

@@ -9,6 +9,7 @@ import ./expression { Row }
 import ./groups { Groups, are_fresh, has_row }
 import ./joins { Event, Tables }
 import ./recalculation { recalculate, with_row_views }
+import ./row_views { feeds_any, is_filled }
 
 pub type Replay {
   pub readonly defined: Definitions,
@@ -99,7 +100,9 @@ spec fn Replay.matches(self, database: Database) -> Bool {
 }
 
 pub spec fn Replay.matches_recalculation(self) -> Bool {
-  @matches(with_row_views(@database, @defined.tables))
+  any filled: Database {
+    is_filled(filled.contents(), @tables(), @defined.tables) and @matches(filled)
+  }
 }
 
 fn Replay.compare(self, database: Database) {

@@ -406,25 +406,3 @@ proof fn smaller_views_are_held(totals: [Totals], views: [View], target: Int, ta
     every key: Row { copies_of(view.entries(), key) == view.tally.amount(key) }
   }
 }
-
-proof fn other_tables_dont_matter(goal: Goal, sources: [Source], event: Event, bound: Bindings) {
-  require event.changes(event.table, event.row.size),
-    every source in sources { source.table != event.table }
-  decreases sources.size
-  claim total(goal, sources, event.after, bound) == total(goal, sources, event.before, bound)
-
-  if sources.first() is some(source) {
-    prove event.after.rows(source.table) == event.before.rows(source.table)
-    prove every taken in event.before.rows(source.table) {
-      joins.share(goal, source, taken, sources[1..], event.after, bound)
-        == joins.share(goal, source, taken, sources[1..], event.before, bound)
-    } by {
-      other_tables_dont_matter(
-        goal,
-        sources[1..],
-        event,
-        bound.plus(bind(source.variables, taken.row)),
-      )
-    }
-  }
-}

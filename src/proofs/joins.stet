@@ -314,3 +314,30 @@ pub proof fn sources_in_any_order(
     }
   }
 }
+
+pub proof fn other_tables_dont_matter(
+  goal: Goal,
+  sources: [Source],
+  a: Tables,
+  b: Tables,
+  bound: Bindings,
+) {
+  require every source in sources { a.rows(source.table) == b.rows(source.table) }
+  decreases sources.size
+  claim total(goal, sources, a, bound) == total(goal, sources, b, bound)
+
+  if sources.first() is some(source) {
+    prove every taken in a.rows(source.table) {
+      share(goal, source, taken, sources[1..], a, bound)
+        == share(goal, source, taken, sources[1..], b, bound)
+    } by {
+      other_tables_dont_matter(
+        goal,
+        sources[1..],
+        a,
+        b,
+        bound.plus(bind(source.variables, taken.row)),
+      )
+    }
+  }
+}

@@ -71,6 +71,14 @@ spec fn total_in(groups: Groups, key: Row, which: Int) -> Int {
   if groups.get(key) is some(group) { group.total(which) } else { 0 }
 }
 
+spec fn rows_in(groups: Groups) -> Int {
+  groups.entry_list().sum(entry => entry.value.count.value())
+}
+
+spec fn copies_in_all(rows: Map<Row, Copies>) -> Int {
+  rows.entry_list().sum(entry => entry.value.value())
+}
+
 spec fn are_sound(groups: Groups, report: Report) -> Bool {
   every _, group in groups {
     group.count.value() > 0 and group.sums.size == report.sums.size
@@ -296,5 +304,58 @@ proof fn one_more_stage(
 
       only_tests_its_variables(condition, values, of_row(after))
     }
+  }
+}
+
+spec fn is_filled_below(count: Int, filled: Tables, stored: Tables, defined: [Table]) -> Bool {
+  every table: Int {
+    if is_row_view(defined, table) {
+      table >= count or are_rows_of(filled.rows(table), parts_of(defined, table), filled)
+    } else {
+      filled.rows(table) == stored.rows(table)
+    }
+  }
+}
+
+// Filling in a row view changes nothing that it, or an earlier one, reads.
+proof fn one_more_view(
+  at: Int,
+  before: Tables,
+  after: Tables,
+  stored: Tables,
+  defined: List<Table>,
+) {
+  require are_in_order(defined),
+    is_row_view(defined, at),
+    is_filled_below(at, before, stored, defined)
+  require are_rows_of(after.rows(at), parts_of(defined, at), before)
+  require every other: Int { other == at or after.rows(other) == before.rows(other) }
+  claim is_filled_below(at + 1, after, stored, defined)
+
+  prove every table in 0..=at {
+    if is_row_view(defined, table) {
+      are_rows_of(after.rows(table), parts_of(defined, table), after)
+    }
+  } by {
+    same_tables_same_rows(after.rows(table), parts_of(defined, table), before, after)
+  }
+}
+
+proof fn same_tables_same_rows(rows: [joins.Counted], parts: [Report], a: Tables, b: Tables) {
+  require are_rows_of(rows, parts, a)
+  require every part in parts {
+    every source in part.sources { a.rows(source.table) == b.rows(source.table) }
+  }
+
+  claim are_rows_of(rows, parts, b)
+
+  prove every part in parts { row_count(part, a) == row_count(part, b) } by {
+    joins.other_tables_dont_matter(counting(part), part.sources, a, b, Bindings {})
+  }
+
+  prove every each in rows {
+    every part in parts { fresh(part, 0, each.row, a) == fresh(part, 0, each.row, b) }
+  } by {
+    joins.other_tables_dont_matter(goal_of(part, 0, each.row), part.sources, a, b, Bindings {})
   }
 }

@@ -1,0 +1,69 @@
+// For claims: what it means for a row view to be a table of its rows, and which tables feed it.
+import ./arithmetic { all_true }
+import ./bindings { Bindings }
+import ./definitions { Report, Source, Table }
+import ./groups { fresh }
+import ./joins { Counted, Goal, Tables, copies_of, total }
+
+pub spec fn parts_of(defined: [Table], table: Int) -> [Report] {
+  if 0 <= table < defined.size { defined[table].parts } else { [] }
+}
+
+pub spec fn is_row_view(defined: [Table], table: Int) -> Bool { parts_of(defined, table).size > 0 }
+
+// Counts the joined rows that pass a part's conditions, whatever it selects from them.
+pub spec fn counting(part: Report) -> Goal {
+  opaque
+
+  claim result.conditions == part.conditions
+  claim every values: Bindings {
+    result.amount(values) == if all_true(part.conditions, values) { 1 } else { 0 }
+  }
+
+  Goal { conditions: part.conditions, summand: :written(:literal(:number(1))), keys: [], key: [] }
+}
+
+pub spec fn row_count(part: Report, tables: Tables) -> Int {
+  total(counting(part), part.sources, tables, Bindings {})
+}
+
+// Whether each of `rows` has as many copies as the parts give it, and they give no other rows.
+pub spec fn are_rows_of(rows: [Counted], parts: [Report], tables: Tables) -> Bool {
+  (every counted in rows {
+    copies_of(rows, counted.row) == parts.sum(part => fresh(part, 0, counted.row, tables))
+  }) and rows.sum(counted => counted.copies) == parts.sum(part => row_count(part, tables))
+}
+
+pub spec fn are_positive(tables: Tables) -> Bool {
+  every rows in tables.lists {
+    every counted in rows { counted.copies > 0 }
+  }
+}
+
+// Whether `filled` has the tables of `stored`, and each row view as a table of its rows.
+pub spec fn is_filled(filled: Tables, stored: Tables, defined: [Table]) -> Bool {
+  opaque
+
+  are_positive(filled) and every table: Int {
+    if is_row_view(defined, table) {
+      are_rows_of(filled.rows(table), parts_of(defined, table), filled)
+    } else {
+      filled.rows(table) == stored.rows(table)
+    }
+  }
+}
+
+// Whether `target` is the table itself, or a row view that reads it, directly or through others.
+pub spec fn feeds(defined: [Table], table: Int, target: Int) -> Bool {
+  decreases target
+
+  target == table or any part in parts_of(defined, target) {
+    any source in part.sources {
+      0 <= source.table < target and feeds(defined, table, source.table)
+    }
+  }
+}
+
+pub spec fn feeds_any(defined: [Table], table: Int, sources: [Source]) -> Bool {
+  any source in sources { feeds(defined, table, source.table) }
+}
