@@ -1,9 +1,12 @@
 // For claims: what it means for a row view to be a table of its rows, and which tables feed it.
-import ./arithmetic { all_true }
-import ./bindings { Bindings }
+import ./arithmetic { all_give, all_true }
+import ./bindings { Bindings, bind }
 import ./definitions { Report, Source, Table }
-import ./groups { fresh }
-import ./joins { Counted, Goal, Tables, copies_of, total }
+import ./expression { Value }
+import ./groups { fresh, goal_of }
+import ./joins { Counted, Goal, Tables, copies_of, has_variable, total }
+
+part proofs/row_views
 
 pub spec fn parts_of(defined: [Table], table: Int) -> [Report] {
   if 0 <= table < defined.size { defined[table].parts } else { [] }
