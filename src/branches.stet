@@ -2,72 +2,267 @@
 //
 // UNION ALL is a sum and a join is a product, so a report on (A + B) × C is one on A × C plus one
 // on B × C.
-import ./definitions { Report, Source, Table }
-import ./expression { Expression }
-import ./substitution { Substitution, in_conditions, in_expressions }
-import ./query
+import ./arithmetic { all_give, all_true, gives, is_true, read_by, tested_by }
+import ./bindings { Binding, Bindings, bind, first_value_wins, of_row }
+import ./definitions { Report, Source, Table, are_in_order }
+import ./expression { Condition, Expression, Row, Value }
+import ./groups { fresh, goal_of }
+import ./joins { Goal, Tables, share, total }
+import ./query { variables_of }
+import ./row_views {
+  Joined, are_positive, are_rows_of, feeds_any, has_all_of, is_filled, is_row_view, joined_rows,
+  nothing_taken, selected_by,
+}
+import ./substitution { Substitution, in_conditions, in_expressions, stands_in }
+
+part proofs/branches
 
 fn moved_up(sources: [Source], offset: Int) -> List<Source> {
+  claim are_moved(sources, result, offset)
+
   sources.map(source => Source {
     ..source,
     variables: source.variables.map(variable => variable + offset),
   })
 }
 
+fn variable_count(part: Report) -> Int {
+  claim is_below(part, result)
+
+  columns = variables_of(part.sources)
+  is_numbered = columns.all(variable => variable < columns.size)
+    and part.conditions.all(each => each.variables().all(variable => variable < columns.size))
+    and part.group_by.all(each => each.variables().all(variable => variable < columns.size))
+  if not is_numbered { panic("the parser numbers the columns from 0") }
+  columns.size
+}
+
 // The row view's columns become the part's items, and the other sources' variables move up.
-fn substitution_for(
-  view: Source,
-  others: [Source],
-  items: [Expression],
-  offset: Int,
-) -> Substitution {
+fn substitution_for(view: Source, others: [Source], part: Report, offset: Int) -> Substitution {
+  spec swap = Swap { view, part, offset, substitution: result }
+  claim swap.is_apart_from(others) and if is_below(part, offset) { swap.is_sound() }
+
   var substitution: Substitution = Map()
-  for variable in query.variables_of(others) {
-    substitution[variable] = :variable(variable + offset)
+  for column, variable in view.variables {
+    if view.variables.find(variable) != column { panic("each column has its own variable") }
+    substitution[variable] = part.group_by[column]
   }
 
-  for column, variable in view.variables { substitution[variable] = items[column] }
+  for variable in variables_of(others) {
+    if variable < 0 or view.variables.has(variable) { panic("each column has its own variable") }
+    substitution[variable] = :variable(variable + offset)
+  }
 
   substitution
 }
 
-// Returns the report with one part of a row view in place of the source `at`, which names that
-// view.
+// Returns the report with a part of the row view that the source `at` names in place of it.
 fn with_part(report: Report, at: Int, part: Report) -> Report {
-  offset = query.variables_of(part.sources).size
-  (earlier, later) = (report.sources[..at], report.sources[at + 1..])
-  substitution = substitution_for(report.sources[at], copy earlier + later, part.group_by, offset)
-  Report {
+  claim every source in result.sources {
+    any other in part.sources + report.sources { other.table == source.table }
+  }
+
+  claim result.sums.size == report.sums.size
+  claim every which: Int, key: Row, tables: Tables {
+    if are_positive(tables) and has_all_of(tables.rows(report.sources[at].table), part, tables) {
+      fresh(result, which, key, tables) == part_share(
+        goal_of(report, which, key),
+        report.sources[at],
+        report.sources.without(at),
+        part,
+        tables,
+      )
+    }
+  }
+
+  var others = copy report.sources
+  (view, offset) = (others.remove(at), variable_count(part))
+  substitution = substitution_for(view, others, part, offset)
+  moved = moved_up(others, offset)
+  branch = Report {
     ..report,
-    sources: moved_up(earlier, offset) + part.sources + moved_up(later, offset),
+    sources: copy moved[..at] + part.sources + moved[at..],
     conditions: part.conditions + in_conditions(report.conditions, substitution),
     group_by: in_expressions(report.group_by, substitution),
     sums: in_expressions(report.sums, substitution),
   }
+
+  spec swap = Swap { view, part, offset, substitution }
+  prove moved == moved[..at] + moved[at..]
+  prove is_permutation(branch.sources, part.sources + moved)
+  prove every which: Int, key: Row, tables: Tables {
+    if are_positive(tables) and has_all_of(tables.rows(view.table), part, tables) {
+      fresh(branch, which, key, tables)
+        == part_share(goal_of(report, which, key), view, others, part, tables)
+    }
+  } by {
+    (goal, new_goal) = (goal_of(report, which, key), goal_of(branch, which, key))
+    prove every before: Bindings, after: Bindings {
+      if stands_in(substitution, before, after) {
+        all_give(branch.group_by, after, key) == all_give(report.group_by, before, key)
+          and new_goal.summand.amount(after) == goal.summand.amount(before)
+          and all_true(branch.conditions, after)
+            == (all_true(part.conditions, after) and all_true(report.conditions, before))
+      }
+    }
+
+    one_part(swap, goal, others, new_goal, moved, tables)
+    joins.sources_in_any_order(new_goal, branch.sources, part.sources + moved, tables, Bindings {})
+  }
+
+  branch
+}
+
+// Returns the answer to a condition that has no variables.
+fn constant_answer(condition: Condition) -> Bool? {
+  claim every values: Bindings {
+    if result is some(answer) { is_true(condition, values) == answer }
+  } by {
+    arithmetic.only_tests_its_variables(condition, values, of_row([]))
+  }
+
+  if condition.variables().is_empty() { condition.holds([]) } else { none }
 }
 
 // A filter on a part's constant, such as kind = 'sale', has the same answer for every row. This
 // drops such conditions, and returns none if one of them fails.
-fn settled(take report: Report) -> Report? {
-  for condition in report.conditions {
-    if condition.variables().is_empty() and not condition.holds([]) { return none }
+fn settled(report: Report) -> Report? {
+  claim if result is some(kept) { kept.sources == report.sources and kept.sums == report.sums }
+  claim every which: Int, key: Row, tables: Tables {
+    fresh(report, which, key, tables)
+      == if result is some(kept) { fresh(kept, which, key, tables) } else { 0 }
+  } by {
+    goal = goal_of(report, which, key)
+    if result is some(kept) {
+      joins.same_amounts_same_total(
+        goal,
+        goal_of(kept, which, key),
+        report.sources,
+        tables,
+        Bindings {},
+      )
+    } else {
+      joins.no_amounts_no_total(goal, report.sources, tables, Bindings {})
+    }
   }
 
-  report.conditions.retain(condition => not condition.variables().is_empty())
-  report
+  var conditions = List<Condition>()
+  for at, condition in report.conditions {
+    invariant every values: Bindings {
+      all_true(conditions, values) == all_true(report.conditions[..at], values)
+    }
+
+    answer = constant_answer(condition)
+    if answer == false { return none }
+    if answer is none { conditions.push(condition) }
+  }
+
+  Report { ..report, conditions }
+}
+
+// Whether every table that feeds the branch feeds the report.
+pub spec fn keeps_to(branch: Report, report: Report, defined: [Table]) -> Bool {
+  branch.sums.size == report.sums.size and every table: Int {
+    if feeds_any(defined, table, branch.sources) { feeds_any(defined, table, report.sources) }
+  }
+}
+
+pub spec fn sum_of(reports: [Report], which: Int, key: Row, tables: Tables) -> Int {
+  reports.sum(report => fresh(report, which, key, tables))
+}
+
+// Returns a report for each part of the row view that the source `at` names.
+fn by_parts(report: Report, at: Int, defined: [Table]) -> List<Report> {
+  proved require are_in_order(defined) and 0 <= at < report.sources.size
+  proved require is_row_view(defined, report.sources[at].table)
+  claim every branch in result { keeps_to(branch, report, defined) }
+  claim every which: Int, key: Row, filled: Tables, stored: Tables {
+    if is_filled(filled, stored, defined) {
+      sum_of(result, which, key, filled) == fresh(report, which, key, filled)
+    }
+  }
+
+  view = report.sources[at]
+  parts = defined[view.table].parts
+  prove every which: Int, key: Row, filled: Tables, stored: Tables {
+    if is_filled(filled, stored, defined) {
+      fresh(report, which, key, filled) == parts.sum(
+        part => part_share(
+          goal_of(report, which, key),
+          view,
+          report.sources.without(at),
+          part,
+          filled,
+        )
+      )
+        and are_positive(filled)
+        and every part in parts { has_all_of(filled.rows(view.table), part, filled) }
+    }
+  } by {
+    unfold is_filled(filled, stored, defined)
+    parts_add_up(goal_of(report, which, key), report.sources, at, parts, filled)
+  }
+
+  var found = List<Report>()
+  for done, part in parts {
+    invariant every branch in found { keeps_to(branch, report, defined) }
+    invariant every which: Int, key: Row, filled: Tables, stored: Tables {
+      if is_filled(filled, stored, defined) {
+        sum_of(found, which, key, filled) == parts[..done].sum(
+          each => part_share(
+            goal_of(report, which, key),
+            view,
+            report.sources.without(at),
+            each,
+            filled,
+          )
+        )
+      }
+    }
+
+    prove every table: Int {
+      if feeds_any(defined, table, part.sources) { row_views.feeds(defined, table, view.table) }
+    }
+
+    if settled(with_part(report, at, part)) is some(branch) { found.push(branch) }
+  }
+
+  found
+}
+
+// Whether they're on tables that feed the report, and on no row view, and add up to the report.
+pub spec fn are_branches_of(branches: [Report], report: Report, defined: [Table]) -> Bool {
+  (every branch in branches {
+    keeps_to(branch, report, defined)
+      and every source in branch.sources { not is_row_view(defined, source.table) }
+  })
+    and every which: Int, key: Row, filled: Tables, stored: Tables {
+      if is_filled(filled, stored, defined) {
+        sum_of(branches, which, key, filled) == fresh(report, which, key, filled)
+      }
+    }
 }
 
 // A report that names no row view is its own only branch.
-pub fn of_report(report: Report, tables: [Table]) -> List<Report> {
+pub fn of_report(report: Report, defined: [Table]) -> List<Report> {
+  require are_in_order(defined)
+  claim are_branches_of(result, report, defined)
+
   var branches = List<Report>(), waiting: List<Report> = [report]
   while waiting.pop() is some(next) {
-    at = next.sources.find_where(source => tables[source.table].is_row_view()) else {
-      branches.push(next)
-      continue
+    invariant every branch in branches { keeps_to(branch, report, defined) }
+    invariant every branch in waiting { keeps_to(branch, report, defined) }
+    invariant every which: Int, key: Row, filled: Tables, stored: Tables {
+      if is_filled(filled, stored, defined) {
+        sum_of(branches, which, key, filled) + sum_of(waiting, which, key, filled)
+          == fresh(report, which, key, filled)
+      }
     }
 
-    for part in reverse tables[next.sources[at].table].parts {
-      if settled(with_part(next, at, part)) is some(branch) { waiting.push(branch) }
+    if next.sources.find_where(source => defined[source.table].is_row_view()) is some(at) {
+      waiting.append(by_parts(next, at, defined).reversed())
+    } else {
+      branches.push(next)
     }
   }
 

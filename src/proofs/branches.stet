@@ -1,0 +1,307 @@
+// Why a report's totals are the sums of those with each part of a row view in the view's place.
+part of branches
+
+spec fn are_moved(sources: [Source], moved: [Source], offset: Int) -> Bool {
+  moved.size == sources.size and every at, source in sources { is_moved(source, moved[at], offset) }
+}
+
+spec fn is_moved(source: Source, moved: Source, offset: Int) -> Bool {
+  moved.table == source.table
+    and moved.variables.size == source.variables.size
+    and every column, variable in source.variables { moved.variables[column] == variable + offset }
+}
+
+spec fn shifted(bound: Bindings, offset: Int) -> Bindings {
+  Bindings { pairs: bound.pairs.map(pair => Binding { ..pair, variable: pair.variable + offset }) }
+}
+
+// One part that's put in the place of the source `view`.
+spec data Swap { view: Source, part: Report, offset: Int, substitution: Substitution }
+
+spec fn Swap.is_other(self, variable: Int) -> Bool {
+  variable >= 0 and not @view.variables.has(variable)
+}
+
+spec fn Swap.is_apart_from(self, others: [Source]) -> Bool {
+  every source in others {
+    every variable in source.variables { @is_other(variable) }
+  }
+}
+
+spec fn is_below(part: Report, offset: Int) -> Bool {
+  (every source in part.sources {
+    every variable in source.variables { variable < offset }
+  })
+    and (every condition in part.conditions {
+      every variable in tested_by(condition) { variable < offset }
+    })
+    and every item in part.group_by {
+      every variable in read_by(item) { variable < offset }
+    }
+}
+
+spec fn Swap.replaces(self, variable: Int, expression: Expression) -> Bool {
+  if @view.variables.find(variable) is some(column) {
+    @part.group_by.get(column) == expression
+  } else {
+    variable >= 0 and expression is :variable(new) and new == variable + @offset
+  }
+}
+
+spec fn Swap.is_sound(self) -> Bool {
+  opaque
+
+  is_below(@part, @offset)
+    and @view.variables.all_distinct(variable => variable)
+    and every variable, expression in @substitution { @replaces(variable, expression) }
+}
+
+spec fn Swap.turns(self, goal: Goal, new_goal: Goal) -> Bool {
+  (every after: Bindings {
+    all_true(@part.conditions, after) or new_goal.amount(after) == 0
+  })
+    and every before: Bindings, after: Bindings {
+      if stands_in(@substitution, before, after) and all_true(@part.conditions, after) {
+        new_goal.amount(after) == goal.amount(before)
+      }
+    }
+}
+
+proof fn shifting_keeps_values(bound: Bindings, offset: Int, variable: Int) {
+  decreases bound.pairs.size
+  claim shifted(bound, offset).value(variable + offset) == bound.value(variable)
+
+  if bound.pairs.size > 0 {
+    (first, later) = (Bindings { pairs: bound.pairs[..1] }, Bindings { pairs: bound.pairs[1..] })
+    prove bound == first.plus(later)
+    prove shifted(bound, offset) == shifted(first, offset).plus(shifted(later, offset))
+    first_value_wins(first, later, variable)
+    first_value_wins(shifted(first, offset), shifted(later, offset), variable + offset)
+    shifting_keeps_values(later, offset, variable)
+  }
+}
+
+proof fn shifting_keeps_agreement(bound: Bindings, offset: Int) {
+  claim shifted(bound, offset).agree() == bound.agree()
+
+  prove every pair in bound.pairs {
+    shifted(bound, offset).value(pair.variable + offset) == bound.value(pair.variable)
+  } by {
+    shifting_keeps_values(bound, offset, pair.variable)
+  }
+}
+
+proof fn agree_apart(first: Bindings, second: Bindings) {
+  require every pair in second.pairs { not first.binds(pair.variable) }
+  claim first.plus(second).agree() == (first.agree() and second.agree())
+
+  prove every pair in first.pairs {
+    first.plus(second).value(pair.variable) == first.value(pair.variable)
+  } by {
+    first_value_wins(first, second, pair.variable)
+  }
+
+  prove every pair in second.pairs {
+    first.plus(second).value(pair.variable) == second.value(pair.variable)
+  } by {
+    first_value_wins(first, second, pair.variable)
+  }
+}
+
+// `way` is one of the part's joined rows, `row` is what it selects, and `more` has other sources'.
+spec fn Swap.fits(self, way: Joined, row: [Value], more: Bindings) -> Bool {
+  way.is_from(@part.sources)
+    and (not way.passes(@part) or all_give(@part.group_by, way.values, row))
+    and every pair in more.pairs { @is_other(pair.variable) }
+}
+
+proof fn part_keeps_values(
+  swap: Swap,
+  way: Joined,
+  row: [Value],
+  more: Bindings,
+  variables: [Int],
+) {
+  require swap.fits(way, row, more), every variable in variables { variable < swap.offset }
+  claim way.values.plus(shifted(more, swap.offset)).same_on(way.values, variables)
+
+  prove every variable in variables {
+    way.values.plus(shifted(more, swap.offset)).value(variable) == way.values.value(variable)
+  } by {
+    prove not shifted(more, swap.offset).binds(variable)
+    first_value_wins(way.values, shifted(more, swap.offset), variable)
+  }
+}
+
+proof fn one_variable(
+  swap: Swap,
+  way: Joined,
+  row: [Value],
+  more: Bindings,
+  variable: Int,
+  expression: Expression,
+) {
+  require swap.is_sound(), swap.fits(way, row, more), way.passes(swap.part)
+  require swap.replaces(variable, expression)
+
+  spec columns = bind(swap.view.variables, row)
+  spec after = way.values.plus(shifted(more, swap.offset))
+  claim gives(expression, after, columns.plus(more).value(variable))
+
+  unfold swap.is_sound()
+  first_value_wins(columns, more, variable)
+  if swap.view.variables.find(variable) is some(column) {
+    prove columns.binds(variable) and columns.value(variable) == row[column]
+    prove gives(expression, way.values, row[column])
+    part_keeps_values(swap, way, row, more, read_by(expression))
+    arithmetic.only_reads_its_variables(expression, after, way.values)
+  } else {
+    prove not columns.binds(variable) and not way.values.binds(variable + swap.offset)
+    first_value_wins(way.values, shifted(more, swap.offset), variable + swap.offset)
+    shifting_keeps_values(more, swap.offset, variable)
+  }
+}
+
+proof fn one_joined_row(swap: Swap, way: Joined, row: [Value], more: Bindings) {
+  require swap.is_sound(), swap.fits(way, row, more)
+
+  spec before = bind(swap.view.variables, row).plus(more)
+  spec after = way.values.plus(shifted(more, swap.offset))
+  claim after.agree() == (way.values.agree() and before.agree())
+  claim all_true(swap.part.conditions, after) == all_true(swap.part.conditions, way.values)
+  claim if way.passes(swap.part) { stands_in(swap.substitution, before, after) }
+
+  unfold swap.is_sound()
+  prove bind(swap.view.variables, row).agree()
+  agree_apart(bind(swap.view.variables, row), more)
+  agree_apart(way.values, shifted(more, swap.offset))
+  shifting_keeps_agreement(more, swap.offset)
+  prove every condition in swap.part.conditions {
+    is_true(condition, after) == is_true(condition, way.values)
+  } by {
+    part_keeps_values(swap, way, row, more, tested_by(condition))
+    arithmetic.only_tests_its_variables(condition, after, way.values)
+  }
+
+  if way.passes(swap.part) {
+    prove every variable, expression in swap.substitution {
+      gives(expression, after, before.value(variable))
+    } by {
+      one_variable(swap, way, row, more, variable, expression)
+    }
+  }
+}
+
+// Joining the other sources to one of a part's joined rows is like joining them to what it selects.
+proof fn one_way(
+  swap: Swap,
+  way: Joined,
+  row: [Value],
+  more: Bindings,
+  goal: Goal,
+  others: [Source],
+  new_goal: Goal,
+  moved: [Source],
+  tables: Tables,
+) {
+  require swap.is_sound(), swap.fits(way, row, more), swap.turns(goal, new_goal)
+  require swap.is_apart_from(others), are_moved(others, moved, swap.offset)
+  decreases others.size
+
+  spec before = bind(swap.view.variables, row).plus(more)
+  spec after = way.values.plus(shifted(more, swap.offset))
+  claim total(new_goal, moved, tables, after)
+    == if way.passes(swap.part) { total(goal, others, tables, before) } else { 0 }
+
+  if others.size == 0 {
+    one_joined_row(swap, way, row, more)
+  } else {
+    prove is_moved(others[0], moved[0], swap.offset)
+    prove every taken in tables.rows(others[0].table) {
+      share(new_goal, moved[0], taken, moved[1..], tables, after)
+        == if way.passes(swap.part) {
+          share(goal, others[0], taken, others[1..], tables, before)
+        } else {
+          0
+        }
+    } by {
+      next = bind(others[0].variables, taken.row)
+      prove bind(moved[0].variables, taken.row) == shifted(next, swap.offset)
+      prove way.values.plus(shifted(more.plus(next), swap.offset))
+        == after.plus(shifted(next, swap.offset))
+      prove bind(swap.view.variables, row).plus(more.plus(next)) == before.plus(next)
+      one_way(swap, way, row, more.plus(next), goal, others[1..], new_goal, moved[1..], tables)
+    }
+  }
+}
+
+// The part of a total that comes from one part of the row view that `view` names.
+spec fn part_share(
+  goal: Goal,
+  view: Source,
+  others: [Source],
+  part: Report,
+  tables: Tables,
+) -> Int {
+  opaque
+
+  selected_by(part, tables.rows(view.table), tables)
+    .sum(taken => taken.copies * total(goal, others, tables, bind(view.variables, taken.row)))
+}
+
+proof fn one_part(
+  swap: Swap,
+  goal: Goal,
+  others: [Source],
+  new_goal: Goal,
+  moved: [Source],
+  tables: Tables,
+) {
+  require swap.is_sound(), swap.turns(goal, new_goal)
+  require swap.is_apart_from(others), are_moved(others, moved, swap.offset)
+  require are_positive(tables), has_all_of(tables.rows(swap.view.table), swap.part, tables)
+  claim total(new_goal, swap.part.sources + moved, tables, Bindings {})
+    == part_share(goal, swap.view, others, swap.part, tables)
+
+  (part, rows) = (swap.part, tables.rows(swap.view.table))
+  row_views.join_in_two(new_goal, nothing_taken(), part.sources, moved, tables)
+  row_views.ways_are_from(part.sources, nothing_taken(), part.sources, tables)
+  prove every way in joined_rows(part, tables) {
+    taken = way.selected(part, rows)
+    way.share(new_goal, moved, tables)
+      == taken.copies * total(goal, others, tables, bind(swap.view.variables, taken.row))
+  } by {
+    row = way.selected(part, rows).row
+    prove way.values.plus(shifted(Bindings {}, swap.offset)) == way.values
+    prove bind(swap.view.variables, row).plus(Bindings {}) == bind(swap.view.variables, row)
+    one_way(swap, way, row, Bindings {}, goal, others, new_goal, moved, tables)
+  }
+
+  unfold part_share(goal, swap.view, others, swap.part, tables)
+}
+
+proof fn parts_add_up(goal: Goal, sources: [Source], at: Int, parts: [Report], tables: Tables) {
+  require 0 <= at < sources.size, are_positive(tables)
+
+  spec view = sources[at]
+  spec rows = tables.rows(view.table)
+
+  require are_rows_of(rows, parts, tables)
+
+  claim every part in parts { has_all_of(rows, part, tables) }
+  claim total(goal, sources, tables, Bindings {})
+    == parts.sum(part => part_share(goal, view, sources.without(at), part, tables))
+
+  (others, variables) = (sources.without(at), view.variables)
+  joins.start_from(at, goal, sources, tables, Bindings {})
+  prove every taken in rows {
+    Bindings {}.plus(bind(variables, taken.row)) == bind(variables, taken.row)
+  }
+
+  row_views.part_by_part(
+    rows,
+    parts,
+    tables,
+    row => total(goal, others, tables, bind(variables, row)),
+  )
+}
