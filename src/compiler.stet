@@ -7,6 +7,7 @@ import ./groups { fresh }
 import ./helpers { HelperUse, product_goal }
 import ./joins { Event, Tables, total }
 import ./query { Query, Term, is_smaller, same_tables }
+import ./row_views { feeds_any, is_filled }
 import ./statement { Lookup, Statement, lookups_in }
 import ./tally { Tally }
 import ./updates { Update, hold_below, suits }
@@ -74,26 +75,36 @@ pub spec fn depends_on(views: [View], view: Int, table: Int) -> Bool {
   0 <= view < views.size and any source in views[view].sources() { source.table == table }
 }
 
-// Whether all of `own` are views on just the tables that the report names, with its totals.
-spec fn are_views_of(views: [View], own: ReportViews, report: Report) -> Bool {
-  is_view_of(views, own.count, report)
-    and (every view in own.sums { is_view_of(views, view, report) })
+// Whether all of `own` are views on only the tables that feed the report, with its totals.
+spec fn are_views_of(views: [View], own: ReportViews, report: Report, tables: [Table]) -> Bool {
+  is_view_of(views, own.count, report, tables)
+    and (every view in own.sums { is_view_of(views, view, report, tables) })
     and own.sums.size == report.sums.size
-    and totals_like(views[own.count], report, 0)
-    and every at, view in own.sums { totals_like(views[view], report, at + 1) }
+    and totals_like(views[own.count], report, 0, tables)
+    and every at, view in own.sums { totals_like(views[view], report, at + 1, tables) }
 }
 
-pub spec fn totals_like(view: View, report: Report, which: Int) -> Bool {
-  every key: Row, tables: Tables { view.fresh(key, tables) == fresh(report, which, key, tables) }
+// Whether the view, on the stored tables, gives what the report does with its row views filled in.
+pub spec fn totals_like(view: View, report: Report, which: Int, tables: [Table]) -> Bool {
+  every key: Row, filled: Tables, stored: Tables {
+    if is_filled(filled, stored, tables) {
+      view.fresh(key, stored) == fresh(report, which, key, filled)
+    }
+  }
 }
 
-spec fn is_view_of(views: [View], view: Int, report: Report) -> Bool {
-  0 <= view < views.size and same_tables(views[view].sources(), report.sources)
+spec fn is_view_of(views: [View], view: Int, report: Report, tables: [Table]) -> Bool {
+  0 <= view < views.size and is_fed_like(views[view], report, tables)
 }
 
-pub spec fn Program.has_views_for(self, reports: [Report]) -> Bool {
-  @reports.size == reports.size
-    and every at, report in reports { are_views_of(@views, @reports[at], report) }
+spec fn is_fed_like(view: View, report: Report, tables: [Table]) -> Bool {
+  every source in view.sources() { feeds_any(tables, source.table, report.sources) }
+}
+
+pub spec fn Program.has_views_for(self, defined: Definitions) -> Bool {
+  @reports.size == defined.reports.size and every at, report in defined.reports {
+    are_views_of(@views, @reports[at], report, defined.tables)
+  }
 }
 
 // Whether some statement that updates the view `user` looks up `helper`.
@@ -263,10 +274,27 @@ fn compile_update(edit views: Views, target: Int, table: Int, width: Int) -> Upd
   update
 }
 
-// Total 0 is the count, and the sums follow.
-fn view_of(branches: [Report], which: Int, key_size: Int) -> View {
+// Returns the view for one total of a report with these branches. Total 0 is the count, and the
+// sums follow.
+fn view_of(all: [Report], which: Int, key_size: Int) -> View {
+  claim every source in result.sources() {
+    any branch in all {
+      any named in branch.sources { named.table == source.table }
+    }
+  }
+
+  claim every key: Row, tables: Tables {
+    result.fresh(key, tables) == branches.sum_of(all, which, key, tables)
+  }
+
   var queries = List<Query>()
-  for branch in branches {
+  for at, branch in all {
+    invariant queries.size == at
+      and every done, each in queries { same_tables(each.sources, all[done].sources) }
+    invariant every key: Row, tables: Tables {
+      queries.sum(each => each.fresh(key, tables)) == branches.sum_of(all[..at], which, key, tables)
+    }
+
     summed: Expression = if which == 0 { :literal(:number(1)) } else { branch.sums[which - 1] }
     queries.push(query.of_report(branch, summed))
   }
@@ -274,13 +302,30 @@ fn view_of(branches: [Report], which: Int, key_size: Int) -> View {
   View { key_size, branches: queries }
 }
 
-fn Views.add_report(edit self, report: Report, tables: [Table]) -> ReportViews {
-  claim @list.starts_with(old @list) and are_views_of(@list, result, report)
+fn Views.add_total(edit self, report: Report, all: [Report], which: Int, tables: [Table]) -> Int {
+  proved require branches.are_branches_of(all, report, tables)
+  claim @list.starts_with(old @list) and is_view_of(@list, result, report, tables)
+  claim totals_like(@list[result], report, which, tables)
 
-  (all, key_size) = (branches.of_report(report, tables), report.group_by.size)
-  count = @add(view_of(all, 0, key_size))
+  view = view_of(all, which, report.group_by.size)
+  prove every key: Row, filled: Tables, stored: Tables {
+    if is_filled(filled, stored, tables) {
+      view.fresh(key, stored) == fresh(report, which, key, filled)
+    }
+  } by {
+    branches.need_no_row_views(all, report, which, key, filled, stored, tables)
+  }
+
+  @add(view)
+}
+
+fn Views.add_report(edit self, report: Report, tables: [Table]) -> ReportViews {
+  claim @list.starts_with(old @list) and are_views_of(@list, result, report, tables)
+
+  all = branches.of_report(report, tables)
+  count = @add_total(report, all, 0, tables)
   var sums = List<Int>()
-  for at in 0..report.sums.size { sums.push(@add(view_of(all, at + 1, key_size))) }
+  for at in 0..report.sums.size { sums.push(@add_total(report, all, at + 1, tables)) }
 
   ReportViews { count, sums }
 }
@@ -349,7 +394,7 @@ fn compile_triggers(edit views: Views, widths: [Int]) -> List<List<Update>> {
 }
 
 pub fn compile(defined: Definitions) -> Program {
-  claim result.has_views_for(defined.reports) and result.widths.size == defined.tables.size
+  claim result.has_views_for(defined) and result.widths.size == defined.tables.size
 
   var views = Views {}, reports = List<ReportViews>()
   for report in defined.reports { reports.push(views.add_report(report, defined.tables)) }

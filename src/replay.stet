@@ -16,7 +16,7 @@ pub type Replay {
   pub readonly engine: Engine,
   database: Database,
 }
-  claim @engine.program.has_views_for(@defined.reports)
+  claim @engine.program.has_views_for(@defined)
   // At all times, every total that's kept equals a fresh calculation on the tables' rows.
   claim @engine.is_fresh(@database.contents())
 
@@ -41,11 +41,12 @@ pub fn Replay.apply(edit self, change: Change) -> List<Adjustment> {
     @tables().follow((old self).tables(), change.table, change.row, change.action.sign)
   }
 
-  // No work is done on the totals of a report that doesn't name the changed table.
+  // No work is done on the totals of a report that doesn't read the changed table, either directly
+  // or through row views.
   claim if succeeds {
     every at, report in @defined.reports {
       own = @engine.program.reports[at]
-      if every source in report.sources { source.table != change.table } {
+      if not feeds_any(@defined.tables, change.table, report.sources) {
         every adjustment in result {
           adjustment.view != own.count and not own.sums.has(adjustment.view)
         }
@@ -56,13 +57,15 @@ pub fn Replay.apply(edit self, change: Change) -> List<Adjustment> {
   // Nor on any helper that those totals read, directly or through other helpers.
   claim every chain: List<Int> {
     every at, report in @defined.reports {
-      is_apart = every source in report.sources { source.table != change.table }
+      is_apart = not feeds_any(@defined.tables, change.table, report.sources)
       if succeeds and is_apart and @engine.program.leads_from(at, chain) {
         every adjustment in result { not chain.has(adjustment.view) }
       }
     }
   } by {
-    compiler.helpers_keep_to_tables(@engine.program, report, at, chain, change.table)
+    compiler.helpers_keep_to_tables(
+      @engine.program, report, @defined.tables, at, chain, change.table,
+    )
   }
 
   spec before = @tables()
@@ -83,13 +86,17 @@ pub fn Replay.apply(edit self, change: Change) -> List<Adjustment> {
 pub fn Replay.groups(self, report: Int) -> Groups {
   require 0 <= report < @defined.reports.size
   spec written = @defined.reports[report]
-  claim are_fresh(result, written, @tables())
+  claim every filled: Tables {
+    if is_filled(filled, @tables(), @defined.tables) { are_fresh(result, written, filled) }
+  }
 
   // A group is there just while it has a row.
-  claim every key: Row {
-    result.has(key) == has_row(written, key, written.sources, @tables(), Bindings {})
+  claim every key: Row, filled: Tables {
+    if is_filled(filled, @tables(), @defined.tables) {
+      result.has(key) == has_row(written, key, written.sources, filled, Bindings {})
+    }
   } by {
-    groups.counts_its_rows(written, key, written.sources, @tables(), Bindings {})
+    groups.counts_its_rows(written, key, written.sources, filled, Bindings {})
   }
 
   @engine.groups(report)

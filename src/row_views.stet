@@ -3,7 +3,7 @@ import ./arithmetic { all_give, all_true }
 import ./bindings { Bindings, bind }
 import ./definitions { Report, Source, Table }
 import ./expression { Value }
-import ./groups { fresh, goal_of }
+import ./groups { fresh, goal_of, has_row }
 import ./joins { Counted, Goal, Tables, copies_of, has_variable, total }
 
 part proofs/row_views
@@ -40,6 +40,24 @@ pub spec fn are_rows_of(rows: [Counted], parts: [Report], tables: Tables) -> Boo
 pub spec fn are_positive(tables: Tables) -> Bool {
   every rows in tables.lists {
     every counted in rows { counted.copies > 0 }
+  }
+}
+
+// A row view has a row just while some part gives it that row.
+pub proof fn has_rows_of_any_part(rows: [Counted], parts: [Report], tables: Tables, row: [Value]) {
+  require are_positive(tables), tables.lists.has(rows), are_rows_of(rows, parts, tables)
+  claim (any counted in rows { counted.row == row })
+    == any part in parts { has_row(part, row, part.sources, tables, Bindings {}) }
+
+  part_by_part(rows, parts, tables, _ => 1)
+  prove every part in parts {
+    copies = fresh(part, 0, row, tables)
+    copies >= 0
+      and (copies > 0) == has_row(part, row, part.sources, tables, Bindings {})
+      and (copies == 0 or any counted in rows { counted.row == row })
+  } by {
+    groups.counts_its_rows(part, row, part.sources, tables, Bindings {})
+    gives_no_other_row(part, rows, tables, row)
   }
 }
 

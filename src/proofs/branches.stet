@@ -305,3 +305,29 @@ proof fn parts_add_up(goal: Goal, sources: [Source], at: Int, parts: [Report], t
     row => total(goal, others, tables, bind(variables, row)),
   )
 }
+
+pub proof fn need_no_row_views(
+  all: [Report],
+  report: Report,
+  which: Int,
+  key: Row,
+  filled: Tables,
+  stored: Tables,
+  defined: [Table],
+) {
+  require are_branches_of(all, report, defined), is_filled(filled, stored, defined)
+  claim sum_of(all, which, key, stored) == sum_of(all, which, key, filled)
+
+  unfold is_filled(filled, stored, defined)
+  prove every branch in all {
+    fresh(branch, which, key, stored) == fresh(branch, which, key, filled)
+  } by {
+    joins.other_tables_dont_matter(
+      goal_of(branch, which, key),
+      branch.sources,
+      stored,
+      filled,
+      Bindings {},
+    )
+  }
+}

@@ -69,18 +69,20 @@ proof fn reads_its_own_tables(program: Program, user: Int, helper: Int, table: I
 pub proof fn helpers_keep_to_tables(
   program: Program,
   report: Report,
+  tables: [Table],
   at: Int,
   chain: [Int],
   table: Int,
 ) {
-  require program.leads_from(at, chain), are_views_of(program.views, program.reports[at], report)
-  require every source in report.sources { source.table != table }
+  require program.leads_from(at, chain),
+    are_views_of(program.views, program.reports[at], report, tables)
+  require not feeds_any(tables, table, report.sources)
   decreases chain.size
   claim every view in chain { not depends_on(program.views, view, table) }
 
   last = chain.size - 1
   if last > 0 {
-    helpers_keep_to_tables(program, report, at, chain[..last], table)
+    helpers_keep_to_tables(program, report, tables, at, chain[..last], table)
     if depends_on(program.views, chain[last], table) {
       reads_its_own_tables(program, chain[last - 1], chain[last], table)
     }

@@ -155,6 +155,22 @@ proof fn selects_its_copies(part: Report, rows: [Counted], tables: Tables, row: 
   }
 }
 
+proof fn gives_no_other_row(part: Report, rows: [Counted], tables: Tables, row: [Value]) {
+  require has_all_of(rows, part, tables)
+  claim fresh(part, 0, row, tables) == 0 or any counted in rows { counted.row == row }
+
+  if any counted in rows { counted.row == row } { return }
+  join_in_two(goal_of(part, 0, row), nothing_taken(), part.sources, [], tables)
+  prove part.sources + [] == part.sources
+  prove every way in joined_rows(part, tables) {
+    way.share(goal_of(part, 0, row), [], tables) == 0
+  } by {
+    if all_give(part.group_by, way.values, row) {
+      arithmetic.give_one_row(part.group_by, way.values, row, way.selected(part, rows).row)
+    }
+  }
+}
+
 proof fn no_item_falls_short<T: Exact>(items: [T], f: fn(T) -> Int, g: fn(T) -> Int) {
   require every item in items { f(item) <= g(item) }
   decreases items.size
