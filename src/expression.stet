@@ -1,7 +1,8 @@
 // The values in a row, and the arithmetic and conditions that a report applies to them.
 import big { Integer }
 import ./arithmetic {
-  all_give, all_true, exact, gives, is_true, number_in, read_by, read_by_all, tested_by, text_in,
+  all_give, all_true, exact, gives, is_true, number_in, product_of, read_by, read_by_all, tested_by,
+  text_in,
 }
 import ./bindings { Bindings, of_row }
 
@@ -71,12 +72,22 @@ pub fn Expression.amount(self, row: [Value]) -> Integer {
     :negated(inner) => inner.amount(row).neg()
     :sum(terms) => {
       var total = Integer.from_int(0)
-      for term in terms { total = total.add(term.amount(row)) }
+      for at, term in terms {
+        invariant total.value() == terms[..at].sum(done => exact(done, of_row(row)))
+
+        total = total.add(term.amount(row))
+      }
+
       total
     }
     :product(factors) => {
       var total = Integer.from_int(1)
-      for factor in factors { total = total.mul(factor.amount(row)) }
+      for at, factor in factors {
+        invariant total.value() == product_of(factors[..at].map(done => exact(done, of_row(row))))
+
+        total = total.mul(factor.amount(row))
+      }
+
       total
     }
   }
