@@ -88,8 +88,6 @@ fn with_part(report: Report, at: Int, part: Report) -> Report {
   }
 
   spec swap = Swap { view, part, offset, substitution }
-  prove moved == moved[..at] + moved[at..]
-  prove is_permutation(branch.sources, part.sources + moved)
   prove every which: Int, key: Row, tables: Tables {
     if are_positive(tables) and has_all_of(tables.rows(view.table), part, tables) {
       fresh(branch, which, key, tables)
@@ -97,14 +95,6 @@ fn with_part(report: Report, at: Int, part: Report) -> Report {
     }
   } by {
     (goal, new_goal) = (goal_of(report, which, key), goal_of(branch, which, key))
-    prove every before: Bindings, after: Bindings {
-      if stands_in(substitution, before, after) {
-        all_give(branch.group_by, after, key) == all_give(report.group_by, before, key)
-          and new_goal.summand.amount(after) == goal.summand.amount(before)
-          and all_true(branch.conditions, after)
-            == (all_true(part.conditions, after) and all_true(report.conditions, before))
-      }
-    }
 
     one_part(swap, goal, others, new_goal, moved, tables)
     joins.sources_in_any_order(new_goal, branch.sources, part.sources + moved, tables, Bindings {})

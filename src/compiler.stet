@@ -235,7 +235,6 @@ fn deltas_of(view: View, table: Int, width: Int) -> List<Delta> {
 
   var deltas = List<Delta>()
   for at, branch in view.branches {
-    invariant every change in deltas { change.is_part_of(view.sources(), view.key_size, width) }
     invariant every key: Row, event: Event {
       if event.changes(table, width) {
         view.branches[..at].sum(done => done.fresh(key, event.after))

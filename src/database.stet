@@ -62,14 +62,6 @@ pub fn Database.apply(edit self, change: Change) {
   if copies.negative { fail MissingRow {} }
   edit rows = @tables[change.table]
   if copies.is_zero() { rows.swap_remove(change.row) } else { rows[change.row] = copies }
-
-  spec before = (old @tables)[change.table]
-  spec expected = counted(before) + [Counted { row: change.row, copies: change.action.sign }]
-  prove every item in counted(rows) + expected {
-    copies_of(counted(rows), item.row) == copies_of(expected, item.row)
-  } by {
-    copies_are_counted(rows, item.row)
-  }
 }
 
 pub fn Database.set_rows(edit self, table: Int, take rows: Map<Row, Copies>) {

@@ -83,7 +83,6 @@ pub fn of_loop(lookup: Lookup, later: [Step], count: Int) -> Equations {
       (by_position(right, left, lookup, count) else continue, copy left)
     }
 
-    prove is_needed(own, given, lookup, later, count)
     found.own.push(own)
     found.given.push(given)
   }

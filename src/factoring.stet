@@ -283,7 +283,6 @@ proof fn key_stands_in(
     } by {
       row = bind(source.variables, next.row)
       key_stands_in(piece, taken, whole, outer, later, tables, bound.plus(row))
-      prove key.plus(bound.plus(row)) == keyed.plus(row)
     }
 
     sum_scaled(
@@ -316,8 +315,6 @@ proof fn one_joined_row(piece: Piece, taken: Bindings, whole: Goal, outer: Goal,
   prove every pair in keyed.pairs { keyed.value(pair.variable) == full.value(pair.variable) } by {
     same_outside(piece, taken, bound, pair.variable)
   }
-
-  prove every pair in key.pairs { full.value(pair.variable) == pair.value }
 
   joins.goal_reads_its_variables(outer, full, keyed)
   joins.goal_reads_its_variables(piece.goal([]), full, taken)

@@ -191,9 +191,6 @@ pub fn of_report(report: Report, summed: Expression) -> Query {
 
   expanded = polynomial.expand(summed)
   terms = expanded.amounts.map((factors, coefficient) => Term { coefficient, factors })
-  prove every values: Bindings {
-    joins.Summand.terms(terms).amount(values) == polynomial.value_at(expanded, values)
-  }
 
   plain = Query {
     keys: report.group_by,

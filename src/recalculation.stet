@@ -325,6 +325,7 @@ pub fn with_row_views(database: Database, tables: [Table]) -> Database {
 
   var filled = database
   for at, table in tables {
+    // The earlier row views have their rows, and this one reads no others.
     invariant is_filled_below(at, filled.contents(), database.contents(), tables)
 
     if not table.is_row_view() { continue }

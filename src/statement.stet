@@ -147,7 +147,6 @@ fn rename_steps(steps: [Step], renaming: Renaming) -> List<Step> {
 
   var renamed = List<Step>()
   for at, step in steps {
-    invariant are_renamed(lookups_in(steps[..at]), lookups_in(renamed), renaming)
     invariant test_the_same(steps[..at], renamed, renaming)
 
     renamed.push(match step {

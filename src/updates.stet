@@ -76,8 +76,6 @@ pub spec fn Update.is_right(self, views: [View], table: Int, width: Int) -> Bool
 pub proof fn stays_right(update: Update, views: [View], more: [View], table: Int, width: Int) {
   require update.is_right(views, table, width), views.is_prefix_of(more)
   claim update.is_right(more, table, width)
-
-  unfold update.is_right(views, table, width)
 }
 
 // Adds a statement from a delta in which the changed row stands in for `replaced` sources.

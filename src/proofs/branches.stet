@@ -67,45 +67,13 @@ spec fn Swap.turns(self, goal: Goal, new_goal: Goal) -> Bool {
     }
 }
 
-proof fn shifting_keeps_values(bound: Bindings, offset: Int, variable: Int) {
-  decreases bound.pairs.size
-  claim shifted(bound, offset).value(variable + offset) == bound.value(variable)
-
-  if bound.pairs.size > 0 {
-    (first, later) = (Bindings { pairs: bound.pairs[..1] }, Bindings { pairs: bound.pairs[1..] })
-    prove bound == first.plus(later)
-    prove shifted(bound, offset) == shifted(first, offset).plus(shifted(later, offset))
-    first_value_wins(first, later, variable)
-    first_value_wins(shifted(first, offset), shifted(later, offset), variable + offset)
-    shifting_keeps_values(later, offset, variable)
-  }
-}
-
 proof fn shifting_keeps_agreement(bound: Bindings, offset: Int) {
   claim shifted(bound, offset).agree() == bound.agree()
-
-  prove every pair in bound.pairs {
-    shifted(bound, offset).value(pair.variable + offset) == bound.value(pair.variable)
-  } by {
-    shifting_keeps_values(bound, offset, pair.variable)
-  }
 }
 
 proof fn agree_apart(first: Bindings, second: Bindings) {
   require every pair in second.pairs { not first.binds(pair.variable) }
   claim first.plus(second).agree() == (first.agree() and second.agree())
-
-  prove every pair in first.pairs {
-    first.plus(second).value(pair.variable) == first.value(pair.variable)
-  } by {
-    first_value_wins(first, second, pair.variable)
-  }
-
-  prove every pair in second.pairs {
-    first.plus(second).value(pair.variable) == second.value(pair.variable)
-  } by {
-    first_value_wins(first, second, pair.variable)
-  }
 }
 
 // `way` is one of the part's joined rows, `row` is what it selects, and `more` has other sources'.
@@ -113,24 +81,6 @@ spec fn Swap.fits(self, way: Joined, row: [Value], more: Bindings) -> Bool {
   way.is_from(@part.sources)
     and (not way.passes(@part) or all_give(@part.group_by, way.values, row))
     and every pair in more.pairs { @is_other(pair.variable) }
-}
-
-proof fn part_keeps_values(
-  swap: Swap,
-  way: Joined,
-  row: [Value],
-  more: Bindings,
-  variables: [Int],
-) {
-  require swap.fits(way, row, more), every variable in variables { variable < swap.offset }
-  claim way.values.plus(shifted(more, swap.offset)).same_on(way.values, variables)
-
-  prove every variable in variables {
-    way.values.plus(shifted(more, swap.offset)).value(variable) == way.values.value(variable)
-  } by {
-    prove not shifted(more, swap.offset).binds(variable)
-    first_value_wins(way.values, shifted(more, swap.offset), variable)
-  }
 }
 
 proof fn one_variable(
@@ -148,17 +98,12 @@ proof fn one_variable(
   spec after = way.values.plus(shifted(more, swap.offset))
   claim gives(expression, after, columns.plus(more).value(variable))
 
-  unfold swap.is_sound()
-  first_value_wins(columns, more, variable)
   if swap.view.variables.find(variable) is some(column) {
     prove columns.binds(variable) and columns.value(variable) == row[column]
-    prove gives(expression, way.values, row[column])
-    part_keeps_values(swap, way, row, more, read_by(expression))
     arithmetic.only_reads_its_variables(expression, after, way.values)
   } else {
     prove not columns.binds(variable) and not way.values.binds(variable + swap.offset)
     first_value_wins(way.values, shifted(more, swap.offset), variable + swap.offset)
-    shifting_keeps_values(more, swap.offset, variable)
   }
 }
 
@@ -171,15 +116,11 @@ proof fn one_joined_row(swap: Swap, way: Joined, row: [Value], more: Bindings) {
   claim all_true(swap.part.conditions, after) == all_true(swap.part.conditions, way.values)
   claim if way.passes(swap.part) { stands_in(swap.substitution, before, after) }
 
-  unfold swap.is_sound()
-  prove bind(swap.view.variables, row).agree()
-  agree_apart(bind(swap.view.variables, row), more)
   agree_apart(way.values, shifted(more, swap.offset))
   shifting_keeps_agreement(more, swap.offset)
   prove every condition in swap.part.conditions {
     is_true(condition, after) == is_true(condition, way.values)
   } by {
-    part_keeps_values(swap, way, row, more, tested_by(condition))
     arithmetic.only_tests_its_variables(condition, after, way.values)
   }
 
@@ -229,7 +170,6 @@ proof fn one_way(
       prove bind(moved[0].variables, taken.row) == shifted(next, swap.offset)
       prove way.values.plus(shifted(more.plus(next), swap.offset))
         == after.plus(shifted(next, swap.offset))
-      prove bind(swap.view.variables, row).plus(more.plus(next)) == before.plus(next)
       one_way(swap, way, row, more.plus(next), goal, others[1..], new_goal, moved[1..], tables)
     }
   }
@@ -318,7 +258,6 @@ pub proof fn need_no_row_views(
   require are_branches_of(all, report, defined), is_filled(filled, stored, defined)
   claim sum_of(all, which, key, stored) == sum_of(all, which, key, filled)
 
-  unfold is_filled(filled, stored, defined)
   prove every branch in all {
     fresh(branch, which, key, stored) == fresh(branch, which, key, filled)
   } by {

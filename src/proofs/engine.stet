@@ -349,8 +349,6 @@ proof fn index_finds_enough(
     lookup.known.has(position) == (variable < known.size)
   }
 
-  prove every position in lookup.known { 0 <= position < lookup.key.size }
-
   if all_give(equal.own, of_row(entry), part) {
     prove every n, position in lookup.known {
       cell(entry, position) == cell(known, lookup.key[position])
@@ -369,7 +367,6 @@ proof fn index_finds_enough(
   } by {
     prove values.meets(bind(lookup.key, entry)) and values.meets(of_row(known))
     prove every n, own in equal.own { arithmetic.gives(own, of_row(entry), part[n]) } by {
-      prove equations.is_needed(own, equal.given[n], lookup, later, known.size)
       arithmetic.only_reads_its_variables(equal.given[n], values, of_row(known))
     }
   }

@@ -135,8 +135,6 @@ spec fn share_at(
 proof fn has_settled_value(done: [Stage], joined: Row, values: Bindings, variable: Int) {
   require values.meets(settled(done, joined)), has_variable(sources_of(done), variable)
   claim values.value(variable) == of_row(joined).value(variable)
-
-  prove variables_in(done).has(variable)
 }
 
 proof fn all_settled(report: Report, database: Database, stages: [Stage], joined: Row) {
@@ -147,8 +145,6 @@ proof fn all_settled(report: Report, database: Database, stages: [Stage], joined
   }
 
   bound = settled(stages, joined)
-  prove of_row(joined).meets(bound)
-  prove bound.has_all(of_row(joined)) and of_row(joined).has_all(bound)
   prove every goal: Goal {
     total(goal, [], database.contents(), bound) == goal.amount(of_row(joined))
   } by {

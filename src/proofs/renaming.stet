@@ -118,10 +118,6 @@ proof fn one_more_row(
   prove every pair in new_bound.pairs {
     new_more.value(pair.variable) == new_bound.value(pair.variable)
   }
-
-  prove every values: Bindings {
-    if values.meets(more) { values.meets(bound) and values.meets(bind(variables, row)) }
-  }
 }
 
 proof fn renaming_keeps_row(

@@ -94,7 +94,6 @@ pub proof fn ways_are_from(all: [Source], start: Joined, sources: [Source], tabl
         way.is_from(all)
       }
     } by {
-      prove taken.copies > 0
       ways_are_from(all, start.with_row(sources[0], taken), sources[1..], tables)
     }
   }
@@ -142,7 +141,6 @@ proof fn selects_its_copies(part: Report, rows: [Counted], tables: Tables, row: 
 
   goal = goal_of(part, 0, row)
   join_in_two(goal, nothing_taken(), part.sources, [], tables)
-  prove part.sources + [] == part.sources
   prove every way in joined_rows(part, tables) {
     (if way.selected(part, rows).row == row { way.selected(part, rows).copies } else { 0 })
       == if is_listed { way.share(goal, [], tables) } else { 0 }
@@ -254,10 +252,4 @@ pub proof fn part_by_part(rows: [Counted], parts: [Report], tables: Tables, f: f
   } by {
     selects_no_more(part, rows, tables)
   }
-
-  no_item_falls_short(
-    parts,
-    part => selected_count(part, rows, tables),
-    part => row_count(part, tables),
-  )
 }
