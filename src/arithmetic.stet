@@ -26,6 +26,7 @@ pub spec fn exact(expression: Expression, values: Bindings) -> Int {
     :variable(variable) => number_in(values.value(variable))
     :literal(value) => number_in(value)
     :negated(inner) => -exact(inner, values)
+    :worked_out(inner) => exact(inner, values)
     :sum(terms) => terms.sum(term => exact(term, values))
     :product(factors) => product_of(factors.map(factor => exact(factor, values)))
   }
@@ -103,7 +104,7 @@ pub spec fn read_by(expression: Expression) -> [Int] {
   match expression {
     :variable(variable) => [variable]
     :literal(_) => []
-    :negated(inner) => read_by(inner)
+    :negated(inner) | :worked_out(inner) => read_by(inner)
     :sum(parts) | :product(parts) => parts.flat_map(part => read_by(part))
   }
 }
@@ -141,7 +142,7 @@ pub proof fn only_reads_its_variables(expression: Expression, a: Bindings, b: Bi
   claim text_in(expression, a) == text_in(expression, b)
 
   match expression {
-    :negated(inner) => only_reads_its_variables(inner, a, b)
+    :negated(inner) | :worked_out(inner) => only_reads_its_variables(inner, a, b)
     :sum(parts) | :product(parts) => {
       prove every part in parts { exact(part, a) == exact(part, b) } by {
         only_reads_its_variables(part, a, b)

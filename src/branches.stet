@@ -37,6 +37,10 @@ fn variable_count(part: Report) -> Int {
   columns.size
 }
 
+fn as_column(item: Expression) -> Expression {
+  if item is :negated(_) | :sum(_) | :product(_) { :worked_out(item) } else { item }
+}
+
 // The row view's columns become the part's items, and the other sources' variables move up.
 fn substitution_for(view: Source, others: [Source], part: Report, offset: Int) -> Substitution {
   spec swap = Swap { view, part, offset, substitution: result }
@@ -45,7 +49,7 @@ fn substitution_for(view: Source, others: [Source], part: Report, offset: Int) -
   var substitution: Substitution = Map()
   for column, variable in view.variables {
     if view.variables.find(variable) != column { panic("each column has its own variable") }
-    substitution[variable] = part.group_by[column]
+    substitution[variable] = as_column(part.group_by[column])
   }
 
   for variable in variables_of(others) {

@@ -65,7 +65,7 @@ test "a join on a worked-out column has an index on each side, and none that lis
   )
 
   expect indexes_needed(bench.engine.program).flat_map(indexes => indexes)
-    == [[:variable(0)], [:product([:literal(:number(2)), :variable(0)])]]
+    == [[:variable(0)], [:worked_out(:product([:literal(:number(2)), :variable(0)]))]]
   expect bench.after("add,sales,rice,2").is_empty() and bench.after("add,prices,rice,2").is_empty()
   expect bench.after("add,prices,rice,4") == ["1 [4]"]
   expect bench.after("add,sales,rice,1") == ["2 [6]"]

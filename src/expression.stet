@@ -14,13 +14,15 @@ pub type Large = Integer where it.to_int() is none
 
 pub type Row = List<Value>
 
-// A variable is a position in the row that the expression is evaluated on.
+// A variable is a position in the row that the expression is evaluated on. A `worked_out` is the
+// arithmetic of a row view's column. It's marked so that a join on it is planned as a join.
 pub type Expression =
   | variable(Int)
   | literal(Value)
   | negated(Expression)
   | sum(List<Expression>)
   | product(List<Expression>)
+  | worked_out(Expression)
 
 pub table Comparison | symbol: Str {
   equal              | "="
@@ -70,6 +72,7 @@ pub fn Expression.amount(self, row: [Value]) -> Integer {
     :variable(variable) => row[variable].amount()
     :literal(value) => value.amount()
     :negated(inner) => inner.amount(row).neg()
+    :worked_out(inner) => inner.amount(row)
     :sum(terms) => {
       var total = Integer.from_int(0)
       for at, term in terms {
@@ -98,7 +101,7 @@ fn Expression.plain_value(self, row: [Value]) -> read Value? {
   match self {
     :variable(variable) => row[variable]
     :literal(value) => value
-    :negated(_) | :sum(_) | :product(_) => none
+    :negated(_) | :sum(_) | :product(_) | :worked_out(_) => none
   }
 }
 
@@ -187,13 +190,26 @@ pub fn Condition.equated(self) -> (Int, Int)? {
   if self is :compare(:equal, :variable(left), :variable(right)) { (left, right) } else { none }
 }
 
+// Returns the two sides of each join on a worked-out column, both ways round.
+pub fn worked_out_joins(conditions: [Condition]) -> List<(Expression, Expression)> {
+  var joins = List<(Expression, Expression)>()
+  for condition in conditions {
+    :compare(:equal, left, right) = condition else continue
+    if left is not :worked_out(_) and right is not :worked_out(_) { continue }
+    joins.push((left, right))
+    joins.push((right, left))
+  }
+
+  joins
+}
+
 pub fn Expression.variables(self) -> List<Int> {
   claim result == read_by(self)
 
   match self {
     :variable(variable) => [variable]
     :literal(_) => []
-    :negated(inner) => inner.variables()
+    :negated(inner) | :worked_out(inner) => inner.variables()
     :sum(parts) | :product(parts) => parts.flat_map(part => part.variables())
   }
 }
@@ -240,6 +256,7 @@ pub fn Expression.renamed(self, renaming: Renaming) -> Expression {
     :variable(variable) => :variable(renaming[variable])
     :literal(_) => self
     :negated(inner) => :negated(inner.renamed(renaming))
+    :worked_out(inner) => :worked_out(inner.renamed(renaming))
     :sum(terms) => :sum(rename_expressions(terms, renaming))
     :product(factors) => :product(rename_expressions(factors, renaming))
   }

@@ -6,7 +6,7 @@ import big { Integer }
 import ./arithmetic { all_true, read_by_all, tested_by }
 import ./bindings { Bindings, bind, of_row }
 import ./definitions { Source }
-import ./expression { Condition, Expression, Row, Value, numbering }
+import ./expression { Condition, Expression, Row, Value, numbering, worked_out_joins }
 import ./factoring { weight }
 import ./joins { Counted, Event, Goal, Tables, copies_of, has_variable, share, total }
 import ./polynomial { Factors, product_at }
@@ -94,10 +94,18 @@ fn tie_together(parts: [List<Source>], tie: [Int]) -> List<List<Source>> {
 
 // Whether one of the part's sources has every column of the changed row that the part is joined to.
 // If not, a helper would hold each pair of, say, a customer and a product, whether or not any
-// delivery links them.
-fn meets_row_once(part: [Source], width: Int) -> Bool {
-  joined = variables_of(part).filter(variable => variable < width)
-  part.any(source => joined.all(variable => source.variables.has(variable)))
+// delivery links them. It also needs a share in each side of a worked-out join that leaves the
+// part.
+fn meets_row_once(part: [Source], conditions: [Condition], width: Int) -> Bool {
+  inside = variables_of(part)
+  var links = inside.filter(variable => variable < width).map(variable => List.filled(1, variable))
+  for (side, other) in worked_out_joins(conditions) {
+    if (side.variables() + other.variables()).all(variable => inside.has(variable)) { continue }
+    own = side.variables().filter(variable => variable >= width and inside.has(variable))
+    if not own.is_empty() { links.push(own) }
+  }
+
+  part.any(source => links.all(link => link.any(variable => source.variables.has(variable))))
 }
 
 // Guesses which of a part's sources is best to loop over first, by taking a table's first column to
@@ -117,7 +125,7 @@ fn helper_parts(rest: Query, width: Int) -> List<List<Source>> {
   for at, part in connected {
     invariant is_permutation(sources_in(parts), sources_in(connected[..at]))
 
-    if part.size <= max_helper_sources and meets_row_once(part, width) {
+    if part.size <= max_helper_sources and meets_row_once(part, rest.conditions, width) {
       parts.push(part.sorted_by(source => source.table))
     } else {
       parts.append(each_alone(part.sorted_by(source => loop_rank(source, part, width))))

@@ -143,3 +143,18 @@ test "a total has one name however many parts feed it, and a row view has no rou
 
     """
 }
+
+test "a join on a worked-out column and the depot doesn't pair up all of a depot's rows" {
+  listing = listing_of("""
+    create table credits (depot int, naira int);
+    create table deliveries (depot int, sku int, cartons int);
+    create table products (sku int, price int);
+    create view sales as
+    select depot, cartons * price as naira from deliveries d join products p on p.sku = d.sku;
+    create view r as select count(*) from {each("credits c, sales s", "sales s, credits c")}
+    where c.depot = s.depot and c.naira = s.naira
+    """)
+
+  expect not listing.contains("credits_deliveries")
+  expect listing.contains("on add deliveries(depot, sku, cartons):\n  for price in products_")
+}

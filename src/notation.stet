@@ -32,6 +32,7 @@ fn of_exact_text(text: Str) -> Text {
 
 // Puts parentheses around a sum, and around anything whose minus sign could meet another.
 fn of_operand(expression: Expression, names: Map<Int, Text>) -> Text {
+  if expression is :worked_out(inner) { return of_operand(inner, names) }
   text = of_expression(expression, names)
   if expression is :sum(_) or text.starts_with("-") { "({text})" } else { text }
 }
@@ -42,6 +43,7 @@ fn of_expression(expression: Expression, names: Map<Int, Text>) -> Text {
     :literal(:text(text)) => of_exact_text(text)
     :literal(value) => of_value(value)
     :negated(inner) => "-{of_operand(inner, names)}"
+    :worked_out(inner) => of_expression(inner, names)
     :product(factors) => factors.map(factor => of_operand(factor, names)).join(" * ")
     :sum(terms) => {
       var text = of_expression(terms[0], names)

@@ -213,7 +213,7 @@ fn is_worked_out(item: Expression, scope: [ScopedColumn]) -> Bool {
   match item {
     :variable(variable) => scope[variable].column.is_worked_out
     :literal(_) => false
-    :negated(_) | :sum(_) | :product(_) => true
+    :negated(_) | :sum(_) | :product(_) | :worked_out(_) => true
   }
 }
 

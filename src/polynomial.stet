@@ -129,6 +129,7 @@ pub fn expand(expression: Expression) -> Polynomial {
     :variable(variable) => single_term(Integer.from_int(1), [variable])
     :literal(value) => single_term(value.amount(), [])
     :negated(inner) => multiply(single_term(Integer.from_int(-1), []), expand(inner))
+    :worked_out(inner) => expand(inner)
     :sum(terms) => {
       var total = Tally<Factors>()
       for at, term in terms {

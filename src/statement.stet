@@ -2,7 +2,9 @@
 import ./arithmetic { all_true, tested_by }
 import ./bindings { Bindings, of_row }
 import ./definitions { Source }
-import ./expression { Condition, Expression, Renaming, Row, Value, rename_all, rename_expressions }
+import ./expression {
+  Condition, Expression, Renaming, Row, Value, rename_all, rename_expressions, worked_out_joins,
+}
 import ./helpers { product_goal }
 import ./joins { Event, Tables, are_renamed, has_variable, total }
 import ./polynomial { Factors }
@@ -65,10 +67,29 @@ pub spec fn Lookup.follows(self, count: Int) -> Bool {
 // The least goes first. Single entries come before loops, and then the loop with the most known
 // values, so that two tables aren't paired up before the one that links them. For the same reason,
 // it's better to go on from an earlier loop than to start afresh from the changed row.
-fn Lookup.cost(self, known: Set<Int>, width: Int) -> (Bool, Int, Bool) {
+//
+// A join on a worked-out column gives a known value too, so a loop waits for one if it can.
+fn Lookup.cost(
+  self,
+  known: Set<Int>,
+  conditions: [Condition],
+  width: Int,
+) -> (Bool, Int, Bool, Bool) {
   given = @key.filter(variable => known.has(variable))
-  if given.size == @key.size { return (false, 0, false) }
-  (true, -given.size, given.all(variable => variable < width))
+  if given.size == @key.size { return (false, 0, false, false) }
+
+  var values = given.size, can_wait = false
+  for (side, other) in worked_out_joins(conditions) {
+    if side.variables().all(variable => known.has(variable)) { continue }
+    if not side.variables().all(variable => @key.has(variable)) { continue }
+    if other.variables().all(variable => known.has(variable)) {
+      values += 1
+    } else if other is :worked_out(_) {
+      can_wait = true
+    }
+  }
+
+  (true, -values, can_wait, given.all(variable => variable < width))
 }
 
 // Puts the lookups in order of cost, or on a tie as they came, and each test as early as it can go.
@@ -98,7 +119,7 @@ fn order_steps(
     conditions.retain(condition => not ready.has(condition))
     add_tests(edit steps, ready)
 
-    next = lookups.find_min_by(lookup => lookup.cost(known, width)) else {
+    next = lookups.find_min_by(lookup => lookup.cost(known, conditions, width)) else {
       if not conditions.is_empty() { panic("a condition has a variable that no helper exposes") }
       return steps
     }

@@ -19,6 +19,7 @@ fn in_expression(expression: Expression, substitution: Substitution) -> Expressi
     :variable(variable) => substitution[variable]
     :literal(_) => expression
     :negated(inner) => :negated(in_expression(inner, substitution))
+    :worked_out(inner) => :worked_out(in_expression(inner, substitution))
     :sum(terms) => :sum(in_expressions(terms, substitution))
     :product(factors) => :product(in_expressions(factors, substitution))
   }

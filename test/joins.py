@@ -24,13 +24,21 @@ ROW_VIEWS = """
 CREATE VIEW moves AS
 SELECT waybill, customer, 3 * waybill + 1 AS serial, cartons FROM deliveries
 UNION ALL SELECT waybill, 0, 3 * replacement, -cartons FROM swaps JOIN deliveries ON waybill = returned;
+
+CREATE VIEW coded AS
+SELECT customer, d.sku + 1 AS next_sku, depot, customer + 4 * category AS account, cartons
+FROM deliveries d JOIN products p ON p.sku = d.sku;
 """
 
-# These join on a table's column, on one that a part fills with a constant, and on a worked-out one.
+# These join on a table's column, on one that a part fills with a constant, and on a worked-out one,
+# by itself and beside another equality.
 ON_ROW_VIEWS = [
     "SELECT SUM(a.cartons * b.cartons) FROM moves a JOIN moves b ON a.waybill = b.waybill",
     "SELECT SUM(cartons * (state + 1)) FROM moves m JOIN customers c ON c.customer = m.customer",
     "SELECT SUM(m.cartons * day) FROM moves m JOIN deliveries d ON d.waybill = m.serial",
+    "SELECT SUM(cartons) FROM accounts a JOIN coded d ON a.depot = d.depot AND a.customer = account",
+    """SELECT SUM(cartons * price) FROM coded d
+    JOIN customers c ON c.customer = d.customer JOIN prices p ON p.state = c.state AND p.sku = next_sku""",
 ]
 
 SELECTS = [
@@ -79,6 +87,7 @@ database.executescript("""
 CREATE UNIQUE INDEX by_waybill ON deliveries (waybill);
 CREATE UNIQUE INDEX by_customer ON customers (customer);
 CREATE UNIQUE INDEX by_sku ON prices (sku, state);
+CREATE UNIQUE INDEX by_account ON accounts (customer);
 ANALYZE""")
 
 for select in SELECTS + ON_ROW_VIEWS:

@@ -42,7 +42,7 @@ spec fn is_below(part: Report, offset: Int) -> Bool {
 
 spec fn Swap.replaces(self, variable: Int, expression: Expression) -> Bool {
   if @view.variables.find(variable) is some(column) {
-    @part.group_by.get(column) == expression
+    @part.group_by.get(column) is some(item) and expression == as_column(item)
   } else {
     variable >= 0 and expression is :variable(new) and new == variable + @offset
   }
