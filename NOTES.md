@@ -33,6 +33,7 @@ None.
 - A report's columns need different names. Without `AS`, a total is named `count` or `sum`.
 - In a row view, a column or a constant is still plain inside parentheses, or after two minus signs.
   Any other arithmetic is worked out, even `1 + 1`, so it can't be grouped by.
+- `compile` prints no routines for a row view, and defines each total on tables alone.
 - Parentheses and `NOT` can nest about 200 deep.
 - Groups are printed in the order of their `GROUP BY` values.
 - A report that doesn't show `COUNT(*)` still keeps one, which the routines call `#rows`.

@@ -44,13 +44,67 @@ can't be read or written, and 3 if a report differs from its recalculation, whic
     [GROUP BY column, …];
 
 Arithmetic has `+`, `-` and `*`. Conditions have `=`, `<>`, `<`, `<=`, `>`, `>=`, `IN`, `BETWEEN`,
-`AND`, `OR` and `NOT`. There are no NULLs, outer joins, subqueries or views of views. A column holds
-64 bits, and a total may be of any size. Write dates as text, as in `'2027-01-07'`.
+`AND`, `OR` and `NOT`. There are no NULLs, outer joins, subqueries or views of reports. A table's
+column holds 64 bits, and a total may be of any size. Write dates as text, as in `'2027-01-07'`.
 
 A join on equal columns looks up just the entries that match. One with no such equality has to loop
 over a whole helper, and compiling takes twice as long for each extra time that a report names the
 same table. Put each table's key in its first column, since the compiler goes by that when it has
 two equalities to choose from.
+
+## Row views
+    CREATE VIEW name AS
+    SELECT column | constant | arithmetic [AS name], … FROM … [WHERE condition]
+    [UNION ALL SELECT …] …;
+
+A view with no `COUNT`, `SUM` or `GROUP BY` is a list of rows, with every copy from all its parts. It
+can stand wherever a table can in a later view, but a replay doesn't print it, and a change can't
+name it. The first part names the columns, and the others match it by position and type. A column
+that any part works out by arithmetic is exact at any size. It can be summed, compared and joined
+on, but not grouped by.
+
+example/net.sql has sales less returns. Its last part gives a line to a depot that sold nothing.
+
+    CREATE VIEW moves AS
+    SELECT depot, sku, cartons FROM deliveries
+    UNION ALL
+    SELECT depot, sku, -r.cartons FROM returns r JOIN deliveries d ON d.waybill = r.waybill;
+
+    CREATE VIEW takings AS
+    SELECT depot, cartons * price AS naira FROM moves JOIN products ON products.sku = moves.sku
+    UNION ALL
+    SELECT depot, 0 FROM depots;
+
+    CREATE VIEW depot_net AS
+    SELECT depot, SUM(naira) AS naira FROM takings GROUP BY depot;
+
+To run it:
+
+    tmp/triggers replay example/net.sql example/day.csv --opening example/opening.csv
+
+    == depot_net ==
+    depot        naira
+    Ibadan   1,065,000
+    Ikeja      658,000
+    Kano     1,725,300
+    Onitsha          0
+
+The compiler puts each part in its view's place, which gives the report a *branch* for each way to
+pick the parts. They all add to the same totals. `compile` prints a total's first branch with `=`
+and the others with `+=`. It leaves out one whose constants fail a filter such as `kind = 'sale'`,
+and prints `= 0` if that leaves none.
+
+**What they cost**
+- Nesting and self-joining multiply the branches, and with them the time to compile and the work for
+  each change. A view of 3 parts that's joined to itself has 9, and ten levels that each have two
+  parts on the level below have 1,024. A branch then costs what a report on all its tables would.
+- A worked-out column's arithmetic is copied to wherever it's used, so it doubles in size with each
+  level that uses it twice.
+- A join on equal columns is still a lookup. On a worked-out column it's printed as a loop and a
+  test, but runs by an index. With example/net.sql, 200,000 changes that are checked twice take
+  about 6 seconds and 700 MB.
+- A check writes out all the rows of every row view, whether or not a report reads them. So join a
+  view's tables inside it, and not in the report, or it'll have every pair of their rows.
 
 ## Changes
 Each line of CSV has `add` or `remove`, a table, and a whole row. To alter a row, remove it and add it.
@@ -64,11 +118,13 @@ Each line of CSV has `add` or `remove`, a table, and a whole row. To alter a row
   when a table is joined to itself, and so does every helper total. They're exact at any size. This
   covers multiplying out a sum, the signs on a removal, the split into helpers, the order of the
   updates, the indexes, and running the routines.
-- A report has a group just while the tables have rows that join, pass its filters and fall in that
-  group, whatever its sums come to.
-- A change's routine does no work on a report that doesn't name its table, or on any helper that
-  such a report reads. (A check does recalculate every report.)
-- The full recalculation gives just the groups and totals of that same fresh calculation.
+- In that calculation, each row view is a table of its rows. That holds when one change reaches it
+  through several parts, and when it's nested or joined to itself.
+- A report has a group just while its tables and row views have rows that join, pass its filters and
+  fall in that group, whatever its sums come to. A row view has a row while any part gives it one.
+- A change's routine does no work on a report that doesn't read its table, directly or through row
+  views, or on any helper that such a report reads. (A check does recalculate every report.)
+- The full recalculation gives just the rows, groups and totals of that same fresh calculation.
 - The tables refuse a change just when it removes a row that isn't there, and then nothing is
   altered. Any other change adds or removes one copy of its row, and leaves all other rows alone.
 - A file's replay only succeeds if each change that was read from it was applied once, and the
@@ -76,25 +132,28 @@ Each line of CSV has `add` or `remove`, a table, and a whole row. To alter a row
   in the same way.
 
 "A fresh calculation" is `total` in src/joins.stet, a sum over every way to take one row from each
-table. src/arithmetic.stet and src/groups.stet define the rest of it. The claims about a whole
-replay are in src/replay.stet and src/day.stet.
+table. src/arithmetic.stet, src/groups.stet and src/row_views.stet define the rest of it. The claims
+about a whole replay are in src/replay.stet and src/day.stet.
 
 **Where the proofs stop.** They start from the reports and changes as they were parsed, and end with
 the totals in memory. They rely on the claims of the big-integer library. They don't show that the
 program always finishes without a panic, or how much time or memory it takes.
 
-**Checked as it runs:** that the variables are properly numbered, and that each statement sets them
-before it uses them. If not, the program panics. The totals are also compared with the recalculation
-after each change, or as often as `--check-every` says.
+**Checked as it runs:** that the variables are properly numbered, that each statement sets them
+before it uses them, and that a row view only reads what comes before it. If not, the program
+panics. The totals are also compared with the recalculation after each change, or as often as
+`--check-every` says.
 
 **Only tested:**
 - Reading SQL and CSV, and printing the reports, against SQLite on random SQL (test/sqlite.py).
+- That mistakes in the reports are refused with their places, as is a change that names a row view.
 - The text that `compile` prints. test/routines.py follows it as written, and after each change
   compares the totals with `replay --trace`, with the printed definitions and with SQLite.
-- That valid input doesn't panic, on random reports of up to seven tables. Those are also compared
-  with a brute-force model, in case the definition of a fresh calculation is itself wrong.
+- That valid input doesn't panic, on random reports of up to seven tables, and on random row views.
+  Those are also compared with a brute-force model, in case the definition of a fresh calculation is
+  itself wrong.
 - That when joins follow keys, no helper, loop or recalculation goes through more rows than a table
   has (src/costs.tests, and long days in test/). Where a routine has two equalities to choose from,
-  its loops are only tested on a few reports.
+  its loops are only tested on a few reports, and so are joins through row views.
 - The exit codes, and that the checks fall where `--check-every` says and would notice a difference.
   A replay that's given a wrong total on purpose exits with 3, and prints no reports.
