@@ -1,7 +1,11 @@
 # Notes
 
 ## Open questions
-None.
+- How should a sum be shown when its divisor doesn't go into it exactly? The ticket doesn't say, and
+  all its cases divide exactly. Some SQL databases would drop the remainder, but rule 4 forbids
+  rounding. So it's shown exactly, with just the decimal places that it needs: 123,450 kobo is
+  `1,234.5` naira, and its VAT is `92.5875`. Would managers prefer VAT rounded to the kobo, or a
+  fixed number of places? Rounding would need an exception to rule 4, and a rule for halves.
 
 ## Rules that must always hold
 1. After every change, each total equals a fresh calculation, even when a table is joined to itself.
@@ -10,9 +14,13 @@ None.
 2. A group disappears only when its last row does. One whose sum comes to 0 is still shown, and it
    stays while any part of a row view gives it a row.
 3. A change triggers work only in reports that depend on its table, directly or through row views.
-4. Totals are exact whole numbers. They never round, wrap or overflow.
+4. Totals are exact whole numbers. They never round, wrap or overflow. A divisor only moves the
+   decimal point in what's shown, so no digit or sign is lost.
 5. A change that's refused alters nothing.
 6. A replay never says that the reports matched unless they were compared and did.
+7. Dividing one column changes no other column's figures, nor which lines a report has, nor their
+   order.
+8. Files that don't divide give the same output as they did before a report could.
 
 ## Other rules
 - Reports are written in a subset of SQL: `CREATE TABLE` and `CREATE VIEW`, with inner joins,
@@ -31,6 +39,12 @@ None.
   be names, though `all`, `count` and `sum` can. `INT` and `BIGINT` mean `INTEGER`, and `!=` means
   `<>`.
 - A report's columns need different names. Without `AS`, a total is named `count` or `sum`.
+- A report's `SUM(…)` may be followed by `/` and a power of ten from 10 to 10^18, in digits. Leading
+  zeros are ignored, as in any number. Any other divisor is refused with the words "power of ten".
+- A `/` anywhere else, outside comments and quoted text, is refused with "division can only follow a
+  report's SUM". That's reported ahead of any mistake in grammar, names or types.
+- The routines, the trace and the message for a mismatch are in undivided amounts.
+- A divided column is aligned on its last digit, like any total, and not on its decimal point.
 - In a row view, a column or a constant is still plain inside parentheses, or after two minus signs.
   Any other arithmetic is worked out, even `1 + 1`, so it can't be grouped by.
 - `compile` prints no routines for a row view, and defines each total on tables alone.
