@@ -22,8 +22,11 @@ pub fn are_in_order(tables: [Table]) -> Bool {
 // One mention of a table in a join, with a variable for each of its columns.
 pub data Source { table: Int, variables: List<Int> }
 
-// The numbers are positions in a report's `group_by` and `sums`.
-pub type Content = key(Int) | count | sum(Int)
+// How many zeros a sum's divisor has, or 0 if it has no divisor. 10^19 doesn't fit in 64 bits.
+pub type Places = Int where 0 <= it <= 18
+
+// The Ints are positions in a report's `group_by` and `sums`.
+pub type Content = key(Int) | count | sum(Int, Places)
 pub data Output { name: Text, content: Content }
 
 // The variables count up from 0 through the columns of all the sources, so each is used once. What

@@ -1,7 +1,7 @@
 // Writes what a replay shows: the reports, each change's adjustments, and any mismatch.
 import big { Integer }
 import unicode { Align }
-import ./definitions { Output, Report }
+import ./definitions { Output, Places, Report }
 import ./engine { Adjustment }
 import ./expression { Row }
 import ./groups { Group, Groups }
@@ -21,11 +21,20 @@ fn sorted_keys(take keys: List<Row>) -> List<Row> {
   keys
 }
 
+// Divides by moving the decimal point, so nothing is rounded, however large the sum is.
+fn sum_text(sum: Integer, places: Places) -> Text {
+  if places == 0 { return "{sum}".with_commas() }
+  sign = if sum.negative { "-" } else { "" }
+  digits = "{sum.magnitude}".pad_start(places + 1, '0')
+  point = digits.size - places
+  "{sign}{digits[..point]}.{digits[point..]}".without_trailing_zeros().with_commas()
+}
+
 fn cell_text(output: Output, key: Row, group: Group) -> Text {
   match output.content {
     :key(at) => if key[at] is :text(text) { text } else { notation.of_value(key[at]) }
     :count => "{group.count}".with_commas()
-    :sum(at) => "{group.sums[at]}".with_commas()
+    :sum(at, places) => sum_text(group.sums[at], places)
   }
 }
 

@@ -34,6 +34,38 @@ test "with no rows, a grand total shows zeros and a grouped report shows nothing
     == "== r ==\ncount\n"
 }
 
+test "a divided sum keeps its sign and all its digits, and has just the places that it needs" {
+  (sum, places, text) = each(
+    (0, 2, "0"),
+    (100_000, 0, "100,000"),
+    (100_000, 2, "1,000"),
+    (123_450, 2, "1,234.5"),
+    (123_450 * 75, 5, "92.5875"),
+    (-100_005, 2, "-1,000.05"),
+    (-5, 2, "-0.05"),
+    (99, 2, "0.99"),
+    (1, 18, "0.000000000000000001"),
+    (Int.min_value(), 18, "-9.223372036854775808"),
+  )
+
+  expect sum_text(Integer.from_int(sum), places) == text
+}
+
+test "what's shown, times the divisor, is the sum" (
+  left: Int,
+  right: Int,
+  zeros: Places,
+  places: Places,
+) {
+  ten = Integer.from_int(10)
+  sum = ten.pow(zeros).mul_int(left).mul_int(right)
+  text = sum_text(sum, places)
+  decimals = text.cut('.').1 else ""
+  shown = Integer.parse_decimal(text.replace(",", "").replace(".", "")) else panic("not a number")
+  expect shown.mul(ten.pow(places)) == sum.mul(ten.pow(decimals.size))
+  expect not text.ends_with(".") and not decimals.ends_with("0") and not decimals.has(',')
+}
+
 test "an adjustment names its total and its key" {
   var added = Tally<Row>()
   added.add([:text("Kano")], Integer.from_int(-2))

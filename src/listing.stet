@@ -45,7 +45,7 @@ fn total_names(report: Report) -> List<Text> {
     match output.content {
       :key(_) => {}
       :count => names[0] = "{report.name}.{output.name}"
-      :sum(at) => names[1 + at] = "{report.name}.{output.name}"
+      :sum(at, _) => names[1 + at] = "{report.name}.{output.name}"
     }
   }
 

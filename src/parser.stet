@@ -1,6 +1,6 @@
 // Reads CREATE statements, and checks their names and types as it goes.
 import scan { ParseError }
-import ./definitions { Column, Content, Definitions, Kind, Output, Report, Source, Table }
+import ./definitions { Column, Content, Definitions, Kind, Output, Places, Report, Source, Table }
 import ./expression { Expression }
 import ./formulas { ScopedColumn }
 import ./tokens { Tokens }
@@ -112,6 +112,31 @@ fn parse_clauses(
   scope
 }
 
+const bad_divisor =
+  "a divisor has to be a power of ten in digits, such as 10, 100 or 1000, that fits in 64 bits"
+
+fn places_of(divisor: Int) -> Places? {
+  var power = 1
+  for places in 1..19 {
+    power *= 10
+    if power == divisor { return places }
+  }
+
+  none
+}
+
+fn parse_divisor(edit input: Tokens) -> Places {
+  start = input.position
+  if input.peek() is :digits(digits)
+      and digits.to_int() is some(divisor)
+      and places_of(divisor) is some(places) {
+    input.position += 1
+    return places
+  }
+
+  fail input.error_at(start, bad_divisor)
+}
+
 // Reads one item after SELECT, and returns it with the name that it has unless AS follows.
 fn parse_output(edit input: Tokens, scope: [ScopedColumn], edit report: Report) -> Output {
   start = input.position
@@ -119,9 +144,12 @@ fn parse_output(edit input: Tokens, scope: [ScopedColumn], edit report: Report) 
     var content: Content = :count
     if function == "count" {
       input.expect_token("*")
+      input.expect_token(")")
     } else if function == "sum" {
-      content = :sum(report.sums.size)
       report.sums.push(formulas.parse_arithmetic(edit input, scope))
+      input.expect_token(")")
+      places = if input.eat("/") { parse_divisor(edit input) } else { 0 }
+      content = :sum(report.sums.size - 1, places)
     } else {
       fail input.error_at(
         start,
@@ -129,7 +157,6 @@ fn parse_output(edit input: Tokens, scope: [ScopedColumn], edit report: Report) 
       )
     }
 
-    input.expect_token(")")
     return Output { name: function, content }
   }
 

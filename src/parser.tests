@@ -41,7 +41,7 @@ test "a report's names are resolved to variables" {
   expect report.conditions.size == 4 and report.conditions[0].equated() == (0, 2)
   expect report.group_by == [:variable(3)] and report.sums == [:variable(1)]
   expect report.outputs == [
-    Output { name: "sold", content: :sum(0) },
+    Output { name: "sold", content: :sum(0, 0) },
     Output { name: "zone", content: :key(0) },
     Output { name: "count", content: :count },
   ]
@@ -82,6 +82,24 @@ test "SQL that isn't supported is refused, and never read as something else" {
   expect problem_in_report(select).contains("isn't supported")
   expect problem_in_report("select sum(n) + 1 from sales")
     == "2:15: expected \"FROM\", but found \"+\""
+}
+
+test "a divisor belongs to its own column, and leaves the rest of the report as it was" {
+  places = each(1..=18)
+  rest = ", sum(n) as kobo, depot from sales group by depot"
+  var expected = report_of("select sum(n){rest}")
+  expected.outputs[0] = Output { name: "sum", content: :sum(0, places) }
+  slash = each("/", " / ", "/* a/b *// /* c/d */", "/-- a/b\n", "/ 0")
+  expect report_of("select sum(n){slash}1{"0".repeat(places)}{rest}") == expected
+}
+
+test "any other divisor is refused with its place" {
+  numbers = "0 1 00 24 101 110 200 9223372036854775807 10000000000000000000"
+  for divisor in "{numbers} -100 +100 (100) '100' n sum(n)".words() {
+    expect problem_in_report("select sum(n) / {divisor} from sales") == "2:17: {bad_divisor}"
+  }
+
+  expect problem_in_report("select sum(n) / from sales") == "2:17: {bad_divisor}"
 }
 
 fn row_view_of(selects: Str) -> Table { parse("{tables} create view v as {selects}").tables[2] }

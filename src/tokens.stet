@@ -13,7 +13,7 @@ const word_characters = ascii_set_where(c => c.is_letter() or c.is_digit() or c 
 
 // A longer symbol comes before its prefix.
 const symbols: List<Text> = [
-  "<=", ">=", "<>", "!=", "<", ">", "=", "(", ")", ",", ";", ".", "+", "-", "*",
+  "<=", ">=", "<>", "!=", "<", ">", "=", "(", ")", ",", ";", ".", "+", "-", "*", "/",
 ]
 
 const keywords: List<Text> = [
@@ -42,6 +42,7 @@ fn read_quoted(edit input: scan.Scanner, start: Size) -> Text {
 fn read_token(edit input: scan.Scanner) -> Token {
   start = input.offset()
   if input.eat("'") { return :quoted(read_quoted(edit input, start)) }
+  if input.rest.starts_with("/*") { fail input.error("this comment is never closed") }
   for symbol in symbols {
     if input.eat(symbol) { return :symbol(symbol) }
   }
