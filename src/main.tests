@@ -579,3 +579,28 @@ test "the trace and the routines stay in undivided amounts" with scenarios {
     expect run_command("compile reports.sql") == run_command("compile undivided.sql")
   })
 }
+
+test "a mistake with a division exits with 1, and names its line and column" with scenarios {
+  bad_divisor =
+    "a divisor has to be a power of ten in digits, such as 10, 100 or 1000, that fits in 64 bits"
+  stray = "division can only follow a report's SUM, as in SUM(kobo) / 100"
+  (view, place, message) = each(
+    (
+      "CREATE VIEW loads AS SELECT depot, SUM(cartons) / 24 AS pallets FROM deliveries GROUP BY depot;",
+      "2:51",
+      bad_divisor,
+    ),
+    ("CREATE VIEW sales AS SELECT SUM(kobo) / 0 AS naira FROM deliveries;", "2:41", bad_divisor),
+    ("CREATE VIEW prices AS SELECT depot, kobo / 100 AS naira FROM deliveries;", "2:42", stray),
+    ("\nCREATE VIEW sales AS SELECT SUM(kobo / 100) AS naira FROM deliveries;", "3:38", stray),
+  )
+
+  with_tool(() => {
+    write_file(
+      "reports.sql",
+      "CREATE TABLE deliveries (depot TEXT, cartons INTEGER, kobo INTEGER);\n{view}\n",
+    )
+    expect run_command("compile reports.sql")
+      == CommandResult { exit_code: 1, stderr: "triggers: reports.sql:{place}: {message}\n" }
+  })
+}

@@ -341,8 +341,38 @@ fn parse_new_name(edit input: Tokens, defined: Definitions) -> Text {
   name
 }
 
+const stray_division = "division can only follow a report's SUM, as in SUM(kobo) / 100"
+
+// Refuses any "/" that isn't straight after a SUM(…) among a view's first items. This is a pass of
+// its own, since the grammar would stop short at the "/", and blame what came before it.
+fn check_divisions(edit input: Tokens) {
+  start = copy input.position
+  var is_in_items = false
+  var may_divide = List<Bool>()  // This has an entry for each parenthesis that's open.
+  while input.peek() is not :end {
+    if input.is_at("/") { fail input.error_at(input.position, stray_division) }
+    if input.eat("create") {
+      is_in_items = not input.is_at("table")
+      may_divide.clear()
+    } else if input.eat("from") {
+      is_in_items = false
+    } else if input.eat("sum") {
+      if input.eat("(") { may_divide.push(is_in_items and may_divide.is_empty()) }
+    } else if input.eat("(") {
+      may_divide.push(false)
+    } else if input.eat(")") {
+      if may_divide.pop() == true { _ = input.eat("/") }
+    } else {
+      input.position += 1
+    }
+  }
+
+  input.position = start
+}
+
 pub fn parse(source: Str) -> Definitions {
   var input = Tokens(source), defined = Definitions {}
+  check_divisions(edit input)
   while input.peek() is not :end {
     input.expect_token("create")
     if input.eat("table") {

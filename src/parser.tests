@@ -102,6 +102,42 @@ test "any other divisor is refused with its place" {
   expect problem_in_report("select sum(n) / from sales") == "2:17: {bad_divisor}"
 }
 
+test "a / is refused with its place, between any two tokens but a report's SUM and what follows" {
+  // Each SUM already has its divisor, so there's no room for another "/".
+  source = "create table sum ( n int , s text ) ; "
+    + "create view v as select n , ( n + 1 ) * 2 as m , 1 as sum from sum where n > 0 "
+    + "union all select n , - n , 2 from sum ; "
+    + "create view r as select s , count ( * ) , sum ( ( m ) * sum )/10 as a , sum ( m )/100 "
+    + "from v join sum t on t . n = v . n where s in ( 'n/a' ) and not m between 1 and 2 group by s "
+  expect problem_in(source) == "none"
+  for at, byte in source.bytes {
+    if byte != ' ' { continue }
+    for division in ["/", "/ 10", "/ 24"] {
+      expect problem_in("{source[..at]}{division}{source[at..]}") == "1:{at + 1}: {stray_division}"
+    }
+  }
+}
+
+test "a SUM that isn't one of a report's columns can't be divided" {
+  (start, end) = each(
+    ("select sum(sum(n)", ") from sales"),
+    ("select count(*) from sales where sum(n)", "> 1"),
+    ("select n from sales union all select sum(n)", "from sales"),
+  )
+
+  expect problem_in_report("{start}\n/ 10 {end}") == "3:1: {stray_division}"
+}
+
+test "a proper division isn't blamed for another mistake" {
+  select = each(
+    "selct sum(n) / 10 from sales",
+    "select depot sum(n) / 10 from sales group by depot",
+    "select sum(n from sales; create view v as select sum(n) / 10 from sales",
+  )
+
+  expect problem_in_report(select) == problem_in_report(select.replace("/ 10", ""))
+}
+
 fn row_view_of(selects: Str) -> Table { parse("{tables} create view v as {selects}").tables[2] }
 
 test "a row view's first part names its columns, and any part can make one worked out" {
