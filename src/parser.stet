@@ -126,15 +126,18 @@ fn places_of(divisor: Int) -> Places? {
 }
 
 fn parse_divisor(edit input: Tokens) -> Places {
-  start = input.position
-  if input.peek() is :digits(digits)
-      and digits.to_int() is some(divisor)
-      and places_of(divisor) is some(places) {
-    input.position += 1
-    return places
-  }
+  start = copy input.position
+  :divisor(written) = input.peek() else fail input.error_at(start, bad_divisor)
+  divisor = written.parse_digits(10) else fail input.error_at(start, bad_divisor)
+  places = places_of(divisor) else fail input.error_at(start, bad_divisor)
+  input.position += 1
 
-  fail input.error_at(start, bad_divisor)
+  // 10 * 10 and 100,000 only start with a power of ten.
+  has_more = ["*", "+", "-"].any(symbol => input.is_at(symbol))
+    or (input.eat(",") and input.peek() is :digits(_))
+  if has_more { fail input.error_at(start, bad_divisor) }
+  input.position = start + 1
+  places
 }
 
 // Reads one item after SELECT, and returns it with the name that it has unless AS follows.

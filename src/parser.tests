@@ -102,6 +102,20 @@ test "any other divisor is refused with its place" {
   expect problem_in_report("select sum(n) / from sales") == "2:17: {bad_divisor}"
 }
 
+test "a divisor that isn't just digits is refused in the same words" {
+  divisors = `7.5|100.0|100.|.1|1e2|0x10|10^2|1_000|100,000|"100"|₦100|10*10|10 * 10|100-1`
+  for divisor in divisors.split('|') {
+    expect problem_in_report("select sum(n) / {divisor} from sales") == "2:17: {bad_divisor}"
+    expect problem_in_report("select sum(n / {divisor}) from sales") == "2:14: {stray_division}"
+  }
+}
+
+test "a comment or a new line can come straight after a divisor" {
+  end = each("-- naira\n", "/* naira */", "\r\n", "\t")
+  expect report_of("select sum(n) / 100{end}as naira from sales").outputs
+    == [Output { name: "naira", content: :sum(0, 2) }]
+}
+
 test "a / is refused with its place, between any two tokens but a report's SUM and what follows" {
   // Each SUM already has its divisor, so there's no room for another "/".
   source = "create table sum ( n int , s text ) ; "

@@ -1,8 +1,9 @@
 // Splits the definitions into tokens, and steps through them for the parser.
 import scan { ParseError }
 
-// A word is in lower case, since names and keywords match in any case.
-pub type Token = word(Text) | digits(Text) | quoted(Text) | symbol(Text) | end
+// A word is in lower case, since names and keywords match in any case. A divisor is what was
+// written after a "/", even 7.5 or 10^2, so that the parser can say what's wrong with it.
+pub type Token = word(Text) | digits(Text) | divisor(Text) | quoted(Text) | symbol(Text) | end
 
 type Located { token: Token, offset: Size }
 
@@ -10,6 +11,9 @@ pub type Tokens { source: Str, items: List<Located>, pub position: Int = 0 }
 
 const digits = ascii_set("0123456789")
 const word_characters = ascii_set_where(c => c.is_letter() or c.is_digit() or c == '_')
+
+const divisor_ends =
+  ascii_set_where(c => c.is_space() or c is '(' | ')' | ',' | ';' | '\'' | '/' | '-')
 
 // A longer symbol comes before its prefix.
 const symbols: List<Text> = [
@@ -39,7 +43,14 @@ fn read_quoted(edit input: scan.Scanner, start: Size) -> Text {
   }
 }
 
-fn read_token(edit input: scan.Scanner) -> Token {
+fn read_token(edit input: scan.Scanner, is_after_slash: Bool) -> Token {
+  if is_after_slash
+      and input.peek_byte() is some(c)
+      and not c.is_letter()
+      and not divisor_ends.has(c) {
+    return :divisor(input.eat_until_one_of(divisor_ends))
+  }
+
   start = input.offset()
   if input.eat("'") { return :quoted(read_quoted(edit input, start)) }
   if input.rest.starts_with("/*") { fail input.error("this comment is never closed") }
@@ -63,7 +74,8 @@ pub fn Tokens.new(source: Str) -> Tokens {
   _ = input.eat("\u{feff}")
   while input.skip_to_token() is not none {
     offset = input.offset()
-    items.push(Located { token: read_token(edit input), offset })
+    is_after_slash = items.last() is some(last) and last.token is :symbol("/")
+    items.push(Located { token: read_token(edit input, is_after_slash), offset })
   }
 
   input.expect_end()
@@ -114,7 +126,7 @@ pub fn Tokens.error_at(self, position: Int, message: Str) -> ParseError {
 pub fn Tokens.expected(self, description: Str) -> ParseError {
   found = match @peek() {
     :word(word) if unsupported_keywords.has(word) => "{word.upper_ascii()}, which isn't supported"
-    :word(text) | :digits(text) | :symbol(text) => "\"{text}\""
+    :word(text) | :digits(text) | :divisor(text) | :symbol(text) => "\"{text}\""
     :quoted(_) => "a quoted text"
     :end => "the end of the file"
   }
