@@ -38,15 +38,26 @@ fn cell_text(output: Output, key: Row, group: Group) -> Text {
   }
 }
 
+// The cells of each line below the headings.
+fn lines_of(outputs: [Output], groups: Groups) -> List<List<Text>> {
+  // The lines and their order come from the keys alone, and each cell from its own column and
+  // group. So dividing one column can't change anything else.
+  claim result.size == groups.size
+  claim every line, key in sorted_keys(groups.keys()) {
+    result[line].size == outputs.size and every column, output in outputs {
+      result[line][column] == cell_text(output, key, groups[key])
+    }
+  }
+
+  sorted_keys(groups.keys()).map(key => outputs.map(output => cell_text(output, key, groups[key])))
+}
+
 pub fn report_text(report: Report, take groups: Groups) -> Text {
   // A grand total isn't a group, so it's shown even when it has no rows.
   if report.group_by.is_empty() and groups.is_empty() { groups[[]] = Group.empty(report.sums.size) }
 
   var lines: List<List<Text>> = [report.outputs.map(output => copy output.name)]
-  for key in sorted_keys(groups.keys()) {
-    lines.push(report.outputs.map(output => cell_text(output, key, groups[key])))
-  }
-
+  lines.append(lines_of(report.outputs, groups))
   alignments =
     report.outputs.map(output => if output.content is :key(_) { Align.left } else { Align.right })
   "== {report.name} ==\n{unicode.format_table(lines, alignments)}"

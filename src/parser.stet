@@ -116,6 +116,10 @@ const bad_divisor =
   "a divisor has to be a power of ten in digits, such as 10, 100 or 1000, that fits in 64 bits"
 
 fn places_of(divisor: Int) -> Places? {
+  claim every places: Places {
+    (result == places) == (places > 0 and divisor == 10.power(places))
+  }
+
   var power = 1
   for places in 1..19 {
     power *= 10
