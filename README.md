@@ -38,7 +38,7 @@ can't be read or written, and 3 if a report differs from its recalculation, whic
     CREATE TABLE name (column INTEGER | TEXT, …);
 
     CREATE VIEW name AS
-    SELECT column | COUNT(*) | SUM(arithmetic) [AS name], …
+    SELECT column | COUNT(*) | SUM(arithmetic) [/ divisor] [AS name], …
     FROM table [alias] [JOIN table [alias] ON condition | CROSS JOIN table [alias] | , table [alias]] …
     [WHERE condition]
     [GROUP BY column, …];
@@ -51,6 +51,30 @@ A join on equal columns looks up just the entries that match. One with no such e
 over a whole helper, and compiling takes twice as long for each extra time that a report names the
 same table. Put each table's key in its first column, since the compiler goes by that when it has
 two equalities to choose from.
+
+## Dividing a sum
+A report's `SUM(…)` can be followed by `/` and a power of ten, from 10 to 10^18, written in digits.
+example/vat.sql shows prices in kobo as naira, and works out VAT at 7.5%.
+
+    CREATE VIEW sales AS
+    SELECT depot,
+           SUM(cartons * kobo) / 100 AS naira,
+           SUM(cartons * kobo * 75) / 100000 AS vat
+    FROM deliveries GROUP BY depot;
+
+To run it:
+
+    tmp/triggers replay example/vat.sql example/vat.csv
+
+    == sales ==
+    depot      naira         vat
+    Aba     29,401.5  2,205.1125
+    Ikeja    517,000      38,775
+    Kano   1,176,000      88,200
+
+Nothing is rounded. Where some SQL databases would drop a remainder, this shows as many decimal
+places as the figure needs. Only the printed report is divided, so the routines and the trace stay in
+the undivided amounts. Any other divisor, or a `/` anywhere else, is a mistake in the reports.
 
 ## Row views
     CREATE VIEW name AS
@@ -130,14 +154,16 @@ Each line of CSV has `add` or `remove`, a table, and a whole row. To alter a row
 - A file's replay only succeeds if each change that was read from it was applied once, and the
   reports then equal a recalculation. No report is printed until then. The opening file is replayed
   in the same way.
+- Given a report's totals, dividing one column changes no other column's figures, nor which lines
+  there are, nor their order. The numbers that can be divisors are just 10, 100 and so on to 10^18.
 
 "A fresh calculation" is `total` in src/joins.stet, a sum over every way to take one row from each
 table. src/arithmetic.stet, src/groups.stet and src/row_views.stet define the rest of it. The claims
 about a whole replay are in src/replay.stet and src/day.stet.
 
 **Where the proofs stop.** They start from the reports and changes as they were parsed, and end with
-the totals in memory. They rely on the claims of the big-integer library. They don't show that the
-program always finishes without a panic, or how much time or memory it takes.
+the totals in memory and which cell shows each. They rely on the claims of the big-integer library.
+They don't show that the program always finishes without a panic, or how much time or memory it takes.
 
 **Checked as it runs:** that the variables are properly numbered, that each statement sets them
 before it uses them, and that a row view only reads what comes before it. If not, the program
@@ -147,6 +173,8 @@ panics. The totals are also compared with the recalculation after each change, o
 **Only tested:**
 - Reading SQL and CSV, and printing the reports, against SQLite on random SQL (test/sqlite.py).
 - That mistakes in the reports are refused with their places, as is a change that names a row view.
+- That a divided sum is written exactly, and that a divisor leaves the routines and the trace as they
+  were. test/division.py runs random reports both ways, and compares with Python's decimals.
 - The text that `compile` prints. test/routines.py follows it as written, and after each change
   compares the totals with `replay --trace`, with the printed definitions and with SQLite.
 - That valid input doesn't panic, on random reports of up to seven tables, and on random row views.

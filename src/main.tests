@@ -6,6 +6,8 @@ const example_reports: [u8] = embed "../example/reports.sql"
 const example_net: [u8] = embed "../example/net.sql"
 const example_opening: [u8] = embed "../example/opening.csv"
 const example_day: [u8] = embed "../example/day.csv"
+const example_vat: [u8] = embed "../example/vat.sql"
+const example_vat_day: [u8] = embed "../example/vat.csv"
 
 const small_reports = """
   create table sales (depot text, n int);
@@ -603,4 +605,20 @@ test "a mistake with a division exits with 1, and names its line and column" wit
     expect run_command("compile reports.sql")
       == CommandResult { exit_code: 1, stderr: "triggers: reports.sql:{place}: {message}\n" }
   })
+}
+
+// The totals were worked out by hand.
+test "the example's naira and VAT aren't rounded" with scenarios {
+  stdout = """
+    == sales ==
+    depot      naira         vat
+    Aba     29,401.5  2,205.1125
+    Ikeja    517,000      38,775
+    Kano   1,176,000      88,200
+
+    Replayed 4 changes. The reports matched a full recalculation after every change.
+
+    """
+
+  expect_replay(example_vat.utf8_lossy(), example_vat_day.utf8_lossy(), CommandResult { stdout })
 }
