@@ -139,9 +139,8 @@ Each line of CSV has `add` or `remove`, a table, and a whole row. To alter a row
 ## What's proved, and what's tested
 **Proved,** for all reports and changes:
 - After every change, each report's counts and sums equal a fresh calculation of that report, even
-  when a table is joined to itself, and so does every helper total. They're exact at any size. This
-  covers multiplying out a sum, the signs on a removal, the split into helpers, the order of the
-  updates, the indexes, and running the routines.
+  when a table is joined to itself. Each helper total equals a fresh calculation too, and they're all
+  exact at any size. This covers both compiling the routines and running them.
 - In that calculation, each row view is a table of its rows. That holds when one change reaches it
   through several parts, and when it's nested or joined to itself.
 - A report has a group just while its tables and row views have rows that join, pass its filters and
@@ -151,19 +150,21 @@ Each line of CSV has `add` or `remove`, a table, and a whole row. To alter a row
 - The full recalculation gives just the rows, groups and totals of that same fresh calculation.
 - The tables refuse a change just when it removes a row that isn't there, and then nothing is
   altered. Any other change adds or removes one copy of its row, and leaves all other rows alone.
-- A file's replay only succeeds if each change that was read from it was applied once, and the
-  reports then equal a recalculation. No report is printed until then. The opening file is replayed
-  in the same way.
-- Given a report's totals, dividing one column changes no other column's figures, nor which lines
-  there are, nor their order. The numbers that can be divisors are just 10, 100 and so on to 10^18.
+- A replay only succeeds if each change that was read, from the day's file or the opening file, was
+  applied once, and the reports equalled a recalculation at the end of each file. No report is printed
+  until the day's file has passed. That the opening rows are loaded first is only tested.
+- Dividing one column changes no other column's figures, nor which lines a report has, nor their
+  order. This is proved of the cells, before they're laid out as a table.
+- The numbers that can be divisors are just 10, 100 and so on to 10^18.
 
 "A fresh calculation" is `total` in src/joins.stet, a sum over every way to take one row from each
 table. src/arithmetic.stet, src/groups.stet and src/row_views.stet define the rest of it. The claims
 about a whole replay are in src/replay.stet and src/day.stet.
 
-**Where the proofs stop.** They start from the reports and changes as they were parsed, and end with
-the totals in memory and which cell shows each. They rely on the claims of the big-integer library.
-They don't show that the program always finishes without a panic, or how much time or memory it takes.
+**Where the proofs stop.** They start from the reports and changes as they were parsed, so they don't
+show that every line of a file is read. They show that the totals in memory are right, but not that
+the printed figures are. They rely on the claims of the big-integer library. They don't show that the
+program always finishes without a panic, or how much time or memory it takes.
 
 **Checked as it runs:** that the variables are properly numbered, that each statement sets them
 before it uses them, and that a row view only reads what comes before it. If not, the program
@@ -171,7 +172,8 @@ panics. The totals are also compared with the recalculation after each change, o
 `--check-every` says.
 
 **Only tested:**
-- Reading SQL and CSV, and printing the reports, against SQLite on random SQL (test/sqlite.py).
+- Reading SQL and CSV, and printing each group once, in order, with each total under its own heading.
+  test/sqlite.py compares the printed reports with SQLite's, on random SQL.
 - That mistakes in the reports are refused with their places, as is a change that names a row view.
 - That a divided sum is written exactly, and that a divisor leaves the routines and the trace as they
   were. test/division.py runs random reports both ways, and compares with Python's decimals.
@@ -182,6 +184,7 @@ panics. The totals are also compared with the recalculation after each change, o
   itself wrong.
 - That when joins follow keys, no helper, loop or recalculation goes through more rows than a table
   has (src/costs.tests, and long days in test/). Where a routine has two equalities to choose from,
-  its loops are only tested on a few reports, and so are joins through row views.
+  its loops are only tested on a few reports, and so are joins through row views. REVIEWS.md has some
+  such reports that take minutes on a long day.
 - The exit codes, and that the checks fall where `--check-every` says and would notice a difference.
   A replay that's given a wrong total on purpose exits with 3, and prints no reports.
