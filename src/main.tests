@@ -622,3 +622,57 @@ test "the example's naira and VAT aren't rounded" with scenarios {
 
   expect_replay(example_vat.utf8_lossy(), example_vat_day.utf8_lossy(), CommandResult { stdout })
 }
+
+const waybill_tables = """
+  CREATE TABLE deliveries (waybill INTEGER, cartons INTEGER);
+  CREATE TABLE cancelled (voided INTEGER);
+  """
+
+test "ANTI, SEMI and ASOF joins exit with 1, and aren't run as ordinary joins" with scenarios {
+  (view, place, word) = each(
+    (
+      "CREATE VIEW kept AS SELECT SUM(cartons) FROM deliveries ANTI JOIN cancelled ON voided = waybill;",
+      "3:57",
+      "ANTI",
+    ),
+    (
+      "CREATE VIEW lost AS SELECT cartons\nFROM deliveries semi JOIN cancelled ON voided = waybill;",
+      "4:17",
+      "SEMI",
+    ),
+    (
+      "CREATE VIEW near AS SELECT COUNT(*) FROM cancelled c, deliveries AsOf INNER JOIN cancelled k "
+        + "ON k.voided <= waybill;",
+      "3:66",
+      "ASOF",
+    ),
+  )
+
+  message = "{word} JOIN isn't supported, and {word} can only be an alias after AS"
+  expect_replay(
+    "{waybill_tables}\n{view}\n",
+    "add,deliveries,1,40\nadd,deliveries,2,7\nadd,cancelled,2\n",
+    CommandResult { exit_code: 1, stderr: "triggers: reports.sql:{place}: {message}\n" },
+  )
+}
+
+test "ANTI, SEMI and ASOF can name a table, a column and, after AS, an alias" with scenarios {
+  reports = """
+    CREATE TABLE deliveries (waybill INTEGER, asof TEXT, cartons INTEGER);
+    CREATE TABLE semi (voided INTEGER);
+    CREATE VIEW lost AS SELECT asof, SUM(anti.cartons) AS cartons
+    FROM deliveries AS anti JOIN semi ON semi.voided = anti.waybill GROUP BY asof;
+    """
+
+  stdout = """
+    == lost ==
+    asof        cartons
+    2027-01-07        7
+
+    Replayed 3 changes. The reports matched a full recalculation after every change.
+
+    """
+
+  changes = "add,deliveries,1,2027-01-06,40\nadd,deliveries,2,2027-01-07,7\nadd,semi,2\n"
+  expect_replay(reports, changes, CommandResult { stdout })
+}
