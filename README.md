@@ -47,6 +47,10 @@ Arithmetic has `+`, `-` and `*`. Conditions have `=`, `<>`, `<`, `<=`, `>`, `>=`
 `AND`, `OR` and `NOT`. There are no NULLs, outer joins, subqueries or views of reports. A table's
 column holds 64 bits, and a total may be of any size. Write dates as text, as in `'2027-01-07'`.
 
+`ANTI`, `SEMI` and `ASOF` joins aren't supported. Those three words can name a table, a view or a
+column, but can only be a table's alias after `AS`. Any other name that follows a table is its alias,
+even one that means a kind of join in some other SQL.
+
 A join on equal columns looks up just the entries that match. One with no such equality has to loop
 over a whole helper, and compiling takes twice as long for each extra time that a report names the
 same table. Put each table's key in its first column, since the compiler goes by that when it has

@@ -39,6 +39,18 @@ fn why_unreadable(name: Str, input: Tokens, defined: Definitions) -> Text {
   }
 }
 
+// These can be names, but after a table they'd be read as its alias, leaving an ordinary join.
+const unsupported_joins: List<Text> = ["anti", "asof", "semi"]
+
+fn refuse_unsupported_join(input: Tokens) {
+  if unsupported_joins.first_where(word => input.is_at(word))?.upper_ascii() is some(word) {
+    fail input.error_at(
+      input.position,
+      "{word} JOIN isn't supported, and {word} can only be an alias after AS",
+    )
+  }
+}
+
 // Reads "TABLE [[AS] ALIAS]", and brings its columns into scope.
 fn parse_source(
   edit input: Tokens,
@@ -49,6 +61,7 @@ fn parse_source(
   name = input.expect_name("a table")
   table =
     defined.find_table(name) else fail input.error_at(start, why_unreadable(name, input, defined))
+  refuse_unsupported_join(input)
   alias = if input.eat("as") { input.expect_name("a name") } else { input.eat_name() else name }
   if scope.any(scoped => scoped.alias == alias) {
     fail input.error_at(start, "{alias} is used twice, so give this one its own name with AS")
@@ -73,6 +86,7 @@ fn parse_clauses(
   input.expect_token("from")
   report.sources.push(parse_source(edit input, defined, edit scope))
   loop {
+    refuse_unsupported_join(input)
     is_cross = input.eat("cross")
     if is_cross or input.eat("inner") or input.is_at("join") {
       input.expect_token("join")
