@@ -676,3 +676,31 @@ test "ANTI, SEMI and ASOF can name a table, a column and, after AS, an alias" wi
   changes = "add,deliveries,1,2027-01-06,40\nadd,deliveries,2,2027-01-07,7\nadd,semi,2\n"
   expect_replay(reports, changes, CommandResult { stdout })
 }
+
+test "5,000 cancelled waybills are left out, by routines that are about as long as the list"
+    with scenarios {
+  cancelled = List.filled_by(5000, at => "{10 * at}").join(",")
+  reports = """
+    CREATE TABLE deliveries (waybill INTEGER, cartons INTEGER);
+    CREATE VIEW kept AS SELECT COUNT(*) AS deliveries, SUM(cartons) AS cartons FROM deliveries
+    WHERE waybill NOT IN ({cancelled});
+    """
+
+  changes = List.filled_by(300, at => "add,deliveries,{49_901 + at},2\n").join("")
+    + "remove,deliveries,49990,2\nremove,deliveries,50000,2\n"
+  stdout = """
+    == kept ==
+    deliveries  cartons
+           290      580
+
+    Replayed 302 changes. The reports matched a full recalculation after every change.
+
+    """
+
+  with_tool(() => {
+    write_file("reports.sql", reports)
+    write_file("day.csv", changes)
+    expect run_command("compile reports.sql").stdout.size < 1_000_000
+    expect run_command("replay reports.sql day.csv") == CommandResult { stdout }
+  })
+}
