@@ -158,3 +158,33 @@ test "a join on a worked-out column and the depot doesn't pair up all of a depot
   expect not listing.contains("credits_deliveries")
   expect listing.contains("on add deliveries(depot, sku, cartons):\n  for price in products_")
 }
+
+// Each is what comes before, between and after the values of a list that X is compared with.
+const ways_to_list: List<(Text, Text, Text)> = [
+  ("X in (", ", ", ")"),
+  ("X not in (", ", ", ")"),
+  ("not X in (", ", ", ")"),
+  ("X not in (", ") and X not in (", ")"),
+  ("X <> ", " and X <> ", ""),
+  ("X = ", " and X = ", ""),
+  ("not (X = ", " or X = ", ")"),
+]
+
+test "twice as long a list never gives more than twice the text, wherever it's tested" {
+  (before, between, after) = each(ways_to_list)
+  (select, compared) = each(
+    ("select sum(n) from t where LIST", "id"),
+    ("select sum(a.n) from t a join t b on b.id = a.n where LIST", "b.n"),
+    ("select count(*) from t a join t b on b.id = a.n and LIST", "a.id + b.n"),
+    ("select id, n from t where LIST; create view s as select sum(n) from r", "id"),
+    ("select 2 * n as m from t; create view s as select sum(m) from r where LIST", "m"),
+  )
+
+  sizes = [40, 80].map(count => {
+    list = before + List.filled_by(count, at => "{100 + at}").join(between) + after
+    view = select.replace("LIST", list.replace("X", compared))
+    listing_of("create table t (id int, n int); create view r as {view}").size
+  })
+
+  expect sizes[1] <= 2 * sizes[0]
+}
