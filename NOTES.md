@@ -20,7 +20,8 @@
 6. A replay never says that the reports matched unless they were compared and did.
 7. Dividing one column changes no other column's figures, nor which lines a report has, nor their
    order.
-8. Files that don't divide give the same output as they did before a report could.
+8. Files that don't divide give the same reports as they did before a report could.
+9. A list of values, however long, never makes the routines grow faster than the list does.
 
 ## Other rules
 - Reports are written in a subset of SQL: `CREATE TABLE` and `CREATE VIEW`, with inner joins,
@@ -52,6 +53,8 @@
 - Groups are printed in the order of their `GROUP BY` values.
 - A report that doesn't show `COUNT(*)` still keeps one, which the routines call `#rows`.
   One that shows it twice keeps it once, under the last of its names.
+- A routine prints tests that come in a row as one `if`, joined by `and`. `NOT IN` is a `<>` for each
+  value.
 - In a printed condition, a character that isn't safe to show is given by its code, as in
   `'a' || char(9) || 'b'`. A column called `_` is `_2` in what a total holds.
 - Reports share a helper when they need the same one. A helper joins at most four tables, and never

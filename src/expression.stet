@@ -223,6 +223,10 @@ pub fn Condition.variables(self) -> List<Int> {
   }
 }
 
+pub fn Condition.reads_only(self, known: Set<Int>) -> Bool {
+  @variables().all(variable => known.has(variable))
+}
+
 // The new number for each variable.
 pub type Renaming = Map<Int, Int>
 

@@ -147,14 +147,22 @@ fn Listing.statement_text(
   take names: Names,
 ) -> Text {
   var text = "", indent = "  ", totals = List<Text>()
-  for step in statement.steps {
+  for at, step in statement.steps {
     match step {
-      :test(condition) => text.add("{indent}if {notation.of_condition(condition, names)}:\n")
+      // Tests in a row share a line, since NOT IN gives one for each of its values.
+      :test(condition) => {
+        text.add(
+          if statement.steps.get(at - 1) is some(:test(_)) { " and " } else { "{indent}if " }
+        )
+        text.add(notation.of_condition(condition, names))
+        if statement.steps.get(at + 1) is some(:test(_)) { continue }
+        text.add(":\n")
+      }
       :lookup(lookup) => {
         helper = @program.views[lookup.view].branches[0]
         looped = lookup.key.filter(variable => not names.has(variable))
-        for at, variable in lookup.key {
-          :variable(own) = helper.keys[at] else panic("a helper's keys are variables")
+        for position, variable in lookup.key {
+          :variable(own) = helper.keys[position] else panic("a helper's keys are variables")
           add_name(edit names, variable, column_name(@defined, helper, own))
         }
 

@@ -104,8 +104,8 @@ fn plan(report: Report, database: Database) -> List<Stage> {
     columns = linked.map(link => link.0)
     candidates = positions_by(database.tables[source.table], columns)
     known.extend(source.variables)
-    conditions = waiting.filter(condition => condition.variables().all(v => known.has(v)))
-    waiting.retain(condition => not conditions.has(condition))
+    conditions = waiting.filter(condition => condition.reads_only(known))
+    waiting.retain(condition => not condition.reads_only(known))
     stages.push(Stage {
       source,
       columns,

@@ -114,10 +114,8 @@ fn order_steps(
       tests_in(steps).has(condition) or conditions.has(condition)
     }
 
-    ready =
-      conditions.filter(condition => condition.variables().all(variable => known.has(variable)))
-    conditions.retain(condition => not ready.has(condition))
-    add_tests(edit steps, ready)
+    add_tests(edit steps, conditions.filter(condition => condition.reads_only(known)))
+    conditions.retain(condition => not condition.reads_only(known))
 
     next = lookups.find_min_by(lookup => lookup.cost(known, conditions, width)) else {
       if not conditions.is_empty() { panic("a condition has a variable that no helper exposes") }
