@@ -146,6 +146,11 @@ pub fn Condition.holds(self, row: [Value]) -> Bool {
   claim result == is_true(self, of_row(row))
 
   match self {
+    // A check tests this for each row and each value after NOT IN, so it has a short cut.
+    :compare(:not_equal, :variable(variable), :literal(value)) => {
+      proof arithmetic.has_one_form(of_row(row).value(variable), value)
+      row[variable] != value
+    }
     :compare(comparison, left, right) => {
       if left.plain_value(row) is some(first) and right.plain_value(row) is some(second) {
         return comparison.accepts(first.compare(second))
