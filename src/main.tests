@@ -704,3 +704,92 @@ test "5,000 cancelled waybills are left out, by routines that are about as long 
     expect run_command("replay reports.sql day.csv") == CommandResult { stdout }
   })
 }
+
+test "returns are valued by the price list of each customer's state" with scenarios {
+  reports = """
+    CREATE TABLE customers (customer TEXT, state TEXT);
+    CREATE TABLE products (sku TEXT, category TEXT);
+    CREATE TABLE prices (state TEXT, sku TEXT, kobo INTEGER);
+    CREATE TABLE deliveries (waybill INTEGER, depot TEXT, customer TEXT, sku TEXT);
+    CREATE TABLE returns (id INTEGER, waybill INTEGER, customer TEXT, cartons INTEGER);
+    CREATE VIEW refunds AS SELECT category, SUM(cartons * kobo) AS kobo FROM customers c
+    JOIN returns r ON r.customer = c.customer JOIN deliveries d ON d.waybill = r.waybill
+    JOIN products q ON q.sku = d.sku JOIN prices p ON p.sku = d.sku AND p.state = c.state
+    GROUP BY category;
+    """
+
+  changes = """
+    add,returns,1,11,Titi,2
+    add,customers,Titi,Lagos
+    add,customers,Sani,Kano
+    add,products,noodles,food
+    add,products,malt,drink
+    add,prices,Lagos,noodles,900
+    add,prices,Kano,noodles,950
+    add,prices,Lagos,malt,1100
+    add,prices,Kano,malt,1200
+    add,deliveries,11,Ikeja,Titi,noodles
+    add,deliveries,12,Kano,Sani,noodles
+    add,deliveries,13,Kano,Sani,malt
+    add,deliveries,14,Ikeja,Titi,malt
+    add,returns,2,12,Sani,3
+    add,returns,3,13,Sani,4
+    add,returns,4,14,Titi,5
+    remove,prices,Lagos,noodles,900
+    add,prices,Lagos,noodles,1000
+    remove,prices,Lagos,malt,1100
+    """
+
+  stdout = """
+    == refunds ==
+    category   kobo
+    drink     4,800
+    food      4,850
+
+    Replayed 19 changes. The reports matched a full recalculation after every change.
+
+    """
+
+  expect_replay(reports, changes, CommandResult { stdout })
+}
+
+test "swaps are counted within a territory, as a depot moves to another" with scenarios {
+  reports = """
+    CREATE TABLE depots (depot TEXT, territory TEXT);
+    CREATE TABLE deliveries (waybill INTEGER, depot TEXT);
+    CREATE TABLE swaps (returned INTEGER, replacement INTEGER);
+    CREATE VIEW local AS SELECT COUNT(*) AS swaps FROM swaps
+    JOIN deliveries a ON a.waybill = returned JOIN depots p ON p.depot = a.depot
+    JOIN deliveries b ON b.waybill = replacement JOIN depots q ON q.depot = b.depot
+    WHERE p.territory = q.territory;
+    """
+
+  changes = """
+    add,depots,Ikeja,South
+    add,depots,Ibadan,South
+    add,depots,Kano,North
+    add,swaps,4,4
+    add,deliveries,1,Ikeja
+    add,deliveries,2,Ibadan
+    add,deliveries,3,Kano
+    add,deliveries,4,Ikeja
+    add,deliveries,4,Ikeja
+    add,swaps,1,2
+    add,swaps,2,3
+    add,swaps,2,3
+    add,swaps,1,3
+    remove,depots,Ibadan,South
+    add,depots,Ibadan,North
+    """
+
+  stdout = """
+    == local ==
+    swaps
+        6
+
+    Replayed 15 changes. The reports matched a full recalculation after every change.
+
+    """
+
+  expect_replay(reports, changes, CommandResult { stdout })
+}
