@@ -95,3 +95,65 @@ test "no recalculation joins more rows on the way than a table has" (seed: u64) 
   for change in random_day(edit rng) { database.apply(change) }
   expect recalculation.most_rows(report, database) <= rows_per_table
 }
+
+// Returns a report that joins t1, t2 and so on, each by its key, to the table that's in `parents`.
+// It starts with any other tables and conditions that the report has.
+fn keyed_report(
+  edit rng: Rng,
+  parents: [Int],
+  take tables: List<Text>,
+  take conditions: List<Text>,
+) -> Text {
+  tables.push("t0")
+  for at, parent in parents {
+    tables.push("t{at + 1}")
+    conditions.push("t{parent}.ref{at + 1} = t{at + 1}.id")
+  }
+
+  rng.shuffle(edit tables)
+  rng.shuffle(edit conditions)
+  "create view r as select count(*) from {tables.join(", ")} where {conditions.join(" and ")} "
+    + "group by t{rng.below(parents.size + 1)}.x"
+}
+
+// Each table is defined after those that it's joined to by their keys. Every column of row n holds
+// n, except that all the rows have the same depot and x. So a loop that follows a key takes one
+// turn, and any other takes one for each row.
+fn expect_single_turns(edit rng: Rng, views: Str) {
+  tables = List.filled_by(table_count, table => table_sql(table)).reversed().join("")
+  defined = parser.parse("create table prices (x int, sku int); {tables}{views}")
+  var day = List<Change>()
+  for table in 0..=table_count {
+    for n in 0..4 {
+      row: Row = defined.tables[table].columns.map(
+        column => :number(if column.name is "depot" | "x" { 0 } else { n })
+      )
+      day.push(Change { action: :add, table, row })
+    }
+  }
+
+  rng.shuffle(edit day)
+  var replay = Replay(defined)
+  for change in day { _ = replay.apply(change) }
+  for change in day { expect engine.most_turns(replay.engine, change) <= 1 }
+  replay.check()
+}
+
+// Two chains of as many keys lead from t0, to A and B, which are joined again at their ends. A
+// price list's first column isn't its key. Any other tables hang from anywhere.
+test "where joins form a circle, each routine goes the way that follows keys" (seed: u64) {
+  var rng = random.new(seed)
+  length = rng.between(1, 3)
+  parents = List.filled_by(rng.between(2 * length, table_count - 1), at => {
+    if at < 2 * length { max(at - 1, 0) } else { Int(rng.below(at + 1)) }
+  })
+
+  (a, b) = ("t{2 * length}", "t{2 * length - 1}")
+  report = if rng.chance(0.5) {
+    keyed_report(edit rng, parents, [], ["{a}.x = {b}.x"])
+  } else {
+    keyed_report(edit rng, parents, ["prices"], ["prices.x = {a}.x", "prices.sku = {b}.ref0"])
+  }
+
+  expect_single_turns(edit rng, report)
+}
