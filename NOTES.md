@@ -29,8 +29,8 @@
 - If a change removes a row that isn't there, the replay stops and names the line.
 - A table may hold the same row twice. Both copies count, and a removal takes one away.
 - A report with no `GROUP BY` shows one line of zeros when it has no rows.
-- A table can't declare its key. Where a routine has two equalities to choose from, it takes each
-  table's first column to be its key. A wrong guess gives the same totals, but slowly.
+- A table can't declare its key, so README.md's rule for the order of a routine's loops takes the
+  first column to be the key. For that rule, a helper on several tables is as good as the best of them.
 - A replay checks after every change, unless `--check-every` says otherwise.
 - Text isn't tidied. `Kano` and `Kano ` don't join, and make two groups, as do the two ways that
   Unicode can write `Ọ`.

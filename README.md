@@ -51,10 +51,35 @@ column holds 64 bits, and a total may be of any size. Write dates as text, as in
 column, but can only be a table's alias after `AS`. Any other name that follows a table is its alias,
 even one that means a kind of join in some other SQL.
 
-A join on equal columns looks up just the entries that match. One with no such equality has to loop
-over a whole helper, and compiling takes twice as long for each extra time that a report names the
-same table. Put each table's key in its first column, since the compiler goes by that when it has
-two equalities to choose from.
+## How a routine joins
+A routine starts from the changed row, and looks up just the entries that match the values it knows.
+Its order can change how long it takes, but never a total. The compiler doesn't know how many rows a
+table will have, so it goes by one rule:
+
+> Loop next over the table with the most known values. Of those, take the one that the fewest tables
+> lead to, and then the one that's defined last.
+
+A table *leads to* another if any column but its first is joined to the other's first, and it leads
+on to all that the other does. So returns lead to deliveries, and both lead to products. A table
+that's joined on a worked-out column counts as just behind the tables that work it out.
+
+So put each table's key in its first column, and define lists such as customers and prices before
+the deliveries and returns that refer to them.
+
+**What can still be slow.** These can take minutes on a long day.
+- Joins that form a circle, where the rule picks the wrong way round. If returns lead to deliveries
+  and on to customers, and a report also has `returns.state = customers.state`, a new customer goes
+  through all of its state's returns. If returns pick out a row of `stock(sku, depot)` by their own
+  depot and their delivery's sku, a new stock row goes through all of its depot's returns. Writing an
+  equality as `a IN (b)` stops a routine from looking anything up by it.
+- A join with no equality, which loops over a whole helper.
+- A change to a row that very many others are joined to, such as a single exchange rate, in a report
+  of more than five tables.
+- A check, which has its own way to join. It starts from the report's first table, and goes through
+  every joined row, such as each pair of a busy customer's deliveries. It only looks rows up by
+  `column = column`, so put arithmetic such as `waybill + 1` in a row view, and name a table that's
+  filtered to a few rows first.
+- Compiling, which takes twice as long for each extra time that a report names the same table.
 
 ## Dividing a sum
 A report's `SUM(…)` can be followed by `/` and a power of ten, from 10 to 10^18, written in digits.
@@ -187,8 +212,9 @@ panics. The totals are also compared with the recalculation after each change, o
   Those are also compared with a brute-force model, in case the definition of a fresh calculation is
   itself wrong.
 - That when joins follow keys, no helper, loop or recalculation goes through more rows than a table
-  has (src/costs.tests, and long days in test/). Where a routine has two equalities to choose from,
-  its loops are only tested on a few reports, and so are joins through row views. REVIEWS.md has some
-  such reports that take minutes on a long day.
+  has (src/costs.tests, and long days in test/). Where joins form a circle, a routine's loops are
+  tested on random circles whose two sides are the same length, and on a few other reports. Joins
+  through row views are only tested on a few.
+- That the routines grow no faster than a list of values does.
 - The exit codes, and that the checks fall where `--check-every` says and would notice a difference.
   A replay that's given a wrong total on purpose exits with 3, and prints no reports.

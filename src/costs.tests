@@ -79,7 +79,7 @@ test "no total or helper has more entries than a table has rows" (seed: u64) {
   replay.check()
 }
 
-// With A = B, the compiler can only guess which of two equalities follows a key. See NOTES.md.
+// With A = B between any two tables, the compiler can guess wrong. See README.md.
 test "no routine's loops take more turns than a table has rows" (seed: u64) {
   var rng = random.new(seed)
   var replay = Replay(random_report(edit rng, inequalities))

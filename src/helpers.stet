@@ -108,15 +108,47 @@ fn meets_row_once(part: [Source], conditions: [Condition], width: Int) -> Bool {
   part.any(source => links.all(link => link.any(variable => source.variables.has(variable))))
 }
 
-// Guesses which of a part's sources is best to loop over first, by taking a table's first column to
-// be its key. One whose key another source will give can wait, since it's then a single row. Of the
-// others, the best is the one that's joined to the earliest column of the changed row.
-fn loop_rank(source: Source, part: [Source], width: Int) -> (Bool, Int) {
-  key = source.variables[0]
-  can_wait = key >= width and part.count(other => other.variables.has(key)) > 1
-  (can_wait, source.variables.min() else panic("a table has a column"))
+// Counts the tables that lead to `source`, the changed row's among them. One leads to another if a
+// later column of it is joined to the other's first, or if it leads to a table that does.
+fn leader_count(source: Source, rest: Query, width: Int) -> Int {
+  var others = rest.sources.map(other => copy other.variables)
+  others.push(List.filled_by(width, column => column))
+  var keys: List<Int> = [source.variables[0]]
+  while others.find_where(other => other[1..].any(variable => keys.has(variable))) is some(at) {
+    keys.push(others.remove(at)[0])
+  }
+
+  keys.size - 1
 }
 
+fn fewest_leaders(sources: [Source], rest: Query, width: Int) -> Int {
+  sources.map(source => leader_count(source, rest, width)).min() else panic("there's a source")
+}
+
+// Guesses which part is best to loop over first, by taking a table's first column to be its key.
+// The least is the one that the fewest tables lead to, since its entries then pick out one row of
+// each table that it leads to. On a tie it's the one defined last, as deliveries are after
+// customers.
+//
+// A part that's joined on a worked-out column comes just after the tables that work it out, so that
+// it's looked up by that value.
+fn loop_rank(part: [Source], rest: Query, width: Int) -> (Int, Bool, Int) {
+  inside = variables_of(part)
+  var rank = (fewest_leaders(part, rest, width), false)
+  for (side, other) in worked_out_joins(rest.conditions) {
+    own = side.variables().filter(variable => variable >= width)
+    if other is not :worked_out(_) or not own.any(variable => inside.has(variable)) { continue }
+    for variable in other.variables() {
+      if variable < width or inside.has(variable) { continue }
+      givers = rest.sources.filter(source => source.variables.has(variable))
+      rank = max(rank, (fewest_leaders(givers, rest, width), true))
+    }
+  }
+
+  (rank.0, rank.1, -(part.map(source => source.table).max() else panic("there's a source")))
+}
+
+// Returns them in the order that a routine prefers to loop over them.
 fn helper_parts(rest: Query, width: Int) -> List<List<Source>> {
   claim is_permutation(sources_in(result), rest.sources)
 
@@ -128,10 +160,13 @@ fn helper_parts(rest: Query, width: Int) -> List<List<Source>> {
     if part.size <= max_helper_sources and meets_row_once(part, rest.conditions, width) {
       parts.push(part.sorted_by(source => source.table))
     } else {
-      parts.append(each_alone(part.sorted_by(source => loop_rank(source, part, width))))
+      parts.append(each_alone(part))
     }
   }
 
+  spec unranked = parts
+  parts.sort_by(part => loop_rank(part, rest, width))
+  proof parts_in_any_order(parts, unranked)
   parts
 }
 

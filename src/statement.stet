@@ -65,31 +65,18 @@ pub spec fn Lookup.follows(self, count: Int) -> Bool {
 }
 
 // The least goes first. Single entries come before loops, and then the loop with the most known
-// values, so that two tables aren't paired up before the one that links them. For the same reason,
-// it's better to go on from an earlier loop than to start afresh from the changed row.
-//
-// A join on a worked-out column gives a known value too, so a loop waits for one if it can.
-fn Lookup.cost(
-  self,
-  known: Set<Int>,
-  conditions: [Condition],
-  width: Int,
-) -> (Bool, Int, Bool, Bool) {
-  given = @key.filter(variable => known.has(variable))
-  if given.size == @key.size { return (false, 0, false, false) }
+// values, so that two tables aren't paired up before the one that links them. A join on a
+// worked-out column gives a known value too.
+fn Lookup.cost(self, known: Set<Int>, conditions: [Condition]) -> (Bool, Int) {
+  given = @key.count(variable => known.has(variable))
+  if given == @key.size { return (false, 0) }
 
-  var values = given.size, can_wait = false
-  for (side, other) in worked_out_joins(conditions) {
-    if side.variables().all(variable => known.has(variable)) { continue }
-    if not side.variables().all(variable => @key.has(variable)) { continue }
-    if other.variables().all(variable => known.has(variable)) {
-      values += 1
-    } else if other is :worked_out(_) {
-      can_wait = true
-    }
-  }
+  worked_out = worked_out_joins(conditions).count(((side, other)) => {
+    other.variables().all(variable => known.has(variable))
+      and side.variables().all(variable => @key.has(variable))
+  })
 
-  (true, -values, can_wait, given.all(variable => variable < width))
+  (true, -(given + worked_out))
 }
 
 // Puts the lookups in order of cost, or on a tie as they came, and each test as early as it can go.
@@ -117,7 +104,7 @@ fn order_steps(
     add_tests(edit steps, conditions.filter(condition => condition.reads_only(known)))
     conditions.retain(condition => not condition.reads_only(known))
 
-    next = lookups.find_min_by(lookup => lookup.cost(known, conditions, width)) else {
+    next = lookups.find_min_by(lookup => lookup.cost(known, conditions)) else {
       if not conditions.is_empty() { panic("a condition has a variable that no helper exposes") }
       return steps
     }
@@ -296,13 +283,14 @@ test "cheap lookups and tests come first, and loop variables are numbered as the
   }
 }
 
-test "of two loops with as many known values, one that goes on from an earlier loop comes first" {
+test "the loop with the most known values comes first, and on a tie the one that was given first" {
   lookups = [
     Lookup { view: 5, key: [0, 8] },
-    Lookup { view: 7, key: [1, 9] },
-    Lookup { view: 6, key: [8, 9] },
+    Lookup { view: 6, key: [1, 9] },
+    Lookup { view: 7, key: [8, 9] },
+    Lookup { view: 8, key: [0, 8, 7] },
   ]
   steps = arrange(lookups, [], [], [], 2).steps
   expect steps.filter_map(step => if step is :lookup(lookup) { lookup.view } else { none })
-    == [5, 6, 7]
+    == [5, 8, 6, 7]
 }

@@ -101,6 +101,18 @@ spec fn is_split(
     and every factor in factors { 0 <= factor < width or has_variable(rest.sources, factor) }
 }
 
+proof fn parts_in_any_order(left: [List<Source>], right: [List<Source>]) {
+  require is_permutation(left, right)
+  decreases left.size
+  claim is_permutation(sources_in(left), sources_in(right))
+
+  permutation_size(left, right)
+  if left.last() is some(last) and right.find(last) is some(at) {
+    parts_in_any_order(left[..left.size - 1], right.without(at))
+    prove sources_in(right) == sources_in(right[..at]) + last + sources_in(right[at + 1..])
+  }
+}
+
 proof fn part_is_no_larger(parts: [List<Source>], at: Int) {
   require 0 <= at < parts.size
   claim parts[at].size <= sources_in(parts).size
