@@ -793,3 +793,52 @@ test "swaps are counted within a territory, as a depot moves to another" with sc
 
   expect_replay(reports, changes, CommandResult { stdout })
 }
+
+test "payments are matched to invoices by amount, in a report of six tables" with scenarios {
+  reports = """
+    CREATE TABLE depots (depot TEXT, territory TEXT);
+    CREATE TABLE customers (customer TEXT, state TEXT);
+    CREATE TABLE products (sku TEXT, kobo INTEGER);
+    CREATE TABLE deliveries (waybill INTEGER, depot TEXT, customer TEXT, sku TEXT, cartons INTEGER);
+    CREATE TABLE payments (id INTEGER, paid INTEGER);
+    CREATE TABLE territories (territory TEXT, zone TEXT);
+    CREATE VIEW invoices AS SELECT depot, customer, cartons * kobo AS due
+    FROM deliveries d JOIN products p ON p.sku = d.sku;
+    CREATE VIEW matched AS SELECT zone, SUM(paid) AS kobo FROM invoices i JOIN payments ON paid = due
+    JOIN depots e ON e.depot = i.depot JOIN territories t ON t.territory = e.territory
+    JOIN customers c ON c.customer = i.customer GROUP BY zone;
+    """
+
+  changes = """
+    add,territories,SW,South
+    add,territories,NW,North
+    add,depots,Ikeja,SW
+    add,depots,Kano,NW
+    add,customers,Titi,Lagos
+    add,customers,Sani,Kano
+    add,customers,Bola,Oyo
+    add,products,noodles,1000
+    add,products,malt,1500
+    add,payments,1,6000
+    add,deliveries,1,Ikeja,Titi,noodles,6
+    add,deliveries,2,Kano,Sani,malt,4
+    add,deliveries,3,Kano,Sani,noodles,2
+    add,deliveries,4,Ikeja,Bola,malt,2
+    add,payments,2,2000
+    add,payments,3,3000
+    add,payments,4,777
+    remove,customers,Bola,Oyo
+    """
+
+  stdout = """
+    == matched ==
+    zone    kobo
+    North  8,000
+    South  6,000
+
+    Replayed 18 changes. The reports matched a full recalculation after every change.
+
+    """
+
+  expect_replay(reports, changes, CommandResult { stdout })
+}
