@@ -96,24 +96,23 @@ test "no recalculation joins more rows on the way than a table has" (seed: u64) 
   expect recalculation.most_rows(report, database) <= rows_per_table
 }
 
-// Returns a report that joins t1, t2 and so on, each by its key, to the table that's in `parents`.
-// It starts with any other tables and conditions that the report has.
-fn keyed_report(
+// Returns FROM and WHERE. They join t1, t2 and so on by its key to the table that's in `parents`,
+// if there is one, and have these other tables and conditions too.
+fn keyed_clauses(
   edit rng: Rng,
-  parents: [Int],
+  parents: [Int?],
   take tables: List<Text>,
   take conditions: List<Text>,
 ) -> Text {
   tables.push("t0")
   for at, parent in parents {
     tables.push("t{at + 1}")
-    conditions.push("t{parent}.ref{at + 1} = t{at + 1}.id")
+    if parent is some(table) { conditions.push("t{table}.ref{at + 1} = t{at + 1}.id") }
   }
 
   rng.shuffle(edit tables)
   rng.shuffle(edit conditions)
-  "create view r as select count(*) from {tables.join(", ")} where {conditions.join(" and ")} "
-    + "group by t{rng.below(parents.size + 1)}.x"
+  "from {tables.join(", ")} where {conditions.join(" and ")}"
 }
 
 // Each table is defined after those that it's joined to by their keys. Every column of row n holds
@@ -144,16 +143,49 @@ fn expect_single_turns(edit rng: Rng, views: Str) {
 test "where joins form a circle, each routine goes the way that follows keys" (seed: u64) {
   var rng = random.new(seed)
   length = rng.between(1, 3)
-  parents = List.filled_by(rng.between(2 * length, table_count - 1), at => {
+  parents: List<Int?> = List.filled_by(rng.between(2 * length, table_count - 1), at => {
     if at < 2 * length { max(at - 1, 0) } else { Int(rng.below(at + 1)) }
   })
 
   (a, b) = ("t{2 * length}", "t{2 * length - 1}")
-  report = if rng.chance(0.5) {
-    keyed_report(edit rng, parents, [], ["{a}.x = {b}.x"])
+  clauses = if rng.chance(0.5) {
+    keyed_clauses(edit rng, parents, [], ["{a}.x = {b}.x"])
   } else {
-    keyed_report(edit rng, parents, ["prices"], ["prices.x = {a}.x", "prices.sku = {b}.ref0"])
+    keyed_clauses(edit rng, parents, ["prices"], ["prices.x = {a}.x", "prices.sku = {b}.ref0"])
   }
 
-  expect_single_turns(edit rng, report)
+  grouped = rng.below(parents.size + 1)
+  expect_single_turns(edit rng, "create view r as select count(*) {clauses} group by t{grouped}.x")
+}
+
+// Returns a column, or arithmetic on several, from the first four of these tables.
+fn random_amount(edit rng: Rng, first: Int, end: Int) -> Text {
+  columns = List.filled_by(3, _ => {
+    "t{rng.between(first, min(first + 4, end) - 1)}.{if rng.chance(0.5) { "id" } else { "ref0" }}"
+  })
+
+  if rng.chance(0.2) { columns[0] } else { "{columns[0]} + {columns[1]} - {columns[2]}" }
+}
+
+// The tables before `second` follow keys from t0, and the others from that one. Only the amounts
+// join the two sets.
+test "a join on worked-out amounts is a lookup, however many tables the report has" (seed: u64) {
+  var rng = random.new(seed)
+  count = rng.between(3, table_count)
+  second = rng.between(1, count - 1)
+  parents: List<Int?> = List.filled_by(count - 1, at => {
+    if at + 1 == second {
+      none
+    } else {
+      rng.between(if at < second { 0 } else { second }, at)
+    }
+  })
+
+  (due, paid) = (random_amount(edit rng, 0, second), random_amount(edit rng, second, count))
+  clauses = keyed_clauses(edit rng, parents, [], [])
+  expect_single_turns(
+    edit rng,
+    "create view v as select t{rng.below(count)}.x, {due} as due, {paid} as paid {clauses};"
+      + "create view r as select count(*) from v where due = paid group by x",
+  )
 }

@@ -85,11 +85,17 @@ pub fn most_turns(engine: Engine, change: Change) -> Int {
       var known_count = change.row.size
       for at, step in statement.steps {
         :lookup(lookup) = step else continue
+
+        // A loop skips the entries that fail a test which it has an index for.
+        indexed = statement.steps[at + 1..].filter(later => {
+          equations.of_loop(lookup, [later], known_count).own.size > lookup.known.size
+        })
+
         known_count += lookup.key.size - lookup.known.size
 
         // With every variable in the key, each way through these steps has an entry of its own.
         key = List.filled_by(known_count, variable => expression.Expression.variable(variable))
-        start = Statement { steps: copy statement.steps[..at + 1], key, factors: [] }
+        start = Statement { steps: copy statement.steps[..at + 1] + indexed, key, factors: [] }
         var variables = copy change.row, ways = Tally<Row>()
         run(engine.totals, start, 0, edit variables, Integer.from_int(1), edit ways)
         most = max(most, ways.amounts.size)
