@@ -59,7 +59,8 @@
   `'a' || char(9) || 'b'`. A column called `_` is `_2` in what a total holds.
 - Reports share a helper when they need the same one. A helper joins at most four tables, and never
   two that the changed row picks out separately, such as a delivery's customer and its product. In
-  those cases, the routine joins smaller helpers by their indexes.
+  those cases, the routine joins smaller helpers by their indexes. Each of those has one table,
+  except that the tables which work out one side of a join stay together if they can.
 - A file of changes is UTF-8 and has no header. Blank lines, and empty cells after a row's last
   column, are ignored, since spreadsheets write them.
 - The opening rows are checked once, when they're all loaded, and aren't traced or counted as changes.

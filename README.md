@@ -72,9 +72,14 @@ the deliveries and returns that refer to them.
   through all of its state's returns. If returns pick out a row of `stock(sku, depot)` by their own
   depot and their delivery's sku, a new stock row goes through all of its depot's returns. Writing an
   equality as `a IN (b)` stops a routine from looking anything up by it.
-- A join with no equality, which loops over a whole helper.
-- A change to a row that very many others are joined to, such as a single exchange rate, in a report
-  of more than five tables.
+- A join on a worked-out column, unless the tables that its arithmetic reads can share a helper, such
+  as deliveries and products for `cartons * kobo`. They can't if nothing joins them, as with a table
+  of one exchange rate, or only the changed row does. Nor can they if they come to more than four,
+  with the tables between them and those in any circle.
+- A join with no equality, which loops over a whole helper, or one that follows no key and pairs up
+  very many rows.
+- A change to a row that very many others are joined to, such as a single exchange rate, above all
+  in a report of more than five tables.
 - A check, which has its own way to join. It starts from the report's first table, and goes through
   every joined row, such as each pair of a busy customer's deliveries. It only looks rows up by
   `column = column`, so put arithmetic such as `waybill + 1` in a row view, and name a table that's
@@ -154,8 +159,8 @@ and prints `= 0` if that leaves none.
 - A worked-out column's arithmetic is copied to wherever it's used, so it doubles in size with each
   level that uses it twice.
 - A join on equal columns is still a lookup. On a worked-out column it's printed as a loop and a
-  test, but runs by an index. With example/net.sql, 200,000 changes that are checked twice take
-  about 6 seconds and 700 MB.
+  test, but runs by an index, apart from the slow cases above. With example/net.sql, 200,000 changes
+  that are checked twice take about 6 seconds and 700 MB.
 - A check writes out all the rows of every row view, whether or not a report reads them. So join a
   view's tables inside it, and not in the report, or it'll have every pair of their rows.
 
@@ -214,7 +219,7 @@ panics. The totals are also compared with the recalculation after each change, o
 - That when joins follow keys, no helper, loop or recalculation goes through more rows than a table
   has (src/costs.tests, and long days in test/). Where joins form a circle, a routine's loops are
   tested on random circles whose two sides are the same length, and on a few other reports. Joins
-  through row views are only tested on a few.
+  on worked-out columns are tested on random reports with no circle, and on a few others.
 - That the routines grow no faster than a list of values does.
 - The exit codes, and that the checks fall where `--check-every` says and would notice a difference.
   A replay that's given a wrong total on purpose exits with 3, and prints no reports.

@@ -15,7 +15,7 @@ import ./query { Query, Term, is_within, same_tables, variables_of }
 part proofs/helpers
 
 // A helper needs helpers of its own, so their number can double with each table in it. A larger
-// part gets one helper for each table, and the routine joins those by their indexes.
+// part is broken up into smaller helpers, and the routine joins those by their indexes.
 const max_helper_sources = 4
 
 // A part's helper, still in the delta's variables. Unlike a report's, its keys are all variables.
@@ -108,6 +108,61 @@ fn meets_row_once(part: [Source], conditions: [Condition], width: Int) -> Bool {
   part.any(source => links.all(link => link.any(variable => source.variables.has(variable))))
 }
 
+// Whether the source at `at` only hangs from another, which has all that it shares with the rest
+// and all that it has of `wanted`.
+fn is_spare(sources: [Source], at: Int, wanted: [Int]) -> Bool {
+  var others = copy sources
+  source = others.remove(at)
+  needed = variables_of(others) + wanted
+  links = source.variables.filter(variable => needed.has(variable))
+  others.any(other => links.all(variable => other.variables.has(variable)))
+}
+
+// Returns the part's sources that `formula` reads, with those that join them and any circle of
+// joins. It's none if one source is enough, or if a helper on them would pair up their rows, as it
+// would if it's the changed row that joins them, or nothing does.
+fn sources_to_work_out(
+  formula: Expression,
+  part: [Source],
+  rest: Query,
+  width: Int,
+) -> List<Source>? {
+  wanted = formula.variables()
+  if part.any(source => wanted.all(variable => source.variables.has(variable))) { return none }
+  changed = Source { table: -1, variables: List.filled_by(width, column => column) }
+  var sources = copy part + [changed]
+  while List.filled_by(sources.size, at => is_spare(sources, at, wanted)).find(true) is some(at) {
+    _ = sources.remove(at)
+  }
+
+  if sources.has(changed) or sources.size > max_helper_sources { return none }
+  conditions = rest.conditions.filter(condition => can_test(sources, condition, width))
+  if connected_parts(Query { ..rest, sources, conditions }, width).size == 1 {
+    sources
+  } else {
+    none
+  }
+}
+
+// Gives each source its own helper, except that those which work out one side of a join share one.
+// That can then have an index on the value.
+fn broken_up(part: [Source], rest: Query, width: Int) -> List<List<Source>> {
+  claim is_permutation(sources_in(result), part)
+
+  var parts = List<List<Source>>(), alone = copy part
+  for (side, _) in worked_out_joins(rest.conditions) {
+    invariant is_permutation(sources_in(parts) + alone, part)
+
+    together = sources_to_work_out(side, part, rest, width) else continue
+    if together.all(source => alone.has(source)) {
+      parts.push(alone.filter(source => together.has(source)).sorted_by(source => source.table))
+      alone.retain(source => not together.has(source))
+    }
+  }
+
+  parts + each_alone(alone)
+}
+
 // Counts the tables that lead to `source`, the changed row's among them. One leads to another if a
 // later column of it is joined to the other's first, or if it leads to a table that does.
 fn leader_count(source: Source, rest: Query, width: Int) -> Int {
@@ -160,7 +215,7 @@ fn helper_parts(rest: Query, width: Int) -> List<List<Source>> {
     if part.size <= max_helper_sources and meets_row_once(part, rest.conditions, width) {
       parts.push(part.sorted_by(source => source.table))
     } else {
-      parts.append(each_alone(part))
+      parts.append(broken_up(part, rest, width))
     }
   }
 

@@ -1,3 +1,4 @@
+import ./branches
 import ./delta
 import ./parser
 import ./query
@@ -51,4 +52,36 @@ test "a long chain gets a helper for each table" {
     + "join u d on d.x = c.z"
   expect split_of(chain).source_counts() == [4]
   expect split_of("{chain} join u e on e.x = d.z").source_counts() == [1, 1, 1, 1, 1]
+}
+
+// Returns how many tables each helper has, for a change to t in a count of `v join more`.
+fn source_counts_through(view: Str, more: Str) -> List<Int> {
+  defined = parser.parse(
+    "create table t (x int, y int); create table u (x int, z int, n int);"
+      + "create view v as {view}; create view r as select count(*) from v join {more}"
+  )
+
+  report = branches.of_report(defined.reports[0], defined.tables)[0]
+  rest = delta.derive(query.of_report(report, :literal(:number(1))), 0, 2)[0].rest
+  split(rest, [], 2).source_counts().sorted()
+}
+
+test "tables that work out an amount share a helper, unless it would pair up their rows" {
+  (links, expected) = each(
+    ("a.x = t.x and b.x = a.z", [1, 1, 1, 2]),
+    ("a.x = t.x and b.x > a.z", [1, 1, 1, 2]),
+    ("a.x = t.x", [1, 1, 1, 1, 1]),
+    ("a.x = t.x and b.x = t.y and b.z = a.z", [1, 1, 1, 1, 1]),
+  )
+
+  expect source_counts_through(
+    "select a.n * b.n as due from t, u a, u b where {links}",
+    "u c on c.x = due join u d on d.x = c.z join u e on e.x = d.z",
+  ) == expected
+}
+
+test "a table that has a whole amount isn't paired up with a circle that it's joined to" {
+  view = "select b.n, 2 * d.n as due from t, u a, u b, u c, u d "
+    + "where a.n = t.x and b.x = a.z and c.x = b.z and c.z = a.x and d.x = c.n"
+  expect source_counts_through(view, "u e on e.z = v.n and e.n = due") == [1, 1, 1, 1, 1]
 }
