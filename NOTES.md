@@ -1,11 +1,7 @@
 # Notes
 
 ## Open questions
-- How should a sum be shown when its divisor doesn't go into it exactly? The ticket doesn't say, and
-  all its cases divide exactly. Some SQL databases would drop the remainder, but rule 4 forbids
-  rounding. So it's shown exactly, with just the decimal places that it needs: 123,450 kobo is
-  `1,234.5` naira, and its VAT is `92.5875`. Would managers prefer VAT rounded to the kobo, or a
-  fixed number of places? Rounding would need an exception to rule 4, and a rule for halves.
+None.
 
 ## Rules that must always hold
 1. After every change, each total equals a fresh calculation, even when a table is joined to itself.
@@ -45,6 +41,7 @@
 - A `/` anywhere else, outside comments and quoted text, is refused with "division can only follow a
   report's SUM". That's reported ahead of any mistake in grammar, names or types.
 - The routines, the trace and the message for a mismatch are in undivided amounts.
+- A quotient has just the decimal places that it needs: 123,450 kobo is `1,234.5` naira.
 - A divided column is aligned on its last digit, like any total, and not on its decimal point.
 - In a row view, a column or a constant is still plain inside parentheses, or after two minus signs.
   Any other arithmetic is worked out, even `1 + 1`, so it can't be grouped by.
