@@ -106,10 +106,8 @@ proof fn parts_in_any_order(left: [List<Source>], right: [List<Source>]) {
   decreases left.size
   claim is_permutation(sources_in(left), sources_in(right))
 
-  permutation_size(left, right)
   if left.last() is some(last) and right.find(last) is some(at) {
     parts_in_any_order(left[..left.size - 1], right.without(at))
-    prove sources_in(right) == sources_in(right[..at]) + last + sources_in(right[at + 1..])
   }
 }
 
