@@ -67,11 +67,14 @@ So put each table's key in its first column, and define lists such as customers 
 the deliveries and returns that refer to them.
 
 **What can still be slow.** These can take minutes on a long day.
-- Joins that form a circle, where the rule picks the wrong way round. If returns lead to deliveries
-  and on to customers, and a report also has `returns.state = customers.state`, a new customer goes
-  through all of its state's returns. If returns pick out a row of `stock(sku, depot)` by their own
-  depot and their delivery's sku, a new stock row goes through all of its depot's returns. Writing an
-  equality as `a IN (b)` stops a routine from looking anything up by it.
+- Joins that form a circle, where the rule picks the wrong way round. Writing the equality that it
+  shouldn't follow as `a IN (b)` stops a routine from looking anything up by it. The rule can go
+  wrong if the tables aren't defined as above, if two broad equalities outnumber one on a key, or if
+  a broad one is the shorter way back to the main table, as in these:
+  - Returns lead to deliveries and on to customers, and `returns.state = customers.state`. A new
+    customer goes through all of its state's returns.
+  - Returns pick out a row of `stock(sku, depot)` by their own depot and their delivery's sku. A new
+    stock row goes through all of its depot's returns.
 - A join on a worked-out column, unless the tables that its arithmetic reads can share a helper, such
   as deliveries and products for `cartons * kobo`. They can't if nothing joins them, as with a table
   of one exchange rate, or only the changed row does. Nor can they if they come to more than four,
