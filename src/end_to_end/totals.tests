@@ -1,0 +1,45 @@
+// Filters, counts and sums, through the whole command.
+import server/scenarios { CommandResult, run_command, write_file }
+import ../main { expect_replay, with_tool }
+
+test "totals beyond 64 bits are printed exactly, and come back down" with scenarios {
+  with_tool(() => {
+    write_file(
+      "squares.sql",
+      "create table t (n int); create view r as select sum(a.n * b.n) from t a, t b",
+    )
+    write_file("day.csv", "add,t,9223372036854775807\nadd,t,9223372036854775807\nadd,t,2\n")
+    write_file("undo.csv", "remove,t,9223372036854775807\nremove,t,9223372036854775807\n")
+    expect run_command("replay squares.sql day.csv").stdout.lines()[2]
+      == "340,282,366,920,938,463,463,374,607,431,768,211,456"
+    expect run_command("replay squares.sql undo.csv --opening day.csv").stdout.lines()[2] == "  4"
+  })
+}
+
+test "5,000 cancelled waybills are left out, by routines that are about as long as the list"
+    with scenarios {
+  cancelled = List.filled_by(5000, at => "{10 * at}").join(",")
+  reports = """
+    CREATE TABLE deliveries (waybill INTEGER, cartons INTEGER);
+    CREATE VIEW kept AS SELECT COUNT(*) AS deliveries, SUM(cartons) AS cartons FROM deliveries
+    WHERE waybill NOT IN ({cancelled});
+    """
+
+  changes = List.filled_by(300, at => "add,deliveries,{49_901 + at},2\n").join("")
+    + "remove,deliveries,49990,2\nremove,deliveries,50000,2\n"
+  stdout = """
+    == kept ==
+    deliveries  cartons
+           290      580
+
+    Replayed 302 changes. The reports matched a full recalculation after every change.
+
+    """
+
+  with_tool(() => {
+    write_file("reports.sql", reports)
+    write_file("day.csv", changes)
+    expect run_command("compile reports.sql").stdout.size < 1_000_000
+    expect run_command("replay reports.sql day.csv") == CommandResult { stdout }
+  })
+}
