@@ -18,6 +18,13 @@ pub fn expect_replay(reports: Str, day: Str, expected: CommandResult, opening: S
   })
 }
 
+pub fn expect_compile(reports: Str, expected: CommandResult) {
+  with_tool(() => {
+    write_file("reports.sql", reports)
+    expect run_command("compile reports.sql") == expected
+  })
+}
+
 test "compile prints the routines" with scenarios {
   with_tool(() => {
     result = run_command("compile small.sql")
@@ -46,6 +53,66 @@ test "--trace shows the day's changes but not the opening rows" with scenarios {
       """
     expect run_command("replay small.sql day.csv --opening opening.csv --trace --check-every 10")
       == CommandResult { stdout }
+  })
+}
+
+test "--trace lists what a join adds to each total and helper, and nothing for a filtered row"
+    with scenarios {
+  reports = """
+    CREATE TABLE depots (depot TEXT, territory TEXT);
+    CREATE TABLE deliveries (depot TEXT, cartons INTEGER);
+    CREATE VIEW volume AS SELECT territory, SUM(cartons) AS cartons FROM deliveries d JOIN depots e ON e.depot = d.depot
+    WHERE cartons BETWEEN 1 AND 50 GROUP BY territory;
+    """
+
+  changes = """
+    add,deliveries,Ikeja,50
+    add,deliveries,Ikeja,51
+    remove,depots,Ikeja,West
+    add,depots,Ikeja,Lagos
+    """
+
+  stdout = """
+    line 1: add deliveries('Ikeja', 50)
+      volume.#rows['West'] += 1
+      volume.cartons['West'] += 50
+      deliveries_1['Ikeja'] += 1
+      cartons_3['Ikeja'] += 50
+
+    line 2: add deliveries('Ikeja', 51)
+
+    line 3: remove depots('Ikeja', 'West')
+      volume.#rows['West'] -= 2
+      volume.cartons['West'] -= 90
+      depots_2['Ikeja', 'West'] -= 1
+
+    line 4: add depots('Ikeja', 'Lagos')
+      volume.#rows['Lagos'] += 2
+      volume.cartons['Lagos'] += 90
+      depots_2['Ikeja', 'Lagos'] += 1
+
+    == volume ==
+    territory  cartons
+    Lagos           90
+
+    Replayed 4 changes. The reports matched a full recalculation after every 2 changes and at the end.
+
+    """
+
+  with_tool(() => {
+    write_file("reports.sql", reports)
+    write_file("opening.csv", "add,depots,Ikeja,West\nadd,deliveries,Ikeja,40\n")
+    write_file("day.csv", changes)
+    expect run_command("replay reports.sql day.csv --opening opening.csv --trace --check-every 2")
+      == CommandResult { stdout }
+  })
+}
+
+test "--trace can be given twice" with scenarios {
+  with_tool(() => {
+    write_file("day.csv", "add,sales,Aba,5\n")
+    expect run_command("replay small.sql day.csv --trace --trace")
+      == run_command("replay small.sql day.csv --trace")
   })
 }
 
@@ -85,6 +152,23 @@ test "a bad change exits with 1 and prints no reports, and a bad option with 2" 
 
     expect run_command("replay small.sql good.csv --check-every 0").exit_code == 2
   })
+}
+
+test "a row can't be removed twice, and a blank line counts in the message's place" with scenarios {
+  reports = """
+    CREATE TABLE deliveries (depot TEXT, cartons INTEGER);
+    CREATE VIEW volume AS SELECT SUM(cartons) FROM deliveries;
+    """
+
+  stderr = "triggers: day.csv:4: deliveries has no row ('Kano', 7) to remove\n"
+  changes = """
+    add,deliveries,Kano,7
+    remove,deliveries,Kano,7
+
+    remove,deliveries,Kano,7
+    """
+
+  expect_replay(reports, changes, CommandResult { exit_code: 1, stderr })
 }
 
 fn faulty_main() -> u8 {

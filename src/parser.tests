@@ -110,6 +110,16 @@ test "a divisor that isn't just digits is refused in the same words" {
   }
 }
 
+test "a bad divisor that the tokens or the grammar stop at is refused in their words" {
+  (divisor, problem) = each(
+    ("100 000", "2:21: expected \"FROM\", but found \"000\""),
+    ("10 ^ 2", "2:20: unexpected character"),
+    ("-7.5", "2:18: expected a whole number"),
+  )
+
+  expect problem_in_report("select sum(n) / {divisor} from sales") == problem
+}
+
 test "a comment or a new line can come straight after a divisor" {
   end = each("-- naira\n", "/* naira */", "\r\n", "\t")
   expect report_of("select sum(n) / 100{end}as naira from sales").outputs

@@ -19,9 +19,14 @@ test "words, numbers, texts and symbols are told apart, and comments are skipped
   ]
 }
 
+test "a -- comment doesn't end at a lone CR" {
+  expect tokens_of("a -- why\rb\r\nc") == [:word("a"), :word("c"), :end]
+}
+
 test "a bad token is refused with its place" {
   expect problem_in("a\n 'b") == "2:2: this quote is never closed"
   expect problem_in("a % b") == "1:3: unexpected character"
+  expect problem_in("\u{feff}a % b") == "1:4: unexpected character"
   expect problem_in("1.5") == "1:1: expected a whole number"
   expect problem_in("1e5") == "1:1: expected a whole number"
   expect problem_in("a /* b") == "1:3: this comment is never closed"

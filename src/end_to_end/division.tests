@@ -1,6 +1,6 @@
 // Divided sums, through the whole command.
 import server/scenarios { CommandResult, run_command, write_file }
-import ../main { expect_replay, with_tool }
+import ../main { expect_compile, expect_replay, with_tool }
 
 test "kobo are shown as naira, with their VAT" with scenarios {
   reports = """
@@ -65,6 +65,35 @@ test "a sum over a row view is shown both ways, and a divided grand total of no 
         0    0
 
     Replayed 5 changes. The reports matched a full recalculation after every change.
+
+    """
+
+  expect_replay(reports, changes, CommandResult { stdout })
+}
+
+test "a quotient keeps its sign and its small fractions, and a divisor may start with 0"
+    with scenarios {
+  reports = """
+    CREATE TABLE deliveries (depot TEXT, cartons INTEGER, kobo INTEGER);
+    CREATE VIEW sales AS SELECT depot, SUM(cartons * kobo) / 0100 AS naira, SUM(cartons * kobo * 75) / 100000 AS vat
+    FROM deliveries GROUP BY depot;
+    """
+
+  changes = """
+    add,deliveries,Aba,3,980050
+    add,deliveries,Jos,1,100
+    add,deliveries,Jos,-1,105
+    add,deliveries,Uyo,1,99
+    """
+
+  stdout = """
+    == sales ==
+    depot     naira         vat
+    Aba    29,401.5  2,205.1125
+    Jos       -0.05    -0.00375
+    Uyo        0.99     0.07425
+
+    Replayed 4 changes. The reports matched a full recalculation after every change.
 
     """
 
@@ -152,12 +181,20 @@ test "a mistake with a division exits with 1, and names its line and column" wit
     ("\nCREATE VIEW sales AS SELECT SUM(kobo / 100) AS naira FROM deliveries;", "3:38", stray),
   )
 
-  with_tool(() => {
-    write_file(
-      "reports.sql",
-      "CREATE TABLE deliveries (depot TEXT, cartons INTEGER, kobo INTEGER);\n{view}\n",
-    )
-    expect run_command("compile reports.sql")
-      == CommandResult { exit_code: 1, stderr: "triggers: reports.sql:{place}: {message}\n" }
-  })
+  expect_compile(
+    "CREATE TABLE deliveries (depot TEXT, cartons INTEGER, kobo INTEGER);\n{view}\n",
+    CommandResult { exit_code: 1, stderr: "triggers: reports.sql:{place}: {message}\n" },
+  )
+}
+
+test "a misplaced / is reported ahead of an earlier mistake in a name" with scenarios {
+  reports = """
+    CREATE TABLE deliveries (depot TEXT, kobo INTEGER);
+    CREATE VIEW sales AS SELECT SUM(kobo) / 100 AS naira FROM nowhere;
+    CREATE VIEW lines AS SELECT COUNT(*) / 10 FROM deliveries;
+    """
+
+  stderr =
+    "triggers: reports.sql:3:38: division can only follow a report's SUM, as in SUM(kobo) / 100\n"
+  expect_compile(reports, CommandResult { exit_code: 1, stderr })
 }

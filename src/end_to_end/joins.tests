@@ -1,6 +1,6 @@
 // Joins, through the whole command. The scripts in test/ run the slow kinds on long days.
 import server/scenarios { CommandResult }
-import ../main { expect_replay }
+import ../main { expect_compile, expect_replay }
 
 test "returns are valued by the price list of each customer's state" with scenarios {
   reports = """
@@ -138,6 +138,148 @@ test "payments are matched to invoices by amount, in a report of six tables" wit
     """
 
   expect_replay(reports, changes, CommandResult { stdout })
+}
+
+test "routines go round a circle of joins by its keys" with scenarios {
+  reports = """
+    CREATE TABLE customers (customer INTEGER, state INTEGER);
+    CREATE TABLE prices (state INTEGER, sku INTEGER);
+    CREATE TABLE deliveries (waybill INTEGER, customer INTEGER, sku INTEGER);
+    CREATE VIEW priced AS SELECT COUNT(*) AS lines FROM prices p
+    JOIN customers c ON c.state = p.state JOIN deliveries d ON d.customer = c.customer AND d.sku = p.sku
+    WHERE waybill NOT IN (2, 7, 9);
+    """
+
+  stdout = """
+    report totals:
+      priced.lines[] = count
+        over prices(state, sku), customers(customer, state), deliveries(waybill, customer, sku)
+        where waybill <> 2 and waybill <> 7 and waybill <> 9
+
+    helper totals:
+      deliveries_1[customer, sku] = count
+        over deliveries(waybill, customer, sku)
+        where waybill <> 2 and waybill <> 7 and waybill <> 9
+      prices_2[state, sku] = count
+        over prices(state, sku)
+      customers_3[customer, state] = count
+        over customers(customer, state)
+
+    on add customers(customer, state):
+      for sku in deliveries_1[customer, sku]:
+        priced.lines[] += deliveries_1[customer, sku] * prices_2[state, sku]
+      customers_3[customer, state] += 1
+
+    on remove customers(customer, state):
+      for sku in deliveries_1[customer, sku]:
+        priced.lines[] -= deliveries_1[customer, sku] * prices_2[state, sku]
+      customers_3[customer, state] -= 1
+
+    on add prices(state, sku):
+      for customer in deliveries_1[customer, sku]:
+        priced.lines[] += deliveries_1[customer, sku] * customers_3[customer, state]
+      prices_2[state, sku] += 1
+
+    on remove prices(state, sku):
+      for customer in deliveries_1[customer, sku]:
+        priced.lines[] -= deliveries_1[customer, sku] * customers_3[customer, state]
+      prices_2[state, sku] -= 1
+
+    on add deliveries(waybill, customer, sku):
+      if waybill <> 2 and waybill <> 7 and waybill <> 9:
+        for state in customers_3[customer, state]:
+          priced.lines[] += customers_3[customer, state] * prices_2[state, sku]
+      if waybill <> 2 and waybill <> 7 and waybill <> 9:
+        deliveries_1[customer, sku] += 1
+
+    on remove deliveries(waybill, customer, sku):
+      if waybill <> 2 and waybill <> 7 and waybill <> 9:
+        for state in customers_3[customer, state]:
+          priced.lines[] -= customers_3[customer, state] * prices_2[state, sku]
+      if waybill <> 2 and waybill <> 7 and waybill <> 9:
+        deliveries_1[customer, sku] -= 1
+
+    """
+
+  expect_compile(reports, CommandResult { stdout })
+}
+
+test "the tables that work out a joined amount share a helper" with scenarios {
+  reports = """
+    CREATE TABLE products (sku INTEGER, kobo INTEGER);
+    CREATE TABLE deliveries (sku INTEGER, cartons INTEGER);
+    CREATE TABLE payments (paid INTEGER);
+    CREATE VIEW invoices AS SELECT cartons * kobo AS due FROM deliveries d JOIN products p ON p.sku = d.sku;
+    CREATE VIEW matched AS SELECT COUNT(*) AS pairs FROM invoices JOIN payments ON paid = due;
+    """
+
+  stdout = """
+    report totals:
+      matched.pairs[] = count
+        over deliveries(sku, cartons), products(sku, kobo), payments(paid)
+        where paid = cartons * kobo
+
+    helper totals:
+      deliveries_1[sku, cartons] = count
+        over deliveries(sku, cartons)
+      payments_2[paid] = count
+        over payments(paid)
+      products_3[sku, kobo] = count
+        over products(sku, kobo)
+      products_deliveries_4[kobo, cartons] = count
+        over products(sku, kobo), deliveries(sku, cartons)
+
+    on add products(sku, kobo):
+      for cartons in deliveries_1[sku, cartons]:
+        for paid in payments_2[paid]:
+          if paid = cartons * kobo:
+            matched.pairs[] += deliveries_1[sku, cartons] * payments_2[paid]
+      for cartons in deliveries_1[sku, cartons]:
+        products_deliveries_4[kobo, cartons] += deliveries_1[sku, cartons]
+      products_3[sku, kobo] += 1
+
+    on remove products(sku, kobo):
+      for cartons in deliveries_1[sku, cartons]:
+        for paid in payments_2[paid]:
+          if paid = cartons * kobo:
+            matched.pairs[] -= deliveries_1[sku, cartons] * payments_2[paid]
+      for cartons in deliveries_1[sku, cartons]:
+        products_deliveries_4[kobo, cartons] -= deliveries_1[sku, cartons]
+      products_3[sku, kobo] -= 1
+
+    on add deliveries(sku, cartons):
+      for kobo in products_3[sku, kobo]:
+        for paid in payments_2[paid]:
+          if paid = cartons * kobo:
+            matched.pairs[] += products_3[sku, kobo] * payments_2[paid]
+      for kobo in products_3[sku, kobo]:
+        products_deliveries_4[kobo, cartons] += products_3[sku, kobo]
+      deliveries_1[sku, cartons] += 1
+
+    on remove deliveries(sku, cartons):
+      for kobo in products_3[sku, kobo]:
+        for paid in payments_2[paid]:
+          if paid = cartons * kobo:
+            matched.pairs[] -= products_3[sku, kobo] * payments_2[paid]
+      for kobo in products_3[sku, kobo]:
+        products_deliveries_4[kobo, cartons] -= products_3[sku, kobo]
+      deliveries_1[sku, cartons] -= 1
+
+    on add payments(paid):
+      for kobo, cartons in products_deliveries_4[kobo, cartons]:
+        if paid = cartons * kobo:
+          matched.pairs[] += products_deliveries_4[kobo, cartons]
+      payments_2[paid] += 1
+
+    on remove payments(paid):
+      for kobo, cartons in products_deliveries_4[kobo, cartons]:
+        if paid = cartons * kobo:
+          matched.pairs[] -= products_deliveries_4[kobo, cartons]
+      payments_2[paid] -= 1
+
+    """
+
+  expect_compile(reports, CommandResult { stdout })
 }
 
 const waybill_tables = """

@@ -1,6 +1,6 @@
 // Reports on row views, through the whole command.
-import server/scenarios { CommandResult, run_command, write_file }
-import ../main { expect_replay, with_tool }
+import server/scenarios { CommandResult }
+import ../main { expect_compile, expect_replay }
 
 test "net sales count each return once, and show a depot that sold nothing" with scenarios {
   reports = """
@@ -209,10 +209,9 @@ test "a mistake with a row view exits with 1, and names its line and column" wit
     ),
   )
 
-  with_tool(() => {
-    write_file("reports.sql", "{moves_start} {rest}")
-    expect run_command("compile reports.sql")
-      == CommandResult { exit_code: 1, stderr: "triggers: reports.sql:{problem}\n" }
+  expect_compile("{moves_start} {rest}", CommandResult {
+    exit_code: 1,
+    stderr: "triggers: reports.sql:{problem}\n",
   })
 }
 

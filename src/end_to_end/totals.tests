@@ -2,6 +2,30 @@
 import server/scenarios { CommandResult, run_command, write_file }
 import ../main { expect_replay, with_tool }
 
+test "a spreadsheet's file is read, with names in any case and text compared exactly"
+    with scenarios {
+  reports = """
+    CREATE TABLE Deliveries (Customer TEXT, Cartons BIGINT);
+    CREATE VIEW Buyers AS SELECT customer, COUNT(*), SUM(cartons) FROM deliveries WHERE NOT cartons = 0 OR customer != 'Titi' GROUP BY customer
+    """
+
+  changes = "\u{feff}ADD,Deliveries,\"Sani & Sons, Kano\",1200,,\r\n,,,,,\r\n\r\n"
+    + "add,deliveries,Titi,5\r\nadd,deliveries,Titi,5\r\nadd,deliveries,Titi,0\r\n"
+    + "add,deliveries,titi,0\r\nRemove,deliveries,Titi,5"
+  stdout = """
+    == buyers ==
+    customer           count    sum
+    Sani & Sons, Kano      1  1,200
+    Titi                   1      5
+    titi                   1      0
+
+    Replayed 6 changes. The reports matched a full recalculation after every change.
+
+    """
+
+  expect_replay(reports, changes, CommandResult { stdout })
+}
+
 test "totals beyond 64 bits are printed exactly, and come back down" with scenarios {
   with_tool(() => {
     write_file(
