@@ -3,14 +3,14 @@ import ./delta
 import ./parser
 import ./query
 
-// Splits the first delta for a change to t, whose x and y are then variables 0 and 1.
-fn split_of(select: Str) -> Split {
-  defined = parser.parse(
-    "create table t (x int, y int); create table u (x int, z int); create view r as {select}"
-  )
-
-  report = defined.reports[0]
-  rest = delta.derive(query.of_report(report, report.sums[0]), 0, 2)[0].rest
+// Splits the first delta for a change to t, whose x and y are then variables 0 and 1. If there's a
+// `row_view`, the report can read it as v.
+fn split_of(select: Str, row_view: Str? = none) -> Split {
+  var source = "create table t (x int, y int); create table u (x int, z int, n int);"
+  if row_view is some(rows) { source.add("create view v as {rows};") }
+  defined = parser.parse("{source} create view r as {select}")
+  branch = branches.of_report(defined.reports[0], defined.tables)[0]
+  rest = delta.derive(query.of_report(branch, branch.sums[0]), 0, 2)[0].rest
   split(rest, rest.terms[0].factors, 2)
 }
 
@@ -54,18 +54,6 @@ test "a long chain gets a helper for each table" {
   expect split_of("{chain} join u e on e.x = d.z").source_counts() == [1, 1, 1, 1, 1]
 }
 
-// Returns how many tables each helper has, for a change to t in a count of `v join more`.
-fn source_counts_through(view: Str, more: Str) -> List<Int> {
-  defined = parser.parse(
-    "create table t (x int, y int); create table u (x int, z int, n int);"
-      + "create view v as {view}; create view r as select count(*) from v join {more}"
-  )
-
-  report = branches.of_report(defined.reports[0], defined.tables)[0]
-  rest = delta.derive(query.of_report(report, :literal(:number(1))), 0, 2)[0].rest
-  split(rest, [], 2).source_counts().sorted()
-}
-
 test "tables that work out an amount share a helper, unless it would pair up their rows" {
   (links, expected) = each(
     ("a.x = t.x and b.x = a.z", [1, 1, 1, 2]),
@@ -74,14 +62,17 @@ test "tables that work out an amount share a helper, unless it would pair up the
     ("a.x = t.x and b.x = t.y and b.z = a.z", [1, 1, 1, 1, 1]),
   )
 
-  expect source_counts_through(
-    "select a.n * b.n as due from t, u a, u b where {links}",
-    "u c on c.x = due join u d on d.x = c.z join u e on e.x = d.z",
-  ) == expected
+  found = split_of(
+    "select sum(1) from v join u c on c.x = due join u d on d.x = c.z join u e on e.x = d.z",
+    row_view: "select a.n * b.n as due from t, u a, u b where {links}",
+  )
+
+  expect found.source_counts().sorted() == expected
 }
 
 test "a table that has a whole amount isn't paired up with a circle that it's joined to" {
-  view = "select b.n, 2 * d.n as due from t, u a, u b, u c, u d "
+  row_view = "select b.n, 2 * d.n as due from t, u a, u b, u c, u d "
     + "where a.n = t.x and b.x = a.z and c.x = b.z and c.z = a.x and d.x = c.n"
-  expect source_counts_through(view, "u e on e.z = v.n and e.n = due") == [1, 1, 1, 1, 1]
+  found = split_of("select sum(1) from v join u e on e.z = v.n and e.n = due", row_view)
+  expect found.source_counts() == [1, 1, 1, 1, 1]
 }

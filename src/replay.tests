@@ -30,9 +30,12 @@ test "the removal of a row that isn't there leaves the totals alone" {
 }
 
 test "a group's key can be a constant" {
-  var defined = parser.parse("create table t (n int); create view r as select count(*) from t")
-  defined.reports[0].group_by = [:literal(:text("sale")), :variable(0)]
-  var replay = Replay(defined)
+  var replay = Replay(parser.parse("""
+    create table t (n int);
+    create view moves as select 'sale' as kind, n from t;
+    create view r as select count(*) from moves group by kind, n
+    """))
+
   _ = replay.apply(add_one)
   expect replay.groups(0).keys() == [[:text("sale"), :number(1)]]
   replay.check()

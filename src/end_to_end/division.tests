@@ -2,37 +2,6 @@
 import server/scenarios { CommandResult, run_command, write_file }
 import ../main { expect_compile, expect_replay, with_tool }
 
-test "kobo are shown as naira, with their VAT" with scenarios {
-  reports = """
-    CREATE TABLE deliveries (depot TEXT, cartons INTEGER, kobo INTEGER);
-    CREATE VIEW sales AS
-    SELECT depot, SUM(cartons) AS cartons,
-           SUM(cartons * kobo) / 100 AS naira,
-           SUM(cartons * kobo * 75) / 100000 AS vat
-    FROM deliveries GROUP BY depot;
-    """
-
-  changes = """
-    add,deliveries,Ikeja,40,980000
-    add,deliveries,Ikeja,10,1250000
-    add,deliveries,Kano,120,980000
-    add,deliveries,Aba,2,2100000
-    remove,deliveries,Aba,2,2100000
-    """
-
-  stdout = """
-    == sales ==
-    depot  cartons      naira     vat
-    Ikeja       50    517,000  38,775
-    Kano       120  1,176,000  88,200
-
-    Replayed 5 changes. The reports matched a full recalculation after every change.
-
-    """
-
-  expect_replay(reports, changes, CommandResult { stdout })
-}
-
 test "a sum over a row view is shown both ways, and a divided grand total of no rows is 0"
     with scenarios {
   reports = """

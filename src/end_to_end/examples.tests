@@ -77,19 +77,37 @@ test "the example's net sales" with scenarios {
   )
 }
 
-test "the example's naira and VAT aren't rounded" with scenarios {
-  stdout = """
-    == sales ==
-    depot      naira         vat
-    Aba     29,401.5  2,205.1125
-    Ikeja    517,000      38,775
-    Kano   1,176,000      88,200
+test "the example's naira and VAT aren't rounded, and go with a depot's last row" with scenarios {
+  (last_change, stdout) = each(
+    (
+      "",
+      """
+        == sales ==
+        depot      naira         vat
+        Aba     29,401.5  2,205.1125
+        Ikeja    517,000      38,775
+        Kano   1,176,000      88,200
 
-    Replayed 4 changes. The reports matched a full recalculation after every change.
+        Replayed 4 changes. The reports matched a full recalculation after every change.
 
-    """
+        """,
+    ),
+    (
+      "remove,deliveries,Aba,3,980050",
+      """
+        == sales ==
+        depot      naira     vat
+        Ikeja    517,000  38,775
+        Kano   1,176,000  88,200
 
-  expect_replay(example_vat.utf8_lossy(), example_vat_day.utf8_lossy(), CommandResult { stdout })
+        Replayed 5 changes. The reports matched a full recalculation after every change.
+
+        """,
+    ),
+  )
+
+  changes = example_vat_day.utf8_lossy() + last_change
+  expect_replay(example_vat.utf8_lossy(), changes, CommandResult { stdout })
 }
 
 test "damaged changes are replayed or refused, and never mismatch" (position: u16, new_byte: u8?) {
