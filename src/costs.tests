@@ -1,6 +1,9 @@
-// Random reports whose joins all follow keys, as from a delivery to its customer and on to the
-// customer's state. Such a join has no more rows than one table does, however the report is
-// written, so nothing that's done for it should be larger than that either.
+// What random reports cost, when their joins follow keys, as from a delivery to its customer and on
+// to the customer's state. Every report here is built on a KeyedJoin.
+//
+// The first tests add filters to it. It has no more rows than one table does, however the report is
+// written, so nothing that's done for it should be larger than that either. The last two close a
+// circle, or join two sets of tables on worked-out amounts, and expect each loop to take one turn.
 import random { Rng }
 import ./changes { Change }
 import ./database { Database }
@@ -20,29 +23,49 @@ fn table_sql(table: Int) -> Text {
   "create table t{table} (id int, depot int, x int, {references.join(", ")});\n"
 }
 
+type KeyedJoin { tables: List<Text>, conditions: List<Text> }
+
+// `parents` has an item for t1, t2 and so on. Each is joined by its key to its parent, if it has
+// one.
+fn KeyedJoin.new(parents: [Int?]) -> KeyedJoin {
+  var join = KeyedJoin { tables: ["t0"], conditions: [] }
+  for at, parent in parents {
+    join.tables.push("t{at + 1}")
+    if parent is some(table) { join.conditions.push("t{table}.ref{at + 1} = t{at + 1}.id") }
+  }
+
+  join
+}
+
+// Puts the tables and the conditions in any order, and returns FROM and WHERE.
+fn KeyedJoin.shuffled_sql(edit self, edit rng: Rng) -> Text {
+  rng.shuffle(edit @tables)
+  rng.shuffle(edit @conditions)
+  "from {@tables.join(", ")} where {@conditions.join(" and ")}"
+}
+
 // Each table after the first is joined to an earlier one, by its key and perhaps by the depot too.
 // `filters` are ways to compare the x of any two tables, which are written as A and B.
-fn random_report(edit rng: Rng, filters: [Text]) -> Definitions {
-  count = rng.between(3, table_count)
-  var conditions = List<Text>(), tables = List.filled_by(count, table => "t{table}")
-  for table in 1..count {
-    parent = if rng.chance(0.5) { 0 } else { rng.below(table) }
-    conditions.push("t{parent}.ref{table} = t{table}.id")
-    if rng.chance(0.7) { conditions.push("t{parent}.depot = t{table}.depot") }
+fn filtered_report(edit rng: Rng, filters: [Text]) -> Definitions {
+  parents = List.filled_by(rng.between(3, table_count) - 1, at => {
+    if rng.chance(0.5) { 0 } else { Int(rng.below(at + 1)) }
+  })
+
+  var join = KeyedJoin(parents.map(parent => some(parent)))
+  for at, parent in parents {
+    if rng.chance(0.7) { join.conditions.push("t{parent}.depot = t{at + 1}.depot") }
   }
 
   for _ in 0..rng.below(3) {
-    pair = rng.sample(tables, 2)
+    pair = rng.sample(join.tables, 2)
     filter = filters[rng.below(filters.size)]
-    conditions.push(filter.replace("A", "{pair[0]}.x").replace("B", "{pair[1]}.x"))
+    join.conditions.push(filter.replace("A", "{pair[0]}.x").replace("B", "{pair[1]}.x"))
   }
 
-  rng.shuffle(edit tables)
-  rng.shuffle(edit conditions)
+  clauses = join.shuffled_sql(edit rng)
   parser.parse(
     List.filled_by(table_count, table => table_sql(table)).join("")
-      + "create view r as select count(*) from {tables.join(", ")} "
-      + "where {conditions.join(" and ")} group by {tables[0]}.x"
+      + "create view r as select count(*) {clauses} group by {join.tables[0]}.x"
   )
 }
 
@@ -67,7 +90,7 @@ const all_filters: List<Text> = ["A = B"] + inequalities
 
 test "no total or helper has more entries than a table has rows" (seed: u64) {
   var rng = random.new(seed)
-  var replay = Replay(random_report(edit rng, all_filters))
+  var replay = Replay(filtered_report(edit rng, all_filters))
   var entries = Map<Int, Set<Row>>()
   for change in random_day(edit rng) {
     for adjustment in replay.apply(change) {
@@ -82,7 +105,7 @@ test "no total or helper has more entries than a table has rows" (seed: u64) {
 // With A = B between any two tables, the compiler can guess wrong. See README.md.
 test "no routine's loops take more turns than a table has rows" (seed: u64) {
   var rng = random.new(seed)
-  var replay = Replay(random_report(edit rng, inequalities))
+  var replay = Replay(filtered_report(edit rng, inequalities))
   for change in random_day(edit rng) {
     expect engine.most_turns(replay.engine, change) <= rows_per_table
     _ = replay.apply(change)
@@ -91,28 +114,9 @@ test "no routine's loops take more turns than a table has rows" (seed: u64) {
 
 test "no recalculation joins more rows on the way than a table has" (seed: u64) {
   var rng = random.new(seed), database = Database(table_count)
-  report = random_report(edit rng, all_filters).reports[0]
+  report = filtered_report(edit rng, all_filters).reports[0]
   for change in random_day(edit rng) { database.apply(change) }
   expect recalculation.most_rows(report, database) <= rows_per_table
-}
-
-// Returns FROM and WHERE. They join t1, t2 and so on by its key to the table that's in `parents`,
-// if there is one, and have these other tables and conditions too.
-fn keyed_clauses(
-  edit rng: Rng,
-  parents: [Int?],
-  take tables: List<Text>,
-  take conditions: List<Text>,
-) -> Text {
-  tables.push("t0")
-  for at, parent in parents {
-    tables.push("t{at + 1}")
-    if parent is some(table) { conditions.push("t{table}.ref{at + 1} = t{at + 1}.id") }
-  }
-
-  rng.shuffle(edit tables)
-  rng.shuffle(edit conditions)
-  "from {tables.join(", ")} where {conditions.join(" and ")}"
 }
 
 // Each table is defined after those that it's joined to by their keys. Every column of row n holds
@@ -148,12 +152,15 @@ test "where joins form a circle, each routine goes the way that follows keys" (s
   })
 
   (a, b) = ("t{2 * length}", "t{2 * length - 1}")
-  clauses = if rng.chance(0.5) {
-    keyed_clauses(edit rng, parents, [], ["{a}.x = {b}.x"])
+  var join = KeyedJoin(parents)
+  if rng.chance(0.5) {
+    join.conditions.push("{a}.x = {b}.x")
   } else {
-    keyed_clauses(edit rng, parents, ["prices"], ["prices.x = {a}.x", "prices.sku = {b}.ref0"])
+    join.tables.push("prices")
+    join.conditions.extend(["prices.x = {a}.x", "prices.sku = {b}.ref0"])
   }
 
+  clauses = join.shuffled_sql(edit rng)
   grouped = rng.below(parents.size + 1)
   expect_single_turns(edit rng, "create view r as select count(*) {clauses} group by t{grouped}.x")
 }
@@ -182,7 +189,8 @@ test "a join on worked-out amounts is a lookup, however many tables the report h
   })
 
   (due, paid) = (random_amount(edit rng, 0, second), random_amount(edit rng, second, count))
-  clauses = keyed_clauses(edit rng, parents, [], [])
+  var join = KeyedJoin(parents)
+  clauses = join.shuffled_sql(edit rng)
   expect_single_turns(
     edit rng,
     "create view v as select t{rng.below(count)}.x, {due} as due, {paid} as paid {clauses};"
