@@ -3,8 +3,7 @@
 
 It takes a few seconds. Going through the deliveries for each payment takes minutes.
 """
-import os
-import subprocess
+import tool
 
 REPORTS = """
 CREATE TABLE depots (depot INT, territory INT);
@@ -22,20 +21,15 @@ JOIN depots e ON e.depot = i.depot JOIN territories t ON t.territory = e.territo
 JOIN customers c ON c.customer = i.customer GROUP BY zone;
 """
 
-day = [f"add,territories,{t},{t // 3}" for t in range(6)]
-day += [f"add,depots,{d},{d % 6}" for d in range(12)]
-day += [f"add,customers,{c},{c % 37}" for c in range(40_000)]
-day += [f"add,products,{p},{900_001 + 1_009 * p}" for p in range(199)]
+day = [("add", "territories", t, t // 3) for t in range(6)]
+day += [("add", "depots", d, d % 6) for d in range(12)]
+day += [("add", "customers", c, c % 37) for c in range(40_000)]
+day += [("add", "products", p, 900_001 + 1_009 * p) for p in range(199)]
 for w in range(200_000):
     sku, cartons = w % 199, 1 + w % 500
-    day.append(f"add,deliveries,{w},{w % 12},{w % 40_000},{sku},{cartons}")
+    day.append(("add", "deliveries", w, w % 12, w % 40_000, sku, cartons))
     if w % 10 == 9:
-        day.append(f"add,payments,{w},{cartons * (900_001 + 1_009 * sku)}")
+        day.append(("add", "payments", w, cartons * (900_001 + 1_009 * sku)))
 
-for name, text in [("reports.sql", REPORTS), ("day.csv", "\n".join(day))]:
-    with open(name, "w") as file:
-        file.write(text)
-
-command = [os.environ["PROGRAM"], "replay", "reports.sql", "day.csv", "--check-every", "1000000"]
-output = subprocess.run(command, stdout=subprocess.PIPE, text=True, check=True, timeout=60).stdout
-assert output.split()[5:9] == ["0", "3,425,244,114,360", "1", "6,850,007,286,140"], output
+lines = tool.replay(REPORTS, day, check_every=len(day)).reports["r"]
+assert lines == [{"zone": "0", "sum": "3,425,244,114,360"}, {"zone": "1", "sum": "6,850,007,286,140"}], lines

@@ -3,8 +3,7 @@
 
 Each takes a few seconds. The wrong way round takes minutes.
 """
-import os
-import subprocess
+import tool
 
 TABLES = """
 CREATE TABLE depots (depot INT, territory INT);
@@ -37,32 +36,27 @@ JOIN customers p ON p.customer = a.customer JOIN customers q ON q.customer = b.c
 WHERE p.state = q.state;
 """
 
-day = [f"add,depots,{d},{d % 6}" for d in range(12)]
-day += [f"add,customers,{c},{c % 6}" for c in range(40_000)]
-day += [f"add,products,{p},{p % 9}" for p in range(20_000)]
-day += [f"add,prices,{p % 6},{p // 6},{500 + p}" for p in range(120_000)]
+day = [("add", "depots", d, d % 6) for d in range(12)]
+day += [("add", "customers", c, c % 6) for c in range(40_000)]
+day += [("add", "products", p, p % 9) for p in range(20_000)]
+day += [("add", "prices", p % 6, p // 6, 500 + p) for p in range(120_000)]
 refunds = [0] * 9
 for w in range(130_000):
     customer, sku = w % 40_000, w % 20_000
-    day.append(f"add,deliveries,{w},{w % 12},{customer},{sku}")
+    day.append(("add", "deliveries", w, w % 12, customer, sku))
     if w % 10 == 9:
-        day += [f"add,returns,{w},{w},{customer},1", f"add,swaps,{w - 1 - w % 7},{w}"]
+        day += [("add", "returns", w, w, customer, 1), ("add", "swaps", w - 1 - w % 7, w)]
         refunds[sku % 9] += 500 + 6 * sku + customer % 6
 assert (refunds[0], refunds[8]) == (84_365_348, 84_273_753)
 
-
-def figures(views):
-    with open("reports.sql", "w") as file:
-        file.write(TABLES + views)
-    command = [os.environ["PROGRAM"], "replay", "reports.sql", "day.csv", "--check-every", "1000000"]
-    output = subprocess.run(command, stdout=subprocess.PIPE, text=True, check=True, timeout=60).stdout
-    return [int(line.split()[-1].replace(",", "")) for line in output.splitlines()[2:-2]]
-
+EXPECTED = {
+    REFUNDS: [{"category": str(category), "sum": f"{kobo:,}"} for category, kobo in enumerate(refunds)],
+    LOCAL_SWAPS: [{"count": "1,857"}],
+    NEXT_IN_STATE: [{"count": "0"}],
+}
 
 # Backwards, each customer and price arrives after the deliveries that it's joined to.
 for changes in [day, day[::-1]]:
-    with open("day.csv", "w") as file:
-        file.write("\n".join(changes))
-    assert figures(REFUNDS) == refunds
-    assert figures(LOCAL_SWAPS) == [1_857]
-    assert figures(NEXT_IN_STATE) == [0]
+    for views, expected in EXPECTED.items():
+        lines = tool.replay(TABLES + views, changes, check_every=len(day)).reports["r"]
+        assert lines == expected, (views, lines)

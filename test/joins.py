@@ -3,10 +3,10 @@
 
 Each takes a few seconds. One that paired up rows which no delivery links would take minutes.
 """
-import os
 import random
 import sqlite3
-import subprocess
+
+import tool
 
 TABLES = """
 CREATE TABLE customers (customer INT, state INT);
@@ -76,9 +76,6 @@ for waybill in range(DELIVERIES):
     if waybill % 10 == 9:
         rows.append(("swaps", rng.randrange(waybill), waybill))
 
-with open("day.csv", "w") as file:
-    file.writelines(f"add,{','.join(map(str, row))}\n" for row in rows)
-
 database = sqlite3.connect(":memory:")
 database.executescript(TABLES + ROW_VIEWS)
 for table, *row in rows:
@@ -90,11 +87,10 @@ CREATE UNIQUE INDEX by_sku ON prices (sku, state);
 CREATE UNIQUE INDEX by_account ON accounts (customer);
 ANALYZE""")
 
+changes = [("add", *row) for row in rows]
 for select in SELECTS + ON_ROW_VIEWS:
     views = ROW_VIEWS if select in ON_ROW_VIEWS else ""
-    with open("reports.sql", "w") as file:
-        file.write(f"{TABLES}{views}CREATE VIEW r AS {select}")
-    command = [os.environ["PROGRAM"], "replay", "reports.sql", "day.csv", "--check-every", str(len(rows))]
-    output = subprocess.run(command, stdout=subprocess.PIPE, text=True, check=True, timeout=60).stdout
+    replayed = tool.replay(f"{TABLES}{views}CREATE VIEW r AS {select}", changes, check_every=len(changes))
     [(expected,)] = database.execute(select)
-    assert output.splitlines()[2].strip() == f"{expected:,}", (select, output)
+    heading = "count" if "COUNT(*)" in select else "sum"
+    assert replayed.reports["r"] == [{heading: f"{expected:,}"}], (select, replayed)

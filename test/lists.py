@@ -3,8 +3,7 @@
 
 Each takes a few seconds. Anything that went through the list once for each value would take hours.
 """
-import os
-import subprocess
+import tool
 
 CANCELLED = ", ".join(str(10 * n) for n in range(300_000))
 TABLES = """
@@ -19,16 +18,11 @@ SELECTS = [
     "SELECT COUNT(*) FROM deliveries d JOIN returns r ON r.waybill = d.waybill WHERE d.cartons + r.cartons",
 ]
 
-
-def run(*arguments):
-    return subprocess.run([os.environ["PROGRAM"], *arguments], stdout=subprocess.PIPE, check=True, timeout=60).stdout
-
-
-with open("day.csv", "w") as file:
-    file.writelines(f"add,deliveries,{n},10\nadd,returns,{n},{n}\n" for n in range(9, 12))
+day = []
+for n in range(9, 12):
+    day += [("add", "deliveries", n, 10), ("add", "returns", n, n)]
 
 for select in SELECTS:
-    with open("reports.sql", "w") as file:
-        file.write(f"{TABLES}CREATE VIEW r AS {select} NOT IN ({CANCELLED})")
-    assert run("replay", "reports.sql", "day.csv").split()[4] == b"2", select
-    assert len(run("compile", "reports.sql")) < 25 * len(CANCELLED), select
+    source = f"{TABLES}CREATE VIEW r AS {select} NOT IN ({CANCELLED})"
+    assert tool.replay(source, day).reports["r"] == [{"count": "2"}], select
+    assert len(tool.compile_reports(source)) < 25 * len(CANCELLED), select

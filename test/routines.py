@@ -6,12 +6,11 @@ what its printed definition says, and each report has to be what SQLite says.
 """
 import collections
 import csv
-import os
 import re
 import sqlite3
-import subprocess
 
 import samples
+import tool
 
 TOKEN = re.compile(r"'(?:[^']|'')*'|[\w.#]+\[|\w+|<=|>=|<>|\|\||\S")
 SYMBOLS = {"=": "==", "<>": "!=", "||": "+", "]": ")]", "and": "and", "or": "or"}
@@ -97,18 +96,9 @@ def entries_of(totals):
     return {(name, key): amount for name in totals for key, amount in totals[name].items() if amount}
 
 
-def run(*arguments):
-    return subprocess.run([os.environ["PROGRAM"], *arguments], stdout=subprocess.PIPE, check=True).stdout.decode()
-
-
 def follow(source, changes, is_sample=False):
     """Returns how many of the changes made a difference to a total."""
-    with open("reports.sql", "w", encoding="utf-8", newline="") as file:
-        file.write(source)
-    with open("day.csv", "w", encoding="utf-8", newline="") as file:
-        csv.writer(file).writerows(changes)
-
-    listing = run("compile", "reports.sql")
+    listing = tool.compile_reports(source)
     code = ["def recalculate(totals, tables):", " pass"]
     for definition in DEFINITION.findall(listing):
         code += definition_code(*definition)
@@ -119,7 +109,8 @@ def follow(source, changes, is_sample=False):
     followed, kept, tables = new_totals(), new_totals(), collections.defaultdict(list)
     printed = {"totals": followed, "matches": matches, "key": lambda *values: values}
     exec("\n".join(code), printed)
-    traces = run("replay", "reports.sql", "day.csv", "--trace").split("\n\n")[: len(changes)]
+    traces = tool.replay(source, changes, trace=True).trace
+    assert len(traces) == len(changes), source
     database = sqlite3.connect(":memory:")
     database.executescript(source)
 
@@ -148,17 +139,18 @@ def follow(source, changes, is_sample=False):
 def compare_with_sqlite(totals, database, source):
     """A sample's report shows its keys, and then `n` and `total`."""
     for report in re.findall(r"CREATE VIEW (r\d+)", source):
-        answer = database.execute(f"SELECT * FROM {report}").fetchall()
-        for name, at in [("n", -2), ("total", -1)]:
+        answer = database.execute(f"SELECT * FROM {report}")
+        expected = {"n": {}, "total": {}}
+        for *key, n, total in answer:
+            expected["n"][tuple(key)], expected["total"][tuple(key)] = n, total
+        for name, amounts in expected.items():
             found = {key: amount for key, amount in totals[f"{report}.{name}"].items() if amount}
-            assert found == {line[:-2]: line[at] for line in answer if line[at]}, (source, report)
+            assert found == {key: amount for key, amount in amounts.items() if amount}, (source, report)
 
 
 def example(reports):
-    folder = os.path.join(os.path.dirname(__file__), "..", "example")
-    texts = [open(os.path.join(folder, name)).read() for name in [reports, "opening.csv", "day.csv"]]
-    lines = csv.reader((texts[1] + texts[2]).splitlines())
-    return texts[0], [[int(cell) if cell.isdigit() else cell for cell in line] for line in lines]
+    lines = csv.reader((tool.example("opening.csv") + tool.example("day.csv")).splitlines())
+    return tool.example(reports), [[int(cell) if cell.isdigit() else cell for cell in line] for line in lines]
 
 
 # These names are also words of the printed notation, or names that it makes up.

@@ -4,40 +4,38 @@
 The program's own recalculation shares its parser and its arithmetic with the routines, so only an
 outside reference can show that those read SQL as everyone else does.
 """
-import os
 import sqlite3
-import subprocess
 
+import tool
 from samples import day, definitions, on_row_views, select
+
+
+def cell_text(cell):
+    """Where SQL has NULL for the sum of no rows, this program has 0."""
+    return cell if isinstance(cell, str) else f"{cell or 0:,}"
 
 
 def compare(selects, row_views=()):
     """Replays one random day, and returns how many of its reports' lines had rows behind them."""
     source = definitions(selects, row_views)
     changes, rows = day(40)
-
-    with open("reports.sql", "w", encoding="utf-8") as file:
-        file.write(source)
-    with open("day.csv", "w", encoding="utf-8") as file:
-        file.writelines(",".join(map(str, change)) + "\n" for change in changes)
-    command = [os.environ["PROGRAM"], "replay", "reports.sql", "day.csv"]
-    result = subprocess.run(command, capture_output=True, encoding="utf-8")
-    assert result.returncode == 0, (source, result.stderr)
+    reports = tool.replay(source, changes).reports
+    assert list(reports) == [f"r{at}" for at in range(len(selects))], source
 
     database = sqlite3.connect(":memory:")
     database.executescript(source)
     for table, *row in rows:
         database.execute(f"INSERT INTO {table} VALUES (?, ?, ?)", row)
 
-    sections, busy = result.stdout.split("\n\n"), 0
+    busy = 0
     for at, sql in enumerate(selects):
-        found = [line.replace(",", "").split() for line in sections[at].splitlines()[2:]]
-        answer = sorted(database.execute(f"SELECT * FROM r{at}"))
-
-        # Where SQL has NULL for the sum of no rows, this program has 0.
-        expected = [["0" if cell is None else str(cell) for cell in line] for line in answer]
+        answer = database.execute(f"SELECT * FROM r{at}")
+        headings = [column[0] for column in answer.description]
+        expected = [dict(zip(headings, map(cell_text, line))) for line in sorted(answer)]
+        found = reports[f"r{at}"]
         assert found == expected, (sql, row_views, changes, found, expected)
-        busy += sum(line[-2] > 0 for line in answer)
+        assert all(list(line) == headings for line in found), (sql, found)
+        busy += sum(line["n"] != "0" for line in expected)
     return busy
 
 
