@@ -195,19 +195,6 @@ pub fn Condition.equated(self) -> (Int, Int)? {
   if self is :compare(:equal, :variable(left), :variable(right)) { (left, right) } else { none }
 }
 
-// Returns the two sides of each join on a worked-out column, both ways round.
-pub fn worked_out_joins(conditions: [Condition]) -> List<(Expression, Expression)> {
-  var joins = List<(Expression, Expression)>()
-  for condition in conditions {
-    :compare(:equal, left, right) = condition else continue
-    if left is not :worked_out(_) and right is not :worked_out(_) { continue }
-    joins.push((left, right))
-    joins.push((right, left))
-  }
-
-  joins
-}
-
 pub fn Expression.variables(self) -> List<Int> {
   claim result == read_by(self)
 

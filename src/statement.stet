@@ -2,13 +2,12 @@
 import ./arithmetic { all_true, tested_by }
 import ./bindings { Bindings, of_row }
 import ./definitions { Source }
-import ./expression {
-  Condition, Expression, Renaming, Row, Value, rename_all, rename_expressions, worked_out_joins,
-}
+import ./expression { Condition, Expression, Renaming, Row, Value, rename_all, rename_expressions }
 import ./helpers { product_goal }
 import ./joins { Event, Tables, are_renamed, has_variable, total }
 import ./polynomial { Factors }
 import ./query { rename_factors }
+import ./worked_out
 
 part proofs/statement
 
@@ -71,12 +70,9 @@ fn Lookup.cost(self, known: Set<Int>, conditions: [Condition]) -> (Bool, Int) {
   given = @key.count(variable => known.has(variable))
   if given == @key.size { return (false, 0) }
 
-  worked_out = worked_out_joins(conditions).count(((side, other)) => {
-    other.variables().all(variable => known.has(variable))
-      and side.variables().all(variable => @key.has(variable))
-  })
-
-  (true, -(given + worked_out))
+  joined = worked_out.joins_in(conditions)
+    .count(join => join.other.is_within(known.keys()) and join.own.is_within(@key))
+  (true, -(given + joined))
 }
 
 // Puts the lookups in order of cost, or on a tie as they came, and each test as early as it can go.

@@ -16,17 +16,12 @@ pub spec fn Piece.is_held_by(self, stored: [Counted], tables: Tables) -> Bool {
 
 pub spec fn Piece.used(self) -> [Int] { @goal([]).variables() }
 
-spec fn is_testable(part: [Source], condition: Condition, width: Int) -> Bool {
-  (every variable in tested_by(condition) { has_variable(part, variable) })
-    and any variable in tested_by(condition) { variable >= width }
-}
-
-spec fn share_only(parts: [List<Source>], exposed: Set<Int>) -> Bool {
-  every at, part in parts {
+spec fn share_only(clusters: [Cluster], exposed: Set<Int>) -> Bool {
+  every at, cluster in clusters {
     every earlier in 0..at {
-      every source in part {
+      every source in cluster {
         every variable in source.variables {
-          exposed.has(variable) or not has_variable(parts[earlier], variable)
+          exposed.has(variable) or not has_variable(clusters[earlier], variable)
         }
       }
     }
@@ -73,24 +68,25 @@ spec fn stands_for(used: HelperUse, piece: Piece) -> Bool {
 spec fn is_split(
   found: Split,
   pieces: [Piece],
-  parts: [List<Source>],
+  clusters: [Cluster],
   rest: Query,
   factors: [Int],
   exposed: Set<Int>,
   width: Int,
 ) -> Bool {
-  pieces.size == parts.size
-    and found.helpers.size == parts.size
-    and is_permutation(sources_in(parts), rest.sources)
-    and share_only(parts, exposed)
+  pieces.size == clusters.size
+    and found.helpers.size == clusters.size
+    and is_permutation(sources_in(clusters), rest.sources)
+    and share_only(clusters, exposed)
     and (every at, piece in pieces {
-      piece.sources == parts[at]
+      piece.sources == clusters[at]
         and is_piece(piece, rest.conditions, factors, exposed, width)
         and stands_for(found.helpers[at], piece)
     })
     and (every condition in found.conditions { rest.conditions.has(condition) })
     and (every condition in rest.conditions {
-      found.conditions.has(condition) or any part in parts { is_testable(part, condition, width) }
+      found.conditions.has(condition)
+        or any cluster in clusters { is_testable(cluster, condition, width) }
     })
     and found.factors == factors.filter(factor => exposed.has(factor))
     and (every variable in read_by_all(rest.keys)
@@ -101,41 +97,41 @@ spec fn is_split(
     and every factor in factors { 0 <= factor < width or has_variable(rest.sources, factor) }
 }
 
-proof fn parts_in_any_order(left: [List<Source>], right: [List<Source>]) {
+proof fn clusters_in_any_order(left: [Cluster], right: [Cluster]) {
   require is_permutation(left, right)
   decreases left.size
   claim is_permutation(sources_in(left), sources_in(right))
 
   if left.last() is some(last) and right.find(last) is some(at) {
-    parts_in_any_order(left[..left.size - 1], right.without(at))
+    clusters_in_any_order(left[..left.size - 1], right.without(at))
   }
 }
 
-proof fn part_is_no_larger(parts: [List<Source>], at: Int) {
-  require 0 <= at < parts.size
-  claim parts[at].size <= sources_in(parts).size
+proof fn cluster_is_no_larger(clusters: [Cluster], at: Int) {
+  require 0 <= at < clusters.size
+  claim clusters[at].size <= sources_in(clusters).size
 }
 
 proof fn helpers_are_within(
   found: Split,
   pieces: [Piece],
-  parts: [List<Source>],
+  clusters: [Cluster],
   rest: Query,
   factors: [Int],
   exposed: Set<Int>,
   width: Int,
 ) {
-  require is_split(found, pieces, parts, rest, factors, exposed, width)
+  require is_split(found, pieces, clusters, rest, factors, exposed, width)
   claim every used in found.helpers {
     is_within(used.definition.sources, rest.sources) and used.key.size == used.definition.keys.size
   }
 
-  permutation_size(sources_in(parts), rest.sources)
-  prove every at, part in parts { part.size <= sources_in(parts).size } by {
-    part_is_no_larger(parts, at)
+  permutation_size(sources_in(clusters), rest.sources)
+  prove every at, cluster in clusters { cluster.size <= sources_in(clusters).size } by {
+    cluster_is_no_larger(clusters, at)
   }
 
-  prove every part in parts { is_within(part, rest.sources) }
+  prove every cluster in clusters { is_within(cluster, rest.sources) }
 }
 
 // The goal for the routine's own conditions and factors, together with these pieces'.
@@ -296,7 +292,7 @@ proof fn summed_once(pieces: [Piece], factors: [Int], exposed: Set<Int>, factor:
 proof fn split_keeps_total(
   found: Split,
   pieces: [Piece],
-  parts: [List<Source>],
+  clusters: [Cluster],
   rest: Query,
   factors: [Int],
   exposed: Set<Int>,
@@ -304,7 +300,7 @@ proof fn split_keeps_total(
   event: Event,
   reads: Reads,
 ) {
-  require is_split(found, pieces, parts, rest, factors, exposed, event.row.size),
+  require is_split(found, pieces, clusters, rest, factors, exposed, event.row.size),
     reads.find(found.helpers, event.before)
 
   spec outer = product_goal(found.conditions, found.factors, rest.keys, key)
@@ -321,7 +317,7 @@ proof fn split_keeps_total(
     event.before,
     of_row(event.row),
   )
-  flat_map_same(pieces, piece => piece.sources, parts, part => part)
+  flat_map_same(pieces, piece => piece.sources, clusters, cluster => cluster)
   gathered = with_pieces(pieces, outer)
   joins.sources_in_any_order(
     gathered,
