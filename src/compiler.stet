@@ -5,10 +5,11 @@ import ./delta { Delta }
 import ./expression { Expression, Row }
 import ./groups { fresh }
 import ./helpers { HelperUse, product_goal }
+import ./join_order { Candidate }
 import ./joins { Event, Tables, total }
 import ./query { Query, Term, is_smaller, same_tables }
 import ./row_views { feeds_any, is_filled }
-import ./statement { Lookup, Statement, lookups_in }
+import ./statement { Statement, lookups_in }
 import ./tally { Tally }
 import ./updates { Update, hold_below, suits }
 import ./view { View }
@@ -149,18 +150,19 @@ fn Views.helper(edit self, definition: Query) -> Int {
   view
 }
 
-fn Views.lookups(edit self, uses: [HelperUse]) -> List<Lookup> {
+fn Views.candidates(edit self, uses: [HelperUse]) -> List<Candidate> {
   claim @list.starts_with(old @list) and result.size == uses.size
-  claim every at, lookup in result {
-    lookup.key == uses[at].key and is_at(@list, lookup.view, uses[at].definition)
+  claim every at, candidate in result {
+    candidate.key == uses[at].key and is_at(@list, candidate.view, uses[at].definition)
   }
 
-  var lookups = List<Lookup>()
+  var candidates = List<Candidate>()
   for used in uses {
-    lookups.push(Lookup { view: @helper(used.definition), key: used.key })
+    view = @helper(used.definition)
+    candidates.push(Candidate { view, key: used.key, standing: used.standing })
   }
 
-  lookups
+  candidates
 }
 
 // Returns the statement for one term of one of the deltas of `target`.
@@ -182,11 +184,11 @@ fn compile_term(
   }
 
   split = helpers.split(change.rest, term.factors, width)
-  lookups = views.lookups(split.helpers)
+  candidates = views.candidates(split.helpers)
 
   // The helpers are smaller than the target, so they're among the views that `hold_below` covers.
   prove every used in split.helpers { is_smaller(used.definition.sources, target.sources()) }
-  statement.arrange(lookups, split.conditions, change.rest.keys, split.factors, width)
+  statement.arrange(candidates, split.conditions, change.rest.keys, split.factors, width)
 }
 
 fn compile_delta(edit views: Views, edit update: Update, target: View, change: Delta, width: Int) {

@@ -7,6 +7,7 @@ import ./clusters { Cluster, can_test, is_testable, sources_in }
 import ./definitions { Source }
 import ./expression { Condition, Expression, Row, Value, numbering }
 import ./factoring { weight }
+import ./join_order { Standing, standing_of }
 import ./joins { Counted, Event, Goal, Tables, copies_of, has_variable, share, total }
 import ./polynomial { Factors, product_at }
 import ./query { Query, Term, is_within, same_tables, variables_of }
@@ -25,7 +26,7 @@ pub data Piece {
 
 // `definition` has its own variables, numbered so that equal helpers are likely to be `==`. `key`
 // has the delta's variable for each of its keys.
-pub data HelperUse { definition: Query, key: List<Int> }
+pub data HelperUse { definition: Query, key: List<Int>, standing: Standing }
 
 // `conditions` and `factors` are what's left for the routine itself to test and to multiply by.
 pub data Split { helpers: List<HelperUse>, conditions: List<Condition>, factors: Factors }
@@ -49,60 +50,15 @@ pub spec fn product_goal(
   Goal { conditions, summand: :product(factors), keys, key }
 }
 
-// Counts the tables that lead to `source`, the changed row's among them. One leads to another if a
-// later column of it is joined to the other's first, or if it leads to a table that does.
-fn leader_count(source: Source, rest: Query, width: Int) -> Int {
-  var others = rest.sources.map(other => copy other.variables)
-  others.push(List.filled_by(width, column => column))
-  var keys: List<Int> = [source.variables[0]]
-  while others.find_where(other => other[1..].any(variable => keys.has(variable))) is some(at) {
-    keys.push(others.remove(at)[0])
-  }
-
-  keys.size - 1
-}
-
-fn fewest_leaders(sources: [Source], rest: Query, width: Int) -> Int {
-  sources.map(source => leader_count(source, rest, width)).min() else panic("there's a source")
-}
-
-// Guesses which cluster is best to loop over first, by taking a table's first column to be its key.
-// The least is the one that the fewest tables lead to, since its entries then pick out one row of
-// each table that it leads to. On a tie it's the one defined last, as deliveries are after
-// customers.
-//
-// A cluster that's joined on a worked-out column comes just after the tables that work it out, so
-// that it's looked up by that value.
-fn loop_rank(
-  cluster: [Source],
-  rest: Query,
-  joins: [WorkedOutJoin],
-  width: Int,
-) -> (Int, Bool, Int) {
-  inside = variables_of(cluster)
-  var rank = (fewest_leaders(cluster, rest, width), false)
-  for join in joins {
-    if not join.other.is_worked_out or join.own.needs_from(inside, width).is_empty() { continue }
-    for variable in join.other.variables {
-      if variable < width or inside.has(variable) { continue }
-      givers = rest.sources.filter(source => source.variables.has(variable))
-      rank = max(rank, (fewest_leaders(givers, rest, width), true))
-    }
-  }
-
-  (rank.0, rank.1, -(cluster.map(source => source.table).max() else panic("there's a source")))
-}
-
-// Returns them in the order that a routine prefers to loop over them.
-fn ranked_clusters(rest: Query, width: Int) -> List<Cluster> {
+// Helpers are numbered as they're first asked for, so this puts the best placed first.
+fn sorted_clusters(rest: Query, worked_out_joins: [WorkedOutJoin], width: Int) -> List<Cluster> {
   claim is_permutation(sources_in(result), rest.sources)
 
-  worked_out_joins = worked_out.joins_in(rest.conditions)
-  var ranked = clusters.choose(rest, worked_out_joins, width)
-  spec unranked = ranked
-  ranked.sort_by(cluster => loop_rank(cluster, rest, worked_out_joins, width))
-  proof clusters_in_any_order(ranked, unranked)
-  ranked
+  var sorted = clusters.choose(rest, worked_out_joins, width)
+  spec unsorted = sorted
+  sorted.sort_by(cluster => standing_of(cluster, rest, worked_out_joins, width))
+  proof clusters_in_any_order(sorted, unsorted)
+  sorted
 }
 
 // Returns the variables that more than one of the clusters has.
@@ -167,7 +123,7 @@ fn piece_of(
   }
 }
 
-fn use_of(piece: Piece) -> HelperUse {
+fn use_of(piece: Piece, standing: Standing) -> HelperUse {
   claim stands_for(result, piece)
 
   renaming = numbering(variables_of(piece.sources))
@@ -194,7 +150,7 @@ fn use_of(piece: Piece) -> HelperUse {
     )
   }
 
-  HelperUse { definition, key: piece.keys }
+  HelperUse { definition, key: piece.keys, standing }
 }
 
 // `rest` is a delta's query, whose variables below `width` are the changed row's. This splits it
@@ -225,14 +181,17 @@ pub fn split(rest: Query, factors: Factors, width: Int) -> Split {
     }
   }
 
-  clusters = ranked_clusters(rest, width)
+  worked_out_joins = worked_out.joins_in(rest.conditions)
+  clusters = sorted_clusters(rest, worked_out_joins, width)
   conditions = rest.conditions.filter(
     condition => not clusters.any(cluster => can_test(cluster, condition, width))
   )
   exposed = exposed_variables(clusters, rest.keys, conditions, width)
   pieces = clusters.map(cluster => piece_of(cluster, rest, factors, exposed, width))
   found = Split {
-    helpers: pieces.map(piece => use_of(piece)),
+    helpers: pieces.map(
+      piece => use_of(piece, standing_of(piece.sources, rest, worked_out_joins, width))
+    ),
     conditions: copy conditions,
     factors: factors.filter(factor => exposed.has(factor)),
   }

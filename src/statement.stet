@@ -4,6 +4,7 @@ import ./bindings { Bindings, of_row }
 import ./definitions { Source }
 import ./expression { Condition, Expression, Renaming, Row, Value, rename_all, rename_expressions }
 import ./helpers { product_goal }
+import ./join_order { Candidate }
 import ./joins { Event, Tables, are_renamed, has_variable, total }
 import ./polynomial { Factors }
 import ./query { rename_factors }
@@ -13,7 +14,7 @@ part proofs/statement
 
 // Reads the helper `view`. `known` has the positions in `key` whose variables already have values.
 // If that isn't all of them, the lookup is a loop over the matching entries, which sets the others.
-pub data Lookup { view: Int, key: List<Int>, known: List<Int> = [] }
+pub data Lookup { view: Int, key: List<Int>, known: List<Int> }
 
 pub type Step = test(Condition) | lookup(Lookup)
 
@@ -25,6 +26,10 @@ pub data Statement { steps: List<Step>, key: List<Expression>, factors: Factors 
 pub fn Lookup.is_loop(self) -> Bool { @known.size < @key.size }
 
 pub spec fn Lookup.source(self) -> Source { Source { table: @view, variables: @key } }
+
+spec fn sources_of(candidates: [Candidate]) -> [Source] {
+  candidates.map(candidate => Source { table: candidate.view, variables: candidate.key })
+}
 
 pub spec fn lookups_in(steps: [Step]) -> [Source] {
   steps.flat_map(step => if step is :lookup(lookup) { [lookup.source()] } else { [] })
@@ -63,35 +68,20 @@ pub spec fn Lookup.follows(self, count: Int) -> Bool {
       == range_list(count, count + @key.size - @known.size)
 }
 
-// The least goes first. Single entries come before loops, and then the loop with the most known
-// values, so that two tables aren't paired up before the one that links them. A join on a
-// worked-out column gives a known value too.
-fn Lookup.cost(self, known: Set<Int>, conditions: [Condition]) -> (Bool, Int) {
-  given = @key.count(variable => known.has(variable))
-  if given == @key.size { return (false, 0) }
-
-  joined = worked_out.joins_in(conditions)
-    .count(join => join.other.is_within(known.keys()) and join.own.is_within(@key))
-  (true, -(given + joined))
-}
-
-// Puts the lookups in order of cost, or on a tie as they came, and each test as early as it can go.
+// Puts the lookups in the order that join_order gives, and each test as early as it can go.
 fn order_steps(
-  take lookups: List<Lookup>,
+  take candidates: List<Candidate>,
   take conditions: List<Condition>,
   width: Int,
 ) -> List<Step> {
-  claim is_permutation(lookups_in(result), (old lookups).map(lookup => lookup.source()))
+  claim is_permutation(lookups_in(result), sources_of(old candidates))
   claim every condition in tests_in(result) { (old conditions).has(condition) }
   claim every condition in old conditions { tests_in(result).has(condition) }
 
   var steps = List<Step>(), known = Set<Int>()
   for column in 0..width { known.add(column) }
   loop {
-    invariant is_permutation(
-      lookups_in(steps) + lookups.map(lookup => lookup.source()),
-      (old lookups).map(lookup => lookup.source()),
-    )
+    invariant is_permutation(lookups_in(steps) + sources_of(candidates), sources_of(old candidates))
     invariant every condition in tests_in(steps) + conditions { (old conditions).has(condition) }
     invariant every condition in old conditions {
       tests_in(steps).has(condition) or conditions.has(condition)
@@ -100,12 +90,13 @@ fn order_steps(
     add_tests(edit steps, conditions.filter(condition => condition.reads_only(known)))
     conditions.retain(condition => not condition.reads_only(known))
 
-    next = lookups.find_min_by(lookup => lookup.cost(known, conditions)) else {
+    next = join_order.next(candidates, known, worked_out.joins_in(conditions)) else {
       if not conditions.is_empty() { panic("a condition has a variable that no helper exposes") }
       return steps
     }
 
-    var lookup = lookups.remove(next)
+    Candidate { view, key, .. } = candidates.remove(next)
+    var lookup = Lookup { view, key, known: [] }
     for at, variable in lookup.key {
       if known.has(variable) { lookup.known.push(at) }
     }
@@ -198,13 +189,13 @@ fn check_lookup(lookup: Lookup, count: Int) -> Int {
 
 // `width` is how many columns the changed row has.
 pub fn arrange(
-  lookups: List<Lookup>,
+  candidates: List<Candidate>,
   conditions: List<Condition>,
   key: [Expression],
   factors: Factors,
   width: Int,
 ) -> Statement {
-  spec sources = lookups.map(lookup => lookup.source())
+  spec sources = sources_of(candidates)
   claim can_run(result.steps, width) and result.key.size == key.size
   claim every used in lookups_in(result.steps) {
     any source in sources {
@@ -220,7 +211,7 @@ pub fn arrange(
     }
   }
 
-  steps = order_steps(lookups, conditions, width)
+  steps = order_steps(candidates, conditions, width)
   renaming = number_variables(steps, width)
   statement = Statement {
     steps: rename_steps(steps, renaming),
@@ -256,37 +247,4 @@ pub fn arrange(
   }
 
   statement
-}
-
-test "cheap lookups and tests come first, and loop variables are numbered as they're set" {
-  lookups = [
-    Lookup { view: 7, key: [9, 8] },
-    Lookup { view: 6, key: [9, 0] },
-    Lookup { view: 5, key: [1] },
-  ]
-  positive: Condition = :compare(:greater, :variable(1), :literal(:number(0)))
-  later: Condition = :compare(:greater, :variable(9), :variable(1))
-  expect arrange(lookups, [later, positive], [:variable(8)], [8, 9], 2) == Statement {
-    steps: [
-      :test(positive),
-      :lookup(Lookup { view: 5, key: [1], known: [0] }),
-      :lookup(Lookup { view: 6, key: [2, 0], known: [1] }),
-      :test(:compare(:greater, :variable(2), :variable(1))),
-      :lookup(Lookup { view: 7, key: [2, 3], known: [0] }),
-    ],
-    key: [:variable(3)],
-    factors: [2, 3],
-  }
-}
-
-test "the loop with the most known values comes first, and on a tie the one that was given first" {
-  lookups = [
-    Lookup { view: 5, key: [0, 8] },
-    Lookup { view: 6, key: [1, 9] },
-    Lookup { view: 7, key: [8, 9] },
-    Lookup { view: 8, key: [0, 8, 7] },
-  ]
-  steps = arrange(lookups, [], [], [], 2).steps
-  expect steps.filter_map(step => if step is :lookup(lookup) { lookup.view } else { none })
-    == [5, 8, 6, 7]
 }
