@@ -50,7 +50,7 @@ fn parse_operand(edit input: Tokens, scope: [ScopedColumn]) -> Located {
   if input.peek() is :digits(digits) {
     written = if is_negative { "-{digits}" } else { digits }
     number = written.to_int() else fail input.error_at(start, "this number doesn't fit in 64 bits")
-    input.position += 1
+    input.advance()
     return Located { formula: :value(:literal(:number(number)), :number), start }
   }
 
@@ -62,7 +62,7 @@ fn parse_operand(edit input: Tokens, scope: [ScopedColumn]) -> Located {
 
 fn parse_unsigned(edit input: Tokens, scope: [ScopedColumn]) -> Formula {
   if copy input.peek() is :quoted(text) {
-    input.position += 1
+    input.advance()
     return :value(:literal(:text(text)), :text)
   }
 

@@ -3,6 +3,7 @@ import scan { ParseError }
 import ./definitions { Column, Content, Definitions, Kind, Output, Places, Report, Source, Table }
 import ./expression { Expression }
 import ./formulas { ScopedColumn }
+import ./keywords
 import ./tokens { Tokens }
 
 fn parse_kind(edit input: Tokens) -> Kind {
@@ -39,14 +40,12 @@ fn why_unreadable(name: Str, input: Tokens, defined: Definitions) -> Text {
   }
 }
 
-// These can be names, but after a table they'd be read as its alias, leaving an ordinary join.
-const unsupported_joins: List<Text> = ["anti", "asof", "semi"]
-
 fn refuse_unsupported_join(input: Tokens) {
-  if unsupported_joins.first_where(word => input.is_at(word))?.upper_ascii() is some(word) {
+  if input.peek() is :word(word) and keywords.role_of(word) == :unsupported_join {
+    kind = word.upper_ascii()
     fail input.error_at(
       input.position,
-      "{word} JOIN isn't supported, and {word} can only be an alias after AS",
+      "{kind} JOIN isn't supported, and {kind} can only be an alias after AS",
     )
   }
 }
@@ -143,25 +142,28 @@ fn places_of(divisor: Int) -> Places? {
   none
 }
 
+// Whether what follows would go on with the divisor, as in 10 * 10 or 100,000.
+fn goes_on(take input: Tokens) -> Bool {
+  ["*", "+", "-"].any(symbol => input.is_at(symbol))
+    or (input.eat(",") and input.peek() is :digits(_))
+}
+
 fn parse_divisor(edit input: Tokens) -> Places {
   start = copy input.position
   :divisor(written) = input.peek() else fail input.error_at(start, bad_divisor)
   divisor = written.parse_digits(10) else fail input.error_at(start, bad_divisor)
   places = places_of(divisor) else fail input.error_at(start, bad_divisor)
-  input.position += 1
-
-  // 10 * 10 and 100,000 only start with a power of ten.
-  has_more = ["*", "+", "-"].any(symbol => input.is_at(symbol))
-    or (input.eat(",") and input.peek() is :digits(_))
-  if has_more { fail input.error_at(start, bad_divisor) }
-  input.position = start + 1
+  input.advance()
+  if goes_on(input) { fail input.error_at(start, bad_divisor) }
   places
 }
 
 // Reads one item after SELECT, and returns it with the name that it has unless AS follows.
 fn parse_output(edit input: Tokens, scope: [ScopedColumn], edit report: Report) -> Output {
   start = input.position
-  if input.eat_name() is some(function) and input.eat("(") {
+  if input.is_at_call() {
+    function = input.expect_name("a function")
+    input.expect_token("(")
     var content: Content = :count
     if function == "count" {
       input.expect_token("*")
@@ -181,7 +183,6 @@ fn parse_output(edit input: Tokens, scope: [ScopedColumn], edit report: Report) 
     return Output { name: function, content }
   }
 
-  input.position = start
   variable = formulas.parse_column(edit input, scope)
   name = scope[variable].column.name
   key = report.group_by.find(:variable(variable))
@@ -220,31 +221,25 @@ fn parse_select(
 ) -> Report {
   var report = Report { name, sources: [], conditions: [], group_by: [], sums: [], outputs: [] }
   input.expect_token("select")
-  items_start = input.position
-  while not input.is_at("from") and not is_at_select_end(input) { input.position += 1 }
+  var items = copy input
+  while not input.is_at("from") and not is_at_select_end(input) { input.advance() }
 
   scope = parse_clauses(edit input, defined, edit report)
   if not is_at_select_end(input) { fail input.expected("\";\"") }
-  end = replace(edit input.position, items_start)
-  parse_items(edit input, scope, edit report)
-  input.expect_token("from")
-  input.position = end
+  parse_items(edit items, scope, edit report)
+  items.expect_token("from")
   report
 }
 
 // Returns the position of the first total or GROUP BY in the SELECT that's next. Any function
 // counts as a total, so that the report can say which ones there are.
-fn find_totaling(edit input: Tokens) -> Int? {
-  start = copy input.position
-  var found: Int? = none
-  while found is none and not is_at_select_end(input) {
-    at = copy input.position
-    if input.is_at("group") or (input.eat_name() is not none and input.is_at("(")) { found = at }
-    input.position = at + 1
+fn find_totaling(take input: Tokens) -> Int? {
+  while not is_at_select_end(input) {
+    if input.is_at("group") or input.is_at_call() { return input.position }
+    input.advance()
   }
 
-  input.position = start
-  found
+  none
 }
 
 fn eat_union_all(edit input: Tokens) -> Bool {
@@ -333,7 +328,7 @@ fn parse_row_view(edit input: Tokens, defined: Definitions, name: Str) -> Table 
   }))
 
   while eat_union_all(edit input) {
-    if find_totaling(edit input) is some(at) { fail input.error_at(at, totaling_in_union) }
+    if find_totaling(input) is some(at) { fail input.error_at(at, totaling_in_union) }
     parts.push(parse_select(edit input, defined, name, (edit tokens, scope, edit part) => {
       part.group_by = parse_later_items(edit tokens, scope, edit columns)
     }))
@@ -344,7 +339,7 @@ fn parse_row_view(edit input: Tokens, defined: Definitions, name: Str) -> Table 
 
 fn parse_view(edit input: Tokens, edit defined: Definitions, name: Str) {
   input.expect_token("as")
-  if find_totaling(edit input) is some(at) {
+  if find_totaling(input) is some(at) {
     defined.reports.push(parse_select(edit input, defined, name, parse_outputs))
     if eat_union_all(edit input) { fail input.error_at(at, totaling_in_union) }
   } else {
@@ -366,8 +361,7 @@ const stray_division = "division can only follow a report's SUM, as in SUM(kobo)
 
 // Refuses any "/" that isn't straight after a SUM(…) among a view's first items. This is a pass of
 // its own, since the grammar would stop short at the "/", and blame what came before it.
-fn check_divisions(edit input: Tokens) {
-  start = copy input.position
+fn check_divisions(take input: Tokens) {
   var is_in_items = false
   var may_divide = List<Bool>()  // This has an entry for each parenthesis that's open.
   while input.peek() is not :end {
@@ -384,16 +378,14 @@ fn check_divisions(edit input: Tokens) {
     } else if input.eat(")") {
       if may_divide.pop() == true { _ = input.eat("/") }
     } else {
-      input.position += 1
+      input.advance()
     }
   }
-
-  input.position = start
 }
 
 pub fn parse(source: Str) -> Definitions {
   var input = Tokens(source), defined = Definitions {}
-  check_divisions(edit input)
+  check_divisions(input)
   while input.peek() is not :end {
     input.expect_token("create")
     if input.eat("table") {

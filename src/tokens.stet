@@ -1,5 +1,6 @@
 // Splits the definitions into tokens, and steps through them for the parser.
 import scan { ParseError }
+import ./keywords { role_of }
 
 // A word is in lower case, since names and keywords match in any case. A divisor is what was
 // written after a "/", even 7.5 or 10^2, so that the parser can say what's wrong with it.
@@ -7,7 +8,9 @@ pub type Token = word(Text) | digits(Text) | divisor(Text) | quoted(Text) | symb
 
 type Located { token: Token, offset: Size }
 
-pub type Tokens { source: Str, items: List<Located>, pub position: Int = 0 }
+// A place among the tokens, which only moves forward. Copies share the tokens, so to look ahead,
+// read on in a copy.
+pub type Tokens { source: Str, items: Frozen<List<Located>>, pub readonly position: Int = 0 }
 
 const digits = ascii_set("0123456789")
 const word_characters = ascii_set_where(c => c.is_letter() or c.is_digit() or c == '_')
@@ -18,18 +21,6 @@ const divisor_ends =
 // A longer symbol comes before its prefix.
 const symbols: List<Text> = [
   "<=", ">=", "<>", "!=", "<", ">", "=", "(", ")", ",", ";", ".", "+", "-", "*", "/",
-]
-
-const keywords: List<Text> = [
-  "and", "as", "between", "by", "create", "cross", "from", "group", "in", "inner", "join", "not",
-  "on", "or", "select", "table", "union", "where",
-]
-
-// These can't be names either. If they could, `a LEFT JOIN b` would be read as an inner join, with
-// "left" as another name for `a`.
-const unsupported_keywords: List<Text> = [
-  "case", "distinct", "except", "exists", "full", "having", "intersect", "is", "left", "like",
-  "limit", "natural", "null", "order", "outer", "right", "using",
 ]
 
 // Reads the rest of a text whose opening quote is at `start`. Two quotes stand for one.
@@ -80,15 +71,27 @@ pub fn Tokens.new(source: Str) -> Tokens {
 
   input.expect_end()
   items.push(Located { token: :end, offset: source.size })
-  Tokens { source, items }
+  Tokens { source, items: Frozen.of(items) }
 }
 
 // At the end of the source, this is `:end`, which the parser never steps past.
 pub fn Tokens.peek(self) -> read Token { @items[@position].token }
 
-pub fn Tokens.is_at(self, spelling: Str) -> Bool {
-  @peek() is :word(text) | :symbol(text) and text == spelling
+pub fn Tokens.advance(edit self) { @position += 1 }
+
+// Whether a keyword or a symbol is next, or is `offset` tokens on from that one.
+pub fn Tokens.is_at(self, spelling: Str, offset: Int = 0) -> Bool {
+  item = @items.get(@position + offset) else return false
+  item.token is :word(text) | :symbol(text) and text == spelling
 }
+
+fn Tokens.peek_name(self) -> Str? {
+  :word(word) = @peek() else return none
+  if role_of(word) is :keyword | :unsupported { none } else { word }
+}
+
+// Whether a name and "(" are next, as in SUM(.
+pub fn Tokens.is_at_call(self) -> Bool { @is_at("(", offset: 1) and @peek_name() is not none }
 
 // Whether these two words come one after the other, anywhere in the source.
 pub fn Tokens.has_words(self, first: Str, second: Str) -> Bool {
@@ -100,7 +103,7 @@ pub fn Tokens.has_words(self, first: Str, second: Str) -> Bool {
 // Steps past a keyword or a symbol if it's next.
 pub fn Tokens.eat(edit self, spelling: Str) -> Bool {
   if not @is_at(spelling) { return false }
-  @position += 1
+  @advance()
   true
 }
 
@@ -109,10 +112,9 @@ pub fn Tokens.expect_token(edit self, spelling: Str) {
 }
 
 pub fn Tokens.eat_name(edit self) -> Text? {
-  :word(word) = copy @peek() else return none
-  if keywords.has(word) or unsupported_keywords.has(word) { return none }
-  @position += 1
-  word
+  name: Text = try @peek_name()
+  @advance()
+  name
 }
 
 pub fn Tokens.expect_name(edit self, description: Str) -> Text {
@@ -125,7 +127,7 @@ pub fn Tokens.error_at(self, position: Int, message: Str) -> ParseError {
 
 pub fn Tokens.expected(self, description: Str) -> ParseError {
   found = match @peek() {
-    :word(word) if unsupported_keywords.has(word) => "{word.upper_ascii()}, which isn't supported"
+    :word(word) if role_of(word) == :unsupported => "{word.upper_ascii()}, which isn't supported"
     :word(text) | :digits(text) | :divisor(text) | :symbol(text) => "\"{text}\""
     :quoted(_) => "a quoted text"
     :end => "the end of the file"
