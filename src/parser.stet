@@ -1,6 +1,7 @@
 // Reads CREATE statements, and checks their names and types as it goes.
 import scan { ParseError }
-import ./definitions { Column, Content, Definitions, Kind, Output, Places, Report, Source, Table }
+import ./definitions { Column, Content, Definitions, Kind, Output, Report, Source, Table }
+import ./division
 import ./expression { Expression }
 import ./formulas { ScopedColumn }
 import ./keywords
@@ -125,39 +126,6 @@ fn parse_clauses(
   scope
 }
 
-const bad_divisor =
-  "a divisor has to be a power of ten in digits, such as 10, 100 or 1000, that fits in 64 bits"
-
-fn places_of(divisor: Int) -> Places? {
-  claim every places: Places {
-    (result == places) == (places > 0 and divisor == 10.power(places))
-  }
-
-  var power = 1
-  for places in 1..19 {
-    power *= 10
-    if power == divisor { return places }
-  }
-
-  none
-}
-
-// Whether what follows would go on with the divisor, as in 10 * 10 or 100,000.
-fn goes_on(take input: Tokens) -> Bool {
-  ["*", "+", "-"].any(symbol => input.is_at(symbol))
-    or (input.eat(",") and input.peek() is :digits(_))
-}
-
-fn parse_divisor(edit input: Tokens) -> Places {
-  start = copy input.position
-  :divisor(written) = input.peek() else fail input.error_at(start, bad_divisor)
-  divisor = written.parse_digits(10) else fail input.error_at(start, bad_divisor)
-  places = places_of(divisor) else fail input.error_at(start, bad_divisor)
-  input.advance()
-  if goes_on(input) { fail input.error_at(start, bad_divisor) }
-  places
-}
-
 // Reads one item after SELECT, and returns it with the name that it has unless AS follows.
 fn parse_output(edit input: Tokens, scope: [ScopedColumn], edit report: Report) -> Output {
   start = input.position
@@ -171,8 +139,7 @@ fn parse_output(edit input: Tokens, scope: [ScopedColumn], edit report: Report) 
     } else if function == "sum" {
       report.sums.push(formulas.parse_arithmetic(edit input, scope))
       input.expect_token(")")
-      places = if input.eat("/") { parse_divisor(edit input) } else { 0 }
-      content = :sum(report.sums.size - 1, places)
+      content = :sum(report.sums.size - 1, division.parse(edit input))
     } else {
       fail input.error_at(
         start,
@@ -357,35 +324,9 @@ fn parse_new_name(edit input: Tokens, defined: Definitions) -> Text {
   name
 }
 
-const stray_division = "division can only follow a report's SUM, as in SUM(kobo) / 100"
-
-// Refuses any "/" that isn't straight after a SUM(…) among a view's first items. This is a pass of
-// its own, since the grammar would stop short at the "/", and blame what came before it.
-fn check_divisions(take input: Tokens) {
-  var is_in_items = false
-  var may_divide = List<Bool>()  // This has an entry for each parenthesis that's open.
-  while input.peek() is not :end {
-    if input.is_at("/") { fail input.error_at(input.position, stray_division) }
-    if input.eat("create") {
-      is_in_items = not input.is_at("table")
-      may_divide.clear()
-    } else if input.eat("from") {
-      is_in_items = false
-    } else if input.eat("sum") {
-      if input.eat("(") { may_divide.push(is_in_items and may_divide.is_empty()) }
-    } else if input.eat("(") {
-      may_divide.push(false)
-    } else if input.eat(")") {
-      if may_divide.pop() == true { _ = input.eat("/") }
-    } else {
-      input.advance()
-    }
-  }
-}
-
 pub fn parse(source: Str) -> Definitions {
   var input = Tokens(source), defined = Definitions {}
-  check_divisions(input)
+  division.refuse_stray(input)
   while input.peek() is not :end {
     input.expect_token("create")
     if input.eat("table") {

@@ -1,9 +1,10 @@
 // Splits the definitions into tokens, and steps through them for the parser.
 import scan { ParseError }
+import ./division
 import ./keywords { role_of }
 
-// A word is in lower case, since names and keywords match in any case. A divisor is what was
-// written after a "/", even 7.5 or 10^2, so that the parser can say what's wrong with it.
+// A word is in lower case, since names and keywords match in any case. division.stet says what
+// counts as a divisor.
 pub type Token = word(Text) | digits(Text) | divisor(Text) | quoted(Text) | symbol(Text) | end
 
 type Located { token: Token, offset: Size }
@@ -14,9 +15,6 @@ pub type Tokens { source: Str, items: Frozen<List<Located>>, pub readonly positi
 
 const digits = ascii_set("0123456789")
 const word_characters = ascii_set_where(c => c.is_letter() or c.is_digit() or c == '_')
-
-const divisor_ends =
-  ascii_set_where(c => c.is_space() or c is '(' | ')' | ',' | ';' | '\'' | '/' | '-')
 
 // A longer symbol comes before its prefix.
 const symbols: List<Text> = [
@@ -34,14 +32,7 @@ fn read_quoted(edit input: scan.Scanner, start: Size) -> Text {
   }
 }
 
-fn read_token(edit input: scan.Scanner, is_after_slash: Bool) -> Token {
-  if is_after_slash
-      and input.peek_byte() is some(c)
-      and not c.is_letter()
-      and not divisor_ends.has(c) {
-    return :divisor(input.eat_until_one_of(divisor_ends))
-  }
-
+fn read_token(edit input: scan.Scanner) -> Token {
   start = input.offset()
   if input.eat("'") { return :quoted(read_quoted(edit input, start)) }
   if input.rest.starts_with("/*") { fail input.error("this comment is never closed") }
@@ -66,7 +57,9 @@ pub fn Tokens.new(source: Str) -> Tokens {
   while input.skip_to_token() is not none {
     offset = input.offset()
     is_after_slash = items.last() is some(last) and last.token is :symbol("/")
-    items.push(Located { token: read_token(edit input, is_after_slash), offset })
+    divisor = if is_after_slash { division.eat_written_divisor(edit input) } else { none }
+    token: Token = if divisor is some(written) { :divisor(written) } else { read_token(edit input) }
+    items.push(Located { token, offset })
   }
 
   input.expect_end()
