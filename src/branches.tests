@@ -1,4 +1,4 @@
-import ./parser
+import ./sql/parser
 
 // Returns the names of the tables that each branch joins.
 fn tables_in(select: Str) -> List<Text> {

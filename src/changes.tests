@@ -1,4 +1,4 @@
-import ./parser
+import ./sql/parser
 
 fn change_of(line: Str) -> Change {
   defined = parser.parse(

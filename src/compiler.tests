@@ -1,4 +1,4 @@
-import ./parser
+import ./sql/parser
 
 fn program_of(reports: [Text]) -> Program {
   var source = "create table sales (sku text, n int); create table prices (sku text, price int);"

@@ -10,7 +10,7 @@ import ./database { Database }
 import ./definitions { Definitions }
 import ./engine
 import ./expression { Row }
-import ./parser
+import ./sql/parser
 import ./recalculation
 import ./replay { Replay }
 

@@ -1,4 +1,4 @@
-import ./parser
+import ./sql/parser
 
 fn new_replay() -> Replay {
   Replay(parser.parse("create table t (s text, n int); create view r as select sum(n) from t"))

@@ -1,4 +1,4 @@
-import ./parser
+import ./sql/parser
 import ./query
 
 // Returns the deltas for a change to t, whose x and y are then variables 0 and 1.

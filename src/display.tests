@@ -1,4 +1,4 @@
-import ./parser
+import ./sql/parser
 import ./tally { Tally }
 
 fn report_of(select: Str) -> Report {

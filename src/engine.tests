@@ -1,7 +1,7 @@
 import ./changes
 import ./compiler
 import ./definitions { Definitions }
-import ./parser
+import ./sql/parser
 
 type Bench { defined: Definitions, engine: Engine }
 

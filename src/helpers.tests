@@ -1,6 +1,6 @@
 import ./branches
 import ./delta
-import ./parser
+import ./sql/parser
 import ./query
 
 // Splits the first delta for a change to t, whose x and y are then variables 0 and 1. If there's a

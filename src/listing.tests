@@ -1,5 +1,5 @@
 import ./compiler
-import ./parser
+import ./sql/parser
 
 fn listing_of(source: Str) -> Text {
   defined = parser.parse(source)

@@ -9,7 +9,7 @@ import ./definitions { Definitions }
 import ./display
 import ./listing
 import ./notation
-import ./parser
+import ./sql/parser
 import ./replay { Replay }
 
 // Compiles sales reports into routines that adjust their totals when one row changes.

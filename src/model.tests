@@ -2,7 +2,7 @@
 // combination of rows. The model shares no code with the program.
 import random { Rng }
 import ./changes { Change }
-import ./parser
+import ./sql/parser
 import ./replay { Replay }
 
 // There are three tables, each with the columns c0, c1 and c2. Any row views are numbered after

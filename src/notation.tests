@@ -1,4 +1,4 @@
-import ./parser
+import ./sql/parser
 
 fn rewritten(condition: Str) -> Text {
   defined = parser.parse(

@@ -1,4 +1,4 @@
-import ./parser
+import ./sql/parser
 
 fn query_of(select: Str) -> Query {
   report = parser.parse("create table t (x int, y int); create view r as {select}").reports[0]

@@ -1,7 +1,7 @@
 import ./changes
 import ./definitions { Definitions }
 import ./notation
-import ./parser
+import ./sql/parser
 
 const rows: List<Text> = [
   "depots,Ikeja,West", "depots,Ibadan,West", "depots,Kano,North", "sales,Ikeja,2", "sales,Ikeja,2",

@@ -1,6 +1,6 @@
 import ./day
 import ./expression
-import ./parser
+import ./sql/parser
 
 const add_one = Change { action: :add, table: 0, row: [:number(1)] }
 

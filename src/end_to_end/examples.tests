@@ -6,7 +6,7 @@ import ../compiler
 import ../day { Stopped }
 import ../listing
 import ../main { expect_replay, with_tool }
-import ../parser
+import ../sql/parser
 import ../replay { Replay }
 
 const example_reports: [u8] = embed "../../example/reports.sql"

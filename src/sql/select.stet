@@ -1,7 +1,7 @@
 // Reads what every SELECT has, whether it's a report or a part of a row view.
 import scan { ParseError }
-import ./definitions { Definitions, Source }
-import ./expression { Condition, Expression }
+import ../definitions { Definitions, Source }
+import ../expression { Condition, Expression }
 import ./formulas { ScopedColumn }
 import ./keywords
 import ./tokens { Tokens }

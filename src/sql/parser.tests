@@ -1,4 +1,4 @@
-import ./definitions { Output, Report, Source }
+import ../definitions { Output, Report, Source }
 
 pub fn problem_in(source: Str) -> Text {
   _ = parse(source) catch e { return "{e.line}:{e.column}: {e.message}" }

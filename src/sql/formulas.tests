@@ -1,4 +1,4 @@
-import ./expression { Row }
+import ../expression { Row }
 
 const scope: List<ScopedColumn> = [
   ScopedColumn { alias: "a", column: Column { name: "n", kind: :number } },

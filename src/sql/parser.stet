@@ -1,5 +1,5 @@
 // Reads CREATE statements, and checks their names and types as it goes.
-import ./definitions { Column, Definitions, Kind, Table }
+import ../definitions { Column, Definitions, Kind, Table }
 import ./division
 import ./tokens { Tokens }
 import ./views

@@ -1,7 +1,7 @@
 // All that reading the reports has to do with "/", which may only come between a report's SUM(…)
 // and a power of ten. The tokens, the file as a whole and each SUM have their turn, in that order.
 import scan
-import ./definitions { Places }
+import ../definitions { Places }
 import ./tokens { Tokens }
 
 const bad_divisor =

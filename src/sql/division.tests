@@ -1,4 +1,4 @@
-import ./definitions { Output }
+import ../definitions { Output }
 import ./parser { problem_in, problem_in_report, report_of }
 
 test "a divisor belongs to its own column, and leaves the rest of the report as it was" {

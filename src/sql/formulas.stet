@@ -1,6 +1,6 @@
 // Reads the arithmetic and conditions in a report, and checks their names and types.
-import ./definitions { Column, Kind }
-import ./expression { Comparison, Condition, Expression }
+import ../definitions { Column, Kind }
+import ../expression { Comparison, Condition, Expression }
 import ./tokens { Tokens }
 
 // A column of one of the tables after FROM. Its position in the scope is its variable.

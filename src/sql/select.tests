@@ -1,4 +1,4 @@
-import ./definitions { Report }
+import ../definitions { Report }
 import ./parser { parse, problem_in, problem_in_report, report_of, tables }
 
 // What SQL's dialects put before JOIN to change which rows it gives.
