@@ -10,8 +10,10 @@ fn Program.targets(self, table: Int) -> List<Int> { @triggers[table].map(update 
 
 test "a report on one table needs no helper, and other tables have nothing to do" {
   program = program_of(["select sum(n) from sales group by sku"])
-  expect program.reports == [ReportViews { count: 0, sums: [1] }]
-  expect program.views.size == 2 and program.targets(0) == [0, 1] and program.targets(1).is_empty()
+  expect program.reports == [ReportAggregates { count: 0, sums: [1] }]
+  expect program.aggregates.size == 2
+    and program.targets(0) == [0, 1]
+    and program.targets(1).is_empty()
 }
 
 test "a join gets a helper on each side, which is updated last and shared between reports" {
@@ -20,7 +22,7 @@ test "a join gets a helper on each side, which is updated last and shared betwee
     "select count(*) from prices p join sales s on s.sku = p.sku group by p.sku",
   ])
 
-  expect program.first_helper == 2 and program.views.size == 4
+  expect program.first_helper == 2 and program.aggregates.size == 4
   expect program.targets(0) == [0, 1, 3] and program.targets(1) == [0, 1, 2]
 }
 
@@ -39,13 +41,13 @@ test "the helpers for a wide star don't double with each table" {
     select.add(" join d{n} on d{n}.id = k{n}")
   }
 
-  expect compile(parser.parse("{source} create view r as {select}")).views.size == 22
+  expect compile(parser.parse("{source} create view r as {select}")).aggregates.size == 22
 }
 
-test "a view's branches share one update, in which like statements are combined" {
+test "an aggregate's branches share one update, in which like statements are combined" {
   program = program_of(["select sum(3 * n) as a, sum(-n) as b from sales"])
-  var views = Views {}
-  both = program.views[1].branches + program.views[2].branches
-  target = views.add(View { key_size: 0, branches: both })
-  expect "{compile_update(edit views, target, 0, 2).on_add.amounts.values()}" == "[2]"
+  var aggregates = Aggregates {}
+  both = program.aggregates[1].branches + program.aggregates[2].branches
+  target = aggregates.add(Aggregate { key_size: 0, branches: both })
+  expect "{compile_update(edit aggregates, target, 0, 2).on_add.amounts.values()}" == "[2]"
 }

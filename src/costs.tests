@@ -94,7 +94,7 @@ test "no total or helper has more entries than a table has rows" (seed: u64) {
   var entries = Map<Int, Set<Row>>()
   for change in random_day(edit rng) {
     for adjustment in replay.apply(change) {
-      entries.get_or_insert(adjustment.view, Set()).extend(adjustment.added.amounts.keys())
+      entries.get_or_insert(adjustment.aggregate, Set()).extend(adjustment.added.amounts.keys())
     }
   }
 

@@ -67,12 +67,12 @@ fn addition_text(amount: Integer) -> Text {
   if amount.negative { "-= {amount.abs()}" } else { "+= {amount}" }
 }
 
-pub fn adjustments_text(adjustments: [Adjustment], view_names: [Text]) -> Text {
+pub fn adjustments_text(adjustments: [Adjustment], aggregate_names: [Text]) -> Text {
   var text = ""
   for adjustment in adjustments {
     amounts = adjustment.added.amounts
     for key in sorted_keys(amounts.keys()) {
-      entry = "{view_names[adjustment.view]}[{notation.of_values(key)}]"
+      entry = "{aggregate_names[adjustment.aggregate]}[{notation.of_values(key)}]"
       text.add("  {entry} {addition_text(amounts[key])}\n")
     }
   }

@@ -70,7 +70,7 @@ test "an adjustment names its total and its key" {
   var added = Tally<Row>()
   added.add([:text("Kano")], Integer.from_int(-2))
   added.add([:text("Aba")], Integer.from_int(5))
-  expect adjustments_text([Adjustment { view: 0, added }], ["r.sum"])
+  expect adjustments_text([Adjustment { aggregate: 0, added }], ["r.sum"])
     == "  r.sum['Aba'] += 5\n  r.sum['Kano'] -= 2\n"
 }
 

@@ -15,22 +15,22 @@ import ./statement { Lookup, Statement, can_run, lookups_in, tests_in }
 import ./tally { Tally }
 import ./totals { Totals, entries_have_amounts }
 import ./updates { Update, hold_below }
-import ./view { View }
+import ./aggregate { Aggregate }
 
 part proofs/engine
 
-// `totals` has an item for each of the program's views.
+// `totals` has an item for each of the program's aggregates.
 pub type Engine { pub readonly program: Program, totals: List<Totals> }
-  claim have_right_keys(@totals, @program.views)
+  claim have_right_keys(@totals, @program.aggregates)
 
-pub spec fn Engine.amount(self, view: Int, key: Row) -> Int {
-  if 0 <= view < @totals.size { @totals[view].tally.amount(key) } else { 0 }
+pub spec fn Engine.amount(self, aggregate: Int, key: Row) -> Int {
+  if 0 <= aggregate < @totals.size { @totals[aggregate].tally.amount(key) } else { 0 }
 }
 
 // Whether every stored total, the helpers' too, equals a fresh calculation on these tables.
 pub spec fn Engine.is_fresh(self, tables: Tables) -> Bool {
-  every view, definition in @program.views {
-    every key: Row { @amount(view, key) == definition.fresh(key, tables) }
+  every aggregate, definition in @program.aggregates {
+    every key: Row { @amount(aggregate, key) == definition.fresh(key, tables) }
   }
 }
 
@@ -39,14 +39,14 @@ pub spec fn describes(event: Event, change: Change) -> Bool {
   change.is_event(event) and event.changes(change.table, change.row.size)
 }
 
-// The amounts that a change added to one view's totals.
-pub data Adjustment { view: Int, added: Tally<Row> }
+// The amounts that a change added to one aggregate's totals.
+pub data Adjustment { aggregate: Int, added: Tally<Row> }
 
-// Returns, for each view, the lists of formulas by which some statement loops over it.
+// Returns, for each aggregate, the lists of formulas by which some statement loops over it.
 fn indexes_needed(program: Program) -> List<List<List<Expression>>> {
-  claim result.size == program.views.size
+  claim result.size == program.aggregates.size
 
-  var needed = List.filled(program.views.size, List<List<Expression>>())
+  var needed = List.filled(program.aggregates.size, List<List<Expression>>())
   for table, trigger in program.triggers {
     for update in trigger {
       for statement in update.on_add.amounts.keys() + update.on_remove.amounts.keys() {
@@ -54,7 +54,7 @@ fn indexes_needed(program: Program) -> List<List<List<Expression>>> {
         for at, step in statement.steps {
           if step is :lookup(lookup) and lookup.is_loop() {
             equal = equations.of_loop(lookup, statement.steps[at + 1..], known_count)
-            needed[lookup.view].push_unique(equal.own)
+            needed[lookup.aggregate].push_unique(equal.own)
             known_count += lookup.key.size - lookup.known.size
           }
         }
@@ -67,8 +67,8 @@ fn indexes_needed(program: Program) -> List<List<List<Expression>>> {
 
 // Every table starts empty.
 pub fn Engine.new(take program: Program) -> Engine {
-  require every view in program.views {
-    every branch in view.branches { not branch.sources.is_empty() }
+  require every aggregate in program.aggregates {
+    every branch in aggregate.branches { not branch.sources.is_empty() }
   }
 
   claim identical(result.program, old program)
@@ -154,14 +154,14 @@ fn run(
     :lookup(lookup) if not lookup.is_loop() => {
       wanted = pick(variables, lookup.key)
       proof after_one_entry(totals, statement, at, lookup, variables, wanted)
-      found = totals[lookup.view].tally.amounts.get(wanted) else return
+      found = totals[lookup.aggregate].tally.amounts.get(wanted) else return
       run(totals, statement, at + 1, edit variables, product.mul(found), edit added)
     }
     :lookup(lookup) => {
       known_count = variables.size
       equal = equations.of_loop(lookup, statement.steps[at + 1..], known_count)
       part = evaluate(equal.given, variables)
-      matches = totals[lookup.view].matches(equal.own, part)
+      matches = totals[lookup.aggregate].matches(equal.own, part)
       proof after_loop(
         totals,
         statement,
@@ -197,7 +197,7 @@ fn run(
           statement,
           at + 1,
           edit variables,
-          product.mul(totals[lookup.view].tally.amounts[entry]),
+          product.mul(totals[lookup.aggregate].tally.amounts[entry]),
           edit added,
         )
         variables.truncate(known_count)
@@ -242,33 +242,34 @@ fn amounts_to_add(totals: [Totals], update: Update, change: Change) -> Tally<Row
 // Returns what it added to the update's target.
 fn run_update(
   edit totals: List<Totals>,
-  views: [View],
+  aggregates: [Aggregate],
   update: Update,
   change: Change,
 ) -> Tally<Row> {
-  proved require have_right_keys(totals, views)
-    and update.is_right(views, change.table, change.row.size)
-  claim have_right_keys(totals, views) and 0 <= update.target < views.size
-  claim every view, before in old totals {
-    view == update.target or identical(totals[view], before)
+  proved require have_right_keys(totals, aggregates)
+    and update.is_right(aggregates, change.table, change.row.size)
+  claim have_right_keys(totals, aggregates) and 0 <= update.target < aggregates.size
+  claim every aggregate, before in old totals {
+    aggregate == update.target or identical(totals[aggregate], before)
   }
 
   claim every event: Event {
-    if describes(event, change) and are_untouched(old totals, views, update.target, event.before) {
-      holds(totals[update.target], views[update.target], event.after)
+    if describes(event, change)
+        and are_untouched(old totals, aggregates, update.target, event.before) {
+      holds(totals[update.target], aggregates[update.target], event.after)
     }
   } by {
-    smaller_views_are_held(old totals, views, update.target, event.before)
+    smaller_aggregates_are_held(old totals, aggregates, update.target, event.before)
   }
 
-  proof unfold update.is_right(views, change.table, change.row.size)
+  proof unfold update.is_right(aggregates, change.table, change.row.size)
   added = amounts_to_add(totals, update, change)
   totals[update.target].add_all(added)
   added
 }
 
 // A row that's removed has to be in its table, which the engine can't tell. Returns an Adjustment
-// for each view that it worked on, even if that came to nothing.
+// for each aggregate that it worked on, even if that came to nothing.
 pub fn Engine.apply(edit self, change: Change) -> List<Adjustment> {
   require 0 <= change.table < @program.widths.size
     and change.row.size == @program.widths[change.table]
@@ -279,42 +280,48 @@ pub fn Engine.apply(edit self, change: Change) -> List<Adjustment> {
     if describes(event, change) and (old self).is_fresh(event.before) { @is_fresh(event.after) }
   }
 
-  // No work is done on a view that doesn't depend on the table, and its totals stay as they were.
-  claim every adjustment in result { depends_on(@program.views, adjustment.view, change.table) }
-  claim every view, before in old @totals {
-    depends_on(@program.views, view, change.table) or identical(@totals[view], before)
+  // No work is done on an aggregate that doesn't depend on the table, and its totals stay as they
+  // were.
+  claim every adjustment in result {
+    depends_on(@program.aggregates, adjustment.aggregate, change.table)
+  }
+
+  claim every aggregate, before in old @totals {
+    depends_on(@program.aggregates, aggregate, change.table)
+      or identical(@totals[aggregate], before)
   }
 
   var adjustments = List<Adjustment>()
   trigger = @program.triggers[change.table]
   for at, update in trigger {
-    invariant have_right_keys(@totals, @program.views)
-    invariant every view, before in old @totals {
-      is_target(trigger[..at], view) or identical(@totals[view], before)
+    invariant have_right_keys(@totals, @program.aggregates)
+    invariant every aggregate, before in old @totals {
+      is_target(trigger[..at], aggregate) or identical(@totals[aggregate], before)
     }
 
     invariant every event: Event {
       if describes(event, change) and (old self).is_fresh(event.before) {
         every done in trigger[..at] {
-          holds(@totals[done.target], @program.views[done.target], event.after)
+          holds(@totals[done.target], @program.aggregates[done.target], event.after)
         }
       }
     }
 
-    // Neither this view nor a smaller one has been updated yet, so it reads the old helpers.
+    // Neither this aggregate nor a smaller one has been updated yet, so it reads the old helpers.
     prove not is_target(trigger[..at], update.target)
-    prove every view in 0..@totals.size {
-      not is_target(trigger[..at], view)
-        or @program.views[view].sources().size >= @program.views[update.target].sources().size
+    prove every aggregate in 0..@totals.size {
+      not is_target(trigger[..at], aggregate)
+        or @program.aggregates[aggregate].sources().size
+          >= @program.aggregates[update.target].sources().size
     }
 
-    added = run_update(edit @totals, @program.views, update, change)
-    adjustments.push(Adjustment { view: update.target, added })
+    added = run_update(edit @totals, @program.aggregates, update, change)
+    adjustments.push(Adjustment { aggregate: update.target, added })
   }
 
   prove every event: Event, key: Row {
-    every view, definition in @program.views {
-      if describes(event, change) and not depends_on(@program.views, view, change.table) {
+    every aggregate, definition in @program.aggregates {
+      if describes(event, change) and not depends_on(@program.aggregates, aggregate, change.table) {
         definition.fresh(key, event.after) == definition.fresh(key, event.before)
       }
     }
@@ -345,13 +352,15 @@ pub fn Engine.groups(self, report: Int) -> Groups {
     own = @program.reports[report]
     group.count.value() == @amount(own.count, key)
       and group.sums.size == own.sums.size
-      and every at, view in own.sums { group.sums[at].value() == @amount(view, key) }
+      and every at, aggregate in own.sums { group.sums[at].value() == @amount(aggregate, key) }
   }
 
-  views = @program.reports[report]
+  aggregates = @program.reports[report]
   var groups: Groups = Map()
-  for key, count in @totals[views.count].tally.amounts {
-    sums = views.sums.map(view => @totals[view].tally.amounts.get(key) else Integer.from_int(0))
+  for key, count in @totals[aggregates.count].tally.amounts {
+    sums = aggregates.sums.map(
+      aggregate => @totals[aggregate].tally.amounts.get(key) else Integer.from_int(0)
+    )
     groups[key] = Group { count, sums }
   }
 

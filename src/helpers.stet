@@ -31,7 +31,8 @@ pub data HelperUse { definition: Query, key: List<Int>, standing: Standing }
 // `conditions` and `factors` are what's left for the routine itself to test and to multiply by.
 pub data Split { helpers: List<HelperUse>, conditions: List<Condition>, factors: Factors }
 
-// The views' stored totals, and which of them a routine looks up, with which variables as the key.
+// The aggregates' stored totals, and which of them a routine looks up, with which variables as the
+// key.
 pub spec data Reads { stored: Tables, lookups: [Source] }
 
 pub spec fn Reads.find(self, helpers: [HelperUse], tables: Tables) -> Bool {

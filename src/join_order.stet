@@ -32,7 +32,7 @@ Rank is Ordered
 Standing is Ordered
 
 // A helper that a routine has yet to look up, with its variable for each of the helper's keys.
-pub data Candidate { view: Int, key: List<Int>, standing: Standing }
+pub data Candidate { aggregate: Int, key: List<Int>, standing: Standing }
 
 // Counts the tables that lead to `source`, the changed row's among them. A table's first column is
 // taken to be its key. So one leads to another if a later column of it is joined to the other's

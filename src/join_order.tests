@@ -3,7 +3,7 @@ import ./worked_out { Side }
 const level = Standing { leaders: 1, is_behind: false, minus_last_table: -1 }
 
 fn candidate(key: List<Int>, standing: Standing = level) -> Candidate {
-  Candidate { view: 0, key, standing }
+  Candidate { aggregate: 0, key, standing }
 }
 
 // The variables 0 and 1 are known.

@@ -1,4 +1,4 @@
-// Prints a compiled program: what each view holds, and then the update routines.
+// Prints a compiled program: what each aggregate holds, and then the update routines.
 import big { Integer }
 import ./changes { Action }
 import ./compiler { Program }
@@ -6,7 +6,7 @@ import ./definitions { Definitions, Report }
 import ./notation
 import ./query { Query }
 import ./statement { Statement }
-import ./view { View }
+import ./aggregate { Aggregate }
 
 // A different name for each variable.
 type Names = Map<Int, Text>
@@ -53,10 +53,10 @@ fn total_names(report: Report) -> List<Text> {
 }
 
 // A helper is named after the columns that it sums, or else the tables whose rows it counts.
-pub fn view_names(defined: Definitions, program: Program) -> List<Text> {
+pub fn aggregate_names(defined: Definitions, program: Program) -> List<Text> {
   var names = defined.reports.flat_map(report => total_names(report))
-  for at, view in program.views[program.first_helper..] {
-    helper = view.branches[0]
+  for at, aggregate in program.aggregates[program.first_helper..] {
+    helper = aggregate.branches[0]
     summed = helper.terms[0].factors.map(factor => column_name(defined, helper, factor))
     counted = helper.sources.map(source => copy defined.tables[source.table].name)
     names.push("{(if summed.is_empty() { counted } else { summed }).join("_")}_{at + 1}")
@@ -123,20 +123,20 @@ fn branch_text(defined: Definitions, name: Str, operator: Str, query: Query) -> 
 }
 
 // Each branch after the first adds to the same total. There are none if no part can pass a filter.
-fn definition_text(defined: Definitions, name: Str, view: View) -> Text {
-  if view.branches.is_empty() {
-    return "  {name}[{List.filled(view.key_size, "_").join(", ")}] = 0\n"
+fn definition_text(defined: Definitions, name: Str, aggregate: Aggregate) -> Text {
+  if aggregate.branches.is_empty() {
+    return "  {name}[{List.filled(aggregate.key_size, "_").join(", ")}] = 0\n"
   }
 
   var text = ""
-  for at, branch in view.branches {
+  for at, branch in aggregate.branches {
     text.add(branch_text(defined, name, if at == 0 { "=" } else { "+=" }, branch))
   }
 
   text
 }
 
-type Listing { defined: read Definitions, program: read Program, view_names: List<Text> }
+type Listing { defined: read Definitions, program: read Program, aggregate_names: List<Text> }
 
 // `names` starts with the changed row's columns.
 fn Listing.statement_text(
@@ -159,14 +159,14 @@ fn Listing.statement_text(
         text.add(":\n")
       }
       :lookup(lookup) => {
-        helper = @program.views[lookup.view].branches[0]
+        helper = @program.aggregates[lookup.aggregate].branches[0]
         looped = lookup.key.filter(variable => not names.has(variable))
         for position, variable in lookup.key {
           :variable(own) = helper.keys[position] else panic("a helper's keys are variables")
           add_name(edit names, variable, column_name(@defined, helper, own))
         }
 
-        entry = "{@view_names[lookup.view]}[{names_of(lookup.key, names).join(", ")}]"
+        entry = "{@aggregate_names[lookup.aggregate]}[{names_of(lookup.key, names).join(", ")}]"
         totals.push(entry)
         if looped.is_empty() { continue }
         text.add("{indent}for {names_of(looped, names).join(", ")} in {entry}:\n")
@@ -179,7 +179,7 @@ fn Listing.statement_text(
   operator = if coefficient.negative { "-=" } else { "+=" }
   amount = product_text(coefficient, names_of(statement.factors, names) + totals)
   key = notation.of_expressions(statement.key, names)
-  "{text}{indent}{@view_names[target]}[{key}] {operator} {amount}\n"
+  "{text}{indent}{@aggregate_names[target]}[{key}] {operator} {amount}\n"
 }
 
 fn Listing.routine_text(self, table: Int, action: Action) -> Text {
@@ -196,15 +196,15 @@ fn Listing.routine_text(self, table: Int, action: Action) -> Text {
 }
 
 pub fn text_of(defined: Definitions, program: Program) -> Text {
-  listing = Listing { defined, program, view_names: view_names(defined, program) }
+  listing = Listing { defined, program, aggregate_names: aggregate_names(defined, program) }
   var totals = "report totals:\n", helpers = "helper totals:\n"
-  for view, definition in program.views {
-    edit section = if view < program.first_helper { totals } else { helpers }
-    section.add(definition_text(defined, listing.view_names[view], definition))
+  for aggregate, definition in program.aggregates {
+    edit section = if aggregate < program.first_helper { totals } else { helpers }
+    section.add(definition_text(defined, listing.aggregate_names[aggregate], definition))
   }
 
   var sections: List<Text> = [totals]
-  if program.views.size > program.first_helper { sections.push(helpers) }
+  if program.aggregates.size > program.first_helper { sections.push(helpers) }
   for table in 0..defined.tables.size {
     if defined.tables[table].is_row_view() { continue }
     for action in Action.all { sections.push(listing.routine_text(table, action)) }

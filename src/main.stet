@@ -51,12 +51,12 @@ fn play_file(
   claim if succeeds { day.play returned _ }
 
   tables = copy replay.defined.tables
-  view_names = listing.view_names(replay.defined, replay.engine.program)
+  aggregate_names = listing.aggregate_names(replay.defined, replay.engine.program)
   day.play(edit replay, io.read_text(file.path()), interval, (line, change, adjustments) => {
     if not is_traced { return }
     row = "{tables[change.table].name}({notation.of_values(change.row)})"
     print("line {line}: {change.action.name} {row}\n")
-    print("{display.adjustments_text(adjustments, view_names)}\n")
+    print("{display.adjustments_text(adjustments, aggregate_names)}\n")
   }) catch Stopped(e) {
     fail Problem { cause: e.cause, place: "{file.text()}:{e.line}", message: e.message }
   }

@@ -169,23 +169,23 @@ fn random_change(edit rng: Rng, edit tables: List<Rows>, max_rows: Int) -> Chang
   Change { action: if is_removal { :remove } else { :add }, table, row: row.map(n => :number(n)) }
 }
 
-// Returns a report's own views, and all the helpers that their statements lead to.
-fn views_behind(replay: Replay, report: Int) -> Set<Int> {
+// Returns a report's own aggregates, and all the helpers that their statements lead to.
+fn aggregates_behind(replay: Replay, report: Int) -> Set<Int> {
   program = replay.engine.program
-  var views = Set.of(program.reports[report].sums + [program.reports[report].count]), size = 0
-  while size != views.size {
-    size = views.size
+  var aggregates = Set.of(program.reports[report].sums + [program.reports[report].count]), size = 0
+  while size != aggregates.size {
+    size = aggregates.size
     for update in program.triggers.flat_map(trigger => trigger) {
-      if not views.has(update.target) { continue }
+      if not aggregates.has(update.target) { continue }
       for statement in update.on_add.amounts.keys() + update.on_remove.amounts.keys() {
         for step in statement.steps {
-          if step is :lookup(lookup) { views.add(lookup.view) }
+          if step is :lookup(lookup) { aggregates.add(lookup.aggregate) }
         }
       }
     }
   }
 
-  views
+  aggregates
 }
 
 // Replays random changes through a random report for each of `source_counts`. Returns how many
@@ -206,10 +206,10 @@ fn compare_with_model(seed: u64, source_counts: [Int], max_rows: Int, view_count
   for at, sample in samples { source.add("create view r{at} as {sample.sql()};\n") }
 
   var replay = Replay(parser.parse(source)), tables = List.filled(table_count, Rows()), busy = 0
-  behind = List.filled_by(samples.size, at => views_behind(replay, at))
+  behind = List.filled_by(samples.size, at => aggregates_behind(replay, at))
   for _ in 0..30 {
     change = random_change(edit rng, edit tables, max_rows)
-    worked_on = replay.apply(change).map(adjustment => adjustment.view)
+    worked_on = replay.apply(change).map(adjustment => adjustment.aggregate)
     replay.check()
     var filled = copy tables
     for parts in views { filled.push(parts.flat_map(part => part.rows(filled))) }
@@ -218,7 +218,7 @@ fn compare_with_model(seed: u64, source_counts: [Int], max_rows: Int, view_count
       groups = replay.engine.groups(at).map((key, group) => "{key} {group.count} {group.sums}")
       expect (sample.sql(), groups.sorted()) == (sample.sql(), sample.expected(filled))
       expect sample.depends_on(change.table, views)
-        or not worked_on.any(view => behind[at].has(view))
+        or not worked_on.any(aggregate => behind[at].has(aggregate))
       if not groups.is_empty() { busy += 1 }
     }
   }

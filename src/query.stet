@@ -40,12 +40,12 @@ pub spec fn Query.goal(self, key: [Value]) -> Goal {
   Goal { conditions: @conditions, summand: :terms(@terms), keys: @keys, key }
 }
 
-// What a view of this query should hold at `key`.
+// What an aggregate of this query should hold at `key`.
 pub spec fn Query.fresh(self, key: [Value], tables: Tables) -> Int {
   total(@goal(key), @sources, tables, Bindings {})
 }
 
-// Whether these are just the totals that a view of this query should hold.
+// Whether these are just the totals that an aggregate of this query should hold.
 pub spec fn Query.is_held_by(self, stored: [Counted], tables: Tables) -> Bool {
   (every entry in stored { entry.row.size == @keys.size })
     and every key: Row { copies_of(stored, key) == @fresh(key, tables) }

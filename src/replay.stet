@@ -16,7 +16,7 @@ pub type Replay {
   pub readonly engine: Engine,
   database: Database,
 }
-  claim @engine.program.has_views_for(@defined)
+  claim @engine.program.has_aggregates_for(@defined)
   // At all times, every total that's kept equals a fresh calculation on the tables' rows.
   claim @engine.is_fresh(@database.contents())
 
@@ -48,7 +48,7 @@ pub fn Replay.apply(edit self, change: Change) -> List<Adjustment> {
       own = @engine.program.reports[at]
       if not feeds_any(@defined.tables, change.table, report.sources) {
         every adjustment in result {
-          adjustment.view != own.count and not own.sums.has(adjustment.view)
+          adjustment.aggregate != own.count and not own.sums.has(adjustment.aggregate)
         }
       }
     }
@@ -59,7 +59,7 @@ pub fn Replay.apply(edit self, change: Change) -> List<Adjustment> {
     every at, report in @defined.reports {
       is_apart = not feeds_any(@defined.tables, change.table, report.sources)
       if succeeds and is_apart and @engine.program.leads_from(at, chain) {
-        every adjustment in result { not chain.has(adjustment.view) }
+        every adjustment in result { not chain.has(adjustment.aggregate) }
       }
     }
   } by {

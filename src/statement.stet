@@ -12,9 +12,10 @@ import ./worked_out
 
 part proofs/statement
 
-// Reads the helper `view`. `known` has the positions in `key` whose variables already have values.
-// If that isn't all of them, the lookup is a loop over the matching entries, which sets the others.
-pub data Lookup { view: Int, key: List<Int>, known: List<Int> }
+// Reads the helper `aggregate`. `known` has the positions in `key` whose variables already have
+// values. If that isn't all of them, the lookup is a loop over the matching entries, which sets the
+// others.
+pub data Lookup { aggregate: Int, key: List<Int>, known: List<Int> }
 
 pub type Step = test(Condition) | lookup(Lookup)
 
@@ -25,10 +26,10 @@ pub data Statement { steps: List<Step>, key: List<Expression>, factors: Factors 
 
 pub fn Lookup.is_loop(self) -> Bool { @known.size < @key.size }
 
-pub spec fn Lookup.source(self) -> Source { Source { table: @view, variables: @key } }
+pub spec fn Lookup.source(self) -> Source { Source { table: @aggregate, variables: @key } }
 
 spec fn sources_of(candidates: [Candidate]) -> [Source] {
-  candidates.map(candidate => Source { table: candidate.view, variables: candidate.key })
+  candidates.map(candidate => Source { table: candidate.aggregate, variables: candidate.key })
 }
 
 pub spec fn lookups_in(steps: [Step]) -> [Source] {
@@ -95,8 +96,8 @@ fn order_steps(
       return steps
     }
 
-    Candidate { view, key, .. } = candidates.remove(next)
-    var lookup = Lookup { view, key, known: [] }
+    Candidate { aggregate, key, .. } = candidates.remove(next)
+    var lookup = Lookup { aggregate, key, known: [] }
     for at, variable in lookup.key {
       if known.has(variable) { lookup.known.push(at) }
     }

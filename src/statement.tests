@@ -1,8 +1,12 @@
 import ./join_order { Standing }
 
 // They all have the same standing.
-fn candidate(view: Int, key: List<Int>) -> Candidate {
-  Candidate { view, key, standing: Standing { leaders: 0, is_behind: false, minus_last_table: 0 } }
+fn candidate(aggregate: Int, key: List<Int>) -> Candidate {
+  Candidate {
+    aggregate,
+    key,
+    standing: Standing { leaders: 0, is_behind: false, minus_last_table: 0 },
+  }
 }
 
 test "cheap lookups and tests come first, and loop variables are numbered as they're set" {
@@ -12,10 +16,10 @@ test "cheap lookups and tests come first, and loop variables are numbered as the
   expect arrange(candidates, [later, positive], [:variable(8)], [8, 9], 2) == Statement {
     steps: [
       :test(positive),
-      :lookup(Lookup { view: 5, key: [1], known: [0] }),
-      :lookup(Lookup { view: 6, key: [2, 0], known: [1] }),
+      :lookup(Lookup { aggregate: 5, key: [1], known: [0] }),
+      :lookup(Lookup { aggregate: 6, key: [2, 0], known: [1] }),
       :test(:compare(:greater, :variable(2), :variable(1))),
-      :lookup(Lookup { view: 7, key: [2, 3], known: [0] }),
+      :lookup(Lookup { aggregate: 7, key: [2, 3], known: [0] }),
     ],
     key: [:variable(3)],
     factors: [2, 3],
@@ -30,6 +34,6 @@ test "the loop with the most known values comes first, and on a tie the one that
     candidate(8, [0, 8, 7]),
   ]
   steps = arrange(candidates, [], [], [], 2).steps
-  expect steps.filter_map(step => if step is :lookup(lookup) { lookup.view } else { none })
+  expect steps.filter_map(step => if step is :lookup(lookup) { lookup.aggregate } else { none })
     == [5, 8, 6, 7]
 }

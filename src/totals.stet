@@ -1,4 +1,4 @@
-// The stored totals of one view, with an index for each way that a routine loops over them.
+// The stored totals of one aggregate, with an index for each way that a routine loops over them.
 import big { Integer }
 import ./arithmetic { all_give }
 import ./bindings { of_row }

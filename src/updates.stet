@@ -1,4 +1,4 @@
-// All that one table's change does to one view, and what it takes for that to be right.
+// All that one table's change does to one aggregate, and what it takes for that to be right.
 import big { Integer }
 import ./changes { Action }
 import ./delta { sign_after }
@@ -7,7 +7,7 @@ import ./joins { Event, Tables }
 import ./query { is_smaller }
 import ./statement { Statement, can_run, lookups_in }
 import ./tally { Tally, one_more_term }
-import ./view { View }
+import ./aggregate { Aggregate }
 
 // Each statement has a coefficient.
 pub data Update { target: Int, on_add: Tally<Statement>, on_remove: Tally<Statement> }
@@ -26,34 +26,39 @@ pub spec fn Update.amount(self, key: Row, stored: Tables, event: Event) -> Int {
   amount_of(if event.is_removal { @on_remove } else { @on_add }, key, stored, event)
 }
 
-// Whether the views with fewer than `size` sources hold the right totals for these tables.
-pub spec fn hold_below(views: [View], size: Int, stored: Tables, tables: Tables) -> Bool {
-  every at, view in views {
-    view.sources().size >= size or view.is_held_by(stored.rows(at), tables)
+// Whether the aggregates with fewer than `size` sources hold the right totals for these tables.
+pub spec fn hold_below(aggregates: [Aggregate], size: Int, stored: Tables, tables: Tables) -> Bool {
+  every at, aggregate in aggregates {
+    aggregate.sources().size >= size or aggregate.is_held_by(stored.rows(at), tables)
   }
 }
 
 // Whether it adds just the difference that a change makes to a fresh calculation, provided that the
-// smaller views are still as they were before that change.
-pub spec fn Update.is_exact(self, views: [View], table: Int, width: Int) -> Bool {
-  0 <= @target < views.size and every key: Row, stored: Tables, event: Event {
-    target = views[@target]
+// smaller aggregates are still as they were before that change.
+pub spec fn Update.is_exact(self, aggregates: [Aggregate], table: Int, width: Int) -> Bool {
+  0 <= @target < aggregates.size and every key: Row, stored: Tables, event: Event {
+    target = aggregates[@target]
     if event.changes(table, width)
-        and hold_below(views, target.sources().size, stored, event.before) {
+        and hold_below(aggregates, target.sources().size, stored, event.before) {
       target.fresh(key, event.after)
         == target.fresh(key, event.before) + @amount(key, stored, event)
     }
   }
 }
 
-// Whether a statement can run, and reads only smaller views over the target's own tables.
-pub spec fn suits(statement: Statement, target: View, views: [View], width: Int) -> Bool {
+// Whether a statement can run, and reads only smaller aggregates over the target's own tables.
+pub spec fn suits(
+  statement: Statement,
+  target: Aggregate,
+  aggregates: [Aggregate],
+  width: Int,
+) -> Bool {
   can_run(statement.steps, width)
     and statement.key.size == target.key_size
     and every lookup in lookups_in(statement.steps) {
-      0 <= lookup.table < views.size
-        and lookup.variables.size == views[lookup.table].key_size
-        and is_smaller(views[lookup.table].sources(), target.sources())
+      0 <= lookup.table < aggregates.size
+        and lookup.variables.size == aggregates[lookup.table].key_size
+        and is_smaller(aggregates[lookup.table].sources(), target.sources())
     }
 }
 
@@ -61,20 +66,26 @@ pub spec fn Update.has(self, statement: Statement) -> Bool {
   @on_add.amounts.has(statement) or @on_remove.amounts.has(statement)
 }
 
-pub spec fn Update.is_sound(self, views: [View], width: Int) -> Bool {
-  0 <= @target < views.size and every statement: Statement {
-    if @has(statement) { suits(statement, views[@target], views, width) }
+pub spec fn Update.is_sound(self, aggregates: [Aggregate], width: Int) -> Bool {
+  0 <= @target < aggregates.size and every statement: Statement {
+    if @has(statement) { suits(statement, aggregates[@target], aggregates, width) }
   }
 }
 
-pub spec fn Update.is_right(self, views: [View], table: Int, width: Int) -> Bool {
+pub spec fn Update.is_right(self, aggregates: [Aggregate], table: Int, width: Int) -> Bool {
   opaque
 
-  @is_sound(views, width) and @is_exact(views, table, width)
+  @is_sound(aggregates, width) and @is_exact(aggregates, table, width)
 }
 
-pub proof fn stays_right(update: Update, views: [View], more: [View], table: Int, width: Int) {
-  require update.is_right(views, table, width), views.is_prefix_of(more)
+pub proof fn stays_right(
+  update: Update,
+  aggregates: [Aggregate],
+  more: [Aggregate],
+  table: Int,
+  width: Int,
+) {
+  require update.is_right(aggregates, table, width), aggregates.is_prefix_of(more)
   claim update.is_right(more, table, width)
 }
 

@@ -39,21 +39,21 @@ proof fn term_by_term(rest: Query, terms: [Term], key: Row, event: Event) {
   }
 }
 
-// Whether the views before `target` have all their updates, and it has those for the first
+// Whether the aggregates before `target` have all their updates, and it has those for the first
 // `tables`.
 spec fn are_complete(
   triggers: [List<Update>],
-  views: [View],
+  aggregates: [Aggregate],
   widths: [Int],
   target: Int,
   tables: Int,
 ) -> Bool {
   triggers.size == widths.size
-    and only_update_dependents(triggers, views)
+    and only_update_dependents(triggers, aggregates)
     and every table, trigger in triggers {
       is_complete(
         trigger,
-        views,
+        aggregates,
         if table < tables { target + 1 } else { target },
         table,
         widths[table],
@@ -62,8 +62,8 @@ spec fn are_complete(
 }
 
 proof fn reads_its_own_tables(program: Program, user: Int, helper: Int, table: Int) {
-  require program.reads(user, helper), depends_on(program.views, helper, table)
-  claim depends_on(program.views, user, table)
+  require program.reads(user, helper), depends_on(program.aggregates, helper, table)
+  claim depends_on(program.aggregates, user, table)
 }
 
 pub proof fn helpers_keep_to_tables(
@@ -75,15 +75,15 @@ pub proof fn helpers_keep_to_tables(
   table: Int,
 ) {
   require program.leads_from(at, chain),
-    are_views_of(program.views, program.reports[at], report, tables)
+    are_aggregates_of(program.aggregates, program.reports[at], report, tables)
   require not feeds_any(tables, table, report.sources)
   decreases chain.size
-  claim every view in chain { not depends_on(program.views, view, table) }
+  claim every aggregate in chain { not depends_on(program.aggregates, aggregate, table) }
 
   last = chain.size - 1
   if last > 0 {
     helpers_keep_to_tables(program, report, tables, at, chain[..last], table)
-    if depends_on(program.views, chain[last], table) {
+    if depends_on(program.aggregates, chain[last], table) {
       reads_its_own_tables(program, chain[last - 1], chain[last], table)
     }
   }

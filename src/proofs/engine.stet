@@ -2,7 +2,7 @@
 part of engine
 
 spec fn stored_in(totals: [Totals]) -> Tables {
-  Tables { lists: totals.map(view => view.entries()) }
+  Tables { lists: totals.map(aggregate => aggregate.entries()) }
 }
 
 spec fn has_keys_of(tally: Tally<Row>, size: Int) -> Bool {
@@ -154,9 +154,9 @@ spec fn through(
   key: Row,
   known: [Value],
 ) -> Int {
-  if not 0 <= lookup.view < totals.size { return 0 }
+  if not 0 <= lookup.aggregate < totals.size { return 0 }
   entries.sum(entry => {
-    totals[lookup.view].tally.amount(entry)
+    totals[lookup.aggregate].tally.amount(entry)
       * statement.amount(at + 1, key, stored_in(totals), with_entry(known, lookup, entry))
   })
 }
@@ -193,7 +193,7 @@ proof fn after_lookup(
 ) {
   require is_at_lookup(totals, statement, at, lookup, known.size),
     entries.all_distinct(entry => entry)
-  require every entry, _ in totals[lookup.view].tally.amounts {
+  require every entry, _ in totals[lookup.aggregate].tally.amounts {
     if entries.has(entry) {
       is_match(known, lookup, entry)
     } else {
@@ -204,13 +204,13 @@ proof fn after_lookup(
   claim statement.amount(at, key, stored_in(totals), known)
     == through(entries, totals, statement, at, lookup, key, known)
 
-  (stored, view) = (stored_in(totals), totals[lookup.view])
+  (stored, aggregate) = (stored_in(totals), totals[lookup.aggregate])
   (goal, later) = (goal_from(statement, at + 1, key), lookups_in(statement.steps[at + 1..]))
   prove statement.steps[at..] == [statement.steps[at]] + statement.steps[at + 1..]
   prove tests_in(statement.steps[at..]) == tests_in(statement.steps[at + 1..])
   prove lookups_in(statement.steps[at..]) == [lookup.source()] + later
   prove lookups_in(statement.steps[at..])[1..] == later
-  prove every entry in view.entries() {
+  prove every entry in aggregate.entries() {
     total(goal, later, stored, of_row(known).plus(bind(lookup.key, entry.row)))
       == if any each in entries { each == entry.row } {
         statement.amount(at + 1, key, stored, with_entry(known, lookup, entry.row))
@@ -235,12 +235,14 @@ proof fn after_lookup(
     }
   }
 
-  prove every entry in entries { copies_of(view.entries(), entry) == view.tally.amount(entry) } by {
-    entries_have_amounts(view, entry)
+  prove every entry in entries {
+    copies_of(aggregate.entries(), entry) == aggregate.tally.amount(entry)
+  } by {
+    entries_have_amounts(aggregate, entry)
   }
 
   sum_by_keys(
-    view.entries(),
+    aggregate.entries(),
     entries,
     entry => statement.amount(at + 1, key, stored, with_entry(known, lookup, entry)),
   )
@@ -256,8 +258,8 @@ spec fn is_at_lookup(
   0 <= at < statement.steps.size
     and statement.steps[at] == :lookup(lookup)
     and lookup.follows(count)
-    and 0 <= lookup.view < totals.size
-    and has_keys_of(totals[lookup.view].tally, lookup.key.size)
+    and 0 <= lookup.aggregate < totals.size
+    and has_keys_of(totals[lookup.aggregate].tally, lookup.key.size)
     and is_ready(totals, statement, at + 1, count + lookup.key.size - lookup.known.size)
 }
 
@@ -275,14 +277,14 @@ proof fn after_one_entry(
   claim is_ready(totals, statement, at + 1, known.size)
   claim every key: Row {
     statement.amount(at, key, stored_in(totals), known)
-      == totals[lookup.view].tally.amount(wanted)
+      == totals[lookup.aggregate].tally.amount(wanted)
         * statement.amount(at + 1, key, stored_in(totals), known)
   } by {
     after_lookup(totals, statement, at, lookup, known, [wanted], key)
   }
 
   entry_sets_variables(known, lookup, wanted)
-  prove every entry, _ in totals[lookup.view].tally.amounts {
+  prove every entry, _ in totals[lookup.aggregate].tally.amounts {
     (entry == wanted) == is_match(known, lookup, entry)
   }
 }
@@ -301,7 +303,7 @@ proof fn after_loop(
     entries.all_distinct(entry => entry)
   require equal.suit(lookup, statement.steps[at + 1..], known.size)
   require all_give(equal.given, of_row(known), part)
-  require every entry, _ in totals[lookup.view].tally.amounts {
+  require every entry, _ in totals[lookup.aggregate].tally.amounts {
     entries.has(entry) == all_give(equal.own, of_row(entry), part)
   }
 
@@ -318,7 +320,7 @@ proof fn after_loop(
     after_lookup(totals, statement, at, lookup, known, entries, key)
   }
 
-  prove every entry, _ in totals[lookup.view].tally.amounts {
+  prove every entry, _ in totals[lookup.aggregate].tally.amounts {
     if entries.has(entry) {
       is_match(known, lookup, entry)
     } else {
@@ -372,34 +374,50 @@ proof fn index_finds_enough(
   }
 }
 
-spec fn have_right_keys(totals: [Totals], views: [View]) -> Bool {
-  totals.size == views.size
-    and every view, definition in views { has_keys_of(totals[view].tally, definition.key_size) }
+spec fn have_right_keys(totals: [Totals], aggregates: [Aggregate]) -> Bool {
+  totals.size == aggregates.size and every aggregate, definition in aggregates {
+    has_keys_of(totals[aggregate].tally, definition.key_size)
+  }
 }
 
-spec fn holds(totals: Totals, definition: View, tables: Tables) -> Bool {
+spec fn holds(totals: Totals, definition: Aggregate, tables: Tables) -> Bool {
   every key: Row { totals.tally.amount(key) == definition.fresh(key, tables) }
 }
 
-spec fn is_target(trigger: [Update], view: Int) -> Bool {
-  any update in trigger { update.target == view }
+spec fn is_target(trigger: [Update], aggregate: Int) -> Bool {
+  any update in trigger { update.target == aggregate }
 }
 
-// Whether the target, and the smaller views that it may read, are as they were on these tables.
-spec fn are_untouched(totals: [Totals], views: [View], target: Int, tables: Tables) -> Bool {
-  totals.size == views.size and 0 <= target < views.size and every view, definition in views {
-    (view != target and definition.sources().size >= views[target].sources().size)
-      or holds(totals[view], definition, tables)
-  }
+// Whether the target, and the smaller aggregates that it may read, are as they were on these
+// tables.
+spec fn are_untouched(
+  totals: [Totals],
+  aggregates: [Aggregate],
+  target: Int,
+  tables: Tables,
+) -> Bool {
+  totals.size == aggregates.size
+    and 0 <= target < aggregates.size
+    and every aggregate, definition in aggregates {
+      (aggregate != target and definition.sources().size >= aggregates[target].sources().size)
+        or holds(totals[aggregate], definition, tables)
+    }
 }
 
-proof fn smaller_views_are_held(totals: [Totals], views: [View], target: Int, tables: Tables) {
-  require have_right_keys(totals, views)
-  claim if are_untouched(totals, views, target, tables) {
-    hold_below(views, views[target].sources().size, stored_in(totals), tables)
+proof fn smaller_aggregates_are_held(
+  totals: [Totals],
+  aggregates: [Aggregate],
+  target: Int,
+  tables: Tables,
+) {
+  require have_right_keys(totals, aggregates)
+  claim if are_untouched(totals, aggregates, target, tables) {
+    hold_below(aggregates, aggregates[target].sources().size, stored_in(totals), tables)
   }
 
-  prove every view in totals {
-    every key: Row { copies_of(view.entries(), key) == view.tally.amount(key) }
+  prove every aggregate in totals {
+    every key: Row {
+      copies_of(aggregate.entries(), key) == aggregate.tally.amount(key)
+    }
   }
 }
