@@ -5,15 +5,15 @@ import ./expression { Row, Value }
 import ./joins { Counted, Tables, copies_of }
 import ./query { Query, is_within }
 
-// The sum of its branches. A report on row views has one for each way to pick a part of each. Any
-// other report, and a helper, has just one.
-pub data Aggregate { key_size: Int, branches: List<Query> }
-  where every branch in branches { branch.keys.size == key_size }
+// The sum of its queries. A report's total has one for each of the report's branches, and a helper
+// has just one.
+pub data Aggregate { key_size: Int, queries: List<Query> }
+  where every query in queries { query.keys.size == key_size }
 
 pub fn Aggregate.of(query: Query) -> Aggregate {
   claim result.is_just(query)
 
-  Aggregate { key_size: query.keys.size, branches: [query] }
+  Aggregate { key_size: query.keys.size, queries: [query] }
 }
 
 pub spec fn Aggregate.is_just(self, query: Query) -> Bool {
@@ -22,39 +22,39 @@ pub spec fn Aggregate.is_just(self, query: Query) -> Bool {
     every key: Row, tables: Tables { @fresh(key, tables) == query.fresh(key, tables) }
   }
 
-  @branches.size == 1 and @branches[0] == query
+  @queries.size == 1 and @queries[0] == query
 }
 
 pub spec fn Aggregate.sources(self) -> [Source] {
   opaque
 
-  @branches.flat_map(branch => branch.sources)
+  @queries.flat_map(query => query.sources)
 }
 
-pub proof fn Aggregate.has_sources_of(self, branch: Int) {
-  require 0 <= branch < @branches.size
-  claim is_within(@branches[branch].sources, @sources())
+pub proof fn Aggregate.has_sources_of(self, at: Int) {
+  require 0 <= at < @queries.size
+  claim is_within(@queries[at].sources, @sources())
 
-  prove @branches == @branches[..branch] + [@branches[branch]] + @branches[branch + 1..]
+  prove @queries == @queries[..at] + [@queries[at]] + @queries[at + 1..]
 }
 
 pub fn Aggregate.source_count(self) -> Int {
   claim result == @sources().size
 
-  @branches.sum(branch => Int(branch.sources.size))
+  @queries.sum(query => Int(query.sources.size))
 }
 
 pub fn Aggregate.mentions(self, table: Int) -> Bool {
   claim result == any source in @sources() { source.table == table }
 
-  @branches.any(branch => branch.sources.any(source => source.table == table))
+  @queries.any(query => query.sources.any(source => source.table == table))
 }
 
 // What it should hold at `key`.
 pub spec fn Aggregate.fresh(self, key: [Value], tables: Tables) -> Int {
   opaque
 
-  @branches.sum(branch => branch.fresh(key, tables))
+  @queries.sum(query => query.fresh(key, tables))
 }
 
 // Whether these are just the totals that it should hold.

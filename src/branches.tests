@@ -9,7 +9,7 @@ fn tables_in(select: Str) -> List<Text> {
     create view r as {select}
     """)
 
-  of_report(defined.reports[0], defined.tables)
+  of_grouping(defined.reports[0].grouping, defined.tables)
     .map(branch => branch.sources.map(source => copy defined.tables[source.table].name).join(""))
 }
 

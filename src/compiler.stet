@@ -1,7 +1,7 @@
 // Turns reports into aggregates, and into a trigger for each table that keeps those aggregates up
 // to date.
 import ./bindings { of_row }
-import ./definitions { Definitions, Report, Table }
+import ./definitions { Definitions, Grouping, Report, Table }
 import ./delta { Delta }
 import ./expression { Expression, Row }
 import ./groups { fresh }
@@ -89,7 +89,7 @@ spec fn are_aggregates_of(
 ) -> Bool {
   is_aggregate_of(aggregates, own.count, report, tables)
     and (every aggregate in own.sums { is_aggregate_of(aggregates, aggregate, report, tables) })
-    and own.sums.size == report.sums.size
+    and own.sums.size == report.grouping.sums.size
     and totals_like(aggregates[own.count], report, 0, tables)
     and every at, aggregate in own.sums {
       totals_like(aggregates[aggregate], report, at + 1, tables)
@@ -101,7 +101,7 @@ spec fn are_aggregates_of(
 pub spec fn totals_like(aggregate: Aggregate, report: Report, which: Int, tables: [Table]) -> Bool {
   every key: Row, filled: Tables, stored: Tables {
     if is_filled(filled, stored, tables) {
-      aggregate.fresh(key, stored) == fresh(report, which, key, filled)
+      aggregate.fresh(key, stored) == fresh(report.grouping, which, key, filled)
     }
   }
 }
@@ -116,7 +116,7 @@ spec fn is_aggregate_of(
 }
 
 spec fn is_fed_like(aggregate: Aggregate, report: Report, tables: [Table]) -> Bool {
-  every source in aggregate.sources() { feeds_any(tables, source.table, report.sources) }
+  every source in aggregate.sources() { feeds_any(tables, source.table, report.grouping.sources) }
 }
 
 pub spec fn Program.has_aggregates_for(self, defined: Definitions) -> Bool {
@@ -267,17 +267,17 @@ fn deltas_of(aggregate: Aggregate, table: Int, width: Int) -> List<Delta> {
   }
 
   var deltas = List<Delta>()
-  for at, branch in aggregate.branches {
+  for at, query in aggregate.queries {
     invariant every key: Row, event: Event {
       if event.changes(table, width) {
-        aggregate.branches[..at].sum(done => done.fresh(key, event.after))
-          == aggregate.branches[..at].sum(done => done.fresh(key, event.before))
+        aggregate.queries[..at].sum(done => done.fresh(key, event.after))
+          == aggregate.queries[..at].sum(done => done.fresh(key, event.before))
             + deltas.sum(change => change.amount(key, event))
       }
     }
 
     proof aggregate.has_sources_of(at)
-    deltas.append(delta.derive(branch, table, width))
+    deltas.append(delta.derive(query, table, width))
   }
 
   deltas
@@ -308,7 +308,7 @@ fn compile_update(edit aggregates: Aggregates, target: Int, table: Int, width: I
 
 // Returns the aggregate for one total of a report with these branches. Total 0 is the count, and
 // the sums follow.
-fn aggregate_of(all: [Report], which: Int, key_size: Int) -> Aggregate {
+fn aggregate_of(all: [Grouping], which: Int, key_size: Int) -> Aggregate {
   claim every source in result.sources() {
     any branch in all {
       any named in branch.sources { named.table == source.table }
@@ -328,30 +328,30 @@ fn aggregate_of(all: [Report], which: Int, key_size: Int) -> Aggregate {
     }
 
     summed: Expression = if which == 0 { :literal(:number(1)) } else { branch.sums[which - 1] }
-    queries.push(query.of_report(branch, summed))
+    queries.push(query.of_branch(branch, summed))
   }
 
-  Aggregate { key_size, branches: queries }
+  Aggregate { key_size, queries }
 }
 
 fn Aggregates.add_total(
   edit self,
   report: Report,
-  all: [Report],
+  all: [Grouping],
   which: Int,
   tables: [Table],
 ) -> Int {
-  proved require branches.are_branches_of(all, report, tables)
+  proved require branches.are_branches_of(all, report.grouping, tables)
   claim @list.starts_with(old @list) and is_aggregate_of(@list, result, report, tables)
   claim totals_like(@list[result], report, which, tables)
 
-  aggregate = aggregate_of(all, which, report.group_by.size)
+  aggregate = aggregate_of(all, which, report.grouping.group_by.size)
   prove every key: Row, filled: Tables, stored: Tables {
     if is_filled(filled, stored, tables) {
-      aggregate.fresh(key, stored) == fresh(report, which, key, filled)
+      aggregate.fresh(key, stored) == fresh(report.grouping, which, key, filled)
     }
   } by {
-    branches.need_no_row_views(all, report, which, key, filled, stored, tables)
+    branches.need_no_row_views(all, report.grouping, which, key, filled, stored, tables)
   }
 
   @add(aggregate)
@@ -360,10 +360,10 @@ fn Aggregates.add_total(
 fn Aggregates.add_report(edit self, report: Report, tables: [Table]) -> ReportAggregates {
   claim @list.starts_with(old @list) and are_aggregates_of(@list, result, report, tables)
 
-  all = branches.of_report(report, tables)
+  all = branches.of_grouping(report.grouping, tables)
   count = @add_total(report, all, 0, tables)
   var sums = List<Int>()
-  for at in 0..report.sums.size { sums.push(@add_total(report, all, at + 1, tables)) }
+  for at in 0..report.grouping.sums.size { sums.push(@add_total(report, all, at + 1, tables)) }
 
   ReportAggregates { count, sums }
 }

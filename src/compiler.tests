@@ -44,10 +44,10 @@ test "the helpers for a wide star don't double with each table" {
   expect compile(parser.parse("{source} create view r as {select}")).aggregates.size == 22
 }
 
-test "an aggregate's branches share one update, in which like statements are combined" {
+test "an aggregate's queries share one update, in which like statements are combined" {
   program = program_of(["select sum(3 * n) as a, sum(-n) as b from sales"])
   var aggregates = Aggregates {}
-  both = program.aggregates[1].branches + program.aggregates[2].branches
-  target = aggregates.add(Aggregate { key_size: 0, branches: both })
+  both = program.aggregates[1].queries + program.aggregates[2].queries
+  target = aggregates.add(Aggregate { key_size: 0, queries: both })
   expect "{compile_update(edit aggregates, target, 0, 2).on_add.amounts.values()}" == "[2]"
 }

@@ -114,9 +114,9 @@ test "no routine's loops take more turns than a table has rows" (seed: u64) {
 
 test "no recalculation joins more rows on the way than a table has" (seed: u64) {
   var rng = random.new(seed), database = Database(table_count)
-  report = filtered_report(edit rng, all_filters).reports[0]
+  grouping = filtered_report(edit rng, all_filters).reports[0].grouping
   for change in random_day(edit rng) { database.apply(change) }
-  expect recalculation.most_rows(report, database) <= rows_per_table
+  expect recalculation.most_rows(grouping, database) <= rows_per_table
 }
 
 // Each table is defined after those that it's joined to by their keys. Every column of row n holds

@@ -7,8 +7,8 @@ fn deltas_of(select: Str) -> List<Delta> {
     "create table t (x int, y int); create table u (x int, z int); create view r as {select}"
   )
 
-  report = defined.reports[0]
-  derive(query.of_report(report, report.sums[0]), 0, 2)
+  branch = defined.reports[0].grouping
+  derive(query.of_branch(branch, branch.sums[0]), 0, 2)
 }
 
 test "a table that isn't in the query changes nothing" {

@@ -54,7 +54,9 @@ fn lines_of(outputs: [Output], groups: Groups) -> List<List<Text>> {
 
 pub fn report_text(report: Report, take groups: Groups) -> Text {
   // A grand total isn't a group, so it's shown even when it has no rows.
-  if report.group_by.is_empty() and groups.is_empty() { groups[[]] = Group.empty(report.sums.size) }
+  if report.grouping.group_by.is_empty() and groups.is_empty() {
+    groups[[]] = Group.empty(report.grouping.sums.size)
+  }
 
   var lines: List<List<Text>> = [report.outputs.map(output => copy output.name)]
   lines.append(lines_of(report.outputs, groups))

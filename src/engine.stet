@@ -68,7 +68,7 @@ fn indexes_needed(program: Program) -> List<List<List<Expression>>> {
 // Every table starts empty.
 pub fn Engine.new(take program: Program) -> Engine {
   require every aggregate in program.aggregates {
-    every branch in aggregate.branches { not branch.sources.is_empty() }
+    every query in aggregate.queries { not query.sources.is_empty() }
   }
 
   claim identical(result.program, old program)
@@ -326,12 +326,12 @@ pub fn Engine.apply(edit self, change: Change) -> List<Adjustment> {
       }
     }
   } by {
-    prove every branch in definition.branches {
-      branch.fresh(key, event.after) == branch.fresh(key, event.before)
+    prove every query in definition.queries {
+      query.fresh(key, event.after) == query.fresh(key, event.before)
     } by {
       joins.other_tables_dont_matter(
-        branch.goal(key),
-        branch.sources,
+        query.goal(key),
+        query.sources,
         event.after,
         event.before,
         Bindings {},

@@ -2,7 +2,7 @@
 import big { Integer }
 import ./arithmetic { all_give, all_true }
 import ./bindings { Bindings, bind }
-import ./definitions { Report, Source }
+import ./definitions { Grouping, Source }
 import ./expression { Row, Value }
 import ./joins { Goal, Tables, total }
 
@@ -23,32 +23,32 @@ pub spec fn Group.total(self, which: Int) -> Int {
   if 1 <= which <= @sums.size { @sums[which - 1].value() } else { @count.value() }
 }
 
-pub spec fn goal_of(report: Report, which: Int, key: [Value]) -> Goal {
-  summed = if 1 <= which <= report.sums.size {
-    report.sums[which - 1]
+pub spec fn goal_of(grouping: Grouping, which: Int, key: [Value]) -> Goal {
+  summed = if 1 <= which <= grouping.sums.size {
+    grouping.sums[which - 1]
   } else {
     :literal(:number(1))
   }
 
-  Goal { conditions: report.conditions, summand: :written(summed), keys: report.group_by, key }
+  Goal { conditions: grouping.conditions, summand: :written(summed), keys: grouping.group_by, key }
 }
 
 // One total of one group, by a fresh calculation of the report as it was written.
-pub spec fn fresh(report: Report, which: Int, key: [Value], tables: Tables) -> Int {
-  total(goal_of(report, which, key), report.sources, tables, Bindings {})
+pub spec fn fresh(grouping: Grouping, which: Int, key: [Value], tables: Tables) -> Int {
+  total(goal_of(grouping, which, key), grouping.sources, tables, Bindings {})
 }
 
 // Whether these are just the groups that the report has on these tables, with the right totals.
-pub spec fn are_fresh(groups: Groups, report: Report, tables: Tables) -> Bool {
+pub spec fn are_fresh(groups: Groups, grouping: Grouping, tables: Tables) -> Bool {
   every key: Row {
     if groups.get(key) is some(group) {
       group.count.value() != 0
-        and group.sums.size == report.sums.size
-        and every which in 0..=report.sums.size {
-          group.total(which) == fresh(report, which, key, tables)
+        and group.sums.size == grouping.sums.size
+        and every which in 0..=grouping.sums.size {
+          group.total(which) == fresh(grouping, which, key, tables)
         }
     } else {
-      fresh(report, 0, key, tables) == 0
+      fresh(grouping, 0, key, tables) == 0
     }
   }
 }
@@ -56,7 +56,7 @@ pub spec fn are_fresh(groups: Groups, report: Report, tables: Tables) -> Bool {
 // Whether the tables have a row for each source, such that those join, pass the report's conditions
 // and fall in the group `key`.
 pub spec fn has_row(
-  report: Report,
+  grouping: Grouping,
   key: [Value],
   sources: [Source],
   tables: Tables,
@@ -66,17 +66,17 @@ pub spec fn has_row(
 
   if sources.size == 0 {
     return bound.agree()
-      and all_true(report.conditions, bound)
-      and all_give(report.group_by, bound, key)
+      and all_true(grouping.conditions, bound)
+      and all_give(grouping.group_by, bound, key)
   }
 
   any taken in tables.rows(sources[0].table) {
-    has_row(report, key, sources[1..], tables, bound.plus(bind(sources[0].variables, taken.row)))
+    has_row(grouping, key, sources[1..], tables, bound.plus(bind(sources[0].variables, taken.row)))
   }
 }
 
 pub proof fn counts_its_rows(
-  report: Report,
+  grouping: Grouping,
   key: [Value],
   sources: [Source],
   tables: Tables,
@@ -88,15 +88,15 @@ pub proof fn counts_its_rows(
 
   decreases sources.size
 
-  spec count = total(goal_of(report, 0, key), sources, tables, bound)
-  claim count >= 0 and (count > 0) == has_row(report, key, sources, tables, bound)
+  spec count = total(goal_of(grouping, 0, key), sources, tables, bound)
+  claim count >= 0 and (count > 0) == has_row(grouping, key, sources, tables, bound)
 
   if sources.first() is some(source) {
     prove every taken in tables.rows(source.table) {
-      part = joins.share(goal_of(report, 0, key), source, taken, sources[1..], tables, bound)
+      part = joins.share(goal_of(grouping, 0, key), source, taken, sources[1..], tables, bound)
       part >= 0
         and (part > 0) == has_row(
-          report,
+          grouping,
           key,
           sources[1..],
           tables,
@@ -104,7 +104,7 @@ pub proof fn counts_its_rows(
         )
     } by {
       counts_its_rows(
-        report,
+        grouping,
         key,
         sources[1..],
         tables,

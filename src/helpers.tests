@@ -9,8 +9,8 @@ fn split_of(select: Str, row_view: Str? = none) -> Split {
   var source = "create table t (x int, y int); create table u (x int, z int, n int);"
   if row_view is some(rows) { source.add("create view v as {rows};") }
   defined = parser.parse("{source} create view r as {select}")
-  branch = branches.of_report(defined.reports[0], defined.tables)[0]
-  rest = delta.derive(query.of_report(branch, branch.sums[0]), 0, 2)[0].rest
+  branch = branches.of_grouping(defined.reports[0].grouping, defined.tables)[0]
+  rest = delta.derive(query.of_branch(branch, branch.sums[0]), 0, 2)[0].rest
   split(rest, rest.terms[0].factors, 2)
 }
 

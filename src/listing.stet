@@ -40,7 +40,7 @@ fn column_name(defined: Definitions, query: Query, variable: Int) -> Text {
 
 // A report that doesn't show its count still keeps one, to know when a group's last row goes.
 fn total_names(report: Report) -> List<Text> {
-  var names = List.filled(1 + report.sums.size, "{report.name}.#rows")
+  var names = List.filled(1 + report.grouping.sums.size, "{report.name}.#rows")
   for output in report.outputs {
     match output.content {
       :key(_) => {}
@@ -56,7 +56,7 @@ fn total_names(report: Report) -> List<Text> {
 pub fn aggregate_names(defined: Definitions, program: Program) -> List<Text> {
   var names = defined.reports.flat_map(report => total_names(report))
   for at, aggregate in program.aggregates[program.first_helper..] {
-    helper = aggregate.branches[0]
+    helper = aggregate.queries[0]
     summed = helper.terms[0].factors.map(factor => column_name(defined, helper, factor))
     counted = helper.sources.map(source => copy defined.tables[source.table].name)
     names.push("{(if summed.is_empty() { counted } else { summed }).join("_")}_{at + 1}")
@@ -95,7 +95,7 @@ fn summed_text(query: Query, names: Names) -> Text {
 
 // Writes a name for each column that matters, where a repeated name is a join, and _ for the
 // others.
-fn branch_text(defined: Definitions, name: Str, operator: Str, query: Query) -> Text {
+fn query_text(defined: Definitions, name: Str, operator: Str, query: Query) -> Text {
   columns = query.sources.flat_map(source => source.variables)
   used = query.keys.flat_map(key => key.variables())
     + query.conditions.flat_map(condition => condition.variables())
@@ -122,15 +122,15 @@ fn branch_text(defined: Definitions, name: Str, operator: Str, query: Query) -> 
   text
 }
 
-// Each branch after the first adds to the same total. There are none if no part can pass a filter.
+// Each query after the first adds to the same total. There are none if no part can pass a filter.
 fn definition_text(defined: Definitions, name: Str, aggregate: Aggregate) -> Text {
-  if aggregate.branches.is_empty() {
+  if aggregate.queries.is_empty() {
     return "  {name}[{List.filled(aggregate.key_size, "_").join(", ")}] = 0\n"
   }
 
   var text = ""
-  for at, branch in aggregate.branches {
-    text.add(branch_text(defined, name, if at == 0 { "=" } else { "+=" }, branch))
+  for at, query in aggregate.queries {
+    text.add(query_text(defined, name, if at == 0 { "=" } else { "+=" }, query))
   }
 
   text
@@ -159,7 +159,7 @@ fn Listing.statement_text(
         text.add(":\n")
       }
       :lookup(lookup) => {
-        helper = @program.aggregates[lookup.aggregate].branches[0]
+        helper = @program.aggregates[lookup.aggregate].queries[0]
         looped = lookup.key.filter(variable => not names.has(variable))
         for position, variable in lookup.key {
           :variable(own) = helper.keys[position] else panic("a helper's keys are variables")

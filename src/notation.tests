@@ -4,7 +4,7 @@ fn rewritten(condition: Str) -> Text {
   defined = parser.parse(
     "create table t (n int, s text); create view r as select count(*) from t where {condition}"
   )
-  of_condition(:all_of(defined.reports[0].conditions), Map.of_pairs([(0, "n"), (1, "s")]))
+  of_condition(:all_of(defined.reports[0].grouping.conditions), Map.of_pairs([(0, "n"), (1, "s")]))
 }
 
 test "a condition is written back with the parentheses that it needs" {

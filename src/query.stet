@@ -3,7 +3,7 @@ import big { Integer }
 import ./arithmetic { all_true, tested_by }
 import ./bindings { Bindings }
 import ./joins { Counted, Goal, Tables, are_renamed, copies_of, has_variable, total }
-import ./definitions { Report, Source }
+import ./definitions { Grouping, Source }
 import ./expression {
   Condition, Expression, Renaming, Row, Value, is_renamed, rename_all, rename_conditions,
   rename_expressions,
@@ -149,13 +149,13 @@ pub fn Query.renamed(self, renaming: Renaming) -> Query {
   renamed
 }
 
-// Columns that the report equates all get the lowest of their variables.
-fn merge_equated(report: Report) -> Renaming {
-  claim every variable, _ in result { has_variable(report.sources, variable) }
-  claim keeps_values(report.conditions, result)
+// Columns that the branch equates all get the lowest of their variables.
+fn merge_equated(branch: Grouping) -> Renaming {
+  claim every variable, _ in result { has_variable(branch.sources, variable) }
+  claim keeps_values(branch.conditions, result)
 
-  var renaming = Map.of(variables_of(report.sources), variable => (variable, variable))
-  for condition in report.conditions {
+  var renaming = Map.of(variables_of(branch.sources), variable => (variable, variable))
+  for condition in branch.conditions {
     (left, right) = condition.equated() else continue
     (kept, merged) = (min(renaming[left], renaming[right]), max(renaming[left], renaming[right]))
 
@@ -175,53 +175,54 @@ spec fn keeps_values(conditions: [Condition], renaming: Renaming) -> Bool {
   }
 }
 
-// Returns the query for one of a report's totals. A count is the sum of the number 1.
-pub fn of_report(report: Report, summed: Expression) -> Query {
-  claim same_tables(result.sources, report.sources)
+// Returns the query for what one branch adds to one of a report's totals. A count is the sum of the
+// number 1.
+pub fn of_branch(branch: Grouping, summed: Expression) -> Query {
+  claim same_tables(result.sources, branch.sources)
   claim every key: Row, tables: Tables {
     written = Goal {
-      conditions: report.conditions,
+      conditions: branch.conditions,
       summand: :written(summed),
-      keys: report.group_by,
+      keys: branch.group_by,
       key,
     }
 
-    result.fresh(key, tables) == total(written, report.sources, tables, Bindings {})
+    result.fresh(key, tables) == total(written, branch.sources, tables, Bindings {})
   }
 
   expanded = polynomial.expand(summed)
   terms = expanded.amounts.map((factors, coefficient) => Term { coefficient, factors })
 
   plain = Query {
-    keys: report.group_by,
-    sources: report.sources,
-    conditions: report.conditions,
+    keys: branch.group_by,
+    sources: branch.sources,
+    conditions: branch.conditions,
     terms,
   }
 
-  renaming = merge_equated(report)
+  renaming = merge_equated(branch)
   merged = plain.renamed(renaming)
   prove every key: Row, tables: Tables {
     written = Goal {
-      conditions: report.conditions,
+      conditions: branch.conditions,
       summand: :written(summed),
-      keys: report.group_by,
+      keys: branch.group_by,
       key,
     }
 
-    merged.fresh(key, tables) == total(written, report.sources, tables, Bindings {})
+    merged.fresh(key, tables) == total(written, branch.sources, tables, Bindings {})
   } by {
     written = Goal {
-      conditions: report.conditions,
+      conditions: branch.conditions,
       summand: :written(summed),
-      keys: report.group_by,
+      keys: branch.group_by,
       key,
     }
 
-    joins.same_amounts_same_total(written, plain.goal(key), report.sources, tables, Bindings {})
+    joins.same_amounts_same_total(written, plain.goal(key), branch.sources, tables, Bindings {})
     joins.renaming_keeps_total(
       plain.goal(key),
-      report.sources,
+      branch.sources,
       Bindings {},
       merged.goal(key),
       merged.sources,

@@ -1,8 +1,9 @@
 import ./sql/parser
 
 fn query_of(select: Str) -> Query {
-  report = parser.parse("create table t (x int, y int); create view r as {select}").reports[0]
-  of_report(report, report.sums[0])
+  defined = parser.parse("create table t (x int, y int); create view r as {select}")
+  branch = defined.reports[0].grouping
+  of_branch(branch, branch.sums[0])
 }
 
 test "a chain of equalities becomes one variable, and other conditions stay" {

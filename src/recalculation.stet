@@ -4,11 +4,11 @@ import big { Integer }
 import ./arithmetic { all_true, is_true, only_tests_its_variables, tested_by }
 import ./bindings { Bindings, bind, cell, of_row }
 import ./database { Copies, Database, copies_are_counted, copies_in, counted }
-import ./definitions { Report, Source, Table, are_in_order }
+import ./definitions { Grouping, Part, Source, Table, are_in_order }
 import ./expression { Condition, Row, Value, evaluate, pick }
 import ./groups { Group, Groups, are_fresh, fresh, goal_of }
 import ./joins { Goal, Tables, has_variable, share, total }
-import ./row_views { are_rows_of, counting, is_filled, is_row_view, parts_of, row_count }
+import ./row_views { are_rows_of, counting, grouped, is_filled, is_row_view, parts_of, row_count }
 
 part proofs/recalculation
 
@@ -24,13 +24,13 @@ type Stage {
 }
 
 // Returns each column of `source` that has to equal a known variable, with that variable.
-fn links(report: Report, source: Source, known: Set<Int>) -> List<(Int, Int)> {
+fn links(grouping: Grouping, source: Source, known: Set<Int>) -> List<(Int, Int)> {
   claim every link in result {
-    known.has(link.1) and is_link(report, source, link.0, link.1)
+    known.has(link.1) and is_link(grouping, source, link.0, link.1)
   }
 
   var found = List<(Int, Int)>()
-  for condition in report.conditions {
+  for condition in grouping.conditions {
     (left, right) = condition.equated() else continue
     if known.has(right) and source.variables.find(left) is some(at) { found.push((at, right)) }
     if known.has(left) and source.variables.find(right) is some(at) { found.push((at, left)) }
@@ -55,10 +55,10 @@ fn positions_by(rows: Map<Row, Copies>, columns: [Int]) -> Map<Row, List<Int>> {
 // Returns the position of the source that's best to join next. Of those that are linked to the
 // known variables, that's the one with the fewest rows, on average, for each value that's looked
 // up.
-fn next_source(report: Report, database: Database, sources: [Source], known: Set<Int>) -> Int {
+fn next_source(grouping: Grouping, database: Database, sources: [Source], known: Set<Int>) -> Int {
   var linked = List<(Int, List<Int>)>()
   for at, source in sources {
-    columns = links(report, source, known).map(link => link.0)
+    columns = links(grouping, source, known).map(link => link.0)
     if not columns.is_empty() { linked.push((at, columns)) }
   }
 
@@ -71,36 +71,36 @@ fn next_source(report: Report, database: Database, sources: [Source], known: Set
   if best is some((at, _)) { at } else { 0 }
 }
 
-fn plan(report: Report, database: Database) -> List<Stage> {
-  claim is_permutation(sources_of(result), report.sources)
+fn plan(grouping: Grouping, database: Database) -> List<Stage> {
+  claim is_permutation(sources_of(result), grouping.sources)
   claim every at, stage in result {
-    stage.suits(report, database) and stage.comes_after(result[..at])
+    stage.suits(grouping, database) and stage.comes_after(result[..at])
   }
 
-  claim every condition in report.conditions {
+  claim every condition in grouping.conditions {
     any stage in result { stage.conditions.has(condition) }
   }
 
   var stages = List<Stage>(), known = Set<Int>()
-  var sources = copy report.sources, waiting = copy report.conditions
+  var sources = copy grouping.sources, waiting = copy grouping.conditions
   while not sources.is_empty() {
-    invariant is_permutation(sources_of(stages) + sources, report.sources)
+    invariant is_permutation(sources_of(stages) + sources, grouping.sources)
     invariant every variable: Int {
       known.has(variable) == has_variable(sources_of(stages), variable)
     }
 
     invariant every at, stage in stages {
-      stage.suits(report, database) and stage.comes_after(stages[..at])
+      stage.suits(grouping, database) and stage.comes_after(stages[..at])
     }
 
-    invariant every condition in waiting { report.conditions.has(condition) }
-    invariant every condition in report.conditions {
+    invariant every condition in waiting { grouping.conditions.has(condition) }
+    invariant every condition in grouping.conditions {
       waiting.has(condition) or any stage in stages { stage.conditions.has(condition) }
     }
 
-    next = next_source(report, database, sources, known)
+    next = next_source(grouping, database, sources, known)
     source = sources.remove(next)
-    linked = links(report, source, known)
+    linked = links(grouping, source, known)
     columns = linked.map(link => link.0)
     candidates = positions_by(database.tables[source.table], columns)
     known.extend(source.variables)
@@ -120,35 +120,37 @@ fn plan(report: Report, database: Database) -> List<Stage> {
 }
 
 // Adds `copies` of one joined row to its group.
-fn add_row(report: Report, joined: Row, copies: Integer, edit groups: Groups) {
-  proved require copies.value() > 0 and all_true(report.conditions, of_row(joined))
-  proved require are_sound(groups, report)
-  claim are_sound(groups, report) and rows_in(groups) == rows_in(old groups) + copies.value()
+fn add_row(grouping: Grouping, joined: Row, copies: Integer, edit groups: Groups) {
+  proved require copies.value() > 0 and all_true(grouping.conditions, of_row(joined))
+  proved require are_sound(groups, grouping)
+  claim are_sound(groups, grouping) and rows_in(groups) == rows_in(old groups) + copies.value()
   claim every key: Row {
-    every which in 0..=report.sums.size {
+    every which in 0..=grouping.sums.size {
       total_in(groups, key, which)
         == total_in(old groups, key, which)
-          + copies.value() * goal_of(report, which, key).amount(of_row(joined))
+          + copies.value() * goal_of(grouping, which, key).amount(of_row(joined))
     }
   }
 
-  edit group =
-    groups.get_or_insert_by(evaluate(report.group_by, joined), () => Group.empty(report.sums.size))
-  add_to_group(edit group, report, joined, copies)
+  edit group = groups.get_or_insert_by(
+    evaluate(grouping.group_by, joined),
+    () => Group.empty(grouping.sums.size),
+  )
+  add_to_group(edit group, grouping, joined, copies)
 }
 
-fn add_to_group(edit group: Group, report: Report, joined: Row, copies: Integer) {
-  proved require group.sums.size == report.sums.size
-  claim group.sums.size == report.sums.size
+fn add_to_group(edit group: Group, grouping: Grouping, joined: Row, copies: Integer) {
+  proved require group.sums.size == grouping.sums.size
+  claim group.sums.size == grouping.sums.size
   claim group.count.value() == (old group).count.value() + copies.value()
-  claim every which in 0..=report.sums.size {
+  claim every which in 0..=grouping.sums.size {
     group.total(which)
       == (old group).total(which)
-        + copies.value() * goal_of(report, which, []).summand.amount(of_row(joined))
+        + copies.value() * goal_of(grouping, which, []).summand.amount(of_row(joined))
   }
 
   group.count = group.count.add(copies)
-  for at, sum in report.sums {
+  for at, sum in grouping.sums {
     group.sums[at] = group.sums[at].add(sum.amount(joined).mul(copies))
   }
 }
@@ -162,7 +164,7 @@ fn place(edit joined: Row, variables: [Int], row: [Value]) {
 // Adds to `groups` each way to complete `joined`, which so far stands for `copies` joined rows. The
 // stages before `at` have put their rows in it.
 fn join(
-  report: Report,
+  grouping: Grouping,
   database: Database,
   stages: [Stage],
   at: Int,
@@ -170,18 +172,18 @@ fn join(
   copies: Integer,
   edit groups: Groups,
 ) {
-  proved require is_plan(stages, report, database, joined.size) and 0 <= at <= stages.size
+  proved require is_plan(stages, grouping, database, joined.size) and 0 <= at <= stages.size
   proved require passes(stages[..at], settled(stages[..at], joined))
-  proved require copies.value() > 0 and are_sound(groups, report)
+  proved require copies.value() > 0 and are_sound(groups, grouping)
   spec bound = settled(stages[..at], old joined)
   claim joined.size == (old joined).size and settled(stages[..at], joined) == bound
-  claim are_sound(groups, report)
+  claim are_sound(groups, grouping)
   claim every key: Row {
-    every which in 0..=report.sums.size {
+    every which in 0..=grouping.sums.size {
       total_in(groups, key, which)
         == total_in(old groups, key, which)
           + copies.value() * total(
-            goal_of(report, which, key),
+            goal_of(grouping, which, key),
             sources_of(stages[at..]),
             database.contents(),
             bound,
@@ -192,32 +194,34 @@ fn join(
   claim rows_in(groups)
     == rows_in(old groups)
       + copies.value() * total(
-        counting(report),
+        counting(grouping.conditions),
         sources_of(stages[at..]),
         database.contents(),
         bound,
       )
 
   stage = stages.get(at) else {
-    proof all_settled(report, database, stages, joined)
-    return add_row(report, joined, copies, edit groups)
+    proof all_settled(grouping, database, stages, joined)
+    return add_row(grouping, joined, copies, edit groups)
   }
 
   rows = database.tables[stage.source.table]
-  proof only_candidates_count(report, database, stages, at, joined)
+  proof only_candidates_count(grouping, database, stages, at, joined)
   spec listed = positions_with(rows, rows.size, stage.columns, of_row(joined).values(stage.probe))
-  prove total(counting(report), sources_of(stages[at..]), database.contents(), bound)
-    == listed.sum(each => share_at(counting(report), database, stages, at, bound, each))
+  prove total(counting(grouping.conditions), sources_of(stages[at..]), database.contents(), bound)
+    == listed.sum(
+      each => share_at(counting(grouping.conditions), database, stages, at, bound, each)
+    )
   candidates = stage.candidates.get(pick(joined, stage.probe)) else return
   for done, position in candidates {
     invariant joined.size == (old joined).size and settled(stages[..at], joined) == bound
-    invariant are_sound(groups, report)
+    invariant are_sound(groups, grouping)
     invariant every key: Row {
-      every which in 0..=report.sums.size {
+      every which in 0..=grouping.sums.size {
         total_in(groups, key, which)
           == total_in(old groups, key, which)
             + copies.value() * candidates[..done].sum(
-              each => share_at(goal_of(report, which, key), database, stages, at, bound, each)
+              each => share_at(goal_of(grouping, which, key), database, stages, at, bound, each)
             )
       }
     }
@@ -225,15 +229,15 @@ fn join(
     invariant rows_in(groups)
       == rows_in(old groups)
         + copies.value() * candidates[..done].sum(
-          each => share_at(counting(report), database, stages, at, bound, each)
+          each => share_at(counting(grouping.conditions), database, stages, at, bound, each)
         )
 
     spec before = joined
     place(edit joined, stage.source.variables, rows.key_at(position))
-    proof one_more_stage(report, database, stages, at, before, joined, position)
+    proof one_more_stage(grouping, database, stages, at, before, joined, position)
     if stage.conditions.all(condition => condition.holds(joined)) {
       join(
-        report,
+        grouping,
         database,
         stages,
         at + 1,
@@ -245,34 +249,34 @@ fn join(
   }
 }
 
-pub fn recalculate(report: Report, database: Database) -> Groups {
-  claim are_fresh(result, report, database.contents())
-  claim rows_in(result) == row_count(report, database.contents())
+pub fn recalculate(grouping: Grouping, database: Database) -> Groups {
+  claim are_fresh(result, grouping, database.contents())
+  claim rows_in(result) == row_count(grouping, database.contents())
 
-  stages = plan(report, database)
+  stages = plan(grouping, database)
   variables = stages.flat_map(stage => stage.source.variables)
   if not is_numbering(variables) { panic("the parser numbers the columns from 0") }
   var joined: Row = List.filled(variables.size, :number(0))
   var groups: Groups = Map()
-  join(report, database, stages, 0, edit joined, Integer.from_int(1), edit groups)
+  join(grouping, database, stages, 0, edit joined, Integer.from_int(1), edit groups)
   prove every key: Row {
-    every which in 0..=report.sums.size {
-      total_in(groups, key, which) == fresh(report, which, key, database.contents())
+    every which in 0..=grouping.sums.size {
+      total_in(groups, key, which) == fresh(grouping, which, key, database.contents())
     }
   } by {
     joins.sources_in_any_order(
-      goal_of(report, which, key),
+      goal_of(grouping, which, key),
       sources_of(stages),
-      report.sources,
+      grouping.sources,
       database.contents(),
       Bindings {},
     )
   }
 
   proof joins.sources_in_any_order(
-    counting(report),
+    counting(grouping.conditions),
     sources_of(stages),
-    report.sources,
+    grouping.sources,
     database.contents(),
     Bindings {},
   )
@@ -298,17 +302,27 @@ fn add_groups(edit rows: Map<Row, Copies>, groups: Groups) {
   for row, group in groups { add_copies(edit rows, row, group.count) }
 }
 
-fn rows_of(parts: [Report], database: Database) -> Map<Row, Copies> {
+fn rows_of(parts: [Part], database: Database) -> Map<Row, Copies> {
   claim are_rows_of(counted(result), parts, database.contents())
 
   var rows = Map<Row, Copies>()
   for at, part in parts {
-    invariant copies_in_all(rows) == parts[..at].sum(done => row_count(done, database.contents()))
+    invariant copies_in_all(rows)
+      == parts[..at].sum(done => row_count(grouped(done), database.contents()))
     invariant every row: Row {
-      copies_in(rows, row) == parts[..at].sum(done => fresh(done, 0, row, database.contents()))
+      copies_in(rows, row)
+        == parts[..at].sum(done => fresh(grouped(done), 0, row, database.contents()))
     }
 
-    add_groups(edit rows, recalculate(part, database))
+    // Each different row is a group, whose count is its copies.
+    by_row = Grouping {
+      sources: part.sources,
+      conditions: part.conditions,
+      group_by: part.items,
+      sums: [],
+    }
+
+    add_groups(edit rows, recalculate(by_row, database))
   }
 
   prove every row, _ in rows { joins.copies_of(counted(rows), row) == copies_in(rows, row) } by {

@@ -25,7 +25,7 @@ fn loaded(select: Str) -> (Definitions, Database) {
 // Returns "KEY COUNT SUMS" for each group.
 fn result_of(select: Str) -> List<Text> {
   (defined, database) = loaded(select)
-  recalculate(defined.reports[0], database)
+  recalculate(defined.reports[0].grouping, database)
     .map((key, group) => "{key} {group.count} {group.sums}")
     .sorted()
 }
@@ -59,10 +59,10 @@ test "a row view has every copy of the rows of all its parts" {
 }
 
 // Returns the most joined rows that there are after any one stage.
-pub fn most_rows(report: Report, database: Database) -> Int {
-  stages = plan(report, database)
-  counting = Report { ..report, group_by: [], sums: [] }
-  var joined: Row = List.filled(report.sources.sum(source => source.variables.size), :number(0))
+pub fn most_rows(grouping: Grouping, database: Database) -> Int {
+  stages = plan(grouping, database)
+  counting = Grouping { ..grouping, group_by: [], sums: [] }
+  var joined: Row = List.filled(grouping.sources.sum(source => source.variables.size), :number(0))
   var most = 0
   for count in 1..=stages.size {
     var groups: Groups = Map()

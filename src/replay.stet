@@ -46,7 +46,7 @@ pub fn Replay.apply(edit self, change: Change) -> List<Adjustment> {
   claim if succeeds {
     every at, report in @defined.reports {
       own = @engine.program.reports[at]
-      if not feeds_any(@defined.tables, change.table, report.sources) {
+      if not feeds_any(@defined.tables, change.table, report.grouping.sources) {
         every adjustment in result {
           adjustment.aggregate != own.count and not own.sums.has(adjustment.aggregate)
         }
@@ -57,7 +57,7 @@ pub fn Replay.apply(edit self, change: Change) -> List<Adjustment> {
   // Nor on any helper that those totals read, directly or through other helpers.
   claim every chain: List<Int> {
     every at, report in @defined.reports {
-      is_apart = not feeds_any(@defined.tables, change.table, report.sources)
+      is_apart = not feeds_any(@defined.tables, change.table, report.grouping.sources)
       if succeeds and is_apart and @engine.program.leads_from(at, chain) {
         every adjustment in result { not chain.has(adjustment.aggregate) }
       }
@@ -85,7 +85,7 @@ pub fn Replay.apply(edit self, change: Change) -> List<Adjustment> {
 // Returns what the routines have kept for one report.
 pub fn Replay.groups(self, report: Int) -> Groups {
   require 0 <= report < @defined.reports.size
-  spec written = @defined.reports[report]
+  spec written = @defined.reports[report].grouping
   claim every filled: Tables {
     if is_filled(filled, @tables(), @defined.tables) { are_fresh(result, written, filled) }
   }
@@ -103,7 +103,9 @@ pub fn Replay.groups(self, report: Int) -> Groups {
 }
 
 spec fn Replay.matches(self, database: Database) -> Bool {
-  every at, report in @defined.reports { @engine.groups(at) == recalculate(report, database) }
+  every at, report in @defined.reports {
+    @engine.groups(at) == recalculate(report.grouping, database)
+  }
 }
 
 pub spec fn Replay.matches_recalculation(self) -> Bool {
@@ -118,7 +120,7 @@ fn Replay.compare(self, database: Database) {
 
   for at, report in @defined.reports {
     maintained = @engine.groups(at)
-    recalculated = recalculate(report, database)
+    recalculated = recalculate(report.grouping, database)
     if maintained != recalculated { fail Mismatch { report: at, maintained, recalculated } }
   }
 }

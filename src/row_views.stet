@@ -1,40 +1,45 @@
 // For claims: what it means for a row view to be a table of its rows, and which tables feed it.
 import ./arithmetic { all_give, all_true }
 import ./bindings { Bindings, bind }
-import ./definitions { Report, Source, Table }
-import ./expression { Value }
+import ./definitions { Grouping, Part, Source, Table }
+import ./expression { Condition, Value }
 import ./groups { fresh, goal_of, has_row }
 import ./joins { Counted, Goal, Tables, copies_of, has_variable, total }
 
 part proofs/row_views
 
-pub spec fn parts_of(defined: [Table], table: Int) -> [Report] {
+pub spec fn parts_of(defined: [Table], table: Int) -> [Part] {
   if 0 <= table < defined.size { defined[table].parts } else { [] }
 }
 
 pub spec fn is_row_view(defined: [Table], table: Int) -> Bool { parts_of(defined, table).size > 0 }
 
-// Counts the joined rows that pass a part's conditions, whatever it selects from them.
-pub spec fn counting(part: Report) -> Goal {
-  opaque
-
-  claim result.conditions == part.conditions
-  claim every values: Bindings {
-    result.amount(values) == if all_true(part.conditions, values) { 1 } else { 0 }
-  }
-
-  Goal { conditions: part.conditions, summand: :written(:literal(:number(1))), keys: [], key: [] }
+// A part gives a row as many copies as there would be in that group, if it grouped by its items.
+pub spec fn grouped(part: Part) -> Grouping {
+  Grouping { sources: part.sources, conditions: part.conditions, group_by: part.items, sums: [] }
 }
 
-pub spec fn row_count(part: Report, tables: Tables) -> Int {
-  total(counting(part), part.sources, tables, Bindings {})
+// Counts the joined rows that pass these conditions, whatever is selected from them.
+pub spec fn counting(conditions: [Condition]) -> Goal {
+  opaque
+
+  claim result.conditions == conditions
+  claim every values: Bindings {
+    result.amount(values) == if all_true(conditions, values) { 1 } else { 0 }
+  }
+
+  Goal { conditions, summand: :written(:literal(:number(1))), keys: [], key: [] }
+}
+
+pub spec fn row_count(grouping: Grouping, tables: Tables) -> Int {
+  total(counting(grouping.conditions), grouping.sources, tables, Bindings {})
 }
 
 // Whether each of `rows` has as many copies as the parts give it, and they give no other rows.
-pub spec fn are_rows_of(rows: [Counted], parts: [Report], tables: Tables) -> Bool {
+pub spec fn are_rows_of(rows: [Counted], parts: [Part], tables: Tables) -> Bool {
   (every counted in rows {
-    copies_of(rows, counted.row) == parts.sum(part => fresh(part, 0, counted.row, tables))
-  }) and rows.sum(counted => counted.copies) == parts.sum(part => row_count(part, tables))
+    copies_of(rows, counted.row) == parts.sum(part => fresh(grouped(part), 0, counted.row, tables))
+  }) and rows.sum(counted => counted.copies) == parts.sum(part => row_count(grouped(part), tables))
 }
 
 pub spec fn are_positive(tables: Tables) -> Bool {
@@ -44,19 +49,20 @@ pub spec fn are_positive(tables: Tables) -> Bool {
 }
 
 // A row view has a row just while some part gives it that row.
-pub proof fn has_rows_of_any_part(rows: [Counted], parts: [Report], tables: Tables, row: [Value]) {
+pub proof fn has_rows_of_any_part(rows: [Counted], parts: [Part], tables: Tables, row: [Value]) {
   require are_positive(tables), tables.lists.has(rows), are_rows_of(rows, parts, tables)
-  claim (any counted in rows { counted.row == row })
-    == any part in parts { has_row(part, row, part.sources, tables, Bindings {}) }
+  claim (any counted in rows { counted.row == row }) == any part in parts {
+    has_row(grouped(part), row, part.sources, tables, Bindings {})
+  }
 
   part_by_part(rows, parts, tables, _ => 1)
   prove every part in parts {
-    copies = fresh(part, 0, row, tables)
+    copies = fresh(grouped(part), 0, row, tables)
     copies >= 0
-      and (copies > 0) == has_row(part, row, part.sources, tables, Bindings {})
+      and (copies > 0) == has_row(grouped(part), row, part.sources, tables, Bindings {})
       and (copies == 0 or any counted in rows { counted.row == row })
   } by {
-    groups.counts_its_rows(part, row, part.sources, tables, Bindings {})
+    groups.counts_its_rows(grouped(part), row, part.sources, tables, Bindings {})
     gives_no_other_row(part, rows, tables, row)
   }
 }

@@ -16,7 +16,7 @@ spec fn shifted(bound: Bindings, offset: Int) -> Bindings {
 }
 
 // One part that's put in the place of the source `view`.
-spec data Swap { view: Source, part: Report, offset: Int, substitution: Substitution }
+spec data Swap { view: Source, part: Part, offset: Int, substitution: Substitution }
 
 spec fn Swap.is_other(self, variable: Int) -> Bool {
   variable >= 0 and not @view.variables.has(variable)
@@ -28,21 +28,21 @@ spec fn Swap.is_apart_from(self, others: [Source]) -> Bool {
   }
 }
 
-spec fn is_below(part: Report, offset: Int) -> Bool {
+spec fn is_below(part: Part, offset: Int) -> Bool {
   (every source in part.sources {
     every variable in source.variables { variable < offset }
   })
     and (every condition in part.conditions {
       every variable in tested_by(condition) { variable < offset }
     })
-    and every item in part.group_by {
+    and every item in part.items {
       every variable in read_by(item) { variable < offset }
     }
 }
 
 spec fn Swap.replaces(self, variable: Int, expression: Expression) -> Bool {
   if @view.variables.find(variable) is some(column) {
-    @part.group_by.get(column) is some(item) and expression == as_column(item)
+    @part.items.get(column) is some(item) and expression == as_column(item)
   } else {
     variable >= 0 and expression is :variable(new) and new == variable + @offset
   }
@@ -79,7 +79,7 @@ proof fn agree_apart(first: Bindings, second: Bindings) {
 // `way` is one of the part's joined rows, `row` is what it selects, and `more` has other sources'.
 spec fn Swap.fits(self, way: Joined, row: [Value], more: Bindings) -> Bool {
   way.is_from(@part.sources)
-    and (not way.passes(@part) or all_give(@part.group_by, way.values, row))
+    and (not way.passes(@part) or all_give(@part.items, way.values, row))
     and every pair in more.pairs { @is_other(pair.variable) }
 }
 
@@ -176,13 +176,7 @@ proof fn one_way(
 }
 
 // The part of a total that comes from one part of the row view that `view` names.
-spec fn part_share(
-  goal: Goal,
-  view: Source,
-  others: [Source],
-  part: Report,
-  tables: Tables,
-) -> Int {
+spec fn part_share(goal: Goal, view: Source, others: [Source], part: Part, tables: Tables) -> Int {
   opaque
 
   selected_by(part, tables.rows(view.table), tables)
@@ -220,7 +214,7 @@ proof fn one_part(
   unfold part_share(goal, swap.view, others, swap.part, tables)
 }
 
-proof fn parts_add_up(goal: Goal, sources: [Source], at: Int, parts: [Report], tables: Tables) {
+proof fn parts_add_up(goal: Goal, sources: [Source], at: Int, parts: [Part], tables: Tables) {
   require 0 <= at < sources.size, are_positive(tables)
 
   spec view = sources[at]
@@ -247,15 +241,15 @@ proof fn parts_add_up(goal: Goal, sources: [Source], at: Int, parts: [Report], t
 }
 
 pub proof fn need_no_row_views(
-  all: [Report],
-  report: Report,
+  all: [Grouping],
+  grouping: Grouping,
   which: Int,
   key: Row,
   filled: Tables,
   stored: Tables,
   defined: [Table],
 ) {
-  require are_branches_of(all, report, defined), is_filled(filled, stored, defined)
+  require are_branches_of(all, grouping, defined), is_filled(filled, stored, defined)
   claim sum_of(all, which, key, stored) == sum_of(all, which, key, filled)
 
   prove every branch in all {

@@ -76,7 +76,7 @@ pub proof fn helpers_keep_to_tables(
 ) {
   require program.leads_from(at, chain),
     are_aggregates_of(program.aggregates, program.reports[at], report, tables)
-  require not feeds_any(tables, table, report.sources)
+  require not feeds_any(tables, table, report.grouping.sources)
   decreases chain.size
   claim every aggregate in chain { not depends_on(program.aggregates, aggregate, table) }
 

@@ -11,9 +11,9 @@ spec fn are_positions(variables: [Int], size: Int) -> Bool {
     and every position in 0..size { variables.has(position) }
 }
 
-spec fn is_link(report: Report, source: Source, column: Int, variable: Int) -> Bool {
+spec fn is_link(grouping: Grouping, source: Source, column: Int, variable: Int) -> Bool {
   0 <= column < source.variables.size and every values: Bindings {
-    if all_true(report.conditions, values) {
+    if all_true(grouping.conditions, values) {
       values.value(source.variables[column]) == values.value(variable)
     }
   }
@@ -35,7 +35,7 @@ spec fn lists_positions(
   }
 }
 
-spec fn Stage.suits(self, report: Report, database: Database) -> Bool {
+spec fn Stage.suits(self, grouping: Grouping, database: Database) -> Bool {
   0 <= @source.table < database.tables.size
     and lists_positions(
       @candidates,
@@ -44,8 +44,8 @@ spec fn Stage.suits(self, report: Report, database: Database) -> Bool {
       @columns,
     )
     and @columns.size == @probe.size
-    and (every at, column in @columns { is_link(report, @source, column, @probe[at]) })
-    and every condition in @conditions { report.conditions.has(condition) }
+    and (every at, column in @columns { is_link(grouping, @source, column, @probe[at]) })
+    and every condition in @conditions { grouping.conditions.has(condition) }
 }
 
 spec fn Stage.comes_after(self, earlier: [Stage]) -> Bool {
@@ -57,12 +57,12 @@ spec fn Stage.comes_after(self, earlier: [Stage]) -> Bool {
     }
 }
 
-spec fn is_plan(stages: [Stage], report: Report, database: Database, size: Int) -> Bool {
+spec fn is_plan(stages: [Stage], grouping: Grouping, database: Database, size: Int) -> Bool {
   are_positions(variables_in(stages), size)
     and (every at, stage in stages {
-      stage.suits(report, database) and stage.comes_after(stages[..at])
+      stage.suits(grouping, database) and stage.comes_after(stages[..at])
     })
-    and every condition in report.conditions {
+    and every condition in grouping.conditions {
       any stage in stages { stage.conditions.has(condition) }
     }
 }
@@ -79,9 +79,9 @@ spec fn copies_in_all(rows: Map<Row, Copies>) -> Int {
   rows.entry_list().sum(entry => entry.value.value())
 }
 
-spec fn are_sound(groups: Groups, report: Report) -> Bool {
+spec fn are_sound(groups: Groups, grouping: Grouping) -> Bool {
   every _, group in groups {
-    group.count.value() > 0 and group.sums.size == report.sums.size
+    group.count.value() > 0 and group.sums.size == grouping.sums.size
   }
 }
 
@@ -137,9 +137,9 @@ proof fn has_settled_value(done: [Stage], joined: Row, values: Bindings, variabl
   claim values.value(variable) == of_row(joined).value(variable)
 }
 
-proof fn all_settled(report: Report, database: Database, stages: [Stage], joined: Row) {
-  require is_plan(stages, report, database, joined.size), passes(stages, settled(stages, joined))
-  claim all_true(report.conditions, of_row(joined))
+proof fn all_settled(grouping: Grouping, database: Database, stages: [Stage], joined: Row) {
+  require is_plan(stages, grouping, database, joined.size), passes(stages, settled(stages, joined))
+  claim all_true(grouping.conditions, of_row(joined))
   claim every goal: Goal {
     total(goal, [], database.contents(), settled(stages, joined)) == goal.amount(of_row(joined))
   }
@@ -153,13 +153,13 @@ proof fn all_settled(report: Report, database: Database, stages: [Stage], joined
 }
 
 proof fn only_candidates_count(
-  report: Report,
+  grouping: Grouping,
   database: Database,
   stages: [Stage],
   at: Int,
   joined: Row,
 ) {
-  require is_plan(stages, report, database, joined.size), 0 <= at < stages.size
+  require is_plan(stages, grouping, database, joined.size), 0 <= at < stages.size
 
   spec stage = stages[at]
   spec rows = database.tables[stage.source.table]
@@ -167,7 +167,7 @@ proof fn only_candidates_count(
   spec candidates =
     positions_with(rows, rows.size, stage.columns, of_row(joined).values(stage.probe))
   claim every goal: Goal {
-    if goal.conditions == report.conditions {
+    if goal.conditions == grouping.conditions {
       total(goal, sources_of(stages[at..]), database.contents(), bound)
         == candidates.sum(each => share_at(goal, database, stages, at, bound, each))
     }
@@ -177,7 +177,7 @@ proof fn only_candidates_count(
           == of_row(joined).values(stage.probe)
         or share_at(goal, database, stages, at, bound, position) == 0
     } by {
-      not_a_candidate(goal, report, database, stages, at, joined, position)
+      not_a_candidate(goal, grouping, database, stages, at, joined, position)
     }
 
     prove sources_of(stages[at..])[1..] == sources_of(stages[at + 1..])
@@ -194,19 +194,19 @@ proof fn only_candidates_count(
 
 proof fn not_a_candidate(
   goal: Goal,
-  report: Report,
+  grouping: Grouping,
   database: Database,
   stages: [Stage],
   at: Int,
   joined: Row,
   position: Int,
 ) {
-  require is_plan(stages, report, database, joined.size), 0 <= at < stages.size
+  require is_plan(stages, grouping, database, joined.size), 0 <= at < stages.size
 
   spec stage = stages[at]
   spec rows = database.tables[stage.source.table]
 
-  require goal.conditions == report.conditions, 0 <= position < rows.size
+  require goal.conditions == grouping.conditions, 0 <= position < rows.size
 
   spec row = rows.entry_list()[position].key
 
@@ -216,7 +216,7 @@ proof fn not_a_candidate(
 
   more = settled(stages[..at], joined).plus(bind(stage.source.variables, row))
   prove every values: Bindings {
-    if values.meets(more) { not all_true(report.conditions, values) }
+    if values.meets(more) { not all_true(grouping.conditions, values) }
   } by {
     prove every k, column in stage.columns {
       values.value(stage.source.variables[column]) == of_row(row).value(column)
@@ -233,7 +233,7 @@ proof fn not_a_candidate(
 }
 
 proof fn one_more_stage(
-  report: Report,
+  grouping: Grouping,
   database: Database,
   stages: [Stage],
   at: Int,
@@ -241,7 +241,7 @@ proof fn one_more_stage(
   after: Row,
   position: Int,
 ) {
-  require is_plan(stages, report, database, before.size), 0 <= at < stages.size
+  require is_plan(stages, grouping, database, before.size), 0 <= at < stages.size
 
   spec stage = stages[at]
   spec rows = database.tables[stage.source.table]
@@ -265,7 +265,7 @@ proof fn one_more_stage(
 
   claim if is_kept { passes(stages[..at + 1], more) }
   claim every goal: Goal {
-    if goal.conditions == report.conditions {
+    if goal.conditions == grouping.conditions {
       share_at(goal, database, stages, at, bound, position)
         == if is_kept {
           entry.value.value() * total(goal, sources_of(stages[at + 1..]), database.contents(), more)
@@ -337,7 +337,7 @@ proof fn one_more_view(
   }
 }
 
-proof fn same_tables_same_rows(rows: [joins.Counted], parts: [Report], a: Tables, b: Tables) {
+proof fn same_tables_same_rows(rows: [joins.Counted], parts: [Part], a: Tables, b: Tables) {
   require are_rows_of(rows, parts, a)
   require every part in parts {
     every source in part.sources { a.rows(source.table) == b.rows(source.table) }
@@ -345,13 +345,21 @@ proof fn same_tables_same_rows(rows: [joins.Counted], parts: [Report], a: Tables
 
   claim are_rows_of(rows, parts, b)
 
-  prove every part in parts { row_count(part, a) == row_count(part, b) } by {
-    joins.other_tables_dont_matter(counting(part), part.sources, a, b, Bindings {})
+  prove every part in parts { row_count(grouped(part), a) == row_count(grouped(part), b) } by {
+    joins.other_tables_dont_matter(counting(part.conditions), part.sources, a, b, Bindings {})
   }
 
   prove every each in rows {
-    every part in parts { fresh(part, 0, each.row, a) == fresh(part, 0, each.row, b) }
+    every part in parts {
+      fresh(grouped(part), 0, each.row, a) == fresh(grouped(part), 0, each.row, b)
+    }
   } by {
-    joins.other_tables_dont_matter(goal_of(part, 0, each.row), part.sources, a, b, Bindings {})
+    joins.other_tables_dont_matter(
+      goal_of(grouped(part), 0, each.row),
+      part.sources,
+      a,
+      b,
+      Bindings {},
+    )
   }
 }

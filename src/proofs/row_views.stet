@@ -8,7 +8,7 @@ pub spec fn Joined.with_row(self, source: Source, taken: Counted) -> Joined {
   Joined { values: @values.plus(bind(source.variables, taken.row)), copies: @copies * taken.copies }
 }
 
-pub spec fn Joined.passes(self, part: Report) -> Bool {
+pub spec fn Joined.passes(self, part: Part) -> Bool {
   @values.agree() and all_true(part.conditions, @values)
 }
 
@@ -26,7 +26,7 @@ pub spec fn ways_on(start: Joined, sources: [Source], tables: Tables) -> [Joined
 
 pub spec fn nothing_taken() -> Joined { Joined { values: Bindings {}, copies: 1 } }
 
-pub spec fn joined_rows(part: Report, tables: Tables) -> [Joined] {
+pub spec fn joined_rows(part: Part, tables: Tables) -> [Joined] {
   ways_on(nothing_taken(), part.sources, tables)
 }
 
@@ -100,19 +100,19 @@ pub proof fn ways_are_from(all: [Source], start: Joined, sources: [Source], tabl
 }
 
 // The one of `rows` that a part selects from this joined row. It has no copies if there isn't one.
-pub spec fn Joined.selected(self, part: Report, rows: [Counted]) -> Counted {
+pub spec fn Joined.selected(self, part: Part, rows: [Counted]) -> Counted {
   opaque
 
   claim result.copies == 0
     or (result.copies == @copies
       and @passes(part)
-      and all_give(part.group_by, @values, result.row)
+      and all_give(part.items, @values, result.row)
       and any counted in rows { counted.row == result.row })
   claim every counted in rows {
-    if @passes(part) and all_give(part.group_by, @values, counted.row) { result.copies == @copies }
+    if @passes(part) and all_give(part.items, @values, counted.row) { result.copies == @copies }
   }
 
-  found = rows.first_where(counted => all_give(part.group_by, @values, counted.row))
+  found = rows.first_where(counted => all_give(part.items, @values, counted.row))
   if @passes(part) and found is some(counted) {
     Counted { row: counted.row, copies: @copies }
   } else {
@@ -120,51 +120,51 @@ pub spec fn Joined.selected(self, part: Report, rows: [Counted]) -> Counted {
   }
 }
 
-pub spec fn selected_by(part: Report, rows: [Counted], tables: Tables) -> [Counted] {
+pub spec fn selected_by(part: Part, rows: [Counted], tables: Tables) -> [Counted] {
   joined_rows(part, tables).map(way => way.selected(part, rows))
 }
 
-pub spec fn has_all_of(rows: [Counted], part: Report, tables: Tables) -> Bool {
+pub spec fn has_all_of(rows: [Counted], part: Part, tables: Tables) -> Bool {
   every way in joined_rows(part, tables) {
     way.selected(part, rows).copies == way.passing_copies(part)
   }
 }
 
-pub spec fn Joined.passing_copies(self, part: Report) -> Int {
+pub spec fn Joined.passing_copies(self, part: Part) -> Int {
   if @passes(part) { @copies } else { 0 }
 }
 
-proof fn selects_its_copies(part: Report, rows: [Counted], tables: Tables, row: [Value]) {
+proof fn selects_its_copies(part: Part, rows: [Counted], tables: Tables, row: [Value]) {
   spec is_listed = any counted in rows { counted.row == row }
   claim copies_of(selected_by(part, rows, tables), row)
-    == if is_listed { fresh(part, 0, row, tables) } else { 0 }
+    == if is_listed { fresh(grouped(part), 0, row, tables) } else { 0 }
 
-  goal = goal_of(part, 0, row)
+  goal = goal_of(grouped(part), 0, row)
   join_in_two(goal, nothing_taken(), part.sources, [], tables)
   prove every way in joined_rows(part, tables) {
     (if way.selected(part, rows).row == row { way.selected(part, rows).copies } else { 0 })
       == if is_listed { way.share(goal, [], tables) } else { 0 }
   } by {
     prove total(goal, [], tables, way.values)
-      == if way.passes(part) and all_give(part.group_by, way.values, row) { 1 } else { 0 }
-    if all_give(part.group_by, way.values, row) {
-      arithmetic.give_one_row(part.group_by, way.values, row, way.selected(part, rows).row)
+      == if way.passes(part) and all_give(part.items, way.values, row) { 1 } else { 0 }
+    if all_give(part.items, way.values, row) {
+      arithmetic.give_one_row(part.items, way.values, row, way.selected(part, rows).row)
     }
   }
 }
 
-proof fn gives_no_other_row(part: Report, rows: [Counted], tables: Tables, row: [Value]) {
+proof fn gives_no_other_row(part: Part, rows: [Counted], tables: Tables, row: [Value]) {
   require has_all_of(rows, part, tables)
-  claim fresh(part, 0, row, tables) == 0 or any counted in rows { counted.row == row }
+  claim fresh(grouped(part), 0, row, tables) == 0 or any counted in rows { counted.row == row }
 
   if any counted in rows { counted.row == row } { return }
-  join_in_two(goal_of(part, 0, row), nothing_taken(), part.sources, [], tables)
+  join_in_two(goal_of(grouped(part), 0, row), nothing_taken(), part.sources, [], tables)
   prove part.sources + [] == part.sources
   prove every way in joined_rows(part, tables) {
-    way.share(goal_of(part, 0, row), [], tables) == 0
+    way.share(goal_of(grouped(part), 0, row), [], tables) == 0
   } by {
-    if all_give(part.group_by, way.values, row) {
-      arithmetic.give_one_row(part.group_by, way.values, row, way.selected(part, rows).row)
+    if all_give(part.items, way.values, row) {
+      arithmetic.give_one_row(part.items, way.values, row, way.selected(part, rows).row)
     }
   }
 }
@@ -178,27 +178,27 @@ proof fn no_item_falls_short<T: Exact>(items: [T], f: fn(T) -> Int, g: fn(T) -> 
   if items.size > 0 { no_item_falls_short(items[..items.size - 1], f, g) }
 }
 
-spec fn selected_count(part: Report, rows: [Counted], tables: Tables) -> Int {
+spec fn selected_count(part: Part, rows: [Counted], tables: Tables) -> Int {
   selected_by(part, rows, tables).sum(counted => counted.copies)
 }
 
-proof fn selects_no_more(part: Report, rows: [Counted], tables: Tables) {
+proof fn selects_no_more(part: Part, rows: [Counted], tables: Tables) {
   require are_positive(tables)
-  claim selected_count(part, rows, tables) <= row_count(part, tables)
-  claim selected_count(part, rows, tables) < row_count(part, tables)
+  claim selected_count(part, rows, tables) <= row_count(grouped(part), tables)
+  claim selected_count(part, rows, tables) < row_count(grouped(part), tables)
     or has_all_of(rows, part, tables)
 
-  join_in_two(counting(part), nothing_taken(), part.sources, [], tables)
+  join_in_two(counting(part.conditions), nothing_taken(), part.sources, [], tables)
   prove part.sources + [] == part.sources
   ways_are_from(part.sources, nothing_taken(), part.sources, tables)
   prove every way in joined_rows(part, tables) {
-    way.share(counting(part), [], tables) == way.passing_copies(part)
+    way.share(counting(part.conditions), [], tables) == way.passing_copies(part)
   }
 
   no_item_falls_short(
     joined_rows(part, tables),
     way => way.selected(part, rows).copies,
-    way => way.share(counting(part), [], tables),
+    way => way.share(counting(part.conditions), [], tables),
   )
 }
 
@@ -206,7 +206,7 @@ pub spec fn sum_over(rows: [Counted], f: fn([Value]) -> Int) -> Int {
   rows.sum(counted => counted.copies * f(counted.row))
 }
 
-pub proof fn part_by_part(rows: [Counted], parts: [Report], tables: Tables, f: fn([Value]) -> Int) {
+pub proof fn part_by_part(rows: [Counted], parts: [Part], tables: Tables, f: fn([Value]) -> Int) {
   require are_positive(tables), are_rows_of(rows, parts, tables)
   claim every part in parts { has_all_of(rows, part, tables) }
   claim sum_over(rows, f) == parts.sum(part => sum_over(selected_by(part, rows, tables), f))
@@ -216,7 +216,7 @@ pub proof fn part_by_part(rows: [Counted], parts: [Report], tables: Tables, f: f
     is_listed = any counted in rows { counted.row == item.row }
     prove every part in parts {
       copies_of(selected_by(part, rows, tables), item.row)
-        == if is_listed { fresh(part, 0, item.row, tables) } else { 0 }
+        == if is_listed { fresh(grouped(part), 0, item.row, tables) } else { 0 }
     } by {
       selects_its_copies(part, rows, tables, item.row)
     }
@@ -246,8 +246,8 @@ pub proof fn part_by_part(rows: [Counted], parts: [Report], tables: Tables, f: f
     part => selected_count(part, rows, tables),
   )
   prove every part in parts {
-    selected_count(part, rows, tables) <= row_count(part, tables)
-      and (selected_count(part, rows, tables) < row_count(part, tables)
+    selected_count(part, rows, tables) <= row_count(grouped(part), tables)
+      and (selected_count(part, rows, tables) < row_count(grouped(part), tables)
         or has_all_of(rows, part, tables))
   } by {
     selects_no_more(part, rows, tables)

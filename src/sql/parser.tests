@@ -38,10 +38,10 @@ test "a report's names are resolved to variables" {
       + "where n > 0 and (n < 9 and n <> 5) group by zone"
   )
 
-  expect report.sources
+  expect report.grouping.sources
     == [Source { table: 0, variables: [0, 1] }, Source { table: 1, variables: [2, 3] }]
-  expect report.conditions.size == 4 and report.conditions[0].equated() == (0, 2)
-  expect report.group_by == [:variable(3)] and report.sums == [:variable(1)]
+  expect report.grouping.conditions.size == 4 and report.grouping.conditions[0].equated() == (0, 2)
+  expect report.grouping.group_by == [:variable(3)] and report.grouping.sums == [:variable(1)]
   expect report.outputs == [
     Output { name: "sold", content: :sum(0, 0) },
     Output { name: "zone", content: :key(0) },

@@ -1,5 +1,5 @@
 // Reads a view. It's a report if it has a total or GROUP BY, and otherwise a row view.
-import ../definitions { Column, Content, Definitions, Output, Report, Table }
+import ../definitions { Column, Content, Definitions, Grouping, Output, Part, Report, Table }
 import ./division
 import ../expression { Expression }
 import ./formulas { ScopedColumn }
@@ -55,7 +55,7 @@ fn parse_report(edit input: Tokens, defined: Definitions, name: Str) -> Report {
   )
 
   Select { sources, conditions, group_by, .. } = take select
-  Report { name, sources, conditions, group_by, sums, outputs }
+  Report { name, grouping: Grouping { sources, conditions, group_by, sums }, outputs }
 }
 
 fn is_worked_out(item: Expression, scope: [ScopedColumn]) -> Bool {
@@ -122,7 +122,7 @@ fn eat_union_all(edit input: Tokens) -> Bool {
 const totaling_in_union = "a part of a UNION ALL can't have a total or GROUP BY"
 
 fn parse_row_view(edit input: Tokens, defined: Definitions, name: Str) -> Table {
-  var columns = List<Column>(), parts = List<Report>()
+  var columns = List<Column>(), parts = List<Part>()
   loop {
     select = parse_select(edit input, defined)
     items = if parts.is_empty() {
@@ -132,7 +132,7 @@ fn parse_row_view(edit input: Tokens, defined: Definitions, name: Str) -> Table 
     }
 
     Select { sources, conditions, .. } = take select
-    parts.push(Report { name, sources, conditions, group_by: items, sums: [], outputs: [] })
+    parts.push(Part { sources, conditions, items })
     if not eat_union_all(edit input) { return Table { name, columns, parts } }
     if find_totaling(input) is some(at) { fail input.error_at(at, totaling_in_union) }
   }

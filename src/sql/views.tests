@@ -18,12 +18,12 @@ test "a row view's first part names its columns, and any part can make one worke
   ]
 
   expect view.parts[1].sources.size == 2 and view.parts[1].conditions.size == 1
-  expect view.parts[1].group_by
+  expect view.parts[1].items
     == [:variable(1), :literal(:text("return")), :literal(:number(-1)), :negated(:variable(3))]
 }
 
 test "only a total or GROUP BY makes a view a report, and ALL, COUNT and SUM can still be names" {
-  expect report_of("select depot from sales group by depot").sums.is_empty()
+  expect report_of("select depot from sales group by depot").grouping.sums.is_empty()
   view = row_view_of("select n as count, all.n as sum, 'sum(' as all from sales all where n in (1)")
   expect view.columns.map(column => column.name) == ["count", "sum", "all"]
 }
