@@ -91,8 +91,8 @@ pub spec fn is_true(condition: Condition, values: Bindings) -> Bool {
   match condition {
     :compare(comparison, left, right) =>
       compares(comparison, is_less(left, right, values), is_less(right, left, values))
-    :all_of(parts) => every part in parts { is_true(part, values) }
-    :any_of(parts) => any part in parts { is_true(part, values) }
+    :all_of(operands) => every operand in operands { is_true(operand, values) }
+    :any_of(operands) => any operand in operands { is_true(operand, values) }
   }
 }
 
@@ -105,7 +105,7 @@ pub spec fn read_by(expression: Expression) -> [Int] {
     :variable(variable) => [variable]
     :literal(_) => []
     :negated(inner) | :worked_out(inner) => read_by(inner)
-    :sum(parts) | :product(parts) => parts.flat_map(part => read_by(part))
+    :sum(operands) | :product(operands) => operands.flat_map(operand => read_by(operand))
   }
 }
 
@@ -132,7 +132,7 @@ pub proof fn plain_gives(variables: List<Int>, values: Bindings, row: [Value]) {
 pub spec fn tested_by(condition: Condition) -> [Int] {
   match condition {
     :compare(_, left, right) => read_by(left) + read_by(right)
-    :all_of(parts) | :any_of(parts) => parts.flat_map(part => tested_by(part))
+    :all_of(operands) | :any_of(operands) => operands.flat_map(operand => tested_by(operand))
   }
 }
 
@@ -143,9 +143,9 @@ pub proof fn only_reads_its_variables(expression: Expression, a: Bindings, b: Bi
 
   match expression {
     :negated(inner) | :worked_out(inner) => only_reads_its_variables(inner, a, b)
-    :sum(parts) | :product(parts) => {
-      prove every part in parts { exact(part, a) == exact(part, b) } by {
-        only_reads_its_variables(part, a, b)
+    :sum(operands) | :product(operands) => {
+      prove every operand in operands { exact(operand, a) == exact(operand, b) } by {
+        only_reads_its_variables(operand, a, b)
       }
     }
     else => {}
@@ -161,25 +161,26 @@ pub proof fn only_tests_its_variables(condition: Condition, a: Bindings, b: Bind
     only_reads_its_variables(right, a, b)
   }
 
-  if condition is :all_of(parts) | :any_of(parts) {
-    prove every part in parts { is_true(part, a) == is_true(part, b) } by {
-      only_tests_its_variables(part, a, b)
+  if condition is :all_of(operands) | :any_of(operands) {
+    prove every operand in operands { is_true(operand, a) == is_true(operand, b) } by {
+      only_tests_its_variables(operand, a, b)
     }
   }
 }
 
 pub proof fn only_read_their_variables(
-  parts: [Expression],
+  expressions: [Expression],
   a: Bindings,
   b: Bindings,
   row: [Value],
 ) {
-  require a.same_on(b, read_by_all(parts))
-  claim all_give(parts, a, row) == all_give(parts, b, row)
+  require a.same_on(b, read_by_all(expressions))
+  claim all_give(expressions, a, row) == all_give(expressions, b, row)
 
-  prove every part in parts {
-    exact(part, a) == exact(part, b) and text_in(part, a) == text_in(part, b)
+  prove every expression in expressions {
+    exact(expression, a) == exact(expression, b)
+      and text_in(expression, a) == text_in(expression, b)
   } by {
-    only_reads_its_variables(part, a, b)
+    only_reads_its_variables(expression, a, b)
   }
 }

@@ -120,7 +120,7 @@ fn constant_answer(condition: Condition) -> Bool? {
 
 // A filter on a part's constant, such as kind = 'sale', has the same answer for every row. This
 // drops such conditions, and returns none if one of them fails.
-fn settled(grouping: Grouping) -> Grouping? {
+fn without_constant_conditions(grouping: Grouping) -> Grouping? {
   claim if result is some(kept) {
     kept.sources == grouping.sources and kept.sums == grouping.sums
   }
@@ -221,7 +221,9 @@ fn by_parts(grouping: Grouping, at: Int, defined: [Table]) -> List<Grouping> {
       if feeds_any(defined, table, part.sources) { row_views.feeds(defined, table, view.table) }
     }
 
-    if settled(with_part(grouping, at, part)) is some(branch) { found.push(branch) }
+    if without_constant_conditions(with_part(grouping, at, part)) is some(branch) {
+      found.push(branch)
+    }
   }
 
   found

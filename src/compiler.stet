@@ -192,7 +192,7 @@ fn compile_term(
   term: Term,
   width: Int,
 ) -> Statement {
-  proved require change.is_part_of(target.sources(), target.key_size, width)
+  proved require change.is_smaller_than(target.sources(), target.key_size, width)
     and change.rest.terms.has(term)
   claim aggregates.list.starts_with((old aggregates).list)
     and suits(result, target, aggregates.list, width)
@@ -219,7 +219,7 @@ fn compile_delta(
   change: Delta,
   width: Int,
 ) {
-  proved require change.is_part_of(target.sources(), target.key_size, width)
+  proved require change.is_smaller_than(target.sources(), target.key_size, width)
   proved require aggregates.list.get(update.target) == target
     and update.is_sound(aggregates.list, width)
   claim aggregates.list.starts_with((old aggregates).list)
@@ -256,7 +256,7 @@ fn compile_delta(
 
 fn deltas_of(aggregate: Aggregate, table: Int, width: Int) -> List<Delta> {
   claim every change in result {
-    change.is_part_of(aggregate.sources(), aggregate.key_size, width)
+    change.is_smaller_than(aggregate.sources(), aggregate.key_size, width)
   }
 
   claim every key: Row, event: Event {

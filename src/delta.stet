@@ -34,7 +34,7 @@ pub spec fn has_all_variables(rest: Query, width: Int) -> Bool {
   }
 }
 
-pub spec fn Delta.is_part_of(self, sources: [Source], key_size: Int, width: Int) -> Bool {
+pub spec fn Delta.is_smaller_than(self, sources: [Source], key_size: Int, width: Int) -> Bool {
   is_smaller(@rest.sources, sources)
     and @rest.keys.size == key_size
     and has_all_variables(@rest, width)
@@ -201,12 +201,12 @@ fn substitute(query: Query, chosen: [Bool], width: Int) -> Query {
 // Returns none for the choice that replaces nothing, and for one whose conditions can't be met.
 fn delta_for(query: Query, chosen: [Bool], width: Int) -> Delta? {
   proved require chosen.size == query.sources.size
-  claim if result is some(delta) { delta.is_part_of(query.sources, query.keys.size, width) }
+  claim if result is some(delta) { delta.is_smaller_than(query.sources, query.keys.size, width) }
 
   claim every key: Row, event: Event {
     if event.row.size == width {
       (if result is some(delta) { delta.amount(key, event) } else { 0 })
-        == new_part(query.goal(key), query.sources, chosen, event)
+        == added_by_case(query.goal(key), query.sources, chosen, event)
     }
   }
 
@@ -233,7 +233,7 @@ fn delta_for(query: Query, chosen: [Bool], width: Int) -> Delta? {
 
 // `width` is how many columns the table has.
 pub fn derive(query: Query, table: Int, width: Int) -> List<Delta> {
-  claim every delta in result { delta.is_part_of(query.sources, query.keys.size, width) }
+  claim every delta in result { delta.is_smaller_than(query.sources, query.keys.size, width) }
 
   // The deltas add up to just the difference that the change makes, however often the table is
   // named.
@@ -250,7 +250,7 @@ pub fn derive(query: Query, table: Int, width: Int) -> List<Delta> {
     invariant every key: Row, event: Event {
       if event.row.size == width {
         deltas.sum(delta => delta.amount(key, event))
-          == all[..at].sum(done => new_part(query.goal(key), query.sources, done, event))
+          == all[..at].sum(done => added_by_case(query.goal(key), query.sources, done, event))
       }
     }
 
@@ -261,10 +261,10 @@ pub fn derive(query: Query, table: Int, width: Int) -> List<Delta> {
     if event.changes(table, width) {
       query.fresh(key, event.after)
         == query.fresh(key, event.before)
-          + all.sum(done => new_part(query.goal(key), query.sources, done, event))
+          + all.sum(done => added_by_case(query.goal(key), query.sources, done, event))
     }
   } by {
-    old_and_new_parts(query.goal(key), query.sources, event)
+    old_total_plus_cases(query.goal(key), query.sources, event)
   }
 
   deltas

@@ -160,8 +160,8 @@ fn run(
     :lookup(lookup) => {
       known_count = variables.size
       equal = equations.of_loop(lookup, statement.steps[at + 1..], known_count)
-      part = evaluate(equal.given, variables)
-      matches = totals[lookup.aggregate].matches(equal.own, part)
+      index_key = evaluate(equal.given, variables)
+      matches = totals[lookup.aggregate].matches(equal.own, index_key)
       proof after_loop(
         totals,
         statement,
@@ -169,7 +169,7 @@ fn run(
         lookup,
         variables,
         equal,
-        part,
+        index_key,
         if matches is some(keys) { keys.keys() } else { [] },
       )
       keys = matches else return

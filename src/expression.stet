@@ -158,8 +158,8 @@ pub fn Condition.holds(self, row: [Value]) -> Bool {
 
       comparison.accepts(left.amount(row).compare(right.amount(row)))
     }
-    :all_of(parts) => parts.all(part => part.holds(row))
-    :any_of(parts) => parts.any(part => part.holds(row))
+    :all_of(operands) => operands.all(operand => operand.holds(row))
+    :any_of(operands) => operands.any(operand => operand.holds(row))
   }
 }
 
@@ -168,8 +168,8 @@ pub fn Condition.opposite(self) -> Condition {
 
   match self {
     :compare(comparison, left, right) => :compare(opposite_of(comparison), left, right)
-    :all_of(parts) => :any_of(parts.map(part => part.opposite()))
-    :any_of(parts) => :all_of(parts.map(part => part.opposite()))
+    :all_of(operands) => :any_of(operands.map(operand => operand.opposite()))
+    :any_of(operands) => :all_of(operands.map(operand => operand.opposite()))
   }
 }
 
@@ -177,7 +177,7 @@ pub fn Condition.opposite(self) -> Condition {
 pub fn Condition.conjuncts(self) -> List<Condition> {
   claim every values: Bindings { all_true(result, values) == is_true(self, values) }
 
-  if self is :all_of(parts) { parts.flat_map(part => part.conjuncts()) } else { [self] }
+  if self is :all_of(operands) { operands.flat_map(operand => operand.conjuncts()) } else { [self] }
 }
 
 // Returns the two variables of a condition such as `a = b`, which is what joins two tables.
@@ -202,7 +202,7 @@ pub fn Expression.variables(self) -> List<Int> {
     :variable(variable) => [variable]
     :literal(_) => []
     :negated(inner) | :worked_out(inner) => inner.variables()
-    :sum(parts) | :product(parts) => parts.flat_map(part => part.variables())
+    :sum(operands) | :product(operands) => operands.flat_map(operand => operand.variables())
   }
 }
 
@@ -211,7 +211,7 @@ pub fn Condition.variables(self) -> List<Int> {
 
   match self {
     :compare(_, left, right) => left.variables() + right.variables()
-    :all_of(parts) | :any_of(parts) => parts.flat_map(part => part.variables())
+    :all_of(operands) | :any_of(operands) => operands.flat_map(operand => operand.variables())
   }
 }
 
@@ -258,22 +258,22 @@ pub fn Expression.renamed(self, renaming: Renaming) -> Expression {
   }
 }
 
-pub fn rename_expressions(parts: [Expression], renaming: Renaming) -> List<Expression> {
-  claim is_renamed(read_by_all(parts), read_by_all(result), renaming)
-  claim result.size == parts.size
+pub fn rename_expressions(expressions: [Expression], renaming: Renaming) -> List<Expression> {
+  claim is_renamed(read_by_all(expressions), read_by_all(result), renaming)
+  claim result.size == expressions.size
   claim every values: Bindings {
-    every at, part in parts {
-      exact(result[at], values) == exact(part, values.before_renaming(renaming))
-        and text_in(result[at], values) == text_in(part, values.before_renaming(renaming))
+    every at, expression in expressions {
+      exact(result[at], values) == exact(expression, values.before_renaming(renaming))
+        and text_in(result[at], values) == text_in(expression, values.before_renaming(renaming))
     }
   }
 
   claim every values: Bindings, key: Row {
-    all_give(result, values, key) == all_give(parts, values.before_renaming(renaming), key)
+    all_give(result, values, key) == all_give(expressions, values.before_renaming(renaming), key)
   }
 
   var renamed = List<Expression>()
-  for part in parts { renamed.push(part.renamed(renaming)) }
+  for expression in expressions { renamed.push(expression.renamed(renaming)) }
 
   renamed
 }
@@ -287,26 +287,26 @@ pub fn Condition.renamed(self, renaming: Renaming) -> Condition {
   match self {
     :compare(comparison, left, right) =>
       :compare(comparison, left.renamed(renaming), right.renamed(renaming))
-    :all_of(parts) => :all_of(rename_conditions(parts, renaming))
-    :any_of(parts) => :any_of(rename_conditions(parts, renaming))
+    :all_of(operands) => :all_of(rename_conditions(operands, renaming))
+    :any_of(operands) => :any_of(rename_conditions(operands, renaming))
   }
 }
 
-pub fn rename_conditions(parts: [Condition], renaming: Renaming) -> List<Condition> {
+pub fn rename_conditions(conditions: [Condition], renaming: Renaming) -> List<Condition> {
   claim is_renamed(
-    parts.flat_map(part => tested_by(part)),
-    result.flat_map(part => tested_by(part)),
+    conditions.flat_map(condition => tested_by(condition)),
+    result.flat_map(condition => tested_by(condition)),
     renaming,
   )
-  claim result.size == parts.size
+  claim result.size == conditions.size
   claim every values: Bindings {
-    every at, part in parts {
-      is_true(result[at], values) == is_true(part, values.before_renaming(renaming))
+    every at, condition in conditions {
+      is_true(result[at], values) == is_true(condition, values.before_renaming(renaming))
     }
   }
 
   var renamed = List<Condition>()
-  for part in parts { renamed.push(part.renamed(renaming)) }
+  for condition in conditions { renamed.push(condition.renamed(renaming)) }
 
   renamed
 }

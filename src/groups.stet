@@ -93,9 +93,9 @@ pub proof fn counts_its_rows(
 
   if sources.first() is some(source) {
     prove every taken in tables.rows(source.table) {
-      part = joins.share(goal_of(grouping, 0, key), source, taken, sources[1..], tables, bound)
-      part >= 0
-        and (part > 0) == has_row(
+      share = joins.share(goal_of(grouping, 0, key), source, taken, sources[1..], tables, bound)
+      share >= 0
+        and (share > 0) == has_row(
           grouping,
           key,
           sources[1..],

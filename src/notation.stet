@@ -67,7 +67,7 @@ pub fn of_condition(condition: Condition, names: Map<Int, Text>) -> Text {
   match condition {
     :compare(comparison, left, right) =>
       "{of_expression(left, names)} {comparison.symbol} {of_expression(right, names)}"
-    :all_of(parts) => parts.map(part => of_condition(part, names)).join(" and ")
-    :any_of(parts) => "({parts.map(part => of_condition(part, names)).join(" or ")})"
+    :all_of(operands) => operands.map(operand => of_condition(operand, names)).join(" and ")
+    :any_of(operands) => "({operands.map(operand => of_condition(operand, names)).join(" or ")})"
   }
 }

@@ -25,15 +25,15 @@ pub spec fn same_tables(left: [Source], right: [Source]) -> Bool {
   left.size == right.size and every at in 0..left.size { left[at].table == right[at].table }
 }
 
-// Whether `part` has no more sources than `whole`, and only its tables.
-pub spec fn is_within(part: [Source], whole: [Source]) -> Bool {
-  part.size <= whole.size and every source in part {
+// Whether there are no more of `sources` than of `whole`, and they have only its tables.
+pub spec fn is_within(sources: [Source], whole: [Source]) -> Bool {
+  sources.size <= whole.size and every source in sources {
     any other in whole { other.table == source.table }
   }
 }
 
-pub spec fn is_smaller(part: [Source], whole: [Source]) -> Bool {
-  is_within(part, whole) and part.size < whole.size
+pub spec fn is_smaller(sources: [Source], whole: [Source]) -> Bool {
+  is_within(sources, whole) and sources.size < whole.size
 }
 
 pub spec fn Query.goal(self, key: [Value]) -> Goal {

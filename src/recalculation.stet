@@ -12,7 +12,7 @@ import ./row_views { are_rows_of, counting, grouped, is_filled, is_row_view, par
 
 part proofs/recalculation
 
-// One source's part in the join. `candidates` has the positions of its rows, by their values in
+// One source's turn in the join. `candidates` has the positions of its rows, by their values in
 // `columns`, which have to equal the earlier sources' `probe` variables. `conditions` are those
 // that it completes.
 type Stage {
@@ -173,10 +173,10 @@ fn join(
   edit groups: Groups,
 ) {
   proved require is_plan(stages, grouping, database, joined.size) and 0 <= at <= stages.size
-  proved require passes(stages[..at], settled(stages[..at], joined))
+  proved require passes(stages[..at], placed_by(stages[..at], joined))
   proved require copies.value() > 0 and are_sound(groups, grouping)
-  spec bound = settled(stages[..at], old joined)
-  claim joined.size == (old joined).size and settled(stages[..at], joined) == bound
+  spec bound = placed_by(stages[..at], old joined)
+  claim joined.size == (old joined).size and placed_by(stages[..at], joined) == bound
   claim are_sound(groups, grouping)
   claim every key: Row {
     every which in 0..=grouping.sums.size {
@@ -201,7 +201,7 @@ fn join(
       )
 
   stage = stages.get(at) else {
-    proof all_settled(grouping, database, stages, joined)
+    proof all_are_placed(grouping, database, stages, joined)
     return add_row(grouping, joined, copies, edit groups)
   }
 
@@ -214,7 +214,7 @@ fn join(
     )
   candidates = stage.candidates.get(pick(joined, stage.probe)) else return
   for done, position in candidates {
-    invariant joined.size == (old joined).size and settled(stages[..at], joined) == bound
+    invariant joined.size == (old joined).size and placed_by(stages[..at], joined) == bound
     invariant are_sound(groups, grouping)
     invariant every key: Row {
       every which in 0..=grouping.sums.size {
@@ -255,7 +255,7 @@ pub fn recalculate(grouping: Grouping, database: Database) -> Groups {
 
   stages = plan(grouping, database)
   variables = stages.flat_map(stage => stage.source.variables)
-  if not is_numbering(variables) { panic("the parser numbers the columns from 0") }
+  if not has_each_position_once(variables) { panic("the parser numbers the columns from 0") }
   var joined: Row = List.filled(variables.size, :number(0))
   var groups: Groups = Map()
   join(grouping, database, stages, 0, edit joined, Integer.from_int(1), edit groups)
@@ -352,7 +352,7 @@ pub fn with_row_views(database: Database, tables: [Table]) -> Database {
 }
 
 // Whether each position in a joined row is the variable of just one column.
-fn is_numbering(variables: [Int]) -> Bool {
+fn has_each_position_once(variables: [Int]) -> Bool {
   claim if result { are_positions(variables, variables.size) }
 
   distinct = Set.of(variables)

@@ -28,7 +28,7 @@ pub fn Lookup.is_loop(self) -> Bool { @known.size < @key.size }
 
 pub spec fn Lookup.source(self) -> Source { Source { table: @aggregate, variables: @key } }
 
-spec fn sources_of(candidates: [Candidate]) -> [Source] {
+spec fn as_sources(candidates: [Candidate]) -> [Source] {
   candidates.map(candidate => Source { table: candidate.aggregate, variables: candidate.key })
 }
 
@@ -75,14 +75,14 @@ fn order_steps(
   take conditions: List<Condition>,
   width: Int,
 ) -> List<Step> {
-  claim is_permutation(lookups_in(result), sources_of(old candidates))
+  claim is_permutation(lookups_in(result), as_sources(old candidates))
   claim every condition in tests_in(result) { (old conditions).has(condition) }
   claim every condition in old conditions { tests_in(result).has(condition) }
 
   var steps = List<Step>(), known = Set<Int>()
   for column in 0..width { known.add(column) }
   loop {
-    invariant is_permutation(lookups_in(steps) + sources_of(candidates), sources_of(old candidates))
+    invariant is_permutation(lookups_in(steps) + as_sources(candidates), as_sources(old candidates))
     invariant every condition in tests_in(steps) + conditions { (old conditions).has(condition) }
     invariant every condition in old conditions {
       tests_in(steps).has(condition) or conditions.has(condition)
@@ -116,11 +116,11 @@ fn add_tests(edit steps: List<Step>, conditions: [Condition]) {
 
 // The changed row's columns keep their numbers, and the others follow as the lookups come to them.
 fn number_variables(steps: [Step], width: Int) -> Renaming {
-  claim is_numbering(result, lookups_in(steps), width)
+  claim is_renumbering(result, lookups_in(steps), width)
 
   var renaming: Renaming = Map()
   for column in 0..width {
-    invariant renaming.size == column and is_numbering(renaming, lookups_in(steps), column)
+    invariant renaming.size == column and is_renumbering(renaming, lookups_in(steps), column)
 
     renaming[column] = column
   }
@@ -196,7 +196,7 @@ pub fn arrange(
   factors: Factors,
   width: Int,
 ) -> Statement {
-  spec sources = sources_of(candidates)
+  spec sources = as_sources(candidates)
   claim can_run(result.steps, width) and result.key.size == key.size
   claim every used in lookups_in(result.steps) {
     any source in sources {

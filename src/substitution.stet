@@ -25,16 +25,16 @@ fn in_expression(expression: Expression, substitution: Substitution) -> Expressi
   }
 }
 
-pub fn in_expressions(parts: [Expression], substitution: Substitution) -> List<Expression> {
-  claim result.size == parts.size
+pub fn in_expressions(expressions: [Expression], substitution: Substitution) -> List<Expression> {
+  claim result.size == expressions.size
   claim every before: Bindings, after: Bindings {
     if stands_in(substitution, before, after) {
-      every at, part in parts { same_value(result[at], after, part, before) }
+      every at, expression in expressions { same_value(result[at], after, expression, before) }
     }
   }
 
   var replaced = List<Expression>()
-  for part in parts { replaced.push(in_expression(part, substitution)) }
+  for expression in expressions { replaced.push(in_expression(expression, substitution)) }
 
   replaced
 }
@@ -49,21 +49,21 @@ fn in_condition(condition: Condition, substitution: Substitution) -> Condition {
   match condition {
     :compare(comparison, left, right) =>
       :compare(comparison, in_expression(left, substitution), in_expression(right, substitution))
-    :all_of(parts) => :all_of(in_conditions(parts, substitution))
-    :any_of(parts) => :any_of(in_conditions(parts, substitution))
+    :all_of(operands) => :all_of(in_conditions(operands, substitution))
+    :any_of(operands) => :any_of(in_conditions(operands, substitution))
   }
 }
 
-pub fn in_conditions(parts: [Condition], substitution: Substitution) -> List<Condition> {
-  claim result.size == parts.size
+pub fn in_conditions(conditions: [Condition], substitution: Substitution) -> List<Condition> {
+  claim result.size == conditions.size
   claim every before: Bindings, after: Bindings {
     if stands_in(substitution, before, after) {
-      every at, part in parts { is_true(result[at], after) == is_true(part, before) }
+      every at, condition in conditions { is_true(result[at], after) == is_true(condition, before) }
     }
   }
 
   var replaced = List<Condition>()
-  for part in parts { replaced.push(in_condition(part, substitution)) }
+  for condition in conditions { replaced.push(in_condition(condition, substitution)) }
 
   replaced
 }

@@ -6,11 +6,12 @@ import ./expression { Expression, Row, evaluate }
 import ./joins { Counted, copies_of }
 import ./tally { Tally }
 
-// The keys that have a total, by what `formulas` come to. Those read a key by position.
+// The keys that have a total, each filed under its index key, which is what `formulas` come to.
+// Those read a key by position.
 type Index { formulas: List<Expression>, keys: Map<Row, Set<Row>> }
 
-spec fn Index.has(self, part: Row, key: Row) -> Bool {
-  @keys.get(part) is some(keys) and keys.has(key)
+spec fn Index.has(self, index_key: Row, key: Row) -> Bool {
+  @keys.get(index_key) is some(keys) and keys.has(key)
 }
 
 fn Index.add(edit self, key: Row) {
@@ -18,18 +19,18 @@ fn Index.add(edit self, key: Row) {
 }
 
 fn Index.remove(edit self, key: Row) {
-  part = evaluate(@formulas, key)
-  edit keys = @keys[part]
+  index_key = evaluate(@formulas, key)
+  edit keys = @keys[index_key]
   keys.swap_remove(key)
-  if keys.is_empty() { @keys.swap_remove(part) }
+  if keys.is_empty() { @keys.swap_remove(index_key) }
 }
 
 pub type Totals { pub readonly tally: Tally<Row>, indexes: List<Index> }
   // No index misses a total, and none has a key whose total is gone.
   claim every index in @indexes {
-    every part: Row, key: Row {
-      index.has(part, key)
-        == (@tally.amounts.has(key) and all_give(index.formulas, of_row(key), part))
+    every index_key: Row, key: Row {
+      index.has(index_key, key)
+        == (@tally.amounts.has(key) and all_give(index.formulas, of_row(key), index_key))
     }
   }
 
@@ -63,17 +64,17 @@ pub fn Totals.add_all(edit self, added: Tally<Row>) {
   for key, amount in added.amounts { @add(key, amount) }
 }
 
-// Returns the keys for which `formulas` come to `part`, without looking at any others. It's none
-// if there aren't any.
-pub fn Totals.matches(self, formulas: [Expression], part: Row) -> read Set<Row>? {
+// Returns the keys for which `formulas` come to `index_key`, without looking at any others. It's
+// none if there aren't any.
+pub fn Totals.matches(self, formulas: [Expression], index_key: Row) -> read Set<Row>? {
   claim every key: Row {
     (result is some(keys) and keys.has(key))
-      == (@tally.amounts.has(key) and all_give(formulas, of_row(key), part))
+      == (@tally.amounts.has(key) and all_give(formulas, of_row(key), index_key))
   }
 
   index = @indexes.first_where(index => index.formulas == formulas)
     else panic("the engine asks for an index for each loop")
-  index.keys.get(part)
+  index.keys.get(index_key)
 }
 
 pub spec fn Totals.entries(self) -> [Counted] {

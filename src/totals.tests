@@ -1,7 +1,7 @@
 type Small = Int where -1 <= it <= 1
 
-fn Totals.entries_matching(self, formulas: [Expression], part: Row) -> Map<Row, Integer> {
-  keys = @matches(formulas, part) else return Map()
+fn Totals.entries_matching(self, formulas: [Expression], index_key: Row) -> Map<Row, Integer> {
+  keys = @matches(formulas, index_key) else return Map()
   Map.of(keys.keys(), key => (copy key, copy @tally.amounts[key]))
 }
 

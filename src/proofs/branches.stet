@@ -107,7 +107,7 @@ proof fn one_variable(
   }
 }
 
-proof fn one_joined_row(swap: Swap, way: Joined, row: [Value], more: Bindings) {
+proof fn one_selected_row(swap: Swap, way: Joined, row: [Value], more: Bindings) {
   require swap.is_sound(), swap.fits(way, row, more)
 
   spec before = bind(swap.view.variables, row).plus(more)
@@ -155,7 +155,7 @@ proof fn one_way(
     == if way.passes(swap.part) { total(goal, others, tables, before) } else { 0 }
 
   if others.size == 0 {
-    one_joined_row(swap, way, row, more)
+    one_selected_row(swap, way, row, more)
   } else {
     prove is_moved(others[0], moved[0], swap.offset)
     prove every taken in tables.rows(others[0].table) {
@@ -175,7 +175,7 @@ proof fn one_way(
   }
 }
 
-// The part of a total that comes from one part of the row view that `view` names.
+// The share of a total that comes from one part of the row view that `view` names.
 spec fn part_share(goal: Goal, view: Source, others: [Source], part: Part, tables: Tables) -> Int {
   opaque
 

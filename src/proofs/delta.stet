@@ -40,7 +40,8 @@ spec fn pinned(pins: [Pin], row: [Value]) -> Bindings {
   }
 }
 
-// The part of the new total that has the changed row in the chosen sources, and old rows elsewhere.
+// The share of the new total that has the changed row in the chosen sources, and old rows
+// elsewhere.
 spec fn case_total(
   goal: Goal,
   sources: [Source],
@@ -58,7 +59,7 @@ spec fn case_total(
   )
 }
 
-spec fn new_part(goal: Goal, sources: [Source], chosen: [Bool], event: Event) -> Int {
+spec fn added_by_case(goal: Goal, sources: [Source], chosen: [Bool], event: Event) -> Int {
   if chosen.count(is_chosen => is_chosen) == 0 {
     0
   } else {
@@ -251,13 +252,13 @@ proof fn first_choice(sources: [Source], table: Int) {
   if sources.size > 0 { first_choice(sources[..sources.size - 1], table) }
 }
 
-proof fn old_and_new_parts(goal: Goal, sources: [Source], event: Event) {
+proof fn old_total_plus_cases(goal: Goal, sources: [Source], event: Event) {
   require event.changes(event.table, event.row.size)
 
   spec all = all_choices(sources, event.table)
   claim total(goal, sources, event.after, Bindings {})
     == total(goal, sources, event.before, Bindings {})
-      + all.sum(chosen => new_part(goal, sources, chosen, event))
+      + all.sum(chosen => added_by_case(goal, sources, chosen, event))
 
   cases_add_up(goal, sources, event, Bindings {})
   first_choice(sources, event.table)

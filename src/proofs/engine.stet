@@ -296,15 +296,15 @@ proof fn after_loop(
   lookup: Lookup,
   known: Row,
   equal: Equations,
-  part: Row,
+  index_key: Row,
   entries: [Row],
 ) {
   require is_at_lookup(totals, statement, at, lookup, known.size),
     entries.all_distinct(entry => entry)
   require equal.suit(lookup, statement.steps[at + 1..], known.size)
-  require all_give(equal.given, of_row(known), part)
+  require all_give(equal.given, of_row(known), index_key)
   require every entry, _ in totals[lookup.aggregate].tally.amounts {
-    entries.has(entry) == all_give(equal.own, of_row(entry), part)
+    entries.has(entry) == all_give(equal.own, of_row(entry), index_key)
   }
 
   claim every entry: Row {
@@ -327,7 +327,7 @@ proof fn after_loop(
       is_ruled_out(statement.steps[at + 1..], known, lookup, entry)
     }
   } by {
-    index_finds_enough(equal, lookup, statement.steps[at + 1..], known, part, entry)
+    index_finds_enough(equal, lookup, statement.steps[at + 1..], known, index_key, entry)
   }
 }
 
@@ -336,12 +336,12 @@ proof fn index_finds_enough(
   lookup: Lookup,
   later: [statement.Step],
   known: Row,
-  part: Row,
+  index_key: Row,
   entry: Row,
 ) {
   require lookup.follows(known.size), equal.suit(lookup, later, known.size)
-  require all_give(equal.given, of_row(known), part)
-  claim if all_give(equal.own, of_row(entry), part) {
+  require all_give(equal.given, of_row(known), index_key)
+  claim if all_give(equal.own, of_row(entry), index_key) {
     is_match(known, lookup, entry)
   } else {
     is_ruled_out(later, known, lookup, entry)
@@ -351,12 +351,12 @@ proof fn index_finds_enough(
     lookup.known.has(position) == (variable < known.size)
   }
 
-  if all_give(equal.own, of_row(entry), part) {
+  if all_give(equal.own, of_row(entry), index_key) {
     prove every n, position in lookup.known {
       cell(entry, position) == cell(known, lookup.key[position])
     } by {
-      prove arithmetic.gives(equal.own[n], of_row(entry), part[n])
-      prove arithmetic.gives(equal.given[n], of_row(known), part[n])
+      prove arithmetic.gives(equal.own[n], of_row(entry), index_key[n])
+      prove arithmetic.gives(equal.given[n], of_row(known), index_key[n])
       arithmetic.has_one_form(cell(entry, position), cell(known, lookup.key[position]))
     }
   }
@@ -364,11 +364,11 @@ proof fn index_finds_enough(
   prove every values: Bindings {
     if values.meets(of_row(known).plus(bind(lookup.key, entry)))
         and all_true(tests_in(later), values) {
-      all_give(equal.own, of_row(entry), part)
+      all_give(equal.own, of_row(entry), index_key)
     }
   } by {
     prove values.meets(bind(lookup.key, entry)) and values.meets(of_row(known))
-    prove every n, own in equal.own { arithmetic.gives(own, of_row(entry), part[n]) } by {
+    prove every n, own in equal.own { arithmetic.gives(own, of_row(entry), index_key[n]) } by {
       arithmetic.only_reads_its_variables(equal.given[n], values, of_row(known))
     }
   }

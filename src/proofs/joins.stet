@@ -165,7 +165,7 @@ pub proof fn total_is_linear(
   }
 }
 
-// The part of a total that comes from one row of the first source.
+// The share of a total that comes from one row of the first source.
 pub spec fn share(
   goal: Goal,
   source: Source,

@@ -19,9 +19,14 @@ spec fn is_link(grouping: Grouping, source: Source, column: Int, variable: Int) 
   }
 }
 
-spec fn positions_with(rows: Map<Row, Copies>, count: Int, columns: [Int], part: [Value]) -> [Int] {
+spec fn positions_with(
+  rows: Map<Row, Copies>,
+  count: Int,
+  columns: [Int],
+  wanted: [Value],
+) -> [Int] {
   range_list(0, count)
-    .filter(at => at < rows.size and of_row(rows.entry_list()[at].key).values(columns) == part)
+    .filter(at => at < rows.size and of_row(rows.entry_list()[at].key).values(columns) == wanted)
 }
 
 spec fn lists_positions(
@@ -30,8 +35,8 @@ spec fn lists_positions(
   count: Int,
   columns: [Int],
 ) -> Bool {
-  every part: Row {
-    (positions.get(part) else []) == positions_with(rows, count, columns, part)
+  every wanted: Row {
+    (positions.get(wanted) else []) == positions_with(rows, count, columns, wanted)
   }
 }
 
@@ -94,7 +99,7 @@ spec fn is_placed(before: [Value], after: [Value], variables: [Int], row: [Value
 }
 
 // The values that these stages have put in the joined row.
-spec fn settled(done: [Stage], joined: [Value]) -> Bindings {
+spec fn placed_by(done: [Stage], joined: [Value]) -> Bindings {
   Bindings {
     pairs: variables_in(done)
       .map(variable => bindings.Binding { variable, value: cell(joined, variable) }),
@@ -132,19 +137,20 @@ spec fn share_at(
   )
 }
 
-proof fn has_settled_value(done: [Stage], joined: Row, values: Bindings, variable: Int) {
-  require values.meets(settled(done, joined)), has_variable(sources_of(done), variable)
+proof fn has_placed_value(done: [Stage], joined: Row, values: Bindings, variable: Int) {
+  require values.meets(placed_by(done, joined)), has_variable(sources_of(done), variable)
   claim values.value(variable) == of_row(joined).value(variable)
 }
 
-proof fn all_settled(grouping: Grouping, database: Database, stages: [Stage], joined: Row) {
-  require is_plan(stages, grouping, database, joined.size), passes(stages, settled(stages, joined))
+proof fn all_are_placed(grouping: Grouping, database: Database, stages: [Stage], joined: Row) {
+  require is_plan(stages, grouping, database, joined.size),
+    passes(stages, placed_by(stages, joined))
   claim all_true(grouping.conditions, of_row(joined))
   claim every goal: Goal {
-    total(goal, [], database.contents(), settled(stages, joined)) == goal.amount(of_row(joined))
+    total(goal, [], database.contents(), placed_by(stages, joined)) == goal.amount(of_row(joined))
   }
 
-  bound = settled(stages, joined)
+  bound = placed_by(stages, joined)
   prove every goal: Goal {
     total(goal, [], database.contents(), bound) == goal.amount(of_row(joined))
   } by {
@@ -163,7 +169,7 @@ proof fn only_candidates_count(
 
   spec stage = stages[at]
   spec rows = database.tables[stage.source.table]
-  spec bound = settled(stages[..at], joined)
+  spec bound = placed_by(stages[..at], joined)
   spec candidates =
     positions_with(rows, rows.size, stage.columns, of_row(joined).values(stage.probe))
   claim every goal: Goal {
@@ -212,9 +218,9 @@ proof fn not_a_candidate(
 
   require of_row(row).values(stage.columns) != of_row(joined).values(stage.probe)
 
-  claim share_at(goal, database, stages, at, settled(stages[..at], joined), position) == 0
+  claim share_at(goal, database, stages, at, placed_by(stages[..at], joined), position) == 0
 
-  more = settled(stages[..at], joined).plus(bind(stage.source.variables, row))
+  more = placed_by(stages[..at], joined).plus(bind(stage.source.variables, row))
   prove every values: Bindings {
     if values.meets(more) { not all_true(grouping.conditions, values) }
   } by {
@@ -225,7 +231,7 @@ proof fn not_a_candidate(
     prove every variable in stage.probe {
       values.value(variable) == of_row(joined).value(variable)
     } by {
-      has_settled_value(stages[..at], joined, values, variable)
+      has_placed_value(stages[..at], joined, values, variable)
     }
   }
 
@@ -252,15 +258,15 @@ proof fn one_more_stage(
 
   require is_placed(before, after, stage.source.variables, entry.key)
 
-  spec bound = settled(stages[..at], before)
-  spec more = settled(stages[..at + 1], after)
+  spec bound = placed_by(stages[..at], before)
+  spec more = placed_by(stages[..at + 1], after)
   spec is_kept = all_true(stage.conditions, of_row(after))
 
   require passes(stages[..at], bound)
 
-  claim settled(stages[..at], after) == bound
+  claim placed_by(stages[..at], after) == bound
   claim every later: Row {
-    if settled(stages[..at + 1], later) == more { settled(stages[..at], later) == bound }
+    if placed_by(stages[..at + 1], later) == more { placed_by(stages[..at], later) == bound }
   }
 
   claim if is_kept { passes(stages[..at + 1], more) }
@@ -283,7 +289,7 @@ proof fn one_more_stage(
   prove variables_in(stages) == variables_in(stages[..at + 1]) + variables_in(stages[at + 1..])
   prove stage.source.variables.all_distinct(variable => variable)
   prove every variable in variables_in(stages[..at]) { not stage.source.variables.has(variable) }
-  prove settled(stages[..at], after) == bound
+  prove placed_by(stages[..at], after) == bound
   prove more == bound.plus(bind(stage.source.variables, entry.key))
   prove every values: Bindings {
     if values.meets(more) { all_true(stage.conditions, values) == is_kept }
@@ -295,7 +301,7 @@ proof fn one_more_stage(
         values.value(variable) == of_row(after).value(variable)
       } by {
         prove sources_of(stages[..at + 1]) == sources_of(stages[..at]) + [stage.source]
-        has_settled_value(stages[..at + 1], after, values, variable)
+        has_placed_value(stages[..at + 1], after, values, variable)
       }
 
       only_tests_its_variables(condition, values, of_row(after))

@@ -1,7 +1,7 @@
 // Why numbering a statement's variables doesn't change what it adds.
 part of statement
 
-spec fn is_numbering(renaming: Renaming, lookups: [Source], width: Int) -> Bool {
+spec fn is_renumbering(renaming: Renaming, lookups: [Source], width: Int) -> Bool {
   (every column in 0..width { renaming.get(column) == column })
     and every variable, new in renaming {
       new < renaming.size
@@ -29,7 +29,7 @@ proof fn numbering_keeps_total(
   stored: Tables,
   row: [Value],
 ) {
-  require is_numbering(renaming, lookups, row.size),
+  require is_renumbering(renaming, lookups, row.size),
     every variable in goal.variables() { renaming.has(variable) }
   require goal.is_renamed(new_goal, renaming), are_renamed(lookups, new_lookups, renaming)
   claim total(goal, lookups, stored, of_row(row))

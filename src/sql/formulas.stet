@@ -173,25 +173,25 @@ fn parse_not(edit input: Tokens, scope: [ScopedColumn]) -> Located {
 fn parse_and(edit input: Tokens, scope: [ScopedColumn]) -> Located {
   first = parse_not(edit input, scope)
   if not input.is_at("and") { return first }
-  var parts: List<Condition> = [first.condition(input)]
+  var operands: List<Condition> = [first.condition(input)]
   while input.eat("and") {
-    part = parse_not(edit input, scope)
-    parts.push(part.condition(input))
+    operand = parse_not(edit input, scope)
+    operands.push(operand.condition(input))
   }
 
-  Located { formula: :condition(:all_of(parts)), start: first.start }
+  Located { formula: :condition(:all_of(operands)), start: first.start }
 }
 
 fn parse_or(edit input: Tokens, scope: [ScopedColumn]) -> Located {
   first = parse_and(edit input, scope)
   if not input.is_at("or") { return first }
-  var parts: List<Condition> = [first.condition(input)]
+  var operands: List<Condition> = [first.condition(input)]
   while input.eat("or") {
-    part = parse_and(edit input, scope)
-    parts.push(part.condition(input))
+    operand = parse_and(edit input, scope)
+    operands.push(operand.condition(input))
   }
 
-  Located { formula: :condition(:any_of(parts)), start: first.start }
+  Located { formula: :condition(:any_of(operands)), start: first.start }
 }
 
 fn parse_formula(edit input: Tokens, scope: [ScopedColumn]) -> Located {

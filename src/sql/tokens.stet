@@ -7,11 +7,11 @@ import ./keywords { role_of }
 // counts as a divisor.
 pub type Token = word(Text) | digits(Text) | divisor(Text) | quoted(Text) | symbol(Text) | end
 
-type Located { token: Token, offset: Size }
+type TokenAt { token: Token, offset: Size }
 
 // A place among the tokens, which only moves forward. Copies share the tokens, so to look ahead,
 // read on in a copy.
-pub type Tokens { source: Str, items: Frozen<List<Located>>, pub readonly position: Int = 0 }
+pub type Tokens { source: Str, items: Frozen<List<TokenAt>>, pub readonly position: Int = 0 }
 
 const digits = ascii_set("0123456789")
 const word_characters = ascii_set_where(c => c.is_letter() or c.is_digit() or c == '_')
@@ -52,18 +52,18 @@ fn read_token(edit input: scan.Scanner) -> Token {
 
 pub fn Tokens.new(source: Str) -> Tokens {
   var input = scan.new(source, scan.Comments { line: "--", open: "/*", close: "*/" })
-  var items = List<Located>()
+  var items = List<TokenAt>()
   _ = input.eat("\u{feff}")
   while input.skip_to_token() is not none {
     offset = input.offset()
     is_after_slash = items.last() is some(last) and last.token is :symbol("/")
     divisor = if is_after_slash { division.eat_written_divisor(edit input) } else { none }
     token: Token = if divisor is some(written) { :divisor(written) } else { read_token(edit input) }
-    items.push(Located { token, offset })
+    items.push(TokenAt { token, offset })
   }
 
   input.expect_end()
-  items.push(Located { token: :end, offset: source.size })
+  items.push(TokenAt { token: :end, offset: source.size })
   Tokens { source, items: Frozen.of(items) }
 }
 
