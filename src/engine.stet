@@ -134,22 +134,10 @@ fn run(
 
   step = statement.steps.get(at) else return finish(statement, variables, product, edit added)
   match step {
-    :test(_) => {
-      // NOT IN gives a test for each of its values, so a call for each could fill the stack.
-      var next = at
-      while statement.steps.get(next) is some(:test(condition)) {
-        invariant is_ready(totals, statement, next, variables.size)
-        invariant every key: Row {
-          statement.amount(at, key, stored_in(totals), variables)
-            == statement.amount(next, key, stored_in(totals), variables)
-        }
-
-        proof after_test(totals, statement, next, condition, variables)
-        if not condition.holds(variables) { return }
-        next += 1
-      }
-
-      run(totals, statement, next, edit variables, product, edit added)
+    :tests(conditions) => {
+      proof after_tests(totals, statement, at, conditions, variables)
+      if not conditions.all(condition => condition.holds(variables)) { return }
+      run(totals, statement, at + 1, edit variables, product, edit added)
     }
     :lookup(lookup) if not lookup.is_loop() => {
       wanted = pick(variables, lookup.key)

@@ -87,15 +87,23 @@ pub fn most_turns(engine: Engine, change: Change) -> Int {
         :lookup(lookup) = step else continue
 
         // A loop skips the entries that fail a test which it has an index for.
-        indexed = statement.steps[at + 1..].filter(later => {
-          equations.of_loop(lookup, [later], known_count).own.size > lookup.known.size
-        })
+        indexed = statement.steps[at + 1..]
+          .flat_map(later => if later is :tests(conditions) { copy conditions } else { [] })
+          .filter(condition => {
+            equations.of_loop(lookup, [:tests([condition])], known_count).own.size
+              > lookup.known.size
+          })
 
         known_count += lookup.key.size - lookup.known.size
 
         // With every variable in the key, each way through these steps has an entry of its own.
         key = List.filled_by(known_count, variable => expression.Expression.variable(variable))
-        start = Statement { steps: copy statement.steps[..at + 1] + indexed, key, factors: [] }
+        start = Statement {
+          steps: copy statement.steps[..at + 1] + [:tests(indexed)],
+          key,
+          factors: [],
+        }
+
         var variables = copy change.row, ways = Tally<Row>()
         run(engine.totals, start, 0, edit variables, Integer.from_int(1), edit ways)
         most = max(most, ways.amounts.size)

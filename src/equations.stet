@@ -71,20 +71,25 @@ pub fn of_loop(lookup: Lookup, later: [Step], count: Int) -> Equations {
   for step in later {
     invariant if lookup.follows(count) { found.suit(lookup, later, count) }
 
-    :test(:compare(:equal, left, right)) = step else continue
-    prove tests_in(later).has(:compare(:equal, left, right))
-    prove every values: Bindings {
-      if all_true(tests_in(later), values) { same_value(left, values, right, values) }
-    }
+    :tests(conditions) = step else continue
+    for condition in conditions {
+      invariant if lookup.follows(count) { found.suit(lookup, later, count) }
 
-    (own, given) = if by_position(left, right, lookup, count) is some(side) {
-      (side, copy right)
-    } else {
-      (by_position(right, left, lookup, count) else continue, copy left)
-    }
+      :compare(:equal, left, right) = condition else continue
+      prove tests_in(later).has(:compare(:equal, left, right))
+      prove every values: Bindings {
+        if all_true(tests_in(later), values) { same_value(left, values, right, values) }
+      }
 
-    found.own.push(own)
-    found.given.push(given)
+      (own, given) = if by_position(left, right, lookup, count) is some(side) {
+        (side, copy right)
+      } else {
+        (by_position(right, left, lookup, count) else continue, copy left)
+      }
+
+      found.own.push(own)
+      found.given.push(given)
+    }
   }
 
   found

@@ -116,7 +116,7 @@ fn query_text(defined: Definitions, name: Str, operator: Str, query: Query) -> T
   var text = "  {name}[{key}] {operator} {summed_text(query, names)}\n"
   text.add("    over {sources.join(", ")}\n")
   if not query.conditions.is_empty() {
-    text.add("    where {notation.of_condition(:all_of(query.conditions), names)}\n")
+    text.add("    where {notation.of_conditions(query.conditions, names)}\n")
   }
 
   text
@@ -147,17 +147,9 @@ fn Listing.statement_text(
   take names: Names,
 ) -> Text {
   var text = "", indent = "  ", totals = List<Text>()
-  for at, step in statement.steps {
+  for step in statement.steps {
     match step {
-      // Tests in a row share a line, since NOT IN gives one for each of its values.
-      :test(condition) => {
-        text.add(
-          if statement.steps.get(at - 1) is some(:test(_)) { " and " } else { "{indent}if " }
-        )
-        text.add(notation.of_condition(condition, names))
-        if statement.steps.get(at + 1) is some(:test(_)) { continue }
-        text.add(":\n")
-      }
+      :tests(conditions) => text.add("{indent}if {notation.of_conditions(conditions, names)}:\n")
       :lookup(lookup) => {
         helper = @program.aggregates[lookup.aggregate].queries[0]
         looped = lookup.key.filter(variable => not names.has(variable))

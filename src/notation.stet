@@ -63,11 +63,16 @@ pub fn of_expressions(expressions: [Expression], names: Map<Int, Text>) -> Text 
   expressions.map(expression => of_expression(expression, names)).join(", ")
 }
 
-pub fn of_condition(condition: Condition, names: Map<Int, Text>) -> Text {
+fn of_condition(condition: Condition, names: Map<Int, Text>) -> Text {
   match condition {
     :compare(comparison, left, right) =>
       "{of_expression(left, names)} {comparison.symbol} {of_expression(right, names)}"
-    :all_of(operands) => operands.map(operand => of_condition(operand, names)).join(" and ")
+    :all_of(operands) => of_conditions(operands, names)
     :any_of(operands) => "({operands.map(operand => of_condition(operand, names)).join(" or ")})"
   }
+}
+
+// They all have to hold.
+pub fn of_conditions(conditions: [Condition], names: Map<Int, Text>) -> Text {
+  conditions.map(condition => of_condition(condition, names)).join(" and ")
 }

@@ -2,7 +2,9 @@
 import ./arithmetic { all_true, tested_by }
 import ./bindings { Bindings, of_row }
 import ./definitions { Source }
-import ./expression { Condition, Expression, Renaming, Row, Value, rename_all, rename_expressions }
+import ./expression {
+  Condition, Expression, Renaming, Row, Value, rename_all, rename_conditions, rename_expressions,
+}
 import ./helpers { product_goal }
 import ./join_order { Candidate }
 import ./joins { Event, Tables, are_renamed, has_variable, total }
@@ -17,7 +19,8 @@ part proofs/statement
 // others.
 pub data Lookup { aggregate: Int, key: List<Int>, known: List<Int> }
 
-pub type Step = test(Condition) | lookup(Lookup)
+// Tests that come in a row are one step, however many there are. NOT IN gives one for each value.
+pub type Step = tests(List<Condition>) | lookup(Lookup)
 
 // For each way through the steps, adds the product of the factors and of all the totals that were
 // looked up to the entry at `key`. The first variables are the changed row's columns, and the rest
@@ -37,7 +40,7 @@ pub spec fn lookups_in(steps: [Step]) -> [Source] {
 }
 
 pub spec fn tests_in(steps: [Step]) -> [Condition] {
-  steps.flat_map(step => if step is :test(condition) { [condition] } else { [] })
+  steps.flat_map(step => if step is :tests(conditions) { conditions } else { [] })
 }
 
 // What the steps from `at` on add at `key`, given the stored totals and the values of the variables
@@ -48,14 +51,19 @@ pub spec fn Statement.amount(self, at: Int, key: [Value], stored: Tables, known:
   total(goal, lookups_in(@steps[at..]), stored, of_row(known))
 }
 
+pub spec fn read_only_known(conditions: [Condition], count: Int) -> Bool {
+  every condition in conditions {
+    every variable in tested_by(condition) { 0 <= variable < count }
+  }
+}
+
 // Whether the steps can run in this order, if the first `count` variables are known.
 pub spec fn can_run(steps: [Step], count: Int) -> Bool {
   decreases steps.size
 
   step = steps.first() else return true
   match step {
-    :test(condition) => (every variable in tested_by(condition) { 0 <= variable < count })
-      and can_run(steps[1..], count)
+    :tests(conditions) => read_only_known(conditions, count) and can_run(steps[1..], count)
     :lookup(lookup) =>
       lookup.follows(count) and can_run(steps[1..], count + lookup.key.size - lookup.known.size)
   }
@@ -107,11 +115,11 @@ fn order_steps(
   }
 }
 
-fn add_tests(edit steps: List<Step>, conditions: [Condition]) {
+fn add_tests(edit steps: List<Step>, take conditions: List<Condition>) {
   claim lookups_in(steps) == lookups_in(old steps)
-    and tests_in(steps) == tests_in(old steps) + conditions
+    and tests_in(steps) == tests_in(old steps) + old conditions
 
-  for condition in conditions { steps.push(:test(condition)) }
+  if not conditions.is_empty() { steps.push(:tests(conditions)) }
 }
 
 // The changed row's columns keep their numbers, and the others follow as the lookups come to them.
@@ -144,7 +152,7 @@ fn rename_steps(steps: [Step], renaming: Renaming) -> List<Step> {
     invariant test_the_same(steps[..at], renamed, renaming)
 
     renamed.push(match step {
-      :test(condition) => :test(condition.renamed(renaming))
+      :tests(conditions) => :tests(rename_conditions(conditions, renaming))
       :lookup(lookup) => :lookup(Lookup { ..lookup, key: rename_all(lookup.key, renaming) })
     })
   }
@@ -159,10 +167,18 @@ fn check_order(steps: [Step], width: Int) {
   var count = width
   for step in steps {
     match step {
-      :test(condition) => if condition.variables().any(variable => not 0 <= variable < count) {
-        panic("a test comes before its variables are set")
-      }
+      :tests(conditions) => check_tests(conditions, count)
       :lookup(lookup) => count = check_lookup(lookup, count)
+    }
+  }
+}
+
+fn check_tests(conditions: [Condition], count: Int) {
+  claim read_only_known(conditions, count)
+
+  for condition in conditions {
+    if condition.variables().any(variable => not 0 <= variable < count) {
+      panic("a test comes before its variables are set")
     }
   }
 }

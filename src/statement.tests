@@ -15,10 +15,10 @@ test "cheap lookups and tests come first, and loop variables are numbered as the
   later: Condition = :compare(:greater, :variable(9), :variable(1))
   expect arrange(candidates, [later, positive], [:variable(8)], [8, 9], 2) == Statement {
     steps: [
-      :test(positive),
+      :tests([positive]),
       :lookup(Lookup { aggregate: 5, key: [1], known: [0] }),
       :lookup(Lookup { aggregate: 6, key: [2, 0], known: [1] }),
-      :test(:compare(:greater, :variable(2), :variable(1))),
+      :tests([:compare(:greater, :variable(2), :variable(1))]),
       :lookup(Lookup { aggregate: 7, key: [2, 3], known: [0] }),
     ],
     key: [:variable(3)],

@@ -29,17 +29,17 @@ spec fn goal_from(statement: Statement, at: Int, key: [Value]) -> Goal {
   product_goal(tests, statement.factors, statement.key, key)
 }
 
-proof fn after_test(
+proof fn after_tests(
   totals: [Totals],
   statement: Statement,
   at: Int,
-  condition: Condition,
+  conditions: List<Condition>,
   known: Row,
 ) {
   require is_ready(totals, statement, at, known.size), at < statement.steps.size
-  require statement.steps[at] == :test(condition)
+  require statement.steps[at] == :tests(conditions)
 
-  spec passes = is_true(condition, of_row(known))
+  spec passes = all_true(conditions, of_row(known))
   claim is_ready(totals, statement, at + 1, known.size)
   claim every key: Row {
     statement.amount(at, key, stored_in(totals), known)
@@ -62,9 +62,13 @@ proof fn after_test(
   prove statement.steps[at..] == [statement.steps[at]] + statement.steps[at + 1..]
   prove lookups_in(statement.steps[at..]) == lookups_in(statement.steps[at + 1..])
   prove every values: Bindings {
-    if values.meets(of_row(known)) { is_true(condition, values) == passes }
+    if values.meets(of_row(known)) { all_true(conditions, values) == passes }
   } by {
-    arithmetic.only_tests_its_variables(condition, values, of_row(known))
+    prove every condition in conditions {
+      is_true(condition, values) == is_true(condition, of_row(known))
+    } by {
+      arithmetic.only_tests_its_variables(condition, values, of_row(known))
+    }
   }
 }
 
