@@ -145,52 +145,71 @@ fn run(
       found = totals[lookup.aggregate].tally.amounts.get(wanted) else return
       run(totals, statement, at + 1, edit variables, product.mul(found), edit added)
     }
-    :lookup(lookup) => {
-      known_count = variables.size
-      equal = equations.of_loop(lookup, statement.steps[at + 1..], known_count)
-      index_key = evaluate(equal.given, variables)
-      matches = totals[lookup.aggregate].matches(equal.own, index_key)
-      proof after_loop(
-        totals,
-        statement,
-        at,
-        lookup,
-        variables,
-        equal,
-        index_key,
-        if matches is some(keys) { keys.keys() } else { [] },
-      )
-      keys = matches else return
-      for next in 0..keys.size {
-        invariant variables == old variables
-          and gains_only_keys_of(old added, added, statement.key.size)
-        invariant every key: Row {
-          added.amount(key)
-            == (old added).amount(key)
-              + (old product).value() * through(
-                keys.keys()[..next],
-                totals,
-                statement,
-                at,
-                lookup,
-                key,
-                old variables,
-              )
-        }
+    :lookup(lookup) => run_loop(totals, statement, at, lookup, edit variables, product, edit added)
+  }
+}
 
-        entry = keys.key_at(next)
-        set_variables(edit variables, lookup, entry)
-        run(
-          totals,
-          statement,
-          at + 1,
-          edit variables,
-          product.mul(totals[lookup.aggregate].tally.amounts[entry]),
-          edit added,
-        )
-        variables.truncate(known_count)
-      }
+// Runs the later steps once for each entry that the loop at step `at` finds by its index.
+fn run_loop(
+  totals: [Totals],
+  statement: Statement,
+  at: Int,
+  lookup: Lookup,
+  edit variables: Row,
+  product: Integer,
+  edit added: Tally<Row>,
+) {
+  proved require is_at_lookup(totals, statement, at, lookup, variables.size)
+  claim variables == old variables and gains_only_keys_of(old added, added, statement.key.size)
+  claim every key: Row {
+    added.amount(key)
+      == (old added).amount(key)
+        + product.value() * statement.amount(at, key, stored_in(totals), old variables)
+  }
+
+  known_count = variables.size
+  equal = equations.of_loop(lookup, statement.steps[at + 1..], known_count)
+  index_key = evaluate(equal.given, variables)
+  matches = totals[lookup.aggregate].matches(equal.own, index_key)
+  proof after_loop(
+    totals,
+    statement,
+    at,
+    lookup,
+    variables,
+    equal,
+    index_key,
+    if matches is some(keys) { keys.keys() } else { [] },
+  )
+  keys = matches else return
+  for next in 0..keys.size {
+    invariant variables == old variables
+      and gains_only_keys_of(old added, added, statement.key.size)
+    invariant every key: Row {
+      added.amount(key)
+        == (old added).amount(key)
+          + product.value() * through(
+            keys.keys()[..next],
+            totals,
+            statement,
+            at,
+            lookup,
+            key,
+            old variables,
+          )
     }
+
+    entry = keys.key_at(next)
+    set_variables(edit variables, lookup, entry)
+    run(
+      totals,
+      statement,
+      at + 1,
+      edit variables,
+      product.mul(totals[lookup.aggregate].tally.amounts[entry]),
+      edit added,
+    )
+    variables.truncate(known_count)
   }
 }
 
