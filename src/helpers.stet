@@ -11,7 +11,7 @@ import ./join_order { Standing, standing_of }
 import ./joins { Counted, Event, Goal, Tables, copies_of, has_variable, share, total }
 import ./polynomial { Factors, product_at }
 import ./query { Query, Term, is_within, same_tables, variables_of }
-import ./worked_out { WorkedOutJoin }
+import ./worked_out
 
 part proofs/helpers
 
@@ -51,15 +51,23 @@ pub spec fn product_goal(
   Goal { conditions, summand: :product(factors), keys, key }
 }
 
-// Helpers are numbered as they're first asked for, so this puts the best placed first.
-fn sorted_clusters(rest: Query, worked_out_joins: [WorkedOutJoin], width: Int) -> List<Cluster> {
-  claim is_permutation(sources_in(result), rest.sources)
+type Placed { cluster: Cluster, standing: Standing }
 
-  var sorted = clusters.choose(rest, worked_out_joins, width)
-  spec unsorted = sorted
-  sorted.sort_by(cluster => standing_of(cluster, rest, worked_out_joins, width))
-  proof clusters_in_any_order(sorted, unsorted)
-  sorted
+// Helpers are numbered as they're first asked for, so this puts the best placed first.
+fn placed_clusters(rest: Query, width: Int) -> List<Placed> {
+  claim is_permutation(sources_placed(result), rest.sources)
+
+  worked_out_joins = worked_out.joins_in(rest.conditions)
+  var placed = List<Placed>()
+  for cluster in take clusters.choose(rest, worked_out_joins, width) {
+    standing = standing_of(cluster, rest, worked_out_joins, width)
+    placed.push(Placed { cluster, standing })
+  }
+
+  spec unsorted = placed
+  placed.sort_by(each => each.standing)
+  proof placed_in_any_order(placed, unsorted)
+  placed
 }
 
 // Returns the variables that more than one of the clusters has.
@@ -182,17 +190,15 @@ pub fn split(rest: Query, factors: Factors, width: Int) -> Split {
     }
   }
 
-  worked_out_joins = worked_out.joins_in(rest.conditions)
-  clusters = sorted_clusters(rest, worked_out_joins, width)
+  placed = placed_clusters(rest, width)
+  clusters = placed.map(each => copy each.cluster)
   conditions = rest.conditions.filter(
     condition => not clusters.any(cluster => can_test(cluster, condition, width))
   )
   exposed = exposed_variables(clusters, rest.keys, conditions, width)
   pieces = clusters.map(cluster => piece_of(cluster, rest, factors, exposed, width))
   found = Split {
-    helpers: pieces.map(
-      piece => use_of(piece, standing_of(piece.sources, rest, worked_out_joins, width))
-    ),
+    helpers: List.filled_by(pieces.size, at => use_of(pieces[at], placed[at].standing)),
     conditions: copy conditions,
     factors: factors.filter(factor => exposed.has(factor)),
   }

@@ -97,13 +97,17 @@ spec fn is_split(
     and every factor in factors { 0 <= factor < width or has_variable(rest.sources, factor) }
 }
 
-proof fn clusters_in_any_order(left: [Cluster], right: [Cluster]) {
+spec fn sources_placed(placed: [Placed]) -> [Source] {
+  sources_in(placed.map(each => each.cluster))
+}
+
+proof fn placed_in_any_order(left: [Placed], right: [Placed]) {
   require is_permutation(left, right)
   decreases left.size
-  claim is_permutation(sources_in(left), sources_in(right))
+  claim is_permutation(sources_placed(left), sources_placed(right))
 
   if left.last() is some(last) and right.find(last) is some(at) {
-    clusters_in_any_order(left[..left.size - 1], right.without(at))
+    placed_in_any_order(left[..left.size - 1], right.without(at))
   }
 }
 
