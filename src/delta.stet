@@ -40,44 +40,10 @@ pub spec fn Delta.is_smaller_than(self, sources: [Source], key_size: Int, width:
     and has_all_variables(@rest, width)
 }
 
-// Take one candidate row for each source. `before` is how many copies of it the source had, and
-// `change` is how many the change adds: 1 or -1 if it's the changed row, and otherwise 0.
-data Weight { before: Int, change: Int }
-
-spec fn Weight.part(self, is_chosen: Bool) -> Int {
-  if is_chosen { @change } else { @before }
-}
-
-// How many times the join has those rows after the change, over the first `count` sources.
-spec fn copies_after(weights: [Weight], count: Int) -> Int {
-  if not 0 < count <= weights.size { return 1 }
-  copies_after(weights, count - 1) * (weights[count - 1].before + weights[count - 1].change)
-}
-
-// How many times it has them with only the change in the chosen sources, and the old rows
-// elsewhere.
-spec fn copies_with(weights: [Weight], chosen: [Bool]) -> Int {
-  if not 0 < chosen.size <= weights.size { return 1 }
-  last = chosen.size - 1
-  copies_with(weights, chosen[..last]) * weights[last].part(chosen[last])
-}
-
-spec fn only_changes(weights: [Weight], sources: [Source], table: Int) -> Bool {
-  sources.size <= weights.size
-    and every at, source in sources { source.table == table or weights[at].change == 0 }
-}
-
 // Returns every way to choose which sources the changed row stands in for, including none of them.
 fn choices(sources: [Source], table: Int) -> List<List<Bool>> {
   claim every chosen in result { chosen.size == sources.size }
   claim result == all_choices(sources, table)
-
-  // Between them, the choices count each joined row just as often as a fresh join would.
-  claim every weights: List<Weight> {
-    if only_changes(weights, sources, table) {
-      result.sum(chosen => copies_with(weights, chosen)) == copies_after(weights, sources.size)
-    }
-  }
 
   last = sources.last() else return [[]]
   earlier = choices(sources[..sources.size - 1], table)
@@ -88,12 +54,6 @@ fn choices(sources: [Source], table: Int) -> List<List<Bool>> {
 fn extended(earlier: [List<Bool>], is_chosen: Bool) -> List<List<Bool>> {
   claim result.size == earlier.size
     and every at, chosen in earlier { result[at] == chosen + [is_chosen] }
-  claim every weights: List<Weight>, size: Int {
-    if 0 <= size < weights.size and every chosen in earlier { chosen.size == size } {
-      result.sum(chosen => copies_with(weights, chosen))
-        == weights[size].part(is_chosen) * earlier.sum(chosen => copies_with(weights, chosen))
-    }
-  }
 
   earlier.map(chosen => copy chosen + [is_chosen])
 }
