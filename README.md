@@ -194,8 +194,8 @@ Each line of CSV has `add` or `remove`, a table, and a whole row. To alter a row
   order. This is proved of the cells, before they're laid out as a table.
 - The numbers that can be divisors are just 10, 100 and so on to 10^18.
 
-"A fresh calculation" is `total` in src/joins.stet, a sum over every way to take one row from each
-table. src/arithmetic.stet, src/groups.stet and src/row_views.stet define the rest of it. The claims
+"A fresh calculation" is `total` in src/spec/joins.stet, a sum over every way to take one row from each
+table. The other files in src/spec/ define the rest of it. The claims
 about a whole replay are in src/replay.stet and src/day.stet.
 
 **Where the proofs stop.** They start from the reports and changes as they were parsed, so they don't

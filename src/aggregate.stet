@@ -2,8 +2,8 @@
 // totals, or else a helper.
 import ./definitions { Source }
 import ./expression { Row, Value }
-import ./joins { Counted, Tables, copies_of }
 import ./query { Query, is_within }
+import ./spec/joins { Counted, Tables, copies_of }
 
 // The sum of its queries. A report's total has one for each of the report's branches, and a helper
 // has just one.

@@ -2,14 +2,14 @@
 //
 // UNION ALL is a sum and a join is a product, so a report on (A + B) × C is one on A × C plus one
 // on B × C.
-import ./arithmetic { all_give, all_true, gives, is_true, read_by, tested_by }
-import ./bindings { Binding, Bindings, bind, first_value_wins, of_row }
 import ./definitions { Grouping, Part, Source, Table, are_in_order }
 import ./expression { Condition, Expression, Row, Value }
-import ./groups { fresh, goal_of }
-import ./joins { Goal, Tables, share, total }
 import ./query { variables_of }
-import ./row_views {
+import ./spec/arithmetic { all_give, all_true, gives, is_true, read_by, tested_by }
+import ./spec/bindings { Binding, Bindings, bind, first_value_wins, of_row }
+import ./spec/fresh_groups { fresh, goal_of }
+import ./spec/joins { Goal, Tables, share, total }
+import ./spec/row_views {
   Joined, are_positive, are_rows_of, feeds_any, has_all_of, is_filled, is_row_view, joined_rows,
   nothing_taken, selected_by,
 }

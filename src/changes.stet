@@ -1,7 +1,7 @@
 // A change is a line of CSV: add or remove, a table's name, and then a whole row.
 import ./definitions { Column, Definitions }
 import ./expression { Row, Value }
-import ./joins { Event }
+import ./spec/joins { Event }
 
 pub table Action | sign: Int {
   add            | 1

@@ -3,11 +3,11 @@
 // Once the changed row's values are known, a join often falls into clusters that share nothing
 // else. Each gets its own helper, and the routine multiplies their totals. Throughout, the
 // variables below `width` are the changed row's columns.
-import ./arithmetic { tested_by }
 import ./definitions { Source }
 import ./expression { Condition }
-import ./joins { has_variable }
 import ./query { Query, variables_of }
+import ./spec/arithmetic { tested_by }
+import ./spec/joins { has_variable }
 import ./worked_out { Side, WorkedOutJoin }
 
 pub type Cluster = List<Source>

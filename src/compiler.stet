@@ -1,20 +1,20 @@
 // Turns reports into aggregates, and into a trigger for each table that keeps those aggregates up
 // to date.
-import ./bindings { of_row }
+import ./aggregate { Aggregate }
+import ./branches
 import ./definitions { Definitions, Grouping, Report, Table }
 import ./delta { Delta }
 import ./expression { Expression, Row }
-import ./groups { fresh }
 import ./helpers { HelperUse, product_goal }
 import ./join_order { Candidate }
-import ./joins { Event, Tables, total }
 import ./query { Query, Term, is_smaller, same_tables }
-import ./row_views { feeds_any, is_filled }
+import ./spec/bindings { of_row }
+import ./spec/fresh_groups { fresh }
+import ./spec/joins { Event, Tables, total }
+import ./spec/row_views { feeds_any, is_filled }
 import ./statement { Statement, lookups_in }
 import ./tally { Tally }
 import ./updates { Update, hold_below, suits }
-import ./aggregate { Aggregate }
-import ./branches
 
 part proofs/compiler
 

@@ -10,9 +10,9 @@ import ./database { Database }
 import ./definitions { Definitions }
 import ./engine
 import ./expression { Row }
-import ./sql/parser
 import ./recalculation
 import ./replay { Replay }
+import ./sql/parser
 
 const table_count = 7
 const rows_per_table = 24

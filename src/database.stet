@@ -3,7 +3,7 @@
 import big { Integer }
 import ./changes { Change }
 import ./expression { Row, Value }
-import ./joins { Counted, Tables, copies_of }
+import ./spec/joins { Counted, Tables, copies_of }
 
 // A row view's join multiplies the copies of its rows, so they may not fit in 64 bits.
 pub type Copies = Integer where it.sign() > 0

@@ -3,12 +3,12 @@
 // A join is a product, so joining T to itself after adding row r gives (T + r)(T + r), which is
 // TT + rT + Tr + rr. The first term is the old result. Each of the others is a Delta: a smaller
 // query on the tables as they were before the change, with r in place of one or more sources.
-import ./arithmetic { all_true, tested_by }
-import ./bindings { Binding, Bindings, bind, cell, of_row }
 import ./definitions { Source }
 import ./expression { Condition, Renaming, Row, Value }
-import ./joins { Counted, Event, Goal, Tables, has_variable, share, total }
 import ./query { Query, is_new, is_smaller, same_tables, variables_of }
+import ./spec/arithmetic { all_true, tested_by }
+import ./spec/bindings { Binding, Bindings, bind, cell, of_row }
+import ./spec/joins { Counted, Event, Goal, Tables, has_variable, share, total }
 
 part proofs/delta
 

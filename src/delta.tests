@@ -1,5 +1,5 @@
-import ./sql/parser
 import ./query
+import ./sql/parser
 
 // Returns the deltas for a change to t, whose x and y are then variables 0 and 1.
 fn deltas_of(select: Str) -> List<Delta> {

@@ -1,21 +1,20 @@
 // Runs the update routines. It sees each changed row once, and has no tables to read.
 import big { Integer }
-import ./arithmetic { all_give, all_true, is_true }
-import ./bindings { Binding, Bindings, bind, cell, of_row }
+import ./aggregate { Aggregate }
 import ./changes { Change }
 import ./compiler { Program, depends_on }
-import ./definitions { Source }
 import ./equations { Equations }
 import ./expression { Condition, Expression, Row, Value, evaluate, pick }
 import ./groups { Group, Groups }
 import ./helpers { product_goal }
-import ./joins { Counted, Event, Goal, Tables, copies_of, total }
 import ./polynomial { product_at }
+import ./spec/arithmetic { all_give, all_true, is_true }
+import ./spec/bindings { Binding, Bindings, bind, cell, of_row }
+import ./spec/joins { Counted, Event, Goal, Tables, copies_of, total }
 import ./statement { Lookup, Statement, can_run, lookups_in, tests_in }
 import ./tally { Tally }
 import ./totals { Totals, entries_have_amounts }
 import ./updates { Update, hold_below }
-import ./aggregate { Aggregate }
 
 part proofs/engine
 

@@ -2,9 +2,9 @@
 //
 // A join on a worked-out column is a loop and then a test, such as `naira = cartons * price`. With
 // an index on one side of that test, the loop skips the entries that would fail it.
-import ./arithmetic { all_true, read_by, same_value }
-import ./bindings { Bindings, bind, of_row }
 import ./expression { Expression, Row, numbering }
+import ./spec/arithmetic { all_true, read_by, same_value }
+import ./spec/bindings { Bindings, bind, of_row }
 import ./statement { Lookup, Step, tests_in }
 
 // Each of `own` reads an entry's key by position. It has to equal the same one of `given`, which

@@ -1,10 +1,10 @@
 // The values in a row, and the arithmetic and conditions that a report applies to them.
 import big { Integer }
-import ./arithmetic {
+import ./spec/arithmetic {
   all_give, all_true, exact, gives, is_true, number_in, product_of, read_by, read_by_all, tested_by,
   text_in,
 }
-import ./bindings { Bindings, of_row }
+import ./spec/bindings { Bindings, of_row }
 
 // Only arithmetic gives a `large`. A number has just one form, so that `==` compares numbers.
 // Without the Box, every value would be bigger, and a long day would take a fifth more memory.

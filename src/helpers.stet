@@ -1,16 +1,16 @@
 // Defines a helper for each cluster of the sources that remain in a delta, so that no routine reads
 // a table. clusters.stet chooses the clusters.
 import big { Integer }
-import ./arithmetic { all_true, read_by_all, tested_by }
-import ./bindings { Bindings, bind, of_row }
 import ./clusters { Cluster, can_test, is_testable, sources_in }
 import ./definitions { Source }
 import ./expression { Condition, Expression, Row, Value, numbering }
-import ./factoring { weight }
 import ./join_order { Standing, standing_of }
-import ./joins { Counted, Event, Goal, Tables, copies_of, has_variable, share, total }
 import ./polynomial { Factors, product_at }
+import ./proofs/factoring { weight }
 import ./query { Query, Term, is_within, same_tables, variables_of }
+import ./spec/arithmetic { all_true, read_by_all, tested_by }
+import ./spec/bindings { Bindings, bind, of_row }
+import ./spec/joins { Counted, Event, Goal, Tables, copies_of, has_variable, share, total }
 import ./worked_out
 
 part proofs/helpers

@@ -1,7 +1,7 @@
 import ./branches
 import ./delta
-import ./sql/parser
 import ./query
+import ./sql/parser
 
 // Splits the first delta for a change to t, whose x and y are then variables 0 and 1. If there's a
 // `row_view`, the report can read it as v.

@@ -1,12 +1,12 @@
 // Prints a compiled program: what each aggregate holds, and then the update routines.
 import big { Integer }
+import ./aggregate { Aggregate }
 import ./changes { Action }
 import ./compiler { Program }
 import ./definitions { Definitions, Report }
 import ./notation
 import ./query { Query }
 import ./statement { Statement }
-import ./aggregate { Aggregate }
 
 // A different name for each variable.
 type Names = Map<Int, Text>

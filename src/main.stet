@@ -9,8 +9,8 @@ import ./definitions { Definitions }
 import ./display
 import ./listing
 import ./notation
-import ./sql/parser
 import ./replay { Replay }
+import ./sql/parser
 
 // Compiles sales reports into routines that adjust their totals when one row changes.
 type Command =

@@ -2,8 +2,8 @@
 // combination of rows. The model shares no code with the program.
 import random { Rng }
 import ./changes { Change }
-import ./sql/parser
 import ./replay { Replay }
+import ./sql/parser
 
 // There are three tables, each with the columns c0, c1 and c2. Any row views are numbered after
 // them, and have the same columns.

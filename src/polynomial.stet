@@ -1,9 +1,9 @@
 // Multiplies out what a report sums. Each term is then a plain product of columns, so that it can
 // be split among the tables that its columns come from.
 import big { Integer }
-import ./arithmetic { exact, number_in, product_of }
-import ./bindings { Bindings }
 import ./expression { Expression }
+import ./spec/arithmetic { exact, number_in, product_of }
+import ./spec/bindings { Bindings }
 import ./tally { Tally, one_more_term }
 
 // The variables that a term multiplies, sorted, with one repeated for a power.

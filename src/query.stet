@@ -1,14 +1,14 @@
 // The one form that the compiler works on, for a report's totals and for helpers alike.
 import big { Integer }
-import ./arithmetic { all_true, tested_by }
-import ./bindings { Bindings }
-import ./joins { Counted, Goal, Tables, are_renamed, copies_of, has_variable, total }
 import ./definitions { Grouping, Source }
 import ./expression {
   Condition, Expression, Renaming, Row, Value, is_renamed, rename_all, rename_conditions,
   rename_expressions,
 }
 import ./polynomial { Factors, product_at, product_in_any_order }
+import ./spec/arithmetic { all_true, tested_by }
+import ./spec/bindings { Bindings }
+import ./spec/joins { Counted, Goal, Tables, are_renamed, copies_of, has_variable, total }
 
 pub data Term { coefficient: Integer, factors: Factors }
 

@@ -1,14 +1,17 @@
 // Works out a report from the tables' rows, by an ordinary join. This is what the maintained totals
 // are checked against, so it must use nothing of the compiler's.
 import big { Integer }
-import ./arithmetic { all_true, is_true, only_tests_its_variables, tested_by }
-import ./bindings { Bindings, bind, cell, of_row }
 import ./database { Copies, Database, copies_are_counted, copies_in, counted }
 import ./definitions { Grouping, Part, Source, Table, are_in_order }
 import ./expression { Condition, Row, Value, evaluate, pick }
-import ./groups { Group, Groups, are_fresh, fresh, goal_of }
-import ./joins { Goal, Tables, has_variable, share, total }
-import ./row_views { are_rows_of, counting, grouped, is_filled, is_row_view, parts_of, row_count }
+import ./groups { Group, Groups }
+import ./spec/arithmetic { all_true, is_true, only_tests_its_variables, tested_by }
+import ./spec/bindings { Bindings, bind, cell, of_row }
+import ./spec/fresh_groups { are_fresh, fresh, goal_of }
+import ./spec/joins { Goal, Tables, has_variable, share, total }
+import ./spec/row_views {
+  are_rows_of, counting, grouped, is_filled, is_row_view, parts_of, row_count,
+}
 
 part proofs/recalculation
 

@@ -1,15 +1,16 @@
 // Keeps the tables and the maintained reports side by side, so that they can be compared.
-import ./bindings { Bindings }
 import ./changes { Change }
 import ./compiler
 import ./database { Database }
 import ./definitions { Definitions }
 import ./engine { Adjustment, Engine }
 import ./expression { Row }
-import ./groups { Groups, are_fresh, has_row }
-import ./joins { Event, Tables }
+import ./groups { Groups }
 import ./recalculation { recalculate, with_row_views }
-import ./row_views { feeds_any, is_filled }
+import ./spec/bindings { Bindings }
+import ./spec/fresh_groups { are_fresh, has_row }
+import ./spec/joins { Event, Tables }
+import ./spec/row_views { feeds_any, is_filled }
 
 pub type Replay {
   pub readonly defined: Definitions,
@@ -96,7 +97,7 @@ pub fn Replay.groups(self, report: Int) -> Groups {
       result.has(key) == has_row(written, key, written.sources, filled, Bindings {})
     }
   } by {
-    groups.counts_its_rows(written, key, written.sources, filled, Bindings {})
+    fresh_groups.counts_its_rows(written, key, written.sources, filled, Bindings {})
   }
 
   @engine.groups(report)

@@ -1,15 +1,15 @@
 // One statement of an update routine: its tests and lookups, in the order that they run.
-import ./arithmetic { all_true, tested_by }
-import ./bindings { Bindings, of_row }
 import ./definitions { Source }
 import ./expression {
   Condition, Expression, Renaming, Row, Value, rename_all, rename_conditions, rename_expressions,
 }
 import ./helpers { product_goal }
 import ./join_order { Candidate }
-import ./joins { Event, Tables, are_renamed, has_variable, total }
 import ./polynomial { Factors }
 import ./query { rename_factors }
+import ./spec/arithmetic { all_true, tested_by }
+import ./spec/bindings { Bindings, of_row }
+import ./spec/joins { Event, Tables, are_renamed, has_variable, total }
 import ./worked_out
 
 part proofs/statement

@@ -1,7 +1,7 @@
 // Puts an expression in the place of each variable.
-import ./arithmetic { gives, is_true, same_value }
-import ./bindings { Bindings }
 import ./expression { Condition, Expression }
+import ./spec/arithmetic { gives, is_true, same_value }
+import ./spec/bindings { Bindings }
 
 pub type Substitution = Map<Int, Expression>
 

@@ -1,9 +1,9 @@
 // The stored totals of one aggregate, with an index for each way that a routine loops over them.
 import big { Integer }
-import ./arithmetic { all_give }
-import ./bindings { of_row }
 import ./expression { Expression, Row, evaluate }
-import ./joins { Counted, copies_of }
+import ./spec/arithmetic { all_give }
+import ./spec/bindings { of_row }
+import ./spec/joins { Counted, copies_of }
 import ./tally { Tally }
 
 // The keys that have a total, each filed under its index key, which is what `formulas` come to.

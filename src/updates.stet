@@ -1,13 +1,13 @@
 // All that one table's change does to one aggregate, and what it takes for that to be right.
 import big { Integer }
+import ./aggregate { Aggregate }
 import ./changes { Action }
 import ./delta { sign_after }
 import ./expression { Row }
-import ./joins { Event, Tables }
 import ./query { is_smaller }
+import ./spec/joins { Event, Tables }
 import ./statement { Statement, can_run, lookups_in }
 import ./tally { Tally, one_more_term }
-import ./aggregate { Aggregate }
 
 // Each statement has a coefficient.
 pub data Update { target: Int, on_add: Tally<Statement>, on_remove: Tally<Statement> }

@@ -6,8 +6,8 @@ import ../compiler
 import ../day { Stopped }
 import ../listing
 import ../main { expect_replay, with_tool }
-import ../sql/parser
 import ../replay { Replay }
+import ../sql/parser
 
 const example_reports: [u8] = embed "../../example/reports.sql"
 const example_net: [u8] = embed "../../example/net.sql"

@@ -1,7 +1,7 @@
 // Reads a view. It's a report if it has a total or GROUP BY, and otherwise a row view.
 import ../definitions { Column, Content, Definitions, Grouping, Output, Part, Report, Table }
-import ./division
 import ../expression { Expression }
+import ./division
 import ./formulas { ScopedColumn }
 import ./select { Select, find_totaling, parse_select, used_twice }
 import ./tokens { Tokens }

@@ -1,9 +1,9 @@
 // For claims: what it means for a row view to be a table of its rows, and which tables feed it.
+import ../definitions { Grouping, Part, Source, Table }
+import ../expression { Condition, Value }
 import ./arithmetic { all_give, all_true }
 import ./bindings { Bindings, bind }
-import ./definitions { Grouping, Part, Source, Table }
-import ./expression { Condition, Value }
-import ./groups { fresh, goal_of, has_row }
+import ./fresh_groups { fresh, goal_of, has_row }
 import ./joins { Counted, Goal, Tables, copies_of, has_variable, total }
 
 part proofs/row_views
@@ -62,7 +62,7 @@ pub proof fn has_rows_of_any_part(rows: [Counted], parts: [Part], tables: Tables
       and (copies > 0) == has_row(grouped(part), row, part.sources, tables, Bindings {})
       and (copies == 0 or any counted in rows { counted.row == row })
   } by {
-    groups.counts_its_rows(grouped(part), row, part.sources, tables, Bindings {})
+    fresh_groups.counts_its_rows(grouped(part), row, part.sources, tables, Bindings {})
     gives_no_other_row(part, rows, tables, row)
   }
 }

@@ -1,13 +1,13 @@
 // For claims: what a fresh calculation is. Every claim about a total is stated with `total` below.
+import ../definitions { Source }
+import ../expression { Condition, Expression, Renaming, Value, is_renamed }
+import ../polynomial { product_at }
+import ../query { Term }
 import ./arithmetic {
   all_give, all_true, exact, is_true, only_reads_its_variables, only_tests_its_variables, read_by,
   read_by_all, tested_by,
 }
 import ./bindings { Bindings, bind }
-import ./definitions { Source }
-import ./expression { Condition, Expression, Renaming, Value, is_renamed }
-import ./polynomial { product_at }
-import ./query { Term }
 
 part proofs/joins, proofs/renaming
 

@@ -1,13 +1,13 @@
-// For claims: when some of a join's sources can be added up by themselves, and looked up by a key.
+// Why some of a join's sources can be added up by themselves, and looked up by a key.
 //
 // A piece is a query on those sources, in the whole join's variables. Its keys have to include each
 // variable that the rest of the join uses too.
-import ./arithmetic
-import ./bindings { Bindings, bind, first_value_wins }
-import ./definitions { Source }
-import ./expression { Value }
-import ./helpers { Piece }
-import ./joins { Counted, Goal, Tables, copies_of, has_variable, share, total }
+import ../definitions { Source }
+import ../expression { Value }
+import ../helpers { Piece }
+import ../spec/arithmetic
+import ../spec/bindings { Bindings, bind, first_value_wins }
+import ../spec/joins { Counted, Goal, Tables, copies_of, has_variable, share, total }
 
 // What one of the piece's joined rows adds to it.
 pub spec fn weight(piece: Piece, values: Bindings) -> Int {

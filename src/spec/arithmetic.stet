@@ -1,6 +1,6 @@
 // For claims: what a report's arithmetic and conditions mean, in exact whole numbers.
+import ../expression { Comparison, Condition, Expression, Value }
 import ./bindings { Bindings }
-import ./expression { Comparison, Condition, Expression, Value }
 
 pub spec fn number_in(value: Value) -> Int {
   match value {

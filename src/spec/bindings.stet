@@ -1,5 +1,5 @@
 // For claims: the values that variables have, as a join gives them.
-import ./expression { Renaming, Value }
+import ../expression { Renaming, Value }
 
 pub spec data Binding { variable: Int, value: Value }
 
