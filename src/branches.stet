@@ -8,10 +8,9 @@ import ./query { variables_of }
 import ./spec/arithmetic { all_give, all_true, gives, is_true, read_by, tested_by }
 import ./spec/bindings { Binding, Bindings, bind, first_value_wins, of_row }
 import ./spec/fresh_groups { fresh, goal_of }
-import ./spec/joins { Goal, Tables, share, total }
+import ./spec/joins { Goal, Joined, Tables, are_positive, joined_rows, share, total }
 import ./spec/row_views {
-  Joined, are_positive, are_rows_of, feeds_any, has_all_of, is_filled, is_row_view, joined_rows,
-  nothing_taken, selected_by,
+  are_rows_of, feeds_any, has_all_of, is_filled, is_row_view, passes, selected, selected_by,
 }
 import ./substitution { Substitution, in_conditions, in_expressions, stands_in }
 

@@ -79,7 +79,7 @@ proof fn agree_apart(first: Bindings, second: Bindings) {
 // `way` is one of the part's joined rows, `row` is what it selects, and `more` has other sources'.
 spec fn Swap.fits(self, way: Joined, row: [Value], more: Bindings) -> Bool {
   way.is_from(@part.sources)
-    and (not way.passes(@part) or all_give(@part.items, way.values, row))
+    and (not passes(way, @part) or all_give(@part.items, way.values, row))
     and every pair in more.pairs { @is_other(pair.variable) }
 }
 
@@ -91,7 +91,7 @@ proof fn one_variable(
   variable: Int,
   expression: Expression,
 ) {
-  require swap.is_sound(), swap.fits(way, row, more), way.passes(swap.part)
+  require swap.is_sound(), swap.fits(way, row, more), passes(way, swap.part)
   require swap.replaces(variable, expression)
 
   spec columns = bind(swap.view.variables, row)
@@ -114,7 +114,7 @@ proof fn one_selected_row(swap: Swap, way: Joined, row: [Value], more: Bindings)
   spec after = way.values.plus(shifted(more, swap.offset))
   claim after.agree() == (way.values.agree() and before.agree())
   claim all_true(swap.part.conditions, after) == all_true(swap.part.conditions, way.values)
-  claim if way.passes(swap.part) { stands_in(swap.substitution, before, after) }
+  claim if passes(way, swap.part) { stands_in(swap.substitution, before, after) }
 
   agree_apart(way.values, shifted(more, swap.offset))
   shifting_keeps_agreement(more, swap.offset)
@@ -124,7 +124,7 @@ proof fn one_selected_row(swap: Swap, way: Joined, row: [Value], more: Bindings)
     arithmetic.only_tests_its_variables(condition, after, way.values)
   }
 
-  if way.passes(swap.part) {
+  if passes(way, swap.part) {
     prove every variable, expression in swap.substitution {
       gives(expression, after, before.value(variable))
     } by {
@@ -152,7 +152,7 @@ proof fn one_way(
   spec before = bind(swap.view.variables, row).plus(more)
   spec after = way.values.plus(shifted(more, swap.offset))
   claim total(new_goal, moved, tables, after)
-    == if way.passes(swap.part) { total(goal, others, tables, before) } else { 0 }
+    == if passes(way, swap.part) { total(goal, others, tables, before) } else { 0 }
 
   if others.size == 0 {
     one_selected_row(swap, way, row, more)
@@ -160,7 +160,7 @@ proof fn one_way(
     prove is_moved(others[0], moved[0], swap.offset)
     prove every taken in tables.rows(others[0].table) {
       share(new_goal, moved[0], taken, moved[1..], tables, after)
-        == if way.passes(swap.part) {
+        == if passes(way, swap.part) {
           share(goal, others[0], taken, others[1..], tables, before)
         } else {
           0
@@ -198,14 +198,14 @@ proof fn one_part(
     == part_share(goal, swap.view, others, swap.part, tables)
 
   (part, rows) = (swap.part, tables.rows(swap.view.table))
-  row_views.join_in_two(new_goal, nothing_taken(), part.sources, moved, tables)
-  row_views.ways_are_from(part.sources, nothing_taken(), part.sources, tables)
-  prove every way in joined_rows(part, tables) {
-    taken = way.selected(part, rows)
+  joins.join_in_two(new_goal, part.sources, moved, tables)
+  joins.joined_rows_are_from(part.sources, tables)
+  prove every way in joined_rows(part.sources, tables) {
+    taken = selected(way, part, rows)
     way.share(new_goal, moved, tables)
       == taken.copies * total(goal, others, tables, bind(swap.view.variables, taken.row))
   } by {
-    row = way.selected(part, rows).row
+    row = selected(way, part, rows).row
     prove way.values.plus(shifted(Bindings {}, swap.offset)) == way.values
     prove bind(swap.view.variables, row).plus(Bindings {}) == bind(swap.view.variables, row)
     one_way(swap, way, row, Bindings {}, goal, others, new_goal, moved, tables)

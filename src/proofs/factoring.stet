@@ -7,7 +7,9 @@ import ../expression { Value }
 import ../helpers { Piece }
 import ../spec/arithmetic
 import ../spec/bindings { Bindings, bind, first_value_wins }
-import ../spec/joins { Counted, Goal, Tables, copies_of, has_variable, share, total }
+import ../spec/joins {
+  Counted, Goal, Joined, Tables, copies_of, has_variable, joined_rows, share, total,
+}
 
 // What one of the piece's joined rows adds to it.
 pub spec fn weight(piece: Piece, values: Bindings) -> Int {
@@ -51,16 +53,32 @@ pub proof fn look_up_piece(
   claim total(whole, piece.sources + others, tables, bound)
     == stored.sum(entry => entry.copies * at_key(piece, outer, others, tables, bound, entry.row))
 
-  rows = joined_rows(piece, piece.sources, tables, Bindings {}, 1)
-  keys_fit(piece, piece.sources, tables, Bindings {}, 1)
-  prove every item in stored + rows {
-    copies_of(stored, item.row) == copies_of(rows, item.row)
+  ways = joined_rows(piece.sources, tables)
+  entries = ways.map(way => entry_for(piece, way))
+  prove every item in stored + entries {
+    copies_of(stored, item.row) == copies_of(entries, item.row)
   } by {
-    rows_add_up(piece, piece.sources, tables, Bindings {}, 1, item.row)
+    entries_add_up(piece, tables, item.row)
   }
 
-  joins.same_copies_same_sum(stored, rows, key => at_key(piece, outer, others, tables, bound, key))
-  rows_stand_in(piece, piece.sources, Bindings {}, 1, whole, outer, others, tables, bound)
+  joins.same_copies_same_sum(
+    stored,
+    entries,
+    key => at_key(piece, outer, others, tables, bound, key),
+  )
+  joins.joined_rows_are_from(piece.sources, tables)
+  prove every way in ways {
+    entry = entry_for(piece, way)
+    way.after(bound).share(whole, others, tables)
+      == entry.copies * at_key(piece, outer, others, tables, bound, entry.row)
+  } by {
+    (taken, key) = (way.values, bind(piece.keys, way.values.values(piece.keys)))
+    key_stands_in(piece, taken, whole, outer, others, tables, bound)
+    joins.bound_in_any_order(whole, others, tables, bound.plus(taken), taken.plus(bound))
+    joins.bound_in_any_order(outer, others, tables, bound.plus(key), key.plus(bound))
+  }
+
+  joins.join_in_two_after(whole, piece.sources, others, tables, bound)
 }
 
 pub spec fn at_key(
@@ -74,185 +92,30 @@ pub spec fn at_key(
   total(outer, others, tables, bound.plus(bind(piece.keys, key)))
 }
 
-// The key and the amount of each of the piece's joined rows, before those with one key are added
-// up.
-spec fn joined_rows(
-  piece: Piece,
-  sources: [Source],
-  tables: Tables,
-  taken: Bindings,
-  copies: Int,
-) -> [Counted] {
-  decreases sources.size
-
-  if sources.size == 0 {
-    amount = if taken.agree() { weight(piece, taken) } else { 0 }
-    return [Counted { row: taken.values(piece.keys), copies: copies * amount }]
-  }
-
-  tables.rows(sources[0].table).flat_map(next => {
-    joined_rows(
-      piece,
-      sources[1..],
-      tables,
-      taken.plus(bind(sources[0].variables, next.row)),
-      copies * next.copies,
-    )
-  })
+// The key and the amount of one of the piece's joined rows, before those with one key are added up.
+spec fn entry_for(piece: Piece, way: Joined) -> Counted {
+  amount = if way.values.agree() { weight(piece, way.values) } else { 0 }
+  Counted { row: way.values.values(piece.keys), copies: way.copies * amount }
 }
 
-proof fn keys_fit(piece: Piece, sources: [Source], tables: Tables, taken: Bindings, copies: Int) {
-  decreases sources.size
-  claim every item in joined_rows(piece, sources, tables, taken, copies) {
-    item.row.size == piece.keys.size
-  }
+proof fn entries_add_up(piece: Piece, tables: Tables, key: [Value]) {
+  spec ways = joined_rows(piece.sources, tables)
+  claim copies_of(ways.map(way => entry_for(piece, way)), key) == piece.fresh(key, tables)
 
-  if sources.size > 0 {
-    prove every next in tables.rows(sources[0].table) {
-      every item in rows_after(piece, sources[0], sources[1..], tables, taken, copies, next) {
-        item.row.size == piece.keys.size
-      }
-    } by {
-      keys_fit(
-        piece,
-        sources[1..],
-        tables,
-        taken.plus(bind(sources[0].variables, next.row)),
-        copies * next.copies,
-      )
-    }
+  joins.join_in_two(piece.goal(key), piece.sources, [], tables)
+  prove piece.sources + [] == piece.sources
+  prove every way in ways {
+    entry = entry_for(piece, way)
+    way.share(piece.goal(key), [], tables) == if entry.row == key { entry.copies } else { 0 }
+  } by {
+    arithmetic.plain_gives(piece.keys, way.values, key)
   }
 }
 
-spec fn rows_after(
-  piece: Piece,
-  source: Source,
-  later: [Source],
-  tables: Tables,
-  taken: Bindings,
-  copies: Int,
-  next: Counted,
-) -> [Counted] {
-  joined_rows(
-    piece,
-    later,
-    tables,
-    taken.plus(bind(source.variables, next.row)),
-    copies * next.copies,
-  )
-}
-
-proof fn sum_of_lists(
-  items: [Counted],
-  list: fn(Counted) -> [Counted],
-  f: fn(Counted) -> Int,
-  factor: Int,
-  g: fn(Counted) -> Int,
-) {
-  require every item in items { list(item).sum(f) == factor * g(item) }
-  claim items.flat_map(list).sum(f) == factor * items.sum(g)
-}
-
-proof fn rows_add_up(
-  piece: Piece,
-  sources: [Source],
-  tables: Tables,
-  taken: Bindings,
-  copies: Int,
-  key: [Value],
-) {
-  decreases sources.size
-  claim copies_of(joined_rows(piece, sources, tables, taken, copies), key)
-    == copies * total(piece.goal(key), sources, tables, taken)
-
-  arithmetic.plain_gives(piece.keys, taken, key)
-  if sources.size > 0 {
-    (source, later, goal) = (sources[0], sources[1..], piece.goal(key))
-    prove every next in tables.rows(source.table) {
-      copies_of(rows_after(piece, source, later, tables, taken, copies, next), key)
-        == copies * share(goal, source, next, later, tables, taken)
-    } by {
-      rows_add_up(
-        piece,
-        later,
-        tables,
-        taken.plus(bind(source.variables, next.row)),
-        copies * next.copies,
-        key,
-      )
-    }
-
-    sum_of_lists(
-      tables.rows(source.table),
-      next => rows_after(piece, source, later, tables, taken, copies, next),
-      item => if item.row == key { item.copies } else { 0 },
-      copies,
-      next => share(goal, source, next, later, tables, taken),
-    )
-  }
-}
-
-spec fn covers(piece: Piece, sources: [Source], taken: Bindings) -> Bool {
-  piece.goal([]).is_closed(sources, taken)
-    and (every pair in taken.pairs { has_variable(piece.sources, pair.variable) })
-    and every source in sources { piece.sources.has(source) }
-}
-
-proof fn rows_stand_in(
-  piece: Piece,
-  sources: [Source],
-  taken: Bindings,
-  copies: Int,
-  whole: Goal,
-  outer: Goal,
-  others: [Source],
-  tables: Tables,
-  bound: Bindings,
-) {
-  require splits_off(piece, whole, outer, others, bound), covers(piece, sources, taken)
-  decreases sources.size
-  claim joined_rows(piece, sources, tables, taken, copies)
-      .sum(item => item.copies * at_key(piece, outer, others, tables, bound, item.row))
-    == copies * total(whole, sources + others, tables, bound.plus(taken))
-
-  if sources.size == 0 {
-    key = bind(piece.keys, taken.values(piece.keys))
-    key_stands_in(piece, taken, whole, outer, others, tables, bound)
-    joins.bound_in_any_order(whole, others, tables, bound.plus(taken), taken.plus(bound))
-    joins.bound_in_any_order(outer, others, tables, bound.plus(key), key.plus(bound))
-    prove sources + others == others
-  } else {
-    (source, later) = (sources[0], sources[1..])
-    prove (sources + others)[0] == source and (sources + others)[1..] == later + others
-    prove every next in tables.rows(source.table) {
-      rows_after(piece, source, later, tables, taken, copies, next)
-          .sum(item => item.copies * at_key(piece, outer, others, tables, bound, item.row))
-        == copies * share(whole, source, next, later + others, tables, bound.plus(taken))
-    } by {
-      row = bind(source.variables, next.row)
-      joins.stays_closed(piece.goal([]), sources, taken, next.row)
-      rows_stand_in(
-        piece,
-        later,
-        taken.plus(row),
-        copies * next.copies,
-        whole,
-        outer,
-        others,
-        tables,
-        bound,
-      )
-      prove bound.plus(taken.plus(row)) == bound.plus(taken).plus(row)
-    }
-
-    sum_of_lists(
-      tables.rows(source.table),
-      next => rows_after(piece, source, later, tables, taken, copies, next),
-      item => item.copies * at_key(piece, outer, others, tables, bound, item.row),
-      copies,
-      next => share(whole, source, next, later + others, tables, bound.plus(taken)),
-    )
-  }
+// Whether `taken` has all that the piece reads, and only the variables of its sources.
+spec fn covers(piece: Piece, taken: Bindings) -> Bool {
+  piece.goal([]).is_closed([], taken)
+    and every pair in taken.pairs { has_variable(piece.sources, pair.variable) }
 }
 
 // The rest of the join only needs the key of a row that the piece has joined.
@@ -265,7 +128,7 @@ proof fn key_stands_in(
   tables: Tables,
   bound: Bindings,
 ) {
-  require splits_off(piece, whole, outer, others, bound), covers(piece, [], taken)
+  require splits_off(piece, whole, outer, others, bound), covers(piece, taken)
   decreases others.size
 
   spec key = bind(piece.keys, taken.values(piece.keys))
@@ -295,7 +158,7 @@ proof fn key_stands_in(
 }
 
 proof fn one_joined_row(piece: Piece, taken: Bindings, whole: Goal, outer: Goal, bound: Bindings) {
-  require splits_off(piece, whole, outer, [], bound), covers(piece, [], taken)
+  require splits_off(piece, whole, outer, [], bound), covers(piece, taken)
 
   spec key = bind(piece.keys, taken.values(piece.keys))
   spec full = taken.plus(bound)
@@ -321,7 +184,7 @@ proof fn one_joined_row(piece: Piece, taken: Bindings, whole: Goal, outer: Goal,
 }
 
 proof fn same_outside(piece: Piece, taken: Bindings, bound: Bindings, variable: Int) {
-  require covers(piece, [], taken), not is_private(piece, variable)
+  require covers(piece, taken), not is_private(piece, variable)
 
   spec key = bind(piece.keys, taken.values(piece.keys))
   claim key.plus(bound).value(variable) == taken.plus(bound).value(variable)

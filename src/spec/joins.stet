@@ -9,7 +9,7 @@ import ./arithmetic {
 }
 import ./bindings { Bindings, bind }
 
-part proofs/joins, proofs/renaming
+part proofs/joins, proofs/joined_rows, proofs/renaming
 
 pub spec data Counted { row: [Value], copies: Int }
 
@@ -22,6 +22,12 @@ pub spec data Tables { lists: [[Counted]] }
 
 pub spec fn Tables.rows(self, table: Int) -> [Counted] {
   if 0 <= table < @lists.size { @lists[table] } else { [] }
+}
+
+pub spec fn are_positive(tables: Tables) -> Bool {
+  every rows in tables.lists {
+    every counted in rows { counted.copies > 0 }
+  }
 }
 
 // The same sum as the analyst wrote it, multiplied out, and as one of those terms.

@@ -2,9 +2,12 @@
 import ../definitions { Grouping, Part, Source, Table }
 import ../expression { Condition, Value }
 import ./arithmetic { all_give, all_true }
-import ./bindings { Bindings, bind }
+import ./bindings { Bindings }
 import ./fresh_groups { fresh, goal_of, has_row }
-import ./joins { Counted, Goal, Tables, copies_of, has_variable, total }
+import ./joins {
+  Counted, Goal, Joined, Tables, are_positive, copies_of, join_in_two, joined_rows, sum_of_lists,
+  total,
+}
 
 part proofs/row_views
 
@@ -40,12 +43,6 @@ pub spec fn are_rows_of(rows: [Counted], parts: [Part], tables: Tables) -> Bool 
   (every counted in rows {
     copies_of(rows, counted.row) == parts.sum(part => fresh(grouped(part), 0, counted.row, tables))
   }) and rows.sum(counted => counted.copies) == parts.sum(part => row_count(grouped(part), tables))
-}
-
-pub spec fn are_positive(tables: Tables) -> Bool {
-  every rows in tables.lists {
-    every counted in rows { counted.copies > 0 }
-  }
 }
 
 // A row view has a row just while some part gives it that row.
