@@ -6,7 +6,7 @@ import ./definitions { Grouping, Part, Source, Table, are_in_order }
 import ./expression { Condition, Expression, Row, Value }
 import ./query { variables_of }
 import ./spec/arithmetic { all_give, all_true, gives, is_true, read_by, tested_by }
-import ./spec/bindings { Binding, Bindings, bind, first_value_wins, of_row }
+import ./spec/bindings { Binding, Bindings, bind, of_row }
 import ./spec/fresh_groups { fresh, goal_of }
 import ./spec/joins { Goal, Joined, Tables, are_positive, joined_rows, share, total }
 import ./spec/row_views {

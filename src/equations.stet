@@ -73,8 +73,6 @@ pub fn of_loop(lookup: Lookup, later: [Step], count: Int) -> Equations {
 
     :tests(conditions) = step else continue
     for condition in conditions {
-      invariant if lookup.follows(count) { found.suit(lookup, later, count) }
-
       :compare(:equal, left, right) = condition else continue
       prove tests_in(later).has(:compare(:equal, left, right))
       prove every values: Bindings {

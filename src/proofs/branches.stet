@@ -102,8 +102,8 @@ proof fn one_variable(
     prove columns.binds(variable) and columns.value(variable) == row[column]
     arithmetic.only_reads_its_variables(expression, after, way.values)
   } else {
+    // Another source's variable has moved up past all of the part's, so nothing hides its value.
     prove not columns.binds(variable) and not way.values.binds(variable + swap.offset)
-    first_value_wins(way.values, shifted(more, swap.offset), variable + swap.offset)
   }
 }
 
@@ -206,12 +206,8 @@ proof fn one_part(
       == taken.copies * total(goal, others, tables, bind(swap.view.variables, taken.row))
   } by {
     row = selected(way, part, rows).row
-    prove way.values.plus(shifted(Bindings {}, swap.offset)) == way.values
-    prove bind(swap.view.variables, row).plus(Bindings {}) == bind(swap.view.variables, row)
     one_way(swap, way, row, Bindings {}, goal, others, new_goal, moved, tables)
   }
-
-  unfold part_share(goal, swap.view, others, swap.part, tables)
 }
 
 proof fn parts_add_up(goal: Goal, sources: [Source], at: Int, parts: [Part], tables: Tables) {

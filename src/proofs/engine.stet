@@ -60,7 +60,6 @@ proof fn after_tests(
   }
 
   prove statement.steps[at..] == [statement.steps[at]] + statement.steps[at + 1..]
-  prove lookups_in(statement.steps[at..]) == lookups_in(statement.steps[at + 1..])
   prove every values: Bindings {
     if values.meets(of_row(known)) { all_true(conditions, values) == passes }
   } by {

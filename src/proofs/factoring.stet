@@ -103,7 +103,6 @@ proof fn entries_add_up(piece: Piece, tables: Tables, key: [Value]) {
   claim copies_of(ways.map(way => entry_for(piece, way)), key) == piece.fresh(key, tables)
 
   joins.join_in_two(piece.goal(key), piece.sources, [], tables)
-  prove piece.sources + [] == piece.sources
   prove every way in ways {
     entry = entry_for(piece, way)
     way.share(piece.goal(key), [], tables) == if entry.row == key { entry.copies } else { 0 }

@@ -94,7 +94,6 @@ pub proof fn join_in_two_after(
     == total(goal, sources + others, tables, bound)
 
   ways_add_up(goal, nothing_taken(), sources, others, tables, bound)
-  prove bound.plus(Bindings {}) == bound
 }
 
 pub proof fn join_in_two(goal: Goal, sources: [Source], others: [Source], tables: Tables) {
@@ -122,7 +121,6 @@ proof fn ways_are_from(done: [Source], start: Joined, sources: [Source], tables:
 
   if sources.size > 0 {
     (source, later) = (sources[0], sources[1..])
-    prove done + sources == done + [source] + later
     prove every taken in tables.rows(source.table) {
       every way in ways_on(start.with_row(source, taken), later, tables) {
         way.is_from(done + sources)
@@ -131,8 +129,6 @@ proof fn ways_are_from(done: [Source], start: Joined, sources: [Source], tables:
     } by {
       ways_are_from(done + [source], start.with_row(source, taken), later, tables)
     }
-  } else {
-    prove done + sources == done
   }
 }
 
@@ -142,5 +138,4 @@ pub proof fn joined_rows_are_from(sources: [Source], tables: Tables) {
   }
 
   ways_are_from([], nothing_taken(), sources, tables)
-  prove [] + sources == sources
 }

@@ -53,8 +53,6 @@ proof fn selects_its_copies(part: Part, rows: [Counted], tables: Tables, row: [V
     (if selected(way, part, rows).row == row { selected(way, part, rows).copies } else { 0 })
       == if is_listed { way.share(goal, [], tables) } else { 0 }
   } by {
-    prove total(goal, [], tables, way.values)
-      == if passes(way, part) and all_give(part.items, way.values, row) { 1 } else { 0 }
     if all_give(part.items, way.values, row) {
       arithmetic.give_one_row(part.items, way.values, row, selected(way, part, rows).row)
     }
@@ -67,7 +65,6 @@ proof fn gives_no_other_row(part: Part, rows: [Counted], tables: Tables, row: [V
 
   if any counted in rows { counted.row == row } { return }
   join_in_two(goal_of(grouped(part), 0, row), part.sources, [], tables)
-  prove part.sources + [] == part.sources
   prove every way in joined_rows(part.sources, tables) {
     way.share(goal_of(grouped(part), 0, row), [], tables) == 0
   } by {
@@ -97,11 +94,7 @@ proof fn selects_no_more(part: Part, rows: [Counted], tables: Tables) {
     or has_all_of(rows, part, tables)
 
   join_in_two(counting(part.conditions), part.sources, [], tables)
-  prove part.sources + [] == part.sources
   joins.joined_rows_are_from(part.sources, tables)
-  prove every way in joined_rows(part.sources, tables) {
-    way.share(counting(part.conditions), [], tables) == passing_copies(way, part)
-  }
 
   no_item_falls_short(
     joined_rows(part.sources, tables),
